@@ -3,6 +3,7 @@
 
 pub module
 
+import ./calendar
 import ./rules
 
 pub type Rules = rules.Rules
@@ -11,3 +12,8 @@ pub type Stage = rules.Stage
 pub type PauseRule = rules.PauseRule
 pub type StageId = rules.StageId
 pub type TeamId = rules.TeamId
+
+pub type WorkingHours = calendar.WorkingHours
+pub type InvalidShift = calendar.InvalidShift
+pub type Shift = calendar.Shift
+pub type Weekday = calendar.Weekday

@@ -1,0 +1,91 @@
+import tzdata
+
+fn utc(text: Str) -> Moment {
+  time.parse("{text}:00Z") else panic("a test's time is valid")
+}
+
+fn zone_named(name: Str) -> Zone { tzdata.load(name) else panic("a test's zone exists") }
+
+fn minutes_between(hours: WorkingHours, first: Str, last: Str) -> Int {
+  calendar = Calendar.new(hours, utc(first), utc(last))
+  calendar.minutes_at(utc(last)) - calendar.minutes_at(utc(first))
+}
+
+test "nights, lunch, weekends and holidays aren't counted" {
+  shifts = [Shift { start: 9h, end: 12h }, Shift { start: 13h, end: 17h }]
+  hours = WorkingHours.new(Zone.new_utc(), shifts, [Date { year: 2027, month: 1, day: 12 }])
+  expect minutes_between(hours, "2027-01-08T08:00", "2027-01-08T13:30") == 210
+  expect minutes_between(hours, "2027-01-08T16:30", "2027-01-11T09:15") == 45
+  expect minutes_between(hours, "2027-01-11T17:00", "2027-01-13T09:00") == 0
+}
+
+test "a shift is an hour shorter or longer when the clocks change" {
+  sundays = Shift { days: [:sunday], start: 0h, end: 24h }
+  hours = WorkingHours.new(zone_named("Europe/Berlin"), [sundays])
+  expect minutes_between(hours, "2027-03-26T00:00", "2027-03-30T00:00") == 23 * 60
+  expect minutes_between(hours, "2027-10-29T00:00", "2027-11-02T00:00") == 25 * 60
+}
+
+test "a day's last minute ends at the close, and not at the next opening" {
+  hours = WorkingHours.new(Zone.new_utc(), [Shift { start: 9h, end: 17h }])
+  calendar = Calendar.new(hours, utc("2027-01-08T00:00"), utc("2027-01-12T00:00"))
+  expect calendar.time_reaching(480) == utc("2027-01-08T17:00")
+  expect calendar.time_reaching(481) == utc("2027-01-11T09:01")
+}
+
+test "a shift that's backward, empty, outside the day or between minutes is refused" {
+  (start, end) = each((22h, 6h), (9h, 9h), (-1h, 5h), (20h, 25h), (30s, 1h), (0h, 90s))
+  shifts = [Shift { start: 9h, end: 17h }, Shift { start, end }]
+  expect WorkingHours.new(Zone.new_utc(), shifts) fails InvalidShift { position: 1 }
+}
+
+// Each is shortly before something odd happened to the zone's clocks.
+table Oddity       | zone_name: Str        | start: Str {
+  forward          | "America/New_York"    | "2027-03-13T11:11"
+  back_at_midnight | "America/Sao_Paulo"   | "2018-02-16T23:59"
+  half_hour        | "Australia/Lord_Howe" | "2027-04-02T00:00"
+  skipped_day      | "Pacific/Apia"        | "2011-12-29T05:00"
+  repeated_day     | "America/Juneau"      | "1867-10-17T20:00"
+  odd_seconds      | "Africa/Monrovia"     | "1972-01-05T12:00"
+}
+
+type DayMinute = Int where 0 <= it < 1440
+type ShiftDraws = List<(List<Weekday>, DayMinute, DayMinute)> where it.size <= 4
+type HolidayDraw = Int where 0 <= it <= 5
+
+test "each minute agrees with the local clock" (
+  oddity: Oddity,
+  draws: ShiftDraws,
+  days: HolidayDraw,
+) {
+  local_zone = zone_named(oddity.zone_name)
+  first = utc(oddity.start)
+  holiday = time.date(first + days * 24h)
+  shifts = draws.map(((weekdays, a, b)) => {
+    Shift { days: weekdays, start: min(a, b) * 1m, end: (max(a, b) + 1) * 1m }
+  })
+
+  calendar = Calendar.new(WorkingHours.new(local_zone, shifts, [holiday]), first, first + 72h)
+  var worked = calendar.minutes_at(first)
+  for minute in 0..72 * 60 {
+    at = first + minute * 1m
+    expect calendar.minutes_at(at) == worked and calendar.minutes_at(at + 59s) == worked
+
+    wall = local_zone.to_local(at)
+    clock_time = wall.time.hour * 1h + wall.time.minute * 1m
+    weekday = Weekday.all[wall.date.weekday() - 1]
+    is_in_shift =
+      shifts.any(shift => shift.days.has(weekday) and shift.start <= clock_time < shift.end)
+    if is_in_shift and wall.date != holiday {
+      worked += 1
+      expect calendar.time_reaching(worked) == at + 1m
+    }
+  }
+}
+
+test "the first and last days that a zone covers can be counted" {
+  always = Shift { days: Weekday.all, start: 0h, end: 24h }
+  hours = WorkingHours.new(zone_named(each("Pacific/Auckland", "America/Los_Angeles")), [always])
+  expect minutes_between(hours, "0000-01-01T00:00", "0000-01-02T00:00") == 1440
+  expect minutes_between(hours, "9999-12-31T00:00", "9999-12-31T23:59") == 1439
+}
