@@ -3,6 +3,7 @@
 
 pub module
 
+import ./batch
 import ./calendar
 import ./rules
 
@@ -17,3 +18,7 @@ pub type WorkingHours = calendar.WorkingHours
 pub type InvalidShift = calendar.InvalidShift
 pub type Shift = calendar.Shift
 pub type Weekday = calendar.Weekday
+
+pub type Event = batch.Event
+pub type Action = batch.Action
+pub type UnknownStage = batch.UnknownStage
