@@ -9,8 +9,9 @@
 //     row 1  c1 a1       is stored as  c0 a0 b0 c1 a1 c2,  with the widths 3, 2, 1 and 0.
 //     row 2  c2
 
+import masks { Lane32 }
 import ./calendar { Calendar }
-import ./rules { StageId }
+import ./rules { StageId, max_stages }
 
 pub type Action = enter(StageId) | pause | resume
 
@@ -150,4 +151,28 @@ internal inline fn load_row<T: Plain>(
   }
 
   row
+}
+
+// Looks up each lane's stage in a table. Any code that isn't a stage gets `other`.
+internal inline fn look_up<T: Plain>(
+  by_stage: [T; max_stages],
+  codes: [u8; lane_count],
+  other: T,
+) -> [T; lane_count] {
+  var row = [other; lane_count]
+  for k in 0..lane_count {
+    // Both sides of the `if` are computed, so the index has to be in range either way.
+    row[k] = if codes[k] < max_stages { by_stage[Int(codes[k] & (max_stages - 1))] } else { other }
+  }
+
+  row
+}
+
+// Visits the lanes that pass a test. The test runs on all of them at once.
+internal inline fn each_lane_where(is_set: fn(Lane32) -> Bool, visit: fn(Lane32)) {
+  var mask: u64 = masks.bitmask_x32(is_set)
+  while mask != 0 {
+    visit(masks.first_set_bit(mask))
+    mask = masks.clear_first_set_bit(mask)
+  }
 }

@@ -3,8 +3,11 @@
 
 pub module
 
-import ./batch
-import ./calendar
+import parallel
+import ./batch { Batch, leads_per_batch }
+import ./calendar { Calendar, can_cover }
+import ./moves { MoveTables, check_moves }
+import ./report
 import ./rules
 
 pub type Rules = rules.Rules
@@ -22,3 +25,50 @@ pub type Weekday = calendar.Weekday
 pub type Event = batch.Event
 pub type Action = batch.Action
 pub type UnknownStage = batch.UnknownStage
+
+pub type Report = report.Report
+pub type IllegalJump = moves.IllegalJump
+pub type Bounce = moves.Bounce
+pub type RefusedPause = moves.RefusedPause
+
+// Leads' events, converted to working minutes and packed into lanes, ready to replay.
+pub type History { rules: Rules, calendar: Calendar, end_minute: u32, batches: List<Batch> }
+
+pub data UnsupportedPeriod { earliest: Moment, as_of: Moment }
+
+UnsupportedPeriod is Shown {
+  fn text(self) -> Text {
+    "can't replay {@earliest} to {@as_of}: the limit is 8,000 years, within the years 0 to 9999"
+  }
+}
+
+// Takes each lead's events, in any order. The replay stops at `as_of`, so later events are left
+// out, and a lead that's still open is counted up to then.
+pub fn History.new(
+  take rules: Rules,
+  hours: WorkingHours,
+  leads: [List<Event>],
+  as_of: Moment,
+) -> History fails UnknownStage | UnsupportedPeriod {
+  var batches = parallel.filled_by(leads.size.ceil_div(leads_per_batch), i => {
+    first = i * leads_per_batch
+    Batch.pack(leads[first..].first_items(leads_per_batch), first, rules.stages.size, as_of)
+  })
+
+  earliest = batches.map(batch => batch.earliest).min() else as_of
+  if not can_cover(earliest, as_of) { fail UnsupportedPeriod { earliest, as_of } }
+
+  calendar = Calendar.new(hours, earliest, as_of)
+  batches.parallel_each((_, edit batch) => batch.count_minutes(calendar))
+  History { rules, end_minute: calendar.minutes_at(as_of), calendar, batches }
+}
+
+pub fn History.replay(self) -> Report {
+  move_tables = MoveTables.new(@rules)
+  findings = parallel.map(@batches, batch => check_moves(batch, move_tables))
+  Report {
+    illegal_jumps: findings.flat_map(found => found.illegal_jumps),
+    bounces: findings.flat_map(found => found.bounces),
+    refused_pauses: findings.flat_map(found => found.refused_pauses),
+  }
+}

@@ -1,0 +1,18 @@
+// What a replay found.
+
+import ./moves { Bounce, IllegalJump, RefusedPause }
+
+// A `lead` is a position in the list that was given to `History.new`. Each list is in order of
+// lead, and then of time.
+pub data Report {
+  illegal_jumps: List<IllegalJump>,
+  bounces: List<Bounce>,
+  refused_pauses: List<RefusedPause>,
+}
+
+// Lists each lead that bounced, once.
+pub fn Report.bounced_leads(self) -> List<Int> {
+  var leads = @bounces.map(bounce => bounce.lead)
+  leads.dedup()
+  leads
+}

@@ -1,0 +1,55 @@
+import handoff { Bounce, Event, IllegalJump, RefusedPause, Report, UnsupportedPeriod }
+import ./office { at, enter, history, pause, resume, stage, team }
+
+fn replay(leads: [List<Event>]) -> Report { history(leads, at("Thu 17:00")).replay() }
+
+test "an illegal jump is reported, and then followed" {
+  report =
+    replay([[enter("Mon 09:00", "New"), enter("Mon 20:00", "Contract"), enter("Tue 09:00", "Won")]])
+  expect report.illegal_jumps
+    == [IllegalJump { lead: 0, at: at("Mon 20:00"), from: stage("New"), to: stage("Contract") }]
+}
+
+test "a lead may start in any stage, and entering the same one again isn't a move" {
+  report = replay([[enter("Mon 09:00", "Contract"), enter("Mon 10:00", "Contract")]])
+  expect report.illegal_jumps.is_empty() and report.bounces.is_empty()
+}
+
+test "a lead bounces each time that it goes back to an earlier team" {
+  new = enter("Mon 09:00", "New")
+  demo = enter("Mon 10:00", "Demo")
+  back = enter("Tue 09:00", "New")
+  report = replay([
+    [new, demo, enter("Mon 11:00", "Contract")],
+    [new, demo, back, enter("Tue 10:00", "Demo")],
+    [new, enter("Mon 10:00", each("Nurture", "Lost")), back],
+    [new, demo, enter("Mon 11:00", "Lost"), back],
+  ])
+
+  expect report.bounced_leads() == [1, 3]
+  expect report.bounces == [
+    Bounce { lead: 1, at: at("Tue 09:00"), from: team("Sales"), to: team("Marketing") },
+    Bounce { lead: 1, at: at("Tue 10:00"), from: team("Marketing"), to: team("Sales") },
+    Bounce { lead: 3, at: at("Tue 09:00"), from: team("Sales"), to: team("Marketing") },
+  ]
+}
+
+test "a pause needs a stage with a pause rule" {
+  report = replay([
+    [pause("Mon 08:00"), enter("Mon 09:00", "New"), pause("Mon 10:00"), resume("Mon 11:00")],
+    [enter("Mon 09:00", "Demo"), pause("Mon 10:00")],
+  ])
+
+  expect report.refused_pauses == [
+    RefusedPause { lead: 0, at: at("Mon 08:00"), stage: none },
+    RefusedPause { lead: 0, at: at("Mon 10:00"), stage: stage("New") },
+  ]
+}
+
+test "a period that can't be counted is refused" {
+  (first_year, last_year) = each((-1, 2000), (9000, 10_001), (1, 9999))
+  first = Event { at: Moment.epoch() + (first_year - 1970) * 8766h, action: :enter(stage("New")) }
+  expect history([[first]], Moment.epoch() + (last_year - 1970) * 8766h) fails UnsupportedPeriod {
+    ..,
+  }
+}
