@@ -6,9 +6,11 @@ pub module
 import parallel
 import ./batch { Batch, leads_per_batch }
 import ./calendar { Calendar, can_cover }
+import ./clocks { ClockTables, run_clocks }
 import ./moves { MoveTables, check_moves }
 import ./report
 import ./rules
+import ./timesheet
 
 pub type Rules = rules.Rules
 pub type RulesError = rules.RulesError
@@ -30,6 +32,7 @@ pub type Report = report.Report
 pub type IllegalJump = moves.IllegalJump
 pub type Bounce = moves.Bounce
 pub type RefusedPause = moves.RefusedPause
+pub type Timesheet = timesheet.Timesheet
 
 // Leads' events, converted to working minutes and packed into lanes, ready to replay.
 pub type History { rules: Rules, calendar: Calendar, end_minute: u32, batches: List<Batch> }
@@ -66,9 +69,12 @@ pub fn History.new(
 pub fn History.replay(self) -> Report {
   move_tables = MoveTables.new(@rules)
   findings = parallel.map(@batches, batch => check_moves(batch, move_tables))
+  clock_tables = ClockTables.new(@rules)
+  pages = parallel.map(@batches, batch => run_clocks(batch, clock_tables, @end_minute))
   Report {
     illegal_jumps: findings.flat_map(found => found.illegal_jumps),
     bounces: findings.flat_map(found => found.bounces),
     refused_pauses: findings.flat_map(found => found.refused_pauses),
+    minutes: Timesheet { team_count: @rules.team_names.size, pages },
   }
 }

@@ -2,7 +2,7 @@
 // the clock, so a lane's whole state is four bytes, and each rule is a lookup in a table of bytes.
 
 import ./batch { Batch, each_lane_where, lane_count, load_row, look_up, no_stage, pause_code }
-import ./rules { Rules, StageId, TeamId, max_stages }
+import ./rules { Rules, StageId, TeamId, max_stages, no_team }
 
 // A move that the rules don't allow. The replay follows it all the same.
 pub data IllegalJump { lead: Int, at: Moment, from: StageId, to: StageId }
@@ -18,8 +18,6 @@ internal data Findings {
   bounces: List<Bounce> = [],
   refused_pauses: List<RefusedPause> = [],
 }
-
-const no_team: u8 = max_stages
 
 // For each stage, a set of stages or teams. Its 16 bits are split, since a shuffle looks up bytes.
 data SetTable { low: [u8; max_stages] = [0; max_stages], high: [u8; max_stages] = [0; max_stages] }

@@ -1,6 +1,7 @@
 // What a replay found.
 
 import ./moves { Bounce, IllegalJump, RefusedPause }
+import ./timesheet { Timesheet }
 
 // A `lead` is a position in the list that was given to `History.new`. Each list is in order of
 // lead, and then of time.
@@ -8,6 +9,7 @@ pub data Report {
   illegal_jumps: List<IllegalJump>,
   bounces: List<Bounce>,
   refused_pauses: List<RefusedPause>,
+  minutes: Timesheet,
 }
 
 // Lists each lead that bounced, once.
