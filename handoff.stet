@@ -7,6 +7,7 @@ import parallel
 import ./batch { Batch, leads_per_batch }
 import ./calendar { Calendar, can_cover }
 import ./clocks { ClockTables, run_clocks }
+import ./deadlines
 import ./moves { MoveTables, check_moves }
 import ./report
 import ./rules
@@ -28,7 +29,12 @@ pub type Event = batch.Event
 pub type Action = batch.Action
 pub type UnknownStage = batch.UnknownStage
 
+pub type Deadlines = deadlines.Deadlines
+pub type DeadlinesError = deadlines.DeadlinesError
+
 pub type Report = report.Report
+pub type Miss = deadlines.Miss
+pub type DeadlineKind = deadlines.DeadlineKind
 pub type IllegalJump = moves.IllegalJump
 pub type Bounce = moves.Bounce
 pub type RefusedPause = moves.RefusedPause
@@ -66,15 +72,19 @@ pub fn History.new(
   History { rules, end_minute: calendar.minutes_at(as_of), calendar, batches }
 }
 
-pub fn History.replay(self) -> Report {
+pub fn History.replay(self, deadlines: Deadlines = Deadlines {}) -> Report fails DeadlinesError {
+  clock_tables = ClockTables.new(@rules, deadlines)
+  timed = parallel.map(@batches, batch => run_clocks(batch, clock_tables, @calendar, @end_minute))
   move_tables = MoveTables.new(@rules)
   findings = parallel.map(@batches, batch => check_moves(batch, move_tables))
-  clock_tables = ClockTables.new(@rules)
-  pages = parallel.map(@batches, batch => run_clocks(batch, clock_tables, @end_minute))
   Report {
+    misses: timed.flat_map(results => results.misses),
     illegal_jumps: findings.flat_map(found => found.illegal_jumps),
     bounces: findings.flat_map(found => found.bounces),
     refused_pauses: findings.flat_map(found => found.refused_pauses),
-    minutes: Timesheet { team_count: @rules.team_names.size, pages },
+    minutes: Timesheet {
+      team_count: @rules.team_names.size,
+      pages: timed.map(results => results.page),
+    },
   }
 }

@@ -1,11 +1,14 @@
 // What a replay found.
 
+import ./deadlines { Miss }
 import ./moves { Bounce, IllegalJump, RefusedPause }
 import ./timesheet { Timesheet }
 
 // A `lead` is a position in the list that was given to `History.new`. Each list is in order of
 // lead, and then of time.
 pub data Report {
+  // A lead's overall deadline comes after its visits.
+  misses: List<Miss>,
   illegal_jumps: List<IllegalJump>,
   bounces: List<Bounce>,
   refused_pauses: List<RefusedPause>,

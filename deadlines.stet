@@ -1,0 +1,51 @@
+// Deadlines, and what's reported when one is missed.
+
+import ./rules { Rules, StageId, TeamId }
+
+// These count working minutes, apart from paused ones. Taking exactly that long is on time.
+pub data Deadlines {
+  // For the whole time that a lead is open.
+  overall: u32? = none,
+  // For each visit to a stage, by the stage's name.
+  stages: Map<Text, u32> = Map(),
+}
+
+pub type DeadlinesError = unknown_stage(Text) | closed_stage(Text) | zero_minutes
+
+DeadlinesError is Shown {
+  fn text(self) -> Text {
+    match self {
+      :unknown_stage(name) => "there's a deadline for {name}, but no stage has that name"
+      :closed_stage(name) => "{name} has a deadline, but no team to meet it"
+      :zero_minutes => "a deadline has to allow at least a minute"
+    }
+  }
+}
+
+// Returns each stage's deadline, in the order of the rules.
+internal fn Deadlines.resolve(self, rules: Rules) -> List<u32?> fails DeadlinesError {
+  // A miss is charged to whoever held the last allowed minute, so there has to be one.
+  if @overall == 0 or @stages.any((_, minutes) => minutes == 0) { fail :zero_minutes }
+
+  for name, _ in @stages {
+    stage = rules.stage(name) else fail :unknown_stage(name)
+    if rules.stages[Int(stage)].team is none { fail :closed_stage(name) }
+  }
+
+  rules.stages.map(stage => @stages.get(stage.name))
+}
+
+// Says which of a lead's deadlines is meant. A visit to a stage is known by the time that it began.
+pub type DeadlineKind = visit(Moment) | overall
+
+pub data Miss {
+  lead: Int,
+  kind: DeadlineKind,
+  // When the last allowed minute ended.
+  due: Moment,
+  // Where the lead was during that minute, and who held it.
+  stage: StageId,
+  team: TeamId,
+  // How long the clock ran past the deadline, whoever held the lead afterward.
+  minutes_late: u32,
+}
