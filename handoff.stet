@@ -7,6 +7,7 @@ import parallel
 import ./batch { Batch, leads_per_batch }
 import ./calendar { Calendar, can_cover }
 import ./clocks { ClockTables, run_clocks }
+import ./comparison { compare_misses, join_comparisons }
 import ./deadlines
 import ./moves { MoveTables, check_moves }
 import ./report
@@ -39,6 +40,10 @@ pub type IllegalJump = moves.IllegalJump
 pub type Bounce = moves.Bounce
 pub type RefusedPause = moves.RefusedPause
 pub type Timesheet = timesheet.Timesheet
+
+pub type Comparison = comparison.Comparison
+pub type TeamChange = comparison.TeamChange
+pub type Reassignment = comparison.Reassignment
 
 // Leads' events, converted to working minutes and packed into lanes, ready to replay.
 pub type History { rules: Rules, calendar: Calendar, end_minute: u32, batches: List<Batch> }
@@ -87,4 +92,19 @@ pub fn History.replay(self, deadlines: Deadlines = Deadlines {}) -> Report fails
       pages: timed.map(results => results.page),
     },
   }
+}
+
+// Shows what would have been missed under other deadlines, had everyone acted just as they did.
+pub fn History.compare(self, current: Deadlines, proposed: Deadlines) -> Comparison
+    fails DeadlinesError {
+  current_tables = ClockTables.new(@rules, current)
+  proposed_tables = ClockTables.new(@rules, proposed)
+  teams = @rules.teams()
+  parts = parallel.map(@batches, batch => {
+    before = run_clocks(batch, current_tables, @calendar, @end_minute)
+    after = run_clocks(batch, proposed_tables, @calendar, @end_minute)
+    compare_misses(teams, before.misses, after.misses)
+  })
+
+  join_comparisons(teams, parts)
 }

@@ -1,7 +1,8 @@
 // Compares the package with the plain replay, on random rules, hours and leads.
 
 import handoff {
-  Action, Deadlines, Event, History, PauseRule, Rules, Shift, Stage, StageId, Weekday, WorkingHours,
+  Action, Deadlines, Event, History, Miss, PauseRule, Rules, Shift, Stage, StageId, Weekday,
+  WorkingHours,
 }
 import random { Rng }
 import time { Date }
@@ -154,5 +155,36 @@ test "no open minute is lost, and nobody is charged for a lead that they didn't 
   for miss in report.misses {
     expect holder_before(setup, events, miss.due) == Rules.new(setup.stages).team_name(miss.team)
     expect working_minutes.has(miss.due - 1m)
+  }
+}
+
+fn counterpart(misses: [Miss], miss: Miss) -> Miss? {
+  misses.first_where(other => other.lead == miss.lead and other.kind == miss.kind)
+}
+
+test "a comparison is the difference between two replays, which differ only in misses" (seed: u64) {
+  var rng = random.new(seed)
+  setup = any_setup(edit rng)
+  current = any_deadlines(edit rng, setup)
+  proposed = any_deadlines(edit rng, setup)
+  lead_count = if rng.chance(0.1) { 1100 } else { rng.below(70) }
+  history = history_of(setup, List.filled_by(lead_count, _ => any_lead(edit rng, setup)))
+  before = history.replay(current)
+  after = history.replay(proposed)
+  expect handoff.Report { ..before, misses: after.misses } == after
+
+  change = history.compare(current, proposed)
+  expect change.added == after.misses.filter(miss => counterpart(before.misses, miss) is none)
+  expect change.cleared == before.misses.filter(miss => counterpart(after.misses, miss) is none)
+
+  pairs =
+    before.misses.filter_map(miss => counterpart(after.misses, miss).map(other => (miss, other)))
+  expect change.reassigned.map(each => (each.current, each.proposed))
+    == pairs.filter(((a, b)) => a.team != b.team)
+
+  expect change.teams.map(row => row.team) == Rules.new(setup.stages).teams()
+  for row in change.teams {
+    expect row.current == before.misses.count(miss => miss.team == row.team)
+    expect row.proposed == after.misses.count(miss => miss.team == row.team)
   }
 }

@@ -1,4 +1,4 @@
-import handoff { Deadlines, DeadlinesError, Event, Miss }
+import handoff { Deadlines, DeadlinesError, Event, Miss, TeamChange }
 import ./office { at, enter, history, pause, resume, stage, team }
 
 fn misses(deadlines: Deadlines, events: List<Event>) -> List<Miss> {
@@ -85,4 +85,24 @@ test "a deadline that couldn't be charged to anyone is refused" {
   expect misses(for_stage("Trial", 60), []) fails DeadlinesError.unknown_stage("Trial")
   expect misses(for_stage("Won", 60), []) fails :closed_stage("Won")
   expect misses(each(for_stage("New", 0), Deadlines { overall: 0 }), []) fails :zero_minutes
+}
+
+test "other deadlines clear some misses, add some and move some to another team" {
+  opened = enter("Mon 09:00", "New")
+  demo = enter("Mon 11:00", "Demo")
+  leads: List<List<Event>> = [
+    [opened, enter("Mon 11:00", "Lost")],
+    [opened, demo, enter("Mon 13:00", "Lost")],
+  ]
+  proposed = Deadlines { ..for_stage("Demo", 90), overall: 180 }
+  change = history(leads, at("Mon 17:00")).compare(Deadlines { overall: 60 }, proposed)
+
+  expect change.cleared is [cleared] and cleared.lead == 0
+  expect change.added is [added] and added.lead == 1 and added.due == at("Mon 12:30")
+  expect change.reassigned is [moved] and moved.proposed.due == at("Mon 12:00")
+  expect change.teams == [
+    TeamChange { team: team("Marketing"), current: 2, proposed: 0 },
+    TeamChange { team: team("Sales"), current: 0, proposed: 2 },
+    TeamChange { team: team("Legal"), current: 0, proposed: 0 },
+  ]
 }
