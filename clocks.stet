@@ -124,8 +124,8 @@ internal simd fn run_clocks(
 
       for team in 0..u8(tables.team_count) {
         for k in 0..lane_count {
-          held = lanes.held[k] - held_before[k]
-          by_team[team][k] += if teams[k] == team { held } else { 0 }
+          held = lanes.held[k] -% held_before[k]
+          by_team[team][k] +%= if teams[k] == team { held } else { 0 }
         }
       }
 

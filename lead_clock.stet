@@ -15,11 +15,16 @@ internal data LeadClock {
   pause_left: u32,
   // The minutes held in this visit to the stage.
   visit_held: u32,
-  // Where `now` and `stage` stood when a clock reached its deadline. That only becomes a miss if
-  // the clock runs on.
+  // Where `now` and `stage` stood when a clock reached its deadline, which becomes a miss if the
+  // clock runs on. Until it's reached, each step overwrites these, and they mean nothing.
   visit_due: u32,
   overall_due: u32,
   overall_stage: u8,
+}
+
+// No count is ahead of the calendar, so none can overflow.
+internal spec fn LeadClock.is_sound(self) -> Bool {
+  @held + @paused <= @now and @visit_held <= @held
 }
 
 // Lets time pass, with no event.
@@ -30,49 +35,55 @@ internal inline fn LeadClock.run_until(
   visit_deadline: u32,
   overall_deadline: u32,
 ) -> LeadClock {
+  spec is_in_order = @is_sound() and @now <= now
+
+  claim result.now == now and result.stage == @stage
+  claim if is_in_order {
+    result.is_sound() and result.held >= @held and result.paused >= @paused
+  }
+
   // Every minute of an open lead is either held or paused, and a closed lead's is neither.
-  claim (result.held - @held) + (result.paused - @paused) == if is_open { now - @now } else { 0 }
-  claim result.held >= @held and result.paused >= @paused and result.now == now
+  claim if is_in_order {
+    (result.held - @held) + (result.paused - @paused) == if is_open { now - @now } else { 0 }
+  }
 
   // Minutes are only excused during a pause, and come out of its allowance.
   claim @is_paused or result.paused == @paused
-  claim result.paused + result.pause_left == @paused + @pause_left
+  claim if is_in_order { result.paused + result.pause_left == @paused + @pause_left }
 
   // The visit's clock runs with the overall one.
-  claim result.visit_held - @visit_held == result.held - @held and result.stage == @stage
+  claim if is_in_order { result.visit_held - @visit_held == result.held - @held }
 
   // The overall deadline is charged to the stage where the clock reaches it, and never to another.
-  claim if @held < overall_deadline <= result.held {
+  claim if is_in_order and @held < overall_deadline <= result.held {
     result.overall_stage == @stage and @now < result.overall_due <= now
-  } else {
+  }
+
+  claim if @held >= overall_deadline {
     result.overall_stage == @overall_stage and result.overall_due == @overall_due
   }
 
-  elapsed = now - @now
-  open = if is_open { elapsed } else { 0 }
+  // Overflow guards would cost more than the arithmetic, and the claims show that no count wraps.
+  open = if is_open { now -% @now } else { 0 }
   paused = if @is_paused { min(open, @pause_left) } else { 0 }
-  held = open - paused
+  held = @held +% (open -% paused)
+  visit_held = @visit_held +% (open -% paused)
 
-  // Only an event starts a pause, so any paused minutes come before the held ones.
-  held_from = now - held
-  visit_left = minutes_left(@visit_held, visit_deadline)
-  overall_left = minutes_left(@held, overall_deadline)
-  reaches_visit = (0 < visit_left) & (visit_left <= held)
-  reaches_overall = (0 < overall_left) & (overall_left <= held)
+  // Only an event starts a pause, so the held minutes come last, and can be counted back from now.
+  visit_due = now -% (visit_held -% visit_deadline)
+  overall_due = now -% (held -% overall_deadline)
   LeadClock {
     ..self,
     now,
-    held: @held + held,
-    paused: @paused + paused,
-    pause_left: @pause_left - paused,
-    visit_held: @visit_held + held,
-    visit_due: if reaches_visit { held_from + visit_left } else { @visit_due },
-    overall_due: if reaches_overall { held_from + overall_left } else { @overall_due },
-    overall_stage: if reaches_overall { @stage } else { @overall_stage },
+    held,
+    paused: @paused +% paused,
+    pause_left: @pause_left -% paused,
+    visit_held,
+    visit_due: if @visit_held < visit_deadline { visit_due } else { @visit_due },
+    overall_due: if @held < overall_deadline { overall_due } else { @overall_due },
+    overall_stage: if @held < overall_deadline { @stage } else { @overall_stage },
   }
 }
-
-inline fn minutes_left(held: u32, deadline: u32) -> u32 { deadline - min(held, deadline) }
 
 // Applies an event. If it enters a stage, the other arguments are that stage's pause rule.
 internal inline fn LeadClock.apply(
@@ -81,6 +92,8 @@ internal inline fn LeadClock.apply(
   starts_paused: Bool,
   max_pause: u32,
 ) -> LeadClock {
+  claim if @is_sound() { result.is_sound() }
+
   // No event resets the overall clock, or gains or loses a minute.
   claim result.held == @held and result.paused == @paused and result.now == @now
 
