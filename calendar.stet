@@ -91,7 +91,7 @@ data Day { worked_before: u32, pattern: u32 }
 internal type Calendar { start: Moment, days: List<Day>, patterns: List<DayPattern> }
 
 // Working minutes are counted in 32-bit lanes. That's enough for 8,000 years without a break.
-internal const max_span = 8000 * 366 * 24h
+internal const max_span = 2_921_940 * 24h
 
 // Time zones only cover the years 0 to 9999.
 internal fn can_cover(first: Moment, last: Moment) -> Bool {
