@@ -16,3 +16,16 @@ SPEC.md leaves these open. Each has the answer that the package gives today.
 4. Nobody is charged for time outside working hours.
 5. A lead gets the answers that a plain replay of it would give, whichever leads are replayed with it.
 6. Trying other deadlines changes only what was missed, and never who held a lead or for how long.
+
+## Other rules
+- Seconds are dropped, so a minute belongs to whoever holds the lead as it ends.
+- Events may come in any order. Those with the same time keep the order given, and one at exactly `as_of` counts.
+- A lead opens when it first enters a stage with a team, and may start in any stage. One with no events has no minutes.
+- Entering the stage that a lead is already in does nothing.
+- A closed lead can reopen. Its overall clock carries on, without the time that it was closed, and its earlier teams still count for bounces.
+- Taking exactly the time allowed is on time. A deadline has to be at least a minute, and a closing stage can't have one.
+- A lead misses its overall deadline at most once, and a stage's at most once for each visit. `minutes_late` runs to the end of the visit, or of the lead's open time, or to `as_of`.
+- A pause ends when it's resumed, when the lead moves, or when the visit's `max_minutes` are used up. With `is_automatic`, it starts as the lead enters the stage.
+- A pause in a stage with no pause rule, or before any stage, is reported and stops no clock. Pausing a paused lead, or resuming a running one, does nothing.
+- Shifts may overlap. A holiday removes its whole local date, and an hour that the clocks repeat counts twice.
+- A history has to lie within the years 0 to 9999, which time zones cover, and span at most 8,000 years, which 32-bit lanes can count.
