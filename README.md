@@ -74,6 +74,6 @@ The proofs are about the two steps in lead_clock.stet that every lane runs: lett
 - The stage that's noted for the overall deadline is the one where the clock reached it, and no later step changes that.
 
 ## What's only tested
-Everything around those steps is only tested: converting times, sorting and packing events, the loops over lanes, giving held minutes and misses to the stage's team, exact due times, stages' deadlines, jumps, bounces and comparisons. Whole reports are compared with a plain replay that walks the wall clock a minute at a time (tests/plain.tests), on random rules, hours and leads.
+Everything around those steps is only tested: converting times, sorting and packing events, the loops over lanes, what an event does to the stage and the pause, giving held minutes and misses to the stage's team, exact due times, stages' deadlines, jumps, bounces and comparisons. Whole reports are compared with a plain replay that walks the wall clock a minute at a time (tests/plain.tests), on random rules, hours and leads.
 
 Bad rules, shifts, deadlines, stage ids in events, and periods are refused at run time, with an error that says why. Asking a report or the rules for a lead or an id that they don't have panics.

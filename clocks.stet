@@ -114,6 +114,8 @@ internal simd fn run_clocks(
   var page = List.filled(batch.lead_count * (tables.team_count + 1), u32(0)), misses = List<Miss>()
   for group in batch.groups {
     var lanes = Lanes {}, by_team = [[u32(0); lane_count]; max_stages], slot = group.first_slot
+
+    // For each lane, the first slot of the row in which its visit began.
     var entry_slots = [u32(0); lane_count]
     for width in group.widths {
       held_before = lanes.held
@@ -122,6 +124,7 @@ internal simd fn run_clocks(
       minutes = load_row(batch.minutes, slot, width, end_minute)
       lanes.run_until(minutes, teams, deadlines, tables.overall_deadline)
 
+      // A team's total is part of `held`, so it can't wrap either.
       for team in 0..u8(tables.team_count) {
         for k in 0..lane_count {
           held = lanes.held[k] -% held_before[k]

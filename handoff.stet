@@ -77,6 +77,7 @@ pub fn History.new(
   History { rules, end_minute: calendar.minutes_at(as_of), calendar, batches }
 }
 
+// Replays every lead against these deadlines. Without any, the report has everything but misses.
 pub fn History.replay(self, deadlines: Deadlines = Deadlines {}) -> Report fails DeadlinesError {
   clock_tables = ClockTables.new(@rules, deadlines)
   timed = parallel.map(@batches, batch => run_clocks(batch, clock_tables, @calendar, @end_minute))
