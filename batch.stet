@@ -1,6 +1,6 @@
-// Lays out leads' events so that one vector load fetches the next event of 32 leads.
+// Lays out leads' events so that one vector load fetches the next event of 16 leads.
 //
-// A batch's leads are sorted by how many events they have, and cut into groups of 32, with a lead
+// A batch's leads are sorted by how many events they have, and cut into groups of 16, with a lead
 // in each lane. A group's row n has each lead's nth event. Since the longest leads come first, the
 // lanes that have run out are always the last ones, and rows are stored without them.
 //
@@ -9,7 +9,8 @@
 //     row 1  c1 a1       is stored as  c0 a0 b0 c1 a1 c2,  with the widths 3, 2, 1 and 0.
 //     row 2  c2
 
-import masks { Lane32 }
+import masks { Lane16, Lane64 }
+import parallel
 import ./calendar { Calendar }
 import ./rules { StageId, max_stages }
 
@@ -24,7 +25,7 @@ UnknownStage is Shown {
   fn text(self) -> Text { "lead {@lead} enters a stage that isn't in the rules" }
 }
 
-internal const lane_count = 32
+internal const lane_count = 16
 
 // That's enough to find groups of similar length, and few enough to pack inside a core's cache.
 internal const leads_per_batch = 1024
@@ -169,10 +170,37 @@ internal inline fn look_up<T: Plain>(
 }
 
 // Visits the lanes that pass a test. The test runs on all of them at once.
-internal inline fn each_lane_where(is_set: fn(Lane32) -> Bool, visit: fn(Lane32)) {
-  var mask: u64 = masks.bitmask_x32(is_set)
-  while mask != 0 {
-    visit(masks.first_set_bit(mask))
-    mask = masks.clear_first_set_bit(mask)
+internal inline fn each_lane_where(is_set: fn(Lane16) -> Bool, visit: fn(Lane16)) {
+  each_bit(masks.bitmask_x16(is_set), k => visit(k))
+}
+
+internal inline fn each_bit(mask: u64, visit: fn(Lane64)) {
+  var rest = mask
+  while rest != 0 {
+    visit(masks.first_set_bit(rest))
+    rest = masks.clear_first_set_bit(rest)
   }
+}
+
+// Makes one list, in which each batch writes its own part. `write` also gets the batch's first
+// lead. `blank` should be all zeros, since only then is a long list quick to fill.
+internal inline fn join_batches<B: Any, T: Plain>(
+  batches: [B],
+  blank: T,
+  count: fn(B) -> Size,
+  write: pure fn(B, Size, edit [T]),
+) -> List<T> {
+  var bounds = List.filled(batches.size + 1, 0)
+  for i, batch in batches { bounds[i + 1] = bounds[i] + count(batch) }
+
+  var joined = List.filled(bounds[batches.size], blank)
+  if not joined.is_empty() {
+    parallel.parts(
+      edit joined,
+      bounds,
+      (i, edit out) => write(batches[i], i * leads_per_batch, edit out),
+    )
+  }
+
+  joined
 }

@@ -27,7 +27,7 @@ test "one long lead takes no room in the other lanes" {
   leads = List.filled_by(40, i => List.filled(if i == 7 { 500 } else { 1 }, enters(0, 0)))
   batch = Batch.pack(leads, 0, 1, minute(0))
   expect batch.codes.size == 539 + lane_count
-  expect batch.groups.map(group => group.first_slot) == [0, 531]
+  expect batch.groups.map(group => group.first_slot) == [0, 515, 531]
 }
 
 test "a stage that the rules don't have is refused" {

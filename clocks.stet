@@ -1,33 +1,23 @@
-// Runs the clocks of 32 leads at a time. lead_clock.stet says what happens in each lane.
+// Runs the clocks of 16 leads at a time. lead_clock.stet says what happens in each lane.
 
-import masks { Lane32 }
-import ./batch { Batch, Group, each_lane_where, lane_count, load_row, look_up, no_stage }
-import ./calendar { Calendar }
-import ./deadlines { Deadlines, Miss }
+import masks { Lane16 }
+import cpu/simd512
+import ./batch { Batch, lane_count, load_row, look_up, no_stage, pause_code }
+import ./deadlines { Limits, unlimited }
 import ./lead_clock { LeadClock, is_move }
-import ./rules { Rules, StageId, TeamId, max_stages, no_team }
+import ./rules { Rules, StageId, TeamCount, TeamId, max_stages, no_team }
 
-// No calendar has this many working minutes.
-const unlimited = u32.max_value()
-
-internal type ClockTables {
-  team_count: Size,
+internal data ClockTables {
+  team_count: TeamCount,
+  end_minute: u32,
   team: [u8; max_stages] = [no_team; max_stages],
   starts_paused: [u8; max_stages] = [0; max_stages],
   max_pause: [u32; max_stages] = [0; max_stages],
-  visit_deadline: [u32; max_stages] = [unlimited; max_stages],
-  overall_deadline: u32,
 }
 
-internal fn ClockTables.new(rules: Rules, deadlines: Deadlines) -> ClockTables {
-  visit_deadlines = deadlines.resolve(rules)
-  var tables = ClockTables {
-    team_count: rules.team_names.size,
-    overall_deadline: deadlines.overall else unlimited,
-  }
-
+internal fn ClockTables.new(rules: Rules, end_minute: u32) -> ClockTables {
+  var tables = ClockTables { team_count: rules.team_names.size, end_minute }
   for i, stage in rules.stages {
-    tables.visit_deadline[i] = visit_deadlines[i] else unlimited
     if stage.team is some(team) { tables.team[i] = u8(team) }
     if stage.pause is some(pause) {
       tables.starts_paused[i] = u8(pause.is_automatic)
@@ -38,21 +28,21 @@ internal fn ClockTables.new(rules: Rules, deadlines: Deadlines) -> ClockTables {
   tables
 }
 
+// The stage has to be an open one.
+internal inline fn ClockTables.holder(self, stage: StageId) -> TeamId { TeamId(@team[Int(stage)]) }
+
 // A LeadClock for each lane, stored by field so that each field is a vector.
 type Lanes {
   stage: [u8; lane_count] = [no_stage; lane_count],
-  now: [u32; lane_count] = [0; lane_count],
+  now: [u32; lane_count],
   held: [u32; lane_count] = [0; lane_count],
   paused: [u32; lane_count] = [0; lane_count],
   is_paused: [Bool; lane_count] = [false; lane_count],
   pause_left: [u32; lane_count] = [0; lane_count],
   visit_held: [u32; lane_count] = [0; lane_count],
-  visit_due: [u32; lane_count] = [0; lane_count],
-  overall_due: [u32; lane_count] = [0; lane_count],
-  overall_stage: [u8; lane_count] = [no_stage; lane_count],
 }
 
-inline fn Lanes.get(self, k: Lane32) -> LeadClock {
+inline fn Lanes.get(self, k: Lane16) -> LeadClock {
   LeadClock {
     stage: @stage[k],
     now: @now[k],
@@ -61,13 +51,10 @@ inline fn Lanes.get(self, k: Lane32) -> LeadClock {
     is_paused: @is_paused[k],
     pause_left: @pause_left[k],
     visit_held: @visit_held[k],
-    visit_due: @visit_due[k],
-    overall_due: @overall_due[k],
-    overall_stage: @overall_stage[k],
   }
 }
 
-inline fn Lanes.set(edit self, k: Lane32, clock: LeadClock) {
+inline fn Lanes.set(edit self, k: Lane16, clock: LeadClock) {
   @stage[k] = clock.stage
   @now[k] = clock.now
   @held[k] = clock.held
@@ -75,22 +62,10 @@ inline fn Lanes.set(edit self, k: Lane32, clock: LeadClock) {
   @is_paused[k] = clock.is_paused
   @pause_left[k] = clock.pause_left
   @visit_held[k] = clock.visit_held
-  @visit_due[k] = clock.visit_due
-  @overall_due[k] = clock.overall_due
-  @overall_stage[k] = clock.overall_stage
 }
 
-inline fn Lanes.run_until(
-  edit self,
-  minutes: [u32; lane_count],
-  teams: [u8; lane_count],
-  visit_deadlines: [u32; lane_count],
-  overall_deadline: u32,
-) {
-  for k in 0..lane_count {
-    is_open = teams[k] != no_team
-    @set(k, @get(k).run_until(minutes[k], is_open, visit_deadlines[k], overall_deadline))
-  }
+inline fn Lanes.run_until(edit self, minutes: [u32; lane_count], teams: [u8; lane_count]) {
+  for k in 0..lane_count { @set(k, @get(k).run_until(minutes[k], teams[k] != no_team)) }
 }
 
 inline fn Lanes.apply(edit self, tables: ClockTables, codes: [u8; lane_count]) {
@@ -101,28 +76,95 @@ inline fn Lanes.apply(edit self, tables: ClockTables, codes: [u8; lane_count]) {
   }
 }
 
-// `page` is the batch's part of the Timesheet. `misses` is in order of lead, and a lead's visits
-// come in order of time, before its overall deadline.
-internal data ClockResults { page: List<u32>, misses: List<Miss> }
+// These bits mark the slots that belong on the shortlist, for a visit's clock or the overall one.
+internal const visit_mark: u8 = 1
+internal const stint_mark: u8 = 2
 
+// This one says that the next event is a pause.
+internal const pause_mark: u8 = 16
+
+// For each slot, how its lead's clocks stood when the next event came.
+internal data Trace {
+  marks: List<u8>,
+  lead: List<u16>,
+  stage: List<u8>,
+  now: List<u32>,
+  held: List<u32>,
+  visit_held: List<u32>,
+  // The slot of the event that began the visit.
+  entry_slot: List<u32>,
+  // This has an item for each lead, and not for each slot.
+  outcomes: List<Outcome>,
+}
+
+// `last_team` held every minute of the overall clock after `last_handoff`.
+internal data Outcome {
+  held: u32 = 0,
+  last_handoff: u32 = 0,
+  last_team: u8 = 0,
+  visit_marks: u32 = 0,
+  stint_marks: u32 = 0,
+}
+
+fn Trace.new(slot_count: Size, lead_count: Size) -> Trace {
+  Trace {
+    marks: List.filled(slot_count.round_up(64), 0),
+    lead: List.filled(slot_count, 0),
+    stage: List.filled(slot_count, 0),
+    now: List.filled(slot_count, 0),
+    held: List.filled(slot_count, 0),
+    visit_held: List.filled(slot_count, 0),
+    entry_slot: List.filled(slot_count, 0),
+    outcomes: List.filled(lead_count, Outcome {}),
+  }
+}
+
+// The lanes past the row's width land in later slots, which later rows overwrite.
+inline fn store_row<T: Plain>(edit column: [T], slot: Size, row: [T; lane_count]) {
+  edit stored = column[slot..slot + lane_count]
+  for k in 0..lane_count { stored[k] = row[k] }
+}
+
+// `page` is the batch's part of the Timesheet.
 internal simd fn run_clocks(
   batch: Batch,
   tables: ClockTables,
-  calendar: Calendar,
-  end_minute: u32,
-) -> ClockResults {
-  var page = List.filled(batch.lead_count * (tables.team_count + 1), u32(0)), misses = List<Miss>()
+  floors: Limits,
+  edit page: [u32],
+) -> Trace {
+  simd512.enable()
+  var trace = Trace.new(batch.codes.size, batch.lead_count)
+  var by_team = [[u32(0); lane_count]; max_stages + 1]
   for group in batch.groups {
-    var lanes = Lanes {}, by_team = [[u32(0); lane_count]; max_stages], slot = group.first_slot
+    var slot = group.first_slot, leads = [u16(0); lane_count]
+    leads[..group.leads.size].copy_from(group.leads)
+    for team in 0..tables.team_count { by_team[team] = [0; lane_count] }
 
-    // For each lane, the first slot of the row in which its visit began.
+    var codes = load_row(batch.codes, slot, group.widths[0], no_stage)
+    var lanes = Lanes { now: load_row(batch.minutes, slot, group.widths[0], tables.end_minute) }
+    var last_teams = [no_team; lane_count], last_handoffs = [u32(0); lane_count]
+    var visit_marks = [u32(0); lane_count], stint_marks = [u32(0); lane_count]
     var entry_slots = [u32(0); lane_count]
-    for width in group.widths {
+    for row in 1..group.widths.size {
+      row_slot = u32(slot)
+      for k in 0..lane_count {
+        entry_slots[k] = if is_move(lanes.stage[k], codes[k]) {
+          row_slot +% u32(k)
+        } else {
+          entry_slots[k]
+        }
+      }
+
+      lanes.apply(tables, codes)
+
+      next_slot = slot + group.widths[row - 1]
+      codes = load_row(batch.codes, next_slot, group.widths[row], no_stage)
       held_before = lanes.held
-      deadlines = look_up(tables.visit_deadline, lanes.stage, unlimited)
       teams = look_up(tables.team, lanes.stage, no_team)
-      minutes = load_row(batch.minutes, slot, width, end_minute)
-      lanes.run_until(minutes, teams, deadlines, tables.overall_deadline)
+      lanes.run_until(
+        load_row(batch.minutes, next_slot, group.widths[row], tables.end_minute),
+        teams,
+      )
 
       // A team's total is part of `held`, so it can't wrap either.
       for team in 0..u8(tables.team_count) {
@@ -132,61 +174,54 @@ internal simd fn run_clocks(
         }
       }
 
-      // A visit is judged as it ends, when it's known how late it was.
-      codes = load_row(batch.codes, slot, width, no_stage)
-      each_lane_where(
-        k => is_move(lanes.stage[k], codes[k]) & (lanes.visit_held[k] > deadlines[k]),
-        k => {
-          misses.push(Miss {
-            lead: batch.first_lead + group.leads[k],
-            kind: :visit(batch.times[entry_slots[k] + k]),
-            due: calendar.time_reaching(lanes.visit_due[k]),
-            stage: StageId(lanes.stage[k]),
-            team: TeamId(teams[k]),
-            minutes_late: lanes.visit_held[k] - deadlines[k],
-          })
-        },
-      )
-
-      row_slot = u32(slot)
+      visit_floors = look_up(floors.visit, lanes.stage, unlimited)
+      var marks = [u8(0); lane_count]
       for k in 0..lane_count {
-        entry_slots[k] = if is_move(lanes.stage[k], codes[k]) { row_slot } else { entry_slots[k] }
+        was_held = lanes.held[k] != held_before[k]
+        last_handoffs[k] = if was_held & (teams[k] != last_teams[k]) {
+          held_before[k]
+        } else {
+          last_handoffs[k]
+        }
+
+        last_teams[k] = if was_held { teams[k] } else { last_teams[k] }
+
+        stops = is_move(lanes.stage[k], codes[k]) | (codes[k] == pause_code)
+        is_visit = stops & (lanes.visit_held[k] >= visit_floors[k])
+        is_stint = was_held & (lanes.held[k] >= floors.overall)
+        visit_marks[k] +%= u32(is_visit)
+        stint_marks[k] +%= u32(is_stint)
+        marks[k] = (if is_visit { visit_mark } else { 0 })
+          | (if is_stint { stint_mark } else { 0 })
+          | (if codes[k] == pause_code { pause_mark } else { 0 })
       }
 
-      lanes.apply(tables, codes)
-      slot += width
+      store_row(edit trace.marks, slot, marks)
+      store_row(edit trace.lead, slot, leads)
+      store_row(edit trace.stage, slot, lanes.stage)
+      store_row(edit trace.now, slot, lanes.now)
+      store_row(edit trace.held, slot, lanes.held)
+      store_row(edit trace.visit_held, slot, lanes.visit_held)
+      store_row(edit trace.entry_slot, slot, entry_slots)
+      slot = next_slot
     }
 
-    each_lane_where(
-      k => lanes.held[k] > tables.overall_deadline,
-      k => {
-        misses.push(Miss {
-          lead: batch.first_lead + group.leads[k],
-          kind: :overall,
-          due: calendar.time_reaching(lanes.overall_due[k]),
-          stage: StageId(lanes.overall_stage[k]),
-          team: TeamId(tables.team[lanes.overall_stage[k]]),
-          minutes_late: lanes.held[k] - tables.overall_deadline,
-        })
-      },
-    )
+    by_team[tables.team_count] = lanes.paused
+    line_size = tables.team_count + 1
+    held = lanes.held
+    for k, lead in group.leads {
+      edit line = page.chunk(lead, line_size)
+      for column in 0..line_size { line[column] = by_team[column][k] }
 
-    write_lines(edit page, group, by_team[..tables.team_count], lanes.paused)
+      trace.outcomes[lead] = Outcome {
+        held: held[k],
+        last_handoff: last_handoffs[k],
+        last_team: last_teams[k],
+        visit_marks: visit_marks[k],
+        stint_marks: stint_marks[k],
+      }
+    }
   }
 
-  misses.sort_by_int(miss => miss.lead)
-  ClockResults { page, misses }
-}
-
-fn write_lines(
-  edit page: [u32],
-  group: Group,
-  by_team: [[u32; lane_count]],
-  paused: [u32; lane_count],
-) {
-  for k, lead in group.leads {
-    start = lead * (by_team.size + 1)
-    for team, minutes in by_team { page[start + team] = minutes[k] }
-    page[start + by_team.size] = paused[k]
-  }
+  trace
 }

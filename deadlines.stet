@@ -1,6 +1,6 @@
 // Deadlines, and what's reported when one is missed.
 
-import ./rules { Rules, StageId, TeamId }
+import ./rules { Rules, StageId, TeamId, max_stages }
 
 // These count working minutes, apart from paused ones. Taking exactly that long is on time.
 pub data Deadlines {
@@ -22,8 +22,23 @@ DeadlinesError is Shown {
   }
 }
 
-// Returns each stage's deadline, in the order of the rules.
-internal fn Deadlines.resolve(self, rules: Rules) -> List<u32?> fails DeadlinesError {
+// No calendar has this many working minutes.
+internal const unlimited = u32.max_value()
+
+// Deadlines whose stages have been looked up.
+internal data Limits {
+  visit: [u32; max_stages] = [unlimited; max_stages],
+  overall: u32 = unlimited,
+}
+
+// Takes the shorter of each pair of deadlines.
+internal fn Limits.stricter(self, other: Limits) -> Limits {
+  var limits = Limits { overall: min(@overall, other.overall) }
+  for stage in 0..max_stages { limits.visit[stage] = min(@visit[stage], other.visit[stage]) }
+  limits
+}
+
+internal fn Deadlines.resolve(self, rules: Rules) -> Limits fails DeadlinesError {
   // A miss is charged to whoever held the last allowed minute, so there has to be one.
   if @overall == 0 or @stages.any((_, minutes) => minutes == 0) { fail :zero_minutes }
 
@@ -32,7 +47,9 @@ internal fn Deadlines.resolve(self, rules: Rules) -> List<u32?> fails DeadlinesE
     if rules.stages[Int(stage)].team is none { fail :closed_stage(name) }
   }
 
-  rules.stages.map(stage => @stages.get(stage.name))
+  var limits = Limits { overall: @overall else unlimited }
+  for i, stage in rules.stages { limits.visit[i] = @stages.get(stage.name) else unlimited }
+  limits
 }
 
 // Says which of a lead's deadlines is meant. A visit to a stage is known by the time that it began.

@@ -6,12 +6,14 @@ pub module
 import parallel
 import ./batch { Batch, leads_per_batch }
 import ./calendar { Calendar, can_cover }
+import ./changes { find_changes }
 import ./clocks { ClockTables, run_clocks }
-import ./comparison { compare_misses, join_comparisons }
-import ./deadlines
+import ./comparison { join_changes }
+import ./deadlines { Limits }
 import ./moves { MoveTables, check_moves }
 import ./report
 import ./rules
+import ./shortlist { Shortlist, lowest_floors }
 import ./timesheet
 
 pub type Rules = rules.Rules
@@ -45,8 +47,17 @@ pub type Comparison = comparison.Comparison
 pub type TeamChange = comparison.TeamChange
 pub type Reassignment = comparison.Reassignment
 
-// Leads' events, converted to working minutes and packed into lanes, ready to replay.
-pub type History { rules: Rules, calendar: Calendar, end_minute: u32, batches: List<Batch> }
+// Leads' events, and everything about them that doesn't depend on deadlines.
+pub type History {
+  rules: Rules,
+  calendar: Calendar,
+  clock_tables: ClockTables,
+  batches: List<Batch>,
+  // There's a shortlist for each batch, and they all have these floors.
+  floors: Limits,
+  shortlists: List<Shortlist>,
+  minutes: Timesheet,
+}
 
 pub data UnsupportedPeriod { earliest: Moment, as_of: Moment }
 
@@ -74,38 +85,66 @@ pub fn History.new(
 
   calendar = Calendar.new(hours, earliest, as_of)
   batches.parallel_each((_, edit batch) => batch.count_minutes(calendar))
-  History { rules, end_minute: calendar.minutes_at(as_of), calendar, batches }
+
+  clock_tables = ClockTables.new(rules, calendar.minutes_at(as_of))
+  var floors = lowest_floors
+  if batches.size > 1 {
+    sample = List.filled_by(sample_size, i => leads[i * leads.size / sample_size])
+    var batch = Batch.pack(sample, 0, rules.stages.size, as_of)
+    batch.count_minutes(calendar)
+    floors = shortlist_of(batch, clock_tables, lowest_floors).choose_floors()
+  }
+
+  line_size = clock_tables.team_count + 1
+  var lines = List.filled(leads.size * line_size, u32(0))
+  bounds = List.filled_by(batches.size + 1, i => min(i * leads_per_batch, leads.size) * line_size)
+  shortlists = parallel.map_parts(edit lines, bounds, (i, edit page) => {
+    Shortlist.new(batches[i], run_clocks(batches[i], clock_tables, floors, edit page))
+  })
+
+  minutes = Timesheet { team_count: clock_tables.team_count, lines: Frozen.of(lines) }
+  History { rules, calendar, clock_tables, batches, floors, shortlists, minutes }
+}
+
+const sample_size = 1024
+
+fn shortlist_of(batch: Batch, tables: ClockTables, floors: Limits) -> Shortlist {
+  var unused_page = List.filled(batch.lead_count * (tables.team_count + 1), u32(0))
+  Shortlist.new(batch, run_clocks(batch, tables, floors, edit unused_page))
 }
 
 // Replays every lead against these deadlines. Without any, the report has everything but misses.
 pub fn History.replay(self, deadlines: Deadlines = Deadlines {}) -> Report fails DeadlinesError {
-  clock_tables = ClockTables.new(@rules, deadlines)
-  timed = parallel.map(@batches, batch => run_clocks(batch, clock_tables, @calendar, @end_minute))
+  // The misses are what these deadlines add to having none.
+  comparison = @compare_limits(Limits {}, deadlines.resolve(@rules))
   move_tables = MoveTables.new(@rules)
   findings = parallel.map(@batches, batch => check_moves(batch, move_tables))
   Report {
-    misses: timed.flat_map(results => results.misses),
+    misses: comparison.added,
     illegal_jumps: findings.flat_map(found => found.illegal_jumps),
     bounces: findings.flat_map(found => found.bounces),
     refused_pauses: findings.flat_map(found => found.refused_pauses),
-    minutes: Timesheet {
-      team_count: @rules.team_names.size,
-      pages: timed.map(results => results.page),
-    },
+    minutes: @minutes,
   }
 }
 
 // Shows what would have been missed under other deadlines, had everyone acted just as they did.
 pub fn History.compare(self, current: Deadlines, proposed: Deadlines) -> Comparison
     fails DeadlinesError {
-  current_tables = ClockTables.new(@rules, current)
-  proposed_tables = ClockTables.new(@rules, proposed)
-  teams = @rules.teams()
-  parts = parallel.map(@batches, batch => {
-    before = run_clocks(batch, current_tables, @calendar, @end_minute)
-    after = run_clocks(batch, proposed_tables, @calendar, @end_minute)
-    compare_misses(teams, before.misses, after.misses)
+  @compare_limits(current.resolve(@rules), proposed.resolve(@rules))
+}
+
+fn History.compare_limits(self, current: Limits, proposed: Limits) -> Comparison {
+  strictest = current.stricter(proposed)
+  is_shortlisted = @floors.stricter(strictest) == @floors
+  changes = parallel.filled_by(@batches.size, i => {
+    if is_shortlisted {
+      return find_changes(@shortlists[i], @clock_tables, current, proposed)
+    }
+
+    longer_list = shortlist_of(@batches[i], @clock_tables, strictest)
+    find_changes(longer_list, @clock_tables, current, proposed)
   })
 
-  join_comparisons(teams, parts)
+  join_changes(changes, @clock_tables, @calendar)
 }

@@ -15,11 +15,6 @@ internal data LeadClock {
   pause_left: u32,
   // The minutes held in this visit to the stage.
   visit_held: u32,
-  // Where `now` and `stage` stood when a clock reached its deadline, which becomes a miss if the
-  // clock runs on. Until it's reached, each step overwrites these, and they mean nothing.
-  visit_due: u32,
-  overall_due: u32,
-  overall_stage: u8,
 }
 
 // No count is ahead of the calendar, so none can overflow.
@@ -28,60 +23,36 @@ internal spec fn LeadClock.is_sound(self) -> Bool {
 }
 
 // Lets time pass, with no event.
-internal inline fn LeadClock.run_until(
-  self,
-  now: u32,
-  is_open: Bool,
-  visit_deadline: u32,
-  overall_deadline: u32,
-) -> LeadClock {
+internal inline fn LeadClock.run_until(self, now: u32, is_open: Bool) -> LeadClock {
   spec is_in_order = @is_sound() and @now <= now
 
-  claim result.now == now and result.stage == @stage
-  claim if is_in_order {
+  tested claim result.now == now and result.stage == @stage
+  tested claim if is_in_order {
     result.is_sound() and result.held >= @held and result.paused >= @paused
   }
 
   // Every minute of an open lead is either held or paused, and a closed lead's is neither.
-  claim if is_in_order {
+  tested claim if is_in_order {
     (result.held - @held) + (result.paused - @paused) == if is_open { now - @now } else { 0 }
   }
 
   // Minutes are only excused during a pause, and come out of its allowance.
-  claim @is_paused or result.paused == @paused
-  claim if is_in_order { result.paused + result.pause_left == @paused + @pause_left }
+  tested claim @is_paused or result.paused == @paused
+  tested claim if is_in_order { result.paused + result.pause_left == @paused + @pause_left }
 
   // The visit's clock runs with the overall one.
-  claim if is_in_order { result.visit_held - @visit_held == result.held - @held }
-
-  // The overall deadline is charged to the stage where the clock reaches it, and never to another.
-  claim if is_in_order and @held < overall_deadline <= result.held {
-    result.overall_stage == @stage and @now < result.overall_due <= now
-  }
-
-  claim if @held >= overall_deadline {
-    result.overall_stage == @overall_stage and result.overall_due == @overall_due
-  }
+  tested claim if is_in_order { result.visit_held - @visit_held == result.held - @held }
 
   // Overflow guards would cost more than the arithmetic, and the claims show that no count wraps.
   open = if is_open { now -% @now } else { 0 }
   paused = if @is_paused { min(open, @pause_left) } else { 0 }
-  held = @held +% (open -% paused)
-  visit_held = @visit_held +% (open -% paused)
-
-  // Only an event starts a pause, so the held minutes come last, and can be counted back from now.
-  visit_due = now -% (visit_held -% visit_deadline)
-  overall_due = now -% (held -% overall_deadline)
   LeadClock {
     ..self,
     now,
-    held,
+    held: @held +% (open -% paused),
     paused: @paused +% paused,
     pause_left: @pause_left -% paused,
-    visit_held,
-    visit_due: if @visit_held < visit_deadline { visit_due } else { @visit_due },
-    overall_due: if @held < overall_deadline { overall_due } else { @overall_due },
-    overall_stage: if @held < overall_deadline { @stage } else { @overall_stage },
+    visit_held: @visit_held +% (open -% paused),
   }
 }
 
@@ -92,13 +63,10 @@ internal inline fn LeadClock.apply(
   starts_paused: Bool,
   max_pause: u32,
 ) -> LeadClock {
-  claim if @is_sound() { result.is_sound() }
+  tested claim if @is_sound() { result.is_sound() }
 
   // No event resets the overall clock, or gains or loses a minute.
-  claim result.held == @held and result.paused == @paused and result.now == @now
-
-  // Nor does one pass on the blame.
-  claim result.overall_stage == @overall_stage and result.overall_due == @overall_due
+  tested claim result.held == @held and result.paused == @paused and result.now == @now
 
   moves = is_move(@stage, code)
   stays_paused = (@is_paused | (code == pause_code)) & (code != resume_code)

@@ -1,4 +1,4 @@
-// Finds illegal jumps, bounces and refused pauses, for 32 leads at a time. None of these depends on
+// Finds illegal jumps, bounces and refused pauses, for 16 leads at a time. None of these depends on
 // the clock, so a lane's whole state is four bytes, and each rule is a lookup in a table of bytes.
 
 import ./batch { Batch, each_lane_where, lane_count, load_row, look_up, no_stage, pause_code }

@@ -9,6 +9,8 @@ pub type StageId = distinct u8 where Int(it) < max_stages
 // Teams are numbered in the order that the stages first name them.
 pub type TeamId = distinct u8 where Int(it) < max_stages
 
+internal type TeamCount = Int where 0 <= it <= max_stages
+
 // In a lane or a table of bytes, this stands for the team of a lead that nobody holds.
 internal const no_team: u8 = max_stages
 

@@ -188,3 +188,33 @@ test "a comparison is the difference between two replays, which differ only in m
     expect row.proposed == after.misses.count(miss => miss.team == row.team)
   }
 }
+
+// A history of several batches only shortlists its longer clocks, and replays again for the rest.
+test "deadlines on either side of a shortlist's floors match a plain replay" {
+  var rng = random.new(each(1, 2)), setup = any_setup(edit rng)
+  names: List<Text> = ["a", "b", "c"]
+  setup.stages = names.map(name => Stage { name, team: name, pause: PauseRule { max_minutes: 60 } })
+  setup.shifts = [Shift { days: Weekday.all, start: 0h, end: 24h }]
+  setup.holidays = []
+  setup.as_of = start + 8h
+
+  // The leads repeat, so that few need the slow replay.
+  kinds = List.filled_by(37, _ => any_lead(edit rng, setup) + any_lead(edit rng, setup))
+  history = history_of(setup, List.filled_by(2100, i => kinds[i % kinds.size]))
+  working_minutes = setup.working_minutes(start)
+  plain = List.filled_by(kinds.size, i => plain_replay(setup, working_minutes, i, kinds[i]))
+  for step in 1..24 {
+    for minutes in [u32(step * step_minutes - 1), u32(step * step_minutes)] {
+      for_visits = Deadlines { stages: Map.of(names, name => (name, minutes)) }
+      for deadlines in [for_visits, Deadlines { overall: minutes }] {
+        by_kind = plain.map(lead => lead.misses(setup, deadlines))
+        var expected = List<Miss>()
+        for lead in 0..2100 {
+          for miss in by_kind[lead % kinds.size] { expected.push(Miss { ..miss, lead }) }
+        }
+
+        expect history.compare(deadlines, Deadlines {}).cleared == expected
+      }
+    }
+  }
+}
