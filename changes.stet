@@ -1,11 +1,12 @@
 // Judges a batch's shortlist by two sets of deadlines, and finds where they differ.
 
+import hint
 import masks
 import cpu/simd512
 import ./batch { each_bit, lane_count, no_stage }
 import ./clocks { ClockTables }
 import ./deadlines { Limits }
-import ./rules { StageId, TeamCount, max_stages }
+import ./rules { StageId, max_stages }
 import ./shortlist { Shortlist, Visits, block_size }
 
 // A short form of a Miss. `lead` is a position in the batch, and `due` is in working minutes.
@@ -40,19 +41,42 @@ internal fn find_changes(
   changes
 }
 
-// Counts the misses of a block, which are given as a mask for each set of deadlines.
-inline fn Changes.count(
-  edit self,
-  team_count: TeamCount,
-  teams: [u8; block_size],
-  current: u64,
-  proposed: u64,
-) {
-  for team in 0..u8(team_count) {
-    held = masks.bitmask_x64(k => teams[k] == team)
-    @current[team] += u32((held & current).count_ones())
-    @proposed[team] += u32((held & proposed).count_ones())
+// Which clocks of a block ran past their deadline, under each set.
+data Verdicts { current: u64 = 0, proposed: u64 = 0 }
+
+// `stages` says where each of the clocks was.
+inline fn Changes.count(edit self, tables: ClockTables, stages: [u8], verdicts: [Verdicts]) {
+  for team in 0..tables.team_count {
+    var is_ours = [u8(0); max_stages], current = 0, proposed = 0
+    for stage in 0..max_stages { is_ours[stage] = u8(tables.team[stage] == u8(team)) }
+    for i, missed in verdicts {
+      block = stages.chunk(i, block_size)
+      ours = masks.bitmask_x64(k => is_ours[Int(block[k] % max_stages)] != 0)
+      current += (ours & missed.current).count_ones()
+      proposed += (ours & missed.proposed).count_ones()
+    }
+
+    @current[team] += u32(current)
+    @proposed[team] += u32(proposed)
   }
+}
+
+// Lists the positions of the bits that are set in each block's mask.
+inline fn positions(block_count: Size, mask_of: fn(Size) -> u64, prefetch: fn(Size)) -> List<u32> {
+  var count = 0
+  for block in 0..block_count { count += mask_of(block).count_ones() }
+
+  var found = List.filled(count, u32(0)), next: Size = 0
+  if count == 0 { return found }
+  for block in 0..block_count {
+    each_bit(mask_of(block), k => {
+      prefetch(block * block_size + k)
+      found[next] = u32(block * block_size + k)
+      next += 1
+    })
+  }
+
+  found
 }
 
 simd fn Changes.judge_visits(
@@ -63,54 +87,66 @@ simd fn Changes.judge_visits(
   proposed: Limits,
 ) {
   simd512.enable()
-  var added = List<u32>(), cleared = List<u32>()
-  added.reserve(visits.held.size)
-  cleared.reserve(visits.held.size)
-  for start in 0..visits.held.size by block_size {
-    held = visits.held[start..start + block_size]
-    stages = visits.stage[start..start + block_size]
+  var verdicts = List.filled(visits.held.size / block_size, Verdicts {})
+  for block, edit missed in verdicts {
+    clocks = visits.held.chunk(block, block_size)
+    stages = visits.stage.chunk(block, block_size)
+    var before: u64 = 0, after: u64 = 0
+    for row in 0..block_size / lane_count {
+      var stage = [u32(0); lane_count], held = [u32(0); lane_count]
+      for k in 0..lane_count { stage[k] = u32(stages[row * lane_count + k]) }
+      for k in 0..lane_count { held[k] = clocks[row * lane_count + k] }
+      before |= u64(masks.bitmask_x16(k => held[k] > current.visit[Int(stage[k] % max_stages)]))
+        << (row * lane_count)
+      after |= u64(masks.bitmask_x16(k => held[k] > proposed.visit[Int(stage[k] % max_stages)]))
+        << (row * lane_count)
+    }
+
     ended = masks.bitmask_x64(k => stages[k] < no_stage)
-    before = ended & masks.bitmask_x64(k => held[k] > current.visit[Int(stages[k] & 15)])
-    after = ended & masks.bitmask_x64(k => held[k] > proposed.visit[Int(stages[k] & 15)])
-
-    var teams = [u8(0); block_size]
-    for k in 0..block_size { teams[k] = tables.team[Int(stages[k] & 15)] }
-    @count(tables.team_count, teams, before, after)
-
-    each_bit(after & ~before, k => {
-      visits.details.prefetch(start + k)
-      added.push(u32(start + k))
-    })
-
-    each_bit(before & ~after, k => {
-      visits.details.prefetch(start + k)
-      cleared.push(u32(start + k))
-    })
+    missed = Verdicts { current: before & ended, proposed: after & ended }
   }
 
-  @added.visits = added.map(visit => visit_overrun(visits, visit, proposed))
-  @cleared.visits = cleared.map(visit => visit_overrun(visits, visit, current))
+  added = positions(
+    verdicts.size,
+    i => verdicts[i].proposed & ~verdicts[i].current,
+    visit => visits.details.prefetch(visit),
+  )
+  cleared = positions(
+    verdicts.size,
+    i => verdicts[i].current & ~verdicts[i].proposed,
+    visit => visits.details.prefetch(visit),
+  )
+  @count(tables, visits.stage, verdicts)
+  @added.visits = visit_overruns(visits, added, proposed)
+  @cleared.visits = visit_overruns(visits, cleared, current)
 }
 
-inline fn visit_overrun(visits: Visits, visit: Size, limits: Limits) -> VisitOverrun {
-  stage = StageId(visits.stage[visit])
-  deadline = limits.visit[Int(stage)]
+fn visit_overruns(visits: Visits, missed: [u32], limits: Limits) -> List<VisitOverrun> {
+  hint.no_inline()
+  missed.map(visit => {
+    stage = StageId(visits.stage[visit])
+    deadline = limits.visit[Int(stage)]
 
-  // The deadline is counted back from the first reading that had reached it.
-  var reading = visit
-  while reading > 0
-      and (visits.stage[reading - 1] >= no_stage) & (visits.held[reading - 1] >= deadline) {
-    reading -= 1
-  }
+    // The deadline is counted back from the first reading that had reached it.
+    var reading: Size = visit
+    while reading > 0
+        and (visits.stage[reading - 1] >= no_stage) & (visits.held[reading - 1] >= deadline) {
+      hint.cold_path()
+      reading -= 1
+    }
 
-  detail = visits.details[reading]
-  due = detail.now - (visits.held[reading] - deadline)
-  minutes_late = visits.held[visit] - deadline
-  VisitOverrun {
-    entered: detail.entered,
-    overrun: Overrun { lead: detail.lead, stage, due, minutes_late },
-  }
+    detail = visits.details[reading]
+    due = detail.now - (visits.held[reading] - deadline)
+    minutes_late = visits.held[visit] - deadline
+    VisitOverrun {
+      entered: detail.entered,
+      overrun: Overrun { lead: detail.lead, stage, due, minutes_late },
+    }
+  })
 }
+
+// Which leads of a block need their stints searched.
+data Unsettled { missed_once: u64 = 0, handed_on: u64 = 0 }
 
 simd fn Changes.judge_leads(
   edit self,
@@ -123,37 +159,31 @@ simd fn Changes.judge_leads(
   leads = shortlist.leads
   shorter = min(current, proposed)
   longer = max(current, proposed)
-  var missed_once = List<u32>(), handed_on = List<u32>()
-  missed_once.reserve(leads.held.size)
-  handed_on.reserve(leads.held.size)
-  for start in 0..leads.held.size by block_size {
-    held = leads.held[start..start + block_size]
-    last_handoffs = leads.last_handoff[start..start + block_size]
-    either = masks.bitmask_x64(k => held[k] > shorter)
-    both = masks.bitmask_x64(k => held[k] > longer)
+  block_count = leads.held.size / block_size
+  var verdicts = List.filled(block_count, Verdicts {})
+  var unsettled = List.filled(block_count, Unsettled {})
+  for block in 0..block_count {
+    either = mask_over(leads.held.chunk(block, block_size), shorter)
+    both = mask_over(leads.held.chunk(block, block_size), longer)
 
     // A lead that was already with its last team is that team's miss either way.
-    settled = both & masks.bitmask_x64(k => last_handoffs[k] < shorter)
-    var teams = [u8(0); block_size]
-    teams.copy_from(leads.last_team[start..start + block_size])
-    @count(tables.team_count, teams, settled, settled)
-
-    each_bit(either & ~both, k => {
-      prefetch_stints(shortlist, start + k)
-      missed_once.push(u32(start + k))
-    })
-
-    each_bit(both & ~settled, k => {
-      prefetch_stints(shortlist, start + k)
-      handed_on.push(u32(start + k))
-    })
+    handed_on = both & mask_over(leads.last_handoff.chunk(block, block_size), shorter - 1)
+    verdicts[block] = Verdicts { current: both & ~handed_on, proposed: both & ~handed_on }
+    unsettled[block] = Unsettled { missed_once: either & ~both, handed_on }
   }
+
+  missed_once =
+    positions(block_count, i => unsettled[i].missed_once, lead => prefetch_stints(shortlist, lead))
+  handed_on =
+    positions(block_count, i => unsettled[i].handed_on, lead => prefetch_stints(shortlist, lead))
+  @count(tables, leads.last_stage, verdicts)
 
   overruns = missed_once.map(lead => overall_overrun(shortlist, lead, shorter))
   edit counts = if proposed < current { @proposed } else { @current }
   for overrun in overruns { counts[Int(tables.holder(overrun.stage))] += 1 }
   if proposed < current { @added.overall = overruns } else { @cleared.overall = overruns }
 
+  @reassigned.reserve_exact(handed_on.size)
   for lead in handed_on {
     before = overall_overrun(shortlist, lead, current)
     after = overall_overrun(shortlist, lead, proposed)
@@ -163,6 +193,19 @@ simd fn Changes.judge_leads(
       @reassigned.push((before, after))
     }
   }
+}
+
+inline fn mask_over(block: [u32], limit: u32) -> u64 {
+  require block.size == block_size
+
+  var mask: u64 = 0
+  for row in 0..block_size / lane_count {
+    var clocks = [u32(0); lane_count]
+    for k in 0..lane_count { clocks[k] = block[row * lane_count + k] }
+    mask |= u64(masks.bitmask_x16(k => clocks[k] > limit)) << (row * lane_count)
+  }
+
+  mask
 }
 
 inline fn prefetch_stints(shortlist: Shortlist, lead: Size) {

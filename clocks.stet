@@ -97,11 +97,11 @@ internal data Trace {
   outcomes: List<Outcome>,
 }
 
-// `last_team` held every minute of the overall clock after `last_handoff`.
+// The team of `last_stage` held every minute of the overall clock after `last_handoff`.
 internal data Outcome {
   held: u32 = 0,
   last_handoff: u32 = 0,
-  last_team: u8 = 0,
+  last_stage: u8 = 0,
   visit_marks: u32 = 0,
   stint_marks: u32 = 0,
 }
@@ -142,7 +142,7 @@ internal simd fn run_clocks(
 
     var codes = load_row(batch.codes, slot, group.widths[0], no_stage)
     var lanes = Lanes { now: load_row(batch.minutes, slot, group.widths[0], tables.end_minute) }
-    var last_teams = [no_team; lane_count], last_handoffs = [u32(0); lane_count]
+    var last_stages = [no_stage; lane_count], last_handoffs = [u32(0); lane_count]
     var visit_marks = [u32(0); lane_count], stint_marks = [u32(0); lane_count]
     var entry_slots = [u32(0); lane_count]
     for row in 1..group.widths.size {
@@ -174,6 +174,7 @@ internal simd fn run_clocks(
         }
       }
 
+      last_teams = look_up(tables.team, last_stages, no_team)
       visit_floors = look_up(floors.visit, lanes.stage, unlimited)
       var marks = [u8(0); lane_count]
       for k in 0..lane_count {
@@ -184,7 +185,7 @@ internal simd fn run_clocks(
           last_handoffs[k]
         }
 
-        last_teams[k] = if was_held { teams[k] } else { last_teams[k] }
+        last_stages[k] = if was_held { lanes.stage[k] } else { last_stages[k] }
 
         stops = is_move(lanes.stage[k], codes[k]) | (codes[k] == pause_code)
         is_visit = stops & (lanes.visit_held[k] >= visit_floors[k])
@@ -216,7 +217,7 @@ internal simd fn run_clocks(
       trace.outcomes[lead] = Outcome {
         held: held[k],
         last_handoff: last_handoffs[k],
-        last_team: last_teams[k],
+        last_stage: last_stages[k],
         visit_marks: visit_marks[k],
         stint_marks: stint_marks[k],
       }

@@ -25,11 +25,11 @@ internal data Visits { held: List<u32>, stage: List<u8>, details: List<VisitDeta
 // `now` is the calendar's count of working minutes.
 internal data VisitDetail { entered: Moment = Moment.epoch(), now: u32 = 0, lead: u16 = 0 }
 
-// `last_team` held every minute of the overall clock after `last_handoff`.
+// The team of `last_stage` held every minute of the overall clock after `last_handoff`.
 internal data LongLeads {
   held: List<u32>,
   last_handoff: List<u32>,
-  last_team: List<u8>,
+  last_stage: List<u8>,
   details: List<LeadDetail>,
 }
 
@@ -58,7 +58,7 @@ internal simd fn Shortlist.new(batch: Batch, trace: Trace) -> Shortlist {
   var leads = LongLeads {
     held: List.filled(padded, 0),
     last_handoff: List.filled(padded, 0),
-    last_team: List.filled(padded, 0),
+    last_stage: List.filled(padded, 0),
     details: List.filled(padded, LeadDetail {}),
   }
 
@@ -67,7 +67,7 @@ internal simd fn Shortlist.new(batch: Batch, trace: Trace) -> Shortlist {
   for lead, outcome in trace.outcomes {
     leads.held[next] = outcome.held
     leads.last_handoff[next] = outcome.last_handoff
-    leads.last_team[next] = outcome.last_team
+    leads.last_stage[next] = outcome.last_stage
     leads.details[next] = LeadDetail { lead: u16(lead), first_stint: places[lead].stint }
     next += Int(outcome.stint_marks > 0)
   }
