@@ -1,5 +1,6 @@
 // Converts between times and working minutes.
 
+import hint
 import time { Date }
 import zone { Zone }
 
@@ -69,26 +70,57 @@ fn WorkingHours.stretches(self, day_start: Moment) -> List<Stretch> {
 }
 
 // Which minutes of a UTC day are worked. Most days repeat another's, so they share one.
-type DayPattern { worked_before: [u16; minutes_per_day], working_minutes: List<u16> }
+type DayPattern { worked_before: [u32; minutes_per_day], working_minutes: List<WorkingMinute> }
 
-fn DayPattern.new(shifts: [Shift], stretches: [Stretch]) -> DayPattern {
-  var worked_before = [u16(0); minutes_per_day], working_minutes = List<u16>(), minute: u16 = 0
-  for stretch in stretches {
-    todays = shifts.filter(shift => shift.days.has(stretch.weekday) and not stretch.is_holiday)
-    for local in stretch.local_start..stretch.local_start + stretch.size {
-      worked_before[minute] = u16(working_minutes.size)
-      if todays.any(shift => shift.start <= local * 1m < shift.end) { working_minutes.push(minute) }
-      minute += 1
-    }
+// `run_end` is the next minute of the day that isn't worked.
+data WorkingMinute { minute: u16, run_end: u16 }
+
+fn DayPattern.new(is_worked: [u8]) -> DayPattern {
+  var worked_before = [u32(0); minutes_per_day]
+  var working_minutes = List<WorkingMinute>()
+  var run_end = 0
+  for minute, bit in is_worked {
+    worked_before[minute] = u32(working_minutes.size)
+    if bit == 0 { continue }
+    if minute >= run_end { run_end = minute + is_worked[minute..].find_or_end(0) }
+    working_minutes.push(WorkingMinute { minute: u16(minute), run_end: u16(run_end) })
   }
 
   DayPattern { worked_before, working_minutes }
 }
 
+// Returns a 1 for each minute that's worked, and a 0 for the others.
+fn mark_shifts(shifts: [Shift], stretches: [Stretch]) -> List<u8> {
+  stretches.flat_map(stretch => {
+    var local_day = [u8(0); minutes_per_day]
+    for shift in shifts {
+      if shift.days.has(stretch.weekday) and not stretch.is_holiday {
+        local_day[shift.start / 1m..shift.end / 1m].fill(1)
+      }
+    }
+
+    local_day[stretch.local_start..stretch.local_start + stretch.size].list()
+  })
+}
+
 data Day { worked_before: u32, pattern: u32 }
 
+// An unbroken run of work. `worked` counts the working minutes up to its end, and `idle` the
+// others.
+data Run { worked: u32, idle: u32 }
+
+type SignpostShift = Int where 0 <= it <= 10
+
 // Numbers the working minutes of a run of UTC days, so that converting a time takes two lookups.
-internal type Calendar { start: Moment, days: List<Day>, patterns: List<DayPattern> }
+// Converting back usually takes one: after every `1 << signpost_shift` working minutes, a signpost
+// has the next two runs.
+internal type Calendar {
+  start: Moment,
+  days: List<Day>,
+  patterns: List<DayPattern>,
+  signposts: List<[Run; 2]>,
+  signpost_shift: SignpostShift,
+}
 
 // Working minutes are counted in 32-bit lanes. That's enough for 8,000 years without a break.
 internal const max_span = 2_921_940 * 24h
@@ -103,17 +135,45 @@ internal fn Calendar.new(hours: WorkingHours, first: Moment, last: Moment) -> Ca
 
   start = first.round_down(24h)
   var days = List<Day>(), patterns = List<DayPattern>(), worked_before: u32 = 0
-  var pattern_numbers = Map<List<Stretch>, u32>()
+  var by_stretches = Map<List<Stretch>, u32>(), by_minutes = Map<List<u8>, u32>()
   for day in 0..=(last - start) / 24h {
     stretches = hours.stretches(start + day * 24h)
-    pattern = pattern_numbers.get_or_insert(stretches, u32(patterns.size))
-    if pattern == patterns.size { patterns.push(DayPattern.new(hours.shifts, stretches)) }
+    pattern = by_stretches.get_or_insert_by(stretches, () => {
+      is_worked = mark_shifts(hours.shifts, stretches)
+      by_minutes.get_or_insert_by(is_worked, () => {
+        patterns.push(DayPattern.new(is_worked))
+        u32(patterns.size - 1)
+      })
+    })
 
     days.push(Day { worked_before, pattern })
     worked_before += u32(patterns[pattern].working_minutes.size)
   }
 
-  Calendar { start, days, patterns }
+  // An average day gets two to four signposts.
+  signpost_shift = max(1, worked_before / days.size / 2).bit_width() - 1
+  var calendar = Calendar { start, days, patterns, signposts: [], signpost_shift }, day: Size = 0
+  calendar.signposts.reserve_exact(Int(worked_before).ceil_div(1 << signpost_shift))
+  for worked in 0..Int(worked_before) by 1 << signpost_shift {
+    run = calendar.run_after(worked, edit day)
+    var later_day = day
+    calendar.signposts.push([run, calendar.run_after(run.worked, edit later_day)])
+  }
+
+  calendar
+}
+
+// Returns the run that follows this many working minutes, and moves `position` on to its day.
+fn Calendar.run_after(self, worked: Int, edit position: Size) -> Run {
+  while @days.get(position + 1) is some(next) and next.worked_before <= worked { position += 1 }
+
+  day = @days[position]
+  first = @patterns[day.pattern].working_minutes.get(worked - day.worked_before)
+    else return Run { worked: 0, idle: 0 }
+  Run {
+    worked: u32(worked + first.run_end - first.minute),
+    idle: u32(position * minutes_per_day + first.minute - worked),
+  }
 }
 
 // Counts the working minutes that have ended by this time, which the calendar has to cover.
@@ -124,11 +184,23 @@ internal fn Calendar.minutes_at(self, at: Moment) -> u32 {
 }
 
 // Returns the earliest time at which this many working minutes have ended.
-internal fn Calendar.time_reaching(self, minutes: u32) -> Moment {
+internal inline fn Calendar.time_reaching(self, minutes: u32) -> Moment {
   require minutes > 0
 
+  runs = @signposts[(minutes - 1) >> @signpost_shift]
+  if minutes > runs[1].worked {
+    hint.cold_path()
+    return @search_for(minutes)
+  }
+
+  idle = runs[Int(minutes > runs[0].worked)].idle
+  @start + (Int(minutes) + idle) * 1m
+}
+
+fn Calendar.search_for(self, minutes: u32) -> Moment {
+  hint.no_inline()
   position = @days.partition_point(day => day.worked_before < minutes) - 1
   day = @days[position]
-  last_minute = @patterns[day.pattern].working_minutes[minutes - day.worked_before - 1]
-  @start + (position * minutes_per_day + last_minute + 1) * 1m
+  last = @patterns[day.pattern].working_minutes[minutes - day.worked_before - 1]
+  @start + (position * minutes_per_day + last.minute + 1) * 1m
 }

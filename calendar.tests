@@ -89,3 +89,18 @@ test "the first and last days that a zone covers can be counted" {
   expect minutes_between(hours, "0000-01-01T00:00", "0000-01-02T00:00") == 1440
   expect minutes_between(hours, "9999-12-31T00:00", "9999-12-31T23:59") == 1439
 }
+
+test "a working minute is found across a long gap" {
+  new_year = utc("2027-01-01T00:00")
+  closed = List.filled_by(each(0, 400), day => time.date(new_year + (day + 7) * 24h))
+  mondays = Shift { days: [:monday], start: 0h, end: each(1m, 24h) }
+  calendar = Calendar.new(
+    WorkingHours.new(Zone.new_utc(), [mondays], closed),
+    new_year,
+    new_year + 420 * 24h,
+  )
+  for worked in 1..=min(3000, calendar.minutes_at(new_year + 420 * 24h)) {
+    at = calendar.time_reaching(worked)
+    expect calendar.minutes_at(at) == worked and calendar.minutes_at(at - 1us) == worked - 1
+  }
+}
