@@ -9,8 +9,11 @@
 //     row 1  c1 a1       is stored as  c0 a0 b0 c1 a1 c2,  with the widths 3, 2, 1 and 0.
 //     row 2  c2
 
+import hint
 import masks { Lane16, Lane64 }
 import parallel
+import cpu/simd
+import cpu/simd512
 import ./calendar { Calendar }
 import ./rules { StageId, max_stages }
 
@@ -25,10 +28,34 @@ UnknownStage is Shown {
   fn text(self) -> Text { "lead {@lead} enters a stage that isn't in the rules" }
 }
 
+// Checks every event, and returns the time of the earliest, or `as_of` if that's earlier.
+internal fn check_events(leads: [List<Event>], stage_count: Size, as_of: Moment) -> Moment
+    fails UnknownStage {
+  by_batch = parallel.filled_by(leads.size.ceil_div(leads_per_batch), batch => {
+    var earliest = as_of
+    for position, lead in leads.chunk_up_to(batch, leads_per_batch) {
+      for event in lead {
+        if event.action is :enter(stage) and Int(stage) >= stage_count {
+          fail UnknownStage { lead: batch * leads_per_batch + position }
+        }
+
+        earliest = min(earliest, event.at)
+      }
+    }
+
+    earliest
+  })
+
+  by_batch.min() else as_of
+}
+
 internal const lane_count = 16
 
 // That's enough to find groups of similar length, and few enough to pack inside a core's cache.
-internal const leads_per_batch = 1024
+internal const leads_per_batch = 4096
+
+// Columns are scanned this many items at a time, and so are padded to a multiple of it.
+internal const block_size = 64
 
 // An action is stored as a byte, which for :enter is the stage's number. A lead is in `no_stage`
 // until its first :enter, and the replay ends by moving it there again.
@@ -36,97 +63,190 @@ internal const no_stage: u8 = 16
 internal const pause_code: u8 = 17
 internal const resume_code: u8 = 18
 
-// `leads` has each lane's position in the batch. The last row is always empty.
-internal data Group { leads: List<u16>, first_slot: Size, widths: List<u8> }
+// An event is stored as a word, with its code in the low bits. The rest are its microseconds from
+// the calendar's start, of which 8,000 years take 58 bits.
+const code_bits = 5
 
-// A slot is an index into `codes`, `times` and `minutes`. They end with a spare row, so that a
-// whole vector can be loaded from any slot.
+inline fn word_of(micros: Int, code: u8) -> u64 { (u64.wrap(micros) <<% code_bits) | u64(code) }
+
+// `leads` has each lane's position in the batch. `first_row` is an index into the batch's `widths`,
+// and the group's rows are followed there by an empty one.
+internal data Group { leads: [u16; lane_count], first_slot: Size, first_row: Size, row_count: Size }
+
+// A slot is an index into `words`. They end with spare ones, so that a whole vector can be loaded
+// from any slot.
 internal data Batch {
-  first_lead: Size,
   lead_count: Size,
-  earliest: Moment,
+  start: Moment,
   groups: List<Group> = [],
-  codes: List<u8>,
-  times: List<Moment>,
-  minutes: List<u32> = [],
+  widths: List<u8> = [],
+  words: List<u64>,
 }
 
-// Packs the events up to `as_of`, in order of time. Their minutes are left for `count_minutes`,
-// since the calendar can't be made until the earliest event of any batch is known.
-internal fn Batch.pack(
-  leads: [List<Event>],
-  first_lead: Size,
-  stage_count: Size,
-  as_of: Moment,
-) -> Batch fails UnknownStage {
-  require leads.size <= leads_per_batch
+internal inline fn Batch.time_at(self, slot: Size) -> Moment {
+  @start + Int(@words[slot] >> code_bits) * 1us
+}
 
-  var events = List<Event>(), runs = List<Run>(), earliest = as_of
-  events.reserve(leads.sum(lead => lead.size))
+internal inline fn Batch.widths_of(self, group: Group) -> [u8] {
+  @widths[group.first_row..group.first_row + group.row_count + 1]
+}
+
+// Events are expected from `first` on, and stored as times from `start`, which is no later.
+internal data Period { start: Moment, first: Moment, as_of: Moment }
+
+// Packs each lead's events in order of time. Any that are after `as_of` become moves to `no_stage`
+// at that time. Returns none if an event is before the period, or enters an unknown stage.
+internal simd fn Batch.pack(leads: [List<Event>], stage_count: Size, period: Period) -> Batch? {
+  require leads.size <= leads_per_batch, stage_count <= max_stages
+
+  simd512.enable()
+
+  (order, slot_count) = longest_first(leads)
+  var words = List.filled((slot_count + lane_count).round_up(block_size), u64(0))
+  var groups = List<Group>(), widths = List<u8>(), row_starts = List<u32>()
+  groups.reserve_exact(order.size.ceil_div(lane_count))
+
+  var slot: Size = 0, codes_seen: u32 = 0
+  for first in 0..order.size by lane_count {
+    members = order[first..].first_items(lane_count)
+    var group = Group {
+      leads: [0; lane_count],
+      first_slot: slot,
+      first_row: widths.size,
+      row_count: leads[members[0]].size,
+    }
+
+    group.leads[..members.size].copy_from(members)
+    groups.push(group)
+
+    row_starts.clear()
+    var width = members.size
+    for row in 0..group.row_count {
+      while leads[members[width - 1]].size <= row { width -= 1 }
+      widths.push(u8(width))
+      row_starts.push(u32(slot))
+      slot += width
+    }
+
+    widths.push(0)
+    codes_seen |= try pack_group(edit words, row_starts, leads, order[first..], period)
+  }
+
+  if u16.wrap(codes_seen) >= 1 << stage_count { return none }
+  Batch { lead_count: leads.size, start: period.start, groups, widths, words }
+}
+
+// Returns the positions of the leads that have events, and how many events there are.
+fn longest_first(leads: [List<Event>]) -> (List<u16>, Size) {
+  // It's a counting sort, in which the few leads that are this long share a bucket.
+  long = 63
+  var places = [0; 64], event_count: Size = 0
+  for lead in leads {
+    places[min(lead.size, long)] += 1
+    event_count += lead.size
+  }
+
+  var taken = 0
+  for size in reverse 0..=long { (places[size], taken) = (taken, taken + places[size]) }
+
+  var order = List.filled(leads.size, u16(0))
   for position, lead in leads {
-    if lead.any(event => event.action is :enter(stage) and Int(stage) >= stage_count) {
-      fail UnknownStage { lead: first_lead + position }
+    edit place = places[min(lead.size, long)]
+    order[place] = u16(position)
+    place += 1
+  }
+
+  order[..places[long]].sort_by(position => -leads[position].size)
+  order.truncate(places[1])
+  (order, event_count)
+}
+
+// Packs the first leads of `order`, and returns a bit for each code that they have.
+simd fn pack_group(
+  edit words: [u64],
+  row_starts: [u32],
+  leads: [List<Event>],
+  order: [u16],
+  period: Period,
+) -> u32? {
+  simd512.enable()
+  hint.no_inline()
+  var codes_seen: u32 = 0, out_of_order: u64 = 0
+  for lane in 0..min(lane_count, order.size) {
+    if order.get(lane + lane_count) is some(upcoming) {
+      events = leads[upcoming][..]
+      events.prefetch(0)
+      events.prefetch(events.size / 2)
+      events.prefetch(events.size - 1)
     }
 
-    start = events.size
-    append_in_order(edit events, lead, as_of)
-    runs.push(Run { lead: u16(position), start, size: events.size - start })
-    if events.get(start) is some(first) { earliest = min(earliest, first.at) }
-  }
-
-  var batch = Batch {
-    first_lead,
-    lead_count: leads.size,
-    earliest,
-    codes: List.filled(events.size + lane_count, no_stage),
-    times: List.filled(events.size + lane_count, as_of),
-  }
-
-  runs.sort_by_int(run => -run.size)
-  var slot: Size = 0
-  for group in runs.chunks(lane_count) {
-    batch.add_group(slot, group, events)
-    slot += group.sum(run => run.size)
-  }
-
-  batch
-}
-
-// Where one lead's events are, in the list of all the batch's events.
-data Run { lead: u16, start: Size, size: Size }
-
-fn append_in_order(edit events: List<Event>, lead: [Event], as_of: Moment) {
-  var is_in_order = true, next = as_of
-  for event in reverse lead {
-    is_in_order &= event.at <= next
-    next = event.at
-  }
-
-  if is_in_order {
-    events.extend(lead)
-  } else {
-    events.append(lead.filter(event => event.at <= as_of).sorted_by(event => event.at))
-  }
-}
-
-fn Batch.add_group(edit self, first_slot: Size, runs: [Run], events: [Event]) {
-  var widths = List<u8>(), width = runs.size, slot = first_slot
-  for row in 0..=runs[0].size {
-    while width > 0 and runs[width - 1].size <= row { width -= 1 }
-    widths.push(u8(width))
-
-    for run in runs[..width] {
-      event = events[run.start + row]
-      @codes[slot] = event.action.code()
-      @times[slot] = event.at
-      slot += 1
+    // This supposes that the events are in order and inside the period, and checks as it goes.
+    events = leads[order[lane]][..]
+    slots = row_starts[..events.size]
+    edit column = words[lane..]
+    var previous = period.first.micros(), signs = 0
+    for row, event in events {
+      code = event.action.code()
+      codes_seen |= u32(1) << code
+      signs |= event.at.micros() - previous
+      previous = event.at.micros()
+      column[slots[row]] = word_of(previous - period.start.micros(), code)
     }
+
+    out_of_order |= u64((signs | (period.as_of.micros() - previous)) < 0) << lane
   }
 
-  @groups.push(Group { leads: runs.map(run => run.lead), first_slot, widths })
+  var is_inside = true
+  each_bit(out_of_order, lane => {
+    events = leads[order[lane]][..]
+    is_inside &= if events.size <= lane_count {
+      repack_short(edit words[lane..], row_starts, events, period)
+    } else {
+      repack_long(edit words[lane..], row_starts, events, period)
+    }
+  })
+
+  if is_inside { codes_seen } else { none }
 }
 
-fn Action.code(self) -> u8 {
+inline fn Period.word_for(self, event: Event) -> u64 {
+  code = if event.at > @as_of { no_stage } else { event.action.code() }
+  word_of(min(event.at, @as_of).micros() - @start.micros(), code)
+}
+
+// These two sort a lead's events into its column, and return false if one is before the period.
+// Here an event's row is the number of smaller keys, which takes no branch to count.
+inline fn repack_short(
+  edit column: [u64],
+  row_starts: [u32],
+  events: [Event],
+  period: Period,
+) -> Bool {
+  require events.size <= lane_count
+
+  var keys = [Int.max_value(); lane_count]
+  for i, event in events {
+    if event.at < period.first { return false }
+    micros = min(event.at.micros(), period.as_of.micros() + 1) - period.start.micros()
+    keys[i] = micros * lane_count + i
+  }
+
+  for i, event in events {
+    key = keys[i]
+    column[row_starts[masks.bitmask_x16(k => keys[k] < key).count_ones()]] = period.word_for(event)
+  }
+
+  true
+}
+
+fn repack_long(edit column: [u64], row_starts: [u32], events: [Event], period: Period) -> Bool {
+  sorted = events.sorted_by(event => event.at)
+  if sorted[0].at < period.first { return false }
+  for row, event in sorted { column[row_starts[row]] = period.word_for(event) }
+  true
+}
+
+inline fn Action.code(self) -> u8 {
   match self {
     :enter(stage) => u8(stage)
     :pause => pause_code
@@ -134,17 +254,27 @@ fn Action.code(self) -> u8 {
   }
 }
 
-internal fn Batch.count_minutes(edit self, calendar: Calendar) {
-  @minutes = @times.map(at => calendar.minutes_at(at))
+// Each slot's code, and its time in working minutes. These are only kept while a batch is replayed.
+internal data Rows { codes: List<u8>, minutes: List<u32> } where codes.size == minutes.size
+
+internal simd fn Batch.unpack(self, calendar: Calendar) -> Rows {
+  simd512.enable()
+  simd.enable_gathers()
+  var codes = List.filled(@words.size, u8(0)), minutes = List.filled(@words.size, u32(0))
+  for row in 0..@words.size / lane_count {
+    words = @words.chunk(row, lane_count)
+    var row_codes = [u8(0); lane_count], micros = [u64(0); lane_count]
+    for k in 0..lane_count { row_codes[k] = u8(words[k] % (1 << code_bits)) }
+    for k in 0..lane_count { micros[k] = words[k] >> code_bits }
+    store_row(edit codes, row * lane_count, row_codes)
+    store_row(edit minutes, row * lane_count, calendar.minutes_after(micros))
+  }
+
+  Rows { codes, minutes }
 }
 
 // Loads the row at a slot. The lanes whose leads have run out of events get `filler`.
-internal inline fn load_row<T: Plain>(
-  column: [T],
-  slot: Size,
-  width: u8,
-  filler: T,
-) -> [T; lane_count] {
+internal inline fn load_row(column: [u8], slot: Size, width: u8, filler: u8) -> [u8; lane_count] {
   stored = column[slot..slot + lane_count]
   var row = [filler; lane_count]
   for k in 0..lane_count {
@@ -152,6 +282,12 @@ internal inline fn load_row<T: Plain>(
   }
 
   row
+}
+
+// The lanes past the row's width land in later slots, which later rows overwrite.
+internal inline fn store_row<T: Plain>(edit column: [T], slot: Size, row: [T; lane_count]) {
+  edit stored = column[slot..slot + lane_count]
+  for k in 0..lane_count { stored[k] = row[k] }
 }
 
 // Looks up each lane's stage in a table. Any code that isn't a stage gets `other`.

@@ -1,6 +1,7 @@
 // Converts between times and working minutes.
 
 import hint
+import masks
 import time { Date }
 import zone { Zone }
 
@@ -69,24 +70,25 @@ fn WorkingHours.stretches(self, day_start: Moment) -> List<Stretch> {
   stretches
 }
 
-// Which minutes of a UTC day are worked. Most days repeat another's, so they share one.
-type DayPattern { worked_before: [u32; minutes_per_day], working_minutes: List<WorkingMinute> }
-
 // `run_end` is the next minute of the day that isn't worked.
 data WorkingMinute { minute: u16, run_end: u16 }
 
-fn DayPattern.new(is_worked: [u8]) -> DayPattern {
-  var worked_before = [u32(0); minutes_per_day]
-  var working_minutes = List<WorkingMinute>()
-  var run_end = 0
+// A pattern says which minutes of a UTC day are worked. Most days repeat another's, so they share
+// one. `worked_before` has a count for every minute of each pattern.
+data Patterns { worked_before: List<u32> = [], working_minutes: List<List<WorkingMinute>> = [] }
+
+// Returns the new pattern's number.
+fn Patterns.add(edit self, is_worked: [u8]) -> u32 {
+  var minutes = List<WorkingMinute>(), run_end = 0
   for minute, bit in is_worked {
-    worked_before[minute] = u32(working_minutes.size)
+    @worked_before.push(u32(minutes.size))
     if bit == 0 { continue }
     if minute >= run_end { run_end = minute + is_worked[minute..].find_or_end(0) }
-    working_minutes.push(WorkingMinute { minute: u16(minute), run_end: u16(run_end) })
+    minutes.push(WorkingMinute { minute: u16(minute), run_end: u16(run_end) })
   }
 
-  DayPattern { worked_before, working_minutes }
+  @working_minutes.push(minutes)
+  u32(@working_minutes.size - 1)
 }
 
 // Returns a 1 for each minute that's worked, and a 0 for the others.
@@ -115,9 +117,9 @@ type SignpostShift = Int where 0 <= it <= 10
 // Converting back usually takes one: after every `1 << signpost_shift` working minutes, a signpost
 // has the next two runs.
 internal type Calendar {
-  start: Moment,
+  internal start: Moment,
   days: List<Day>,
-  patterns: List<DayPattern>,
+  patterns: Patterns,
   signposts: List<[Run; 2]>,
   signpost_shift: SignpostShift,
 }
@@ -134,20 +136,17 @@ internal fn Calendar.new(hours: WorkingHours, first: Moment, last: Moment) -> Ca
   require can_cover(first, last)
 
   start = first.round_down(24h)
-  var days = List<Day>(), patterns = List<DayPattern>(), worked_before: u32 = 0
+  var days = List<Day>(), patterns = Patterns {}, worked_before: u32 = 0
   var by_stretches = Map<List<Stretch>, u32>(), by_minutes = Map<List<u8>, u32>()
   for day in 0..=(last - start) / 24h {
     stretches = hours.stretches(start + day * 24h)
     pattern = by_stretches.get_or_insert_by(stretches, () => {
       is_worked = mark_shifts(hours.shifts, stretches)
-      by_minutes.get_or_insert_by(is_worked, () => {
-        patterns.push(DayPattern.new(is_worked))
-        u32(patterns.size - 1)
-      })
+      by_minutes.get_or_insert_by(is_worked, () => patterns.add(is_worked))
     })
 
     days.push(Day { worked_before, pattern })
-    worked_before += u32(patterns[pattern].working_minutes.size)
+    worked_before += u32(patterns.working_minutes[pattern].size)
   }
 
   // An average day gets two to four signposts.
@@ -168,7 +167,7 @@ fn Calendar.run_after(self, worked: Int, edit position: Size) -> Run {
   while @days.get(position + 1) is some(next) and next.worked_before <= worked { position += 1 }
 
   day = @days[position]
-  first = @patterns[day.pattern].working_minutes.get(worked - day.worked_before)
+  first = @patterns.working_minutes[day.pattern].get(worked - day.worked_before)
     else return Run { worked: 0, idle: 0 }
   Run {
     worked: u32(worked + first.run_end - first.minute),
@@ -180,7 +179,45 @@ fn Calendar.run_after(self, worked: Int, edit position: Size) -> Run {
 internal fn Calendar.minutes_at(self, at: Moment) -> u32 {
   minute = u32((at - @start) / 1m)
   day = @days[minute / minutes_per_day]
-  day.worked_before + @patterns[day.pattern].worked_before[minute % minutes_per_day]
+  day.worked_before
+    + @patterns.worked_before[day.pattern * minutes_per_day + minute % minutes_per_day]
+}
+
+// Does the same for a row of times, each in microseconds from the calendar's start.
+internal inline fn Calendar.minutes_after(self, micros: [u64; 16]) -> [u32; 16] {
+  var minutes = [u32(0); 16], positions = [u32(0); 16]
+  for k in 0..16 { minutes[k] = whole_minutes(micros[k]) }
+  for k in 0..16 { positions[k] = minutes[k] / minutes_per_day }
+
+  patterns = gather(@days, positions, day => day.pattern)
+  var worked = gather(@days, positions, day => day.worked_before)
+  for k in 0..16 {
+    positions[k] = (patterns[k] -% positions[k]) *% minutes_per_day +% minutes[k]
+  }
+
+  today = gather(@patterns.worked_before, positions, count => count)
+  for k in 0..16 { worked[k] += today[k] }
+  worked
+}
+
+// Vectors can't divide 64-bit integers, so this uses floats. A minute is 234,375 ticks of 256
+// microseconds. After half a minute is taken off, the quotient is at least 2e-6 from a tie, and its
+// error is under 1e-6 for any answer that fits 32 bits. So rounding it is exact.
+inline fn whole_minutes(micros: u64) -> u32 {
+  // From 2^52 to 2^53, floats are whole numbers, which can be read from their low bits.
+  base = 4_503_599_627_370_496.0
+  ticks = F64.from_bits(base.bits() | (micros >> 8)) - (base + 117_187.0)
+  u32.wrap((ticks * (1.0 / 234_375.0) + base * 1.5).bits())
+}
+
+inline fn gather<T: Plain>(items: [T], positions: [u32; 16], field: fn(T) -> u32) -> [u32; 16] {
+  last = u32(i32(items.size - 1))
+  if masks.bitmask_x16(k => positions[k] > last) != 0 { panic("the calendar doesn't cover a time") }
+
+  // After that test, `min` changes nothing, but without it each lane would be tested singly.
+  var row = [u32(0); 16]
+  for k in 0..16 { row[k] = field(items[Int(min(positions[k], last))]) }
+  row
 }
 
 // Returns the earliest time at which this many working minutes have ended.
@@ -201,6 +238,6 @@ fn Calendar.search_for(self, minutes: u32) -> Moment {
   hint.no_inline()
   position = @days.partition_point(day => day.worked_before < minutes) - 1
   day = @days[position]
-  last = @patterns[day.pattern].working_minutes[minutes - day.worked_before - 1]
+  last = @patterns.working_minutes[day.pattern][minutes - day.worked_before - 1]
   @start + (position * minutes_per_day + last.minute + 1) * 1m
 }

@@ -3,11 +3,11 @@
 import hint
 import masks
 import cpu/simd512
-import ./batch { each_bit, lane_count, no_stage }
+import ./batch { block_size, each_bit, lane_count, no_stage }
 import ./clocks { ClockTables }
 import ./deadlines { Limits }
 import ./rules { StageId, max_stages }
-import ./shortlist { Shortlist, Visits, block_size }
+import ./shortlist { Shortlist, Visits }
 
 // A short form of a Miss. `lead` is a position in the batch, and `due` is in working minutes.
 internal data Overrun { lead: u16, stage: StageId, due: u32, minutes_late: u32 }

@@ -2,7 +2,7 @@
 
 import masks { Lane16 }
 import cpu/simd512
-import ./batch { Batch, lane_count, load_row, look_up, no_stage, pause_code }
+import ./batch { Batch, Rows, lane_count, no_stage, pause_code, store_row }
 import ./deadlines { Limits, unlimited }
 import ./lead_clock { LeadClock, is_move }
 import ./rules { Rules, StageId, TeamCount, TeamId, max_stages, no_team }
@@ -11,7 +11,7 @@ internal data ClockTables {
   team_count: TeamCount,
   end_minute: u32,
   team: [u8; max_stages] = [no_team; max_stages],
-  starts_paused: [u8; max_stages] = [0; max_stages],
+  starts_paused: [u32; max_stages] = [0; max_stages],
   max_pause: [u32; max_stages] = [0; max_stages],
 }
 
@@ -31,15 +31,19 @@ internal fn ClockTables.new(rules: Rules, end_minute: u32) -> ClockTables {
 // The stage has to be an open one.
 internal inline fn ClockTables.holder(self, stage: StageId) -> TeamId { TeamId(@team[Int(stage)]) }
 
+type Row = [u32; lane_count]
+
+const zeros: Row = [0; lane_count]
+
 // A LeadClock for each lane, stored by field so that each field is a vector.
 type Lanes {
-  stage: [u8; lane_count] = [no_stage; lane_count],
-  now: [u32; lane_count],
-  held: [u32; lane_count] = [0; lane_count],
-  paused: [u32; lane_count] = [0; lane_count],
-  is_paused: [Bool; lane_count] = [false; lane_count],
-  pause_left: [u32; lane_count] = [0; lane_count],
-  visit_held: [u32; lane_count] = [0; lane_count],
+  stage: Row = [u32(no_stage); lane_count],
+  now: Row,
+  held: Row = zeros,
+  paused: Row = zeros,
+  is_paused: Row = zeros,
+  pause_left: Row = zeros,
+  visit_held: Row = zeros,
 }
 
 inline fn Lanes.get(self, k: Lane16) -> LeadClock {
@@ -48,7 +52,7 @@ inline fn Lanes.get(self, k: Lane16) -> LeadClock {
     now: @now[k],
     held: @held[k],
     paused: @paused[k],
-    is_paused: @is_paused[k],
+    is_paused: @is_paused[k] != 0,
     pause_left: @pause_left[k],
     visit_held: @visit_held[k],
   }
@@ -59,35 +63,55 @@ inline fn Lanes.set(edit self, k: Lane16, clock: LeadClock) {
   @now[k] = clock.now
   @held[k] = clock.held
   @paused[k] = clock.paused
-  @is_paused[k] = clock.is_paused
+  @is_paused[k] = u32(clock.is_paused)
   @pause_left[k] = clock.pause_left
   @visit_held[k] = clock.visit_held
 }
 
-inline fn Lanes.run_until(edit self, minutes: [u32; lane_count], teams: [u8; lane_count]) {
+inline fn Lanes.run_until(edit self, minutes: Row, teams: Row) {
   for k in 0..lane_count { @set(k, @get(k).run_until(minutes[k], teams[k] != no_team)) }
 }
 
-inline fn Lanes.apply(edit self, tables: ClockTables, codes: [u8; lane_count]) {
-  starts_paused = look_up(tables.starts_paused, codes, 0)
-  max_pause = look_up(tables.max_pause, codes, 0)
+inline fn Lanes.apply(edit self, codes: Row, starts_paused: Row, max_pause: Row) {
   for k in 0..lane_count {
     @set(k, @get(k).apply(codes[k], starts_paused[k] != 0, max_pause[k]))
   }
 }
 
-// These bits mark the slots that belong on the shortlist, for a visit's clock or the overall one.
-internal const visit_mark: u8 = 1
-internal const stint_mark: u8 = 2
+// Looks up each lane's stage in a table. For a code that isn't a stage, the answer means nothing.
+inline fn look_up(by_stage: [u32; max_stages], codes: Row) -> Row {
+  row_of(k => by_stage[Int(codes[k] % max_stages)])
+}
 
-// This one says that the next event is a pause.
+inline fn row_of(lane: fn(Lane16) -> u32) -> Row {
+  var row: Row = [0; lane_count]
+  for k in 0..lane_count { row[k] = lane(k) }
+  row
+}
+
+// Returns a row's codes and minutes. A lead that has run out of events leaves its stage at the end.
+inline fn load_events(rows: Rows, slot: Size, width: u32, end_minute: u32) -> (Row, Row) {
+  stored_codes = rows.codes[slot..slot + lane_count]
+  stored_minutes = rows.minutes[slot..slot + lane_count]
+  codes = row_of(k => stored_codes[k])
+  minutes = row_of(k => stored_minutes[k])
+  (
+    row_of(k => if u32(k) < width { codes[k] } else { no_stage }),
+    row_of(k => if u32(k) < width { minutes[k] } else { end_minute }),
+  )
+}
+
+// A slot's marks have its stage, whether the next event is a pause, and whether the slot belongs on
+// the shortlist for a visit's clock or for the overall one.
+internal const stage_bits: u8 = 15
 internal const pause_mark: u8 = 16
+internal const visit_mark: u8 = 32
+internal const stint_mark: u8 = 64
 
 // For each slot, how its lead's clocks stood when the next event came.
 internal data Trace {
   marks: List<u8>,
   lead: List<u16>,
-  stage: List<u8>,
   now: List<u32>,
   held: List<u32>,
   visit_held: List<u32>,
@@ -96,6 +120,11 @@ internal data Trace {
   // This has an item for each lead, and not for each slot.
   outcomes: List<Outcome>,
 }
+  where lead.size == marks.size
+    and now.size == marks.size
+    and held.size == marks.size
+    and visit_held.size == marks.size
+    and entry_slot.size == marks.size
 
 // The team of `last_stage` held every minute of the overall clock after `last_handoff`.
 internal data Outcome {
@@ -106,123 +135,111 @@ internal data Outcome {
   stint_marks: u32 = 0,
 }
 
-fn Trace.new(slot_count: Size, lead_count: Size) -> Trace {
-  Trace {
-    marks: List.filled(slot_count.round_up(64), 0),
-    lead: List.filled(slot_count, 0),
-    stage: List.filled(slot_count, 0),
-    now: List.filled(slot_count, 0),
-    held: List.filled(slot_count, 0),
-    visit_held: List.filled(slot_count, 0),
-    entry_slot: List.filled(slot_count, 0),
-    outcomes: List.filled(lead_count, Outcome {}),
-  }
-}
-
-// The lanes past the row's width land in later slots, which later rows overwrite.
-inline fn store_row<T: Plain>(edit column: [T], slot: Size, row: [T; lane_count]) {
-  edit stored = column[slot..slot + lane_count]
-  for k in 0..lane_count { stored[k] = row[k] }
-}
-
 // `page` is the batch's part of the Timesheet.
 internal simd fn run_clocks(
   batch: Batch,
+  rows: Rows,
   tables: ClockTables,
   floors: Limits,
   edit page: [u32],
 ) -> Trace {
   simd512.enable()
-  var trace = Trace.new(batch.codes.size, batch.lead_count)
+  slot_count = rows.codes.size
+  var marks = List.filled(slot_count, u8(0)), leads = List.filled(slot_count, u16(0))
+  var now = List.filled(slot_count, u32(0)), held = List.filled(slot_count, u32(0))
+  var visit_held = List.filled(slot_count, u32(0)), entry_slot = List.filled(slot_count, u32(0))
+  var outcomes = List.filled(batch.lead_count, Outcome {})
+
+  team_table = row_of(stage => tables.team[stage])
   var by_team = [[u32(0); lane_count]; max_stages + 1]
   for group in batch.groups {
-    var slot = group.first_slot, leads = [u16(0); lane_count]
-    leads[..group.leads.size].copy_from(group.leads)
+    widths = batch.widths_of(group)
     for team in 0..tables.team_count { by_team[team] = [0; lane_count] }
 
-    var codes = load_row(batch.codes, slot, group.widths[0], no_stage)
-    var lanes = Lanes { now: load_row(batch.minutes, slot, group.widths[0], tables.end_minute) }
-    var last_stages = [no_stage; lane_count], last_handoffs = [u32(0); lane_count]
-    var visit_marks = [u32(0); lane_count], stint_marks = [u32(0); lane_count]
-    var entry_slots = [u32(0); lane_count]
-    for row in 1..group.widths.size {
-      row_slot = u32(slot)
-      for k in 0..lane_count {
-        entry_slots[k] = if is_move(lanes.stage[k], codes[k]) {
-          row_slot +% u32(k)
-        } else {
-          entry_slots[k]
-        }
-      }
+    (first_codes, first_minutes) = load_events(rows, group.first_slot, widths[0], tables.end_minute)
+    var slot = group.first_slot, codes = first_codes, lanes = Lanes { now: first_minutes }
+    var entry_slots = zeros, last_stages = zeros, last_handoffs = zeros
+    var visit_marks = zeros, stint_marks = zeros
+    for row in 1..widths.size {
+      row_slot = u32(slot + lane_count) - lane_count
+      entry_slots = row_of(k => if is_move(lanes.stage[k], codes[k]) {
+        row_slot + u32(k)
+      } else {
+        entry_slots[k]
+      })
 
-      lanes.apply(tables, codes)
+      lanes.apply(codes, look_up(tables.starts_paused, codes), look_up(tables.max_pause, codes))
 
-      next_slot = slot + group.widths[row - 1]
-      codes = load_row(batch.codes, next_slot, group.widths[row], no_stage)
+      next_slot = slot + widths[row - 1]
+      (next_codes, minutes) = load_events(rows, next_slot, widths[row], tables.end_minute)
       held_before = lanes.held
-      teams = look_up(tables.team, lanes.stage, no_team)
-      lanes.run_until(
-        load_row(batch.minutes, next_slot, group.widths[row], tables.end_minute),
-        teams,
-      )
+      holders = look_up(team_table, lanes.stage)
+      teams = row_of(k => if lanes.stage[k] == no_stage { no_team } else { holders[k] })
+      lanes.run_until(minutes, teams)
 
       // A team's total is part of `held`, so it can't wrap either.
-      for team in 0..u8(tables.team_count) {
+      gained = row_of(k => lanes.held[k] -% held_before[k])
+      for team in 0..u32(tables.team_count) {
         for k in 0..lane_count {
-          held = lanes.held[k] -% held_before[k]
-          by_team[team][k] +%= if teams[k] == team { held } else { 0 }
+          by_team[team][k] +%= if teams[k] == team { gained[k] } else { 0 }
         }
       }
 
-      last_teams = look_up(tables.team, last_stages, no_team)
-      visit_floors = look_up(floors.visit, lanes.stage, unlimited)
-      var marks = [u8(0); lane_count]
+      last_teams = look_up(team_table, last_stages)
+      visit_floors = look_up(floors.visit, lanes.stage)
+      var row_marks = zeros
       for k in 0..lane_count {
-        was_held = lanes.held[k] != held_before[k]
-        last_handoffs[k] = if was_held & (teams[k] != last_teams[k]) {
-          held_before[k]
-        } else {
-          last_handoffs[k]
-        }
-
+        was_held = gained[k] != 0
+        is_handoff = was_held & (teams[k] != last_teams[k])
+        last_handoffs[k] = if is_handoff { held_before[k] } else { last_handoffs[k] }
         last_stages[k] = if was_held { lanes.stage[k] } else { last_stages[k] }
 
-        stops = is_move(lanes.stage[k], codes[k]) | (codes[k] == pause_code)
+        // There are no more marks than slots, so their counts can't wrap.
+        pauses = next_codes[k] == pause_code
+        stops = is_move(lanes.stage[k], next_codes[k]) | pauses
         is_visit = stops & (lanes.visit_held[k] >= visit_floors[k])
         is_stint = was_held & (lanes.held[k] >= floors.overall)
-        visit_marks[k] +%= u32(is_visit)
-        stint_marks[k] +%= u32(is_stint)
-        marks[k] = (if is_visit { visit_mark } else { 0 })
-          | (if is_stint { stint_mark } else { 0 })
-          | (if codes[k] == pause_code { pause_mark } else { 0 })
+        visit_marks[k] +%= if is_visit { 1 } else { 0 }
+        stint_marks[k] +%= if is_stint { 1 } else { 0 }
+        row_marks[k] = lanes.stage[k]
+          | (if pauses { u32(pause_mark) } else { 0 })
+          | (if is_visit { u32(visit_mark) } else { 0 })
+          | (if is_stint { u32(stint_mark) } else { 0 })
       }
 
-      store_row(edit trace.marks, slot, marks)
-      store_row(edit trace.lead, slot, leads)
-      store_row(edit trace.stage, slot, lanes.stage)
-      store_row(edit trace.now, slot, lanes.now)
-      store_row(edit trace.held, slot, lanes.held)
-      store_row(edit trace.visit_held, slot, lanes.visit_held)
-      store_row(edit trace.entry_slot, slot, entry_slots)
-      slot = next_slot
+      var mark_bytes = [u8(0); lane_count]
+      for k in 0..lane_count { mark_bytes[k] = u8.wrap(row_marks[k]) }
+      store_row(edit marks, slot, mark_bytes)
+      store_row(edit leads, slot, group.leads)
+      store_row(edit now, slot, lanes.now)
+      store_row(edit held, slot, lanes.held)
+      store_row(edit visit_held, slot, lanes.visit_held)
+      store_row(edit entry_slot, slot, entry_slots)
+      (slot, codes) = (next_slot, next_codes)
     }
 
     by_team[tables.team_count] = lanes.paused
-    line_size = tables.team_count + 1
-    held = lanes.held
-    for k, lead in group.leads {
-      edit line = page.chunk(lead, line_size)
-      for column in 0..line_size { line[column] = by_team[column][k] }
+    members = group.leads[..widths[0]]
+    write_lines(edit page, members, by_team[..tables.team_count + 1])
 
-      trace.outcomes[lead] = Outcome {
-        held: held[k],
+    totals = lanes.held
+    for k, lead in members {
+      outcomes[lead] = Outcome {
+        held: totals[k],
         last_handoff: last_handoffs[k],
-        last_stage: last_stages[k],
+        last_stage: u8(last_stages[k]),
         visit_marks: visit_marks[k],
         stint_marks: stint_marks[k],
       }
     }
   }
 
-  trace
+  Trace { marks, lead: leads, now, held, visit_held, entry_slot, outcomes }
+}
+
+inline fn write_lines(edit page: [u32], leads: [u16], columns: [Row]) {
+  for column, minutes in columns {
+    edit cells = page[column..]
+    for k, lead in leads { cells[lead * columns.size] = minutes[k] }
+  }
 }

@@ -4,13 +4,13 @@
 pub module
 
 import parallel
-import ./batch { Batch, leads_per_batch }
+import ./batch { Batch, Period, check_events, join_batches, leads_per_batch }
 import ./calendar { Calendar, can_cover }
 import ./changes { find_changes }
 import ./clocks { ClockTables, run_clocks }
 import ./comparison { join_changes }
 import ./deadlines { Limits }
-import ./moves { MoveTables, check_moves }
+import ./moves { Finding, Findings, MoveTables, check_moves }
 import ./report
 import ./rules
 import ./shortlist { Shortlist, lowest_floors }
@@ -52,12 +52,13 @@ pub type History {
   rules: Rules,
   calendar: Calendar,
   clock_tables: ClockTables,
-  batches: List<Batch>,
-  // There's a shortlist for each batch, and they all have these floors.
+  // Every part's shortlist has these floors.
   floors: Limits,
-  shortlists: List<Shortlist>,
+  parts: List<Part>,
   minutes: Timesheet,
 }
+
+data Part { batch: Batch, shortlist: Shortlist, findings: Findings }
 
 pub data UnsupportedPeriod { earliest: Moment, as_of: Moment }
 
@@ -75,57 +76,106 @@ pub fn History.new(
   leads: [List<Event>],
   as_of: Moment,
 ) -> History fails UnknownStage | UnsupportedPeriod {
-  var batches = parallel.filled_by(leads.size.ceil_div(leads_per_batch), i => {
-    first = i * leads_per_batch
-    Batch.pack(leads[first..].first_items(leads_per_batch), first, rules.stages.size, as_of)
-  })
-
-  earliest = batches.map(batch => batch.earliest).min() else as_of
-  if not can_cover(earliest, as_of) { fail UnsupportedPeriod { earliest, as_of } }
-
-  calendar = Calendar.new(hours, earliest, as_of)
-  batches.parallel_each((_, edit batch) => batch.count_minutes(calendar))
-
-  clock_tables = ClockTables.new(rules, calendar.minutes_at(as_of))
-  var floors = lowest_floors
-  if batches.size > 1 {
-    sample = List.filled_by(sample_size, i => leads[i * leads.size / sample_size])
-    var batch = Batch.pack(sample, 0, rules.stages.size, as_of)
-    batch.count_minutes(calendar)
-    floors = shortlist_of(batch, clock_tables, lowest_floors).choose_floors()
+  // The calendar has to start by the earliest event. Guessing when that is saves a pass over them.
+  sample = sample_of(leads)
+  if guess_first(sample, as_of) is some(first) {
+    if build(rules, hours, leads, sample, first, as_of) is some(history) { return history }
   }
 
-  line_size = clock_tables.team_count + 1
-  var lines = List.filled(leads.size * line_size, u32(0))
-  bounds = List.filled_by(batches.size + 1, i => min(i * leads_per_batch, leads.size) * line_size)
-  shortlists = parallel.map_parts(edit lines, bounds, (i, edit page) => {
-    Shortlist.new(batches[i], run_clocks(batches[i], clock_tables, floors, edit page))
-  })
-
-  minutes = Timesheet { team_count: clock_tables.team_count, lines: Frozen.of(lines) }
-  History { rules, calendar, clock_tables, batches, floors, shortlists, minutes }
+  earliest = check_events(leads, rules.stages.size, as_of)
+  if not can_cover(earliest, as_of) { fail UnsupportedPeriod { earliest, as_of } }
+  build(rules, hours, leads, sample, earliest, as_of) else panic("the events have been checked")
 }
 
-const sample_size = 1024
+const sample_size = 512
 
-fn shortlist_of(batch: Batch, tables: ClockTables, floors: Limits) -> Shortlist {
+// Picks leads at even steps, from the first to the last. A small history needs no sample.
+fn sample_of(leads: [List<Event>]) -> List<List<Event>> {
+  if leads.size < 4 * sample_size { return [] }
+  List.filled_by(sample_size, i => leads[i * (leads.size - 1) / (sample_size - 1)])
+}
+
+// Goes back half as far again as the sample does.
+fn guess_first(sample: [List<Event>], as_of: Moment) -> Moment? {
+  earliest = try sample.filter_map(lead => lead.min_by(event => event.at)?.at).min()
+  first = min(earliest - (as_of - earliest) / 2, as_of) - 30 * 24h
+  if can_cover(first, as_of) { first } else { none }
+}
+
+// Returns none if an event is before `first`, or enters an unknown stage.
+fn build(
+  rules: Rules,
+  hours: WorkingHours,
+  leads: [List<Event>],
+  sample: [List<Event>],
+  first: Moment,
+  as_of: Moment,
+) -> History? {
+  calendar = Calendar.new(hours, first, as_of)
+  period = Period { start: calendar.start, first, as_of }
+  clock_tables = ClockTables.new(rules, calendar.minutes_at(as_of))
+  move_tables = MoveTables.new(rules)
+  sample_batch = try Batch.pack(sample, rules.stages.size, period)
+  floors = shortlist_of(sample_batch, calendar, clock_tables, lowest_floors).choose_floors()
+
+  // A batch goes through every step while it's in a core's cache.
+  line_size = clock_tables.team_count + 1
+  var lines = List.filled(leads.size * line_size, u32(0))
+  bounds = List.filled_by(leads.size.ceil_div(leads_per_batch) + 1, i => {
+    min(i * leads_per_batch, leads.size) * line_size
+  })
+
+  attempts: List<Part?> = parallel.map_parts(edit lines, bounds, (i, edit page) => {
+    batch = try Batch.pack(leads.chunk_up_to(i, leads_per_batch), rules.stages.size, period)
+    rows = batch.unpack(calendar)
+    findings = check_moves(batch, rows, move_tables)
+    shortlist = Shortlist.new(batch, run_clocks(batch, rows, clock_tables, floors, edit page))
+    Part { batch, shortlist, findings }
+  })
+
+  var parts = List<Part>()
+  for attempt in take attempts { parts.push(try attempt) }
+
+  minutes = Timesheet { team_count: clock_tables.team_count, lines: Frozen.of(lines) }
+  History { rules, calendar, clock_tables, floors, parts, minutes }
+}
+
+fn shortlist_of(
+  batch: Batch,
+  calendar: Calendar,
+  tables: ClockTables,
+  floors: Limits,
+) -> Shortlist {
   var unused_page = List.filled(batch.lead_count * (tables.team_count + 1), u32(0))
-  Shortlist.new(batch, run_clocks(batch, tables, floors, edit unused_page))
+  Shortlist.new(batch, run_clocks(batch, batch.unpack(calendar), tables, floors, edit unused_page))
 }
 
 // Replays every lead against these deadlines. Without any, the report has everything but misses.
 pub fn History.replay(self, deadlines: Deadlines = Deadlines {}) -> Report fails DeadlinesError {
   // The misses are what these deadlines add to having none.
   comparison = @compare_limits(Limits {}, deadlines.resolve(@rules))
-  move_tables = MoveTables.new(@rules)
-  findings = parallel.map(@batches, batch => check_moves(batch, move_tables))
   Report {
-    misses: comparison.added,
-    illegal_jumps: findings.flat_map(found => found.illegal_jumps),
-    bounces: findings.flat_map(found => found.bounces),
-    refused_pauses: findings.flat_map(found => found.refused_pauses),
+    misses: take comparison.added,
+    illegal_jumps: @list_findings(found => found.illegal_jumps[..], Finding.jump),
+    bounces: @list_findings(found => found.bounces[..], Finding.bounce),
+    refused_pauses: @list_findings(found => found.refused_pauses[..], Finding.refused_pause),
     minutes: @minutes,
   }
+}
+
+inline fn History.list_findings<T: Plain>(
+  self,
+  kind: pure fn(Findings) -> [Finding],
+  in_full: pure fn(Finding, Size) -> T,
+) -> List<T> {
+  join_batches(
+    @parts,
+    in_full(Finding {}, 0),
+    each => kind(each.findings).size,
+    (each, first_lead, edit out) => {
+      for i, finding in kind(each.findings) { out[i] = in_full(finding, first_lead) }
+    },
+  )
 }
 
 // Shows what would have been missed under other deadlines, had everyone acted just as they did.
@@ -137,12 +187,12 @@ pub fn History.compare(self, current: Deadlines, proposed: Deadlines) -> Compari
 fn History.compare_limits(self, current: Limits, proposed: Limits) -> Comparison {
   strictest = current.stricter(proposed)
   is_shortlisted = @floors.stricter(strictest) == @floors
-  changes = parallel.filled_by(@batches.size, i => {
+  changes = parallel.filled_by(@parts.size, i => {
     if is_shortlisted {
-      return find_changes(@shortlists[i], @clock_tables, current, proposed)
+      return find_changes(@parts[i].shortlist, @clock_tables, current, proposed)
     }
 
-    longer_list = shortlist_of(@batches[i], @clock_tables, strictest)
+    longer_list = shortlist_of(@parts[i].batch, @calendar, @clock_tables, strictest)
     find_changes(longer_list, @clock_tables, current, proposed)
   })
 

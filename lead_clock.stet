@@ -4,7 +4,7 @@
 import ./batch { no_stage, pause_code, resume_code }
 
 internal data LeadClock {
-  stage: u8,
+  stage: u32,
   // The calendar's count of working minutes, as far as this lead has been replayed.
   now: u32,
   // The minutes that teams have held the lead. This is its overall clock.
@@ -59,7 +59,7 @@ internal inline fn LeadClock.run_until(self, now: u32, is_open: Bool) -> LeadClo
 // Applies an event. If it enters a stage, the other arguments are that stage's pause rule.
 internal inline fn LeadClock.apply(
   self,
-  code: u8,
+  code: u32,
   starts_paused: Bool,
   max_pause: u32,
 ) -> LeadClock {
@@ -80,4 +80,4 @@ internal inline fn LeadClock.apply(
 }
 
 // Entering the same stage again isn't a move, or a team could restart its own visit at will.
-internal inline fn is_move(stage: u8, code: u8) -> Bool { (code <= no_stage) & (code != stage) }
+internal inline fn is_move(stage: u32, code: u32) -> Bool { (code <= no_stage) & (code != stage) }

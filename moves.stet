@@ -1,7 +1,10 @@
 // Finds illegal jumps, bounces and refused pauses, for 16 leads at a time. None of these depends on
 // the clock, so a lane's whole state is four bytes, and each rule is a lookup in a table of bytes.
 
-import ./batch { Batch, each_lane_where, lane_count, load_row, look_up, no_stage, pause_code }
+import masks { Lane16 }
+import ./batch {
+  Batch, Group, Rows, each_lane_where, lane_count, load_row, look_up, no_stage, pause_code,
+}
 import ./rules { Rules, StageId, TeamId, max_stages, no_team }
 
 // A move that the rules don't allow. The replay follows it all the same.
@@ -13,10 +16,26 @@ pub data Bounce { lead: Int, at: Moment, from: TeamId, to: TeamId }
 // A pause that had no effect, because its stage has no pause rule or the lead had no stage yet.
 pub data RefusedPause { lead: Int, at: Moment, stage: StageId? }
 
+// A short form of any of those three. `lead` is a position in the batch.
+internal data Finding { at: Moment = Moment.epoch(), lead: u16 = 0, from: u8 = 0, to: u8 = 0 }
+
+internal inline fn Finding.jump(self, first_lead: Size) -> IllegalJump {
+  IllegalJump { lead: first_lead + @lead, at: @at, from: StageId(@from), to: StageId(@to) }
+}
+
+internal inline fn Finding.bounce(self, first_lead: Size) -> Bounce {
+  Bounce { lead: first_lead + @lead, at: @at, from: TeamId(@from), to: TeamId(@to) }
+}
+
+internal inline fn Finding.refused_pause(self, first_lead: Size) -> RefusedPause {
+  stage: StageId? = if @from == no_stage { none } else { StageId(@from) }
+  RefusedPause { lead: first_lead + @lead, at: @at, stage }
+}
+
 internal data Findings {
-  illegal_jumps: List<IllegalJump> = [],
-  bounces: List<Bounce> = [],
-  refused_pauses: List<RefusedPause> = [],
+  illegal_jumps: List<Finding> = [],
+  bounces: List<Finding> = [],
+  refused_pauses: List<Finding> = [],
 }
 
 // For each stage, a set of stages or teams. Its 16 bits are split, since a shuffle looks up bytes.
@@ -64,53 +83,36 @@ internal fn MoveTables.new(rules: Rules) -> MoveTables {
 }
 
 // Each list is in order of lead, and then of time.
-internal simd fn check_moves(batch: Batch, tables: MoveTables) -> Findings {
+internal simd fn check_moves(batch: Batch, rows: Rows, tables: MoveTables) -> Findings {
   var found = Findings {}
   for group in batch.groups {
     var stages = [no_stage; lane_count], last_teams = [no_team; lane_count], past_teams = SetRow {}
     var slot = group.first_slot
-    for width in group.widths {
-      codes = load_row(batch.codes, slot, width, no_stage)
+    for width in batch.widths_of(group)[..group.row_count] {
+      codes = load_row(rows.codes, slot, width, no_stage)
 
       forbidden = tables.forbidden_next.row(stages)
       entered = tables.own_stage.row(codes)
-      each_lane_where(
+      note(
+        edit found.illegal_jumps,
+        batch,
+        group,
+        slot,
+        stages,
+        codes,
         k => forbidden.overlaps(entered, k),
-        k => {
-          found.illegal_jumps.push(IllegalJump {
-            lead: batch.first_lead + group.leads[k],
-            at: batch.times[slot + k],
-            from: StageId(stages[k]),
-            to: StageId(codes[k]),
-          })
-        },
       )
 
       teams = look_up(tables.team, codes, no_team)
       receivers = tables.own_team.row(codes)
-      each_lane_where(
-        k => past_teams.overlaps(receivers, k) & (teams[k] != last_teams[k]),
-        k => {
-          found.bounces.push(Bounce {
-            lead: batch.first_lead + group.leads[k],
-            at: batch.times[slot + k],
-            from: TeamId(last_teams[k]),
-            to: TeamId(teams[k]),
-          })
-        },
-      )
+      note(edit found.bounces, batch, group, slot, last_teams, teams, k => {
+        past_teams.overlaps(receivers, k) & (teams[k] != last_teams[k])
+      })
 
       may_pause = look_up(tables.may_pause, stages, 0)
-      each_lane_where(
-        k => (codes[k] == pause_code) & (may_pause[k] == 0),
-        k => {
-          found.refused_pauses.push(RefusedPause {
-            lead: batch.first_lead + group.leads[k],
-            at: batch.times[slot + k],
-            stage: if stages[k] == no_stage { none } else { StageId(stages[k]) },
-          })
-        },
-      )
+      note(edit found.refused_pauses, batch, group, slot, stages, codes, k => {
+        (codes[k] == pause_code) & (may_pause[k] == 0)
+      })
 
       for k in 0..lane_count {
         stages[k] = if codes[k] < no_stage { codes[k] } else { stages[k] }
@@ -123,8 +125,46 @@ internal simd fn check_moves(batch: Batch, tables: MoveTables) -> Findings {
     }
   }
 
-  found.illegal_jumps.sort_by_int(jump => jump.lead)
-  found.bounces.sort_by_int(bounce => bounce.lead)
-  found.refused_pauses.sort_by_int(pause => pause.lead)
-  found
+  Findings {
+    illegal_jumps: sorted_by_lead(found.illegal_jumps, batch.lead_count),
+    bounces: sorted_by_lead(found.bounces, batch.lead_count),
+    refused_pauses: sorted_by_lead(found.refused_pauses, batch.lead_count),
+  }
+}
+
+// Adds a finding for each lane of a row that passes a test.
+inline fn note(
+  edit findings: List<Finding>,
+  batch: Batch,
+  group: Group,
+  slot: Size,
+  from: [u8; lane_count],
+  to: [u8; lane_count],
+  is_found: fn(Lane16) -> Bool,
+) {
+  each_lane_where(is_found, k => {
+    findings.push(Finding {
+      at: batch.time_at(slot + k),
+      lead: group.leads[k],
+      from: from[k],
+      to: to[k],
+    })
+  })
+}
+
+// It's a counting sort, which keeps each lead's findings in order.
+fn sorted_by_lead(findings: [Finding], lead_count: Size) -> List<Finding> {
+  if findings.is_empty() { return [] }
+
+  var places = List.filled(lead_count, u32(0)), taken: u32 = 0
+  for finding in findings { places[finding.lead] += 1 }
+  for edit place in places { (place, taken) = (taken, taken + place) }
+
+  var sorted = List.filled(findings.size, Finding {})
+  for finding in findings {
+    sorted[places[finding.lead]] = finding
+    places[finding.lead] += 1
+  }
+
+  sorted
 }

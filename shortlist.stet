@@ -6,13 +6,10 @@
 
 import masks
 import cpu/simd512
-import ./batch { Batch, each_bit, lane_count, no_stage }
-import ./clocks { Trace, pause_mark, stint_mark, visit_mark }
+import ./batch { Batch, block_size, each_bit, lane_count, no_stage }
+import ./clocks { Trace, pause_mark, stage_bits, stint_mark, visit_mark }
 import ./deadlines { Limits }
 import ./rules { StageId, max_stages }
-
-// The columns that are scanned are padded with zeros to a multiple of this.
-internal const block_size = 64
 
 // Each part is in order of lead, and then of time.
 internal data Shortlist { visits: Visits, leads: LongLeads, stints: Stints }
@@ -85,8 +82,8 @@ internal simd fn Shortlist.new(batch: Batch, trace: Trace) -> Shortlist {
     place = places[lead].visit
     places[lead].visit += 1
     visits.held[place] = trace.visit_held[slot]
-    visits.stage[place] = trace.stage[slot] | (trace.marks[slot] & pause_mark)
-    entered = batch.times[trace.entry_slot[slot]]
+    visits.stage[place] = trace.marks[slot] & (stage_bits | pause_mark)
+    entered = batch.time_at(trace.entry_slot[slot])
     visits.details[place] = VisitDetail { entered, now: trace.now[slot], lead }
   })
 
@@ -100,7 +97,10 @@ internal simd fn Shortlist.new(batch: Batch, trace: Trace) -> Shortlist {
     place = places[lead].stint
     places[lead].stint += 1
     stints.held[place] = trace.held[slot]
-    stints.details[place] = StintDetail { now: trace.now[slot], stage: StageId(trace.stage[slot]) }
+    stints.details[place] = StintDetail {
+      now: trace.now[slot],
+      stage: StageId(trace.marks[slot] & stage_bits),
+    }
   })
 
   Shortlist { visits, leads, stints }

@@ -116,7 +116,7 @@ test "the report matches a plain replay" (seed: u64) {
 }
 
 test "it matches with sixteen teams, at the edges of groups and batches" {
-  lead_count = each(0, 1, 31, 32, 33, 1024, 1025, 2100)
+  lead_count = each(0, 1, 15, 16, 17, 31, 32, 33, 1024, 1025, 2100, 4096, 4097)
   var rng = random.new(lead_count), setup = any_setup(edit rng)
   names = List.filled_by(16, i => "stage {i}")
   setup.stages = names.map(name => Stage { ..any_stage(edit rng, name, names, name), team: name })
@@ -168,7 +168,11 @@ test "a comparison is the difference between two replays, which differ only in m
   current = any_deadlines(edit rng, setup)
   proposed = any_deadlines(edit rng, setup)
   lead_count = if rng.chance(0.1) { 1100 } else { rng.below(70) }
-  history = history_of(setup, List.filled_by(lead_count, _ => any_lead(edit rng, setup)))
+
+  // The empty leads spread a long list over two batches.
+  leads =
+    List.filled_by(4 * lead_count, i => if i % 4 == 0 { any_lead(edit rng, setup) } else { [] })
+  history = history_of(setup, leads)
   before = history.replay(current)
   after = history.replay(proposed)
   expect handoff.Report { ..before, misses: after.misses } == after
@@ -189,7 +193,7 @@ test "a comparison is the difference between two replays, which differ only in m
   }
 }
 
-// A history of several batches only shortlists its longer clocks, and replays again for the rest.
+// A large history only shortlists its longer clocks, and replays again for the rest.
 test "deadlines on either side of a shortlist's floors match a plain replay" {
   var rng = random.new(each(1, 2)), setup = any_setup(edit rng)
   names: List<Text> = ["a", "b", "c"]

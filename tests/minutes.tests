@@ -44,3 +44,10 @@ test "a stage can pause by itself, or not at all" {
   expect split([enter("Mon 09:00", "Nurture"), resume("Mon 16:00")]) == [60, 0, 0, 420]
   expect split([enter("Mon 09:00", "New"), pause("Mon 10:00")]) == [480, 0, 0, 0]
 }
+
+test "a lead that's far older than the rest is counted in full" {
+  var leads = List<List<Event>>.filled(5000, [enter("Mon 16:00", "New")])
+  leads[4500][0].at -= 100 * 7 * 24h
+  minutes = history(leads, at("Mon 17:00")).replay().minutes
+  expect minutes.overall(4500) == 100 * 2400 + 60 and minutes.overall(0) == 60
+}
