@@ -71,7 +71,13 @@ inline fn word_of(micros: Int, code: u8) -> u64 { (u64.wrap(micros) <<% code_bit
 
 // `leads` has each lane's position in the batch. `first_row` is an index into the batch's `widths`,
 // and the group's rows are followed there by an empty one.
-internal data Group { leads: [u16; lane_count], first_slot: Size, first_row: Size, row_count: Size }
+internal data Group {
+  leads: [u16; lane_count],
+  first_slot: Size,
+  slot_count: Size,
+  first_row: Size,
+  row_count: Size,
+}
 
 // A slot is an index into `words`. They end with spare ones, so that a whole vector can be loaded
 // from any slot.
@@ -102,33 +108,41 @@ internal simd fn Batch.pack(leads: [List<Event>], stage_count: Size, period: Per
   simd512.enable()
 
   (order, slot_count) = longest_first(leads)
-  var words = List.filled((slot_count + lane_count).round_up(block_size), u64(0))
+  var words = List.filled(slot_count + lane_count, u64(0))
   var groups = List<Group>(), widths = List<u8>(), row_starts = List<u32>()
   groups.reserve_exact(order.size.ceil_div(lane_count))
 
   var slot: Size = 0, codes_seen: u32 = 0
   for first in 0..order.size by lane_count {
     members = order[first..].first_items(lane_count)
-    var group = Group {
-      leads: [0; lane_count],
-      first_slot: slot,
-      first_row: widths.size,
-      row_count: leads[members[0]].size,
-    }
+    first_slot = slot
+    first_row = widths.size
+    row_count = leads[members[0]].size
 
-    group.leads[..members.size].copy_from(members)
-    groups.push(group)
-
+    // Each lead, from the shortest, ends the rows that are as wide as its lane.
     row_starts.clear()
     var width = members.size
-    for row in 0..group.row_count {
-      while leads[members[width - 1]].size <= row { width -= 1 }
-      widths.push(u8(width))
-      row_starts.push(u32(slot))
-      slot += width
+    while row_starts.size < row_count {
+      for _ in row_starts.size..leads[members[width - 1]].size {
+        widths.push(u8(width))
+        row_starts.push(u32(slot))
+        slot += width
+      }
+
+      width -= 1
     }
 
     widths.push(0)
+    var lanes = [u16(0); lane_count]
+    lanes[..members.size].copy_from(members)
+    groups.push(Group {
+      leads: lanes,
+      first_slot,
+      slot_count: slot - first_slot,
+      first_row,
+      row_count,
+    })
+
     codes_seen |= try pack_group(edit words, row_starts, leads, order[first..], period)
   }
 
@@ -246,31 +260,39 @@ fn repack_long(edit column: [u64], row_starts: [u32], events: [Event], period: P
   true
 }
 
+// A `match` would compile to branches, which pauses make hard to predict.
 inline fn Action.code(self) -> u8 {
-  match self {
-    :enter(stage) => u8(stage)
-    :pause => pause_code
-    :resume => resume_code
-  }
+  other = pause_code + u8(self is :resume)
+  if self is :enter(stage) { u8(stage) } else { other }
 }
 
-// Each slot's code, and its time in working minutes. These are only kept while a batch is replayed.
+// One group's codes, and its times in working minutes, with slots counted from the group's first.
+// Each group reuses them, so that they stay in the nearest cache.
 internal data Rows { codes: List<u8>, minutes: List<u32> } where codes.size == minutes.size
 
-internal simd fn Batch.unpack(self, calendar: Calendar) -> Rows {
+// How many slots a list needs to serve any of the groups.
+internal fn Batch.scratch_size(self) -> Size {
+  ((@groups.first()?.slot_count else 0) + lane_count).round_up(block_size)
+}
+
+internal fn Rows.new(size: Size) -> Rows {
+  Rows { codes: List.filled(size, 0), minutes: List.filled(size, 0) }
+}
+
+internal simd fn Rows.unpack(edit self, batch: Batch, group: Group, calendar: Calendar) {
   simd512.enable()
   simd.enable_gathers()
-  var codes = List.filled(@words.size, u8(0)), minutes = List.filled(@words.size, u32(0))
-  for row in 0..@words.size / lane_count {
-    words = @words.chunk(row, lane_count)
+  stored = batch.words[group.first_slot..]
+  edit codes = @codes[..]
+  edit minutes = @minutes[..]
+  for slot in 0..group.slot_count by lane_count {
+    words = stored[slot..slot + lane_count]
     var row_codes = [u8(0); lane_count], micros = [u64(0); lane_count]
-    for k in 0..lane_count { row_codes[k] = u8(words[k] % (1 << code_bits)) }
+    for k in 0..lane_count { row_codes[k] = u8.wrap(words[k]) % (1 << code_bits) }
     for k in 0..lane_count { micros[k] = words[k] >> code_bits }
-    store_row(edit codes, row * lane_count, row_codes)
-    store_row(edit minutes, row * lane_count, calendar.minutes_after(micros))
+    store_row(edit codes, slot, row_codes)
+    store_row(edit minutes, slot, calendar.minutes_after(micros))
   }
-
-  Rows { codes, minutes }
 }
 
 // Loads the row at a slot. The lanes whose leads have run out of events get `filler`.
@@ -339,4 +361,24 @@ internal inline fn join_batches<B: Any, T: Plain>(
   }
 
   joined
+}
+
+// A counting sort, which keeps each lead's items in order. It passes each item to `put`, with its
+// place in the result.
+internal inline fn sort_by_lead<T: Plain>(
+  items: [T],
+  lead_count: Size,
+  lead_of: fn(T) -> u16,
+  put: fn(Size, T),
+) {
+  if items.is_empty() { return }
+
+  var places = List.filled(lead_count, u32(0)), taken: u32 = 0
+  for item in items { places[lead_of(item)] += 1 }
+  for edit place in places { (place, taken) = (taken, taken + place) }
+  for item in items {
+    edit place = places[lead_of(item)]
+    put(place, item)
+    place += 1
+  }
 }

@@ -11,7 +11,9 @@ fn pack(leads: [List<Event>], as_of: Int) -> Batch? {
 
 fn Batch.rows(self) -> Rows {
   always = WorkingHours.new(Zone.new_utc(), [Shift { days: Weekday.all, start: 0h, end: 24h }])
-  @unpack(Calendar.new(always, minute(0), minute(10)))
+  var rows = Rows.new(@scratch_size())
+  rows.unpack(self, @groups[0], Calendar.new(always, minute(0), minute(10)))
+  rows
 }
 
 test "the longest lead gets the first lane, and rows leave out finished lanes" {
@@ -46,7 +48,7 @@ test "events are sorted, ties keep their order, and later ones only end the lead
 test "one long lead takes no room in the other lanes" {
   leads = List.filled_by(40, i => List.filled(if i == 7 { 500 } else { 1 }, enters(0, 0)))
   batch = pack(leads, 0) else panic("the events are valid")
-  expect batch.words.size == (539 + lane_count).round_up(block_size)
+  expect batch.words.size == 539 + lane_count
   expect batch.groups.map(group => group.first_slot) == [0, 515, 531]
 }
 

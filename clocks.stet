@@ -2,7 +2,7 @@
 
 import masks { Lane16 }
 import cpu/simd512
-import ./batch { Batch, Rows, lane_count, no_stage, pause_code, store_row }
+import ./batch { Rows, lane_count, no_stage, pause_code, store_row }
 import ./deadlines { Limits, unlimited }
 import ./lead_clock { LeadClock, is_move }
 import ./rules { Rules, StageId, TeamCount, TeamId, max_stages, no_team }
@@ -108,138 +108,131 @@ internal const pause_mark: u8 = 16
 internal const visit_mark: u8 = 32
 internal const stint_mark: u8 = 64
 
-// For each slot, how its lead's clocks stood when the next event came.
+// What one group's clocks did. Like its Rows, it's reused for the next group.
 internal data Trace {
+  // For each slot, how its lead's clocks stood when the next event came.
   marks: List<u8>,
-  lead: List<u16>,
+  lane: List<u8>,
   now: List<u32>,
   held: List<u32>,
   visit_held: List<u32>,
   // The slot of the event that began the visit.
   entry_slot: List<u32>,
-  // This has an item for each lead, and not for each slot.
-  outcomes: List<Outcome>,
+  // The rest are for each lane, at the end. These are each team's minutes, and then the paused
+  // ones.
+  minutes: [Row; max_stages + 1] = [zeros; max_stages + 1],
+  total_held: Row = zeros,
+  // The team of `last_stage` held every minute of the overall clock after `last_handoff`.
+  last_handoff: Row = zeros,
+  last_stage: Row = zeros,
+  stint_count: Row = zeros,
 }
-  where lead.size == marks.size
+  where lane.size == marks.size
     and now.size == marks.size
     and held.size == marks.size
     and visit_held.size == marks.size
     and entry_slot.size == marks.size
 
-// The team of `last_stage` held every minute of the overall clock after `last_handoff`.
-internal data Outcome {
-  held: u32 = 0,
-  last_handoff: u32 = 0,
-  last_stage: u8 = 0,
-  visit_marks: u32 = 0,
-  stint_marks: u32 = 0,
+internal fn Trace.new(size: Size) -> Trace {
+  bytes = List.filled(size, u8(0))
+  counts = List.filled(size, u32(0))
+  Trace {
+    marks: bytes,
+    lane: bytes,
+    now: counts,
+    held: counts,
+    visit_held: counts,
+    entry_slot: counts,
+  }
 }
 
-// `page` is the batch's part of the Timesheet.
-internal simd fn run_clocks(
-  batch: Batch,
+const lane_numbers: [u8; lane_count] = [0, 1, 2, 3, 4, 5, 6, 7, 8, 9, 10, 11, 12, 13, 14, 15]
+
+internal simd fn Trace.run_clocks(
+  edit self,
+  widths: [u8],
   rows: Rows,
   tables: ClockTables,
   floors: Limits,
-  edit page: [u32],
-) -> Trace {
+) {
   simd512.enable()
-  slot_count = rows.codes.size
-  var marks = List.filled(slot_count, u8(0)), leads = List.filled(slot_count, u16(0))
-  var now = List.filled(slot_count, u32(0)), held = List.filled(slot_count, u32(0))
-  var visit_held = List.filled(slot_count, u32(0)), entry_slot = List.filled(slot_count, u32(0))
-  var outcomes = List.filled(batch.lead_count, Outcome {})
-
   team_table = row_of(stage => tables.team[stage])
-  var by_team = [[u32(0); lane_count]; max_stages + 1]
-  for group in batch.groups {
-    widths = batch.widths_of(group)
-    for team in 0..tables.team_count { by_team[team] = [0; lane_count] }
+  for team in 0..tables.team_count { @minutes[team] = zeros }
 
-    (first_codes, first_minutes) = load_events(rows, group.first_slot, widths[0], tables.end_minute)
-    var slot = group.first_slot, codes = first_codes, lanes = Lanes { now: first_minutes }
-    var entry_slots = zeros, last_stages = zeros, last_handoffs = zeros
-    var visit_marks = zeros, stint_marks = zeros
-    for row in 1..widths.size {
-      row_slot = u32(slot + lane_count) - lane_count
-      entry_slots = row_of(k => if is_move(lanes.stage[k], codes[k]) {
-        row_slot + u32(k)
-      } else {
-        entry_slots[k]
-      })
+  (first_codes, first_minutes) = load_events(rows, 0, widths[0], tables.end_minute)
+  var slot: Size = 0, codes = first_codes, lanes = Lanes { now: first_minutes }
+  var entry_slots = zeros, last_stages = zeros, last_handoffs = zeros, stint_counts = zeros
+  for row in 1..widths.size {
+    row_slot = u32(slot + lane_count) - lane_count
+    entry_slots = row_of(k => if is_move(lanes.stage[k], codes[k]) {
+      row_slot + u32(k)
+    } else {
+      entry_slots[k]
+    })
 
-      lanes.apply(codes, look_up(tables.starts_paused, codes), look_up(tables.max_pause, codes))
+    lanes.apply(codes, look_up(tables.starts_paused, codes), look_up(tables.max_pause, codes))
 
-      next_slot = slot + widths[row - 1]
-      (next_codes, minutes) = load_events(rows, next_slot, widths[row], tables.end_minute)
-      held_before = lanes.held
-      holders = look_up(team_table, lanes.stage)
-      teams = row_of(k => if lanes.stage[k] == no_stage { no_team } else { holders[k] })
-      lanes.run_until(minutes, teams)
+    next_slot = slot + widths[row - 1]
+    (next_codes, minutes) = load_events(rows, next_slot, widths[row], tables.end_minute)
+    held_before = lanes.held
+    holders = look_up(team_table, lanes.stage)
+    teams = row_of(k => if lanes.stage[k] == no_stage { no_team } else { holders[k] })
+    lanes.run_until(minutes, teams)
 
-      // A team's total is part of `held`, so it can't wrap either.
-      gained = row_of(k => lanes.held[k] -% held_before[k])
-      for team in 0..u32(tables.team_count) {
-        for k in 0..lane_count {
-          by_team[team][k] +%= if teams[k] == team { gained[k] } else { 0 }
-        }
-      }
-
-      last_teams = look_up(team_table, last_stages)
-      visit_floors = look_up(floors.visit, lanes.stage)
-      var row_marks = zeros
+    // A team's total is part of `held`, so it can't wrap either.
+    gained = row_of(k => lanes.held[k] -% held_before[k])
+    for team in 0..u32(tables.team_count) {
       for k in 0..lane_count {
-        was_held = gained[k] != 0
-        is_handoff = was_held & (teams[k] != last_teams[k])
-        last_handoffs[k] = if is_handoff { held_before[k] } else { last_handoffs[k] }
-        last_stages[k] = if was_held { lanes.stage[k] } else { last_stages[k] }
-
-        // There are no more marks than slots, so their counts can't wrap.
-        pauses = next_codes[k] == pause_code
-        stops = is_move(lanes.stage[k], next_codes[k]) | pauses
-        is_visit = stops & (lanes.visit_held[k] >= visit_floors[k])
-        is_stint = was_held & (lanes.held[k] >= floors.overall)
-        visit_marks[k] +%= if is_visit { 1 } else { 0 }
-        stint_marks[k] +%= if is_stint { 1 } else { 0 }
-        row_marks[k] = lanes.stage[k]
-          | (if pauses { u32(pause_mark) } else { 0 })
-          | (if is_visit { u32(visit_mark) } else { 0 })
-          | (if is_stint { u32(stint_mark) } else { 0 })
-      }
-
-      var mark_bytes = [u8(0); lane_count]
-      for k in 0..lane_count { mark_bytes[k] = u8.wrap(row_marks[k]) }
-      store_row(edit marks, slot, mark_bytes)
-      store_row(edit leads, slot, group.leads)
-      store_row(edit now, slot, lanes.now)
-      store_row(edit held, slot, lanes.held)
-      store_row(edit visit_held, slot, lanes.visit_held)
-      store_row(edit entry_slot, slot, entry_slots)
-      (slot, codes) = (next_slot, next_codes)
-    }
-
-    by_team[tables.team_count] = lanes.paused
-    members = group.leads[..widths[0]]
-    write_lines(edit page, members, by_team[..tables.team_count + 1])
-
-    totals = lanes.held
-    for k, lead in members {
-      outcomes[lead] = Outcome {
-        held: totals[k],
-        last_handoff: last_handoffs[k],
-        last_stage: u8(last_stages[k]),
-        visit_marks: visit_marks[k],
-        stint_marks: stint_marks[k],
+        @minutes[team][k] +%= if teams[k] == team { gained[k] } else { 0 }
       }
     }
+
+    last_teams = look_up(team_table, last_stages)
+    visit_floors = look_up(floors.visit, lanes.stage)
+    var row_marks = zeros
+    for k in 0..lane_count {
+      was_held = gained[k] != 0
+      is_handoff = was_held & (teams[k] != last_teams[k])
+      last_handoffs[k] = if is_handoff { held_before[k] } else { last_handoffs[k] }
+      last_stages[k] = if was_held { lanes.stage[k] } else { last_stages[k] }
+
+      // There are no more stints than slots, so their counts can't wrap.
+      pauses = next_codes[k] == pause_code
+      stops = is_move(lanes.stage[k], next_codes[k]) | pauses
+      is_visit = stops & (lanes.visit_held[k] >= visit_floors[k])
+      is_stint = was_held & (lanes.held[k] >= floors.overall)
+      stint_counts[k] +%= if is_stint { 1 } else { 0 }
+      row_marks[k] = lanes.stage[k]
+        | (if pauses { u32(pause_mark) } else { 0 })
+        | (if is_visit { u32(visit_mark) } else { 0 })
+        | (if is_stint { u32(stint_mark) } else { 0 })
+    }
+
+    var mark_bytes = [u8(0); lane_count]
+    for k in 0..lane_count { mark_bytes[k] = u8.wrap(row_marks[k]) }
+    store_row(edit @marks, slot, mark_bytes)
+    store_row(edit @lane, slot, lane_numbers)
+    store_row(edit @now, slot, lanes.now)
+    store_row(edit @held, slot, lanes.held)
+    store_row(edit @visit_held, slot, lanes.visit_held)
+    store_row(edit @entry_slot, slot, entry_slots)
+    (slot, codes) = (next_slot, next_codes)
   }
 
-  Trace { marks, lead: leads, now, held, visit_held, entry_slot, outcomes }
+  @minutes[tables.team_count] = lanes.paused
+  @total_held = lanes.held
+  @last_handoff = last_handoffs
+  @last_stage = last_stages
+  @stint_count = stint_counts
 }
 
-inline fn write_lines(edit page: [u32], leads: [u16], columns: [Row]) {
-  for column, minutes in columns {
-    edit cells = page[column..]
-    for k, lead in leads { cells[lead * columns.size] = minutes[k] }
+// `page` is the batch's part of the Timesheet.
+internal fn Trace.write_lines(self, edit page: [u32], leads: [u16], team_count: TeamCount) {
+  require leads.size <= lane_count
+
+  line_size = team_count + 1
+  for k, lead in leads {
+    edit line = page[lead * line_size..lead * line_size + line_size]
+    for column in 0..line_size { line[column] = @minutes[column][k] }
   }
 }

@@ -4,16 +4,16 @@
 pub module
 
 import parallel
-import ./batch { Batch, Period, check_events, join_batches, leads_per_batch }
+import ./batch { Batch, Group, Period, Rows, check_events, join_batches, leads_per_batch }
 import ./calendar { Calendar, can_cover }
 import ./changes { find_changes }
-import ./clocks { ClockTables, run_clocks }
+import ./clocks { ClockTables, Trace }
 import ./comparison { join_changes }
 import ./deadlines { Limits }
-import ./moves { Finding, Findings, MoveTables, check_moves }
+import ./moves { Finding, Findings, MoveTables }
 import ./report
 import ./rules
-import ./shortlist { Shortlist, lowest_floors }
+import ./shortlist { Draft, Shortlist, lowest_floors }
 import ./timesheet
 
 pub type Rules = rules.Rules
@@ -127,10 +127,17 @@ fn build(
 
   attempts: List<Part?> = parallel.map_parts(edit lines, bounds, (i, edit page) => {
     batch = try Batch.pack(leads.chunk_up_to(i, leads_per_batch), rules.stages.size, period)
-    rows = batch.unpack(calendar)
-    findings = check_moves(batch, rows, move_tables)
-    shortlist = Shortlist.new(batch, run_clocks(batch, rows, clock_tables, floors, edit page))
-    Part { batch, shortlist, findings }
+    var findings = Findings {}
+    shortlist = replay_groups(batch, calendar, clock_tables, floors, (group, rows, trace) => {
+      findings.check_moves(batch, group, rows, move_tables)
+      trace.write_lines(
+        edit page,
+        group.leads[..batch.widths[group.first_row]],
+        clock_tables.team_count,
+      )
+    })
+
+    Part { findings: findings.sorted(batch.lead_count), batch, shortlist }
   })
 
   var parts = List<Part>()
@@ -146,8 +153,27 @@ fn shortlist_of(
   tables: ClockTables,
   floors: Limits,
 ) -> Shortlist {
-  var unused_page = List.filled(batch.lead_count * (tables.team_count + 1), u32(0))
-  Shortlist.new(batch, run_clocks(batch, batch.unpack(calendar), tables, floors, edit unused_page))
+  replay_groups(batch, calendar, tables, floors, (_, _, _) => {})
+}
+
+// Runs the clocks of each of a batch's groups, and passes it to `also`.
+inline fn replay_groups(
+  batch: Batch,
+  calendar: Calendar,
+  tables: ClockTables,
+  floors: Limits,
+  also: fn(Group, Rows, Trace),
+) -> Shortlist {
+  var rows = Rows.new(batch.scratch_size()), trace = Trace.new(batch.scratch_size())
+  var draft = Draft.new()
+  for group in batch.groups {
+    rows.unpack(batch, group, calendar)
+    trace.run_clocks(batch.widths_of(group), rows, tables, floors)
+    draft.add(group, trace)
+    also(group, rows, trace)
+  }
+
+  draft.finish(batch)
 }
 
 // Replays every lead against these deadlines. Without any, the report has everything but misses.

@@ -4,6 +4,7 @@
 import masks { Lane16 }
 import ./batch {
   Batch, Group, Rows, each_lane_where, lane_count, load_row, look_up, no_stage, pause_code,
+  sort_by_lead,
 }
 import ./rules { Rules, StageId, TeamId, max_stages, no_team }
 
@@ -82,53 +83,52 @@ internal fn MoveTables.new(rules: Rules) -> MoveTables {
   tables
 }
 
-// Each list is in order of lead, and then of time.
-internal simd fn check_moves(batch: Batch, rows: Rows, tables: MoveTables) -> Findings {
-  var found = Findings {}
-  for group in batch.groups {
-    var stages = [no_stage; lane_count], last_teams = [no_team; lane_count], past_teams = SetRow {}
-    var slot = group.first_slot
-    for width in batch.widths_of(group)[..group.row_count] {
-      codes = load_row(rows.codes, slot, width, no_stage)
+internal simd fn Findings.check_moves(
+  edit self,
+  batch: Batch,
+  group: Group,
+  rows: Rows,
+  tables: MoveTables,
+) {
+  var stages = [no_stage; lane_count], last_teams = [no_team; lane_count], past_teams = SetRow {}
+  var slot: Size = 0
+  for width in batch.widths_of(group)[..group.row_count] {
+    codes = load_row(rows.codes, slot, width, no_stage)
 
-      forbidden = tables.forbidden_next.row(stages)
-      entered = tables.own_stage.row(codes)
-      note(
-        edit found.illegal_jumps,
-        batch,
-        group,
-        slot,
-        stages,
-        codes,
-        k => forbidden.overlaps(entered, k),
-      )
+    forbidden = tables.forbidden_next.row(stages)
+    entered = tables.own_stage.row(codes)
+    note(edit @illegal_jumps, batch, group, slot, stages, codes, k => {
+      forbidden.overlaps(entered, k)
+    })
 
-      teams = look_up(tables.team, codes, no_team)
-      receivers = tables.own_team.row(codes)
-      note(edit found.bounces, batch, group, slot, last_teams, teams, k => {
-        past_teams.overlaps(receivers, k) & (teams[k] != last_teams[k])
-      })
+    teams = look_up(tables.team, codes, no_team)
+    receivers = tables.own_team.row(codes)
+    note(edit @bounces, batch, group, slot, last_teams, teams, k => {
+      past_teams.overlaps(receivers, k) & (teams[k] != last_teams[k])
+    })
 
-      may_pause = look_up(tables.may_pause, stages, 0)
-      note(edit found.refused_pauses, batch, group, slot, stages, codes, k => {
-        (codes[k] == pause_code) & (may_pause[k] == 0)
-      })
+    may_pause = look_up(tables.may_pause, stages, 0)
+    note(edit @refused_pauses, batch, group, slot, stages, codes, k => {
+      (codes[k] == pause_code) & (may_pause[k] == 0)
+    })
 
-      for k in 0..lane_count {
-        stages[k] = if codes[k] < no_stage { codes[k] } else { stages[k] }
-        last_teams[k] = if teams[k] != no_team { teams[k] } else { last_teams[k] }
-        past_teams.low[k] |= receivers.low[k]
-        past_teams.high[k] |= receivers.high[k]
-      }
-
-      slot += width
+    for k in 0..lane_count {
+      stages[k] = if codes[k] < no_stage { codes[k] } else { stages[k] }
+      last_teams[k] = if teams[k] != no_team { teams[k] } else { last_teams[k] }
+      past_teams.low[k] |= receivers.low[k]
+      past_teams.high[k] |= receivers.high[k]
     }
-  }
 
+    slot += width
+  }
+}
+
+// Puts each list in order of lead, and then of time.
+internal fn Findings.sorted(self, lead_count: Size) -> Findings {
   Findings {
-    illegal_jumps: sorted_by_lead(found.illegal_jumps, batch.lead_count),
-    bounces: sorted_by_lead(found.bounces, batch.lead_count),
-    refused_pauses: sorted_by_lead(found.refused_pauses, batch.lead_count),
+    illegal_jumps: sorted_by_lead(@illegal_jumps, lead_count),
+    bounces: sorted_by_lead(@bounces, lead_count),
+    refused_pauses: sorted_by_lead(@refused_pauses, lead_count),
   }
 }
 
@@ -144,7 +144,7 @@ inline fn note(
 ) {
   each_lane_where(is_found, k => {
     findings.push(Finding {
-      at: batch.time_at(slot + k),
+      at: batch.time_at(group.first_slot + slot + k),
       lead: group.leads[k],
       from: from[k],
       to: to[k],
@@ -152,19 +152,14 @@ inline fn note(
   })
 }
 
-// It's a counting sort, which keeps each lead's findings in order.
 fn sorted_by_lead(findings: [Finding], lead_count: Size) -> List<Finding> {
-  if findings.is_empty() { return [] }
-
-  var places = List.filled(lead_count, u32(0)), taken: u32 = 0
-  for finding in findings { places[finding.lead] += 1 }
-  for edit place in places { (place, taken) = (taken, taken + place) }
-
   var sorted = List.filled(findings.size, Finding {})
-  for finding in findings {
-    sorted[places[finding.lead]] = finding
-    places[finding.lead] += 1
-  }
+  sort_by_lead(
+    findings,
+    lead_count,
+    finding => finding.lead,
+    (place, finding) => { sorted[place] = finding },
+  )
 
   sorted
 }

@@ -4,14 +4,17 @@
 // stop too soon to matter, and only those that reached a *floor* are kept. A shortlist has all
 // that's needed to judge deadlines that are at least as long as its floors.
 
-import masks
+import masks { Lane16 }
 import cpu/simd512
-import ./batch { Batch, block_size, each_bit, lane_count, no_stage }
+import ./batch {
+  Batch, Group, block_size, each_bit, each_lane_where, lane_count, no_stage, sort_by_lead,
+}
 import ./clocks { Trace, pause_mark, stage_bits, stint_mark, visit_mark }
 import ./deadlines { Limits }
 import ./rules { StageId, max_stages }
 
-// Each part is in order of lead, and then of time.
+// Visits and leads are in order of lead. A lead's visits are in order of time, and so are its
+// stints.
 internal data Shortlist { visits: Visits, leads: LongLeads, stints: Stints }
 
 // A visit's clock is read as the visit ends, and at each pause once it has reached its floor. So
@@ -38,79 +41,120 @@ internal data Stints { held: List<u32>, details: List<StintDetail> }
 
 internal data StintDetail { now: u32 = 0, stage: StageId = StageId(0) }
 
-// Where a lead's next visit and stint go.
-data Places { visit: u32 = 0, stint: u32 = 0 }
+data Visit { held: u32 = 0, stage: u8 = 0, entry_slot: u32 = 0, now: u32 = 0, lead: u16 = 0 }
+data LongLead { held: u32, last_handoff: u32, last_stage: u8, detail: LeadDetail }
 
-internal simd fn Shortlist.new(batch: Batch, trace: Trace) -> Shortlist {
+// A shortlist that's still in the order of the batch's groups.
+internal type Draft {
+  visits: List<Visit> = [],
+  leads: List<LongLead> = [],
+  stints: Stints = Stints { held: [], details: [] },
+}
+
+internal fn Draft.new() -> Draft { Draft {} }
+
+internal simd fn Draft.add(edit self, group: Group, trace: Trace) {
   simd512.enable()
-  var places = List.filled(trace.outcomes.size, Places {}), end = Places {}, lead_count: Size = 0
-  for lead, outcome in trace.outcomes {
-    places[lead] = end
-    end.visit += outcome.visit_marks
-    end.stint += outcome.stint_marks
-    lead_count += Int(outcome.stint_marks > 0)
-  }
-
-  padded = (lead_count + 1).round_up(block_size)
-  var leads = LongLeads {
-    held: List.filled(padded, 0),
-    last_handoff: List.filled(padded, 0),
-    last_stage: List.filled(padded, 0),
-    details: List.filled(padded, LeadDetail {}),
-  }
-
-  // Every lead is written, to save a branch, and the next overwrites one that isn't wanted.
-  var next: Size = 0
-  for lead, outcome in trace.outcomes {
-    leads.held[next] = outcome.held
-    leads.last_handoff[next] = outcome.last_handoff
-    leads.last_stage[next] = outcome.last_stage
-    leads.details[next] = LeadDetail { lead: u16(lead), first_stint: places[lead].stint }
-    next += Int(outcome.stint_marks > 0)
-  }
-
-  leads.held[next] = 0
-
-  var visits = Visits {
-    held: List.filled(Int(end.visit).round_up(block_size), 0),
-    stage: List.filled(Int(end.visit).round_up(block_size), 0),
-    details: List.filled(end.visit, VisitDetail {}),
-  }
-
-  each_marked(trace.marks, visit_mark, slot => {
-    lead = trace.lead[slot]
-    place = places[lead].visit
-    places[lead].visit += 1
-    visits.held[place] = trace.visit_held[slot]
-    visits.stage[place] = trace.marks[slot] & (stage_bits | pause_mark)
-    entered = batch.time_at(trace.entry_slot[slot])
-    visits.details[place] = VisitDetail { entered, now: trace.now[slot], lead }
+  each_marked(trace, group, visit_mark, (slot, lane) => {
+    @visits.push(Visit {
+      held: trace.visit_held[slot],
+      stage: trace.marks[slot] & (stage_bits | pause_mark),
+      entry_slot: u32(group.first_slot + trace.entry_slot[slot]),
+      now: trace.now[slot],
+      lead: group.leads[lane],
+    })
   })
 
-  var stints = Stints {
-    held: List.filled(Int(end.stint) + lane_count, 0),
-    details: List.filled(end.stint, StintDetail {}),
-  }
+  var places = [u32(0); lane_count], end = u32(@stints.held.size)
+  each_lane_where(
+    k => trace.stint_count[k] > 0,
+    k => {
+      @leads.push(LongLead {
+        held: trace.total_held[k],
+        last_handoff: trace.last_handoff[k],
+        last_stage: u8(trace.last_stage[k]),
+        detail: LeadDetail { lead: group.leads[k], first_stint: end },
+      })
 
-  each_marked(trace.marks, stint_mark, slot => {
-    lead = trace.lead[slot]
-    place = places[lead].stint
-    places[lead].stint += 1
-    stints.held[place] = trace.held[slot]
-    stints.details[place] = StintDetail {
+      places[k] = end
+      end += trace.stint_count[k]
+    },
+  )
+
+  @stints.held.grow_to(end, 0)
+  @stints.details.grow_to(end, StintDetail {})
+  edit held = @stints.held[..end]
+  edit details = @stints.details[..end]
+  each_marked(trace, group, stint_mark, (slot, lane) => {
+    place = places[lane]
+    held[place] = trace.held[slot]
+    details[place] = StintDetail {
       now: trace.now[slot],
       stage: StageId(trace.marks[slot] & stage_bits),
     }
-  })
 
-  Shortlist { visits, leads, stints }
+    places[lane] = place + 1
+  })
 }
 
-inline fn each_marked(marks: [u8], mark: u8, visit: fn(Size)) {
-  for start in 0..marks.size by block_size {
-    block = marks[start..start + block_size]
-    each_bit(masks.bitmask_x64(k => (block[k] & mark) != 0), k => visit(start + k))
+inline fn each_marked(trace: Trace, group: Group, mark: u8, visit: fn(Size, Lane16)) {
+  for start in 0..group.slot_count by block_size {
+    block = trace.marks[start..start + block_size]
+
+    // Past the group's end, there are marks from earlier groups.
+    inside = u64.max_value() >> max(0, start + block_size - group.slot_count)
+    each_bit(inside & masks.bitmask_x64(k => (block[k] & mark) != 0), k => {
+      visit(start + k, trace.lane[start + k])
+    })
   }
+}
+
+internal fn Draft.finish(take self, batch: Batch) -> Shortlist {
+  size = @visits.size.round_up(block_size)
+  var held = List.filled(size, u32(0)), stage = List.filled(size, u8(0))
+  var details = List.filled(@visits.size, VisitDetail {})
+  sort_by_lead(
+    @visits,
+    batch.lead_count,
+    visit => visit.lead,
+    (place, visit) => {
+      held[place] = visit.held
+      stage[place] = visit.stage
+      details[place] = VisitDetail {
+        entered: batch.time_at(visit.entry_slot),
+        now: visit.now,
+        lead: visit.lead,
+      }
+    },
+  )
+
+  leads = columns_of(@leads, batch.lead_count)
+
+  // A whole vector can then be loaded from any stint.
+  var stints = take @stints
+  stints.held.grow_by(lane_count, 0)
+  stints.held.shrink_to_fit()
+  stints.details.shrink_to_fit()
+  Shortlist { visits: Visits { held, stage, details }, leads, stints }
+}
+
+fn columns_of(leads: [LongLead], lead_count: Size) -> LongLeads {
+  size = leads.size.round_up(block_size)
+  var held = List.filled(size, u32(0)), last_handoff = List.filled(size, u32(0))
+  var last_stage = List.filled(size, u8(0)), details = List.filled(size, LeadDetail {})
+  sort_by_lead(
+    leads,
+    lead_count,
+    lead => lead.detail.lead,
+    (place, lead) => {
+      held[place] = lead.held
+      last_handoff[place] = lead.last_handoff
+      last_stage[place] = lead.last_stage
+      details[place] = lead.detail
+    },
+  )
+
+  LongLeads { held, last_handoff, last_stage, details }
 }
 
 // With these, a shortlist has every clock that ran at all.
