@@ -7,7 +7,7 @@ import ./batch { block_size, each_bit, lane_count, no_stage }
 import ./clocks { ClockTables }
 import ./deadlines { Limits }
 import ./rules { StageId, max_stages }
-import ./shortlist { Shortlist, Visits }
+import ./shortlist { LongLeads, Shortlist, Stints, Visits }
 
 // A short form of a Miss. `lead` is a position in the batch, and `due` is in working minutes.
 internal data Overrun { lead: u16, stage: StageId, due: u32, minutes_late: u32 }
@@ -62,7 +62,7 @@ inline fn Changes.count(edit self, tables: ClockTables, stages: [u8], verdicts: 
 }
 
 // Lists the positions of the bits that are set in each block's mask.
-inline fn positions(block_count: Size, mask_of: fn(Size) -> u64, prefetch: fn(Size)) -> List<u32> {
+inline fn positions(block_count: Size, mask_of: fn(Size) -> u64) -> List<u32> {
   var count = 0
   for block in 0..block_count { count += mask_of(block).count_ones() }
 
@@ -70,7 +70,6 @@ inline fn positions(block_count: Size, mask_of: fn(Size) -> u64, prefetch: fn(Si
   if count == 0 { return found }
   for block in 0..block_count {
     each_bit(mask_of(block), k => {
-      prefetch(block * block_size + k)
       found[next] = u32(block * block_size + k)
       next += 1
     })
@@ -91,6 +90,8 @@ simd fn Changes.judge_visits(
   for block, edit missed in verdicts {
     clocks = visits.held.chunk(block, block_size)
     stages = visits.stage.chunk(block, block_size)
+    prefetch_block(visits.held, block + blocks_ahead)
+    visits.stage.prefetch((block + blocks_ahead) * block_size)
     var before: u64 = 0, after: u64 = 0
     for row in 0..block_size / lane_count {
       var stage = [u32(0); lane_count], held = [u32(0); lane_count]
@@ -106,16 +107,8 @@ simd fn Changes.judge_visits(
     missed = Verdicts { current: before & ended, proposed: after & ended }
   }
 
-  added = positions(
-    verdicts.size,
-    i => verdicts[i].proposed & ~verdicts[i].current,
-    visit => visits.details.prefetch(visit),
-  )
-  cleared = positions(
-    verdicts.size,
-    i => verdicts[i].current & ~verdicts[i].proposed,
-    visit => visits.details.prefetch(visit),
-  )
+  added = positions(verdicts.size, i => verdicts[i].proposed & ~verdicts[i].current)
+  cleared = positions(verdicts.size, i => verdicts[i].current & ~verdicts[i].proposed)
   @count(tables, visits.stage, verdicts)
   @added.visits = visit_overruns(visits, added, proposed)
   @cleared.visits = visit_overruns(visits, cleared, current)
@@ -123,26 +116,30 @@ simd fn Changes.judge_visits(
 
 fn visit_overruns(visits: Visits, missed: [u32], limits: Limits) -> List<VisitOverrun> {
   hint.no_inline()
-  missed.map(visit => {
-    stage = StageId(visits.stage[visit])
-    deadline = limits.visit[Int(stage)]
+  map_ahead(
+    missed,
+    visit => visits.details.prefetch(visit),
+    visit => {
+      stage = StageId(visits.stage[visit])
+      deadline = limits.visit[Int(stage)]
 
-    // The deadline is counted back from the first reading that had reached it.
-    var reading: Size = visit
-    while reading > 0
-        and (visits.stage[reading - 1] >= no_stage) & (visits.held[reading - 1] >= deadline) {
-      hint.cold_path()
-      reading -= 1
-    }
+      // The deadline is counted back from the first reading that had reached it.
+      var reading: Size = visit
+      while reading > 0
+          and (visits.stage[reading - 1] >= no_stage) & (visits.held[reading - 1] >= deadline) {
+        hint.cold_path()
+        reading -= 1
+      }
 
-    detail = visits.details[reading]
-    due = detail.now - (visits.held[reading] - deadline)
-    minutes_late = visits.held[visit] - deadline
-    VisitOverrun {
-      entered: detail.entered,
-      overrun: Overrun { lead: detail.lead, stage, due, minutes_late },
-    }
-  })
+      detail = visits.details[reading]
+      due = detail.now - (visits.held[reading] - deadline)
+      minutes_late = visits.held[visit] - deadline
+      VisitOverrun {
+        entered: detail.entered,
+        overrun: Overrun { lead: detail.lead, stage, due, minutes_late },
+      }
+    },
+  )
 }
 
 // Which leads of a block need their stints searched.
@@ -163,6 +160,9 @@ simd fn Changes.judge_leads(
   var verdicts = List.filled(block_count, Verdicts {})
   var unsettled = List.filled(block_count, Unsettled {})
   for block in 0..block_count {
+    prefetch_block(leads.held, block + blocks_ahead)
+    prefetch_block(leads.last_handoff, block + blocks_ahead)
+    leads.last_stage.prefetch(block * block_size)
     either = mask_over(leads.held.chunk(block, block_size), shorter)
     both = mask_over(leads.held.chunk(block, block_size), longer)
 
@@ -172,21 +172,20 @@ simd fn Changes.judge_leads(
     unsettled[block] = Unsettled { missed_once: either & ~both, handed_on }
   }
 
-  missed_once =
-    positions(block_count, i => unsettled[i].missed_once, lead => prefetch_stints(shortlist, lead))
-  handed_on =
-    positions(block_count, i => unsettled[i].handed_on, lead => prefetch_stints(shortlist, lead))
   @count(tables, leads.last_stage, verdicts)
 
-  overruns = missed_once.map(lead => overall_overrun(shortlist, lead, shorter))
+  missed_once = late_leads(leads, positions(block_count, i => unsettled[i].missed_once))
+  overruns = overall_overruns(shortlist.stints, missed_once, shorter)
   edit counts = if proposed < current { @proposed } else { @current }
   for overrun in overruns { counts[Int(tables.holder(overrun.stage))] += 1 }
   if proposed < current { @added.overall = overruns } else { @cleared.overall = overruns }
 
+  handed_on = late_leads(leads, positions(block_count, i => unsettled[i].handed_on))
+  befores = overall_overruns(shortlist.stints, handed_on, current)
+  afters = overall_overruns(shortlist.stints, handed_on, proposed)
   @reassigned.reserve_exact(handed_on.size)
-  for lead in handed_on {
-    before = overall_overrun(shortlist, lead, current)
-    after = overall_overrun(shortlist, lead, proposed)
+  for i, before in befores {
+    after = afters[i]
     @current[Int(tables.holder(before.stage))] += 1
     @proposed[Int(tables.holder(after.stage))] += 1
     if tables.holder(before.stage) != tables.holder(after.stage) {
@@ -208,23 +207,58 @@ inline fn mask_over(block: [u32], limit: u32) -> u64 {
   mask
 }
 
-inline fn prefetch_stints(shortlist: Shortlist, lead: Size) {
-  first = shortlist.leads.details[lead].first_stint
-  shortlist.stints.held.prefetch(first)
-  shortlist.stints.details.prefetch(first)
+// A shortlist is seldom in the cache, so each loop asks for its memory this far ahead.
+const blocks_ahead = 8
+const items_ahead = 16
+
+inline fn prefetch_block(clocks: [u32], block: Int) {
+  for row in 0..block_size / lane_count { clocks.prefetch(block * block_size + row * lane_count) }
 }
 
-// The lead has to have missed the deadline, so one of its stints reaches it.
-inline fn overall_overrun(shortlist: Shortlist, lead: Size, deadline: u32) -> Overrun {
-  stints = shortlist.stints
-  detail = shortlist.leads.details[lead]
-  stint = first_reaching(stints.held, detail.first_stint, deadline)
-  Overrun {
-    lead: detail.lead,
-    stage: stints.details[stint].stage,
-    due: stints.details[stint].now - (stints.held[stint] - deadline),
-    minutes_late: shortlist.leads.held[lead] - deadline,
-  }
+inline fn map_ahead<T: Plain, U: Plain>(
+  items: [T],
+  prefetch: fn(T),
+  convert: fn(T) -> U,
+) -> List<U> {
+  for item in items.first_items(items_ahead) { prefetch(item) }
+  List.filled_by(items.size, i => {
+    if items.get(i + items_ahead) is some(item) { prefetch(item) }
+    convert(items[i])
+  })
+}
+
+data LateLead { lead: u16, held: u32, first_stint: u32 }
+
+fn late_leads(leads: LongLeads, late: [u32]) -> List<LateLead> {
+  late.map(i => LateLead {
+    lead: leads.details[i].lead,
+    held: leads.held[i],
+    first_stint: leads.details[i].first_stint,
+  })
+}
+
+// The leads have to have missed the deadline, so that each has a stint that reaches it.
+simd fn overall_overruns(stints: Stints, leads: [LateLead], deadline: u32) -> List<Overrun> {
+  simd512.enable()
+  hint.no_inline()
+  found = map_ahead(
+    leads,
+    late => {
+      for row in 0..3 { stints.held.prefetch(late.first_stint + row * lane_count) }
+    },
+    late => {
+      stint = first_reaching(stints.held, late.first_stint, deadline)
+      stints.details.prefetch(stint)
+      stint
+    },
+  )
+
+  List.filled_by(leads.size, i => Overrun {
+    lead: leads[i].lead,
+    stage: stints.details[found[i]].stage,
+    due: stints.details[found[i]].now - (stints.held[found[i]] - deadline),
+    minutes_late: leads[i].held - deadline,
+  })
 }
 
 inline fn first_reaching(clocks: [u32], from: Size, deadline: u32) -> Size {

@@ -11,6 +11,9 @@ inline fn Timesheet.line_start(self, lead: Size) -> Int { lead * (@team_count + 
 // The working minutes for which a team held a lead, apart from pauses.
 pub inline fn Timesheet.held(self, lead: Size, team: TeamId) -> Int {
   if Int(team) >= @team_count { panic("the rules have no such team") }
+
+  // Callers mostly go through the leads in order, faster than memory arrives unasked.
+  @lines.value.prefetch(@line_start(lead) + 1024)
   @lines.value[@line_start(lead) + Int(team)]
 }
 
