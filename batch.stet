@@ -12,9 +12,8 @@
 import hint
 import masks { Lane16, Lane64 }
 import parallel
-import cpu/simd
 import cpu/simd512
-import ./calendar { Calendar }
+import ./calendar { Calendar, whole_minutes }
 import ./rules { StageId, max_stages }
 
 pub type Action = enter(StageId) | pause | resume
@@ -82,6 +81,7 @@ internal data Group {
 // A slot is an index into `words`. They end with spare ones, so that a whole vector can be loaded
 // from any slot.
 internal data Batch {
+  first_lead: Size,
   lead_count: Size,
   start: Moment,
   groups: List<Group> = [],
@@ -102,7 +102,12 @@ internal data Period { start: Moment, first: Moment, as_of: Moment }
 
 // Packs each lead's events in order of time. Any that are after `as_of` become moves to `no_stage`
 // at that time. Returns none if an event is before the period, or enters an unknown stage.
-internal simd fn Batch.pack(leads: [List<Event>], stage_count: Size, period: Period) -> Batch? {
+internal simd fn Batch.pack(
+  leads: [List<Event>],
+  first_lead: Size,
+  stage_count: Size,
+  period: Period,
+) -> Batch? {
   require leads.size <= leads_per_batch, stage_count <= max_stages
 
   simd512.enable()
@@ -147,7 +152,7 @@ internal simd fn Batch.pack(leads: [List<Event>], stage_count: Size, period: Per
   }
 
   if u16.wrap(codes_seen) >= 1 << stage_count { return none }
-  Batch { lead_count: leads.size, start: period.start, groups, widths, words }
+  Batch { first_lead, lead_count: leads.size, start: period.start, groups, widths, words }
 }
 
 // Returns the positions of the leads that have events, and how many events there are.
@@ -185,6 +190,7 @@ simd fn pack_group(
 ) -> u32? {
   simd512.enable()
   hint.no_inline()
+  start = period.start.micros()
   var codes_seen: u32 = 0, out_of_order: u64 = 0
   for lane in 0..min(lane_count, order.size) {
     if order.get(lane + lane_count) is some(upcoming) {
@@ -198,16 +204,18 @@ simd fn pack_group(
     events = leads[order[lane]][..]
     slots = row_starts[..events.size]
     edit column = words[lane..]
-    var previous = period.first.micros(), signs = 0
+    var previous = period.first.micros() - start, steps_back = 0
     for row, event in events {
       code = event.action.code()
       codes_seen |= u32(1) << code
-      signs |= event.at.micros() - previous
-      previous = event.at.micros()
-      column[slots[row]] = word_of(previous - period.start.micros(), code)
+      micros = event.at.micros() - start
+      steps_back += Int(u64.wrap(micros) < u64.wrap(previous))
+      previous = micros
+      column[slots[row]] = word_of(micros, code)
     }
 
-    out_of_order |= u64((signs | (period.as_of.micros() - previous)) < 0) << lane
+    is_late = u64.wrap(previous) > u64.wrap(period.as_of.micros() - start)
+    out_of_order |= u64((steps_back > 0) | is_late) << lane
   }
 
   var is_inside = true
@@ -262,13 +270,14 @@ fn repack_long(edit column: [u64], row_starts: [u32], events: [Event], period: P
 
 // A `match` would compile to branches, which pauses make hard to predict.
 inline fn Action.code(self) -> u8 {
-  other = pause_code + u8(self is :resume)
+  other = if self is :resume { resume_code } else { pause_code }
   if self is :enter(stage) { u8(stage) } else { other }
 }
 
 // One group's codes, and its times in working minutes, with slots counted from the group's first.
 // Each group reuses them, so that they stay in the nearest cache.
-internal data Rows { codes: List<u8>, minutes: List<u32> } where codes.size == minutes.size
+internal data Rows { codes: List<u8>, minutes: List<u32>, scratch: List<u32> }
+  where codes.size == minutes.size
 
 // How many slots a list needs to serve any of the groups.
 internal fn Batch.scratch_size(self) -> Size {
@@ -276,23 +285,25 @@ internal fn Batch.scratch_size(self) -> Size {
 }
 
 internal fn Rows.new(size: Size) -> Rows {
-  Rows { codes: List.filled(size, 0), minutes: List.filled(size, 0) }
+  Rows { codes: List.filled(size, 0), minutes: List.filled(size, 0), scratch: List.filled(size, 0) }
 }
 
 internal simd fn Rows.unpack(edit self, batch: Batch, group: Group, calendar: Calendar) {
   simd512.enable()
-  simd.enable_gathers()
   stored = batch.words[group.first_slot..]
   edit codes = @codes[..]
   edit minutes = @minutes[..]
   for slot in 0..group.slot_count by lane_count {
     words = stored[slot..slot + lane_count]
-    var row_codes = [u8(0); lane_count], micros = [u64(0); lane_count]
+    var row_codes = [u8(0); lane_count], row_minutes = [u32(0); lane_count]
     for k in 0..lane_count { row_codes[k] = u8.wrap(words[k]) % (1 << code_bits) }
-    for k in 0..lane_count { micros[k] = words[k] >> code_bits }
+    for k in 0..lane_count { row_minutes[k] = whole_minutes(words[k] >> code_bits) }
     store_row(edit codes, slot, row_codes)
-    store_row(edit minutes, slot, calendar.minutes_after(micros))
+    store_row(edit minutes, slot, row_minutes)
   }
+
+  size = group.slot_count.round_up(lane_count)
+  calendar.to_working_minutes(edit minutes[..size], edit @scratch[..size])
 }
 
 // Loads the row at a slot. The lanes whose leads have run out of events get `filler`.
@@ -340,45 +351,21 @@ internal inline fn each_bit(mask: u64, visit: fn(Lane64)) {
   }
 }
 
-// Makes one list, in which each batch writes its own part. `write` also gets the batch's first
-// lead. `blank` should be all zeros, since only then is a long list quick to fill.
-internal inline fn join_batches<B: Any, T: Plain>(
-  batches: [B],
+// Makes one list, in which each batch writes its own part. `blank` should be all zeros, since only
+// then is a long list quick to fill.
+internal inline fn join_batches<T: Plain>(
+  batch_count: Size,
   blank: T,
-  count: fn(B) -> Size,
-  write: pure fn(B, Size, edit [T]),
+  size_of: fn(Size) -> Size,
+  write: pure fn(Size, edit [T]),
 ) -> List<T> {
-  var bounds = List.filled(batches.size + 1, 0)
-  for i, batch in batches { bounds[i + 1] = bounds[i] + count(batch) }
+  var bounds = List.filled(batch_count + 1, 0)
+  for i in 0..batch_count { bounds[i + 1] = bounds[i] + size_of(i) }
 
-  var joined = List.filled(bounds[batches.size], blank)
+  var joined = List.filled(bounds[batch_count], blank)
   if not joined.is_empty() {
-    parallel.parts(
-      edit joined,
-      bounds,
-      (i, edit out) => write(batches[i], i * leads_per_batch, edit out),
-    )
+    parallel.parts(edit joined, bounds, (i, edit out) => write(i, edit out))
   }
 
   joined
-}
-
-// A counting sort, which keeps each lead's items in order. It passes each item to `put`, with its
-// place in the result.
-internal inline fn sort_by_lead<T: Plain>(
-  items: [T],
-  lead_count: Size,
-  lead_of: fn(T) -> u16,
-  put: fn(Size, T),
-) {
-  if items.is_empty() { return }
-
-  var places = List.filled(lead_count, u32(0)), taken: u32 = 0
-  for item in items { places[lead_of(item)] += 1 }
-  for edit place in places { (place, taken) = (taken, taken + place) }
-  for item in items {
-    edit place = places[lead_of(item)]
-    put(place, item)
-    place += 1
-  }
 }

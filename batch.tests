@@ -6,7 +6,7 @@ fn minute(n: Int) -> Moment { Moment.epoch() + n * 1m }
 fn enters(at: Int, stage: u8) -> Event { Event { at: minute(at), action: :enter(StageId(stage)) } }
 
 fn pack(leads: [List<Event>], as_of: Int) -> Batch? {
-  Batch.pack(leads, 5, Period { start: minute(0), first: minute(0), as_of: minute(as_of) })
+  Batch.pack(leads, 0, 5, Period { start: minute(0), first: minute(0), as_of: minute(as_of) })
 }
 
 fn Batch.rows(self) -> Rows {

@@ -4,6 +4,8 @@ import hint
 import masks
 import time { Date }
 import zone { Zone }
+import cpu/simd
+import cpu/simd512
 
 pub type Weekday = monday | tuesday | wednesday | thursday | friday | saturday | sunday
 
@@ -183,27 +185,44 @@ internal fn Calendar.minutes_at(self, at: Moment) -> u32 {
     + @patterns.worked_before[day.pattern * minutes_per_day + minute % minutes_per_day]
 }
 
-// Does the same for a row of times, each in microseconds from the calendar's start.
-internal inline fn Calendar.minutes_after(self, micros: [u64; 16]) -> [u32; 16] {
-  var minutes = [u32(0); 16], positions = [u32(0); 16]
-  for k in 0..16 { minutes[k] = whole_minutes(micros[k]) }
-  for k in 0..16 { positions[k] = minutes[k] / minutes_per_day }
+// Does the same in place for rows of times, which are given as minutes from the calendar's start.
+// `scratch` is as long as they are.
+internal simd fn Calendar.to_working_minutes(self, edit minutes: [u32], edit scratch: [u32]) {
+  require scratch.size == minutes.size and minutes.size % 16 == 0
 
-  patterns = gather(@days, positions, day => day.pattern)
-  var worked = gather(@days, positions, day => day.worked_before)
-  for k in 0..16 {
-    positions[k] = (patterns[k] -% positions[k]) *% minutes_per_day +% minutes[k]
+  simd512.enable()
+  simd.enable_gathers()
+
+  // One loop would be slower, since each row's last lookup would wait for its first.
+  for start in 0..minutes.size by 16 {
+    edit row = minutes[start..start + 16]
+    edit positions = scratch[start..start + 16]
+    var days = [u32(0); 16]
+    for k in 0..16 { days[k] = row[k] / minutes_per_day }
+
+    patterns = gather(@days, days, day => day.pattern)
+    worked = gather(@days, days, day => day.worked_before)
+    for k in 0..16 {
+      positions[k] = (patterns[k] -% days[k]) *% minutes_per_day +% row[k]
+    }
+
+    for k in 0..16 { row[k] = worked[k] }
   }
 
-  today = gather(@patterns.worked_before, positions, count => count)
-  for k in 0..16 { worked[k] += today[k] }
-  worked
+  for start in 0..minutes.size by 16 {
+    edit row = minutes[start..start + 16]
+    var positions = [u32(0); 16]
+    for k in 0..16 { positions[k] = scratch[start + k] }
+
+    today = gather(@patterns.worked_before, positions, count => count)
+    for k in 0..16 { row[k] += today[k] }
+  }
 }
 
 // Vectors can't divide 64-bit integers, so this uses floats. A minute is 234,375 ticks of 256
 // microseconds. After half a minute is taken off, the quotient is at least 2e-6 from a tie, and its
 // error is under 1e-6 for any answer that fits 32 bits. So rounding it is exact.
-inline fn whole_minutes(micros: u64) -> u32 {
+internal inline fn whole_minutes(micros: u64) -> u32 {
   // From 2^52 to 2^53, floats are whole numbers, which can be read from their low bits.
   base = 4_503_599_627_370_496.0
   ticks = F64.from_bits(base.bits() | (micros >> 8)) - (base + 117_187.0)

@@ -28,6 +28,8 @@ internal fn ClockTables.new(rules: Rules, end_minute: u32) -> ClockTables {
   tables
 }
 
+internal inline fn ClockTables.is_open(self, stage: Int) -> Bool { @team[stage] != no_team }
+
 // The stage has to be an open one.
 internal inline fn ClockTables.holder(self, stage: StageId) -> TeamId { TeamId(@team[Int(stage)]) }
 
@@ -122,9 +124,9 @@ internal data Trace {
   // ones.
   minutes: [Row; max_stages + 1] = [zeros; max_stages + 1],
   total_held: Row = zeros,
-  // The team of `last_stage` held every minute of the overall clock after `last_handoff`.
+  // `last_team` held every minute of the overall clock after `last_handoff`.
   last_handoff: Row = zeros,
-  last_stage: Row = zeros,
+  last_team: Row = zeros,
   stint_count: Row = zeros,
 }
   where lane.size == marks.size
@@ -161,7 +163,7 @@ internal simd fn Trace.run_clocks(
 
   (first_codes, first_minutes) = load_events(rows, 0, widths[0], tables.end_minute)
   var slot: Size = 0, codes = first_codes, lanes = Lanes { now: first_minutes }
-  var entry_slots = zeros, last_stages = zeros, last_handoffs = zeros, stint_counts = zeros
+  var entry_slots = zeros, last_teams = zeros, last_handoffs = zeros, stint_counts = zeros
   for row in 1..widths.size {
     row_slot = u32(slot + lane_count) - lane_count
     entry_slots = row_of(k => if is_move(lanes.stage[k], codes[k]) {
@@ -187,14 +189,13 @@ internal simd fn Trace.run_clocks(
       }
     }
 
-    last_teams = look_up(team_table, last_stages)
     visit_floors = look_up(floors.visit, lanes.stage)
     var row_marks = zeros
     for k in 0..lane_count {
       was_held = gained[k] != 0
       is_handoff = was_held & (teams[k] != last_teams[k])
       last_handoffs[k] = if is_handoff { held_before[k] } else { last_handoffs[k] }
-      last_stages[k] = if was_held { lanes.stage[k] } else { last_stages[k] }
+      last_teams[k] = if was_held { teams[k] } else { last_teams[k] }
 
       // There are no more stints than slots, so their counts can't wrap.
       pauses = next_codes[k] == pause_code
@@ -222,7 +223,7 @@ internal simd fn Trace.run_clocks(
   @minutes[tables.team_count] = lanes.paused
   @total_held = lanes.held
   @last_handoff = last_handoffs
-  @last_stage = last_stages
+  @last_team = last_teams
   @stint_count = stint_counts
 }
 

@@ -1,11 +1,13 @@
 // How other deadlines would change what was missed.
 
+import parallel
 import ./batch { join_batches }
 import ./calendar { Calendar }
-import ./changes { Changes, Overrun, Overruns }
+import ./changes { Overrun, VisitOverrun, find_changes, visit_overruns }
 import ./clocks { ClockTables }
-import ./deadlines { DeadlineKind, Miss }
+import ./deadlines { DeadlineKind, Limits, Miss }
 import ./rules { StageId, TeamId }
+import ./shortlist { Floors, Shortlist }
 
 // How many misses a team is charged with, under each set of deadlines.
 pub data TeamChange { team: TeamId, current: Int = 0, proposed: Int = 0 }
@@ -32,74 +34,151 @@ const blank_miss = Miss {
   minutes_late: 0,
 }
 
-// Writes out every batch's changes in full.
-internal fn join_changes(
-  changes: [Changes],
+const blank_pair = Reassignment { current: blank_miss, proposed: blank_miss }
+
+// No deadline may be under the shortlists' floors. The changes are counted first, so that each
+// batch can write its misses straight into their places.
+internal fn compare_shortlists(
+  shortlists: [Shortlist],
+  floors: Floors,
   tables: ClockTables,
   calendar: Calendar,
+  current: Limits,
+  proposed: Limits,
 ) -> Comparison {
+  changes = parallel.map(shortlists, list => find_changes(list, floors, tables, current, proposed))
   var teams = List.filled_by(tables.team_count, team => TeamChange { team: TeamId(u8(team)) })
   for batch in changes {
     for team, edit row in teams {
-      row.current += batch.current[team]
-      row.proposed += batch.proposed[team]
+      row.current += batch.current.by_team[team]
+      row.proposed += batch.proposed.by_team[team]
     }
   }
 
+  added = join_batches(
+    changes.size,
+    blank_miss,
+    i => changes[i].proposed.size(),
+    (i, edit out) => {
+      side = changes[i].proposed
+      visits = visit_overruns(shortlists[i], changes[i].spans, side.visit_count, proposed, current)
+      write_misses(edit out, visits, side.overall, shortlists[i], tables, calendar)
+    },
+  )
+
+  cleared = join_batches(
+    changes.size,
+    blank_miss,
+    i => changes[i].current.size(),
+    (i, edit out) => {
+      side = changes[i].current
+      visits = visit_overruns(shortlists[i], changes[i].spans, side.visit_count, current, proposed)
+      write_misses(edit out, visits, side.overall, shortlists[i], tables, calendar)
+    },
+  )
+
+  reassigned = join_batches(
+    changes.size,
+    blank_pair,
+    i => changes[i].reassigned.size,
+    (i, edit out) => {
+      write_reassignments(edit out, changes[i].reassigned, shortlists[i], tables, calendar)
+    },
+  )
+
+  Comparison { teams, added, cleared, reassigned }
+}
+
+internal fn join_comparisons(teams: [TeamId], parts: [Comparison]) -> Comparison {
   Comparison {
-    teams,
-    added: join_batches(
-      changes,
-      blank_miss,
-      batch => batch.added.size(),
-      (batch, first_lead, edit out) => {
-        write_misses(edit out, batch.added, first_lead, tables, calendar)
-      },
-    ),
-    cleared: join_batches(
-      changes,
-      blank_miss,
-      batch => batch.cleared.size(),
-      (batch, first_lead, edit out) => {
-        write_misses(edit out, batch.cleared, first_lead, tables, calendar)
-      },
-    ),
-    reassigned: join_batches(
-      changes,
-      Reassignment { current: blank_miss, proposed: blank_miss },
-      batch => batch.reassigned.size,
-      (batch, first_lead, edit out) => {
-        for i, (current, proposed) in batch.reassigned {
-          out[i] = Reassignment {
-            current: miss_of(current, :overall, first_lead, tables, calendar),
-            proposed: miss_of(proposed, :overall, first_lead, tables, calendar),
-          }
-        }
-      },
-    ),
+    teams: teams.map(team => TeamChange {
+      team,
+      current: parts.sum(each => each.teams[Int(team)].current),
+      proposed: parts.sum(each => each.teams[Int(team)].proposed),
+    }),
+    added: join_lists(parts, blank_miss, each => each.added[..]),
+    cleared: join_lists(parts, blank_miss, each => each.cleared[..]),
+    reassigned: join_lists(parts, blank_pair, each => each.reassigned[..]),
   }
 }
 
-// Puts each lead's visits before its overall deadline.
+inline fn join_lists<T: Plain>(
+  parts: [Comparison],
+  blank: T,
+  list: pure fn(Comparison) -> [T],
+) -> List<T> {
+  join_batches(
+    parts.size,
+    blank,
+    i => list(parts[i]).size,
+    (i, edit out) => out.copy_from(list(parts[i])),
+  )
+}
+
+// A set of ranks, which sorts them by counting the bits below each.
+type RankSet { words: List<RankWord> }
+
+data RankWord { bits: u64 = 0, earlier: Size = 0 }
+
+fn RankSet.new(rank_count: Size) -> RankSet {
+  RankSet { words: List.filled(rank_count.ceil_div(64), RankWord {}) }
+}
+
+inline fn RankSet.add(edit self, rank: u32) { @words[rank / 64].bits |= u64(1) << (rank % 64) }
+
+// This comes after every `add`, and before any `place_of`.
+inline fn RankSet.count(edit self) {
+  var earlier: Size = 0
+  for edit word in @words {
+    word.earlier = earlier
+    earlier += word.bits.count_ones()
+  }
+}
+
+inline fn RankSet.place_of(self, rank: u32) -> Int {
+  word = @words[rank / 64]
+  word.earlier + (word.bits & ((u64(1) << (rank % 64)) - 1)).count_ones()
+}
+
 fn write_misses(
   edit out: [Miss],
-  overruns: Overruns,
-  first_lead: Size,
+  visits: [VisitOverrun],
+  overall: [Overrun],
+  shortlist: Shortlist,
   tables: ClockTables,
   calendar: Calendar,
 ) {
-  visits = overruns.visits[..]
-  var next: Size = 0
-  for i in 0..=overruns.overall.size {
-    last_lead = overruns.overall.get(i)?.lead else u16.max_value()
-    while next < visits.size and visits[next].overrun.lead <= last_lead {
-      visit = visits[next]
-      out[next + i] = miss_of(visit.overrun, :visit(visit.entered), first_lead, tables, calendar)
-      next += 1
-    }
+  var ranks = RankSet.new(shortlist.rank_count)
+  for visit in visits { ranks.add(visit.overrun.rank) }
+  for overrun in overall { ranks.add(overrun.rank) }
+  ranks.count()
 
-    if overruns.overall.get(i) is some(overrun) {
-      out[next + i] = miss_of(overrun, :overall, first_lead, tables, calendar)
+  first_lead = shortlist.first_lead
+  for visit in visits {
+    out[ranks.place_of(visit.overrun.rank)] =
+      miss_of(visit.overrun, :visit(visit.entered), first_lead, tables, calendar)
+  }
+
+  for overrun in overall {
+    out[ranks.place_of(overrun.rank)] = miss_of(overrun, :overall, first_lead, tables, calendar)
+  }
+}
+
+fn write_reassignments(
+  edit out: [Reassignment],
+  pairs: [(Overrun, Overrun)],
+  shortlist: Shortlist,
+  tables: ClockTables,
+  calendar: Calendar,
+) {
+  var ranks = RankSet.new(shortlist.rank_count)
+  for (current, _) in pairs { ranks.add(current.rank) }
+  ranks.count()
+
+  for (current, proposed) in pairs {
+    out[ranks.place_of(current.rank)] = Reassignment {
+      current: miss_of(current, :overall, shortlist.first_lead, tables, calendar),
+      proposed: miss_of(proposed, :overall, shortlist.first_lead, tables, calendar),
     }
   }
 }

@@ -6,14 +6,13 @@ pub module
 import parallel
 import ./batch { Batch, Group, Period, Rows, check_events, join_batches, leads_per_batch }
 import ./calendar { Calendar, can_cover }
-import ./changes { find_changes }
 import ./clocks { ClockTables, Trace }
-import ./comparison { join_changes }
+import ./comparison { compare_shortlists, join_comparisons }
 import ./deadlines { Limits }
 import ./moves { Finding, Findings, MoveTables }
 import ./report
 import ./rules
-import ./shortlist { Draft, Shortlist, lowest_floors }
+import ./shortlist { Draft, Floors, Shortlist, lowest_floors }
 import ./timesheet
 
 pub type Rules = rules.Rules
@@ -52,9 +51,11 @@ pub type History {
   rules: Rules,
   calendar: Calendar,
   clock_tables: ClockTables,
-  // Every part's shortlist has these floors.
-  floors: Limits,
-  parts: List<Part>,
+  floors: Floors,
+  // These have an item for each batch.
+  batches: List<Batch>,
+  shortlists: List<Shortlist>,
+  findings: List<Findings>,
   minutes: Timesheet,
 }
 
@@ -115,8 +116,10 @@ fn build(
   period = Period { start: calendar.start, first, as_of }
   clock_tables = ClockTables.new(rules, calendar.minutes_at(as_of))
   move_tables = MoveTables.new(rules)
-  sample_batch = try Batch.pack(sample, rules.stages.size, period)
-  floors = shortlist_of(sample_batch, calendar, clock_tables, lowest_floors).choose_floors()
+  sample_batch = try Batch.pack(sample, 0, rules.stages.size, period)
+  lowest = Floors.new(lowest_floors, clock_tables)
+  floors =
+    shortlist_of(sample_batch, calendar, clock_tables, lowest).choose_floors(lowest, clock_tables)
 
   // A batch goes through every step while it's in a core's cache.
   line_size = clock_tables.team_count + 1
@@ -126,7 +129,12 @@ fn build(
   })
 
   attempts: List<Part?> = parallel.map_parts(edit lines, bounds, (i, edit page) => {
-    batch = try Batch.pack(leads.chunk_up_to(i, leads_per_batch), rules.stages.size, period)
+    batch = try Batch.pack(
+      leads.chunk_up_to(i, leads_per_batch),
+      i * leads_per_batch,
+      rules.stages.size,
+      period,
+    )
     var findings = Findings {}
     shortlist = replay_groups(batch, calendar, clock_tables, floors, (group, rows, trace) => {
       findings.check_moves(batch, group, rows, move_tables)
@@ -140,18 +148,23 @@ fn build(
     Part { findings: findings.sorted(batch.lead_count), batch, shortlist }
   })
 
-  var parts = List<Part>()
-  for attempt in take attempts { parts.push(try attempt) }
+  var batches = List<Batch>(), shortlists = List<Shortlist>(), findings = List<Findings>()
+  for attempt in take attempts {
+    Part { batch, shortlist, findings: found } = try take attempt
+    batches.push(batch)
+    shortlists.push(shortlist)
+    findings.push(found)
+  }
 
   minutes = Timesheet { team_count: clock_tables.team_count, lines: Frozen.of(lines) }
-  History { rules, calendar, clock_tables, floors, parts, minutes }
+  History { rules, calendar, clock_tables, floors, batches, shortlists, findings, minutes }
 }
 
 fn shortlist_of(
   batch: Batch,
   calendar: Calendar,
   tables: ClockTables,
-  floors: Limits,
+  floors: Floors,
 ) -> Shortlist {
   replay_groups(batch, calendar, tables, floors, (_, _, _) => {})
 }
@@ -161,19 +174,19 @@ inline fn replay_groups(
   batch: Batch,
   calendar: Calendar,
   tables: ClockTables,
-  floors: Limits,
+  floors: Floors,
   also: fn(Group, Rows, Trace),
 ) -> Shortlist {
   var rows = Rows.new(batch.scratch_size()), trace = Trace.new(batch.scratch_size())
-  var draft = Draft.new()
+  var draft = Draft.new(batch)
   for group in batch.groups {
     rows.unpack(batch, group, calendar)
-    trace.run_clocks(batch.widths_of(group), rows, tables, floors)
-    draft.add(group, trace)
+    trace.run_clocks(batch.widths_of(group), rows, tables, floors.limits)
+    draft.add(batch, group, trace)
     also(group, rows, trace)
   }
 
-  draft.finish(batch)
+  draft.finish(batch, floors)
 }
 
 // Replays every lead against these deadlines. Without any, the report has everything but misses.
@@ -195,11 +208,11 @@ inline fn History.list_findings<T: Plain>(
   in_full: pure fn(Finding, Size) -> T,
 ) -> List<T> {
   join_batches(
-    @parts,
+    @findings.size,
     in_full(Finding {}, 0),
-    each => kind(each.findings).size,
-    (each, first_lead, edit out) => {
-      for i, finding in kind(each.findings) { out[i] = in_full(finding, first_lead) }
+    i => kind(@findings[i]).size,
+    (i, edit out) => {
+      for j, finding in kind(@findings[i]) { out[j] = in_full(finding, i * leads_per_batch) }
     },
   )
 }
@@ -212,15 +225,16 @@ pub fn History.compare(self, current: Deadlines, proposed: Deadlines) -> Compari
 
 fn History.compare_limits(self, current: Limits, proposed: Limits) -> Comparison {
   strictest = current.stricter(proposed)
-  is_shortlisted = @floors.stricter(strictest) == @floors
-  changes = parallel.filled_by(@parts.size, i => {
-    if is_shortlisted {
-      return find_changes(@parts[i].shortlist, @clock_tables, current, proposed)
-    }
+  if @floors.limits.stricter(strictest) == @floors.limits {
+    return compare_shortlists(@shortlists, @floors, @clock_tables, @calendar, current, proposed)
+  }
 
-    longer_list = shortlist_of(@parts[i].batch, @calendar, @clock_tables, strictest)
-    find_changes(longer_list, @clock_tables, current, proposed)
+  // A deadline is under its floor, so the clocks are run again, for a longer shortlist.
+  floors = Floors.new(strictest, @clock_tables)
+  parts = parallel.map(@batches, batch => {
+    shortlist = shortlist_of(batch, @calendar, @clock_tables, floors)
+    compare_shortlists([shortlist], floors, @clock_tables, @calendar, current, proposed)
   })
 
-  join_changes(changes, @clock_tables, @calendar)
+  join_comparisons(@rules.teams(), parts)
 }

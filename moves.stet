@@ -4,7 +4,6 @@
 import masks { Lane16 }
 import ./batch {
   Batch, Group, Rows, each_lane_where, lane_count, load_row, look_up, no_stage, pause_code,
-  sort_by_lead,
 }
 import ./rules { Rules, StageId, TeamId, max_stages, no_team }
 
@@ -152,14 +151,19 @@ inline fn note(
   })
 }
 
+// It's a counting sort, which keeps each lead's findings in order.
 fn sorted_by_lead(findings: [Finding], lead_count: Size) -> List<Finding> {
+  if findings.size < 32 { return findings.sorted_by(finding => finding.lead) }
+
+  var places = List.filled(lead_count, u32(0)), taken: u32 = 0
+  for finding in findings { places[finding.lead] += 1 }
+  for edit place in places { (place, taken) = (taken, taken + place) }
+
   var sorted = List.filled(findings.size, Finding {})
-  sort_by_lead(
-    findings,
-    lead_count,
-    finding => finding.lead,
-    (place, finding) => { sorted[place] = finding },
-  )
+  for finding in findings {
+    sorted[places[finding.lead]] = finding
+    places[finding.lead] += 1
+  }
 
   sorted
 }

@@ -6,34 +6,61 @@
 
 import masks { Lane16 }
 import cpu/simd512
-import ./batch {
-  Batch, Group, block_size, each_bit, each_lane_where, lane_count, no_stage, sort_by_lead,
-}
-import ./clocks { Trace, pause_mark, stage_bits, stint_mark, visit_mark }
-import ./deadlines { Limits }
-import ./rules { StageId, max_stages }
+import ./batch { Batch, Group, block_size, each_bit, each_lane_where, lane_count }
+import ./buckets { Buckets, Scale }
+import ./clocks { ClockTables, Trace, pause_mark, stage_bits, stint_mark, visit_mark }
+import ./deadlines { Limits, unlimited }
+import ./rules { StageId, TeamId, max_stages }
 
-// Visits and leads are in order of lead. A lead's visits are in order of time, and so are its
-// stints.
-internal data Shortlist { visits: Visits, leads: LongLeads, stints: Stints }
+// Floors, and the scales that a shortlist with them is sorted by.
+internal data Floors { limits: Limits, by_stage: Scale, by_team: Scale, by_handoff: Scale }
 
-// A visit's clock is read as the visit ends, and at each pause once it has reached its floor. So
-// it runs without a break from a deadline to the next reading. A pause's `stage` has `pause_mark`
-// added, which no deadline matches.
-internal data Visits { held: List<u32>, stage: List<u8>, details: List<VisitDetail> }
-
-// `now` is the calendar's count of working minutes.
-internal data VisitDetail { entered: Moment = Moment.epoch(), now: u32 = 0, lead: u16 = 0 }
-
-// The team of `last_stage` held every minute of the overall clock after `last_handoff`.
-internal data LongLeads {
-  held: List<u32>,
-  last_handoff: List<u32>,
-  last_stage: List<u8>,
-  details: List<LeadDetail>,
+internal fn Floors.new(limits: Limits, tables: ClockTables) -> Floors {
+  visits =
+    List.filled_by(max_stages, i => if tables.is_open(i) { limits.visit[i] } else { unlimited })
+  Floors {
+    limits,
+    by_stage: Scale.new(visits, tables.end_minute),
+    by_team: Scale.new(List.filled(tables.team_count, limits.overall), tables.end_minute),
+    by_handoff: Scale.new([limits.overall], tables.end_minute),
+  }
 }
 
-internal data LeadDetail { lead: u16 = 0, first_stint: u32 = 0 }
+internal data Shortlist {
+  first_lead: Size,
+  rank_count: Size,
+  // These are sorted by stage, and by how long the visit was.
+  visits: List<Reading>,
+  visit_buckets: Buckets,
+  // These are sorted by their last team, and by their overall clock.
+  leads: List<LongLead>,
+  lead_buckets: Buckets,
+  // Those that changed teams after reaching the floor are here too, sorted by when they last did.
+  handed_on: List<LongLead>,
+  handoff_buckets: Buckets,
+  stints: Stints,
+}
+
+// A visit's clock is read as the visit ends, and at each pause once it has reached its floor. So it
+// runs without a break from a deadline to the next reading. A visit's readings are kept together.
+internal data Reading {
+  entered: Moment = Moment.epoch(),
+  held: u32 = 0,
+  // The calendar's count of working minutes.
+  now: u32 = 0,
+  // Ranks number a batch's readings and leads in the order that a Report would list their misses.
+  rank: u32 = 0,
+  lead: u16 = 0,
+  is_end: Bool = false,
+}
+
+internal data LongLead {
+  held: u32 = 0,
+  first_stint: u32 = 0,
+  rank: u32 = 0,
+  lead: u16 = 0,
+  last_team: TeamId = TeamId(0),
+}
 
 // A stint is the minutes for which a lead was held between two events. `held` is the overall clock
 // at its end.
@@ -41,27 +68,35 @@ internal data Stints { held: List<u32>, details: List<StintDetail> }
 
 internal data StintDetail { now: u32 = 0, stage: StageId = StageId(0) }
 
-data Visit { held: u32 = 0, stage: u8 = 0, entry_slot: u32 = 0, now: u32 = 0, lead: u16 = 0 }
-data LongLead { held: u32, last_handoff: u32, last_stage: u8, detail: LeadDetail }
+data DraftReading { entered: Moment, held: u32, now: u32, lead: u16, marks: u8 }
+data DraftLead { lead: LongLead, last_handoff: u32 }
 
 // A shortlist that's still in the order of the batch's groups.
 internal type Draft {
-  visits: List<Visit> = [],
-  leads: List<LongLead> = [],
+  visits: List<DraftReading> = [],
+  leads: List<DraftLead> = [],
   stints: Stints = Stints { held: [], details: [] },
 }
 
-internal fn Draft.new() -> Draft { Draft {} }
+// The lists start with room for a usual share of the batch.
+internal fn Draft.new(batch: Batch) -> Draft {
+  var draft = Draft {}
+  draft.visits.reserve(batch.words.size / 4)
+  draft.leads.reserve(batch.lead_count)
+  draft.stints.held.reserve(batch.words.size / 4)
+  draft.stints.details.reserve(batch.words.size / 4)
+  draft
+}
 
-internal simd fn Draft.add(edit self, group: Group, trace: Trace) {
+internal simd fn Draft.add(edit self, batch: Batch, group: Group, trace: Trace) {
   simd512.enable()
   each_marked(trace, group, visit_mark, (slot, lane) => {
-    @visits.push(Visit {
+    @visits.push(DraftReading {
+      entered: batch.time_at(group.first_slot + trace.entry_slot[slot]),
       held: trace.visit_held[slot],
-      stage: trace.marks[slot] & (stage_bits | pause_mark),
-      entry_slot: u32(group.first_slot + trace.entry_slot[slot]),
       now: trace.now[slot],
       lead: group.leads[lane],
+      marks: trace.marks[slot],
     })
   })
 
@@ -69,13 +104,14 @@ internal simd fn Draft.add(edit self, group: Group, trace: Trace) {
   each_lane_where(
     k => trace.stint_count[k] > 0,
     k => {
-      @leads.push(LongLead {
+      lead = LongLead {
         held: trace.total_held[k],
-        last_handoff: trace.last_handoff[k],
-        last_stage: u8(trace.last_stage[k]),
-        detail: LeadDetail { lead: group.leads[k], first_stint: end },
-      })
+        first_stint: end,
+        lead: group.leads[k],
+        last_team: TeamId(u8(trace.last_team[k])),
+      }
 
+      @leads.push(DraftLead { lead, last_handoff: trace.last_handoff[k] })
       places[k] = end
       end += trace.stint_count[k]
     },
@@ -109,68 +145,114 @@ inline fn each_marked(trace: Trace, group: Group, mark: u8, visit: fn(Size, Lane
   }
 }
 
-internal fn Draft.finish(take self, batch: Batch) -> Shortlist {
-  size = @visits.size.round_up(block_size)
-  var held = List.filled(size, u32(0)), stage = List.filled(size, u8(0))
-  var details = List.filled(@visits.size, VisitDetail {})
-  sort_by_lead(
-    @visits,
-    batch.lead_count,
-    visit => visit.lead,
-    (place, visit) => {
-      held[place] = visit.held
-      stage[place] = visit.stage
-      details[place] = VisitDetail {
-        entered: batch.time_at(visit.entry_slot),
-        now: visit.now,
-        lead: visit.lead,
-      }
-    },
-  )
+internal fn Draft.finish(take self, batch: Batch, floors: Floors) -> Shortlist {
+  // A counting sort brings each lead's readings together, and leaves where they end in `ends`.
+  var ends = List.filled(batch.lead_count, u32(0)), taken: u32 = 0
+  for reading in @visits { ends[reading.lead] += 1 }
+  for edit end in ends { (end, taken) = (taken, taken + end) }
 
-  leads = columns_of(@leads, batch.lead_count)
+  var order = List.filled(@visits.size, u32(0))
+  for i, reading in @visits {
+    order[ends[reading.lead]] = u32(i)
+    ends[reading.lead] += 1
+  }
+
+  (leads, lead_buckets) = sort_leads(@leads, ends, floors.by_team, draft => {
+    floors.by_team.bucket(Int(draft.lead.last_team), draft.lead.held)
+  })
+
+  moved = @leads.filter(draft => draft.last_handoff >= floors.limits.overall)
+  (handed_on, handoff_buckets) = sort_leads(moved, ends, floors.by_handoff, draft => {
+    floors.by_handoff.bucket(0, draft.last_handoff)
+  })
+
+  (visits, visit_buckets) = sort_visits(@visits, order, floors.by_stage)
 
   // A whole vector can then be loaded from any stint.
   var stints = take @stints
   stints.held.grow_by(lane_count, 0)
   stints.held.shrink_to_fit()
   stints.details.shrink_to_fit()
-  Shortlist { visits: Visits { held, stage, details }, leads, stints }
-}
-
-fn columns_of(leads: [LongLead], lead_count: Size) -> LongLeads {
-  size = leads.size.round_up(block_size)
-  var held = List.filled(size, u32(0)), last_handoff = List.filled(size, u32(0))
-  var last_stage = List.filled(size, u8(0)), details = List.filled(size, LeadDetail {})
-  sort_by_lead(
+  Shortlist {
+    first_lead: batch.first_lead,
+    rank_count: order.size + batch.lead_count,
+    visits,
+    visit_buckets,
     leads,
-    lead_count,
-    lead => lead.detail.lead,
-    (place, lead) => {
-      held[place] = lead.held
-      last_handoff[place] = lead.last_handoff
-      last_stage[place] = lead.last_stage
-      details[place] = lead.detail
-    },
-  )
-
-  LongLeads { held, last_handoff, last_stage, details }
+    lead_buckets,
+    handed_on,
+    handoff_buckets,
+    stints,
+  }
 }
+
+inline fn sort_leads(
+  drafts: [DraftLead],
+  reading_ends: [u32],
+  scale: Scale,
+  bucket_of: fn(DraftLead) -> Int,
+) -> (List<LongLead>, Buckets) {
+  var leads = List.filled(drafts.size, LongLead {}), buckets = Buckets.new(scale)
+  for draft in drafts { buckets.count(bucket_of(draft), true) }
+
+  buckets.lay_out(scale)
+  for draft in reverse drafts {
+    leads[buckets.place(bucket_of(draft))] = LongLead {
+      ..draft.lead,
+      rank: reading_ends[draft.lead.lead] + draft.lead.lead,
+    }
+  }
+
+  (leads, buckets)
+}
+
+// `order` lists the drafts by lead, and then by time.
+fn sort_visits(drafts: [DraftReading], order: [u32], scale: Scale) -> (List<Reading>, Buckets) {
+  // Going backward, a visit's end comes just before its pauses, which join it in its bucket.
+  var buckets = Buckets.new(scale), bucket_of = List.filled(order.size, u16(0)), bucket: u16 = 0
+  for i in reverse 0..order.size {
+    draft = drafts[order[i]]
+    own = u16(scale.bucket(draft.marks & stage_bits, draft.held))
+    bucket = if draft.is_end() { own } else { bucket }
+    bucket_of[i] = bucket
+    buckets.count(bucket, draft.is_end())
+  }
+
+  buckets.lay_out(scale)
+  var visits = List.filled(order.size, Reading {})
+  for i in reverse 0..order.size {
+    draft = drafts[order[i]]
+    visits[buckets.place(bucket_of[i])] = Reading {
+      entered: draft.entered,
+      held: draft.held,
+      now: draft.now,
+      rank: u32(i + draft.lead),
+      lead: draft.lead,
+      is_end: draft.is_end(),
+    }
+  }
+
+  (visits, buckets)
+}
+
+inline fn DraftReading.is_end(self) -> Bool { (@marks & pause_mark) == 0 }
 
 // With these, a shortlist has every clock that ran at all.
 internal const lowest_floors = Limits { visit: [1; max_stages], overall: 1 }
 
 // Given a sample's shortlist with the lowest floors, picks floors that keep the longest quarter of
 // each stage's visits, and the longer half of the leads. They only affect speed and memory.
-internal fn Shortlist.choose_floors(self) -> Limits {
-  var by_stage = List.filled(max_stages, List<u32>())
-  for i in 0..@visits.details.size {
-    if @visits.stage[i] < no_stage { by_stage[@visits.stage[i]].push(@visits.held[i]) }
+internal fn Shortlist.choose_floors(self, lowest: Floors, tables: ClockTables) -> Floors {
+  var limits = Limits { ..lowest_floors, overall: percentile(@leads.map(lead => lead.held), 50) }
+  for stage in 0..max_stages {
+    if not tables.is_open(stage) { continue }
+
+    span = @visit_buckets.span(lowest.by_stage, stage, 1, unlimited)
+    ends = @visits[span.start..span.end].filter(reading => reading.is_end)
+    limits.visit[stage] = percentile(ends.map(reading => reading.held), 75)
   }
 
-  var floors = Limits { overall: percentile(@leads.held.filter(held => held > 0), 50) }
-  for stage in 0..max_stages { floors.visit[stage] = percentile(by_stage[stage], 75) }
-  floors
+  Floors.new(limits, tables)
 }
 
 fn percentile(clocks: [u32], percent: Int) -> u32 {

@@ -106,3 +106,14 @@ test "other deadlines clear some misses, add some and move some to another team"
     TeamChange { team: team("Legal"), current: 0, proposed: 0 },
   ]
 }
+
+test "one lead's pause doesn't move the deadline of another that took as long" {
+  opened = enter("Mon 09:00", "Contract")
+  leads: List<List<Event>> = [
+    [opened, pause("Mon 11:00"), resume("Mon 12:00")],
+    [opened, pause("Mon 09:30"), resume("Mon 10:30")],
+  ]
+
+  found = history(leads, at("Mon 17:00")).replay(for_stage("Contract", 60)).misses
+  expect found.map(miss => miss.due) == [at("Mon 10:00"), at("Mon 11:00")]
+}
