@@ -1,5 +1,7 @@
 // What a replay found.
 
+import parallel
+import ./batch { join_batches }
 import ./deadlines { Miss }
 import ./moves { Bounce, IllegalJump, RefusedPause }
 import ./timesheet { Timesheet }
@@ -17,7 +19,22 @@ pub data Report {
 
 // Lists each lead that bounced, once.
 pub fn Report.bounced_leads(self) -> List<Int> {
-  var leads = @bounces.map(bounce => bounce.lead)
-  leads.dedup()
-  leads
+  parts = parallel.filled_by(@bounces.size.ceil_div(bounces_per_job), job => {
+    bounces = @bounces.chunk_up_to(job, bounces_per_job)
+
+    // Every lead is written, to save a branch, and the next overwrites a repeat.
+    var leads = List.filled(bounces.size, 0)
+    leads[0] = bounces[0].lead
+    var size = Int(@bounces.get(job * bounces_per_job - 1)?.lead != bounces[0].lead)
+    for i in 1..bounces.size {
+      leads[size] = bounces[i].lead
+      size += Int(bounces[i].lead != bounces[i - 1].lead)
+    }
+
+    leads[..size].list()
+  })
+
+  join_batches(parts.size, 0, i => parts[i].size, (i, edit out) => out.copy_from(parts[i]))
 }
+
+const bounces_per_job = 4096

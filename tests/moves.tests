@@ -53,3 +53,10 @@ test "a period that can't be counted is refused" {
     ..,
   }
 }
+
+test "a lead is listed once, however many bounces there are" {
+  counts = [3, 0, 4093, 1, 9000, 0, 2]
+  moves = [enter("Mon 09:00", "New"), enter("Mon 09:00", "Demo")]
+  report = replay(counts.map(count => List.filled_by(count + 2, i => moves[i % 2])))
+  expect report.bounces.size == counts.sum() and report.bounced_leads() == [0, 2, 3, 4, 6]
+}
