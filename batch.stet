@@ -9,7 +9,6 @@
 //     row 1  c1 a1       is stored as  c0 a0 b0 c1 a1 c2,  with the widths 3, 2, 1 and 0.
 //     row 2  c2
 
-import hint
 import masks { Lane16, Lane64 }
 import parallel
 import cpu/simd512
@@ -66,16 +65,16 @@ internal const resume_code: u8 = 18
 // the calendar's start, of which 8,000 years take 58 bits.
 const code_bits = 5
 
-inline fn word_of(micros: Int, code: u8) -> u64 { (u64.wrap(micros) <<% code_bits) | u64(code) }
+inline fn word_of(micros: u64, code: u8) -> u64 { (micros <<% code_bits) | u64(code) }
 
 // `leads` has each lane's position in the batch. `first_row` is an index into the batch's `widths`,
 // and the group's rows are followed there by an empty one.
 internal data Group {
   leads: [u16; lane_count],
-  first_slot: Size,
-  slot_count: Size,
-  first_row: Size,
-  row_count: Size,
+  first_slot: u32,
+  slot_count: u32,
+  first_row: u32,
+  row_count: u32,
 }
 
 // A slot is an index into `words`. They end with spare ones, so that a whole vector can be loaded
@@ -83,6 +82,7 @@ internal data Group {
 internal data Batch {
   first_lead: Size,
   lead_count: Size,
+  slot_count: Size,
   start: Moment,
   groups: List<Group> = [],
   widths: List<u8> = [],
@@ -97,75 +97,56 @@ internal inline fn Batch.widths_of(self, group: Group) -> [u8] {
   @widths[group.first_row..group.first_row + group.row_count + 1]
 }
 
-// Events are expected from `first` on, and stored as times from `start`, which is no later.
-internal data Period { start: Moment, first: Moment, as_of: Moment }
+// Gives each lead its lane. The words are left for `pack_group`.
+internal fn Batch.lay_out(leads: [List<Event>], first_lead: Size, start: Moment) -> Batch {
+  require leads.size <= leads_per_batch
 
-// Packs each lead's events in order of time. Any that are after `as_of` become moves to `no_stage`
-// at that time. Returns none if an event is before the period, or enters an unknown stage.
-internal simd fn Batch.pack(
-  leads: [List<Event>],
-  first_lead: Size,
-  stage_count: Size,
-  period: Period,
-) -> Batch? {
-  require leads.size <= leads_per_batch, stage_count <= max_stages
-
-  simd512.enable()
-
-  (order, slot_count) = longest_first(leads)
-  var words = List.filled(slot_count + lane_count, u64(0))
-  var groups = List<Group>(), widths = List<u8>(), row_starts = List<u32>()
+  order = longest_first(leads)
+  var groups = List<Group>(), widths = List<u8>(), slot: u32 = 0
   groups.reserve_exact(order.size.ceil_div(lane_count))
+  for members in order.chunks(lane_count) {
+    var group = Group {
+      leads: [0; lane_count],
+      first_slot: slot,
+      slot_count: 0,
+      first_row: u32(widths.size),
+      row_count: 0,
+    }
 
-  var slot: Size = 0, codes_seen: u32 = 0
-  for first in 0..order.size by lane_count {
-    members = order[first..].first_items(lane_count)
-    first_slot = slot
-    first_row = widths.size
-    row_count = leads[members[0]].size
-
-    // Each lead, from the shortest, ends the rows that are as wide as its lane.
-    row_starts.clear()
-    var width = members.size
-    while row_starts.size < row_count {
-      for _ in row_starts.size..leads[members[width - 1]].size {
-        widths.push(u8(width))
-        row_starts.push(u32(slot))
-        slot += width
-      }
-
-      width -= 1
+    for lane, lead in reverse members {
+      size = u32(leads[lead].size)
+      if size > group.row_count { widths.grow_by(size - group.row_count, u8(lane + 1)) }
+      group.leads[lane] = lead
+      group.row_count = size
+      group.slot_count += size
     }
 
     widths.push(0)
-    var lanes = [u16(0); lane_count]
-    lanes[..members.size].copy_from(members)
-    groups.push(Group {
-      leads: lanes,
-      first_slot,
-      slot_count: slot - first_slot,
-      first_row,
-      row_count,
-    })
-
-    codes_seen |= try pack_group(edit words, row_starts, leads, order[first..], period)
+    groups.push(group)
+    slot += group.slot_count
   }
 
-  if u16.wrap(codes_seen) >= 1 << stage_count { return none }
-  Batch { first_lead, lead_count: leads.size, start: period.start, groups, widths, words }
+  widths.shrink_to_fit()
+  var batch = Batch {
+    first_lead,
+    lead_count: leads.size,
+    slot_count: slot,
+    start,
+    groups,
+    widths,
+    words: [],
+  }
+
+  batch.words.reserve_exact(batch.slot_count + lane_count)
+  batch
 }
 
-// Returns the positions of the leads that have events, and how many events there are.
-fn longest_first(leads: [List<Event>]) -> (List<u16>, Size) {
+// Returns the positions of the leads that have events.
+fn longest_first(leads: [List<Event>]) -> List<u16> {
   // It's a counting sort, in which the few leads that are this long share a bucket.
   long = 63
-  var places = [0; 64], event_count: Size = 0
-  for lead in leads {
-    places[min(lead.size, long)] += 1
-    event_count += lead.size
-  }
-
-  var taken = 0
+  var places = [0; 64], taken = 0
+  for lead in leads { places[min(lead.size, long)] += 1 }
   for size in reverse 0..=long { (places[size], taken) = (taken, taken + places[size]) }
 
   var order = List.filled(leads.size, u16(0))
@@ -177,95 +158,130 @@ fn longest_first(leads: [List<Event>]) -> (List<u16>, Size) {
 
   order[..places[long]].sort_by(position => -leads[position].size)
   order.truncate(places[1])
-  (order, event_count)
+  order
 }
 
-// Packs the first leads of `order`, and returns a bit for each code that they have.
-simd fn pack_group(
-  edit words: [u64],
-  row_starts: [u32],
-  leads: [List<Event>],
-  order: [u16],
-  period: Period,
-) -> u32? {
-  simd512.enable()
-  hint.no_inline()
-  start = period.start.micros()
-  var codes_seen: u32 = 0, out_of_order: u64 = 0
-  for lane in 0..min(lane_count, order.size) {
-    if order.get(lane + lane_count) is some(upcoming) {
-      events = leads[upcoming][..]
-      events.prefetch(0)
-      events.prefetch(events.size / 2)
-      events.prefetch(events.size - 1)
-    }
+// Events are expected from `first` on, which can't be before the batch's start.
+internal data Period { first: Moment, as_of: Moment }
 
-    // This supposes that the events are in order and inside the period, and checks as it goes.
-    events = leads[order[lane]][..]
-    slots = row_starts[..events.size]
-    edit column = words[lane..]
-    var previous = period.first.micros() - start, steps_back = 0
+// Packs the next group's events in order of time. Any that are after `as_of` become moves to
+// `no_stage` at that time. Returns false if one is before the period, or enters an unknown stage.
+internal simd fn Batch.pack_group(
+  edit self,
+  position: Size,
+  leads: [List<Event>],
+  stage_count: Size,
+  period: Period,
+) -> Bool {
+  require stage_count <= max_stages
+
+  simd512.enable()
+
+  group = @groups[position]
+  widths = @widths[group.first_row..]
+  @words.grow_to(Int(group.first_slot) + group.slot_count + lane_count, 0)
+  edit words = @words[group.first_slot..]
+
+  next = @groups[min(position + 1, @groups.size - 1)]
+  after_next = @groups[min(position + 2, @groups.size - 1)]
+  start = @start.micros()
+  var codes_seen: u32 = 0, out_of_order: u64 = 0
+  for lane, lead in group.leads[..widths[0]] {
+    leads.prefetch(after_next.leads[lane])
+    prefetch_events(leads[next.leads[lane]])
+
+    // This supposes that the events are in order and inside the period, and checks as it goes. As a
+    // u64, a time before the start is later than any other, so that's caught too.
+    events = leads[lead][..]
+    steps = widths[..events.size]
+    var previous = u64(period.first.micros() - start), steps_back = 0, slot = lane
     for row, event in events {
       code = event.action.code()
       codes_seen |= u32(1) << code
-      micros = event.at.micros() - start
-      steps_back += Int(u64.wrap(micros) < u64.wrap(previous))
+      micros = u64.wrap(event.at.micros() - start)
+      steps_back += Int(micros < previous)
       previous = micros
-      column[slots[row]] = word_of(micros, code)
+      words[slot] = word_of(micros, code)
+      slot += steps[row]
     }
 
-    is_late = u64.wrap(previous) > u64.wrap(period.as_of.micros() - start)
-    out_of_order |= u64((steps_back > 0) | is_late) << lane
+    out_of_order |= u64((steps_back > 0) | (previous > u64(period.as_of.micros() - start))) << lane
   }
 
   var is_inside = true
   each_bit(out_of_order, lane => {
-    events = leads[order[lane]][..]
+    events = leads[group.leads[lane]][..]
     is_inside &= if events.size <= lane_count {
-      repack_short(edit words[lane..], row_starts, events, period)
+      repack_short(edit words[lane..], widths, events, start, period)
     } else {
-      repack_long(edit words[lane..], row_starts, events, period)
+      repack_long(edit words[lane..], widths, events, start, period)
     }
   })
 
-  if is_inside { codes_seen } else { none }
+  is_inside and codes_seen % (1 << max_stages) < 1 << stage_count
 }
 
-inline fn Period.word_for(self, event: Event) -> u64 {
-  code = if event.at > @as_of { no_stage } else { event.action.code() }
-  word_of(min(event.at, @as_of).micros() - @start.micros(), code)
+inline fn prefetch_events(events: [Event]) {
+  events.prefetch(0)
+  events.prefetch(events.size / 2)
+  events.prefetch(events.size - 1)
 }
 
 // These two sort a lead's events into its column, and return false if one is before the period.
 // Here an event's row is the number of smaller keys, which takes no branch to count.
 inline fn repack_short(
   edit column: [u64],
-  row_starts: [u32],
+  widths: [u8],
   events: [Event],
+  start: Int,
   period: Period,
 ) -> Bool {
   require events.size <= lane_count
 
-  var keys = [Int.max_value(); lane_count]
+  var keys = [Int.max_value(); lane_count], order = [0; lane_count]
   for i, event in events {
     if event.at < period.first { return false }
-    micros = min(event.at.micros(), period.as_of.micros() + 1) - period.start.micros()
+    micros = min(event.at.micros(), period.as_of.micros() + 1) - start
     keys[i] = micros * lane_count + i
   }
 
-  for i, event in events {
+  for i in 0..events.size {
     key = keys[i]
-    column[row_starts[masks.bitmask_x16(k => keys[k] < key).count_ones()]] = period.word_for(event)
+    order[masks.bitmask_x16(k => keys[k] < key).count_ones()] = i
   }
 
+  write_column(edit column, widths[..events.size], start, period, row => events[order[row]])
   true
 }
 
-fn repack_long(edit column: [u64], row_starts: [u32], events: [Event], period: Period) -> Bool {
+fn repack_long(
+  edit column: [u64],
+  widths: [u8],
+  events: [Event],
+  start: Int,
+  period: Period,
+) -> Bool {
   sorted = events.sorted_by(event => event.at)
   if sorted[0].at < period.first { return false }
-  for row, event in sorted { column[row_starts[row]] = period.word_for(event) }
+
+  write_column(edit column, widths[..events.size], start, period, row => sorted[row])
   true
+}
+
+inline fn write_column(
+  edit column: [u64],
+  widths: [u8],
+  start: Int,
+  period: Period,
+  event_in: fn(Size) -> Event,
+) {
+  var slot = 0
+  for row, width in widths {
+    event = event_in(row)
+    code = if event.at > period.as_of { no_stage } else { event.action.code() }
+    column[slot] = word_of(u64(min(event.at, period.as_of).micros() - start), code)
+    slot += width
+  }
 }
 
 // A `match` would compile to branches, which pauses make hard to predict.
@@ -281,7 +297,7 @@ internal data Rows { codes: List<u8>, minutes: List<u32>, scratch: List<u32> }
 
 // How many slots a list needs to serve any of the groups.
 internal fn Batch.scratch_size(self) -> Size {
-  ((@groups.first()?.slot_count else 0) + lane_count).round_up(block_size)
+  (Int(@groups.first()?.slot_count else 0) + lane_count).round_up(block_size)
 }
 
 internal fn Rows.new(size: Size) -> Rows {
@@ -293,7 +309,7 @@ internal simd fn Rows.unpack(edit self, batch: Batch, group: Group, calendar: Ca
   stored = batch.words[group.first_slot..]
   edit codes = @codes[..]
   edit minutes = @minutes[..]
-  for slot in 0..group.slot_count by lane_count {
+  for slot in 0..Int(group.slot_count) by lane_count {
     words = stored[slot..slot + lane_count]
     var row_codes = [u8(0); lane_count], row_minutes = [u32(0); lane_count]
     for k in 0..lane_count { row_codes[k] = u8.wrap(words[k]) % (1 << code_bits) }

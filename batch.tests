@@ -6,7 +6,14 @@ fn minute(n: Int) -> Moment { Moment.epoch() + n * 1m }
 fn enters(at: Int, stage: u8) -> Event { Event { at: minute(at), action: :enter(StageId(stage)) } }
 
 fn pack(leads: [List<Event>], as_of: Int) -> Batch? {
-  Batch.pack(leads, 0, 5, Period { start: minute(0), first: minute(0), as_of: minute(as_of) })
+  var batch = Batch.lay_out(leads, 0, minute(0))
+  for position in 0..batch.groups.size {
+    if not batch.pack_group(position, leads, 5, Period { first: minute(0), as_of: minute(as_of) }) {
+      return none
+    }
+  }
+
+  batch
 }
 
 fn Batch.rows(self) -> Rows {

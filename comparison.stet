@@ -6,6 +6,7 @@ import ./calendar { Calendar }
 import ./changes { Overrun, VisitOverrun, find_changes, visit_overruns }
 import ./clocks { ClockTables }
 import ./deadlines { DeadlineKind, Limits, Miss }
+import ./replay { Setting }
 import ./rules { StageId, TeamId }
 import ./shortlist { Floors, Shortlist }
 
@@ -41,11 +42,12 @@ const blank_pair = Reassignment { current: blank_miss, proposed: blank_miss }
 internal fn compare_shortlists(
   shortlists: [Shortlist],
   floors: Floors,
-  tables: ClockTables,
-  calendar: Calendar,
+  setting: Setting,
   current: Limits,
   proposed: Limits,
 ) -> Comparison {
+  tables = setting.clocks
+  calendar = setting.calendar
   changes = parallel.map(shortlists, list => find_changes(list, floors, tables, current, proposed))
   var teams = List.filled_by(tables.team_count, team => TeamChange { team: TeamId(u8(team)) })
   for batch in changes {

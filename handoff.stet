@@ -4,15 +4,16 @@
 pub module
 
 import parallel
-import ./batch { Batch, Group, Period, Rows, check_events, join_batches, leads_per_batch }
-import ./calendar { Calendar, can_cover }
-import ./clocks { ClockTables, Trace }
+import ./batch { Batch, Period, check_events, join_batches, leads_per_batch }
+import ./calendar { can_cover }
 import ./comparison { compare_shortlists, join_comparisons }
 import ./deadlines { Limits }
-import ./moves { Finding, Findings, MoveTables }
+import ./moves { Finding, Findings }
+import ./replay { Replayed, Setting, pack_and_replay, replay_again }
 import ./report
 import ./rules
-import ./shortlist { Draft, Floors, Shortlist, lowest_floors }
+import ./sample { Sample }
+import ./shortlist { Floors, Shortlist }
 import ./timesheet
 
 pub type Rules = rules.Rules
@@ -49,8 +50,7 @@ pub type Reassignment = comparison.Reassignment
 // Leads' events, and everything about them that doesn't depend on deadlines.
 pub type History {
   rules: Rules,
-  calendar: Calendar,
-  clock_tables: ClockTables,
+  setting: Setting,
   floors: Floors,
   // These have an item for each batch.
   batches: List<Batch>,
@@ -58,8 +58,6 @@ pub type History {
   findings: List<Findings>,
   minutes: Timesheet,
 }
-
-data Part { batch: Batch, shortlist: Shortlist, findings: Findings }
 
 pub data UnsupportedPeriod { earliest: Moment, as_of: Moment }
 
@@ -78,115 +76,63 @@ pub fn History.new(
   as_of: Moment,
 ) -> History fails UnknownStage | UnsupportedPeriod {
   // The calendar has to start by the earliest event. Guessing when that is saves a pass over them.
-  sample = sample_of(leads)
-  if guess_first(sample, as_of) is some(first) {
-    if build(rules, hours, leads, sample, first, as_of) is some(history) { return history }
+  picked = Sample.of(leads)
+  if picked.guess_period(as_of) is some(period) {
+    if build(rules, hours, leads, picked, period) is some(history) { return history }
   }
 
   earliest = check_events(leads, rules.stages.size, as_of)
   if not can_cover(earliest, as_of) { fail UnsupportedPeriod { earliest, as_of } }
-  build(rules, hours, leads, sample, earliest, as_of) else panic("the events have been checked")
+  build(rules, hours, leads, picked, Period { first: earliest, as_of })
+    else panic("the events have been checked")
 }
 
-const sample_size = 512
-
-// Picks leads at even steps, from the first to the last. A small history needs no sample.
-fn sample_of(leads: [List<Event>]) -> List<List<Event>> {
-  if leads.size < 4 * sample_size { return [] }
-  List.filled_by(sample_size, i => leads[i * (leads.size - 1) / (sample_size - 1)])
-}
-
-// Goes back half as far again as the sample does.
-fn guess_first(sample: [List<Event>], as_of: Moment) -> Moment? {
-  earliest = try sample.filter_map(lead => lead.min_by(event => event.at)?.at).min()
-  first = min(earliest - (as_of - earliest) / 2, as_of) - 30 * 24h
-  if can_cover(first, as_of) { first } else { none }
-}
-
-// Returns none if an event is before `first`, or enters an unknown stage.
+// Returns none if an event is before the period, or enters an unknown stage.
 fn build(
   rules: Rules,
   hours: WorkingHours,
   leads: [List<Event>],
-  sample: [List<Event>],
-  first: Moment,
-  as_of: Moment,
+  picked: Sample,
+  period: Period,
 ) -> History? {
-  calendar = Calendar.new(hours, first, as_of)
-  period = Period { start: calendar.start, first, as_of }
-  clock_tables = ClockTables.new(rules, calendar.minutes_at(as_of))
-  move_tables = MoveTables.new(rules)
-  sample_batch = try Batch.pack(sample, 0, rules.stages.size, period)
-  lowest = Floors.new(lowest_floors, clock_tables)
-  floors =
-    shortlist_of(sample_batch, calendar, clock_tables, lowest).choose_floors(lowest, clock_tables)
+  setting = Setting.new(rules, hours, period)
+  floors = try picked.choose_floors(setting)
 
-  // A batch goes through every step while it's in a core's cache.
-  line_size = clock_tables.team_count + 1
-  var lines = List.filled(leads.size * line_size, u32(0))
-  bounds = List.filled_by(leads.size.ceil_div(leads_per_batch) + 1, i => {
-    min(i * leads_per_batch, leads.size) * line_size
+  team_count = setting.clocks.team_count
+  var lines = List.filled(leads.size * (team_count + 1), u32(0))
+  pages = List.filled_by(leads.size.ceil_div(leads_per_batch) + 1, i => {
+    min(i * leads_per_batch, leads.size) * (team_count + 1)
   })
 
-  attempts: List<Part?> = parallel.map_parts(edit lines, bounds, (i, edit page) => {
-    batch = try Batch.pack(
+  attempts = parallel.map_parts(edit lines, pages, (i, edit page) => {
+    pack_and_replay(
       leads.chunk_up_to(i, leads_per_batch),
       i * leads_per_batch,
-      rules.stages.size,
-      period,
+      setting,
+      floors,
+      edit page,
     )
-    var findings = Findings {}
-    shortlist = replay_groups(batch, calendar, clock_tables, floors, (group, rows, trace) => {
-      findings.check_moves(batch, group, rows, move_tables)
-      trace.write_lines(
-        edit page,
-        group.leads[..batch.widths[group.first_row]],
-        clock_tables.team_count,
-      )
-    })
-
-    Part { findings: findings.sorted(batch.lead_count), batch, shortlist }
   })
 
-  var batches = List<Batch>(), shortlists = List<Shortlist>(), findings = List<Findings>()
+  minutes = Timesheet { team_count, lines: Frozen.of(lines) }
+  var history = History {
+    rules,
+    setting,
+    floors,
+    batches: [],
+    shortlists: [],
+    findings: [],
+    minutes,
+  }
+
   for attempt in take attempts {
-    Part { batch, shortlist, findings: found } = try take attempt
-    batches.push(batch)
-    shortlists.push(shortlist)
-    findings.push(found)
+    Replayed { batch, shortlist, findings } = try take attempt
+    history.batches.push(batch)
+    history.shortlists.push(shortlist)
+    history.findings.push(findings)
   }
 
-  minutes = Timesheet { team_count: clock_tables.team_count, lines: Frozen.of(lines) }
-  History { rules, calendar, clock_tables, floors, batches, shortlists, findings, minutes }
-}
-
-fn shortlist_of(
-  batch: Batch,
-  calendar: Calendar,
-  tables: ClockTables,
-  floors: Floors,
-) -> Shortlist {
-  replay_groups(batch, calendar, tables, floors, (_, _, _) => {})
-}
-
-// Runs the clocks of each of a batch's groups, and passes it to `also`.
-inline fn replay_groups(
-  batch: Batch,
-  calendar: Calendar,
-  tables: ClockTables,
-  floors: Floors,
-  also: fn(Group, Rows, Trace),
-) -> Shortlist {
-  var rows = Rows.new(batch.scratch_size()), trace = Trace.new(batch.scratch_size())
-  var draft = Draft.new(batch)
-  for group in batch.groups {
-    rows.unpack(batch, group, calendar)
-    trace.run_clocks(batch.widths_of(group), rows, tables, floors.limits)
-    draft.add(batch, group, trace)
-    also(group, rows, trace)
-  }
-
-  draft.finish(batch, floors)
+  history
 }
 
 // Replays every lead against these deadlines. Without any, the report has everything but misses.
@@ -226,14 +172,14 @@ pub fn History.compare(self, current: Deadlines, proposed: Deadlines) -> Compari
 fn History.compare_limits(self, current: Limits, proposed: Limits) -> Comparison {
   strictest = current.stricter(proposed)
   if @floors.limits.stricter(strictest) == @floors.limits {
-    return compare_shortlists(@shortlists, @floors, @clock_tables, @calendar, current, proposed)
+    return compare_shortlists(@shortlists, @floors, @setting, current, proposed)
   }
 
   // A deadline is under its floor, so the clocks are run again, for a longer shortlist.
-  floors = Floors.new(strictest, @clock_tables)
+  floors = Floors.new(strictest, @setting.clocks)
   parts = parallel.map(@batches, batch => {
-    shortlist = shortlist_of(batch, @calendar, @clock_tables, floors)
-    compare_shortlists([shortlist], floors, @clock_tables, @calendar, current, proposed)
+    shortlist = replay_again(batch, @setting, floors)
+    compare_shortlists([shortlist], floors, @setting, current, proposed)
   })
 
   join_comparisons(@rules.teams(), parts)

@@ -81,10 +81,10 @@ internal type Draft {
 // The lists start with room for a usual share of the batch.
 internal fn Draft.new(batch: Batch) -> Draft {
   var draft = Draft {}
-  draft.visits.reserve(batch.words.size / 4)
+  draft.visits.reserve(batch.slot_count / 4)
   draft.leads.reserve(batch.lead_count)
-  draft.stints.held.reserve(batch.words.size / 4)
-  draft.stints.details.reserve(batch.words.size / 4)
+  draft.stints.held.reserve(batch.slot_count / 4)
+  draft.stints.details.reserve(batch.slot_count / 4)
   draft
 }
 
@@ -134,7 +134,7 @@ internal simd fn Draft.add(edit self, batch: Batch, group: Group, trace: Trace) 
 }
 
 inline fn each_marked(trace: Trace, group: Group, mark: u8, visit: fn(Size, Lane16)) {
-  for start in 0..group.slot_count by block_size {
+  for start in 0..Int(group.slot_count) by block_size {
     block = trace.marks[start..start + block_size]
 
     // Past the group's end, there are marks from earlier groups.
@@ -236,25 +236,3 @@ fn sort_visits(drafts: [DraftReading], order: [u32], scale: Scale) -> (List<Read
 }
 
 inline fn DraftReading.is_end(self) -> Bool { (@marks & pause_mark) == 0 }
-
-// With these, a shortlist has every clock that ran at all.
-internal const lowest_floors = Limits { visit: [1; max_stages], overall: 1 }
-
-// Given a sample's shortlist with the lowest floors, picks floors that keep the longest quarter of
-// each stage's visits, and the longer half of the leads. They only affect speed and memory.
-internal fn Shortlist.choose_floors(self, lowest: Floors, tables: ClockTables) -> Floors {
-  var limits = Limits { ..lowest_floors, overall: percentile(@leads.map(lead => lead.held), 50) }
-  for stage in 0..max_stages {
-    if not tables.is_open(stage) { continue }
-
-    span = @visit_buckets.span(lowest.by_stage, stage, 1, unlimited)
-    ends = @visits[span.start..span.end].filter(reading => reading.is_end)
-    limits.visit[stage] = percentile(ends.map(reading => reading.held), 75)
-  }
-
-  Floors.new(limits, tables)
-}
-
-fn percentile(clocks: [u32], percent: Int) -> u32 {
-  if clocks.is_empty() { 1 } else { clocks.sorted()[clocks.size * percent / 100] }
-}

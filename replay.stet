@@ -1,0 +1,83 @@
+// Takes a batch through the lanes. Each group goes through every step before the next is touched,
+// so that it stays in a core's nearest cache, and memory for the next can arrive meanwhile.
+
+import ./batch { Batch, Event, Group, Period, Rows }
+import ./calendar { Calendar, WorkingHours }
+import ./clocks { ClockTables, Trace }
+import ./moves { Findings, MoveTables }
+import ./rules { Rules }
+import ./shortlist { Draft, Floors, Shortlist }
+
+// What all of a history's batches are replayed by.
+internal data Setting {
+  period: Period,
+  calendar: Calendar,
+  stage_count: Size,
+  clocks: ClockTables,
+  moves: MoveTables,
+}
+
+internal fn Setting.new(rules: Rules, hours: WorkingHours, period: Period) -> Setting {
+  calendar = Calendar.new(hours, period.first, period.as_of)
+  clocks = ClockTables.new(rules, calendar.minutes_at(period.as_of))
+  Setting { period, calendar, stage_count: rules.stages.size, clocks, moves: MoveTables.new(rules) }
+}
+
+internal data Replayed { batch: Batch, shortlist: Shortlist, findings: Findings }
+
+// `page` is the leads' part of the Timesheet. Returns none if an event is before the period, or
+// enters an unknown stage.
+internal fn pack_and_replay(
+  leads: [List<Event>],
+  first_lead: Size,
+  setting: Setting,
+  floors: Floors,
+  edit page: [u32],
+) -> Replayed? {
+  var batch = Batch.lay_out(leads, first_lead, setting.calendar.start)
+  var work = Workspace.new(batch), findings = Findings {}
+  for position in 0..batch.groups.size {
+    if not batch.pack_group(position, leads, setting.stage_count, setting.period) { return none }
+
+    group = batch.groups[position]
+    work.run_clocks(batch, group, setting, floors)
+    work.trace.write_lines(
+      edit page,
+      group.leads[..batch.widths[group.first_row]],
+      setting.clocks.team_count,
+    )
+    findings.check_moves(batch, group, work.rows, setting.moves)
+  }
+
+  Replayed {
+    shortlist: (take work.draft).finish(batch, floors),
+    findings: findings.sorted(leads.size),
+    batch,
+  }
+}
+
+// Runs a packed batch's clocks again, for a shortlist with other floors.
+internal fn replay_again(batch: Batch, setting: Setting, floors: Floors) -> Shortlist {
+  var work = Workspace.new(batch)
+  for group in batch.groups { work.run_clocks(batch, group, setting, floors) }
+  (take work.draft).finish(batch, floors)
+}
+
+type Workspace { rows: Rows, trace: Trace, draft: Draft }
+
+fn Workspace.new(batch: Batch) -> Workspace {
+  size = batch.scratch_size()
+  Workspace { rows: Rows.new(size), trace: Trace.new(size), draft: Draft.new(batch) }
+}
+
+inline fn Workspace.run_clocks(
+  edit self,
+  batch: Batch,
+  group: Group,
+  setting: Setting,
+  floors: Floors,
+) {
+  @rows.unpack(batch, group, setting.calendar)
+  @trace.run_clocks(batch.widths_of(group), @rows, setting.clocks, floors.limits)
+  @draft.add(batch, group, @trace)
+}
