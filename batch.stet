@@ -26,6 +26,10 @@ UnknownStage is Shown {
   fn text(self) -> Text { "lead {@lead} enters a stage that isn't in the rules" }
 }
 
+inline fn Event.is_unknown(self, stage_count: Size) -> Bool {
+  (@action.code() >= stage_count) & (@action.code() < no_stage)
+}
+
 // Checks every event, and returns the time of the earliest, or `as_of` if that's earlier.
 internal fn check_events(leads: [List<Event>], stage_count: Size, as_of: Moment) -> Moment
     fails UnknownStage {
@@ -33,7 +37,7 @@ internal fn check_events(leads: [List<Event>], stage_count: Size, as_of: Moment)
     var earliest = as_of
     for position, lead in leads.chunk_up_to(batch, leads_per_batch) {
       for event in lead {
-        if event.action is :enter(stage) and Int(stage) >= stage_count {
+        if event.is_unknown(stage_count) {
           fail UnknownStage { lead: batch * leads_per_batch + position }
         }
 
@@ -97,8 +101,19 @@ internal inline fn Batch.widths_of(self, group: Group) -> [u8] {
   @widths[group.first_row..group.first_row + group.row_count + 1]
 }
 
+// Drops the last events if they're after `as_of`, so that they take no slots. One that enters an
+// unknown stage stays, to be refused.
+internal inline fn trim_late(events: [Event], stage_count: Size, as_of: Moment) -> [Event] {
+  var size = events.size
+  while size > 0 and events[size - 1].at > as_of and not events[size - 1].is_unknown(stage_count) {
+    size -= 1
+  }
+
+  events[..size]
+}
+
 // Gives each lead its lane. The words are left for `pack_group`.
-internal fn Batch.lay_out(leads: [List<Event>], first_lead: Size, start: Moment) -> Batch {
+internal fn Batch.lay_out(leads: [[Event]], first_lead: Size, start: Moment) -> Batch {
   require leads.size <= leads_per_batch
 
   order = longest_first(leads)
@@ -142,7 +157,7 @@ internal fn Batch.lay_out(leads: [List<Event>], first_lead: Size, start: Moment)
 }
 
 // Returns the positions of the leads that have events.
-fn longest_first(leads: [List<Event>]) -> List<u16> {
+fn longest_first(leads: [[Event]]) -> List<u16> {
   // It's a counting sort, in which the few leads that are this long share a bucket.
   long = 63
   var places = [0; 64], taken = 0
@@ -169,7 +184,7 @@ internal data Period { first: Moment, as_of: Moment }
 internal simd fn Batch.pack_group(
   edit self,
   position: Size,
-  leads: [List<Event>],
+  leads: [[Event]],
   stage_count: Size,
   period: Period,
 ) -> Bool {
@@ -221,7 +236,7 @@ internal simd fn Batch.pack_group(
   is_inside and codes_seen % (1 << max_stages) < 1 << stage_count
 }
 
-inline fn prefetch_events(events: [Event]) {
+internal inline fn prefetch_events(events: [Event]) {
   events.prefetch(0)
   events.prefetch(events.size / 2)
   events.prefetch(events.size - 1)

@@ -6,9 +6,13 @@ fn minute(n: Int) -> Moment { Moment.epoch() + n * 1m }
 fn enters(at: Int, stage: u8) -> Event { Event { at: minute(at), action: :enter(StageId(stage)) } }
 
 fn pack(leads: [List<Event>], as_of: Int) -> Batch? {
-  var batch = Batch.lay_out(leads, 0, minute(0))
+  slices = List.filled_by(leads.size, i => leads[i][..])
+  var batch = Batch.lay_out(slices, 0, minute(0))
   for position in 0..batch.groups.size {
-    if not batch.pack_group(position, leads, 5, Period { first: minute(0), as_of: minute(as_of) }) {
+    if not batch.pack_group(position, slices, 5, Period {
+      first: minute(0),
+      as_of: minute(as_of),
+    }) {
       return none
     }
   }
@@ -71,4 +75,11 @@ test "a stage that the rules don't have is refused, even after the end" {
 test "an event before the period isn't packed" {
   later = List.filled(each(0, 1, 20), enters(5, 0))
   expect pack([later + [Event { at: minute(0) - 1us, action: :pause }]], 10) is none
+}
+
+test "a lead's last events are dropped if they're after the end, unless they have to be refused" {
+  lead = [enters(12, 0), enters(10, 1), enters(11, 2), enters(13, 1)]
+  expect trim_late(lead, 3, minute(10)) == lead[..2]
+  expect trim_late(lead, 2, minute(10)) == lead[..3]
+  expect trim_late(lead, 3, minute(9)).is_empty()
 }

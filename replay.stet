@@ -1,7 +1,7 @@
 // Takes a batch through the lanes. Each group goes through every step before the next is touched,
 // so that it stays in a core's nearest cache, and memory for the next can arrive meanwhile.
 
-import ./batch { Batch, Event, Group, Period, Rows }
+import ./batch { Batch, Event, Group, Period, Rows, prefetch_events, trim_late }
 import ./calendar { Calendar, WorkingHours }
 import ./clocks { ClockTables, Trace }
 import ./moves { Findings, MoveTables }
@@ -34,10 +34,15 @@ internal fn pack_and_replay(
   floors: Floors,
   edit page: [u32],
 ) -> Replayed? {
-  var batch = Batch.lay_out(leads, first_lead, setting.calendar.start)
+  trimmed = List.filled_by(leads.size, i => {
+    if leads.get(i + 16) is some(upcoming) { prefetch_events(upcoming) }
+    trim_late(leads[i], setting.stage_count, setting.period.as_of)
+  })
+
+  var batch = Batch.lay_out(trimmed, first_lead, setting.calendar.start)
   var work = Workspace.new(batch), findings = Findings {}
   for position in 0..batch.groups.size {
-    if not batch.pack_group(position, leads, setting.stage_count, setting.period) { return none }
+    if not batch.pack_group(position, trimmed, setting.stage_count, setting.period) { return none }
 
     group = batch.groups[position]
     work.run_clocks(batch, group, setting, floors)
