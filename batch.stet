@@ -33,12 +33,12 @@ inline fn Event.is_unknown(self, stage_count: Size) -> Bool {
 // Checks every event, and returns the time of the earliest, or `as_of` if that's earlier.
 internal fn check_events(leads: [List<Event>], stage_count: Size, as_of: Moment) -> Moment
     fails UnknownStage {
-  by_batch = parallel.filled_by(leads.size.ceil_div(leads_per_batch), batch => {
+  by_batch = parallel.filled_by(leads.size.ceil_div(max_batch_size), batch => {
     var earliest = as_of
-    for position, lead in leads.chunk_up_to(batch, leads_per_batch) {
+    for position, lead in leads.chunk_up_to(batch, max_batch_size) {
       for event in lead {
         if event.is_unknown(stage_count) {
-          fail UnknownStage { lead: batch * leads_per_batch + position }
+          fail UnknownStage { lead: batch * max_batch_size + position }
         }
 
         earliest = min(earliest, event.at)
@@ -54,7 +54,7 @@ internal fn check_events(leads: [List<Event>], stage_count: Size, as_of: Moment)
 internal const lane_count = 16
 
 // That's enough to find groups of similar length, and few enough to pack inside a core's cache.
-internal const leads_per_batch = 4096
+internal const max_batch_size = 4096
 
 // Columns are scanned this many items at a time, and so are padded to a multiple of it.
 internal const block_size = 64
@@ -114,7 +114,7 @@ internal inline fn trim_late(events: [Event], stage_count: Size, as_of: Moment) 
 
 // Gives each lead its lane. The words are left for `pack_group`.
 internal fn Batch.lay_out(leads: [[Event]], first_lead: Size, start: Moment) -> Batch {
-  require leads.size <= leads_per_batch
+  require leads.size <= max_batch_size
 
   order = longest_first(leads)
   var groups = List<Group>(), widths = List<u8>(), slot: u32 = 0

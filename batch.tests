@@ -68,7 +68,7 @@ test "a stage that the rules don't have is refused, even after the end" {
   expect pack([[enters(0, 4)], bad], 0) is none
 
   leads =
-    List.filled_by(leads_per_batch + 3, i => if i > leads_per_batch { bad } else { [enters(0, 4)] })
+    List.filled_by(max_batch_size + 3, i => if i > max_batch_size { bad } else { [enters(0, 4)] })
   expect check_events(leads, 5, minute(0)) fails UnknownStage { lead: 4097 }
 }
 

@@ -113,7 +113,7 @@ data Day { worked_before: u32, pattern: u32 }
 // others.
 data Run { worked: u32, idle: u32 }
 
-type SignpostShift = Int where 0 <= it <= 10
+type SignpostShift = Int where 0 <= it <= 15
 
 // Numbers the working minutes of a run of UTC days, so that converting a time takes two lookups.
 // Converting back usually takes one: after every `1 << signpost_shift` working minutes, a signpost
@@ -151,8 +151,8 @@ internal fn Calendar.new(hours: WorkingHours, first: Moment, last: Moment) -> Ca
     worked_before += u32(patterns.working_minutes[pattern].size)
   }
 
-  // An average day gets two to four signposts.
-  signpost_shift = max(1, worked_before / days.size / 2).bit_width() - 1
+  // An average day gets two to four signposts, unless that would take megabytes.
+  signpost_shift = max(1, worked_before / min(2 * days.size, 1 << 16)).bit_width() - 1
   var calendar = Calendar { start, days, patterns, signposts: [], signpost_shift }, day: Size = 0
   calendar.signposts.reserve_exact(Int(worked_before).ceil_div(1 << signpost_shift))
   for worked in 0..Int(worked_before) by 1 << signpost_shift {

@@ -4,7 +4,7 @@
 pub module
 
 import parallel
-import ./batch { Batch, Period, check_events, join_batches, leads_per_batch }
+import ./batch { Batch, Period, check_events, join_batches }
 import ./calendar { can_cover }
 import ./comparison { compare_shortlists, join_comparisons }
 import ./deadlines { Limits }
@@ -98,20 +98,15 @@ fn build(
   setting = Setting.new(rules, hours, period)
   floors = try picked.choose_floors(setting)
 
+  size = picked.batch_size
   team_count = setting.clocks.team_count
   var lines = List.filled(leads.size * (team_count + 1), u32(0))
-  pages = List.filled_by(leads.size.ceil_div(leads_per_batch) + 1, i => {
-    min(i * leads_per_batch, leads.size) * (team_count + 1)
+  pages = List.filled_by(leads.size.ceil_div(size) + 1, i => {
+    min(i * size, leads.size) * (team_count + 1)
   })
 
   attempts = parallel.map_parts(edit lines, pages, (i, edit page) => {
-    pack_and_replay(
-      leads.chunk_up_to(i, leads_per_batch),
-      i * leads_per_batch,
-      setting,
-      floors,
-      edit page,
-    )
+    pack_and_replay(leads.chunk_up_to(i, size), i * size, setting, floors, edit page)
   })
 
   minutes = Timesheet { team_count, lines: Frozen.of(lines) }
@@ -158,7 +153,7 @@ inline fn History.list_findings<T: Plain>(
     in_full(Finding {}, 0),
     i => kind(@findings[i]).size,
     (i, edit out) => {
-      for j, finding in kind(@findings[i]) { out[j] = in_full(finding, i * leads_per_batch) }
+      for j, finding in kind(@findings[i]) { out[j] = in_full(finding, @batches[i].first_lead) }
     },
   )
 }

@@ -1,21 +1,30 @@
 // Guesses about a history, from a few of its leads. A bad guess costs time or memory, and never
 // changes an answer.
 
-import ./batch { Event, Period }
+import ./batch { Event, Period, lane_count, max_batch_size }
 import ./calendar { can_cover }
 import ./deadlines { Limits, unlimited }
 import ./replay { Setting, pack_and_replay }
 import ./rules { max_stages }
 import ./shortlist { Floors }
 
-const sample_size = 512
+// A batch with about this many events fits a core's cache, and is a small enough job to share out.
+const events_per_batch = 65_536
 
-internal type Sample { leads: List<List<Event>> }
+internal data Sample { leads: List<List<Event>>, batch_size: Size }
 
-// Picks leads at even steps, from the first to the last. A small history isn't worth sampling.
+// The sample is an eighth of a batch. A history that's under half of one isn't worth sampling.
 internal fn Sample.of(leads: [List<Event>]) -> Sample {
-  size = if leads.size < 4 * sample_size { 0 } else { sample_size }
-  Sample { leads: List.filled_by(size, i => leads[i * (leads.size - 1) / (sample_size - 1)]) }
+  sizes = spread(leads.size, min(leads.size, 512)).map(i => leads[i].size)
+  batch_size =
+    (events_per_batch * sizes.size / max(1, sizes.sum())).clamp(8 * lane_count, max_batch_size)
+  count = if leads.size < batch_size / 2 { 0 } else { batch_size / 8 }
+  Sample { leads: spread(leads.size, count).map(i => leads[i]), batch_size }
+}
+
+// Picks positions at even steps, from the first to the last.
+fn spread(size: Size, count: Size) -> List<Int> {
+  List.filled_by(count, i => i * (size - 1) / max(1, count - 1))
 }
 
 // Goes back half as far again as the sample does, and a month more.
@@ -27,7 +36,7 @@ internal fn Sample.guess_period(self, as_of: Moment) -> Period? {
 
 // Picks floors that keep the longest quarter of each stage's visits, and the longer half of the
 // leads, since deadlines are seldom set so that more than those miss them. Where the sample shows
-// nothing, they keep every clock that ran. Returns none if the sample can't be packed.
+// too little, they keep every clock that ran. Returns none if the sample can't be packed.
 internal fn Sample.choose_floors(self, setting: Setting) -> Floors? {
   lowest = Floors.new(Limits { visit: [1; max_stages], overall: 1 }, setting.clocks)
   if @leads.is_empty() { return lowest }
@@ -48,6 +57,7 @@ internal fn Sample.choose_floors(self, setting: Setting) -> Floors? {
   Floors.new(limits, setting.clocks)
 }
 
+// A few visits to a rare stage could set its floor far too high, which would slow every replay.
 fn percentile(clocks: [u32], percent: Int) -> u32 {
-  if clocks.is_empty() { 1 } else { clocks.sorted()[clocks.size * percent / 100] }
+  if clocks.size < 16 { 1 } else { clocks.sorted()[clocks.size * percent / 100] }
 }

@@ -90,10 +90,14 @@ fn history_of(setup: Setup, leads: [List<Event>]) -> History {
 fn expect_plain_answers(edit rng: Rng, setup: Setup, lead_count: Size) {
   deadlines = any_deadlines(edit rng, setup)
   leads = List.filled_by(lead_count, _ => any_lead(edit rng, setup))
+  expect_plain_report(setup, leads, deadlines)
+}
+
+fn expect_plain_report(setup: Setup, leads: [List<Event>], deadlines: Deadlines) {
   report = history_of(setup, leads).replay(deadlines)
 
   working_minutes = setup.working_minutes(start)
-  expected = List.filled_by(lead_count, i => plain_replay(setup, working_minutes, i, leads[i]))
+  expected = List.filled_by(leads.size, i => plain_replay(setup, working_minutes, i, leads[i]))
   expect report.misses == expected.flat_map(lead => lead.misses(setup, deadlines))
   expect report.illegal_jumps == expected.flat_map(lead => lead.illegal_jumps)
   expect report.bounces == expected.flat_map(lead => lead.bounces)
@@ -221,4 +225,11 @@ test "deadlines on either side of a shortlist's floors match a plain replay" {
       }
     }
   }
+}
+
+test "long leads, which go in smaller batches, match a plain replay" {
+  var rng = random.new(3)
+  setup = any_setup(edit rng)
+  leads = List.filled_by(140, _ => List.filled_by(70, _ => any_lead(edit rng, setup)).flatten())
+  expect_plain_report(setup, leads, any_deadlines(edit rng, setup))
 }
