@@ -11,8 +11,7 @@
 
 import masks { Lane16, Lane64 }
 import parallel
-import cpu/simd512
-import ./calendar { Calendar, whole_minutes }
+import ./calendar { Calendar, minutes_per_day, whole_minutes }
 import ./rules { StageId, max_stages }
 
 pub type Action = enter(StageId) | pause | resume
@@ -190,8 +189,6 @@ internal simd fn Batch.pack_group(
 ) -> Bool {
   require stage_count <= max_stages
 
-  simd512.enable()
-
   group = @groups[position]
   widths = @widths[group.first_row..]
   @words.grow_to(Int(group.first_slot) + group.slot_count + lane_count, 0)
@@ -307,7 +304,7 @@ inline fn Action.code(self) -> u8 {
 
 // One group's codes, and its times in working minutes, with slots counted from the group's first.
 // Each group reuses them, so that they stay in the nearest cache.
-internal data Rows { codes: List<u8>, minutes: List<u32>, scratch: List<u32> }
+internal data Rows { codes: List<u8>, minutes: List<u32>, days: List<u32> }
   where codes.size == minutes.size
 
 // How many slots a list needs to serve any of the groups.
@@ -316,25 +313,28 @@ internal fn Batch.scratch_size(self) -> Size {
 }
 
 internal fn Rows.new(size: Size) -> Rows {
-  Rows { codes: List.filled(size, 0), minutes: List.filled(size, 0), scratch: List.filled(size, 0) }
+  Rows { codes: List.filled(size, 0), minutes: List.filled(size, 0), days: List.filled(size, 0) }
 }
 
 internal simd fn Rows.unpack(edit self, batch: Batch, group: Group, calendar: Calendar) {
-  simd512.enable()
   stored = batch.words[group.first_slot..]
   edit codes = @codes[..]
+  edit days = @days[..]
   edit minutes = @minutes[..]
   for slot in 0..Int(group.slot_count) by lane_count {
     words = stored[slot..slot + lane_count]
     var row_codes = [u8(0); lane_count], row_minutes = [u32(0); lane_count]
     for k in 0..lane_count { row_codes[k] = u8.wrap(words[k]) % (1 << code_bits) }
     for k in 0..lane_count { row_minutes[k] = whole_minutes(words[k] >> code_bits) }
+    var row_days = [u32(0); lane_count]
+    for k in 0..lane_count { row_days[k] = row_minutes[k] / minutes_per_day }
+    for k in 0..lane_count { row_minutes[k] %= minutes_per_day }
     store_row(edit codes, slot, row_codes)
+    store_row(edit days, slot, row_days)
     store_row(edit minutes, slot, row_minutes)
   }
 
-  size = group.slot_count.round_up(lane_count)
-  calendar.to_working_minutes(edit minutes[..size], edit @scratch[..size])
+  calendar.to_working_minutes(days[..group.slot_count], edit minutes[..group.slot_count])
 }
 
 // Loads the row at a slot. The lanes whose leads have run out of events get `filler`.

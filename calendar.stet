@@ -1,11 +1,7 @@
 // Converts between times and working minutes.
 
-import hint
-import masks
 import time { Date }
 import zone { Zone }
-import cpu/simd
-import cpu/simd512
 
 pub type Weekday = monday | tuesday | wednesday | thursday | friday | saturday | sunday
 
@@ -43,7 +39,7 @@ fn Shift.is_valid(self) -> Bool {
   0h <= @start < @end <= 24h and @start.round_down(1m) == @start and @end.round_down(1m) == @end
 }
 
-const minutes_per_day = 1440
+internal const minutes_per_day = 1440
 
 // A stretch of a UTC day in which the local clock runs evenly through part of one local day.
 data Stretch { weekday: Weekday, is_holiday: Bool, local_start: Int, size: Int }
@@ -77,18 +73,23 @@ data WorkingMinute { minute: u16, run_end: u16 }
 
 // A pattern says which minutes of a UTC day are worked. Most days repeat another's, so they share
 // one. `worked_before` has a count for every minute of each pattern.
-data Patterns { worked_before: List<u32> = [], working_minutes: List<List<WorkingMinute>> = [] }
+data Patterns {
+  worked_before: List<[u16; minutes_per_day]> = [],
+  working_minutes: List<List<WorkingMinute>> = [],
+}
 
 // Returns the new pattern's number.
 fn Patterns.add(edit self, is_worked: [u8]) -> u32 {
   var minutes = List<WorkingMinute>(), run_end = 0
+  var worked_before = [u16(0); minutes_per_day]
   for minute, bit in is_worked {
-    @worked_before.push(u32(minutes.size))
+    worked_before[minute] = u16(minutes.size)
     if bit == 0 { continue }
     if minute >= run_end { run_end = minute + is_worked[minute..].find_or_end(0) }
     minutes.push(WorkingMinute { minute: u16(minute), run_end: u16(run_end) })
   }
 
+  @worked_before.push(worked_before)
   @working_minutes.push(minutes)
   u32(@working_minutes.size - 1)
 }
@@ -181,41 +182,18 @@ fn Calendar.run_after(self, worked: Int, edit position: Size) -> Run {
 internal fn Calendar.minutes_at(self, at: Moment) -> u32 {
   minute = u32((at - @start) / 1m)
   day = @days[minute / minutes_per_day]
-  day.worked_before
-    + @patterns.worked_before[day.pattern * minutes_per_day + minute % minutes_per_day]
+  day.worked_before + @patterns.worked_before[day.pattern][minute % minutes_per_day]
 }
 
-// Does the same in place for rows of times, which are given as minutes from the calendar's start.
-// `scratch` is as long as they are.
-internal simd fn Calendar.to_working_minutes(self, edit minutes: [u32], edit scratch: [u32]) {
-  require scratch.size == minutes.size and minutes.size % 16 == 0
+// Does the same in place for many times, each given as a day's position and a minute of that day.
+internal fn Calendar.to_working_minutes(self, positions: [u32], edit minutes: [u32]) {
+  require positions.size == minutes.size
 
-  simd512.enable()
-  simd.enable_gathers()
-
-  // One loop would be slower, since each row's last lookup would wait for its first.
-  for start in 0..minutes.size by 16 {
-    edit row = minutes[start..start + 16]
-    edit positions = scratch[start..start + 16]
-    var days = [u32(0); 16]
-    for k in 0..16 { days[k] = row[k] / minutes_per_day }
-
-    patterns = gather(@days, days, day => day.pattern)
-    worked = gather(@days, days, day => day.worked_before)
-    for k in 0..16 {
-      positions[k] = (patterns[k] -% days[k]) *% minutes_per_day +% row[k]
-    }
-
-    for k in 0..16 { row[k] = worked[k] }
-  }
-
-  for start in 0..minutes.size by 16 {
-    edit row = minutes[start..start + 16]
-    var positions = [u32(0); 16]
-    for k in 0..16 { positions[k] = scratch[start + k] }
-
-    today = gather(@patterns.worked_before, positions, count => count)
-    for k in 0..16 { row[k] += today[k] }
+  days = @days[..]
+  by_minute = @patterns.worked_before[..]
+  for i, position in positions {
+    day = days[position]
+    minutes[i] = day.worked_before + by_minute[day.pattern][minutes[i]]
   }
 }
 
@@ -229,32 +207,18 @@ internal inline fn whole_minutes(micros: u64) -> u32 {
   u32.wrap((ticks * (1.0 / 234_375.0) + base * 1.5).bits())
 }
 
-inline fn gather<T: Plain>(items: [T], positions: [u32; 16], field: fn(T) -> u32) -> [u32; 16] {
-  last = u32(i32(items.size - 1))
-  if masks.bitmask_x16(k => positions[k] > last) != 0 { panic("the calendar doesn't cover a time") }
-
-  // After that test, `min` changes nothing, but without it each lane would be tested singly.
-  var row = [u32(0); 16]
-  for k in 0..16 { row[k] = field(items[Int(min(positions[k], last))]) }
-  row
-}
-
 // Returns the earliest time at which this many working minutes have ended.
 internal inline fn Calendar.time_reaching(self, minutes: u32) -> Moment {
   require minutes > 0
 
   runs = @signposts[(minutes - 1) >> @signpost_shift]
-  if minutes > runs[1].worked {
-    hint.cold_path()
-    return @search_for(minutes)
-  }
+  if minutes > runs[1].worked { return @search_for(minutes) }
 
   idle = runs[Int(minutes > runs[0].worked)].idle
   @start + (Int(minutes) + idle) * 1m
 }
 
 fn Calendar.search_for(self, minutes: u32) -> Moment {
-  hint.no_inline()
   position = @days.partition_point(day => day.worked_before < minutes) - 1
   day = @days[position]
   last = @patterns.working_minutes[day.pattern][minutes - day.worked_before - 1]

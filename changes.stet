@@ -1,8 +1,6 @@
 // Judges a batch's shortlist by two sets of deadlines, and finds where they differ.
 
-import hint
 import masks
-import cpu/simd512
 import ./batch { lane_count }
 import ./buckets { Span }
 import ./clocks { ClockTables }
@@ -120,7 +118,6 @@ internal fn visit_overruns(
   missed: Limits,
   met: Limits,
 ) -> List<VisitOverrun> {
-  hint.no_inline()
   var overruns = List<VisitOverrun>()
   overruns.reserve_exact(count)
   for stage, span in spans {
@@ -170,7 +167,6 @@ fn Changes.judge_leads(
   current: u32,
   proposed: u32,
 ) {
-  hint.no_inline()
   shorter = min(current, proposed)
   longer = max(current, proposed)
   var spans = [Span {}; max_stages], between = List<LongLead>()
@@ -219,7 +215,6 @@ inline fn Side.recharge(edit self, from: TeamId, to: TeamId) {
 
 // The leads have to have missed the deadline, so that each has a stint that reaches it.
 simd fn overall_overruns(stints: Stints, leads: [LongLead], deadline: u32) -> List<Overrun> {
-  simd512.enable()
   for lead in leads {
     stints.held.prefetch(lead.first_stint)
     stints.held.prefetch(Int(lead.first_stint) + lane_count - 1)

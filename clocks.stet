@@ -1,7 +1,6 @@
 // Runs the clocks of 16 leads at a time. lead_clock.stet says what happens in each lane.
 
 import masks { Lane16 }
-import cpu/simd512
 import ./batch { Rows, lane_count, no_stage, pause_code, store_row }
 import ./deadlines { Limits, unlimited }
 import ./lead_clock { LeadClock, is_move }
@@ -157,7 +156,6 @@ internal simd fn Trace.run_clocks(
   tables: ClockTables,
   floors: Limits,
 ) {
-  simd512.enable()
   team_table = row_of(stage => tables.team[stage])
   for team in 0..tables.team_count { @minutes[team] = zeros }
 

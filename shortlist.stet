@@ -5,7 +5,6 @@
 // that's needed to judge deadlines that are at least as long as its floors.
 
 import masks { Lane16 }
-import cpu/simd512
 import ./batch { Batch, Group, block_size, each_bit, each_lane_where, lane_count }
 import ./buckets { Buckets, Scale }
 import ./clocks { ClockTables, Trace, pause_mark, stage_bits, stint_mark, visit_mark }
@@ -89,7 +88,6 @@ internal fn Draft.new(batch: Batch) -> Draft {
 }
 
 internal simd fn Draft.add(edit self, batch: Batch, group: Group, trace: Trace) {
-  simd512.enable()
   each_marked(trace, group, visit_mark, (slot, lane) => {
     @visits.push(DraftReading {
       entered: batch.time_at(group.first_slot + trace.entry_slot[slot]),
