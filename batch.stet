@@ -9,9 +9,9 @@
 //     row 1  c1 a1       is stored as  c0 a0 b0 c1 a1 c2,  with the widths 3, 2, 1 and 0.
 //     row 2  c2
 
-import masks { Lane16, Lane64 }
+import masks
 import parallel
-import ./calendar { Calendar, minutes_per_day, whole_minutes }
+import ./rows { each_bit }
 import ./rules { StageId, max_stages }
 
 pub type Action = enter(StageId) | pause | resume
@@ -55,9 +55,6 @@ internal const lane_count = 16
 // That's enough to find groups of similar length, and few enough to pack inside a core's cache.
 internal const max_batch_size = 4096
 
-// Columns are scanned this many items at a time, and so are padded to a multiple of it.
-internal const block_size = 64
-
 // An action is stored as a byte, which for :enter is the stage's number. A lead is in `no_stage`
 // until its first :enter, and the replay ends by moving it there again.
 internal const no_stage: u8 = 16
@@ -66,7 +63,7 @@ internal const resume_code: u8 = 18
 
 // An event is stored as a word, with its code in the low bits. The rest are its microseconds from
 // the calendar's start, of which 8,000 years take 58 bits.
-const code_bits = 5
+internal const code_bits = 5
 
 inline fn word_of(micros: u64, code: u8) -> u64 { (micros <<% code_bits) | u64(code) }
 
@@ -300,86 +297,6 @@ inline fn write_column(
 inline fn Action.code(self) -> u8 {
   other = if self is :resume { resume_code } else { pause_code }
   if self is :enter(stage) { u8(stage) } else { other }
-}
-
-// One group's codes, and its times in working minutes, with slots counted from the group's first.
-// Each group reuses them, so that they stay in the nearest cache.
-internal data Rows { codes: List<u8>, minutes: List<u32>, days: List<u32> }
-  where codes.size == minutes.size
-
-// How many slots a list needs to serve any of the groups.
-internal fn Batch.scratch_size(self) -> Size {
-  (Int(@groups.first()?.slot_count else 0) + lane_count).round_up(block_size)
-}
-
-internal fn Rows.new(size: Size) -> Rows {
-  Rows { codes: List.filled(size, 0), minutes: List.filled(size, 0), days: List.filled(size, 0) }
-}
-
-internal simd fn Rows.unpack(edit self, batch: Batch, group: Group, calendar: Calendar) {
-  stored = batch.words[group.first_slot..]
-  edit codes = @codes[..]
-  edit days = @days[..]
-  edit minutes = @minutes[..]
-  for slot in 0..Int(group.slot_count) by lane_count {
-    words = stored[slot..slot + lane_count]
-    var row_codes = [u8(0); lane_count], row_minutes = [u32(0); lane_count]
-    for k in 0..lane_count { row_codes[k] = u8.wrap(words[k]) % (1 << code_bits) }
-    for k in 0..lane_count { row_minutes[k] = whole_minutes(words[k] >> code_bits) }
-    var row_days = [u32(0); lane_count]
-    for k in 0..lane_count { row_days[k] = row_minutes[k] / minutes_per_day }
-    for k in 0..lane_count { row_minutes[k] %= minutes_per_day }
-    store_row(edit codes, slot, row_codes)
-    store_row(edit days, slot, row_days)
-    store_row(edit minutes, slot, row_minutes)
-  }
-
-  calendar.to_working_minutes(days[..group.slot_count], edit minutes[..group.slot_count])
-}
-
-// Loads the row at a slot. The lanes whose leads have run out of events get `filler`.
-internal inline fn load_row(column: [u8], slot: Size, width: u8, filler: u8) -> [u8; lane_count] {
-  stored = column[slot..slot + lane_count]
-  var row = [filler; lane_count]
-  for k in 0..lane_count {
-    row[k] = if u8(k) < width { stored[k] } else { filler }
-  }
-
-  row
-}
-
-// The lanes past the row's width land in later slots, which later rows overwrite.
-internal inline fn store_row<T: Plain>(edit column: [T], slot: Size, row: [T; lane_count]) {
-  edit stored = column[slot..slot + lane_count]
-  for k in 0..lane_count { stored[k] = row[k] }
-}
-
-// Looks up each lane's stage in a table. Any code that isn't a stage gets `other`.
-internal inline fn look_up<T: Plain>(
-  by_stage: [T; max_stages],
-  codes: [u8; lane_count],
-  other: T,
-) -> [T; lane_count] {
-  var row = [other; lane_count]
-  for k in 0..lane_count {
-    // Both sides of the `if` are computed, so the index has to be in range either way.
-    row[k] = if codes[k] < max_stages { by_stage[Int(codes[k] & (max_stages - 1))] } else { other }
-  }
-
-  row
-}
-
-// Visits the lanes that pass a test. The test runs on all of them at once.
-internal inline fn each_lane_where(is_set: fn(Lane16) -> Bool, visit: fn(Lane16)) {
-  each_bit(masks.bitmask_x16(is_set), k => visit(k))
-}
-
-internal inline fn each_bit(mask: u64, visit: fn(Lane64)) {
-  var rest = mask
-  while rest != 0 {
-    visit(masks.first_set_bit(rest))
-    rest = masks.clear_first_set_bit(rest)
-  }
 }
 
 // Makes one list, in which each batch writes its own part. `blank` should be all zeros, since only

@@ -1,5 +1,6 @@
 import zone { Zone }
-import ./calendar { Shift, Weekday, WorkingHours }
+import ./calendar { Calendar, Shift, Weekday, WorkingHours }
+import ./rows { Rows, load_row, scratch_size }
 
 fn minute(n: Int) -> Moment { Moment.epoch() + n * 1m }
 
@@ -22,7 +23,7 @@ fn pack(leads: [List<Event>], as_of: Int) -> Batch? {
 
 fn Batch.rows(self) -> Rows {
   always = WorkingHours.new(Zone.new_utc(), [Shift { days: Weekday.all, start: 0h, end: 24h }])
-  var rows = Rows.new(@scratch_size())
+  var rows = Rows.new(scratch_size(self))
   rows.unpack(self, @groups[0], Calendar.new(always, minute(0), minute(10)))
   rows
 }

@@ -110,8 +110,7 @@ fn mark_shifts(shifts: [Shift], stretches: [Stretch]) -> List<u8> {
 
 data Day { worked_before: u32, pattern: u32 }
 
-// An unbroken run of work. `worked` counts the working minutes up to its end, and `idle` the
-// others.
+// An unbroken run of work, with the working minutes and the idle ones up to its end.
 data Run { worked: u32, idle: u32 }
 
 type SignpostShift = Int where 0 <= it <= 15

@@ -1,7 +1,8 @@
 // Runs the clocks of 16 leads at a time. lead_clock.stet says what happens in each lane.
 
 import masks { Lane16 }
-import ./batch { Rows, lane_count, no_stage, pause_code, store_row }
+import ./batch { lane_count, no_stage, pause_code }
+import ./rows { Rows, store_row }
 import ./deadlines { Limits, unlimited }
 import ./lead_clock { LeadClock, is_move }
 import ./rules { Rules, StageId, TeamCount, TeamId, max_stages, no_team }
@@ -119,8 +120,7 @@ internal data Trace {
   visit_held: List<u32>,
   // The slot of the event that began the visit.
   entry_slot: List<u32>,
-  // The rest are for each lane, at the end. These are each team's minutes, and then the paused
-  // ones.
+  // The rest say how each lane ended. These are each team's minutes, and then the paused ones.
   minutes: [Row; max_stages + 1] = [zeros; max_stages + 1],
   total_held: Row = zeros,
   // `last_team` held every minute of the overall clock after `last_handoff`.
@@ -195,11 +195,12 @@ internal simd fn Trace.run_clocks(
       last_handoffs[k] = if is_handoff { held_before[k] } else { last_handoffs[k] }
       last_teams[k] = if was_held { teams[k] } else { last_teams[k] }
 
-      // There are no more stints than slots, so their counts can't wrap.
       pauses = next_codes[k] == pause_code
       stops = is_move(lanes.stage[k], next_codes[k]) | pauses
       is_visit = stops & (lanes.visit_held[k] >= visit_floors[k])
       is_stint = was_held & (lanes.held[k] >= floors.overall)
+
+      // There are no more stints than slots, so their count can't wrap.
       stint_counts[k] +%= if is_stint { 1 } else { 0 }
       row_marks[k] = lanes.stage[k]
         | (if pauses { u32(pause_mark) } else { 0 })

@@ -2,9 +2,8 @@
 // the clock, so a lane's whole state is four bytes, and each rule is a lookup in a table of bytes.
 
 import masks { Lane16 }
-import ./batch {
-  Batch, Group, Rows, each_lane_where, lane_count, load_row, look_up, no_stage, pause_code,
-}
+import ./batch { Batch, Group, lane_count, no_stage, pause_code }
+import ./rows { Rows, each_lane_where, load_row, look_up }
 import ./rules { Rules, StageId, TeamId, max_stages, no_team }
 
 // A move that the rules don't allow. The replay follows it all the same.

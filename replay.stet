@@ -1,7 +1,8 @@
 // Takes a batch through the lanes. Each group goes through every step before the next is touched,
 // so that it stays in a core's nearest cache, and memory for the next can arrive meanwhile.
 
-import ./batch { Batch, Event, Group, Period, Rows, prefetch_events, trim_late }
+import ./batch { Batch, Event, Group, Period, prefetch_events, trim_late }
+import ./rows { Rows, scratch_size }
 import ./calendar { Calendar, WorkingHours }
 import ./clocks { ClockTables, Trace }
 import ./moves { Findings, MoveTables }
@@ -71,7 +72,7 @@ internal fn replay_again(batch: Batch, setting: Setting, floors: Floors) -> Shor
 type Workspace { rows: Rows, trace: Trace, draft: Draft }
 
 fn Workspace.new(batch: Batch) -> Workspace {
-  size = batch.scratch_size()
+  size = scratch_size(batch)
   Workspace { rows: Rows.new(size), trace: Trace.new(size), draft: Draft.new(batch) }
 }
 

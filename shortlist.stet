@@ -5,7 +5,8 @@
 // that's needed to judge deadlines that are at least as long as its floors.
 
 import masks { Lane16 }
-import ./batch { Batch, Group, block_size, each_bit, each_lane_where, lane_count }
+import ./batch { Batch, Group, lane_count }
+import ./rows { block_size, each_bit, each_lane_where }
 import ./buckets { Buckets, Scale }
 import ./clocks { ClockTables, Trace, pause_mark, stage_bits, stint_mark, visit_mark }
 import ./deadlines { Limits, unlimited }
