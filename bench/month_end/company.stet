@@ -4,6 +4,7 @@ import handoff { Action, Deadlines, Event, PauseRule, Rules, Shift, Stage, Stage
 import random { Rng }
 import time { Date }
 import tzdata
+import zone { Zone }
 
 const first_day = Date { year: 2025, month: 1, day: 1 }.start_of_day()
 const period = 730 * 24h
@@ -29,7 +30,9 @@ const last_step = Step.all.size - 1
 const won = last_step + 1
 const lost = last_step + 2
 
-pub fn rules() -> Rules {
+pub fn rules() -> Rules { Rules.new(stages()) }
+
+pub fn stages() -> List<Stage> {
   open = Step.all.map(step => {
     neighbors = [Int(step) - 1, Int(step) + 1].filter(next => 0 <= next <= last_step)
     var next: List<Text> = neighbors.map(other => "{Step.all[other].name}")
@@ -37,14 +40,16 @@ pub fn rules() -> Rules {
     Stage { name: step.name, team: step.team, next, pause: step.pause }
   })
 
-  Rules.new(open + [Stage { name: "won", team: none }, Stage { name: "lost", team: none }])
+  open + [Stage { name: "won", team: none }, Stage { name: "lost", team: none }]
 }
 
-pub fn hours() -> WorkingHours {
-  zone = tzdata.load("Europe/Berlin") else panic("the zone exists")
-  shifts = [Shift { start: 9h, end: 12h }, Shift { start: 13h, end: 18h }]
-  WorkingHours.new(zone, shifts, List.filled_by(20, i => time.date(first_day + i * 36 * 24h)))
-}
+pub const shifts: List<Shift> = [Shift { start: 9h, end: 12h }, Shift { start: 13h, end: 18h }]
+
+pub fn local_zone() -> Zone { tzdata.load("Europe/Berlin") else panic("the zone exists") }
+
+pub fn holidays() -> List<Date> { List.filled_by(20, i => time.date(first_day + i * 36 * 24h)) }
+
+pub fn hours() -> WorkingHours { WorkingHours.new(local_zone(), shifts, holidays()) }
 
 // Each deadline is the usual one, times a percentage.
 pub fn deadlines(percent: fn() -> Int) -> Deadlines {
