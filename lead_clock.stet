@@ -26,22 +26,22 @@ internal spec fn LeadClock.is_sound(self) -> Bool {
 internal inline fn LeadClock.run_until(self, now: u32, is_open: Bool) -> LeadClock {
   spec is_in_order = @is_sound() and @now <= now
 
-  tested claim result.now == now and result.stage == @stage
-  tested claim if is_in_order {
+  claim result.now == now and result.stage == @stage
+  claim if is_in_order {
     result.is_sound() and result.held >= @held and result.paused >= @paused
   }
 
   // Every minute of an open lead is either held or paused, and a closed lead's is neither.
-  tested claim if is_in_order {
+  claim if is_in_order {
     (result.held - @held) + (result.paused - @paused) == if is_open { now - @now } else { 0 }
   }
 
   // Minutes are only excused during a pause, and come out of its allowance.
-  tested claim @is_paused or result.paused == @paused
-  tested claim if is_in_order { result.paused + result.pause_left == @paused + @pause_left }
+  claim @is_paused or result.paused == @paused
+  claim if is_in_order { result.paused + result.pause_left == @paused + @pause_left }
 
   // The visit's clock runs with the overall one.
-  tested claim if is_in_order { result.visit_held - @visit_held == result.held - @held }
+  claim if is_in_order { result.visit_held - @visit_held == result.held - @held }
 
   // Overflow guards would cost more than the arithmetic, and the claims show that no count wraps.
   open = if is_open { now -% @now } else { 0 }
@@ -63,10 +63,10 @@ internal inline fn LeadClock.apply(
   starts_paused: Bool,
   max_pause: u32,
 ) -> LeadClock {
-  tested claim if @is_sound() { result.is_sound() }
+  claim if @is_sound() { result.is_sound() }
 
   // No event resets the overall clock, or gains or loses a minute.
-  tested claim result.held == @held and result.paused == @paused and result.now == @now
+  claim result.held == @held and result.paused == @paused and result.now == @now
 
   moves = is_move(@stage, code)
   stays_paused = (@is_paused | (code == pause_code)) & (code != resume_code)
