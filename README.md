@@ -47,33 +47,37 @@ demo/main.stet adds a time zone, a holiday, pauses and deadlines for stages. Run
 |-|-|
 | `Rules.new(stages)` | Checks up to 16 stages. Each has a team, the stages that may follow it, and perhaps a `PauseRule`. A stage with no team closes the lead. |
 | `WorkingHours.new(zone, shifts, holidays)` | Says which minutes count, by the local clock. |
-| `History.new(rules, hours, leads, as_of)` | Converts and packs the events up to `as_of`, once for any number of replays. An event's action is `:enter(stage)`, `:pause` or `:resume`. |
+| `History.new(rules, hours, leads, as_of)` | Runs every lead's clocks up to `as_of`, once for any number of deadlines. An event's action is `:enter(stage)`, `:pause` or `:resume`. |
 | `history.replay(deadlines)` | Returns `misses`, `illegal_jumps`, `bounces`, `bounced_leads()`, `refused_pauses`, and `minutes`, which has `held(lead, team)`, `paused(lead)` and `overall(lead)`. |
 | `history.compare(current, proposed)` | Returns each team's count of misses under both sets of deadlines, and the misses that would be `added`, `cleared` or `reassigned`. |
 
 A lead is known by its position in `leads`. A deadline is a number of working minutes, either for each visit to a stage or for the lead overall, and pauses stop both clocks. A miss is charged to the team that held the last allowed minute. NOTES.md has the finer rules.
 
 ## Speed
-Leads run 32 at a time, one in each SIMD lane, and batches of 1,024 run on all cores. batch.stet has the layout, and moves.stet and clocks.stet have the state machines.
+Leads run 16 at a time, one in each SIMD lane, and batches of up to 4,096 run on all cores. batch.stet has the layout, moves.stet and clocks.stet have the state machines, and replay.stet takes a batch through them.
 
-These times are for a million leads with ten million events and 760,000 misses, on a Xeon with AVX-512. The benchmark peaks at about 420 MB, with its input. Run it with `stet build bench/main.stet -o tmp/bench && tmp/bench`.
+Deadlines don't change how a clock runs, so `History.new` runs the lanes once. It keeps a shortlist of the longer clocks, sorted roughly by length (shortlist.stet), and `replay` and `compare` read only the part that their deadlines bear on (changes.stet).
+
+bench/month_end is a large company's review of two million leads with twenty million events, of which a third miss a deadline. These times are for one month end, on a Xeon with AVX-512. The benchmark peaks at about 750 MB, with its input. Run it with `stet build bench/month_end/main.stet -o tmp/month_end && tmp/month_end`, which prints the totals for three.
 
 | | One core | Four cores |
 |-|-:|-:|
-| `History.new` | 240 ms | 55 ms |
-| `replay` | 240 ms | 70 ms |
-| `compare` | 210 ms | 45 ms |
+| `History.new` | 290 ms | 95 ms |
+| `replay`, with 1.2 million misses | 40 ms | 13 ms |
+| `compare`, on average | 12 ms | 4 ms |
 
-A single lead can only use one lane, so one with a million events takes about 100 ms to replay.
+Some input takes a slower path to the same answers:
+- A large history shortlists about the longest quarter of each stage's visits, and the longer half of its leads. For a deadline that's stricter than those, the lanes run again, which here makes a call take 50 ms or more on four cores.
+- The calendar's start is guessed from a sample. If some event is far older, `History.new` starts again, and takes a little over twice as long.
+- A single lead can only use one lane, so `History.new` takes about 50 ms for one with a million events. bench/main.stet times that.
 
 ## What's proved
 The proofs are about the two steps in lead_clock.stet that every lane runs: letting time pass, and applying an event. They suppose that time doesn't go back, and that the clocks don't start ahead of the calendar.
 - Each working minute that passes for an open lead is either held or paused, and a closed lead's is neither. No count overflows.
 - Minutes are only excused during a pause, and come out of its allowance.
 - No event changes the overall clock, and time never turns it back.
-- The stage that's noted for the overall deadline is the one where the clock reached it, and no later step changes that.
 
 ## What's only tested
-Everything around those steps is only tested: converting times, sorting and packing events, the loops over lanes, what an event does to the stage and the pause, giving held minutes and misses to the stage's team, exact due times, stages' deadlines, jumps, bounces and comparisons. Whole reports are compared with a plain replay that walks the wall clock a minute at a time (tests/plain.tests), on random rules, hours and leads.
+Everything around those steps is only tested: converting times, sorting and packing events, the loops over lanes, what an event does to the stage and the pause, giving held minutes to the stage's team, jumps and bounces. So is everything about deadlines: the shortlist, which ones were missed and when, who is charged, and comparisons. Whole reports are compared with a plain replay that walks the wall clock a minute at a time (tests/plain.tests), on random rules, hours and leads.
 
 Bad rules, shifts, deadlines, stage ids in events, and periods are refused at run time, with an error that says why. Asking a report or the rules for a lead or an id that they don't have panics.
