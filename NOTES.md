@@ -25,7 +25,7 @@ SPEC.md leaves these open. Each has the answer that the package gives today.
 - A closed lead can reopen. Its overall clock carries on, without the time that it was closed, and its earlier teams still count for bounces.
 - Taking exactly the time allowed is on time. A deadline has to be at least a minute, and a closing stage can't have one.
 - A lead misses its overall deadline at most once, and a stage's at most once for each visit. `minutes_late` runs to the end of the visit, or of the lead's open time, or to `as_of`.
-- A pause ends when it's resumed, when the lead moves, or when the visit's `max_minutes` are used up. With `is_automatic`, it starts as the lead enters the stage.
+- A pause ends when it's resumed, when the lead moves, or when the visit's `max_minutes` are used up. With `is_automatic`, it starts as the lead enters the stage. An allowance of 0 excuses nothing, though the pause isn't reported as refused.
 - A pause in a stage with no pause rule, or before any stage, is reported and stops no clock. Pausing a paused lead, or resuming a running one, does nothing.
 - Shifts may overlap. A holiday removes its whole local date, and an hour that the clocks repeat counts twice.
 - A history has to lie within the years 0 to 9999, which time zones cover, and span at most 8,000 years, which 32-bit lanes can count.

@@ -34,7 +34,8 @@ fn any_stage(edit rng: Rng, name: Str, names: [Text], team: Str) -> Stage {
   next = names.filter(_ => rng.chance(0.7))
   if rng.chance(0.1) { return Stage { name, team: none, next } }
 
-  pause = PauseRule { is_automatic: rng.chance(0.3), max_minutes: any_limit(edit rng, 4) }
+  max_minutes: u32? = if rng.chance(0.1) { 0 } else { any_limit(edit rng, 4) }
+  pause = PauseRule { is_automatic: rng.chance(0.3), max_minutes }
   Stage { name, team, next, pause: if rng.chance(0.7) { pause } else { none } }
 }
 

@@ -1,5 +1,5 @@
-import handoff { Event }
-import ./office { at, enter, history, pause, resume, team }
+import handoff { Deadlines, Event, History, PauseRule, Rules, Stage }
+import ./office { at, enter, history, office_hours, pause, resume, team }
 
 // Returns the minutes of Marketing, Sales, Legal and pauses, up to Monday's close.
 fn split(events: List<Event>) -> [Int; 4] {
@@ -43,6 +43,20 @@ test "pausing again doesn't renew a visit's allowance" {
 test "a stage can pause by itself, or not at all" {
   expect split([enter("Mon 09:00", "Nurture"), resume("Mon 16:00")]) == [60, 0, 0, 420]
   expect split([enter("Mon 09:00", "New"), pause("Mon 10:00")]) == [480, 0, 0, 0]
+}
+
+test "an allowance of 0 excuses nothing, and one of 1 excuses a minute" {
+  allowance: u32 = each(0, 1)
+  rule = PauseRule { is_automatic: each(false, true), max_minutes: allowance }
+  rules = Rules.new([Stage { name: "New", team: "Marketing", pause: rule }])
+  var lead: List<Event> = [enter("Mon 09:00", "New")]
+  if not rule.is_automatic { lead.push(pause("Mon 09:10")) }
+
+  report =
+    History.new(rules, office_hours(), [lead], at("Mon 17:00")).replay(Deadlines { overall: 60 })
+  expect report.minutes.paused(0) == allowance and report.minutes.overall(0) == 480 - allowance
+  expect report.misses is [miss] and miss.due == at("Mon 10:00") + allowance * 1m
+  expect report.refused_pauses.is_empty()
 }
 
 test "a lead that's far older than the rest is counted in full" {

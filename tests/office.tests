@@ -42,7 +42,10 @@ pub fn pause(when: Str) -> Event { Event { at: at(when), action: :pause } }
 pub fn resume(when: Str) -> Event { Event { at: at(when), action: :resume } }
 
 // The office works from 9 to 5 on weekdays.
+pub fn office_hours() -> WorkingHours {
+  WorkingHours.new(Zone.new_utc(), [Shift { start: 9h, end: 17h }])
+}
+
 pub fn history(leads: [List<Event>], as_of: Moment) -> History {
-  hours = WorkingHours.new(Zone.new_utc(), [Shift { start: 9h, end: 17h }])
-  History.new(office_rules(), hours, leads, as_of)
+  History.new(office_rules(), office_hours(), leads, as_of)
 }
