@@ -1,110 +1,28 @@
 // Compares the package with the plain replay, on random rules, hours and leads.
 
-import handoff {
-  Action, Deadlines, Event, History, Miss, PauseRule, Rules, Shift, Stage, StageId, Weekday,
-  WorkingHours,
-}
+import handoff { Deadlines, Event, Miss, PauseRule, Rules, Shift, Stage, StageId, Weekday }
 import random { Rng }
-import time { Date }
-import tzdata
 import ./plain { Setup, plain_replay }
+import ./worlds { World, any_stage, any_step, any_world }
 
-// Most times and limits are whole numbers of steps, so that they often tie.
-const step_minutes = 20
-const step_count = 90
-
-// New York's clocks go forward 15 hours after this.
-const start = Date { year: 2027, month: 3, day: 13 }.start_of_day() + 16h
-
-fn any_time(edit rng: Rng) -> Moment {
-  jitter = if rng.chance(0.2) { rng.below(150) * 1s } else { 0s }
-  start + rng.below(step_count) * step_minutes * 1m + jitter
+fn expect_plain_answers(edit rng: Rng, world: World, lead_count: Size) {
+  deadlines = world.any_deadlines(edit rng)
+  leads = List.filled_by(lead_count, _ => world.any_lead(edit rng))
+  expect_plain_report(world, leads, deadlines)
 }
 
-fn any_limit(edit rng: Rng, most_steps: Int) -> u32? {
-  match rng.below(10) {
-    0 => none
-    1 => 1
-    2 => u32.max_value()
-    else => u32((1 + rng.below(most_steps)) * step_minutes)
-  }
-}
+fn expect_plain_report(world: World, leads: [List<Event>], deadlines: Deadlines) {
+  report = world.history_of(leads).replay(deadlines)
 
-fn any_stage(edit rng: Rng, name: Str, names: [Text], team: Str) -> Stage {
-  next = names.filter(_ => rng.chance(0.7))
-  if rng.chance(0.1) { return Stage { name, team: none, next } }
-
-  max_minutes: u32? = if rng.chance(0.1) { 0 } else { any_limit(edit rng, 4) }
-  pause = PauseRule { is_automatic: rng.chance(0.3), max_minutes }
-  Stage { name, team, next, pause: if rng.chance(0.7) { pause } else { none } }
-}
-
-fn any_setup(edit rng: Rng) -> Setup {
-  names = List.filled_by(if rng.chance(0.5) { 16 } else { 1 + rng.below(16) }, i => "stage {i}")
-  team_count = 1 + rng.below(16)
-  Setup {
-    stages: List.filled_by(
-      names.size,
-      i => any_stage(edit rng, names[i], names, "team {i % team_count}"),
-    ),
-    zone: tzdata.load("America/New_York") else panic("the zone exists"),
-    shifts: List.filled_by(1 + rng.below(3), _ => {
-      days = Weekday.all.filter(_ => rng.chance(0.8))
-      first_hour = rng.below(17)
-      Shift { days, start: first_hour * 1h, end: (first_hour + 8) * 1h }
-    }),
-    holidays: [time.date(start + rng.below(8) * 24h)],
-    as_of: max(any_time(edit rng), start + 24h),
-  }
-}
-
-fn any_deadlines(edit rng: Rng, setup: Setup) -> Deadlines {
-  var deadlines = Deadlines { overall: any_limit(edit rng, 20) }
-  for stage in setup.stages {
-    if stage.team is not none and any_limit(edit rng, 5) is some(minutes) {
-      deadlines.stages[stage.name] = minutes
-    }
-  }
-
-  deadlines
-}
-
-fn any_lead(edit rng: Rng, setup: Setup) -> List<Event> {
-  events = List.filled_by(rng.below(if rng.chance(0.1) { 60 } else { 10 }), _ => {
-    action: Action = match rng.below(6) {
-      0 => :pause
-      1 => :resume
-      else => :enter(StageId(u8(rng.below(setup.stages.size))))
-    }
-
-    Event { at: any_time(edit rng), action }
-  })
-
-  if rng.chance(0.8) { events.sorted_by(event => event.at) } else { events }
-}
-
-fn history_of(setup: Setup, leads: [List<Event>]) -> History {
-  hours = WorkingHours.new(setup.zone, setup.shifts, setup.holidays)
-  History.new(Rules.new(setup.stages), hours, leads, setup.as_of)
-}
-
-fn expect_plain_answers(edit rng: Rng, setup: Setup, lead_count: Size) {
-  deadlines = any_deadlines(edit rng, setup)
-  leads = List.filled_by(lead_count, _ => any_lead(edit rng, setup))
-  expect_plain_report(setup, leads, deadlines)
-}
-
-fn expect_plain_report(setup: Setup, leads: [List<Event>], deadlines: Deadlines) {
-  report = history_of(setup, leads).replay(deadlines)
-
-  working_minutes = setup.working_minutes(start)
-  expected = List.filled_by(leads.size, i => plain_replay(setup, working_minutes, i, leads[i]))
-  expect report.misses == expected.flat_map(lead => lead.misses(setup, deadlines))
+  working_minutes = world.working_minutes()
+  expected =
+    List.filled_by(leads.size, i => plain_replay(world.setup, working_minutes, i, leads[i]))
+  expect report.misses == expected.flat_map(lead => lead.misses(world.setup, deadlines))
   expect report.illegal_jumps == expected.flat_map(lead => lead.illegal_jumps)
   expect report.bounces == expected.flat_map(lead => lead.bounces)
   expect report.refused_pauses == expected.flat_map(lead => lead.refused_pauses)
 
-  teams = Rules.new(setup.stages).teams()
+  teams = Rules.new(world.setup.stages).teams()
   for i, lead in expected {
     expect report.minutes.paused(i) == lead.paused and report.minutes.overall(i) == lead.held.size
     for team in teams {
@@ -115,29 +33,39 @@ fn expect_plain_report(setup: Setup, leads: [List<Event>], deadlines: Deadlines)
 
 test "the report matches a plain replay" (seed: u64) {
   var rng = random.new(seed)
-  setup = any_setup(edit rng)
+  step = any_step(edit rng)
+  world = any_world(edit rng, step)
   lead_count = rng.below(70)
-  expect_plain_answers(edit rng, setup, lead_count)
+  expect_plain_answers(edit rng, world, lead_count)
+}
+
+test "it matches over ten weeks" (seed: u64) {
+  var rng = random.new(seed)
+  world = any_world(edit rng, 19h)
+  expect_plain_answers(edit rng, world, 3)
 }
 
 test "it matches with sixteen teams, at the edges of groups and batches" {
   lead_count = each(0, 1, 15, 16, 17, 31, 32, 33, 1024, 1025, 2100, 4096, 4097)
-  var rng = random.new(lead_count), setup = any_setup(edit rng)
+  var rng = random.new(lead_count), world = any_world(edit rng, 20m)
   names = List.filled_by(16, i => "stage {i}")
-  setup.stages = names.map(name => Stage { ..any_stage(edit rng, name, names, name), team: name })
-  expect_plain_answers(edit rng, setup, lead_count)
+  world.setup.stages =
+    names.map(name => Stage { ..any_stage(edit rng, 20m, name, names, name), team: name })
+  expect_plain_answers(edit rng, world, lead_count)
 }
 
 // This and the next test state the rules directly, in case the plain replay shares a mistake.
 test "however a lead is passed around, its overall deadline falls at the same time" (seed: u64) {
-  var rng = random.new(seed), setup = any_setup(edit rng)
-  setup.stages = setup.stages.map(stage => Stage { name: stage.name, team: stage.name })
-  opened: List<Event> = [Event { at: start, action: :enter(StageId(0)) }]
-  leads = List.filled_by(20, _ => opened + any_lead(edit rng, setup))
+  var rng = random.new(seed)
+  step = any_step(edit rng)
+  var world = any_world(edit rng, step)
+  world.setup.stages = world.setup.stages.map(stage => Stage { name: stage.name, team: stage.name })
+  opened: List<Event> = [Event { at: world.start, action: :enter(StageId(0)) }]
+  leads = List.filled_by(20, _ => opened + world.any_lead(edit rng))
   allowed = 1 + rng.below(300)
-  report = history_of(setup, leads).replay(Deadlines { overall: u32(allowed) })
+  report = world.history_of(leads).replay(Deadlines { overall: u32(allowed) })
 
-  working_minutes = setup.working_minutes(start)
+  working_minutes = world.working_minutes()
   for lead in 0..leads.size { expect report.minutes.overall(lead) == working_minutes.size }
   expect report.misses.size == if working_minutes.size > allowed { leads.size } else { 0 }
   expect report.misses.all(miss => miss.due == working_minutes[allowed - 1] + 1m)
@@ -150,15 +78,18 @@ fn holder_before(setup: Setup, ordered: [Event], at: Moment) -> Text? {
 
 test "no open minute is lost, and nobody is charged for a lead that they didn't hold" (seed: u64) {
   var rng = random.new(seed)
-  setup = any_setup(edit rng)
-  events = any_lead(edit rng, setup).sorted_by(event => event.at)
-  report = history_of(setup, [events]).replay(any_deadlines(edit rng, setup))
+  step = any_step(edit rng)
+  world = any_world(edit rng, step)
+  events = world.any_lead(edit rng).sorted_by(event => event.at)
+  report = world.history_of([events]).replay(world.any_deadlines(edit rng))
 
-  working_minutes = setup.working_minutes(start)
-  open = working_minutes.count(minute => holder_before(setup, events, minute + 1m) is not none)
+  working_minutes = world.working_minutes()
+  open =
+    working_minutes.count(minute => holder_before(world.setup, events, minute + 1m) is not none)
   expect report.minutes.overall(0) + report.minutes.paused(0) == open
   for miss in report.misses {
-    expect holder_before(setup, events, miss.due) == Rules.new(setup.stages).team_name(miss.team)
+    expect holder_before(world.setup, events, miss.due)
+      == Rules.new(world.setup.stages).team_name(miss.team)
     expect working_minutes.has(miss.due - 1m)
   }
 }
@@ -169,15 +100,16 @@ fn counterpart(misses: [Miss], miss: Miss) -> Miss? {
 
 test "a comparison is the difference between two replays, which differ only in misses" (seed: u64) {
   var rng = random.new(seed)
-  setup = any_setup(edit rng)
-  current = any_deadlines(edit rng, setup)
-  proposed = any_deadlines(edit rng, setup)
+  step = any_step(edit rng)
+  world = any_world(edit rng, step)
+  current = world.any_deadlines(edit rng)
+  proposed = world.any_deadlines(edit rng)
   lead_count = if rng.chance(0.1) { 1100 } else { rng.below(70) }
 
   // The empty leads spread a long list over two batches.
   leads =
-    List.filled_by(4 * lead_count, i => if i % 4 == 0 { any_lead(edit rng, setup) } else { [] })
-  history = history_of(setup, leads)
+    List.filled_by(4 * lead_count, i => if i % 4 == 0 { world.any_lead(edit rng) } else { [] })
+  history = world.history_of(leads)
   before = history.replay(current)
   after = history.replay(proposed)
   expect handoff.Report { ..before, misses: after.misses } == after
@@ -191,7 +123,7 @@ test "a comparison is the difference between two replays, which differ only in m
   expect change.reassigned.map(each => (each.current, each.proposed))
     == pairs.filter(((a, b)) => a.team != b.team)
 
-  expect change.teams.map(row => row.team) == Rules.new(setup.stages).teams()
+  expect change.teams.map(row => row.team) == Rules.new(world.setup.stages).teams()
   for row in change.teams {
     expect row.current == before.misses.count(miss => miss.team == row.team)
     expect row.proposed == after.misses.count(miss => miss.team == row.team)
@@ -200,23 +132,24 @@ test "a comparison is the difference between two replays, which differ only in m
 
 // A large history only shortlists its longer clocks, and replays again for the rest.
 test "deadlines on either side of a shortlist's floors match a plain replay" {
-  var rng = random.new(each(1, 2)), setup = any_setup(edit rng)
+  var rng = random.new(each(1, 2)), world = any_world(edit rng, 20m)
   names: List<Text> = ["a", "b", "c"]
-  setup.stages = names.map(name => Stage { name, team: name, pause: PauseRule { max_minutes: 60 } })
-  setup.shifts = [Shift { days: Weekday.all, start: 0h, end: 24h }]
-  setup.holidays = []
-  setup.as_of = start + 8h
+  world.setup.stages =
+    names.map(name => Stage { name, team: name, pause: PauseRule { max_minutes: 60 } })
+  world.setup.shifts = [Shift { days: Weekday.all, start: 0h, end: 24h }]
+  world.setup.holidays = []
+  world.setup.as_of = world.start + 8h
 
   // The leads repeat, so that few need the slow replay.
-  kinds = List.filled_by(37, _ => any_lead(edit rng, setup) + any_lead(edit rng, setup))
-  history = history_of(setup, List.filled_by(2100, i => kinds[i % kinds.size]))
-  working_minutes = setup.working_minutes(start)
-  plain = List.filled_by(kinds.size, i => plain_replay(setup, working_minutes, i, kinds[i]))
+  kinds = List.filled_by(37, _ => world.any_lead(edit rng) + world.any_lead(edit rng))
+  history = world.history_of(List.filled_by(2100, i => kinds[i % kinds.size]))
+  working_minutes = world.working_minutes()
+  plain = List.filled_by(kinds.size, i => plain_replay(world.setup, working_minutes, i, kinds[i]))
   for step in 1..24 {
-    for minutes in [u32(step * step_minutes - 1), u32(step * step_minutes)] {
+    for minutes in [u32(step * 20 - 1), u32(step * 20)] {
       for_visits = Deadlines { stages: Map.of(names, name => (name, minutes)) }
       for deadlines in [for_visits, Deadlines { overall: minutes }] {
-        by_kind = plain.map(lead => lead.misses(setup, deadlines))
+        by_kind = plain.map(lead => lead.misses(world.setup, deadlines))
         var expected = List<Miss>()
         for lead in 0..2100 {
           for miss in by_kind[lead % kinds.size] { expected.push(Miss { ..miss, lead }) }
@@ -230,7 +163,7 @@ test "deadlines on either side of a shortlist's floors match a plain replay" {
 
 test "long leads, which go in smaller batches, match a plain replay" {
   var rng = random.new(3)
-  setup = any_setup(edit rng)
-  leads = List.filled_by(140, _ => List.filled_by(70, _ => any_lead(edit rng, setup)).flatten())
-  expect_plain_report(setup, leads, any_deadlines(edit rng, setup))
+  world = any_world(edit rng, 20m)
+  leads = List.filled_by(140, _ => List.filled_by(70, _ => world.any_lead(edit rng)).flatten())
+  expect_plain_report(world, leads, world.any_deadlines(edit rng))
 }
