@@ -113,9 +113,11 @@ fn PlainLead.enter(edit self, setup: Setup, to: StageId, at: Moment) {
   @past_teams.push(team)
 }
 
+pub fn PlainLead.visits(self) -> List<[HeldMinute]> { @held.chunks_by(minute => minute.entered) }
+
 pub fn PlainLead.misses(self, setup: Setup, deadlines: Deadlines) -> List<Miss> {
   var misses = List<Miss>()
-  for visit in @held.chunks_by(minute => minute.entered) {
+  for visit in @visits() {
     deadline = deadlines.stages.get(setup.stages[Int(visit[0].stage)].name)
     if @overrun(visit, deadline, :visit(visit[0].entered)) is some(miss) { misses.push(miss) }
   }
