@@ -5,7 +5,7 @@ import ./batch { lane_count, no_stage, pause_code }
 import ./rows { Rows, store_row }
 import ./deadlines { Limits, unlimited }
 import ./lead_clock { LeadClock, is_move }
-import ./rules { Rules, StageId, TeamCount, TeamId, max_stages, no_team }
+import ./rules { ResolvedStage, Rules, StageId, TeamCount, TeamId, max_stages, no_team }
 
 internal data ClockTables {
   team_count: TeamCount,
@@ -15,9 +15,27 @@ internal data ClockTables {
   max_pause: [u32; max_stages] = [0; max_stages],
 }
 
+spec fn ClockTables.has_stage(self, i: Int, stage: ResolvedStage) -> Bool {
+  0 <= i < max_stages
+    and @team[i] == (if stage.team is some(team) { Int(team) } else { no_team })
+    and (@starts_paused[i] != 0) == (stage.pause is some(rule) and rule.is_automatic)
+    and @max_pause[i] == if stage.pause is some(rule) { rule.max_minutes else unlimited } else { 0 }
+}
+
 internal fn ClockTables.new(rules: Rules, end_minute: u32) -> ClockTables {
+  claim result.team_count == rules.team_names.size and result.end_minute == end_minute
+
+  // Each stage has the team and the pause rule that the rules give it, and no other is open.
+  claim every i, stage in rules.stages { result.has_stage(i, stage) }
+  claim every i in rules.stages.size..max_stages { result.team[i] == no_team }
+
   var tables = ClockTables { team_count: rules.team_names.size, end_minute }
   for i, stage in rules.stages {
+    invariant every j in 0..i { tables.has_stage(j, rules.stages[j]) }
+    invariant every j in i..max_stages {
+      tables.team[j] == no_team and tables.starts_paused[j] == 0 and tables.max_pause[j] == 0
+    }
+
     if stage.team is some(team) { tables.team[i] = u8(team) }
     if stage.pause is some(pause) {
       tables.starts_paused[i] = u8(pause.is_automatic)

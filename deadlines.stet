@@ -31,14 +31,32 @@ internal data Limits {
   overall: u32 = unlimited,
 }
 
+internal spec fn Limits.allow_a_minute(self) -> Bool {
+  @overall >= 1 and every stage in 0..max_stages { @visit[stage] >= 1 }
+}
+
 // Takes the shorter of each pair of deadlines.
 internal fn Limits.stricter(self, other: Limits) -> Limits {
+  claim result.overall == min(@overall, other.overall)
+  claim every stage in 0..max_stages {
+    result.visit[stage] == min(@visit[stage], other.visit[stage])
+  }
+
   var limits = Limits { overall: min(@overall, other.overall) }
   for stage in 0..max_stages { limits.visit[stage] = min(@visit[stage], other.visit[stage]) }
   limits
 }
 
 internal fn Deadlines.resolve(self, rules: Rules) -> Limits fails DeadlinesError {
+  // Each stage gets the deadline that has its name, and every deadline allows a minute.
+  claim if succeeds {
+    result.overall == (@overall else unlimited) and every i, stage in rules.stages {
+      result.visit[i] == (@stages.get(stage.name) else unlimited)
+    }
+  }
+
+  claim if succeeds { result.allow_a_minute() }
+
   // A miss is charged to whoever held the last allowed minute, so there has to be one.
   if @overall == 0 or @stages.any((_, minutes) => minutes == 0) { fail :zero_minutes }
 

@@ -40,6 +40,13 @@ internal inline fn LeadClock.run_until(self, now: u32, is_open: Bool) -> LeadClo
   claim @is_paused or result.paused == @paused
   claim if is_in_order { result.paused + result.pause_left == @paused + @pause_left }
 
+  // A pause excuses every open minute, until its allowance is used up.
+  claim if is_in_order and is_open and @is_paused {
+    result.paused - @paused == min(now - @now, @pause_left)
+  }
+
+  claim result.is_paused == @is_paused
+
   // The visit's clock runs with the overall one.
   claim if is_in_order { result.visit_held - @visit_held == result.held - @held }
 
@@ -67,6 +74,20 @@ internal inline fn LeadClock.apply(
 
   // No event resets the overall clock, or gains or loses a minute.
   claim result.held == @held and result.paused == @paused and result.now == @now
+
+  // Entering another stage starts a visit, with that stage's own pause rule.
+  spec enters = code <= no_stage and code != @stage
+  claim if enters {
+    result.stage == code
+      and result.visit_held == 0
+      and result.is_paused == starts_paused
+      and result.pause_left == max_pause
+  }
+
+  // Nothing else restarts a visit, or renews its allowance.
+  claim if code == pause_code { result == LeadClock { ..self, is_paused: true } }
+  claim if code == resume_code { result == LeadClock { ..self, is_paused: false } }
+  claim if code == @stage and code <= no_stage { result == self }
 
   moves = is_move(@stage, code)
   stays_paused = (@is_paused | (code == pause_code)) & (code != resume_code)

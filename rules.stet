@@ -51,14 +51,35 @@ RulesError is Shown {
 // A stage whose names have been looked up.
 internal data ResolvedStage { name: Text, team: TeamId?, next: List<StageId>, pause: PauseRule? }
 
-pub type Rules { internal stages: List<ResolvedStage>, internal team_names: List<Text> }
-  where stages.size <= max_stages and team_names.size <= max_stages
+pub type Rules {
+  internal readonly stages: List<ResolvedStage>,
+  internal readonly team_names: List<Text>,
+} where stages.size <= max_stages and team_names.size <= max_stages
+  claim every stage in @stages {
+    if stage.team is some(team) { Int(team) < @team_names.size }
+  }
+
+spec fn resolves(stage: Stage, resolved: ResolvedStage, team_names: [Text]) -> Bool {
+  resolved.name == stage.name and resolved.pause == stage.pause and match resolved.team {
+    some(team) => Int(team) < team_names.size and stage.team == team_names[Int(team)]
+    none => stage.team is none
+  }
+}
 
 pub fn Rules.new(stages: [Stage]) -> Rules fails RulesError {
+  // Each stage keeps its position, its team and its pause rule.
+  claim if succeeds {
+    result.stages.size == stages.size
+      and every i, stage in stages { resolves(stage, result.stages[i], result.team_names) }
+  }
+
   if stages.size > max_stages { fail :too_many_stages(stages.size) }
 
   var resolved = List<ResolvedStage>(), team_names = List<Text>()
-  for stage in stages {
+  for i, stage in stages {
+    invariant resolved.size == i
+    invariant every j in 0..i { resolves(stages[j], resolved[j], team_names) }
+
     if resolved.any(other => other.name == stage.name) { fail :duplicate_stage(stage.name) }
     if stage.team is none and stage.pause is not none { fail :pause_in_closed_stage(stage.name) }
 
