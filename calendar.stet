@@ -40,6 +40,8 @@ fn Shift.is_valid(self) -> Bool {
 }
 
 internal const minutes_per_day = 1440
+internal const micros_per_minute = 60_000_000
+const ticks_per_minute = micros_per_minute >> 8
 
 // A stretch of a UTC day in which the local clock runs evenly through part of one local day.
 data Stretch { weekday: Weekday, is_holiday: Bool, local_start: Int, size: Int }
@@ -196,14 +198,16 @@ internal fn Calendar.to_working_minutes(self, positions: [u32], edit minutes: [u
   }
 }
 
-// Vectors can't divide 64-bit integers, so this uses floats. A minute is 234,375 ticks of 256
-// microseconds. After half a minute is taken off, the quotient is at least 2e-6 from a tie, and its
-// error is under 1e-6 for any answer that fits 32 bits. So rounding it is exact.
+// Vectors can't divide 64-bit integers, so this takes two 32-bit steps. A minute is 234,375 ticks
+// of 256 microseconds. The guess is at most three minutes short, and the rest is what it leaves
+// over.
 internal inline fn whole_minutes(micros: u64) -> u32 {
-  // From 2^52 to 2^53, floats are whole numbers, which can be read from their low bits.
-  base = 4_503_599_627_370_496.0
-  ticks = F64.from_bits(base.bits() | (micros >> 8)) - (base + 117_187.0)
-  u32.wrap((ticks * (1.0 / 234_375.0) + base * 1.5).bits())
+  claim if micros / micros_per_minute <= u32.max_value() { result == micros / micros_per_minute }
+
+  ticks = micros >> 8
+  guess = u32.wrap((u64(u32.wrap(ticks >> 18)) * ((1 << 49) / ticks_per_minute)) >> 31)
+  rest = u32.wrap(ticks) -% guess *% ticks_per_minute
+  guess +% rest / ticks_per_minute
 }
 
 // Returns the earliest time at which this many working minutes have ended.

@@ -105,7 +105,7 @@ test "a working minute is found across a long gap" {
   }
 }
 
-test "floats divide a time into minutes exactly" (drawn: u32, extra: u32) {
+test "a time is divided into minutes exactly" (drawn: u32, extra: u32) {
   minute = each(drawn, u32.max_value() - drawn)
   micros = each(0, 255, 256, 59_999_999, extra % 60_000_000)
   expect whole_minutes(u64(minute) * 60_000_000 + u64(micros)) == minute
