@@ -1,5 +1,7 @@
 // Converts between times and working minutes.
 
+part proofs/calendar
+
 import time { Date }
 import zone { Zone }
 
@@ -82,9 +84,22 @@ data Patterns {
 
 // Returns the new pattern's number.
 fn Patterns.add(edit self, is_worked: [u8]) -> u32 {
+  require is_worked.size == minutes_per_day
+  proved require @are_sound()
+  claim @are_sound()
+
   var minutes = List<WorkingMinute>(), run_end = 0
   var worked_before = [u16(0); minutes_per_day]
   for minute, bit in is_worked {
+    invariant minutes.size == count_worked(is_worked, minute)
+    invariant every each in 0..minute { worked_before[each] == count_worked(is_worked, each) }
+    invariant run_end <= minutes_per_day and every each in minute..run_end { is_worked[each] != 0 }
+    invariant every i, first in minutes {
+      first.minute < first.run_end <= minutes_per_day
+        and count_worked(is_worked, first.minute) == i
+        and every each in Int(first.minute)..first.run_end { is_worked[each] != 0 }
+    }
+
     worked_before[minute] = u16(minutes.size)
     if bit == 0 { continue }
     if minute >= run_end { run_end = minute + is_worked[minute..].find_or_end(0) }
@@ -121,15 +136,53 @@ type SignpostShift = Int where 0 <= it <= 15
 // Converting back usually takes one: after every `1 << signpost_shift` working minutes, a signpost
 // has the next two runs.
 internal type Calendar {
-  internal start: Moment,
+  internal readonly start: Moment,
   days: List<Day>,
   patterns: Patterns,
   signposts: List<[Run; 2]>,
   signpost_shift: SignpostShift,
 }
+  claim @start.ms() <= time.max_millis and @days.size <= max_days + 1
+  claim @patterns.are_sound() and are_in_order(@days, @patterns)
+  claim every i, runs in @signposts {
+    is_run(@days, @patterns, i << @signpost_shift, runs[0])
+      and is_run(@days, @patterns, runs[0].worked, runs[1])
+  }
+
+// Counts the working minutes that have ended, this many whole minutes after the start.
+internal spec fn Calendar.worked_by(self, minute: Int) -> Int {
+  day = @days.get(minute / minutes_per_day) else return 0
+  day.worked(@patterns, minute % minutes_per_day)
+}
+
+internal spec fn Calendar.covers(self, minute: Int) -> Bool {
+  claim if result { minute <= u32.max_value() }
+
+  0 <= minute < @days.size * minutes_per_day
+}
+
+internal spec fn Calendar.minute_of(self, at: Moment) -> Int {
+  (at.micros() - @start.micros()) / micros_per_minute
+}
+
+// Says that a working minute ends exactly at this time, and brings their count to `count`.
+internal spec fn Calendar.reaches(self, count: Int, at: Moment) -> Bool {
+  (at.micros() - @start.micros()) % micros_per_minute == 0
+    and is_reached_in(@days, @patterns, count, @minute_of(at) - 1)
+}
+
+// A later time never has fewer working minutes behind it.
+internal proof fn time_never_goes_back(calendar: Calendar, earlier: Int, later: Int) {
+  require 0 <= earlier <= later and calendar.covers(later)
+  claim 0 <= calendar.worked_by(earlier) <= calendar.worked_by(later)
+
+  prove calendar.patterns.is_sound(calendar.days[earlier / minutes_per_day].pattern)
+  prove calendar.patterns.is_sound(calendar.days[later / minutes_per_day].pattern)
+}
 
 // Working minutes are counted in 32-bit lanes. That's enough for 8,000 years without a break.
-internal const max_span = 2_921_940 * 24h
+const max_days = 2_921_940
+internal const max_span = max_days * 24h
 
 // Time zones only cover the years 0 to 9999.
 internal fn can_cover(first: Moment, last: Moment) -> Bool {
@@ -138,11 +191,15 @@ internal fn can_cover(first: Moment, last: Moment) -> Bool {
 
 internal fn Calendar.new(hours: WorkingHours, first: Moment, last: Moment) -> Calendar {
   require can_cover(first, last)
+  claim result.start <= first
 
   start = first.round_down(24h)
   var days = List<Day>(), patterns = Patterns {}, worked_before: u32 = 0
   var by_stretches = Map<List<Stretch>, u32>(), by_minutes = Map<List<u8>, u32>()
   for day in 0..=(last - start) / 24h {
+    invariant days.size == day and patterns.are_sound() and are_in_order(days, patterns)
+    invariant every each in days { each.worked(patterns, minutes_per_day) <= worked_before }
+
     stretches = hours.stretches(start + day * 24h)
     pattern = by_stretches.get_or_insert_by(stretches, () => {
       is_worked = mark_shifts(hours.shifts, stretches)
@@ -158,6 +215,8 @@ internal fn Calendar.new(hours: WorkingHours, first: Moment, last: Moment) -> Ca
   var calendar = Calendar { start, days, patterns, signposts: [], signpost_shift }, day: Size = 0
   calendar.signposts.reserve_exact(Int(worked_before).ceil_div(1 << signpost_shift))
   for worked in 0..Int(worked_before) by 1 << signpost_shift {
+    invariant worked == calendar.signposts.size << signpost_shift
+
     run = calendar.run_after(worked, edit day)
     var later_day = day
     calendar.signposts.push([run, calendar.run_after(run.worked, edit later_day)])
@@ -167,7 +226,9 @@ internal fn Calendar.new(hours: WorkingHours, first: Moment, last: Moment) -> Ca
 }
 
 // Returns the run that follows this many working minutes, and moves `position` on to its day.
-fn Calendar.run_after(self, worked: Int, edit position: Size) -> Run {
+fn Calendar.run_after(self, worked: Size, edit position: Size) -> Run {
+  claim is_run(@days, @patterns, worked, result)
+
   while @days.get(position + 1) is some(next) and next.worked_before <= worked { position += 1 }
 
   day = @days[position]
@@ -181,6 +242,10 @@ fn Calendar.run_after(self, worked: Int, edit position: Size) -> Run {
 
 // Counts the working minutes that have ended by this time, which the calendar has to cover.
 internal fn Calendar.minutes_at(self, at: Moment) -> u32 {
+  claim if at >= @start {
+    @covers(@minute_of(at)) and result == @worked_by(@minute_of(at))
+  }
+
   minute = u32((at - @start) / 1m)
   day = @days[minute / minutes_per_day]
   day.worked_before + @patterns.worked_before[day.pattern][minute % minutes_per_day]
@@ -189,6 +254,9 @@ internal fn Calendar.minutes_at(self, at: Moment) -> u32 {
 // Does the same in place for many times, each given as a day's position and a minute of that day.
 internal fn Calendar.to_working_minutes(self, positions: [u32], edit minutes: [u32]) {
   require positions.size == minutes.size
+  claim every i in 0..minutes.size {
+    minutes[i] == @worked_by(positions[i] * minutes_per_day + (old minutes)[i])
+  }
 
   days = @days[..]
   by_minute = @patterns.worked_before[..]
@@ -213,6 +281,7 @@ internal inline fn whole_minutes(micros: u64) -> u32 {
 // Returns the earliest time at which this many working minutes have ended.
 internal inline fn Calendar.time_reaching(self, minutes: u32) -> Moment {
   require minutes > 0
+  claim @reaches(minutes, result)
 
   runs = @signposts[(minutes - 1) >> @signpost_shift]
   if minutes > runs[1].worked { return @search_for(minutes) }
@@ -222,6 +291,8 @@ internal inline fn Calendar.time_reaching(self, minutes: u32) -> Moment {
 }
 
 fn Calendar.search_for(self, minutes: u32) -> Moment {
+  claim @reaches(minutes, result)
+
   position = @days.partition_point(day => day.worked_before < minutes) - 1
   day = @days[position]
   last = @patterns.working_minutes[day.pattern][minutes - day.worked_before - 1]
