@@ -9,8 +9,11 @@
 //     row 1  c1 a1       is stored as  c0 a0 b0 c1 a1 c2,  with the widths 3, 2, 1 and 0.
 //     row 2  c2
 
+part proofs/layout
+
 import masks
 import parallel
+import ./proofs/counting { count_at, place_of, source_of, start_of }
 import ./rows { each_bit }
 import ./rules { StageId, max_stages }
 
@@ -87,6 +90,8 @@ internal data Batch {
   groups: List<Group> = [],
   widths: List<u8> = [],
   words: List<u64>,
+  // The leads that have events, lane by lane and group by group.
+  order: ProofOnly<List<u16>>,
 }
 
 internal inline fn Batch.time_at(self, slot: Size) -> Moment {
@@ -111,28 +116,22 @@ internal inline fn trim_late(events: [Event], stage_count: Size, as_of: Moment) 
 // Gives each lead its lane. The words are left for `pack_group`.
 internal fn Batch.lay_out(leads: [[Event]], first_lead: Size, start: Moment) -> Batch {
   require leads.size <= max_batch_size
+  claim result.is_laid_out(leads) and result.start == start and result.first_lead == first_lead
 
   order = longest_first(leads)
   var groups = List<Group>(), widths = List<u8>(), slot: u32 = 0
   groups.reserve_exact(order.size.ceil_div(lane_count))
-  for members in order.chunks(lane_count) {
-    var group = Group {
-      leads: [0; lane_count],
-      first_slot: slot,
-      slot_count: 0,
-      first_row: u32(widths.size),
-      row_count: 0,
+  for position in 0..order.size.ceil_div(lane_count) {
+    invariant groups.size == position and are_apart(groups)
+    invariant every i, each in groups {
+      each.first_slot + each.slot_count <= slot
+        and each.fits(each.rows_in(widths), leads)
+        and each.follows(each.rows_in(widths), order, i * lane_count)
     }
 
-    for lane, lead in reverse members {
-      size = u32(leads[lead].size)
-      if size > group.row_count { widths.grow_by(size - group.row_count, u8(lane + 1)) }
-      group.leads[lane] = lead
-      group.row_count = size
-      group.slot_count += size
-    }
-
-    widths.push(0)
+    spec before = widths
+    group = Group.new(leads, order.chunk_up_to(position, lane_count), slot, edit widths)
+    prove every each in groups { each.rows_in(widths) == each.rows_in(before) }
     groups.push(group)
     slot += group.slot_count
   }
@@ -146,28 +145,105 @@ internal fn Batch.lay_out(leads: [[Event]], first_lead: Size, start: Moment) -> 
     groups,
     widths,
     words: [],
+    order: proof_only(order),
   }
 
   batch.words.reserve_exact(batch.slot_count + lane_count)
   batch
 }
 
+// Adds the group's rows to `widths`.
+inline fn Group.new(
+  leads: [[Event]],
+  members: [u16],
+  first_slot: u32,
+  edit widths: List<u8>,
+) -> Group {
+  proved require 0 < members.size <= lane_count and is_longest_first(members, leads)
+  claim result.first_slot == first_slot and (old widths).is_prefix_of(widths)
+  claim result.fits(result.rows_in(widths), leads)
+    and result.follows(result.rows_in(widths), members, 0)
+
+  var group = Group {
+    leads: [0; lane_count],
+    first_slot,
+    slot_count: 0,
+    first_row: u32(widths.size),
+    row_count: 0,
+  }
+
+  spec var rows: [u8] = []
+  for lane, lead in reverse members {
+    invariant widths == old widths + rows and rows.size == group.row_count
+    invariant rows.size == if lane < members.size { leads[members[lane]].size } else { 0 }
+    invariant rows.sum() == group.slot_count + lane * rows.size
+    invariant every width in rows { lane < width <= members.size }
+    invariant every done in lane..members.size {
+      group.leads[done] == members[done]
+        and every row in 0..rows.size { (done < rows[row]) == (row < leads[members[done]].size) }
+    }
+
+    size = u32(leads[lead].size)
+    spec rows += repeated_byte(u8(lane + 1), size - group.row_count)
+    if size > group.row_count { widths.grow_by(size - group.row_count, u8(lane + 1)) }
+    group.leads[lane] = lead
+    group.row_count = size
+    group.slot_count += size
+  }
+
+  widths.push(0)
+  prove group.rows_in(widths) == rows + [0]
+  proof rows_add_up(rows + [0], rows.size)
+  group
+}
+
 // Returns the positions of the leads that have events.
 fn longest_first(leads: [[Event]]) -> List<u16> {
+  claim is_longest_first(result, leads) and lists_each_once(result, leads)
+
   // It's a counting sort, in which the few leads that are this long share a bucket.
   long = 63
+  spec keys = leads.map(lead => -min(lead.size, long))
   var places = [0; 64], taken = 0
-  for lead in leads { places[min(lead.size, long)] += 1 }
-  for size in reverse 0..=long { (places[size], taken) = (taken, taken + places[size]) }
+  for position, lead in leads {
+    invariant every size in 0..=long { places[size] == count_at(keys, -size, position) }
 
+    places[min(lead.size, long)] += 1
+  }
+
+  proof counting.first_start(keys, -long)
+  for size in reverse 0..long + 1 {
+    invariant taken == start_of(keys, 1 - size)
+    invariant every each in 0..=long {
+      places[each]
+        == if each < size { count_at(keys, -each, keys.size) } else { start_of(keys, -each) }
+    }
+
+    proof counting.next_start(keys, -size)
+    (places[size], taken) = (taken, taken + places[size])
+  }
+
+  proof counting.places_are_filled(keys)
   var order = List.filled(leads.size, u16(0))
   for position, lead in leads {
+    invariant every size in 0..=long {
+      places[size] == start_of(keys, -size) + count_at(keys, -size, position)
+    }
+
+    invariant order.size == leads.size and every i in 0..position { order[place_of(keys, i)] == i }
+
     edit place = places[min(lead.size, long)]
+    prove place == place_of(keys, position)
     order[place] = u16(position)
     place += 1
   }
 
+  proof counting.next_start(keys, -long)
+  proof counting.next_start(keys, -1)
+  prove every i in 0..order.size { order[i] == source_of(keys, i) }
+  spec counted = order
   order[..places[long]].sort_by(position => -leads[position].size)
+  proof sorted_by_size(leads, keys, counted, order)
   order.truncate(places[1])
   order
 }

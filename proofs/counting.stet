@@ -1,0 +1,134 @@
+// Where a stable sort puts each item, given its key. The proofs of the counting sorts share this.
+
+// These two count among the first `end` keys.
+pub spec fn count_under(keys: [Int], key: Int, end: Int) -> Int {
+  claim 0 <= result <= max(0, end)
+
+  if 0 < end <= keys.size { count_under(keys, key, end - 1) + Int(keys[end - 1] < key) } else { 0 }
+}
+
+pub spec fn count_at(keys: [Int], key: Int, end: Int) -> Int {
+  claim result >= 0
+
+  if 0 < end <= keys.size { count_at(keys, key, end - 1) + Int(keys[end - 1] == key) } else { 0 }
+}
+
+// Where the items with this key begin, once they're sorted.
+pub spec fn start_of(keys: [Int], key: Int) -> Int { count_under(keys, key, keys.size) }
+
+// An item comes after those with smaller keys, and after earlier ones with the same key.
+pub spec fn place_of(keys: [Int], i: Int) -> Int {
+  opaque
+
+  key = keys.get(i) else return 0
+  start_of(keys, key) + count_at(keys, key, i)
+}
+
+// Which item ends up in a place.
+pub spec fn source_of(keys: [Int], place: Int) -> Int {
+  opaque
+
+  claim result == 0 or 0 <= result < keys.size
+
+  range_list(0, keys.size).find_where(i => place_of(keys, i) == place) else 0
+}
+
+proof fn counts_by_key(keys: [Int], key: Int, larger: Int, end: Int) {
+  require key < larger and 0 <= end <= keys.size
+
+  spec up_to = count_under(keys, key, end) + count_at(keys, key, end)
+  claim up_to == count_under(keys, key + 1, end) <= count_under(keys, larger, end)
+
+  if end > 0 { counts_by_key(keys, key, larger, end - 1) }
+}
+
+proof fn counts_by_end(keys: [Int], i: Int, end: Int) {
+  require 0 <= i < end <= keys.size
+  claim count_at(keys, keys[i], i) < count_at(keys, keys[i], end)
+
+  if i < end - 1 { counts_by_end(keys, i, end - 1) }
+}
+
+pub proof fn next_start(keys: [Int], key: Int) {
+  claim start_of(keys, key + 1) == start_of(keys, key) + count_at(keys, key, keys.size)
+
+  counts_by_key(keys, key, key + 1, keys.size)
+}
+
+pub proof fn starts_rise(keys: [Int], key: Int, larger: Int) {
+  claim if key <= larger { start_of(keys, key) <= start_of(keys, larger) }
+
+  if key < larger { counts_by_key(keys, key, larger, keys.size) }
+}
+
+pub proof fn first_start(keys: [Int], key: Int) {
+  require every each in keys { key <= each }
+  claim start_of(keys, key) == 0
+
+  prove every end in 0..=keys.size { count_under(keys, key, end) == 0 }
+}
+
+pub proof fn place_by_key(keys: [Int], i: Int, key: Int) {
+  require 0 <= i < keys.size
+  claim 0 <= place_of(keys, i) < keys.size
+  claim (place_of(keys, i) < start_of(keys, key)) == (keys[i] < key)
+
+  counts_by_end(keys, i, keys.size)
+  next_start(keys, keys[i])
+  starts_rise(keys, keys[i] + 1, key)
+  starts_rise(keys, key, keys[i])
+}
+
+pub proof fn places_rise(keys: [Int], i: Int, j: Int) {
+  require 0 <= i < keys.size and 0 <= j < keys.size
+  claim (place_of(keys, i) < place_of(keys, j))
+    == (keys[i] < keys[j] or (keys[i] == keys[j] and i < j))
+
+  place_by_key(keys, i, keys[j])
+  place_by_key(keys, j, keys[i])
+  if i < j { counts_by_end(keys, i, j) }
+  if j < i { counts_by_end(keys, j, i) }
+}
+
+// Each item has a place of its own, and each place gets an item.
+pub proof fn places_are_filled(keys: [Int]) {
+  claim every i in 0..keys.size {
+    0 <= place_of(keys, i) < keys.size and source_of(keys, place_of(keys, i)) == i
+  }
+
+  claim every place in 0..keys.size { place_of(keys, source_of(keys, place)) == place }
+
+  prove every i in 0..keys.size { 0 <= place_of(keys, i) < keys.size } by {
+    place_by_key(keys, i, 0)
+  }
+
+  prove every j in 0..keys.size {
+    every i in 0..j { place_of(keys, i) != place_of(keys, j) }
+  } by {
+    places_rise(keys, i, j)
+    places_rise(keys, j, i)
+  }
+
+  pigeonhole_in_range(range_list(0, keys.size), i => place_of(keys, i), 0, keys.size)
+}
+
+// What the sorted order looks like, from one place.
+pub proof fn sorted_at(keys: [Int], place: Int, key: Int) {
+  require 0 <= place < keys.size
+  claim (place < start_of(keys, key)) == (keys[source_of(keys, place)] < key)
+
+  places_are_filled(keys)
+  place_by_key(keys, source_of(keys, place), key)
+}
+
+pub proof fn sorted_keys_rise(keys: [Int], later: Int) {
+  require 0 <= later < keys.size
+  claim every place in 0..later { keys[source_of(keys, place)] <= keys[source_of(keys, later)] }
+
+  places_are_filled(keys)
+  prove every place in 0..later {
+    keys[source_of(keys, place)] <= keys[source_of(keys, later)]
+  } by {
+    places_rise(keys, source_of(keys, place), source_of(keys, later))
+  }
+}
