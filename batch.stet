@@ -9,12 +9,11 @@
 //     row 1  c1 a1       is stored as  c0 a0 b0 c1 a1 c2,  with the widths 3, 2, 1 and 0.
 //     row 2  c2
 
-part proofs/layout
+part proofs/layout, proofs/packing
 
 import masks
 import parallel
 import ./proofs/counting { count_at, place_of, source_of, start_of }
-import ./rows { each_bit }
 import ./rules { StageId, max_stages }
 
 pub type Action = enter(StageId) | pause | resume
@@ -68,7 +67,13 @@ internal const resume_code: u8 = 18
 // the calendar's start, of which 8,000 years take 58 bits.
 internal const code_bits = 5
 
-inline fn word_of(micros: u64, code: u8) -> u64 { (micros <<% code_bits) | u64(code) }
+inline fn word_of(micros: u64, code: u8) -> u64 {
+  claim if micros < 1 << 58 and code < 1 << code_bits {
+    result >> code_bits == micros and result % (1 << code_bits) == code
+  }
+
+  (micros <<% code_bits) | u64(code)
+}
 
 // `leads` has each lane's position in the batch. `first_row` is an index into the batch's `widths`,
 // and the group's rows are followed there by an empty one.
@@ -261,9 +266,17 @@ internal simd fn Batch.pack_group(
   period: Period,
 ) -> Bool {
   require stage_count <= max_stages
+  proved require period.fits(@start.micros()) and position < @groups.size
+  proved require @groups[position].fits(@groups[position].rows_in(@widths), leads)
+  claim if result { @has_packed(@groups[position], leads, period) }
+
+  // The earlier groups are left alone.
+  claim every slot in 0..min(old @words.size, @groups[position].first_slot) {
+    slot < @words.size and @words[slot] == (old @words)[slot]
+  }
 
   group = @groups[position]
-  widths = @widths[group.first_row..]
+  widths = @widths[group.first_row..group.first_row + group.row_count + 1]
   @words.grow_to(Int(group.first_slot) + group.slot_count + lane_count, 0)
   edit words = @words[group.first_slot..]
 
@@ -271,39 +284,93 @@ internal simd fn Batch.pack_group(
   after_next = @groups[min(position + 2, @groups.size - 1)]
   start = @start.micros()
   var codes_seen: u32 = 0, out_of_order: u64 = 0
+  proof zero_has_no_bits()
   for lane, lead in group.leads[..widths[0]] {
+    invariant every k in lane..64 { not has_bit(out_of_order, k) }
+    invariant every k in 0..lane {
+      has_bit(out_of_order, k) or is_column(words, k, widths, leads[group.leads[k]], start, period)
+    }
+
     leads.prefetch(after_next.leads[lane])
     prefetch_events(leads[next.leads[lane]])
 
-    // This supposes that the events are in order and inside the period, and checks as it goes. As a
-    // u64, a time before the start is later than any other, so that's caught too.
-    events = leads[lead][..]
-    steps = widths[..events.size]
-    var previous = u64(period.first.micros() - start), steps_back = 0, slot = lane
-    for row, event in events {
-      code = event.action.code()
-      codes_seen |= u32(1) << code
-      micros = u64.wrap(event.at.micros() - start)
-      steps_back += Int(micros < previous)
-      previous = micros
-      words[slot] = word_of(micros, code)
-      slot += steps[row]
-    }
-
-    out_of_order |= u64((steps_back > 0) | (previous > u64(period.as_of.micros() - start))) << lane
+    spec before = words
+    is_packed = pack_in_order(edit words, lane, widths, leads[lead], start, period, edit codes_seen)
+    proof columns_stay(before, words, group, widths, leads, lane, start, period)
+    proof set_bit_if(out_of_order, lane, not is_packed)
+    out_of_order |= if is_packed { 0 } else { u64(1) <<% lane }
   }
 
-  var is_inside = true
-  each_bit(out_of_order, lane => {
-    events = leads[group.leads[lane]][..]
-    is_inside &= if events.size <= lane_count {
-      repack_short(edit words[lane..], widths, events, start, period)
-    } else {
-      repack_long(edit words[lane..], widths, events, start, period)
+  while out_of_order != 0 {
+    invariant every k in Int(widths[0])..64 { not has_bit(out_of_order, k) }
+    invariant every k in 0..Int(widths[0]) {
+      has_bit(out_of_order, k) or is_column(words, k, widths, leads[group.leads[k]], start, period)
     }
-  })
 
-  is_inside and codes_seen % (1 << max_stages) < 1 << stage_count
+    lane = masks.first_set_bit(out_of_order)
+    out_of_order = masks.clear_first_set_bit(out_of_order)
+    events = leads[group.leads[lane]][..]
+    spec before = words
+    is_inside = if events.size <= lane_count {
+      repack_short(edit words, lane, widths, events, start, period)
+    } else {
+      repack_long(edit words, lane, widths, events, start, period)
+    }
+
+    if not is_inside { return false }
+    proof columns_stay(before, words, group, widths, leads, lane, start, period)
+  }
+
+  codes_seen % (1 << max_stages) < 1 << stage_count
+}
+
+// Writes a lead's events as they come, and says whether they were in order and inside the period.
+inline fn pack_in_order(
+  edit words: [u64],
+  lane: Size,
+  widths: [u8],
+  events: [Event],
+  start: Int,
+  period: Period,
+  edit codes_seen: u32,
+) -> Bool {
+  proved require period.fits(start) and has_rows(widths, lane, events.size)
+  claim if result { is_column(words, lane, widths, events, start, period) }
+  claim keeps_other_lanes(old words, words, widths, lane)
+
+  // As a u64, a time before the start is later than any other, so that's caught too.
+  steps = widths[..events.size]
+  var previous = u64(period.first.micros() - start), steps_back = 0, slot = Int(lane)
+  spec times = events.map(event => Int(u64.wrap(event.at.micros() - start)))
+  for row, event in events {
+    invariant slot == lane + row_start(widths, row)
+      and keeps_other_lanes(old words, words, widths, lane)
+    invariant steps_back > 0 or (steps_back == 0 and period.first.micros() - start <= previous)
+    invariant steps_back > 0 or every j in 0..row {
+      period.first.micros() - start <= times[j] <= previous
+        and every i in 0..j { times[i] <= times[j] }
+    }
+
+    invariant every i in 0..row {
+      words.get(lane + row_start(widths, i)) == word_of(u64(times[i]), events[i].action.code())
+    }
+
+    code = event.action.code()
+    codes_seen |= u32(1) << code
+    micros = u64.wrap(event.at.micros() - start)
+    steps_back += Int(micros < previous)
+    previous = micros
+    words[slot] = word_of(micros, code)
+    slot += steps[row]
+  }
+
+  is_packed = (steps_back == 0) & (previous <= u64(period.as_of.micros() - start))
+  prove if is_packed { is_column(words, lane, widths, events, start, period) } by {
+    prove every i in 0..events.size { times[i] == events[i].at.micros() - start }
+    counting.sorted_keys_stay(period.keys(events))
+  }
+
+  is_packed
 }
 
 internal inline fn prefetch_events(events: [Event]) {
@@ -315,56 +382,99 @@ internal inline fn prefetch_events(events: [Event]) {
 // These two sort a lead's events into its column, and return false if one is before the period.
 // Here an event's row is the number of smaller keys, which takes no branch to count.
 inline fn repack_short(
-  edit column: [u64],
+  edit words: [u64],
+  lane: Size,
   widths: [u8],
   events: [Event],
   start: Int,
   period: Period,
 ) -> Bool {
   require events.size <= lane_count
+  proved require period.fits(start) and has_rows(widths, lane, events.size)
+  claim if result { is_column(words, lane, widths, events, start, period) }
+  claim keeps_other_lanes(old words, words, widths, lane)
 
+  spec times = period.keys(events)
   var keys = [Int.max_value(); lane_count], order = [0; lane_count]
   for i, event in events {
+    invariant every k in 0..i {
+      period.first <= events[k].at and keys[k] == (times[k] - start) * lane_count + k
+    }
+
+    invariant every k in i..lane_count { keys[k] == Int.max_value() }
+
     if event.at < period.first { return false }
     micros = min(event.at.micros(), period.as_of.micros() + 1) - start
     keys[i] = micros * lane_count + i
   }
 
+  proof counting.places_are_filled(times)
   for i in 0..events.size {
+    invariant every k in 0..i { order[place_of(times, k)] == k }
+
     key = keys[i]
-    order[masks.bitmask_x16(k => keys[k] < key).count_ones()] = i
+    smaller = masks.bitmask_x16(k => keys[k] < key)
+    proof place_by_smaller_keys(times, i, smaller)
+    order[smaller.count_ones()] = i
   }
 
-  write_column(edit column, widths[..events.size], start, period, row => events[order[row]])
+  prove every row in 0..events.size { order[row] == source_of(times, row) }
+  write_column(edit words, lane, widths, events.size, start, period, row => events[order[row]])
   true
 }
 
 fn repack_long(
-  edit column: [u64],
+  edit words: [u64],
+  lane: Size,
   widths: [u8],
   events: [Event],
   start: Int,
   period: Period,
 ) -> Bool {
-  sorted = events.sorted_by(event => event.at)
+  proved require period.fits(start) and has_rows(widths, lane, events.size)
+  claim if result { is_column(words, lane, widths, events, start, period) }
+  claim keeps_other_lanes(old words, words, widths, lane)
+
+  sorted = events.sorted_by(event => min(event.at.micros(), period.as_of.micros() + 1))
+  proof counting.is_the_stable_sort(
+    sorted,
+    events,
+    event => min(event.at.micros(), period.as_of.micros() + 1),
+  )
   if sorted[0].at < period.first { return false }
 
-  write_column(edit column, widths[..events.size], start, period, row => sorted[row])
+  write_column(edit words, lane, widths, events.size, start, period, row => sorted[row])
   true
 }
 
 inline fn write_column(
-  edit column: [u64],
+  edit words: [u64],
+  lane: Size,
   widths: [u8],
+  size: Size,
   start: Int,
   period: Period,
   event_in: fn(Size) -> Event,
 ) {
-  var slot = 0
-  for row, width in widths {
+  proved require period.fits(start) and has_rows(widths, lane, size)
+  claim keeps_other_lanes(old words, words, widths, lane)
+  claim every row in 0..size {
+    words.get(lane + row_start(widths, row)) is some(word)
+      and (event_in(row).at < period.first or is_word_of(word, event_in(row), start, period))
+  }
+
+  var slot = Int(lane)
+  for row, width in widths[..size] {
+    invariant slot == lane + row_start(widths, row)
+      and keeps_other_lanes(old words, words, widths, lane)
+    invariant every i in 0..row {
+      words.get(lane + row_start(widths, i)) is some(word)
+        and (event_in(i).at < period.first or is_word_of(word, event_in(i), start, period))
+    }
+
     event = event_in(row)
     code = if event.at > period.as_of { no_stage } else { event.action.code() }
-    column[slot] = word_of(u64(min(event.at, period.as_of).micros() - start), code)
+    words[slot] = word_of(u64(min(event.at, period.as_of).micros() - start), code)
     slot += width
   }
 }

@@ -10,13 +10,17 @@ import ./rules { Rules }
 import ./shortlist { Draft, Floors, Shortlist }
 
 // What all of a history's batches are replayed by.
-internal data Setting {
-  period: Period,
-  calendar: Calendar,
-  stage_count: Size,
-  clocks: ClockTables,
-  moves: MoveTables,
+internal type Setting {
+  internal readonly period: Period,
+  internal readonly calendar: Calendar,
+  internal readonly stage_count: Size,
+  internal readonly clocks: ClockTables,
+  internal readonly moves: MoveTables,
 }
+  // The calendar covers the period, and the clocks stop at its end.
+  claim @period.fits(@calendar.start.micros())
+    and @calendar.covers(@calendar.minute_of(@period.as_of))
+  claim @clocks.end_minute == @calendar.worked_by(@calendar.minute_of(@period.as_of))
 
 internal fn Setting.new(rules: Rules, hours: WorkingHours, period: Period) -> Setting {
   calendar = Calendar.new(hours, period.first, period.as_of)

@@ -132,3 +132,68 @@ pub proof fn sorted_keys_rise(keys: [Int], later: Int) {
     places_rise(keys, source_of(keys, place), source_of(keys, later))
   }
 }
+
+pub proof fn sorted_keys_stay(keys: [Int]) {
+  require every j in 0..keys.size {
+    every i in 0..j { keys[i] <= keys[j] }
+  }
+
+  claim every i in 0..keys.size { source_of(keys, i) == i }
+
+  places_are_filled(keys)
+  prove every i in 0..keys.size { place_of(keys, i) == i } by {
+    prove every end in 0..=keys.size {
+      count_under(keys, keys[i], end) + count_at(keys, keys[i], min(i, end)) == min(i, end)
+    }
+  }
+}
+
+proof fn appears_once(items: [Int], at: Int, end: Int) {
+  require 0 <= at < items.size and 0 <= end <= items.size
+  require every i in 0..items.size { i == at or items[i] != items[at] }
+  claim items[..end].count_of(items[at]) == Int(at < end)
+
+  if end > 0 { appears_once(items, at, end - 1) }
+}
+
+// std's sorts put items in the same places.
+pub proof fn is_the_stable_sort<T: Exact>(sorted: [T], items: [T], key: fn(T) -> Int) {
+  require sorted.sorted((a, b) => key(a) < key(b)),
+    keeps_ties(sorted, items, (a, b) => key(a) < key(b))
+  claim sorted.size == items.size and every place in 0..items.size {
+    identical(sorted[place], items[source_of(items.map(key), place)])
+  }
+
+  spec keys = items.map(key)
+  spec sources = range_list(0, keys.size).map(place => source_of(keys, place))
+  spec placed = sources.map(i => items[i])
+  places_are_filled(keys)
+  prove every j in 0..keys.size {
+    every i in 0..j {
+      key(placed[i]) < key(placed[j])
+        or (key(placed[i]) == key(placed[j]) and sources[i] < sources[j])
+    }
+  } by {
+    places_rise(keys, sources[i], sources[j])
+  }
+
+  prove every place in 0..keys.size { place_of(keys, sources[place]) == place }
+  prove every j in 0..keys.size {
+    every i in 0..j { sources[i] != sources[j] }
+  }
+
+  prove every i in 0..keys.size { sources.count_of(i) == 1 } by {
+    appears_once(sources, place_of(keys, i), sources.size)
+  }
+
+  keeps_ties_by_indexes(placed, items, sources, (a, b) => key(a) < key(b))
+  stable_sorts_agree(sorted, placed, items, (a, b) => key(a) < key(b))
+}
+
+pub spec fn count_bits(mask: u64, end: Int) -> Int {
+  if 0 < end <= 64 { count_bits(mask, end - 1) + Int(has_bit(mask, end - 1)) } else { 0 }
+}
+
+pub proof fn bits_add_up(mask: u16) {
+  claim mask.count_ones() == count_bits(mask, 16) by { unfold count_bits(mask, 16) 17 }
+}
