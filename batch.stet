@@ -110,6 +110,8 @@ internal inline fn Batch.widths_of(self, group: Group) -> [u8] {
 // Drops the last events if they're after `as_of`, so that they take no slots. One that enters an
 // unknown stage stays, to be refused.
 internal inline fn trim_late(events: [Event], stage_count: Size, as_of: Moment) -> [Event] {
+  claim result.is_prefix_of(events) and every i in result.size..events.size { events[i].at > as_of }
+
   var size = events.size
   while size > 0 and events[size - 1].at > as_of and not events[size - 1].is_unknown(stage_count) {
     size -= 1

@@ -148,6 +148,31 @@ pub proof fn sorted_keys_stay(keys: [Int]) {
   }
 }
 
+// Items at the end that have the largest key don't affect where the others go.
+pub proof fn last_keys_stay_last(keys: [Int], size: Int, largest: Int) {
+  require 0 <= size <= keys.size and every key in keys { key <= largest }
+  require every i in size..keys.size { keys[i] == largest }
+  claim start_of(keys[..size], largest) == start_of(keys, largest)
+  claim every place in 0..size { source_of(keys[..size], place) == source_of(keys, place) }
+
+  places_are_filled(keys)
+  places_are_filled(keys[..size])
+  counts_of_prefix(keys, size, largest, keys.size)
+  prove every i in 0..size { place_of(keys[..size], i) == place_of(keys, i) } by {
+    counts_of_prefix(keys, size, keys[i], keys.size)
+    counts_of_prefix(keys, size, keys[i], i)
+  }
+}
+
+proof fn counts_of_prefix(keys: [Int], size: Int, key: Int, end: Int) {
+  require 0 <= size <= keys.size and 0 <= end <= keys.size
+  require every i in size..keys.size { keys[i] >= key }
+  claim count_under(keys, key, end) == count_under(keys[..size], key, min(end, size))
+  claim end > size or count_at(keys, key, end) == count_at(keys[..size], key, end)
+
+  if end > 0 { counts_of_prefix(keys, size, key, end - 1) }
+}
+
 proof fn appears_once(items: [Int], at: Int, end: Int) {
   require 0 <= at < items.size and 0 <= end <= items.size
   require every i in 0..items.size { i == at or items[i] != items[at] }
