@@ -95,6 +95,7 @@ internal data Batch {
   groups: List<Group> = [],
   widths: List<u8> = [],
   words: List<u64>,
+  leads: ProofOnly<List<[Event]>>,
   // The leads that have events, lane by lane and group by group.
   order: ProofOnly<List<u16>>,
 }
@@ -124,6 +125,7 @@ internal inline fn trim_late(events: [Event], stage_count: Size, as_of: Moment) 
 internal fn Batch.lay_out(leads: [[Event]], first_lead: Size, start: Moment) -> Batch {
   require leads.size <= max_batch_size
   claim result.is_laid_out(leads) and result.start == start and result.first_lead == first_lead
+  claim identical(result.leads, leads)
 
   order = longest_first(leads)
   var groups = List<Group>(), widths = List<u8>(), slot: u32 = 0
@@ -152,6 +154,7 @@ internal fn Batch.lay_out(leads: [[Event]], first_lead: Size, start: Moment) -> 
     groups,
     widths,
     words: [],
+    leads: proof_only(leads),
     order: proof_only(order),
   }
 

@@ -1,10 +1,13 @@
 // Runs the clocks of 16 leads at a time. lead_clock.stet says what happens in each lane.
 
+part proofs/clocks
+
 import masks { Lane16 }
-import ./batch { lane_count, no_stage, pause_code }
+import ./batch { are_rows, lane_count, no_stage, pause_code, row_start }
 import ./rows { Rows, store_row }
 import ./deadlines { Limits, unlimited }
 import ./lead_clock { LeadClock, is_move }
+import ./model { Lead, team_of }
 import ./rules { ResolvedStage, Rules, StageId, TeamCount, TeamId, max_stages, no_team }
 
 internal data ClockTables {
@@ -89,10 +92,18 @@ inline fn Lanes.set(edit self, k: Lane16, clock: LeadClock) {
 }
 
 inline fn Lanes.run_until(edit self, minutes: Row, teams: Row) {
+  claim every k in 0..lane_count {
+    @get(k) == (old self).get(k).run_until(minutes[k], teams[k] != no_team)
+  }
+
   for k in 0..lane_count { @set(k, @get(k).run_until(minutes[k], teams[k] != no_team)) }
 }
 
 inline fn Lanes.apply(edit self, codes: Row, starts_paused: Row, max_pause: Row) {
+  claim every k in 0..lane_count {
+    @get(k) == (old self).get(k).apply(codes[k], starts_paused[k] != 0, max_pause[k])
+  }
+
   for k in 0..lane_count {
     @set(k, @get(k).apply(codes[k], starts_paused[k] != 0, max_pause[k]))
   }
@@ -128,6 +139,14 @@ internal const pause_mark: u8 = 16
 internal const visit_mark: u8 = 32
 internal const stint_mark: u8 = 64
 
+// What a shortlist needs to know about each lane's overall clock.
+internal data OverallNotes {
+  // `last_team` held every minute of it after `last_handoff`.
+  last_handoff: Row = zeros,
+  last_team: Row = zeros,
+  stint_count: Row = zeros,
+}
+
 // What one group's clocks did. Like its Rows, it's reused for the next group.
 internal data Trace {
   // For each slot, how its lead's clocks stood when the next event came.
@@ -141,10 +160,7 @@ internal data Trace {
   // The rest say how each lane ended. These are each team's minutes, and then the paused ones.
   minutes: [Row; max_stages + 1] = [zeros; max_stages + 1],
   total_held: Row = zeros,
-  // `last_team` held every minute of the overall clock after `last_handoff`.
-  last_handoff: Row = zeros,
-  last_team: Row = zeros,
-  stint_count: Row = zeros,
+  overall: OverallNotes = OverallNotes {},
 }
   where lane.size == marks.size
     and now.size == marks.size
@@ -173,14 +189,39 @@ internal simd fn Trace.run_clocks(
   rows: Rows,
   tables: ClockTables,
   floors: Limits,
+  leads: ProofOnly<List<Lead>>,
 ) {
+  spec last = widths.size - 1
+  proved require are_rows(widths, row_start(widths, last)) and floors.allow_a_minute()
+  proved require leads.size == widths[0] and every k, lead in leads {
+    identical(lead.tables, tables) and rows.has_lead(widths, k, lead)
+  }
+
+  // At every event, and at the end, each lane stands as a plain replay of its lead does.
+  claim @records_rows(widths, leads, floors, last)
+  claim every k, lead in leads {
+    @has_minutes(k, lead) and @has_overall(k, lead, last, floors)
+  }
+
   team_table = row_of(stage => tables.team[stage])
   for team in 0..tables.team_count { @minutes[team] = zeros }
 
   (first_codes, first_minutes) = load_events(rows, 0, widths[0], tables.end_minute)
   var slot: Size = 0, codes = first_codes, lanes = Lanes { now: first_minutes }
-  var entry_slots = zeros, last_teams = zeros, last_handoffs = zeros, stint_counts = zeros
+  var entry_slots = zeros, overall = OverallNotes {}
   for row in 1..widths.size {
+    invariant slot == row_start(widths, row - 1) and @records_rows(widths, leads, floors, row - 1)
+    invariant every k, lead in leads {
+      lanes.get(k).matches(lead.at(row - 1)) and codes[k] == lead.step(row - 1).code
+    }
+
+    invariant every k, lead in leads { overall.follow(k, lead, row - 1, floors) }
+    invariant every k, lead in leads {
+      every team in 0..tables.team_count {
+        @minutes[team][k] == lead.at(row - 1).held_by(tables, team)
+      }
+    }
+
     row_slot = u32(slot + lane_count) - lane_count
     entry_slots = row_of(k => if is_move(lanes.stage[k], codes[k]) {
       row_slot + u32(k)
@@ -188,60 +229,189 @@ internal simd fn Trace.run_clocks(
       entry_slots[k]
     })
 
-    lanes.apply(codes, look_up(tables.starts_paused, codes), look_up(tables.max_pause, codes))
-
     next_slot = slot + widths[row - 1]
     (next_codes, minutes) = load_events(rows, next_slot, widths[row], tables.end_minute)
+    prove next_slot == row_start(widths, row)
+    prove every k, lead in leads {
+      next_codes[k] == lead.step(row).code and minutes[k] == lead.step(row).minute
+    }
+
     held_before = lanes.held
-    holders = look_up(team_table, lanes.stage)
-    teams = row_of(k => if lanes.stage[k] == no_stage { no_team } else { holders[k] })
-    lanes.run_until(minutes, teams)
+    teams = lanes.step(codes, minutes, tables, team_table, leads, proof_only(row - 1))
 
-    // A team's total is part of `held`, so it can't wrap either.
+    // The invariant shows that a team's total is part of `held`, so it can't wrap either.
     gained = row_of(k => lanes.held[k] -% held_before[k])
-    for team in 0..u32(tables.team_count) {
-      for k in 0..lane_count {
-        @minutes[team][k] +%= if teams[k] == team { gained[k] } else { 0 }
-      }
+    add_minutes(edit @minutes, tables.team_count, teams, gained)
+    prove every k, lead in leads {
+      every team in 0..tables.team_count { @minutes[team][k] == lead.at(row).held_by(tables, team) }
+    } by {
+      model.step_at_once(lead, row - 1)
+      model.step_goes_to_its_team(lead, row - 1, team)
     }
 
-    visit_floors = look_up(floors.visit, lanes.stage)
-    var row_marks = zeros
-    for k in 0..lane_count {
-      was_held = gained[k] != 0
-      is_handoff = was_held & (teams[k] != last_teams[k])
-      last_handoffs[k] = if is_handoff { held_before[k] } else { last_handoffs[k] }
-      last_teams[k] = if was_held { teams[k] } else { last_teams[k] }
-
-      pauses = next_codes[k] == pause_code
-      stops = is_move(lanes.stage[k], next_codes[k]) | pauses
-      is_visit = stops & (lanes.visit_held[k] >= visit_floors[k])
-      is_stint = was_held & (lanes.held[k] >= floors.overall)
-
-      // There are no more stints than slots, so their count can't wrap.
-      stint_counts[k] +%= if is_stint { 1 } else { 0 }
-      row_marks[k] = lanes.stage[k]
-        | (if pauses { u32(pause_mark) } else { 0 })
-        | (if is_visit { u32(visit_mark) } else { 0 })
-        | (if is_stint { u32(stint_mark) } else { 0 })
+    overall.add(held_before, lanes.held, teams, floors.overall)
+    prove every k, lead in leads { overall.follow(k, lead, row, floors) } by {
+      model.step_at_once(lead, row - 1)
     }
 
-    var mark_bytes = [u8(0); lane_count]
-    for k in 0..lane_count { mark_bytes[k] = u8.wrap(row_marks[k]) }
-    store_row(edit @marks, slot, mark_bytes)
-    store_row(edit @lane, slot, lane_numbers)
-    store_row(edit @now, slot, lanes.now)
-    store_row(edit @held, slot, lanes.held)
-    store_row(edit @visit_held, slot, lanes.visit_held)
-    store_row(edit @entry_slot, slot, entry_slots)
+    marks = lanes.marks(held_before, next_codes, floors)
+    prove every k, lead in leads { are_marks_of(marks[k], lead, row - 1, floors) } by {
+      model.step_at_once(lead, row - 1)
+    }
+
+    spec before = self
+    @store(slot, lanes, marks, entry_slots)
+    proof one_more_row(before, self, widths, leads, floors, row - 1)
     (slot, codes) = (next_slot, next_codes)
   }
 
   @minutes[tables.team_count] = lanes.paused
   @total_held = lanes.held
-  @last_handoff = last_handoffs
-  @last_team = last_teams
-  @stint_count = stint_counts
+  @overall = overall
+  prove every k, lead in leads {
+    @has_minutes(k, lead) and @has_overall(k, lead, last, floors)
+  } by {
+    model.nothing_follows_the_end(lead, last)
+  }
+}
+
+// Applies each lead's step `n`, and waits for its next. Returns the teams that held the leads.
+inline fn Lanes.step(
+  edit self,
+  codes: Row,
+  until: Row,
+  tables: ClockTables,
+  team_table: Row,
+  leads: ProofOnly<List<Lead>>,
+  n: ProofOnly<Int>,
+) -> Row {
+  proved require n >= 0 and leads.size <= lane_count
+  proved require every stage in 0..max_stages { team_table[stage] == tables.team[stage] }
+  proved require every k, lead in leads {
+    identical(lead.tables, tables)
+      and lead.is_in_order()
+      and @get(k).matches(lead.at(n))
+      and codes[k] == lead.step(n).code
+      and until[k] == lead.step(n + 1).minute
+  }
+
+  claim every k, lead in leads {
+    @get(k).matches(lead.at(n + 1)) and result[k] == team_of(tables, lead.at(n + 1).stage)
+  } by {
+    model.step_at_once(lead, n)
+  }
+
+  @apply(codes, look_up(tables.starts_paused, codes), look_up(tables.max_pause, codes))
+  prove every k, lead in leads { @get(k).matches(lead.at(n).apply(tables, codes[k])) } by {
+    model.step_at_once(lead, n)
+  }
+
+  holders = look_up(team_table, @stage)
+  teams = row_of(k => if @stage[k] == no_stage { no_team } else { holders[k] })
+  @run_until(until, teams)
+  teams
+}
+
+inline fn add_minutes(
+  edit minutes: [Row; max_stages + 1],
+  team_count: TeamCount,
+  teams: Row,
+  gained: Row,
+) {
+  claim every team in 0..team_count {
+    every k in 0..lane_count {
+      minutes[team][k] == (old minutes)[team][k] +% if teams[k] == team { gained[k] } else { 0 }
+    }
+  }
+
+  for team in 0..u32(team_count) {
+    for k in 0..lane_count {
+      minutes[team][k] +%= if teams[k] == team { gained[k] } else { 0 }
+    }
+  }
+}
+
+inline fn OverallNotes.add(edit self, held_before: Row, held: Row, teams: Row, floor: u32) {
+  claim every k in 0..lane_count {
+    was_held = held[k] != held_before[k]
+    is_handoff = was_held and teams[k] != (old @last_team)[k]
+    @last_handoff[k] == (if is_handoff { held_before[k] } else { (old @last_handoff)[k] })
+      and @last_team[k] == (if was_held { teams[k] } else { (old @last_team)[k] })
+      and @stint_count[k] == (old @stint_count)[k] +% u32(was_held and held[k] >= floor)
+  }
+
+  for k in 0..lane_count {
+    was_held = held[k] != held_before[k]
+    is_handoff = was_held & (teams[k] != @last_team[k])
+    @last_handoff[k] = if is_handoff { held_before[k] } else { @last_handoff[k] }
+    @last_team[k] = if was_held { teams[k] } else { @last_team[k] }
+    @stint_count[k] +%= if was_held & (held[k] >= floor) { 1 } else { 0 }
+  }
+}
+
+inline fn Lanes.marks(self, held_before: Row, next_codes: Row, floors: Limits) -> [u8; lane_count] {
+  claim every k in 0..lane_count {
+    result[k] == u8.wrap(
+      marks_of(
+        @get(k),
+        held_before[k],
+        next_codes[k],
+        floors.visit[@stage[k] % max_stages],
+        floors.overall,
+      )
+    )
+  }
+
+  visit_floors = look_up(floors.visit, @stage)
+  marks =
+    row_of(k => marks_of(@get(k), held_before[k], next_codes[k], visit_floors[k], floors.overall))
+  var bytes = [u8(0); lane_count]
+  for k in 0..lane_count { bytes[k] = u8.wrap(marks[k]) }
+  bytes
+}
+
+inline fn marks_of(
+  clock: LeadClock,
+  held_before: u32,
+  next_code: u32,
+  visit_floor: u32,
+  overall_floor: u32,
+) -> u32 {
+  pauses = next_code == pause_code
+  stops = is_move(clock.stage, next_code) | pauses
+  is_visit = stops & (clock.visit_held >= visit_floor)
+  is_stint = (clock.held != held_before) & (clock.held >= overall_floor)
+  clock.stage
+    | (if pauses { u32(pause_mark) } else { 0 })
+    | (if is_visit { u32(visit_mark) } else { 0 })
+    | (if is_stint { u32(stint_mark) } else { 0 })
+}
+
+inline fn Trace.store(
+  edit self,
+  slot: Size,
+  lanes: Lanes,
+  marks: [u8; lane_count],
+  entry_slots: Row,
+) {
+  claim slot + lane_count <= @marks.size and @marks.size == old @marks.size
+  claim every earlier in 0..slot { @entry(earlier) == (old self).entry(earlier) }
+  claim every k in 0..lane_count {
+    @entry(slot + k) == Entry {
+      marks: marks[k],
+      lane: k,
+      now: lanes.now[k],
+      held: lanes.held[k],
+      visit_held: lanes.visit_held[k],
+    }
+  }
+
+  store_row(edit @marks, slot, marks)
+  store_row(edit @lane, slot, lane_numbers)
+  store_row(edit @now, slot, lanes.now)
+  store_row(edit @held, slot, lanes.held)
+  store_row(edit @visit_held, slot, lanes.visit_held)
+  store_row(edit @entry_slot, slot, entry_slots)
 }
 
 // `page` is the batch's part of the Timesheet.

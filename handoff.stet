@@ -9,7 +9,7 @@ import ./calendar { can_cover }
 import ./comparison { compare_shortlists, join_comparisons }
 import ./deadlines { Limits }
 import ./moves { Finding, Findings }
-import ./replay { Replayed, Setting, pack_and_replay, replay_again }
+import ./replay { Replayed, Setting, is_packed, pack_and_replay, replay_again }
 import ./report
 import ./rules
 import ./sample { Sample }
@@ -58,6 +58,7 @@ pub type History {
   findings: List<Findings>,
   minutes: Timesheet,
 }
+  claim every batch in @batches { is_packed(batch, @setting) }
 
 pub data UnsupportedPeriod { earliest: Moment, as_of: Moment }
 

@@ -2,6 +2,7 @@
 // values and never skip work.
 
 import ./batch { no_stage, pause_code, resume_code }
+import ./model { Standing }
 
 internal data LeadClock {
   stage: u32,
@@ -20,6 +21,16 @@ internal data LeadClock {
 // No count is ahead of the calendar, so none can overflow.
 internal spec fn LeadClock.is_sound(self) -> Bool {
   @held + @paused <= @now and @visit_held <= @held
+}
+
+internal spec fn LeadClock.matches(self, plain: Standing) -> Bool {
+  @stage == plain.stage
+    and @now == plain.now
+    and @held == plain.held.size
+    and @paused == plain.paused
+    and @is_paused == plain.is_paused
+    and @pause_left == plain.pause_left
+    and @visit_held == plain.visit_held()
 }
 
 // Lets time pass, with no event.

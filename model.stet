@@ -1,13 +1,15 @@
 // The plain replay that the proofs hold the lanes to. It takes one lead, a working minute at a
 // time, and writes down each minute that a team held. It's never compiled.
 
-part proofs/model
+part proofs/model, proofs/readings, proofs/stints
 
-import ./batch { Event, no_stage }
+import ./batch { Event, no_stage, pause_code, resume_code }
 import ./calendar { time_never_goes_back }
 import ./clocks { ClockTables }
+import ./deadlines { Limits }
 import ./proofs/counting { place_of, source_of, start_of }
 import ./replay { Setting }
+import ./rules { max_stages, no_team }
 
 // An event's code, and the calendar's count of working minutes when it came.
 internal spec data Step { code: Int, minute: Int }
@@ -45,4 +47,80 @@ internal spec fn Lead.is_in_order(self) -> Bool {
   every n in 0..@steps.size {
     0 <= @steps[n].minute <= @step(n + 1).minute <= @tables.end_minute
   }
+}
+
+// `end` is the calendar's count of working minutes when this one ended.
+internal spec data HeldMinute { end: Int, stage: Int }
+
+// How a lead stands when `now` working minutes have ended.
+internal spec data Standing {
+  now: Int,
+  stage: Int = no_stage,
+  // Its size is the lead's overall clock.
+  held: List<HeldMinute> = [],
+  // How many of those came before this visit to the stage.
+  visit_start: Int = 0,
+  paused: Int = 0,
+  is_paused: Bool = false,
+  pause_left: Int = 0,
+}
+
+internal spec fn team_of(tables: ClockTables, stage: Int) -> Int {
+  if 0 <= stage < max_stages { tables.team[stage] } else { no_team }
+}
+
+internal spec fn Standing.held_by(self, tables: ClockTables, team: Int) -> Int {
+  @held.count(minute => team_of(tables, minute.stage) == team)
+}
+
+internal spec fn Standing.visit_held(self) -> Int { @held.size - @visit_start }
+
+internal spec fn Standing.is_excused(self) -> Bool { @is_paused and @pause_left > 0 }
+
+// One working minute passes.
+internal spec fn Standing.tick(self, is_open: Bool) -> Standing {
+  now = @now + 1
+  if not is_open { return Standing { ..self, now } }
+  if @is_excused() {
+    return Standing { ..self, now, paused: @paused + 1, pause_left: @pause_left - 1 }
+  }
+
+  Standing { ..self, now, held: @held + [HeldMinute { end: now, stage: @stage }] }
+}
+
+internal spec fn Standing.wait(self, minutes: Int, is_open: Bool) -> Standing {
+  if minutes <= 0 { self } else { @wait(minutes - 1, is_open).tick(is_open) }
+}
+
+internal spec fn Standing.apply(self, tables: ClockTables, code: Int) -> Standing {
+  if code == pause_code { return Standing { ..self, is_paused: true } }
+  if code == resume_code { return Standing { ..self, is_paused: false } }
+  if code == @stage or code < 0 or code > no_stage { return self }
+
+  // In `no_stage`, the lead is closed, so it doesn't matter whose pause rule it gets.
+  Standing {
+    ..self,
+    stage: code,
+    visit_start: @held.size,
+    is_paused: tables.starts_paused[code % max_stages] != 0,
+    pause_left: tables.max_pause[code % max_stages],
+  }
+}
+
+// How the lead stood when step `n` came, before that was applied.
+internal spec fn Lead.at(self, n: Int) -> Standing {
+  opaque
+
+  if n <= 0 { return Standing { now: @step(0).minute } }
+
+  moved = @at(n - 1).apply(@tables, @step(n - 1).code)
+  moved.wait(@step(n).minute - moved.now, team_of(@tables, moved.stage) != no_team)
+}
+
+// How it stood at `as_of`.
+internal spec fn Lead.end(self) -> Standing { @at(@steps.size) }
+
+// Its line of a Timesheet has each team's minutes, and then the paused ones.
+internal spec fn Lead.line(self, column: Int) -> Int {
+  if column == @tables.team_count { @end().paused } else { @end().held_by(@tables, column) }
 }

@@ -1,10 +1,13 @@
 // Takes a batch through the lanes. Each group goes through every step before the next is touched,
 // so that it stays in a core's nearest cache, and memory for the next can arrive meanwhile.
 
-import ./batch { Batch, Event, Group, Period, prefetch_events, trim_late }
+import ./batch {
+  Batch, Event, Group, Period, group_stays_packed, lane_count, prefetch_events, trim_late,
+}
 import ./rows { Rows, scratch_size }
 import ./calendar { Calendar, WorkingHours }
 import ./clocks { ClockTables, Trace }
+import ./model { Lead }
 import ./moves { Findings, MoveTables }
 import ./rules { Rules }
 import ./shortlist { Draft, Floors, Shortlist }
@@ -28,6 +31,23 @@ internal fn Setting.new(rules: Rules, hours: WorkingHours, period: Period) -> Se
   Setting { period, calendar, stage_count: rules.stages.size, clocks, moves: MoveTables.new(rules) }
 }
 
+// The plain replay of the lead at this position in a batch.
+internal spec fn plain_lead(batch: Batch, position: Int, setting: Setting) -> Lead {
+  Lead.of(batch.leads.get(position) else [], setting)
+}
+
+spec fn lanes_of(batch: Batch, group: Group, setting: Setting) -> List<Lead> {
+  count = min(lane_count, group.rows_in(batch.widths).first() else 0)
+  group.leads[..count].map(position => plain_lead(batch, position, setting))
+}
+
+// Every group of the batch has its leads' events.
+internal spec fn is_packed(batch: Batch, setting: Setting) -> Bool {
+  batch.start == setting.calendar.start
+    and batch.is_laid_out(batch.leads)
+    and every group in batch.groups { batch.has_packed(group, batch.leads, setting.period) }
+}
+
 internal data Replayed { batch: Batch, shortlist: Shortlist, findings: Findings }
 
 // `page` is the leads' part of the Timesheet. Returns none if an event is before the period, or
@@ -39,6 +59,8 @@ internal fn pack_and_replay(
   floors: Floors,
   edit page: [u32],
 ) -> Replayed? {
+  claim if result is some(replayed) { is_packed(replayed.batch, setting) }
+
   trimmed = List.filled_by(leads.size, i => {
     if leads.get(i + 16) is some(upcoming) { prefetch_events(upcoming) }
     trim_late(leads[i], setting.stage_count, setting.period.as_of)
@@ -47,7 +69,17 @@ internal fn pack_and_replay(
   var batch = Batch.lay_out(trimmed, first_lead, setting.calendar.start)
   var work = Workspace.new(batch), findings = Findings {}
   for position in 0..batch.groups.size {
+    invariant every i in 0..position {
+      batch.has_packed(batch.groups[i], batch.leads, setting.period)
+    }
+
+    spec before = batch
     if not batch.pack_group(position, trimmed, setting.stage_count, setting.period) { return none }
+    prove every i in 0..position {
+      batch.has_packed(batch.groups[i], batch.leads, setting.period)
+    } by {
+      group_stays_packed(before, batch, batch.groups[i], setting.period)
+    }
 
     group = batch.groups[position]
     work.run_clocks(batch, group, setting, floors)
@@ -68,6 +100,8 @@ internal fn pack_and_replay(
 
 // Runs a packed batch's clocks again, for a shortlist with other floors.
 internal fn replay_again(batch: Batch, setting: Setting, floors: Floors) -> Shortlist {
+  proved require is_packed(batch, setting)
+
   var work = Workspace.new(batch)
   for group in batch.groups { work.run_clocks(batch, group, setting, floors) }
   (take work.draft).finish(batch, floors)
@@ -87,7 +121,16 @@ inline fn Workspace.run_clocks(
   setting: Setting,
   floors: Floors,
 ) {
+  spec leads = lanes_of(batch, group, setting)
+  proved require batch.start == setting.calendar.start
+  proved require batch.has_packed(group, batch.leads, setting.period)
+  claim every k, lead in leads { @trace.has_minutes(k, lead) }
+
   @rows.unpack(batch, group, setting.calendar)
-  @trace.run_clocks(batch.widths_of(group), @rows, setting.clocks, floors.limits)
+  prove every k, lead in leads { @rows.has_lead(group.rows_in(batch.widths), k, lead) } by {
+    rows.lane_has_its_lead(@rows, batch, group, batch.leads, setting, k)
+  }
+
+  @trace.run_clocks(batch.widths_of(group), @rows, setting.clocks, floors.limits, proof_only(leads))
   @draft.add(batch, group, @trace)
 }

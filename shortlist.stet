@@ -13,9 +13,18 @@ import ./deadlines { Limits, unlimited }
 import ./rules { StageId, TeamId, max_stages }
 
 // Floors, and the scales that a shortlist with them is sorted by.
-internal data Floors { limits: Limits, by_stage: Scale, by_team: Scale, by_handoff: Scale }
+internal type Floors {
+  internal readonly limits: Limits,
+  internal readonly by_stage: Scale,
+  internal readonly by_team: Scale,
+  internal readonly by_handoff: Scale,
+}
+  claim @limits.allow_a_minute()
 
 internal fn Floors.new(limits: Limits, tables: ClockTables) -> Floors {
+  require limits.overall >= 1 and limits.visit.all(floor => floor >= 1)
+  claim result.limits == limits
+
   visits =
     List.filled_by(max_stages, i => if tables.is_open(i) { limits.visit[i] } else { unlimited })
   Floors {
@@ -101,18 +110,18 @@ internal simd fn Draft.add(edit self, batch: Batch, group: Group, trace: Trace) 
 
   var places = [u32(0); lane_count], end = u32(@stints.held.size)
   each_lane_where(
-    k => trace.stint_count[k] > 0,
+    k => trace.overall.stint_count[k] > 0,
     k => {
       lead = LongLead {
         held: trace.total_held[k],
         first_stint: end,
         lead: group.leads[k],
-        last_team: TeamId(u8(trace.last_team[k])),
+        last_team: TeamId(u8(trace.overall.last_team[k])),
       }
 
-      @leads.push(DraftLead { lead, last_handoff: trace.last_handoff[k] })
+      @leads.push(DraftLead { lead, last_handoff: trace.overall.last_handoff[k] })
       places[k] = end
-      end += trace.stint_count[k]
+      end += trace.overall.stint_count[k]
     },
   )
 

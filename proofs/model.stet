@@ -61,3 +61,98 @@ internal proof fn late_events_are_ignored(events: [Event], size: Int, setting: S
   counting.last_keys_stay_last(keys, size, late)
   prove Lead.of(events[..size], setting).steps == Lead.of(events, setting).steps
 }
+
+// A wait's excused minutes come first, and the rest are held without a break.
+internal spec fn Standing.comes_of_waiting(
+  self,
+  before: Standing,
+  minutes: Int,
+  is_open: Bool,
+) -> Bool {
+  open = if is_open { minutes } else { 0 }
+  excused = if before.is_paused { min(open, before.pause_left) } else { 0 }
+  minutes >= 0
+    and excused >= 0
+    and @now == before.now + minutes
+    and @stage == before.stage
+    and @visit_start == before.visit_start
+    and @is_paused == before.is_paused
+    and @paused == before.paused + excused
+    and @pause_left == before.pause_left - excused
+    and @held.size == before.held.size + open - excused
+    and (every i in 0..before.held.size { @held[i] == before.held[i] })
+    and every i in before.held.size..@held.size {
+      @held[i].stage == @stage and @held[i].end == @now - (@held.size - 1 - i)
+    }
+}
+
+proof fn wait_at_once(before: Standing, minutes: Int, is_open: Bool) {
+  require minutes >= 0 and before.pause_left >= 0
+  claim before.wait(minutes, is_open).comes_of_waiting(before, minutes, is_open)
+
+  if minutes > 0 { wait_at_once(before, minutes - 1, is_open) }
+}
+
+// What a step and the wait after it do, without going a minute at a time.
+internal proof fn step_at_once(lead: Lead, n: Int) {
+  require lead.is_in_order() and n >= 0
+
+  spec before = lead.at(n).apply(lead.tables, lead.step(n).code)
+  spec after = lead.at(n + 1)
+  claim lead.is_sound_at(n) and lead.is_sound_at(n + 1)
+  claim after.comes_of_waiting(
+    before,
+    after.now - before.now,
+    team_of(lead.tables, before.stage) != no_team,
+  )
+
+  if n > 0 { step_at_once(lead, n - 1) }
+  prove lead.is_sound_at(n)
+  wait_at_once(
+    before,
+    lead.step(n + 1).minute - before.now,
+    team_of(lead.tables, before.stage) != no_team,
+  )
+}
+
+internal spec fn Lead.is_sound_at(self, n: Int) -> Bool {
+  at = @at(n)
+  at.now == @step(n).minute
+    and at.held.size + at.paused <= at.now
+    and at.paused >= 0
+    and at.pause_left >= 0
+    and 0 <= at.stage <= no_stage
+    and 0 <= at.visit_start <= at.held.size
+    and (team_of(@tables, at.stage) != no_team or at.visit_held() == 0)
+}
+
+internal proof fn nothing_follows_the_end(lead: Lead, n: Int) {
+  require lead.is_in_order() and n >= lead.steps.size
+  claim lead.at(n).held == lead.end().held and lead.at(n).paused == lead.end().paused
+  claim n == lead.steps.size or lead.at(n).stage == no_stage
+
+  if n > lead.steps.size {
+    nothing_follows_the_end(lead, n - 1)
+    step_at_once(lead, n - 1)
+  }
+}
+
+internal proof fn step_goes_to_its_team(lead: Lead, n: Int, team: Int) {
+  require lead.is_in_order() and n >= 0
+
+  spec before = lead.at(n)
+  spec after = lead.at(n + 1)
+  claim after.held_by(lead.tables, team) - before.held_by(lead.tables, team)
+    == if team_of(lead.tables, after.stage) == team {
+      after.held.size - before.held.size
+    } else {
+      0
+    }
+
+  step_at_once(lead, n)
+  spec gained = after.held[before.held.size..]
+  prove after.held == before.held + gained
+  prove every minute in gained { minute.stage == after.stage }
+  prove gained.count(minute => team_of(lead.tables, minute.stage) == team)
+    == if team_of(lead.tables, after.stage) == team { gained.size } else { 0 }
+}

@@ -84,6 +84,16 @@ internal spec fn Batch.has_packed(self, group: Group, leads: [[Event]], period: 
   }
 }
 
+internal proof fn group_stays_packed(before: Batch, after: Batch, group: Group, period: Period) {
+  require before.has_packed(group, before.leads, period)
+  require after.widths == before.widths and after.start == before.start
+  require every slot in 0..min(before.words.size, group.first_slot + group.slot_count) {
+    slot < after.words.size and after.words[slot] == before.words[slot]
+  }
+
+  claim after.has_packed(group, before.leads, period)
+}
+
 // In `repack_short`, the number of smaller keys is an event's place.
 proof fn place_by_smaller_keys(times: [Int], i: Int, smaller: u16) {
   require 0 <= i < times.size <= lane_count
