@@ -111,7 +111,9 @@ internal inline fn Batch.widths_of(self, group: Group) -> [u8] {
 // Drops the last events if they're after `as_of`, so that they take no slots. One that enters an
 // unknown stage stays, to be refused.
 internal inline fn trim_late(events: [Event], stage_count: Size, as_of: Moment) -> [Event] {
-  claim result.is_prefix_of(events) and every i in result.size..events.size { events[i].at > as_of }
+  claim result.is_prefix_of(events) and every i in result.size..events.size {
+    events[i].at > as_of and not events[i].is_unknown(stage_count)
+  }
 
   var size = events.size
   while size > 0 and events[size - 1].at > as_of and not events[size - 1].is_unknown(stage_count) {
@@ -274,6 +276,9 @@ internal simd fn Batch.pack_group(
   proved require period.fits(@start.micros()) and position < @groups.size
   proved require @groups[position].fits(@groups[position].rows_in(@widths), leads)
   claim if result { @has_packed(@groups[position], leads, period) }
+  claim result == every lane in 0..Int(@groups[position].rows_in(@widths)[0]) {
+    can_pack(leads[@groups[position].leads[lane]], stage_count, period)
+  }
 
   // The earlier groups are left alone.
   claim every slot in 0..min(old @words.size, @groups[position].first_slot) {
@@ -292,6 +297,12 @@ internal simd fn Batch.pack_group(
   proof zero_has_no_bits()
   for lane, lead in group.leads[..widths[0]] {
     invariant every k in lane..64 { not has_bit(out_of_order, k) }
+    invariant are_all_known(codes_seen, stage_count)
+      == every k in 0..lane { are_known(leads[group.leads[k]], stage_count) }
+    invariant every k in 0..lane {
+      has_bit(out_of_order, k) or period.starts_by(leads[group.leads[k]])
+    }
+
     invariant every k in 0..lane {
       has_bit(out_of_order, k) or is_column(words, k, widths, leads[group.leads[k]], start, period)
     }
@@ -308,6 +319,10 @@ internal simd fn Batch.pack_group(
 
   while out_of_order != 0 {
     invariant every k in Int(widths[0])..64 { not has_bit(out_of_order, k) }
+    invariant every k in 0..Int(widths[0]) {
+      has_bit(out_of_order, k) or period.starts_by(leads[group.leads[k]])
+    }
+
     invariant every k in 0..Int(widths[0]) {
       has_bit(out_of_order, k) or is_column(words, k, widths, leads[group.leads[k]], start, period)
     }
@@ -326,7 +341,14 @@ internal simd fn Batch.pack_group(
     proof columns_stay(before, words, group, widths, leads, lane, start, period)
   }
 
-  codes_seen % (1 << max_stages) < 1 << stage_count
+  are_all_known(codes_seen, stage_count)
+}
+
+// `codes` has a bit for each code.
+inline fn are_all_known(codes: u32, stage_count: Size) -> Bool {
+  require stage_count <= max_stages
+
+  codes % (1 << max_stages) < 1 << stage_count
 }
 
 // Writes a lead's events as they come, and says whether they were in order and inside the period.
@@ -342,6 +364,11 @@ inline fn pack_in_order(
   proved require period.fits(start) and has_rows(widths, lane, events.size)
   claim if result { is_column(words, lane, widths, events, start, period) }
   claim keeps_other_lanes(old words, words, widths, lane)
+  claim if result { period.starts_by(events) }
+  claim every count in 0..=max_stages {
+    are_all_known(codes_seen, count)
+      == (are_all_known(old codes_seen, count) and are_known(events, count))
+  }
 
   // As a u64, a time before the start is later than any other, so that's caught too.
   steps = widths[..events.size]
@@ -354,6 +381,11 @@ inline fn pack_in_order(
     invariant steps_back > 0 or every j in 0..row {
       period.first.micros() - start <= times[j] <= previous
         and every i in 0..j { times[i] <= times[j] }
+    }
+
+    invariant every count in 0..=max_stages {
+      are_all_known(codes_seen, count)
+        == (are_all_known(old codes_seen, count) and are_known(events[..row], count))
     }
 
     invariant every i in 0..row {
@@ -398,6 +430,7 @@ inline fn repack_short(
   proved require period.fits(start) and has_rows(widths, lane, events.size)
   claim if result { is_column(words, lane, widths, events, start, period) }
   claim keeps_other_lanes(old words, words, widths, lane)
+  claim result == period.starts_by(events)
 
   spec times = period.keys(events)
   var keys = [Int.max_value(); lane_count], order = [0; lane_count]
@@ -439,6 +472,7 @@ fn repack_long(
   proved require period.fits(start) and has_rows(widths, lane, events.size)
   claim if result { is_column(words, lane, widths, events, start, period) }
   claim keeps_other_lanes(old words, words, widths, lane)
+  claim result == period.starts_by(events)
 
   sorted = events.sorted_by(event => min(event.at.micros(), period.as_of.micros() + 1))
   proof counting.is_the_stable_sort(

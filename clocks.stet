@@ -9,6 +9,7 @@ import ./deadlines { Limits, unlimited }
 import ./lead_clock { LeadClock, is_move }
 import ./model { Lead, team_of }
 import ./rules { ResolvedStage, Rules, StageId, TeamCount, TeamId, max_stages, no_team }
+import ./timesheet { start_of_line }
 
 internal data ClockTables {
   team_count: TeamCount,
@@ -16,6 +17,17 @@ internal data ClockTables {
   team: [u8; max_stages] = [no_team; max_stages],
   starts_paused: [u32; max_stages] = [0; max_stages],
   max_pause: [u32; max_stages] = [0; max_stages],
+}
+
+internal spec fn ClockTables.is_sound(self) -> Bool {
+  every stage in 0..max_stages { @team[stage] < @team_count or @team[stage] == no_team }
+}
+
+// Each stage has the team and the pause rule that the rules give it, and no other is open.
+internal spec fn ClockTables.follow(self, rules: Rules) -> Bool {
+  @team_count == rules.team_names.size
+    and (every i, stage in rules.stages { @has_stage(i, stage) })
+    and every i in rules.stages.size..max_stages { @team[i] == no_team }
 }
 
 spec fn ClockTables.has_stage(self, i: Int, stage: ResolvedStage) -> Bool {
@@ -26,11 +38,7 @@ spec fn ClockTables.has_stage(self, i: Int, stage: ResolvedStage) -> Bool {
 }
 
 internal fn ClockTables.new(rules: Rules, end_minute: u32) -> ClockTables {
-  claim result.team_count == rules.team_names.size and result.end_minute == end_minute
-
-  // Each stage has the team and the pause rule that the rules give it, and no other is open.
-  claim every i, stage in rules.stages { result.has_stage(i, stage) }
-  claim every i in rules.stages.size..max_stages { result.team[i] == no_team }
+  claim result.follow(rules) and result.end_minute == end_minute and result.is_sound()
 
   var tables = ClockTables { team_count: rules.team_names.size, end_minute }
   for i, stage in rules.stages {
@@ -417,10 +425,33 @@ inline fn Trace.store(
 // `page` is the batch's part of the Timesheet.
 internal fn Trace.write_lines(self, edit page: [u32], leads: [u16], team_count: TeamCount) {
   require leads.size <= lane_count
-
-  line_size = team_count + 1
-  for k, lead in leads {
-    edit line = page[lead * line_size..lead * line_size + line_size]
-    for column in 0..line_size { line[column] = @minutes[column][k] }
+  proved require every j in 0..leads.size {
+    every i in 0..j { leads[i] != leads[j] }
   }
+
+  claim every k, lead in leads { @is_line(page, lead, k, team_count) }
+  claim every other: u16 {
+    leads.has(other) or keeps_line(old page, page, other, team_count)
+  }
+
+  for k, lead in leads {
+    invariant every i in 0..k { @is_line(page, leads[i], i, team_count) }
+    invariant every other: u16 {
+      leads.has(other) or keeps_line(old page, page, other, team_count)
+    }
+
+    @write_line(edit page, lead, k, team_count)
+  }
+}
+
+inline fn Trace.write_line(self, edit page: [u32], lead: u16, k: Lane16, team_count: TeamCount) {
+  claim @is_line(page, lead, k, team_count)
+  claim every other: u16 {
+    other == lead or keeps_line(old page, page, other, team_count)
+  }
+
+  start = lead * (team_count + 1)
+  prove start == start_of_line(lead, team_count)
+  edit line = page[start..start + team_count + 1]
+  for column in 0..team_count + 1 { line[column] = @minutes[column][k] }
 }

@@ -3,18 +3,23 @@
 
 pub module
 
+part proofs/history
+
 import parallel
 import ./batch { Batch, Period, check_events, join_batches }
 import ./calendar { can_cover }
 import ./comparison { compare_shortlists, join_comparisons }
 import ./deadlines { Limits }
+import ./model { Lead }
 import ./moves { Finding, Findings }
-import ./replay { Replayed, Setting, is_packed, pack_and_replay, replay_again }
+import ./replay {
+  Replayed, Setting, is_counted, is_packed, pack_and_replay, plain_lead, replay_again,
+}
 import ./report
 import ./rules
 import ./sample { Sample }
 import ./shortlist { Floors, Shortlist }
-import ./timesheet
+import ./timesheet { has_line, has_line_at, start_of_line }
 
 pub type Rules = rules.Rules
 pub type RulesError = rules.RulesError
@@ -57,8 +62,22 @@ pub type History {
   shortlists: List<Shortlist>,
   findings: List<Findings>,
   minutes: Timesheet,
+  // The plain replay of each lead.
+  plain: ProofOnly<List<Lead>>,
 }
+  // Each lead's minutes are the plain replay's.
+  claim every i, lead in @plain { lead.is_in_order() and @minutes.has_lead(i, lead) }
+  claim every batch in @batches { has_leads_of(batch, @plain, @setting) }
   claim every batch in @batches { is_packed(batch, @setting) }
+
+// The history's plain replays are of these events, under these rules.
+pub spec fn History.is_of(self, rules: Rules, leads: [List<Event>], as_of: Moment) -> Bool {
+  identical(@rules, rules)
+    and @setting.clocks.follow(rules)
+    and @setting.period.as_of == as_of
+    and @plain.size == leads.size
+    and every i, events in leads { identical(@plain[i], Lead.of(events, @setting)) }
+}
 
 pub data UnsupportedPeriod { earliest: Moment, as_of: Moment }
 
@@ -76,6 +95,8 @@ pub fn History.new(
   leads: [List<Event>],
   as_of: Moment,
 ) -> History fails UnknownStage | UnsupportedPeriod {
+  claim if succeeds { result.is_of(rules, leads, as_of) }
+
   // The calendar has to start by the earliest event. Guessing when that is saves a pass over them.
   picked = Sample.of(leads)
   if picked.guess_period(as_of) is some(period) {
@@ -96,43 +117,110 @@ fn build(
   picked: Sample,
   period: Period,
 ) -> History? {
+  claim if result is some(history) { history.is_of(rules, leads, period.as_of) }
+
   setting = Setting.new(rules, hours, period)
   floors = try picked.choose_floors(setting)
 
-  size = picked.batch_size
   team_count = setting.clocks.team_count
   var lines = List.filled(leads.size * (team_count + 1), u32(0))
-  pages = List.filled_by(leads.size.ceil_div(size) + 1, i => {
-    min(i * size, leads.size) * (team_count + 1)
-  })
+  attempts = replay_batches(leads, picked.batch_size, setting, floors, edit lines)
+  spec plain = leads.map(events => Lead.of(events, setting))
+  spec tried = attempts
 
-  attempts = parallel.map_parts(edit lines, pages, (i, edit page) => {
-    pack_and_replay(leads.chunk_up_to(i, size), i * size, setting, floors, edit page)
-  })
+  var batches = List<Batch>(), shortlists = List<Shortlist>(), findings = List<Findings>()
+  for i, attempt in take attempts {
+    invariant every earlier in 0..i { tried[earlier] is not none }
+    invariant every batch in batches {
+      is_packed(batch, setting) and has_leads_of(batch, plain, setting)
+    }
+
+    replayed = try take attempt
+    batches.push(take replayed.batch)
+    shortlists.push(take replayed.shortlist)
+    findings.push(take replayed.findings)
+  }
 
   minutes = Timesheet { team_count, lines: Frozen.of(lines) }
-  var history = History {
+  History {
     rules,
     setting,
     floors,
-    batches: [],
-    shortlists: [],
-    findings: [],
+    batches,
+    shortlists,
+    findings,
     minutes,
+    plain: proof_only(plain),
+  }
+}
+
+// Replays batches of this size on all cores. Each writes its own page of the lines.
+fn replay_batches(
+  leads: [List<Event>],
+  size: Size,
+  setting: Setting,
+  floors: Floors,
+  edit lines: [u32],
+) -> List<Replayed?> {
+  spec plain = leads.map(events => Lead.of(events, setting))
+  proved require lines.size == start_of_line(leads.size, setting.clocks.team_count)
+  proved require every minutes in lines { minutes == 0 }
+  claim every attempt in result {
+    if attempt is some(replayed) {
+      is_packed(replayed.batch, setting) and has_leads_of(replayed.batch, plain, setting)
+    }
   }
 
-  for attempt in take attempts {
-    Replayed { batch, shortlist, findings } = try take attempt
-    history.batches.push(batch)
-    history.shortlists.push(shortlist)
-    history.findings.push(findings)
+  claim if every attempt in result { attempt is not none } { has_lines(lines, plain, leads.size) }
+
+  team_count = setting.clocks.team_count
+  firsts = List.filled_by(leads.size.ceil_div(size) + 1, i => min(i * size, leads.size))
+  pages = firsts.map(first => first * (team_count + 1))
+  prove firsts[0] == 0 and firsts[firsts.size - 1] == leads.size
+  prove every i in 0..pages.size {
+    0 <= firsts[i] <= leads.size and pages[i] == start_of_line(firsts[i], team_count)
   }
 
-  history
+  attempts = parallel.map_parts(edit lines, pages, (i, edit page) => {
+    invariant every at in pages[i]..lines.size { lines[at] == 0 }
+    invariant if every lead in 0..firsts[i] { setting.accepts(leads[lead]) } {
+      has_lines(lines, plain, firsts[i])
+    }
+
+    attempt =
+      pack_and_replay(leads[firsts[i]..firsts[i + 1]], firsts[i], setting, floors, edit page)
+    prove every lead in firsts[i]..firsts[i + 1] {
+      if attempt is not none {
+        plain[lead].is_in_order()
+          and has_line_at(page, start_of_line(lead, team_count) - pages[i], plain[lead])
+      }
+    } by {
+      prove start_of_line(lead, team_count) - pages[i]
+        == start_of_line(lead - firsts[i], team_count)
+      prove leads[firsts[i]..firsts[i + 1]][lead - firsts[i]] == leads[lead]
+    }
+
+    attempt
+  })
+
+  prove every i, attempt in attempts {
+    attempt is none or every events in leads[firsts[i]..firsts[i + 1]] { setting.accepts(events) }
+  }
+
+  prove every i in 0..firsts.size {
+    if every attempt in attempts { attempt is not none } {
+      every lead in 0..firsts[i] { setting.accepts(leads[lead]) }
+    }
+  }
+
+  attempts
 }
 
 // Replays every lead against these deadlines. Without any, the report has everything but misses.
 pub fn History.replay(self, deadlines: Deadlines = Deadlines {}) -> Report fails DeadlinesError {
+  // Deadlines never change who held a lead, or for how long.
+  claim if succeeds { identical(result.minutes, @minutes) }
+
   // The misses are what these deadlines add to having none.
   comparison = @compare_limits(Limits {}, deadlines.resolve(@rules))
   Report {

@@ -1,7 +1,7 @@
 // The plain replay that the proofs hold the lanes to. It takes one lead, a working minute at a
 // time, and writes down each minute that a team held. It's never compiled.
 
-part proofs/model, proofs/readings, proofs/stints
+part laws, proofs/model, proofs/readings, proofs/stints
 
 import ./batch { Event, no_stage, pause_code, resume_code }
 import ./calendar { time_never_goes_back }
@@ -71,6 +71,15 @@ internal spec fn team_of(tables: ClockTables, stage: Int) -> Int {
 
 internal spec fn Standing.held_by(self, tables: ClockTables, team: Int) -> Int {
   @held.count(minute => team_of(tables, minute.stage) == team)
+}
+
+// Adds up the minutes of the first `count` teams.
+internal spec fn Standing.held_by_teams(self, tables: ClockTables, count: Int) -> Int {
+  if count <= 0 {
+    0
+  } else {
+    @held_by_teams(tables, count - 1) + @held_by(tables, count - 1)
+  }
 }
 
 internal spec fn Standing.visit_held(self) -> Int { @held.size - @visit_start }

@@ -2,7 +2,8 @@
 // so that it stays in a core's nearest cache, and memory for the next can arrive meanwhile.
 
 import ./batch {
-  Batch, Event, Group, Period, group_stays_packed, lane_count, prefetch_events, trim_late,
+  Batch, Event, Group, Period, all_groups_are_all_leads, can_pack, group_stays_packed, lane_count,
+  next_group_is_new, prefetch_events, trim_late,
 }
 import ./rows { Rows, scratch_size }
 import ./calendar { Calendar, WorkingHours }
@@ -11,6 +12,7 @@ import ./model { Lead }
 import ./moves { Findings, MoveTables }
 import ./rules { Rules }
 import ./shortlist { Draft, Floors, Shortlist }
+import ./timesheet { has_line, start_of_line }
 
 // What all of a history's batches are replayed by.
 internal type Setting {
@@ -24,11 +26,18 @@ internal type Setting {
   claim @period.fits(@calendar.start.micros())
     and @calendar.covers(@calendar.minute_of(@period.as_of))
   claim @clocks.end_minute == @calendar.worked_by(@calendar.minute_of(@period.as_of))
+  claim @clocks.is_sound()
 
 internal fn Setting.new(rules: Rules, hours: WorkingHours, period: Period) -> Setting {
+  claim result.period == period and result.clocks.follow(rules)
+
   calendar = Calendar.new(hours, period.first, period.as_of)
   clocks = ClockTables.new(rules, calendar.minutes_at(period.as_of))
   Setting { period, calendar, stage_count: rules.stages.size, clocks, moves: MoveTables.new(rules) }
+}
+
+internal spec fn Setting.accepts(self, events: [Event]) -> Bool {
+  can_pack(events, @stage_count, @period)
 }
 
 // The plain replay of the lead at this position in a batch.
@@ -48,6 +57,11 @@ internal spec fn is_packed(batch: Batch, setting: Setting) -> Bool {
     and every group in batch.groups { batch.has_packed(group, batch.leads, setting.period) }
 }
 
+internal spec fn is_counted(page: [u32], batch: Batch, position: Int, setting: Setting) -> Bool {
+  lead = plain_lead(batch, position, setting)
+  lead.is_in_order() and has_line(page, position, lead)
+}
+
 internal data Replayed { batch: Batch, shortlist: Shortlist, findings: Findings }
 
 // `page` is the leads' part of the Timesheet. Returns none if an event is before the period, or
@@ -59,18 +73,46 @@ internal fn pack_and_replay(
   floors: Floors,
   edit page: [u32],
 ) -> Replayed? {
+  proved require page.size == start_of_line(leads.size, setting.clocks.team_count)
+  proved require every minutes in page { minutes == 0 }
+  claim (result is not none) == every events in leads { setting.accepts(events) }
   claim if result is some(replayed) { is_packed(replayed.batch, setting) }
+  claim if result is some(replayed) {
+    replayed.batch.first_lead == first_lead
+      and replayed.batch.lead_count == leads.size
+      and every i, events in leads {
+        identical(plain_lead(replayed.batch, i, setting), Lead.of(events, setting))
+          and is_counted(page, replayed.batch, i, setting)
+      }
+  }
 
   trimmed = List.filled_by(leads.size, i => {
     if leads.get(i + 16) is some(upcoming) { prefetch_events(upcoming) }
     trim_late(leads[i], setting.stage_count, setting.period.as_of)
   })
 
+  prove every i, events in leads { setting.accepts(trimmed[i]) == setting.accepts(events) }
   var batch = Batch.lay_out(trimmed, first_lead, setting.calendar.start)
+  prove every i, events in leads {
+    identical(plain_lead(batch, i, setting), Lead.of(events, setting))
+  } by {
+    prove trimmed[i] == events[..trimmed[i].size]
+    model.late_events_are_ignored(events, trimmed[i].size, setting)
+  }
+
+  proof all_groups_are_all_leads(batch)
   var work = Workspace.new(batch), findings = Findings {}
   for position in 0..batch.groups.size {
     invariant every i in 0..position {
       batch.has_packed(batch.groups[i], batch.leads, setting.period)
+    }
+
+    invariant every i in 0..leads.size {
+      not batch.is_done(i, position) or setting.accepts(leads[i])
+    }
+
+    invariant every i in 0..leads.size {
+      not batch.is_done(i, position) or is_counted(page, batch, i, setting)
     }
 
     spec before = batch
@@ -88,9 +130,15 @@ internal fn pack_and_replay(
       group.leads[..batch.widths[group.first_row]],
       setting.clocks.team_count,
     )
+    proof next_group_is_new(batch, position)
+    prove every i in 0..leads.size {
+      not batch.is_done(i, position + 1) or is_counted(page, batch, i, setting)
+    }
+
     findings.check_moves(batch, group, work.rows, setting.moves)
   }
 
+  proof all_groups_are_all_leads(batch)
   Replayed {
     shortlist: (take work.draft).finish(batch, floors),
     findings: findings.sorted(leads.size),
@@ -124,7 +172,7 @@ inline fn Workspace.run_clocks(
   spec leads = lanes_of(batch, group, setting)
   proved require batch.start == setting.calendar.start
   proved require batch.has_packed(group, batch.leads, setting.period)
-  claim every k, lead in leads { @trace.has_minutes(k, lead) }
+  claim every k, lead in leads { lead.is_in_order() and @trace.has_minutes(k, lead) }
 
   @rows.unpack(batch, group, setting.calendar)
   prove every k, lead in leads { @rows.has_lead(group.rows_in(batch.widths), k, lead) } by {

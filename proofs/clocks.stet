@@ -88,3 +88,25 @@ internal spec fn OverallNotes.follow(self, k: Int, lead: Lead, n: Int, floors: L
 internal spec fn Trace.has_overall(self, k: Int, lead: Lead, last: Int, floors: Limits) -> Bool {
   @overall.follow(k, lead, last, floors) and @total_held[k] == lead.end().held.size
 }
+
+internal spec fn Trace.is_line(
+  self,
+  page: [u32],
+  position: Int,
+  k: Int,
+  team_count: TeamCount,
+) -> Bool {
+  0 <= k < lane_count and every column in 0..=team_count {
+    page.get(start_of_line(position, team_count) + column) == @minutes[column][k]
+  }
+}
+
+internal spec fn keeps_line(
+  before: [u32],
+  after: [u32],
+  position: Int,
+  team_count: TeamCount,
+) -> Bool {
+  start = start_of_line(position, team_count)
+  every column in 0..=team_count { after.get(start + column) == before.get(start + column) }
+}

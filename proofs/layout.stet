@@ -99,6 +99,39 @@ internal spec fn Batch.is_laid_out(self, leads: [[Event]]) -> Bool {
     }
 }
 
+// The lead has no events, or it's in one of the first `group_count` groups.
+internal spec fn Batch.is_done(self, lead: Int, group_count: Int) -> Bool {
+  (@order.find_where(each => each == lead) else -1) < group_count * lane_count
+}
+
+internal proof fn next_group_is_new(batch: Batch, position: Int) {
+  require batch.is_laid_out(batch.leads) and 0 <= position < batch.groups.size
+
+  spec group = batch.groups[position]
+  spec count = Int(group.rows_in(batch.widths)[0])
+  claim every j in 0..count {
+    every i in 0..j { group.leads[i] != group.leads[j] }
+  }
+
+  claim every k in 0..count {
+    not batch.is_done(group.leads[k], position) and batch.is_done(group.leads[k], position + 1)
+  }
+
+  claim every lead in 0..batch.lead_count {
+    batch.is_done(lead, position + 1) == batch.is_done(lead, position)
+      or any k in 0..count { group.leads[k] == lead }
+  } by {
+    spec k = (batch.order.find_where(each => each == lead) else -1) - position * lane_count
+    prove not (0 <= k < count) or group.leads[k] == lead
+  }
+}
+
+internal proof fn all_groups_are_all_leads(batch: Batch) {
+  require batch.is_laid_out(batch.leads)
+  claim every lead, events in batch.leads { batch.is_done(lead, 0) == events.is_empty() }
+  claim every lead in 0..batch.lead_count { batch.is_done(lead, batch.groups.size) }
+}
+
 // `counted` is the counting sort's order, and `order` has its long leads sorted too.
 proof fn sorted_by_size(leads: [[Event]], keys: [Int], counted: [u16], order: [u16]) {
   spec long_count = start_of(keys, -62)

@@ -156,3 +156,23 @@ internal proof fn step_goes_to_its_team(lead: Lead, n: Int, team: Int) {
   prove gained.count(minute => team_of(lead.tables, minute.stage) == team)
     == if team_of(lead.tables, after.stage) == team { gained.size } else { 0 }
 }
+
+proof fn step_goes_to_one_team(lead: Lead, n: Int, count: Int) {
+  require lead.is_in_order() and n >= 0 and count >= 0
+
+  spec before = lead.at(n)
+  spec after = lead.at(n + 1)
+  claim after.held_by_teams(lead.tables, count) - before.held_by_teams(lead.tables, count)
+    == if team_of(lead.tables, after.stage) < count {
+      after.held.size - before.held.size
+    } else {
+      0
+    }
+
+  decreases count
+
+  if count > 0 {
+    step_goes_to_one_team(lead, n, count - 1)
+    step_goes_to_its_team(lead, n, count - 1)
+  }
+}

@@ -7,6 +7,21 @@ internal spec fn Period.fits(self, start: Int) -> Bool {
   start <= @first.micros() <= @as_of.micros() < start + (1 << 58)
 }
 
+spec fn Period.starts_by(self, events: [Event]) -> Bool {
+  every event in events { @first <= event.at }
+}
+
+spec fn are_known(events: [Event], stage_count: Size) -> Bool {
+  every event in events {
+    not (event.action is :enter(stage) and Int(stage) >= stage_count)
+  }
+}
+
+// No event is before the period, or enters an unknown stage.
+internal spec fn can_pack(events: [Event], stage_count: Size, period: Period) -> Bool {
+  period.starts_by(events) and are_known(events, stage_count)
+}
+
 // Events are replayed in order of these keys. Those after `as_of` all tie.
 internal spec fn Period.keys(self, events: [Event]) -> [Int] {
   events.map(event => min(event.at.micros(), @as_of.micros() + 1))

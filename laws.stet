@@ -1,0 +1,74 @@
+// The spec's rules, as laws of the plain replay. They're worded from a lead's events alone, in case
+// the replay shares a mistake with the lanes that are proved to match it.
+
+part of model
+
+// The last stage that the lead entered before step `n`.
+internal spec fn Lead.stage_before(self, n: Int) -> Int {
+  if n <= 0 { return no_stage }
+  if 0 <= @step(n - 1).code <= no_stage { @step(n - 1).code } else { @stage_before(n - 1) }
+}
+
+// The working minutes before step `n` that the lead spent in stages with a team.
+internal spec fn Lead.open_minutes(self, n: Int) -> Int {
+  if n <= 0 { return 0 }
+
+  is_open = team_of(@tables, @stage_before(n)) != no_team
+  @open_minutes(n - 1) + if is_open { max(0, @step(n).minute - @step(n - 1).minute) } else { 0 }
+}
+
+// Every working minute of an open lead is either held or paused, and no other is.
+internal proof fn no_minute_is_lost(lead: Lead, n: Int) {
+  require lead.is_in_order() and n >= 0
+  claim lead.at(n).stage == lead.stage_before(n)
+  claim lead.at(n).held.size + lead.at(n).paused == lead.open_minutes(n)
+
+  if n > 0 {
+    no_minute_is_lost(lead, n - 1)
+    step_at_once(lead, n - 1)
+  }
+}
+
+internal proof fn each_held_minute_has_one_team(lead: Lead, n: Int) {
+  require lead.is_in_order() and lead.tables.is_sound() and n >= 0
+  claim lead.at(n).held_by_teams(lead.tables, lead.tables.team_count) == lead.at(n).held.size
+
+  spec tables = lead.tables
+  if n == 0 {
+    prove every count in 0..=tables.team_count { lead.at(0).held_by_teams(tables, count) == 0 }
+  } else {
+    each_held_minute_has_one_team(lead, n - 1)
+    step_at_once(lead, n - 1)
+    step_goes_to_one_team(lead, n - 1, tables.team_count)
+  }
+}
+
+// No later event or time resets the overall clock, or changes when one of its minutes ended or
+// where the lead was then. So none changes a deadline's due minute, or who's charged.
+internal proof fn the_past_is_kept(lead: Lead, n: Int, later: Int) {
+  require lead.is_in_order() and 0 <= n <= later
+  claim lead.at(n).held.is_prefix_of(lead.at(later).held)
+  decreases later
+
+  if n < later {
+    the_past_is_kept(lead, n, later - 1)
+    step_at_once(lead, later - 1)
+  }
+}
+
+// A held minute is put down to the stage that the lead had last entered when that minute ended.
+internal proof fn the_holder_had_the_lead(lead: Lead, n: Int, i: Int) {
+  require lead.is_in_order() and n >= 0 and 0 <= i < lead.at(n).held.size
+
+  spec minute = lead.at(n).held[i]
+  claim any next in 1..=n {
+    lead.step(next - 1).minute < minute.end <= lead.step(next).minute
+      and minute.stage == lead.stage_before(next)
+  }
+
+  if n > 0 {
+    step_at_once(lead, n - 1)
+    no_minute_is_lost(lead, n)
+    if i < lead.at(n - 1).held.size { the_holder_had_the_lead(lead, n - 1, i) }
+  }
+}
