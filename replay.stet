@@ -45,6 +45,10 @@ internal spec fn plain_lead(batch: Batch, position: Int, setting: Setting) -> Le
   Lead.of(batch.leads.get(position) else [], setting)
 }
 
+internal spec fn plain_leads(batch: Batch, setting: Setting) -> List<Lead> {
+  batch.leads.map(events => Lead.of(events, setting))
+}
+
 spec fn lanes_of(batch: Batch, group: Group, setting: Setting) -> List<Lead> {
   count = min(lane_count, group.rows_in(batch.widths).first() else 0)
   group.leads[..count].map(position => plain_lead(batch, position, setting))
@@ -101,7 +105,7 @@ internal fn pack_and_replay(
   }
 
   proof all_groups_are_all_leads(batch)
-  var work = Workspace.new(batch), findings = Findings {}
+  var work = Workspace.new(batch, setting, floors), findings = Findings {}
   for position in 0..batch.groups.size {
     invariant every i in 0..position {
       batch.has_packed(batch.groups[i], batch.leads, setting.period)
@@ -115,6 +119,8 @@ internal fn pack_and_replay(
       not batch.is_done(i, position) or is_counted(page, batch, i, setting)
     }
 
+    invariant work.has_drafted(batch, position, setting, floors)
+
     spec before = batch
     if not batch.pack_group(position, trimmed, setting.stage_count, setting.period) { return none }
     prove every i in 0..position {
@@ -124,7 +130,7 @@ internal fn pack_and_replay(
     }
 
     group = batch.groups[position]
-    work.run_clocks(batch, group, setting, floors)
+    work.run_clocks(batch, position, setting, floors)
     work.trace.write_lines(
       edit page,
       group.leads[..batch.widths[group.first_row]],
@@ -150,35 +156,64 @@ internal fn pack_and_replay(
 internal fn replay_again(batch: Batch, setting: Setting, floors: Floors) -> Shortlist {
   proved require is_packed(batch, setting)
 
-  var work = Workspace.new(batch)
-  for group in batch.groups { work.run_clocks(batch, group, setting, floors) }
+  var work = Workspace.new(batch, setting, floors)
+  proof all_groups_are_all_leads(batch)
+  for position in 0..batch.groups.size {
+    invariant work.has_drafted(batch, position, setting, floors)
+
+    work.run_clocks(batch, position, setting, floors)
+  }
+
   (take work.draft).finish(batch, floors)
 }
 
 type Workspace { rows: Rows, trace: Trace, draft: Draft }
 
-fn Workspace.new(batch: Batch) -> Workspace {
+// The draft has the long clocks of the first `group_count` groups.
+spec fn Workspace.has_drafted(
+  self,
+  batch: Batch,
+  group_count: Int,
+  setting: Setting,
+  floors: Floors,
+) -> Bool {
+  @draft.is_of(plain_leads(batch, setting), floors.limits) and every lead in 0..batch.lead_count {
+    if batch.is_done(lead, group_count) { @draft.lists(lead) }
+  }
+}
+
+fn Workspace.new(batch: Batch, setting: Setting, floors: Floors) -> Workspace {
+  proved require batch.is_laid_out(batch.leads)
+  claim result.has_drafted(batch, 0, setting, floors) by { all_groups_are_all_leads(batch) }
+
   size = scratch_size(batch)
-  Workspace { rows: Rows.new(size), trace: Trace.new(size), draft: Draft.new(batch) }
+  draft = Draft.new(batch, proof_only(plain_leads(batch, setting)), proof_only(floors.limits))
+  Workspace { rows: Rows.new(size), trace: Trace.new(size), draft }
 }
 
 inline fn Workspace.run_clocks(
   edit self,
   batch: Batch,
-  group: Group,
+  position: Size,
   setting: Setting,
   floors: Floors,
 ) {
-  spec leads = lanes_of(batch, group, setting)
-  proved require batch.start == setting.calendar.start
-  proved require batch.has_packed(group, batch.leads, setting.period)
+  require position < batch.groups.size
+  spec leads = lanes_of(batch, batch.groups[position], setting)
+  proved require batch.start == setting.calendar.start and batch.is_laid_out(batch.leads)
+  proved require batch.has_packed(batch.groups[position], batch.leads, setting.period)
+  proved require @has_drafted(batch, position, setting, floors)
+  claim @has_drafted(batch, position + 1, setting, floors)
   claim every k, lead in leads { lead.is_in_order() and @trace.has_minutes(k, lead) }
 
+  group = batch.groups[position]
   @rows.unpack(batch, group, setting.calendar)
   prove every k, lead in leads { @rows.has_lead(group.rows_in(batch.widths), k, lead) } by {
     rows.lane_has_its_lead(@rows, batch, group, batch.leads, setting, k)
   }
 
   @trace.run_clocks(batch.widths_of(group), @rows, setting.clocks, floors.limits, proof_only(leads))
-  @draft.add(batch, group, @trace)
+  proof clocks.read_by_slot(@trace, @rows, group.rows_in(batch.widths), leads, floors.limits)
+  proof next_group_is_new(batch, position)
+  @draft.add(batch, group, @trace, proof_only(leads))
 }

@@ -1,6 +1,6 @@
 // A group's events, unpacked for the lanes, and the steps that work on a row of them.
 
-import masks { Lane16, Lane64 }
+import masks { Lane16 }
 import ./batch { Batch, Event, Group, code_bits, is_column, lane_count, row_start }
 import ./calendar { Calendar, micros_per_minute, minutes_per_day, whole_minutes }
 import ./model { Lead, Step }
@@ -164,11 +164,7 @@ internal inline fn look_up<T: Plain>(
 
 // Visits the lanes that pass a test. The test runs on all of them at once.
 internal inline fn each_lane_where(is_set: fn(Lane16) -> Bool, visit: fn(Lane16)) {
-  each_bit(masks.bitmask_x16(is_set), k => visit(k))
-}
-
-internal inline fn each_bit(mask: u64, visit: fn(Lane64)) {
-  var rest = mask
+  var rest = u64(masks.bitmask_x16(is_set))
   while rest != 0 {
     visit(masks.first_set_bit(rest))
     rest = masks.clear_first_set_bit(rest)

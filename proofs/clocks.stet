@@ -110,3 +110,143 @@ internal spec fn keeps_line(
   start = start_of_line(position, team_count)
   every column in 0..=team_count { after.get(start + column) == before.get(start + column) }
 }
+
+// How many of a lane's steps have their entries before this slot.
+internal spec fn Trace.steps_before(self, lane: Int, slot: Int) -> Int {
+  claim 0 <= result <= max(0, slot)
+
+  if slot <= 0 {
+    0
+  } else {
+    @steps_before(lane, slot - 1) + Int(@entry(slot - 1).lane == lane)
+  }
+}
+
+// Read a slot at a time, the trace has each lead's steps in order, and how its overall clock ended.
+internal spec fn Trace.is_of(self, leads: [Lead], slot_count: Int, floors: Limits) -> Bool {
+  leads.size <= lane_count
+    and floors.allow_a_minute()
+    and (every slot in 0..slot_count {
+      lane = @entry(slot).lane
+      0 <= lane < leads.size
+        and @entry(slot).records(lane, leads[lane], @steps_before(lane, slot), floors)
+    })
+    and every k, lead in leads {
+      lead.is_in_order()
+        and @steps_before(k, slot_count) >= lead.steps.size
+        and @has_overall(k, lead, lead.steps.size, floors)
+    }
+}
+
+proof fn slots_follow_rows(trace: Trace, widths: [u8], leads: [Lead], floors: Limits, row: Int) {
+  require are_rows(widths, row_start(widths, widths.size - 1)) and 0 <= row < widths.size
+  require trace.records_rows(widths, leads, floors, widths.size - 1)
+  claim every k in 0..lane_count {
+    trace.steps_before(k, row_start(widths, row)) == rows_with(widths, k, row)
+  }
+
+  claim every slot in 0..row_start(widths, row) {
+    lane = trace.entry(slot).lane
+    0 <= lane < leads.size
+      and trace.entry(slot).records(lane, leads[lane], trace.steps_before(lane, slot), floors)
+  }
+
+  if row > 0 {
+    slots_follow_rows(trace, widths, leads, floors, row - 1)
+    spec start = row_start(widths, row - 1)
+    prove every slot in start..start + widths[row - 1] {
+      slot - start < leads.size
+        and trace.entry(slot).records(slot - start, leads[slot - start], row - 1, floors)
+    } by {
+      entry_in_row(trace, widths, leads, floors, row - 1, slot - start)
+    }
+
+    prove every slot in start..=start + widths[row - 1] {
+      every k in 0..lane_count {
+        trace.steps_before(k, slot) == trace.steps_before(k, start) + Int(start + k < slot)
+      }
+    }
+
+    prove every k in 0..Int(widths[row - 1]) { rows_with(widths, k, row - 1) == row - 1 }
+  }
+}
+
+proof fn entry_in_row(trace: Trace, widths: [u8], leads: [Lead], floors: Limits, row: Int, k: Int) {
+  require 0 <= row < widths.size - 1 and 0 <= k < widths[row]
+  require trace.records_rows(widths, leads, floors, widths.size - 1)
+  claim k < leads.size and trace.entry(row_start(widths, row) + k).records(k, leads[k], row, floors)
+}
+
+// Counts the rows before `end` that have this lane.
+spec fn rows_with(widths: [u8], lane: Int, end: Int) -> Int {
+  claim 0 <= result <= max(0, end)
+  claim end > widths.size or result >= end or any row in 0..=result { widths[row] <= lane }
+
+  if 0 < end <= widths.size {
+    rows_with(widths, lane, end - 1) + Int(lane < widths[end - 1])
+  } else {
+    0
+  }
+}
+
+internal proof fn read_by_slot(
+  trace: Trace,
+  rows: Rows,
+  widths: [u8],
+  leads: [Lead],
+  floors: Limits,
+) {
+  spec last = widths.size - 1
+
+  require are_rows(widths, row_start(widths, last)) and floors.allow_a_minute()
+  require leads.size == widths[0] and trace.records_rows(widths, leads, floors, last)
+  require every k, lead in leads {
+    rows.has_lead(widths, k, lead) and trace.has_overall(k, lead, last, floors)
+  }
+
+  claim trace.is_of(leads, row_start(widths, last), floors)
+
+  slots_follow_rows(trace, widths, leads, floors, last)
+  prove every k, lead in leads { trace.has_overall(k, lead, lead.steps.size, floors) } by {
+    model.nothing_follows_the_end(lead, last)
+    model.no_stint_follows_the_end(lead, floors, last)
+  }
+}
+
+// Where no slot has a mark, no step deserves one.
+internal proof fn unmarked_steps(
+  trace: Trace,
+  leads: [Lead],
+  slot_count: Int,
+  floors: Limits,
+  k: Int,
+  from: Int,
+  to: Int,
+) {
+  require trace.is_of(leads, slot_count, floors)
+    and 0 <= from <= to <= slot_count
+    and 0 <= k < leads.size
+
+  spec first = trace.steps_before(k, from)
+  spec end = trace.steps_before(k, to)
+  claim first <= end
+  claim if trace.lacks(stint_mark, from, to) {
+    every n in first..end { not leads[k].is_stint(n, floors) }
+  }
+
+  claim if trace.lacks(visit_mark, from, to) {
+    every n in first..end { not leads[k].is_read(n, floors) }
+  }
+
+  decreases to
+
+  if from < to {
+    unmarked_steps(trace, leads, slot_count, floors, k, from, to - 1)
+  }
+}
+
+internal spec fn Trace.has(self, mark: u8, slot: Int) -> Bool { (@entry(slot).marks & mark) != 0 }
+
+internal spec fn Trace.lacks(self, mark: u8, from: Int, to: Int) -> Bool {
+  every slot in from..to { not @has(mark, slot) }
+}

@@ -25,12 +25,14 @@ internal proof fn rows_add_up(widths: [u8], row: Int) {
   claim row_start(widths, row) == widths[..row].sum()
 }
 
-// The rows fit the lanes, and end with an empty one.
+// The rows fit the lanes, never get wider, and end with an empty one.
 internal spec fn are_rows(widths: [u8], slot_count: Int) -> Bool {
   widths.size > 0
     and widths[widths.size - 1] == 0
     and slot_count == row_start(widths, widths.size - 1)
-    and every row in 0..widths.size { widths[row] <= widths[0] <= lane_count }
+    and every later in 0..widths.size {
+      every row in 0..=later { widths[later] <= widths[row] <= lane_count }
+    }
 }
 
 // A lane has a slot in each of the first `size` rows, and in no other.

@@ -176,3 +176,13 @@ proof fn step_goes_to_one_team(lead: Lead, n: Int, count: Int) {
     step_goes_to_its_team(lead, n, count - 1)
   }
 }
+
+internal proof fn held_minutes_have_teams(lead: Lead, n: Int) {
+  require lead.is_in_order() and n >= 0
+  claim every minute in lead.at(n).held { team_of(lead.tables, minute.stage) != no_team }
+
+  if n > 0 {
+    held_minutes_have_teams(lead, n - 1)
+    step_at_once(lead, n - 1)
+  }
+}
