@@ -3,11 +3,25 @@
 // Each key, which is a stage or a team, has a run of buckets. There are 16 of them for each
 // doubling of the minutes, and an empty one at the end.
 
+import ./proofs/counting { count_at, place_of, source_of, start_of }
 import ./rules { max_stages }
 
 inline fn length_class(minutes: u32) -> Int {
-  dropped_bits = (minutes | 16).bit_width() - 5
-  dropped_bits * 16 + Int(minutes >> dropped_bits)
+  dropped_bits(minutes) * 16 + Int(minutes >> dropped_bits(minutes))
+}
+
+inline fn dropped_bits(minutes: u32) -> Int {
+  claim 0 <= result <= 27 and minutes >> result < 32 and (result == 0 or minutes >> result >= 16)
+
+  (minutes | 16).bit_width() - 5
+}
+
+proof fn classes_rise(shorter: u32, longer: u32) {
+  claim if shorter <= longer { length_class(shorter) <= length_class(longer) }
+
+  spec bits = dropped_bits(shorter)
+  prove if shorter <= longer { bits <= dropped_bits(longer) }
+  prove if shorter <= longer { shorter >> bits <= longer >> bits } by { cases bits }
 }
 
 // Numbers the buckets, for clocks from each key's floor up to `longest`.
@@ -18,9 +32,23 @@ internal type Scale {
   bucket_count: Size,
 }
 
+// No bucket serves two keys.
+internal spec fn Scale.is_for(self, floors: [u32]) -> Bool {
+  floors.size <= max_stages and every key, floor in floors {
+    @bucket(key, floor) >= 0
+      and every earlier in 0..key { @bucket(earlier, @longest) < @bucket(key, floor) }
+  }
+}
+
 internal fn Scale.new(floors: [u32], longest: u32) -> Scale {
+  claim result.is_for(floors)
+
   var scale = Scale { offsets: [0; max_stages], longest, key_count: floors.size, bucket_count: 0 }
   for key, floor in floors {
+    invariant scale.is_for(floors[..key])
+    invariant every earlier in 0..key { scale.bucket(earlier, longest) < scale.bucket_count }
+
+    proof classes_rise(min(floor, longest), longest)
     scale.offsets[key] = i32(scale.bucket_count - length_class(min(floor, longest)))
     scale.bucket_count = scale.bucket(key, longest) + 2
   }
@@ -30,7 +58,17 @@ internal fn Scale.new(floors: [u32], longest: u32) -> Scale {
 
 // A deadline may be longer than any clock, and then belongs with the longest.
 internal inline fn Scale.bucket(self, key: Int, minutes: u32) -> Int {
+  require 0 <= key < max_stages
+  claim never panics
+
   @offsets[key] + length_class(min(minutes, @longest))
+}
+
+internal proof fn buckets_rise(scale: Scale, key: Int, shorter: u32, longer: u32) {
+  require 0 <= key < max_stages
+  claim if shorter <= longer { scale.bucket(key, shorter) <= scale.bucket(key, longer) }
+
+  classes_rise(min(shorter, scale.longest), min(longer, scale.longest))
 }
 
 // `clocks` counts those in this bucket and its key's later ones. A clock may have several items.
@@ -39,7 +77,37 @@ internal data Bucket { start: u32 = 0, clocks: u32 = 0 }
 // To sort items, `count` each, `lay_out` the buckets, and `place` each from the last to the first.
 internal type Buckets { list: List<Bucket> }
 
+// The items from `first` to `end` have been counted. `keys` has each item's bucket.
+internal spec fn Buckets.have_counted(self, keys: [Int], first: Int, end: Int) -> Bool {
+  every i, bucket in @list {
+    bucket.start == count_at(keys, i, end) - count_at(keys, i, first)
+  }
+}
+
+// The items from `first` on have been placed.
+internal spec fn Buckets.have_placed(self, keys: [Int], first: Int) -> Bool {
+  every i, bucket in @list { bucket.start == start_of(keys, i) + count_at(keys, i, first) }
+}
+
+// The item in this place is in this bucket.
+internal spec fn Buckets.hold(self, place: Int, key: Int) -> Bool {
+  every i, bucket in @list { (place < bucket.start) == (key < i) }
+}
+
+internal proof fn all_are_placed(buckets: Buckets, keys: [Int]) {
+  require buckets.have_placed(keys, 0)
+  claim every place in 0..keys.size { buckets.hold(place, keys[source_of(keys, place)]) } by {
+    prove every i, bucket in buckets.list {
+      (place < bucket.start) == (keys[source_of(keys, place)] < i)
+    } by {
+      counting.sorted_at(keys, place, i)
+    }
+  }
+}
+
 internal fn Buckets.new(scale: Scale) -> Buckets {
+  claim every bucket in result.list { bucket.start == 0 }
+
   Buckets { list: List.filled(scale.bucket_count, Bucket {}) }
 }
 
@@ -48,9 +116,19 @@ internal inline fn Buckets.count(edit self, bucket: Int, ends_clock: Bool) {
   @list[bucket].clocks += u32(ends_clock)
 }
 
-internal fn Buckets.lay_out(edit self, scale: Scale) {
+internal fn Buckets.lay_out(edit self, scale: Scale, keys: ProofOnly<List<Int>>) {
+  proved require @have_counted(keys, 0, keys.size) and every key in keys { key >= 0 }
+  claim @have_placed(keys, keys.size)
+
+  proof counting.first_start(keys, 0)
   var end: u32 = 0
-  for edit bucket in @list {
+  for i, edit bucket in @list {
+    invariant end == start_of(keys, i)
+    invariant every j in 0..@list.size {
+      @list[j].start == count_at(keys, j, keys.size) + if j < i { start_of(keys, j) } else { 0 }
+    }
+
+    proof counting.next_start(keys, i)
     end += bucket.start
     bucket.start = end
   }
@@ -77,7 +155,44 @@ internal inline fn Buckets.place(edit self, bucket: Int) -> Size {
 // before them are shorter than both, and those after them, which `later` counts, are longer.
 internal data Span { start: u32 = 0, end: u32 = 0, later: u32 = 0 }
 
+internal spec fn Span.is_of(
+  self,
+  buckets: Buckets,
+  scale: Scale,
+  key: Int,
+  a: u32,
+  b: u32,
+) -> Bool {
+  0 <= key < max_stages
+    and buckets.list.get(scale.bucket(key, min(a, b))) is some(first)
+    and @start == first.start
+    and buckets.list.get(scale.bucket(key, max(a, b)) + 1) is some(after)
+    and @end == after.start
+}
+
 internal inline fn Buckets.span(self, scale: Scale, key: Int, a: u32, b: u32) -> Span {
+  claim result.is_of(self, scale, key, a, b)
+
   after = @list[scale.bucket(key, max(a, b)) + 1]
   Span { start: @list[scale.bucket(key, min(a, b))].start, end: after.start, later: after.clocks }
+}
+
+// A span hides no clock that's between its two lengths.
+internal proof fn span_has_clock(
+  buckets: Buckets,
+  scale: Scale,
+  key: Int,
+  a: u32,
+  b: u32,
+  span: Span,
+  place: Int,
+  minutes: u32,
+) {
+  require 0 <= key < max_stages and span.is_of(buckets, scale, key, a, b)
+  claim if buckets.hold(place, scale.bucket(key, minutes)) and min(a, b) <= minutes <= max(a, b) {
+    span.start <= place < span.end
+  }
+
+  buckets_rise(scale, key, min(a, b), minutes)
+  buckets_rise(scale, key, minutes, max(a, b))
 }

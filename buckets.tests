@@ -10,7 +10,7 @@ test "a span has every clock that's between two lengths, and counts the longer o
 
   var buckets = Buckets.new(scale), sorted = List.filled(clocks.size, (0, u32(0)))
   for (key, minutes) in clocks { buckets.count(scale.bucket(key, minutes), true) }
-  buckets.lay_out(scale)
+  buckets.lay_out(scale, proof_only(clocks.map(clock => scale.bucket(clock.0, clock.1))))
   for clock in reverse clocks {
     sorted[buckets.place(scale.bucket(clock.0, clock.1))] = clock
   }

@@ -1,12 +1,15 @@
 // Judges a batch's shortlist by two sets of deadlines, and finds where they differ.
 
+part proofs/overruns
+
 import masks
 import ./batch { lane_count }
-import ./buckets { Span }
+import ./buckets { Span, span_has_clock }
 import ./clocks { ClockTables }
 import ./deadlines { Limits }
+import ./model { HeldMinute, Lapse, Lead, lapse_of }
 import ./rules { StageId, TeamId, max_stages }
-import ./shortlist { Floors, LongLead, Shortlist, Stints }
+import ./shortlist { Floors, LongLead, Shortlist }
 
 // A short form of a Miss. `lead` is a position in the batch, and `due` is in working minutes.
 internal data Overrun {
@@ -37,7 +40,6 @@ internal data Changes {
   reassigned: List<(Overrun, Overrun)> = [],
 }
 
-// No deadline may be under the shortlist's floors.
 internal fn find_changes(
   shortlist: Shortlist,
   floors: Floors,
@@ -45,6 +47,10 @@ internal fn find_changes(
   current: Limits,
   proposed: Limits,
 ) -> Changes {
+  proved require shortlist.is_sound(floors, tables) and tables.is_sound()
+  proved require floors.allow(current) and floors.allow(proposed)
+  claim result.have_overall(shortlist.plain, current.overall, proposed.overall)
+
   var changes = Changes {}
   for stage in 0..max_stages {
     if not tables.is_open(stage) { continue }
@@ -74,6 +80,8 @@ fn Changes.judge_visits(
   current: Limits,
   proposed: Limits,
 ) {
+  claim @current.overall == old @current.overall and @proposed.overall == old @proposed.overall
+
   before = count_late_visits(shortlist, floors, tables, current)
   after = count_late_visits(shortlist, floors, tables, proposed)
   for stage in 0..max_stages {
@@ -167,10 +175,22 @@ fn Changes.judge_leads(
   current: u32,
   proposed: u32,
 ) {
+  proved require shortlist.is_sound(floors, tables)
+    and tables.is_sound()
+    and floors.limits.overall <= min(current, proposed)
+  proved require @current.overall.is_empty()
+    and @proposed.overall.is_empty()
+    and @reassigned.is_empty()
+  claim @have_overall(shortlist.plain, current, proposed)
+
   shorter = min(current, proposed)
   longer = max(current, proposed)
-  var spans = [Span {}; max_stages], between = List<LongLead>()
+  var spans = [Span {}; max_stages]
   for team in 0..tables.team_count {
+    invariant every each in 0..team {
+      spans[each].is_of(shortlist.lead_buckets, floors.by_team, each, current, proposed)
+    }
+
     spans[team] = shortlist.lead_buckets.span(floors.by_team, team, current, proposed)
   }
 
@@ -178,28 +198,35 @@ fn Changes.judge_leads(
   for span in spans[..tables.team_count] { prefetch_span(shortlist.leads, span, 4) }
   prefetch_span(shortlist.handed_on, late_handoffs, 4)
 
+  var between = List<LongLead>()
   between.reserve_exact(spans.sum(span => Int(span.end - span.start)))
   for team, span in spans[..tables.team_count] {
-    var missed_both = Int(span.later)
-    for lead in shortlist.leads[span.start..span.end] {
-      missed_both += Int(lead.held > longer)
-      if shorter < lead.held <= longer { between.push(lead) }
+    invariant every lead in between {
+      shortlist.describes(lead, floors.limits.overall) and shorter < lead.held <= longer
     }
 
+    invariant every each in 0..team {
+      has_those_between(between, shortlist.leads, spans[each], shorter, longer)
+    }
+
+    missed_both = span.later + pick_between(edit between, shortlist.leads, span, shorter, longer)
     @current.by_team[team] += missed_both
     @proposed.by_team[team] += missed_both
   }
 
+  proof no_lead_is_hidden(shortlist, floors, tables, spans, between, current, proposed)
   edit stricter = if proposed < current { @proposed } else { @current }
-  overruns = overall_overruns(shortlist.stints, between, shorter)
+  overruns = overall_overruns(shortlist, between, shorter)
   for overrun in overruns { stricter.by_team[Int(tables.holder(overrun.stage))] += 1 }
   stricter.overall = overruns
 
   handed_on = shortlist.handed_on[late_handoffs.start..].filter(lead => lead.held > longer)
-  befores = overall_overruns(shortlist.stints, handed_on, current)
-  afters = overall_overruns(shortlist.stints, handed_on, proposed)
+  befores = overall_overruns(shortlist, handed_on, current)
+  afters = overall_overruns(shortlist, handed_on, proposed)
   @reassigned.reserve_exact(handed_on.size)
   for i, lead in handed_on {
+    invariant are_reassigned(@reassigned, shortlist.plain, current, proposed)
+
     before = tables.holder(befores[i].stage)
     after = tables.holder(afters[i].stage)
     @current.recharge(lead.last_team, before)
@@ -208,13 +235,45 @@ fn Changes.judge_leads(
   }
 }
 
+// Adds the span's leads that only miss the shorter deadline, and counts those that miss both.
+inline fn pick_between(
+  edit between: List<LongLead>,
+  leads: [LongLead],
+  span: Span,
+  shorter: u32,
+  longer: u32,
+) -> Int {
+  claim (old between).is_prefix_of(between)
+    and has_those_between(between, leads, span, shorter, longer)
+  claim every lead in between[old between.size..] {
+    leads.has(lead) and shorter < lead.held <= longer
+  }
+
+  var missed_both = 0
+  for lead in leads[span.start..span.end] {
+    missed_both += Int(lead.held > longer)
+    if shorter < lead.held <= longer { between.push(lead) }
+  }
+
+  missed_both
+}
+
 inline fn Side.recharge(edit self, from: TeamId, to: TeamId) {
   @by_team[Int(from)] -= 1
   @by_team[Int(to)] += 1
 }
 
-// The leads have to have missed the deadline, so that each has a stint that reaches it.
-simd fn overall_overruns(stints: Stints, leads: [LongLead], deadline: u32) -> List<Overrun> {
+simd fn overall_overruns(shortlist: Shortlist, leads: [LongLead], deadline: u32) -> List<Overrun> {
+  proved require every lead in leads {
+    shortlist.describes(lead, deadline) and deadline < lead.held
+  }
+
+  // Each is charged to the stage where the plain replay reaches the deadline, at that very minute.
+  claim result.size == leads.size and every i, lead in leads {
+    result[i].lead == lead.lead and result[i].is_of(shortlist.plain[lead.lead].end().held, deadline)
+  }
+
+  stints = shortlist.stints
   for lead in leads {
     stints.held.prefetch(lead.first_stint)
     stints.held.prefetch(Int(lead.first_stint) + lane_count - 1)
@@ -236,8 +295,13 @@ simd fn overall_overruns(stints: Stints, leads: [LongLead], deadline: u32) -> Li
 }
 
 inline fn first_reaching(clocks: [u32], from: Size, deadline: u32) -> Size {
+  claim from <= result < clocks.size and clocks[result] >= deadline
+  claim every i in from..result { clocks[i] < deadline }
+
   var start = from
   loop {
+    invariant from <= start and every i in from..start { clocks[i] < deadline }
+
     row = clocks[start..start + lane_count]
     reached = masks.bitmask_x16(k => row[k] >= deadline)
     if reached != 0 { return start + masks.first_set_bit(reached) }

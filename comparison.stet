@@ -37,8 +37,8 @@ const blank_miss = Miss {
 
 const blank_pair = Reassignment { current: blank_miss, proposed: blank_miss }
 
-// No deadline may be under the shortlists' floors. The changes are counted first, so that each
-// batch can write its misses straight into their places.
+// The changes are counted first, so that each batch can write its misses straight into their
+// places.
 internal fn compare_shortlists(
   shortlists: [Shortlist],
   floors: Floors,
@@ -46,6 +46,9 @@ internal fn compare_shortlists(
   current: Limits,
   proposed: Limits,
 ) -> Comparison {
+  proved require floors.allow(current) and floors.allow(proposed)
+  proved require every shortlist in shortlists { shortlist.is_sound(floors, setting.clocks) }
+
   tables = setting.clocks
   calendar = setting.calendar
   changes = parallel.map(shortlists, list => find_changes(list, floors, tables, current, proposed))

@@ -13,7 +13,7 @@ import ./deadlines { Limits }
 import ./model { Lead }
 import ./moves { Finding, Findings }
 import ./replay {
-  Replayed, Setting, is_counted, is_packed, pack_and_replay, plain_lead, replay_again,
+  Replayed, Setting, is_packed, is_shortlist_of, pack_and_replay, plain_lead, replay_again,
 }
 import ./report
 import ./rules
@@ -69,6 +69,8 @@ pub type History {
   claim every i, lead in @plain { lead.is_in_order() and @minutes.has_lead(i, lead) }
   claim every batch in @batches { has_leads_of(batch, @plain, @setting) }
   claim every batch in @batches { is_packed(batch, @setting) }
+  claim @shortlists.size == @batches.size
+    and every i, batch in @batches { is_shortlist_of(@shortlists[i], batch, @setting, @floors) }
 
 // The history's plain replays are of these events, under these rules.
 pub spec fn History.is_of(self, rules: Rules, leads: [List<Event>], as_of: Moment) -> Bool {
@@ -131,6 +133,8 @@ fn build(
   var batches = List<Batch>(), shortlists = List<Shortlist>(), findings = List<Findings>()
   for i, attempt in take attempts {
     invariant every earlier in 0..i { tried[earlier] is not none }
+    invariant shortlists.size == batches.size == i
+      and every j, batch in batches { is_shortlist_of(shortlists[j], batch, setting, floors) }
     invariant every batch in batches {
       is_packed(batch, setting) and has_leads_of(batch, plain, setting)
     }
@@ -167,7 +171,9 @@ fn replay_batches(
   proved require every minutes in lines { minutes == 0 }
   claim every attempt in result {
     if attempt is some(replayed) {
-      is_packed(replayed.batch, setting) and has_leads_of(replayed.batch, plain, setting)
+      is_packed(replayed.batch, setting)
+        and is_shortlist_of(replayed.shortlist, replayed.batch, setting, floors)
+        and has_leads_of(replayed.batch, plain, setting)
     }
   }
 
@@ -254,6 +260,8 @@ pub fn History.compare(self, current: Deadlines, proposed: Deadlines) -> Compari
 }
 
 fn History.compare_limits(self, current: Limits, proposed: Limits) -> Comparison {
+  proved require current.allow_a_minute() and proposed.allow_a_minute()
+
   strictest = current.stricter(proposed)
   if @floors.limits.stricter(strictest) == @floors.limits {
     return compare_shortlists(@shortlists, @floors, @setting, current, proposed)

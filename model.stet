@@ -133,3 +133,14 @@ internal spec fn Lead.end(self) -> Standing { @at(@steps.size) }
 internal spec fn Lead.line(self, column: Int) -> Int {
   if column == @tables.team_count { @end().paused } else { @end().held_by(@tables, column) }
 }
+
+// What missing a deadline means: the clock, which ran for these minutes, went past it. The miss is
+// due when the last allowed minute ended, and belongs to the stage that the lead was in then.
+internal spec data Lapse { due: Int, stage: Int, minutes_late: Int }
+
+internal spec fn lapse_of(clock: [HeldMinute], deadline: Int) -> Lapse? {
+  if not (1 <= deadline < clock.size) { return none }
+
+  last = clock[deadline - 1]
+  Lapse { due: last.end, stage: last.stage, minutes_late: clock.size - deadline }
+}

@@ -66,6 +66,17 @@ internal spec fn is_counted(page: [u32], batch: Batch, position: Int, setting: S
   lead.is_in_order() and has_line(page, position, lead)
 }
 
+internal spec fn is_shortlist_of(
+  shortlist: Shortlist,
+  batch: Batch,
+  setting: Setting,
+  floors: Floors,
+) -> Bool {
+  shortlist.first_lead == batch.first_lead
+    and identical(shortlist.plain, plain_leads(batch, setting))
+    and shortlist.is_sound(floors, setting.clocks)
+}
+
 internal data Replayed { batch: Batch, shortlist: Shortlist, findings: Findings }
 
 // `page` is the leads' part of the Timesheet. Returns none if an event is before the period, or
@@ -80,7 +91,11 @@ internal fn pack_and_replay(
   proved require page.size == start_of_line(leads.size, setting.clocks.team_count)
   proved require every minutes in page { minutes == 0 }
   claim (result is not none) == every events in leads { setting.accepts(events) }
-  claim if result is some(replayed) { is_packed(replayed.batch, setting) }
+  claim if result is some(replayed) {
+    is_packed(replayed.batch, setting)
+      and is_shortlist_of(replayed.shortlist, replayed.batch, setting, floors)
+  }
+
   claim if result is some(replayed) {
     replayed.batch.first_lead == first_lead
       and replayed.batch.lead_count == leads.size
@@ -155,6 +170,7 @@ internal fn pack_and_replay(
 // Runs a packed batch's clocks again, for a shortlist with other floors.
 internal fn replay_again(batch: Batch, setting: Setting, floors: Floors) -> Shortlist {
   proved require is_packed(batch, setting)
+  claim is_shortlist_of(result, batch, setting, floors)
 
   var work = Workspace.new(batch, setting, floors)
   proof all_groups_are_all_leads(batch)

@@ -9,10 +9,11 @@ part proofs/long_leads
 import masks { Lane16 }
 import ./batch { Batch, Group, lane_count }
 import ./rows { block_size }
-import ./buckets { Buckets, Scale }
+import ./buckets { Buckets, Scale, all_are_placed }
 import ./clocks { ClockTables, Trace, pause_mark, stage_bits, stint_mark, visit_mark }
 import ./deadlines { Limits, unlimited }
 import ./model { HeldMinute, Lead, counted_back, team_of }
+import ./proofs/counting { place_of, source_of }
 import ./rules { StageId, TeamId, max_stages }
 
 // Floors, and the scales that a shortlist with them is sorted by.
@@ -23,6 +24,12 @@ internal type Floors {
   internal readonly by_handoff: Scale,
 }
   claim @limits.allow_a_minute()
+
+// No deadline is under its floor.
+internal spec fn Floors.allow(self, limits: Limits) -> Bool {
+  @limits.overall <= limits.overall
+    and every stage in 0..max_stages { @limits.visit[stage] <= limits.visit[stage] }
+}
 
 internal fn Floors.new(limits: Limits, tables: ClockTables) -> Floors {
   require limits.overall >= 1 and limits.visit.all(floor => floor >= 1)
@@ -51,6 +58,13 @@ internal data Shortlist {
   handed_on: List<LongLead>,
   handoff_buckets: Buckets,
   stints: Stints,
+  // The plain replay of each of the batch's leads.
+  plain: ProofOnly<List<Lead>>,
+}
+
+// The shortlist is true to its leads' plain replays, and has every clock that reached its floor.
+internal spec fn Shortlist.is_sound(self, floors: Floors, tables: ClockTables) -> Bool {
+  @has_long_leads(floors) and every lead in @plain { identical(lead.tables, tables) }
 }
 
 // A visit's clock is read as the visit ends, and at each pause once it has reached its floor. So it
@@ -148,11 +162,11 @@ internal simd fn Draft.add(
   proof long_leads_stay(@leads, @plain, before, @stints, @floors.overall)
   add_leads(edit @leads, group, batch.widths[group.first_row], trace, firsts)
   prove every k, lead in lanes {
-    draft = draft_lead(group, trace, firsts, k)
-    lists_lead(@leads, group.leads[k], lead, @floors.overall)
-      and (trace.overall.stint_count[k] == 0
-        or (draft.lead.is_of(lead, @stints, @floors.overall)
-          and draft.lead.is_kept_after(lead, draft.last_handoff)))
+    lists_lead(@leads, group.leads[k], lead, @floors.overall) and every draft in @leads {
+      if draft.is_from(group, trace, firsts, k) and trace.overall.stint_count[k] > 0 {
+        draft.is_of(lead, @stints, @floors.overall)
+      }
+    }
   } by {
     all_stints_reach(@stints, firsts[k], lead, @floors)
     model.stints_reach(lead, @floors, lead.steps.size, @floors.overall)
@@ -262,13 +276,11 @@ inline fn add_leads(
   spec counts = trace.overall.stint_count
   claim (old drafts).is_prefix_of(drafts)
   claim every k in 0..Int(width) {
-    counts[k] == 0 or drafts.has(draft_lead(group, trace, firsts, k))
+    counts[k] == 0 or (any draft in drafts { draft.is_from(group, trace, firsts, k) })
   }
 
   claim every i in old drafts.size..drafts.size {
-    any k in 0..Int(width) {
-      counts[k] > 0 and drafts[i] == draft_lead(group, trace, firsts, k)
-    }
+    any k in 0..Int(width) { counts[k] > 0 and drafts[i].is_from(group, trace, firsts, k) }
   }
 
   var rest = u64(masks.bitmask_x16(k => (u32(k) < width) & (trace.overall.stint_count[k] > 0)))
@@ -276,13 +288,13 @@ inline fn add_leads(
     invariant (old drafts).is_prefix_of(drafts)
     invariant every k in 0..64 { not has_bit(rest, k) or (k < width and counts[k] > 0) }
     invariant every k in 0..Int(width) {
-      counts[k] == 0 or has_bit(rest, k) or drafts.has(draft_lead(group, trace, firsts, k))
+      counts[k] == 0
+        or has_bit(rest, k)
+        or (any draft in drafts { draft.is_from(group, trace, firsts, k) })
     }
 
     invariant every i in old drafts.size..drafts.size {
-      any k in 0..Int(width) {
-        counts[k] > 0 and drafts[i] == draft_lead(group, trace, firsts, k)
-      }
+      any k in 0..Int(width) { counts[k] > 0 and drafts[i].is_from(group, trace, firsts, k) }
     }
 
     drafts.push(draft_lead(group, trace, firsts, masks.first_set_bit(rest)))
@@ -350,6 +362,11 @@ inline fn Scan.next(edit self, trace: Trace, from: ProofOnly<Int>) -> Size? {
 }
 
 internal fn Draft.finish(take self, batch: Batch, floors: Floors) -> Shortlist {
+  proved require @is_of(@plain, floors.limits)
+    and every position in 0..@plain.size { @lists(position) }
+  claim result.first_lead == batch.first_lead
+  claim identical(result.plain, old @plain) and result.has_long_leads(floors)
+
   // A counting sort brings each lead's readings together, and leaves where they end in `ends`.
   var ends = List.filled(batch.lead_count, u32(0)), taken: u32 = 0
   for reading in @visits { ends[reading.lead] += 1 }
@@ -361,14 +378,24 @@ internal fn Draft.finish(take self, batch: Batch, floors: Floors) -> Shortlist {
     ends[reading.lead] += 1
   }
 
-  (leads, lead_buckets) = sort_leads(@leads, ends, floors.by_team, draft => {
-    floors.by_team.bucket(Int(draft.lead.last_team), draft.lead.held)
-  })
+  spec by_team = @leads.map(draft => draft.team_bucket(floors))
+  (leads, lead_buckets) = sort_leads(
+    @leads,
+    ends,
+    floors.by_team,
+    proof_only(by_team),
+    draft => draft.team_bucket(floors),
+  )
 
   moved = @leads.filter(draft => draft.last_handoff >= floors.limits.overall)
-  (handed_on, handoff_buckets) = sort_leads(moved, ends, floors.by_handoff, draft => {
-    floors.by_handoff.bucket(0, draft.last_handoff)
-  })
+  spec by_handoff = moved.map(draft => draft.handoff_bucket(floors))
+  (handed_on, handoff_buckets) = sort_leads(
+    moved,
+    ends,
+    floors.by_handoff,
+    proof_only(by_handoff),
+    draft => draft.handoff_bucket(floors),
+  )
 
   (visits, visit_buckets) = sort_visits(@visits, order, floors.by_stage)
 
@@ -387,34 +414,75 @@ internal fn Draft.finish(take self, batch: Batch, floors: Floors) -> Shortlist {
     handed_on,
     handoff_buckets,
     stints,
+    plain: @plain,
   }
+}
+
+inline fn DraftLead.team_bucket(self, floors: Floors) -> Int {
+  floors.by_team.bucket(Int(@lead.last_team), @lead.held)
+}
+
+inline fn DraftLead.handoff_bucket(self, floors: Floors) -> Int {
+  floors.by_handoff.bucket(0, @last_handoff)
 }
 
 inline fn sort_leads(
   drafts: [DraftLead],
   reading_ends: [u32],
   scale: Scale,
+  keys: ProofOnly<List<Int>>,
   bucket_of: fn(DraftLead) -> Int,
 ) -> (List<LongLead>, Buckets) {
-  var leads = List.filled(drafts.size, LongLead {}), buckets = Buckets.new(scale)
-  for draft in drafts { buckets.count(bucket_of(draft), true) }
+  proved require keys.size == drafts.size
+    and every i, draft in drafts { keys[i] == bucket_of(draft) }
+  claim are_sorted_leads(result.0, result.1, drafts, keys)
 
-  buckets.lay_out(scale)
-  for draft in reverse drafts {
-    leads[buckets.place(bucket_of(draft))] = LongLead {
-      ..draft.lead,
-      rank: reading_ends[draft.lead.lead] + draft.lead.lead,
-    }
+  var leads = List.filled(drafts.size, LongLead {}), buckets = Buckets.new(scale)
+  for i, draft in drafts {
+    invariant buckets.have_counted(keys, 0, i) and every j in 0..i { keys[j] >= 0 }
+
+    buckets.count(bucket_of(draft), true)
   }
 
+  buckets.lay_out(scale, proof_only(keys))
+  proof counting.places_are_filled(keys)
+  for i, draft in reverse drafts {
+    invariant buckets.have_placed(keys, i) and leads.size == drafts.size
+    invariant every j in i..drafts.size { leads[place_of(keys, j)].is_copy_of(drafts[j]) }
+
+    place = buckets.place(bucket_of(draft))
+    prove place == place_of(keys, i)
+    leads[place] = LongLead { ..draft.lead, rank: reading_ends[draft.lead.lead] + draft.lead.lead }
+  }
+
+  proof all_are_placed(buckets, keys)
   (leads, buckets)
+}
+
+// A reading goes in the bucket of its visit's end.
+spec fn visit_bucket(drafts: [DraftReading], order: [u32], scale: Scale, i: Int) -> Int {
+  decreases order.size - i
+
+  source = order.get(i) else return 0
+  draft = drafts.get(source) else return 0
+  if draft.is_end() {
+    scale.bucket(draft.marks & stage_bits, draft.held)
+  } else {
+    visit_bucket(drafts, order, scale, i + 1)
+  }
 }
 
 // `order` lists the drafts by lead, and then by time.
 fn sort_visits(drafts: [DraftReading], order: [u32], scale: Scale) -> (List<Reading>, Buckets) {
+  spec keys = range_list(0, order.size).map(i => visit_bucket(drafts, order, scale, i))
+
   // Going backward, a visit's end comes just before its pauses, which join it in its bucket.
   var buckets = Buckets.new(scale), bucket_of = List.filled(order.size, u16(0)), bucket: u16 = 0
   for i in reverse 0..order.size {
+    invariant buckets.have_counted(keys, i, keys.size)
+      and bucket == visit_bucket(drafts, order, scale, i)
+    invariant every j in i..order.size { bucket_of[j] == keys[j] }
+
     draft = drafts[order[i]]
     own = u16(scale.bucket(draft.marks & stage_bits, draft.held))
     bucket = if draft.is_end() { own } else { bucket }
@@ -422,7 +490,7 @@ fn sort_visits(drafts: [DraftReading], order: [u32], scale: Scale) -> (List<Read
     buckets.count(bucket, draft.is_end())
   }
 
-  buckets.lay_out(scale)
+  buckets.lay_out(scale, proof_only(keys))
   var visits = List.filled(order.size, Reading {})
   for i in reverse 0..order.size {
     draft = drafts[order[i]]

@@ -23,18 +23,70 @@ internal spec fn LongLead.is_of(self, plain: Lead, stints: Stints, floor: Int) -
 }
 
 // The lead's last team held every minute after this many.
-internal spec fn LongLead.is_kept_after(self, plain: Lead, minutes: u32) -> Bool {
+internal spec fn LongLead.is_kept_after(self, plain: Lead, minutes: Int) -> Bool {
   held = plain.end().held
-  minutes < held.size and every i in Int(minutes)..held.size {
-    team_of(plain.tables, held[i].stage) == Int(@last_team)
-  }
+  0 <= minutes < held.size
+    and every i in minutes..held.size { team_of(plain.tables, held[i].stage) == Int(@last_team) }
+}
+
+internal spec fn Shortlist.describes(self, long: LongLead, floor: Int) -> Bool {
+  @plain.get(long.lead) is some(lead) and long.is_of(lead, @stints, floor)
+}
+
+internal spec fn Shortlist.has_long_leads(self, floors: Floors) -> Bool {
+  floor = floors.limits.overall
+  (every long in @leads { @describes(long, floor) })
+    and (every long in @handed_on { @describes(long, floor) })
+    and every position, lead in @plain {
+      lead.end().held.size < floor or any place, long in @leads {
+        long.lead == position
+          and long.is_kept_after(lead, long.held - 1)
+          and @lead_buckets.hold(place, floors.by_team.bucket(Int(long.last_team), long.held))
+      }
+    }
+}
+
+spec fn LongLead.is_copy_of(self, draft: DraftLead) -> Bool {
+  self == LongLead { ..draft.lead, rank: @rank }
+}
+
+spec fn are_sorted_leads(
+  leads: [LongLead],
+  buckets: Buckets,
+  drafts: [DraftLead],
+  keys: [Int],
+) -> Bool {
+  keys.size == drafts.size
+    and (every long in leads {
+      any draft in drafts { long.is_copy_of(draft) }
+    })
+    and every i, draft in drafts {
+      any place, long in leads { long.is_copy_of(draft) and buckets.hold(place, keys[i]) }
+    }
+}
+
+spec fn DraftLead.is_from(
+  self,
+  group: Group,
+  trace: Trace,
+  firsts: [u32; lane_count],
+  k: Int,
+) -> Bool {
+  0 <= k < lane_count
+    and @lead.lead == group.leads[k]
+    and @lead.held == trace.total_held[k]
+    and @lead.first_stint == firsts[k]
+    and Int(@lead.last_team) == trace.overall.last_team[k]
+    and @last_handoff == trace.overall.last_handoff[k]
+}
+
+spec fn DraftLead.is_of(self, plain: Lead, stints: Stints, floor: Int) -> Bool {
+  @lead.is_of(plain, stints, floor) and @lead.is_kept_after(plain, @last_handoff)
 }
 
 spec fn are_long_leads(drafts: [DraftLead], plain: [Lead], stints: Stints, floor: Int) -> Bool {
   every draft in drafts {
-    plain.get(draft.lead.lead) is some(lead)
-      and draft.lead.is_of(lead, stints, floor)
-      and draft.lead.is_kept_after(lead, draft.last_handoff)
+    plain.get(draft.lead.lead) is some(lead) and draft.is_of(lead, stints, floor)
   }
 }
 
