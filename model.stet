@@ -82,6 +82,11 @@ internal spec fn Standing.held_by_teams(self, tables: ClockTables, count: Int) -
   }
 }
 
+// The minutes of this visit's clock.
+internal spec fn Standing.visit(self) -> [HeldMinute] {
+  if 0 <= @visit_start <= @held.size { @held[@visit_start..] } else { [] }
+}
+
 internal spec fn Standing.visit_held(self) -> Int { @held.size - @visit_start }
 
 internal spec fn Standing.is_excused(self) -> Bool { @is_paused and @pause_left > 0 }

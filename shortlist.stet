@@ -4,16 +4,16 @@
 // stop too soon to matter, and only those that reached a *floor* are kept. A shortlist has all
 // that's needed to judge deadlines that are at least as long as its floors.
 
-part proofs/long_leads
+part proofs/long_leads, proofs/visits
 
 import masks { Lane16 }
-import ./batch { Batch, Group, lane_count }
+import ./batch { Batch, Group, lane_count, max_batch_size }
 import ./rows { block_size }
 import ./buckets { Buckets, Scale, all_are_placed }
 import ./clocks { ClockTables, Trace, pause_mark, stage_bits, stint_mark, visit_mark }
 import ./deadlines { Limits, unlimited }
-import ./model { HeldMinute, Lead, counted_back, team_of }
-import ./proofs/counting { place_of, source_of }
+import ./model { HeldMinute, Lead, Standing, counted_back, team_of }
+import ./proofs/counting { count_at, in_order_of, place_of, source_of, start_of }
 import ./rules { StageId, TeamId, max_stages }
 
 // Floors, and the scales that a shortlist with them is sorted by.
@@ -64,7 +64,9 @@ internal data Shortlist {
 
 // The shortlist is true to its leads' plain replays, and has every clock that reached its floor.
 internal spec fn Shortlist.is_sound(self, floors: Floors, tables: ClockTables) -> Bool {
-  @has_long_leads(floors) and every lead in @plain { identical(lead.tables, tables) }
+  @has_long_leads(floors)
+    and are_sorted_visits(@visits, @visit_buckets, @plain, floors)
+    and every lead in @plain { identical(lead.tables, tables) }
 }
 
 // A visit's clock is read as the visit ends, and at each pause once it has reached its floor. So it
@@ -78,6 +80,9 @@ internal data Reading {
   rank: u32 = 0,
   lead: u16 = 0,
   is_end: Bool = false,
+  // The lead's last step before the reading.
+  step: ProofOnly<Int> = proof_only(0),
+  bucket: ProofOnly<Int> = proof_only(0),
 }
 
 internal data LongLead {
@@ -94,7 +99,15 @@ internal data Stints { held: List<u32>, details: List<StintDetail> }
 
 internal data StintDetail { now: u32 = 0, stage: StageId = StageId(0) }
 
-data DraftReading { entered: Moment, held: u32, now: u32, lead: u16, marks: u8 }
+data DraftReading {
+  entered: Moment,
+  held: u32,
+  now: u32,
+  lead: u16,
+  marks: u8,
+  step: ProofOnly<Int>,
+}
+
 data DraftLead { lead: LongLead, last_handoff: u32 }
 
 // A shortlist that's still in the order of the batch's groups.
@@ -111,13 +124,18 @@ internal type Draft {
 internal spec fn Draft.is_of(self, plain: [Lead], floors: Limits) -> Bool {
   identical(@plain, plain)
     and @floors == floors
+    and plain.size <= max_batch_size
     and @stints.held.size == @stints.details.size
     and are_long_leads(@leads, plain, @stints, floors.overall)
+    and are_linked(@visits, plain, floors)
+    and have_all_ended(@visits, plain.size)
 }
 
 // The draft has each of this lead's clocks that reached its floor.
 internal spec fn Draft.lists(self, position: Int) -> Bool {
-  @plain.get(position) is some(lead) and lists_lead(@leads, position, lead, @floors.overall)
+  @plain.get(position) is some(lead)
+    and lists_lead(@leads, position, lead, @floors.overall)
+    and list_readings(@visits, position, lead, @floors, lead.steps.size)
 }
 
 // The lists start with room for a usual share of the batch.
@@ -126,7 +144,7 @@ internal fn Draft.new(
   plain: ProofOnly<List<Lead>>,
   floors: ProofOnly<Limits>,
 ) -> Draft {
-  proved require floors.allow_a_minute()
+  proved require floors.allow_a_minute() and plain.size <= max_batch_size
   claim result.is_of(plain, floors)
   claim every position, lead in plain { lead.steps.size > 0 or result.lists(position) }
 
@@ -155,7 +173,7 @@ internal simd fn Draft.add(
     if (old self).lists(position) { @lists(position) }
   }
 
-  add_readings(edit @visits, batch, group, trace)
+  add_readings(edit @visits, batch, group, trace, lanes, @plain, @floors)
 
   spec before = @stints
   firsts = @stints.add(group, batch.widths[group.first_row], trace, lanes, @floors)
@@ -179,20 +197,62 @@ inline fn add_readings(
   batch: Batch,
   group: Group,
   trace: Trace,
+  lanes: ProofOnly<List<Lead>>,
+  plain: ProofOnly<List<Lead>>,
+  floors: ProofOnly<Limits>,
 ) {
+  proved require trace.is_of(lanes, group.slot_count, floors) and are_lanes(lanes, group, plain)
+  proved require are_linked(readings, plain, floors) and have_all_ended(readings, plain.size)
+  claim are_linked(readings, plain, floors) and have_all_ended(readings, plain.size)
+  claim (old readings).is_prefix_of(readings)
+  claim every k, lead in lanes {
+    list_readings(readings, group.leads[k], lead, floors, lead.steps.size)
+  }
+
   var scan = Scan { mark: visit_mark, slot_count: group.slot_count }
   spec var from = 0
   while scan.next(trace, proof_only(from)) is some(slot) {
-    invariant scan.is_at(trace, from)
+    invariant scan.is_at(trace, from) and (old readings).is_prefix_of(readings)
+    invariant are_linked(readings, plain, floors)
+    invariant every k, lead in lanes {
+      are_read_to(readings, group.leads[k], lead, floors, trace.steps_before(k, from))
+    }
 
-    spec from = slot + 1
-    readings.push(DraftReading {
+    invariant every lead in 0..plain.size {
+      last_link(readings, lead) == -1 or any k in 0..lanes.size { group.leads[k] == lead }
+    }
+
+    prove every k, lead in lanes {
+      are_read_to(readings, group.leads[k], lead, floors, trace.steps_before(k, slot))
+    } by {
+      clocks.unmarked_steps(trace, lanes, group.slot_count, floors, k, from, slot)
+      model.unread_steps(lead, floors, trace.steps_before(k, from), trace.steps_before(k, slot))
+    }
+
+    lane = trace.lane[slot]
+    reading = DraftReading {
       entered: batch.time_at(group.first_slot + trace.entry_slot[slot]),
       held: trace.visit_held[slot],
       now: trace.now[slot],
-      lead: group.leads[trace.lane[slot]],
+      lead: group.leads[lane],
       marks: trace.marks[slot],
-    })
+      step: proof_only(trace.steps_before(lane, slot)),
+    }
+
+    prove trace.entry(slot).records(lane, lanes[lane], reading.step, floors)
+    proof one_more_reading(readings, reading, plain, floors)
+    readings.push(reading)
+    spec from = slot + 1
+  }
+
+  prove every k, lead in lanes {
+    last_link(readings, group.leads[k]) == -1
+      and list_readings(readings, group.leads[k], lead, floors, lead.steps.size)
+  } by {
+    spec end = trace.steps_before(k, group.slot_count)
+    clocks.unmarked_steps(trace, lanes, group.slot_count, floors, k, from, group.slot_count)
+    model.unread_steps(lead, floors, trace.steps_before(k, from), end)
+    model.the_last_visit_ends(lead, floors, end)
   }
 }
 
@@ -366,17 +426,9 @@ internal fn Draft.finish(take self, batch: Batch, floors: Floors) -> Shortlist {
     and every position in 0..@plain.size { @lists(position) }
   claim result.first_lead == batch.first_lead
   claim identical(result.plain, old @plain) and result.has_long_leads(floors)
+  claim are_sorted_visits(result.visits, result.visit_buckets, result.plain, floors)
 
-  // A counting sort brings each lead's readings together, and leaves where they end in `ends`.
-  var ends = List.filled(batch.lead_count, u32(0)), taken: u32 = 0
-  for reading in @visits { ends[reading.lead] += 1 }
-  for edit end in ends { (end, taken) = (taken, taken + end) }
-
-  var order = List.filled(@visits.size, u32(0))
-  for i, reading in @visits {
-    order[ends[reading.lead]] = u32(i)
-    ends[reading.lead] += 1
-  }
+  (order, ends) = order_by_lead(@visits, batch.lead_count)
 
   spec by_team = @leads.map(draft => draft.team_bucket(floors))
   (leads, lead_buckets) = sort_leads(
@@ -397,13 +449,13 @@ internal fn Draft.finish(take self, batch: Batch, floors: Floors) -> Shortlist {
     draft => draft.handoff_bucket(floors),
   )
 
-  (visits, visit_buckets) = sort_visits(@visits, order, floors.by_stage)
+  (visits, visit_buckets) = @sort_visits(order, floors)
 
-  // A whole vector can then be loaded from any stint.
-  var stints = take @stints
-  stints.held.grow_by(lane_count, 0)
-  stints.held.shrink_to_fit()
-  stints.details.shrink_to_fit()
+  spec drafts = @leads
+  spec plain = @plain
+  spec unpadded = @stints
+  stints = (take @stints).padded()
+  proof long_leads_stay(drafts, plain, unpadded, stints, floors.limits.overall)
   Shortlist {
     first_lead: batch.first_lead,
     rank_count: order.size + batch.lead_count,
@@ -416,6 +468,55 @@ internal fn Draft.finish(take self, batch: Batch, floors: Floors) -> Shortlist {
     stints,
     plain: @plain,
   }
+}
+
+// A whole vector can then be loaded from any stint.
+fn Stints.padded(take self) -> Stints {
+  claim result.extend(old self)
+
+  @held.grow_by(lane_count, 0)
+  @held.shrink_to_fit()
+  @details.shrink_to_fit()
+  self
+}
+
+// A counting sort brings each lead's readings together. Also returns where each lead's end.
+inline fn order_by_lead(drafts: [DraftReading], lead_count: Size) -> (List<u32>, List<u32>) {
+  claim is_by_lead(result.0, drafts)
+
+  spec keys = drafts.map(draft => Int(draft.lead))
+  var ends = List.filled(lead_count, u32(0)), taken: u32 = 0
+  for i, draft in drafts {
+    invariant every lead, end in ends { end == count_at(keys, lead, i) }
+
+    ends[draft.lead] += 1
+  }
+
+  proof counting.first_start(keys, 0)
+  for position, edit end in ends {
+    invariant taken == start_of(keys, position)
+    invariant every lead in 0..ends.size {
+      ends[lead]
+        == if lead < position { start_of(keys, lead) } else { count_at(keys, lead, keys.size) }
+    }
+
+    proof counting.next_start(keys, position)
+    (end, taken) = (taken, taken + end)
+  }
+
+  proof counting.places_are_filled(keys)
+  var order = List.filled(drafts.size, u32(0))
+  for i, draft in drafts {
+    invariant every lead, end in ends { end == start_of(keys, lead) + count_at(keys, lead, i) }
+    invariant order.size == drafts.size and every j in 0..i { order[place_of(keys, j)] == j }
+
+    place = ends[draft.lead]
+    prove place == place_of(keys, i)
+    order[place] = u32(i)
+    ends[draft.lead] = place + 1
+  }
+
+  (order, ends)
 }
 
 inline fn DraftLead.team_bucket(self, floors: Floors) -> Int {
@@ -459,22 +560,19 @@ inline fn sort_leads(
   (leads, buckets)
 }
 
-// A reading goes in the bucket of its visit's end.
-spec fn visit_bucket(drafts: [DraftReading], order: [u32], scale: Scale, i: Int) -> Int {
-  decreases order.size - i
-
-  source = order.get(i) else return 0
-  draft = drafts.get(source) else return 0
-  if draft.is_end() {
-    scale.bucket(draft.marks & stage_bits, draft.held)
-  } else {
-    visit_bucket(drafts, order, scale, i + 1)
-  }
-}
-
 // `order` lists the drafts by lead, and then by time.
-fn sort_visits(drafts: [DraftReading], order: [u32], scale: Scale) -> (List<Reading>, Buckets) {
+fn Draft.sort_visits(self, order: [u32], floors: Floors) -> (List<Reading>, Buckets) {
+  spec plain = @plain
+  proved require is_by_lead(order, @visits)
+    and @is_of(plain, floors.limits)
+    and every position in 0..plain.size { @lists(position) }
+  claim are_sorted_visits(result.0, result.1, plain, floors)
+
+  drafts = @visits[..]
+  scale = floors.by_stage
+  spec reads = order.map(i => drafts[i].read())
   spec keys = range_list(0, order.size).map(i => visit_bucket(drafts, order, scale, i))
+  proof visits_are_joined(self, order, reads, keys, floors)
 
   // Going backward, a visit's end comes just before its pauses, which join it in its bucket.
   var buckets = Buckets.new(scale), bucket_of = List.filled(order.size, u16(0)), bucket: u16 = 0
@@ -492,18 +590,29 @@ fn sort_visits(drafts: [DraftReading], order: [u32], scale: Scale) -> (List<Read
 
   buckets.lay_out(scale, proof_only(keys))
   var visits = List.filled(order.size, Reading {})
+  proof counting.places_are_filled(keys)
   for i in reverse 0..order.size {
+    invariant buckets.have_placed(keys, i) and visits.size == order.size
+    invariant every j in i..order.size {
+      visits[place_of(keys, j)].read() == reads[j] and visits[place_of(keys, j)].bucket == keys[j]
+    }
+
     draft = drafts[order[i]]
-    visits[buckets.place(bucket_of[i])] = Reading {
+    place = buckets.place(bucket_of[i])
+    prove place == place_of(keys, i)
+    visits[place] = Reading {
       entered: draft.entered,
       held: draft.held,
       now: draft.now,
       rank: u32(i + draft.lead),
       lead: draft.lead,
       is_end: draft.is_end(),
+      step: draft.step,
+      bucket: proof_only(bucket_of[i]),
     }
   }
 
+  proof visits_are_sorted(visits, buckets, reads, keys, plain, floors)
   (visits, buckets)
 }
 

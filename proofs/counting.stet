@@ -33,6 +33,11 @@ pub spec fn source_of(keys: [Int], place: Int) -> Int {
   range_list(0, keys.size).find_where(i => place_of(keys, i) == place) else 0
 }
 
+pub spec fn in_order_of<T: Exact>(items: [T], keys: [Int]) -> [T] {
+  if items.size != keys.size { return [] }
+  range_list(0, keys.size).map(place => items[source_of(keys, place)])
+}
+
 proof fn counts_by_key(keys: [Int], key: Int, larger: Int, end: Int) {
   require key < larger and 0 <= end <= keys.size
 
@@ -110,6 +115,16 @@ pub proof fn places_are_filled(keys: [Int]) {
   }
 
   pigeonhole_in_range(range_list(0, keys.size), i => place_of(keys, i), 0, keys.size)
+}
+
+pub proof fn none_is_lost<T: Exact>(items: [T], keys: [Int]) {
+  require items.size == keys.size
+  claim every i, item in items {
+    0 <= place_of(keys, i) < items.size
+      and identical(in_order_of(items, keys)[place_of(keys, i)], item)
+  }
+
+  places_are_filled(keys)
 }
 
 // What the sorted order looks like, from one place.

@@ -91,7 +91,7 @@ internal spec fn are_apart(groups: [Group]) -> Bool {
 
 // Each lead that has events has one lane, and each event has a slot of its own.
 internal spec fn Batch.is_laid_out(self, leads: [[Event]]) -> Bool {
-  @lead_count == leads.size
+  @lead_count == leads.size <= max_batch_size
     and lists_each_once(@order, leads)
     and @groups.size * lane_count >= @order.size
     and are_apart(@groups)
