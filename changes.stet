@@ -7,9 +7,11 @@ import ./batch { lane_count }
 import ./buckets { Span, span_has_clock }
 import ./clocks { ClockTables }
 import ./deadlines { Limits }
-import ./model { HeldMinute, Lapse, Lead, lapse_of }
-import ./rules { StageId, TeamId, max_stages }
-import ./shortlist { Floors, LongLead, Shortlist }
+import ./model { HeldMinute, Lapse, Lead, lapse_of, team_of }
+import ./rules { StageId, TeamId, max_stages, no_team }
+import ./shortlist {
+  Floors, LongLead, Read, Reading, Shortlist, are_whole_visits, no_visit_is_hidden,
+}
 
 // A short form of a Miss. `lead` is a position in the batch, and `due` is in working minutes.
 internal data Overrun {
@@ -20,7 +22,11 @@ internal data Overrun {
   stage: StageId = StageId(0),
 }
 
-internal data VisitOverrun { entered: Moment = Moment.epoch(), overrun: Overrun = Overrun {} }
+internal data VisitOverrun {
+  entered: Moment = Moment.epoch(),
+  overrun: Overrun = Overrun {},
+  step: ProofOnly<Int>,
+}
 
 // What's missed under one set of deadlines. `by_team` counts all of it, and the rest is only what
 // the other set allows.
@@ -50,16 +56,20 @@ internal fn find_changes(
   proved require shortlist.is_sound(floors, tables) and tables.is_sound()
   proved require floors.allow(current) and floors.allow(proposed)
   claim result.have_overall(shortlist.plain, current.overall, proposed.overall)
+  claim are_spans(result.spans, shortlist, floors.limits, current, proposed, max_stages)
 
   var changes = Changes {}
   for stage in 0..max_stages {
-    if not tables.is_open(stage) { continue }
-    changes.spans[stage] = shortlist.visit_buckets.span(
-      floors.by_stage,
-      stage,
-      current.visit[stage],
-      proposed.visit[stage],
-    )
+    invariant are_spans(changes.spans, shortlist, floors.limits, current, proposed, stage)
+
+    (a, b) = (current.visit[stage], proposed.visit[stage])
+    if tables.is_open(stage) {
+      changes.spans[stage] = shortlist.visit_buckets.span(floors.by_stage, stage, a, b)
+      proof no_visit_is_hidden(shortlist, floors, tables, stage, a, b, changes.spans[stage])
+    } else {
+      changes.spans[stage] = Span {}
+      proof closed_stages_have_no_visits(shortlist, floors, tables, stage, a, b)
+    }
   }
 
   changes.judge_visits(shortlist, floors, tables, current, proposed)
@@ -125,7 +135,13 @@ internal fn visit_overruns(
   count: Size,
   missed: Limits,
   met: Limits,
+  floors: ProofOnly<Limits>,
 ) -> List<VisitOverrun> {
+  proved require floors.allow_a_minute() and floors.are_within(missed) and floors.are_within(met)
+  proved require are_spans(spans, shortlist, floors, missed, met, max_stages)
+  claim every each in result { each.is_of(shortlist.plain, missed, met) }
+  claim list_visits(result, shortlist.plain, missed, met, max_stages)
+
   var overruns = List<VisitOverrun>()
   overruns.reserve_exact(count)
   for stage, span in spans {
@@ -133,36 +149,82 @@ internal fn visit_overruns(
   }
 
   for stage, span in spans {
-    deadline = missed.visit[stage]
-    if deadline >= met.visit[stage] { continue }
+    invariant every each in overruns { each.is_of(shortlist.plain, missed, met) }
+    invariant list_visits(overruns, shortlist.plain, missed, met, stage)
 
-    // The deadline is counted back from the visit's first reading that had reached it. Later ones
-    // come after more pauses, so they'd only give later times.
-    var due = u32.max_value()
-    for reading in shortlist.visits[span.start..span.end] {
-      if reading.held < deadline { continue }
+    if missed.visit[stage] >= met.visit[stage] { continue }
 
-      minutes_late = reading.held - deadline
-      due = min(due, reading.now - minutes_late)
-      if not reading.is_end { continue }
-
-      if deadline < reading.held <= met.visit[stage] {
-        overrun = Overrun {
-          rank: reading.rank,
-          due,
-          minutes_late,
-          lead: reading.lead,
-          stage: StageId(u8(stage)),
-        }
-
-        overruns.push(VisitOverrun { entered: reading.entered, overrun })
-      }
-
-      due = u32.max_value()
-    }
+    readings = shortlist.visits[span.start..span.end]
+    add_late_visits(
+      edit overruns,
+      readings,
+      StageId(u8(stage)),
+      missed,
+      met,
+      shortlist.plain,
+      floors,
+    )
   }
 
   overruns
+}
+
+inline fn add_late_visits(
+  edit overruns: List<VisitOverrun>,
+  readings: [Reading],
+  stage: StageId,
+  missed: Limits,
+  met: Limits,
+  plain: ProofOnly<List<Lead>>,
+  floors: ProofOnly<Limits>,
+) {
+  spec reads = readings.map(reading => reading.read())
+  proved require floors.allow_a_minute() and floors.are_within(missed) and floors.are_within(met)
+  proved require are_whole_visits(reads, plain, floors)
+    and every each in reads { each.standing(plain).stage == Int(stage) }
+  proved require every each in overruns { each.is_of(plain, missed, met) }
+  claim (old overruns).is_prefix_of(overruns)
+    and every each in overruns { each.is_of(plain, missed, met) }
+  claim every each in reads {
+    is_listed_if_late(each, overruns, missed.visit[Int(stage)], met.visit[Int(stage)])
+  }
+
+  deadline = missed.visit[Int(stage)]
+  longest = met.visit[Int(stage)]
+
+  // The deadline is counted back from the visit's first reading that had reached it. Later ones
+  // come after more pauses, so they'd only give later times.
+  var due = u32.max_value()
+  for i, reading in readings {
+    invariant (old overruns).is_prefix_of(overruns)
+      and every each in overruns { each.is_of(plain, missed, met) }
+    invariant every j in 0..i { is_listed_if_late(reads[j], overruns, deadline, longest) }
+    invariant due == if i == 0 { u32.max_value() } else { due_after(reads[i - 1], plain, deadline) }
+
+    prove reads[i] == reading.read()
+    proof model.readings_reach(plain[reading.lead], floors, reading.step, deadline)
+    if reading.held < deadline { continue }
+
+    minutes_late = reading.held - deadline
+    due = min(due, reading.now - minutes_late)
+    prove due == reads[i].standing(plain).visit()[deadline - 1].end
+    if not reading.is_end { continue }
+
+    if deadline < reading.held <= longest {
+      overrun = Overrun { rank: reading.rank, due, minutes_late, lead: reading.lead, stage }
+      visit = VisitOverrun { entered: reading.entered, overrun, step: reading.step }
+      prove visit.is_of(plain, missed, met) by {
+        model.nothing_follows_the_end(
+          plain[reading.lead],
+          max(reading.step + 1, plain[reading.lead].steps.size),
+        )
+      }
+
+      overruns.push(visit)
+    }
+
+    due = u32.max_value()
+  }
 }
 
 // Each miss is first counted for the lead's last team, which is usually right. That's corrected for

@@ -60,13 +60,15 @@ internal fn compare_shortlists(
     }
   }
 
+  lowest: ProofOnly<Limits> = proof_only(floors.limits)
   added = join_batches(
     changes.size,
     blank_miss,
     i => changes[i].proposed.size(),
     (i, edit out) => {
       side = changes[i].proposed
-      visits = visit_overruns(shortlists[i], changes[i].spans, side.visit_count, proposed, current)
+      visits =
+        visit_overruns(shortlists[i], changes[i].spans, side.visit_count, proposed, current, lowest)
       write_misses(edit out, visits, side.overall, shortlists[i], tables, calendar)
     },
   )
@@ -77,7 +79,8 @@ internal fn compare_shortlists(
     i => changes[i].current.size(),
     (i, edit out) => {
       side = changes[i].current
-      visits = visit_overruns(shortlists[i], changes[i].spans, side.visit_count, current, proposed)
+      visits =
+        visit_overruns(shortlists[i], changes[i].spans, side.visit_count, current, proposed, lowest)
       write_misses(edit out, visits, side.overall, shortlists[i], tables, calendar)
     },
   )

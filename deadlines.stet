@@ -35,6 +35,10 @@ internal spec fn Limits.allow_a_minute(self) -> Bool {
   @overall >= 1 and every stage in 0..max_stages { @visit[stage] >= 1 }
 }
 
+internal spec fn Limits.are_within(self, other: Limits) -> Bool {
+  @overall <= other.overall and every stage in 0..max_stages { @visit[stage] <= other.visit[stage] }
+}
+
 // Takes the shorter of each pair of deadlines.
 internal fn Limits.stricter(self, other: Limits) -> Limits {
   claim result.overall == min(@overall, other.overall)

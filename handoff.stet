@@ -167,6 +167,7 @@ fn replay_batches(
   edit lines: [u32],
 ) -> List<Replayed?> {
   spec plain = leads.map(events => Lead.of(events, setting))
+  proved require floors.fit(setting.clocks)
   proved require lines.size == start_of_line(leads.size, setting.clocks.team_count)
   proved require every minutes in lines { minutes == 0 }
   claim every attempt in result {

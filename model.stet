@@ -149,3 +149,18 @@ internal spec fn lapse_of(clock: [HeldMinute], deadline: Int) -> Lapse? {
   last = clock[deadline - 1]
   Lapse { due: last.end, stage: last.stage, minutes_late: clock.size - deadline }
 }
+
+// Step `n` ends a visit, by taking the lead to another stage or to the end of the replay.
+internal spec fn Lead.moves_at(self, n: Int) -> Bool {
+  0 <= @step(n).code <= no_stage and @step(n).code != @at(n).stage
+}
+
+// What's missed by the visit that step `n` ends, if it ends one.
+internal spec fn Lead.visit_lapse(self, n: Int, limits: Limits) -> Lapse? {
+  deadline = limits.visit.get(@at(n).stage) else return none
+  if 0 < n <= @steps.size and @moves_at(n) { lapse_of(@at(n).visit(), deadline) } else { none }
+}
+
+internal spec fn Lead.only_misses_visit(self, n: Int, missed: Limits, met: Limits) -> Bool {
+  @visit_lapse(n, missed) is not none and @visit_lapse(n, met) is none
+}

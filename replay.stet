@@ -88,6 +88,7 @@ internal fn pack_and_replay(
   floors: Floors,
   edit page: [u32],
 ) -> Replayed? {
+  proved require floors.fit(setting.clocks)
   proved require page.size == start_of_line(leads.size, setting.clocks.team_count)
   proved require every minutes in page { minutes == 0 }
   claim (result is not none) == every events in leads { setting.accepts(events) }
@@ -169,7 +170,7 @@ internal fn pack_and_replay(
 
 // Runs a packed batch's clocks again, for a shortlist with other floors.
 internal fn replay_again(batch: Batch, setting: Setting, floors: Floors) -> Shortlist {
-  proved require is_packed(batch, setting)
+  proved require is_packed(batch, setting) and floors.fit(setting.clocks)
   claim is_shortlist_of(result, batch, setting, floors)
 
   var work = Workspace.new(batch, setting, floors)

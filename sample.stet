@@ -38,6 +38,8 @@ internal fn Sample.guess_period(self, as_of: Moment) -> Period? {
 // leads, since deadlines are seldom set so that more than those miss them. Where the sample shows
 // too little, they keep every clock that ran. Returns none if the sample can't be packed.
 internal fn Sample.choose_floors(self, setting: Setting) -> Floors? {
+  claim if result is some(floors) { floors.fit(setting.clocks) }
+
   lowest = Floors.new(Limits { visit: [1; max_stages], overall: 1 }, setting.clocks)
   if @leads.is_empty() { return lowest }
 

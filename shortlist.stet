@@ -9,12 +9,12 @@ part proofs/long_leads, proofs/visits
 import masks { Lane16 }
 import ./batch { Batch, Group, lane_count, max_batch_size }
 import ./rows { block_size }
-import ./buckets { Buckets, Scale, all_are_placed }
+import ./buckets { Buckets, Scale, Span, all_are_placed, buckets_rise }
 import ./clocks { ClockTables, Trace, pause_mark, stage_bits, stint_mark, visit_mark }
 import ./deadlines { Limits, unlimited }
 import ./model { HeldMinute, Lead, Standing, counted_back, team_of }
 import ./proofs/counting { count_at, in_order_of, place_of, source_of, start_of }
-import ./rules { StageId, TeamId, max_stages }
+import ./rules { StageId, TeamId, max_stages, no_team }
 
 // Floors, and the scales that a shortlist with them is sorted by.
 internal type Floors {
@@ -26,14 +26,21 @@ internal type Floors {
   claim @limits.allow_a_minute()
 
 // No deadline is under its floor.
-internal spec fn Floors.allow(self, limits: Limits) -> Bool {
-  @limits.overall <= limits.overall
-    and every stage in 0..max_stages { @limits.visit[stage] <= limits.visit[stage] }
+internal spec fn Floors.allow(self, limits: Limits) -> Bool { @limits.are_within(limits) }
+
+// No bucket serves two of these tables' open stages.
+internal spec fn Floors.fit(self, tables: ClockTables) -> Bool {
+  every stage in 0..max_stages {
+    every earlier in 0..stage {
+      team_of(tables, stage) == no_team
+        or @by_stage.bucket(earlier, unlimited) < @by_stage.bucket(stage, @limits.visit[stage])
+    }
+  }
 }
 
 internal fn Floors.new(limits: Limits, tables: ClockTables) -> Floors {
   require limits.overall >= 1 and limits.visit.all(floor => floor >= 1)
-  claim result.limits == limits
+  claim result.limits == limits and result.fit(tables)
 
   visits =
     List.filled_by(max_stages, i => if tables.is_open(i) { limits.visit[i] } else { unlimited })
@@ -64,7 +71,9 @@ internal data Shortlist {
 
 // The shortlist is true to its leads' plain replays, and has every clock that reached its floor.
 internal spec fn Shortlist.is_sound(self, floors: Floors, tables: ClockTables) -> Bool {
-  @has_long_leads(floors)
+  floors.fit(tables)
+    and @plain.size <= max_batch_size
+    and @has_long_leads(floors)
     and are_sorted_visits(@visits, @visit_buckets, @plain, floors)
     and every lead in @plain { identical(lead.tables, tables) }
 }

@@ -186,3 +186,18 @@ internal proof fn held_minutes_have_teams(lead: Lead, n: Int) {
     step_at_once(lead, n - 1)
   }
 }
+
+internal proof fn closed_leads_have_no_visit(lead: Lead, n: Int) {
+  claim team_of(lead.tables, lead.at(n).stage) != no_team or lead.at(n).visit_held() == 0
+  claim lead.at(n).pause_left >= 0
+
+  if n > 0 {
+    closed_leads_have_no_visit(lead, n - 1)
+    spec moved = lead.at(n - 1).apply(lead.tables, lead.step(n - 1).code)
+    wait_at_once(
+      moved,
+      max(0, lead.step(n).minute - moved.now),
+      team_of(lead.tables, moved.stage) != no_team,
+    )
+  }
+}

@@ -2,9 +2,13 @@
 
 part of changes
 
+internal spec fn Overrun.lapse(self) -> Lapse {
+  Lapse { due: @due, stage: Int(@stage), minutes_late: @minutes_late }
+}
+
 // The overrun has the due minute, the stage and the minutes late that this clock gives.
 internal spec fn Overrun.is_of(self, clock: [HeldMinute], deadline: Int) -> Bool {
-  lapse_of(clock, deadline) == Lapse { due: @due, stage: Int(@stage), minutes_late: @minutes_late }
+  lapse_of(clock, deadline) == @lapse()
 }
 
 // These are the overall clocks that miss one deadline and meet the other, and none is left out.
@@ -98,4 +102,80 @@ proof fn no_lead_is_hidden(
       )
     }
   }
+}
+
+internal spec fn VisitOverrun.is_of(self, plain: [Lead], missed: Limits, met: Limits) -> Bool {
+  plain.get(@overrun.lead) is some(lead)
+    and lead.only_misses_visit(@step + 1, missed, met)
+    and lead.visit_lapse(@step + 1, missed) == @overrun.lapse()
+}
+
+// The overruns include each visit to the first `stage_count` stages that only misses `missed`.
+internal spec fn list_visits(
+  overruns: [VisitOverrun],
+  plain: [Lead],
+  missed: Limits,
+  met: Limits,
+  stage_count: Int,
+) -> Bool {
+  every position, lead in plain {
+    every n in 0..lead.steps.size {
+      if lead.only_misses_visit(n + 1, missed, met) and lead.at(n + 1).stage < stage_count {
+        any each in overruns { each.overrun.lead == position and each.step == n }
+      }
+    }
+  }
+}
+
+internal spec fn are_spans(
+  spans: [Span; max_stages],
+  shortlist: Shortlist,
+  floors: Limits,
+  a: Limits,
+  b: Limits,
+  stage_count: Int,
+) -> Bool {
+  every stage in 0..min(stage_count, max_stages) {
+    shortlist.has_visits_in(
+      spans[stage],
+      floors,
+      stage,
+      min(a.visit[stage], b.visit[stage]),
+      max(a.visit[stage], b.visit[stage]),
+    )
+  }
+}
+
+proof fn closed_stages_have_no_visits(
+  shortlist: Shortlist,
+  floors: Floors,
+  tables: ClockTables,
+  stage: Int,
+  a: u32,
+  b: u32,
+) {
+  require shortlist.is_sound(floors, tables)
+    and 0 <= stage < max_stages
+    and team_of(tables, stage) == no_team
+    and min(a, b) >= 1
+  claim shortlist.has_visits_in(Span {}, floors.limits, stage, min(a, b), max(a, b))
+
+  prove every lead in shortlist.plain {
+    every n in 0..lead.steps.size {
+      lead.at(n + 1).stage != stage or lead.at(n + 1).visit().size == 0
+    }
+  } by {
+    model.closed_leads_have_no_visit(lead, n + 1)
+  }
+}
+
+// The due minute that a visit's readings have given, up to this one.
+spec fn due_after(last: Read, plain: [Lead], deadline: Int) -> Int {
+  if last.is_end { return u32.max_value() }
+  last.standing(plain).visit().get(deadline - 1)?.end else u32.max_value()
+}
+
+spec fn is_listed_if_late(last: Read, overruns: [VisitOverrun], missed: u32, met: u32) -> Bool {
+  not (last.is_end and missed < last.held <= met)
+    or any each in overruns { each.overrun.lead == last.lead and each.step == last.step }
 }

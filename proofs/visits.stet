@@ -9,6 +9,8 @@ internal spec fn Reading.read(self) -> Read {
   Read { lead: @lead, step: @step, held: @held, now: @now, is_end: @is_end }
 }
 
+internal spec fn Reading.key(self) -> Int { @bucket }
+
 spec fn DraftReading.read(self) -> Read {
   Read { lead: @lead, step: @step, held: @held, now: @now, is_end: @is_end() }
 }
@@ -259,7 +261,7 @@ internal spec fn are_sorted_visits(
 ) -> Bool {
   reads = visits.map(reading => reading.read())
   are_whole_visits(reads, plain, floors.limits)
-    and have_keys(reads, visits.map(reading => reading.bucket), plain, floors.by_stage)
+    and have_keys(reads, visits.map(reading => reading.key()), plain, floors.by_stage)
     and have_every_reading(reads, plain, floors.limits)
     and every place, reading in visits { buckets.hold(place, reading.bucket) }
 }
@@ -286,5 +288,117 @@ proof fn visits_are_sorted(
   counting.none_is_lost(reads, keys)
   sorting_by_bucket_keeps_visits(reads, keys, plain, floors)
   prove visits.map(reading => reading.read()) == in_order_of(reads, keys)
-  prove visits.map(reading => reading.bucket) == in_order_of(keys, keys)
+  prove visits.map(reading => reading.key()) == in_order_of(keys, keys)
+}
+
+// These are whole visits to the stage, and include each that took from `shortest` to `longest`.
+internal spec fn are_visits_between(
+  reads: [Read],
+  plain: [Lead],
+  floors: Limits,
+  stage: Int,
+  shortest: Int,
+  longest: Int,
+) -> Bool {
+  are_whole_visits(reads, plain, floors)
+    and (every each in reads { each.standing(plain).stage == stage })
+    and every position, lead in plain {
+      every n in 0..lead.steps.size {
+        if lead.moves_at(n + 1)
+            and lead.at(n + 1).stage == stage
+            and shortest <= lead.at(n + 1).visit().size <= longest {
+          any each in reads { each.lead == position and each.step == n }
+        }
+      }
+    }
+}
+
+proof fn key_is_its_stages(reads: [Read], keys: [Int], plain: [Lead], floors: Floors, i: Int) {
+  require are_whole_visits(reads, plain, floors.limits)
+    and have_keys(reads, keys, plain, floors.by_stage)
+  require 0 <= i < reads.size
+
+  spec stage = reads[i].standing(plain).stage
+  claim floors.by_stage.bucket(stage, floors.limits.visit[stage])
+    <= keys[i]
+    <= floors.by_stage.bucket(stage, unlimited)
+
+  decreases reads.size - i
+
+  if reads[i].is_end {
+    buckets_rise(floors.by_stage, stage, floors.limits.visit[stage], reads[i].held)
+    buckets_rise(floors.by_stage, stage, reads[i].held, unlimited)
+  } else {
+    key_is_its_stages(reads, keys, plain, floors, i + 1)
+    model.readings_reach(plain[reads[i].lead], floors.limits, reads[i + 1].step, 0)
+  }
+}
+
+internal spec fn Shortlist.has_visits_in(
+  self,
+  span: Span,
+  floors: Limits,
+  stage: Int,
+  shortest: Int,
+  longest: Int,
+) -> Bool {
+  // Reading such a span would panic.
+  if not (span.start <= span.end <= @visits.size) { return true }
+
+  reads = @visits[span.start..span.end].map(reading => reading.read())
+  are_visits_between(reads, @plain, floors, stage, shortest, longest)
+}
+
+// Neither the floors nor the buckets hide a visit that's between two deadlines, or cut one in two.
+internal proof fn no_visit_is_hidden(
+  shortlist: Shortlist,
+  floors: Floors,
+  tables: ClockTables,
+  stage: Int,
+  a: u32,
+  b: u32,
+  span: Span,
+) {
+  require shortlist.is_sound(floors, tables)
+    and 0 <= stage < max_stages
+    and team_of(tables, stage) != no_team
+  require floors.limits.visit[stage] <= min(a, b)
+    and span.is_of(shortlist.visit_buckets, floors.by_stage, stage, a, b)
+  claim shortlist.has_visits_in(span, floors.limits, stage, min(a, b), max(a, b))
+
+  spec plain = shortlist.plain
+  spec scale = floors.by_stage
+  spec reads = shortlist.visits.map(reading => reading.read())
+  spec keys = shortlist.visits.map(reading => reading.key())
+  prove every place in 0..reads.size {
+    (span.start <= place < span.end)
+      == (scale.bucket(stage, min(a, b)) <= keys[place] <= scale.bucket(stage, max(a, b)))
+  }
+
+  prove every place, each in reads {
+    if span.start <= place < span.end { each.standing(plain).stage == stage }
+  } by {
+    key_is_its_stages(reads, keys, plain, floors, place)
+    model.step_at_once(plain[each.lead], each.step)
+    buckets_rise(scale, stage, floors.limits.visit[stage], min(a, b))
+    buckets_rise(scale, stage, max(a, b), unlimited)
+  }
+
+  prove every place, each in reads {
+    if each.is_end and each.standing(plain).stage == stage and min(a, b) <= each.held <= max(a, b) {
+      span.start <= place < span.end
+    }
+  } by {
+    buckets_rise(scale, stage, min(a, b), each.held)
+    buckets_rise(scale, stage, each.held, max(a, b))
+  }
+
+  if span.start <= span.end <= reads.size {
+    spec inside = shortlist.visits[span.start..span.end].map(reading => reading.read())
+    prove inside == reads[span.start..span.end]
+    prove every place in Int(span.start)..span.end { inside[place - span.start] == reads[place] }
+    prove span.start == span.end
+      or (reads[span.end - 1].is_end and (span.start == 0 or reads[span.start - 1].is_end))
+    prove are_whole_visits(inside, plain, floors.limits)
+  }
 }
