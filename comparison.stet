@@ -6,6 +6,7 @@ import ./calendar { Calendar }
 import ./changes { Overrun, VisitOverrun, find_changes, visit_overruns }
 import ./clocks { ClockTables }
 import ./deadlines { DeadlineKind, Limits, Miss }
+import ./ranks { RankSet }
 import ./replay { Setting }
 import ./rules { StageId, TeamId }
 import ./shortlist { Floors, Shortlist }
@@ -123,31 +124,6 @@ inline fn join_lists<T: Plain>(
   )
 }
 
-// A set of ranks, which sorts them by counting the bits below each.
-type RankSet { words: List<RankWord> }
-
-data RankWord { bits: u64 = 0, earlier: Size = 0 }
-
-fn RankSet.new(rank_count: Size) -> RankSet {
-  RankSet { words: List.filled(rank_count.ceil_div(64), RankWord {}) }
-}
-
-inline fn RankSet.add(edit self, rank: u32) { @words[rank / 64].bits |= u64(1) << (rank % 64) }
-
-// This comes after every `add`, and before any `place_of`.
-inline fn RankSet.count(edit self) {
-  var earlier: Size = 0
-  for edit word in @words {
-    word.earlier = earlier
-    earlier += word.bits.count_ones()
-  }
-}
-
-inline fn RankSet.place_of(self, rank: u32) -> Int {
-  word = @words[rank / 64]
-  word.earlier + (word.bits & ((u64(1) << (rank % 64)) - 1)).count_ones()
-}
-
 fn write_misses(
   edit out: [Miss],
   visits: [VisitOverrun],
@@ -157,9 +133,20 @@ fn write_misses(
   calendar: Calendar,
 ) {
   var ranks = RankSet.new(shortlist.rank_count)
-  for visit in visits { ranks.add(visit.overrun.rank) }
-  for overrun in overall { ranks.add(overrun.rank) }
-  ranks.count()
+  spec all = visits.map(visit => visit.overrun.rank) + overall.map(overrun => overrun.rank)
+  for i, visit in visits {
+    invariant ranks.is_filling() and ranks.added == all[..i]
+
+    ranks.add(visit.overrun.rank)
+  }
+
+  for i, overrun in overall {
+    invariant ranks.is_filling() and ranks.added == all[..visits.size + i]
+
+    ranks.add(overrun.rank)
+  }
+
+  ranks.count(visits.size + overall.size)
 
   first_lead = shortlist.first_lead
   for visit in visits {
@@ -180,8 +167,14 @@ fn write_reassignments(
   calendar: Calendar,
 ) {
   var ranks = RankSet.new(shortlist.rank_count)
-  for (current, _) in pairs { ranks.add(current.rank) }
-  ranks.count()
+  spec all = pairs.map(pair => pair.0.rank)
+  for i, (current, _) in pairs {
+    invariant ranks.is_filling() and ranks.added == all[..i]
+
+    ranks.add(current.rank)
+  }
+
+  ranks.count(pairs.size)
 
   for (current, proposed) in pairs {
     out[ranks.place_of(current.rank)] = Reassignment {

@@ -231,6 +231,8 @@ pub proof fn is_the_stable_sort<T: Exact>(sorted: [T], items: [T], key: fn(T) ->
 }
 
 pub spec fn count_bits(mask: u64, end: Int) -> Int {
+  claim result >= 0
+
   if 0 < end <= 64 { count_bits(mask, end - 1) + Int(has_bit(mask, end - 1)) } else { 0 }
 }
 
