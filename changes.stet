@@ -46,6 +46,10 @@ internal data Changes {
   reassigned: List<(Overrun, Overrun)> = [],
 }
 
+internal inline fn Changes.side(self, is_proposed: Bool) -> read Side {
+  if is_proposed { @proposed } else { @current }
+}
+
 internal fn find_changes(
   shortlist: Shortlist,
   floors: Floors,

@@ -1,14 +1,19 @@
 // How other deadlines would change what was missed.
 
+part proofs/joining
+
 import parallel
-import ./batch { join_batches }
-import ./calendar { Calendar }
-import ./changes { Overrun, VisitOverrun, find_changes, visit_overruns }
-import ./clocks { ClockTables }
+import ./batch { are_bounds, bounds_of }
+import ./changes {
+  Changes, Overrun, VisitOverrun, are_overall, are_reassigned, are_spans, find_changes, list_visits,
+  visit_overruns,
+}
 import ./deadlines { DeadlineKind, Limits, Miss }
+import ./misses { Question, is_comparison, is_reassignment }
+import ./model { Lead }
 import ./ranks { RankSet }
 import ./replay { Setting }
-import ./rules { StageId, TeamId }
+import ./rules { StageId, TeamId, max_stages }
 import ./shortlist { Floors, Shortlist }
 
 // How many misses a team is charged with, under each set of deadlines.
@@ -46,12 +51,23 @@ internal fn compare_shortlists(
   setting: Setting,
   current: Limits,
   proposed: Limits,
+  plain: ProofOnly<List<Lead>>,
+  first_lead: ProofOnly<Int>,
 ) -> Comparison {
   proved require floors.allow(current) and floors.allow(proposed)
   proved require every shortlist in shortlists { shortlist.is_sound(floors, setting.clocks) }
+  proved require follow_on(shortlists, plain, first_lead)
+  claim is_comparison(
+    result,
+    plain,
+    first_lead,
+    leads_end(shortlists, shortlists.size, first_lead),
+    current,
+    proposed,
+    setting.calendar,
+  )
 
   tables = setting.clocks
-  calendar = setting.calendar
   changes = parallel.map(shortlists, list => find_changes(list, floors, tables, current, proposed))
   var teams = List.filled_by(tables.team_count, team => TeamChange { team: TeamId(u8(team)) })
   for batch in changes {
@@ -61,67 +77,187 @@ internal fn compare_shortlists(
     }
   }
 
-  lowest: ProofOnly<Limits> = proof_only(floors.limits)
-  added = join_batches(
-    changes.size,
-    blank_miss,
-    i => changes[i].proposed.size(),
-    (i, edit out) => {
-      side = changes[i].proposed
-      visits =
-        visit_overruns(shortlists[i], changes[i].spans, side.visit_count, proposed, current, lowest)
-      write_misses(edit out, visits, side.overall, shortlists[i], tables, calendar)
-    },
-  )
-
-  cleared = join_batches(
-    changes.size,
-    blank_miss,
-    i => changes[i].current.size(),
-    (i, edit out) => {
-      side = changes[i].current
-      visits =
-        visit_overruns(shortlists[i], changes[i].spans, side.visit_count, current, proposed, lowest)
-      write_misses(edit out, visits, side.overall, shortlists[i], tables, calendar)
-    },
-  )
-
-  reassigned = join_batches(
-    changes.size,
-    blank_pair,
-    i => changes[i].reassigned.size,
-    (i, edit out) => {
-      write_reassignments(edit out, changes[i].reassigned, shortlists[i], tables, calendar)
-    },
-  )
-
-  Comparison { teams, added, cleared, reassigned }
+  Comparison {
+    teams,
+    added: list_misses(
+      shortlists, changes, true, floors, setting, proposed, current, plain, first_lead,
+    ),
+    cleared: list_misses(
+      shortlists, changes, false, floors, setting, current, proposed, plain, first_lead,
+    ),
+    reassigned: list_reassignments(
+      shortlists,
+      changes,
+      setting,
+      plain,
+      proof_only(current),
+      proof_only(proposed),
+    ),
+  }
 }
 
-internal fn join_comparisons(teams: [TeamId], parts: [Comparison]) -> Comparison {
+// Lists what only the `missed` deadlines count as a miss. Those are the proposed or the current
+// ones.
+fn list_misses(
+  shortlists: [Shortlist],
+  changes: [Changes],
+  is_proposed: Bool,
+  floors: Floors,
+  setting: Setting,
+  missed: Limits,
+  met: Limits,
+  plain: ProofOnly<List<Lead>>,
+  first_lead: ProofOnly<Int>,
+) -> List<Miss> {
+  spec question = Question { missed, met, calendar: setting.calendar }
+  proved require floors.allow(missed)
+    and floors.allow(met)
+    and follow_on(shortlists, plain, first_lead)
+  proved require changes.size == shortlists.size and every i, shortlist in shortlists {
+    shortlist.is_sound(floors, setting.clocks)
+      and are_overall(
+        changes[i].side(is_proposed).overall,
+        shortlist.plain,
+        missed.overall,
+        met.overall,
+      )
+      and are_spans(changes[i].spans, shortlist, floors.limits, missed, met, max_stages)
+  }
+
+  claim question.is_answered(
+    result,
+    plain,
+    first_lead,
+    leads_end(shortlists, shortlists.size, first_lead),
+  )
+
+  spec firsts = range_list(0, shortlists.size + 1).map(i => leads_end(shortlists, i, first_lead))
+  lowest: ProofOnly<Limits> = proof_only(floors.limits)
+  bounds = bounds_of(changes.size, i => changes[i].side(is_proposed).size())
+  var all = List.filled(bounds[changes.size], blank_miss)
+  parallel.parts(edit all, bounds, (i, edit out) => {
+    invariant every j in 0..i {
+      question.is_answered(part_at(all, bounds, j), plain, firsts[j], firsts[j + 1])
+    }
+
+    side = changes[i].side(is_proposed)
+    visits = visit_overruns(shortlists[i], changes[i].spans, side.visit_count, missed, met, lowest)
+    write_misses(edit out, visits, side.overall, shortlists[i], setting)
+    proof batch_is_answered(out, visits, side.overall, shortlists[i], plain, missed, met, setting)
+  })
+
+  proof parts_are_answered(question, all, bounds, plain, firsts, changes.size)
+  all
+}
+
+fn list_reassignments(
+  shortlists: [Shortlist],
+  changes: [Changes],
+  setting: Setting,
+  plain: ProofOnly<List<Lead>>,
+  current: ProofOnly<Limits>,
+  proposed: ProofOnly<Limits>,
+) -> List<Reassignment> {
+  proved require changes.size == shortlists.size and every i, shortlist in shortlists {
+    is_part_of(shortlist, plain)
+      and (every lead in shortlist.plain { identical(lead.tables, setting.clocks) })
+      and are_reassigned(changes[i].reassigned, shortlist.plain, current.overall, proposed.overall)
+  }
+
+  claim every pair in result {
+    is_reassignment(pair, plain, current, proposed, setting.calendar)
+  }
+
+  bounds = bounds_of(changes.size, i => changes[i].reassigned.size)
+  var all = List.filled(bounds[changes.size], blank_pair)
+  if all.is_empty() { return all }
+
+  parallel.parts(edit all, bounds, (i, edit out) => {
+    invariant every at in 0..bounds[i] {
+      is_reassignment(all[at], plain, current, proposed, setting.calendar)
+    }
+
+    write_reassignments(edit out, changes[i].reassigned, shortlists[i], setting)
+    prove every j, lead in shortlists[i].plain {
+      identical(lead, plain[shortlists[i].first_lead + j])
+    }
+
+    prove every pair in out {
+      is_reassignment(pair, plain, current, proposed, setting.calendar)
+    }
+  })
+
+  all
+}
+
+// `firsts` has each part's first lead, and then where the last part's leads end.
+internal fn join_comparisons(
+  teams: [TeamId],
+  parts: [Comparison],
+  plain: ProofOnly<List<Lead>>,
+  firsts: ProofOnly<List<Int>>,
+  added: ProofOnly<Question>,
+) -> Comparison {
+  proved require firsts.size == parts.size + 1 and every i, each in parts {
+    is_comparison(each, plain, firsts[i], firsts[i + 1], added.met, added.missed, added.calendar)
+  }
+
+  claim is_comparison(
+    result,
+    plain,
+    firsts[0],
+    firsts[parts.size],
+    added.met,
+    added.missed,
+    added.calendar,
+  )
+
+  (all_added, _added_bounds) =
+    join_lists(List.filled_by(parts.size, i => parts[i].added[..]), blank_miss)
+  (all_cleared, _cleared_bounds) =
+    join_lists(List.filled_by(parts.size, i => parts[i].cleared[..]), blank_miss)
+  (reassigned, _) = join_lists(List.filled_by(parts.size, i => parts[i].reassigned[..]), blank_pair)
+  spec cleared = Question { missed: added.met, met: added.missed, calendar: added.calendar }
+  proof parts_are_answered(added, all_added, _added_bounds, plain, firsts, parts.size)
+  proof parts_are_answered(cleared, all_cleared, _cleared_bounds, plain, firsts, parts.size)
   Comparison {
     teams: teams.map(team => TeamChange {
       team,
       current: parts.sum(each => each.teams[Int(team)].current),
       proposed: parts.sum(each => each.teams[Int(team)].proposed),
     }),
-    added: join_lists(parts, blank_miss, each => each.added[..]),
-    cleared: join_lists(parts, blank_miss, each => each.cleared[..]),
-    reassigned: join_lists(parts, blank_pair, each => each.reassigned[..]),
+    added: all_added,
+    cleared: all_cleared,
+    reassigned,
   }
 }
 
-inline fn join_lists<T: Plain>(
-  parts: [Comparison],
-  blank: T,
-  list: pure fn(Comparison) -> [T],
-) -> List<T> {
-  join_batches(
-    parts.size,
-    blank,
-    i => list(parts[i]).size,
-    (i, edit out) => out.copy_from(list(parts[i])),
-  )
+// Also tells proofs where each list went.
+inline fn join_lists<T: Plain>(lists: [[T]], blank: T) -> (List<T>, ProofOnly<List<Int>>) {
+  claim result.1.size == lists.size + 1
+    and are_bounds(result.1)
+    and result.1[lists.size] == result.0.size
+  claim every i, list in lists { identical(result.0[result.1[i]..result.1[i + 1]], list) }
+  claim every item in result.0 {
+    any list in lists {
+      any each in list { identical(each, item) }
+    }
+  }
+
+  bounds = bounds_of(lists.size, i => lists[i].size)
+  var all = List.filled(bounds[lists.size], blank)
+  parallel.parts(edit all, bounds, (i, edit out) => {
+    invariant every j in 0..i { identical(all[bounds[j]..bounds[j + 1]], lists[j]) }
+    invariant every at in 0..bounds[i] {
+      any list in lists {
+        any each in list { identical(each, all[at]) }
+      }
+    }
+
+    out.copy_from(lists[i])
+  })
+
+  (all, proof_only(bounds))
 }
 
 fn write_misses(
@@ -129,9 +265,14 @@ fn write_misses(
   visits: [VisitOverrun],
   overall: [Overrun],
   shortlist: Shortlist,
-  tables: ClockTables,
-  calendar: Calendar,
+  setting: Setting,
 ) {
+  // The room was counted from the buckets. If that were wrong, a blank miss would be reported.
+  require out.size == visits.size + overall.size
+  claim are_written(out, visits, overall, shortlist.first_lead, setting)
+
+  if out.is_empty() { return }
+
   var ranks = RankSet.new(shortlist.rank_count)
   spec all = visits.map(visit => visit.overrun.rank) + overall.map(overrun => overrun.rank)
   for i, visit in visits {
@@ -146,26 +287,41 @@ fn write_misses(
     ranks.add(overrun.rank)
   }
 
-  ranks.count(visits.size + overall.size)
+  ranks.count(out.size)
 
   first_lead = shortlist.first_lead
-  for visit in visits {
-    out[ranks.place_of(visit.overrun.rank)] =
-      miss_of(visit.overrun, :visit(visit.entered), first_lead, tables, calendar)
+  spec overruns = visits.map(visit => visit.overrun) + overall
+  spec places = all.map(rank => ranks.place(rank))
+  for i, visit in visits {
+    invariant are_in_place(out, overruns, places, i, visits.size, first_lead, setting)
+
+    place = ranks.place_of(visit.overrun.rank)
+    prove place == places[i]
+    out[place] = miss_of(visit.overrun, :visit(visit.entered), first_lead, setting)
   }
 
-  for overrun in overall {
-    out[ranks.place_of(overrun.rank)] = miss_of(overrun, :overall, first_lead, tables, calendar)
+  for i, overrun in overall {
+    invariant are_in_place(out, overruns, places, visits.size + i, visits.size, first_lead, setting)
+
+    place = ranks.place_of(overrun.rank)
+    prove place == places[visits.size + i]
+    out[place] = miss_of(overrun, :overall, first_lead, setting)
   }
+
+  proof all_are_written(out, visits, overall, places, first_lead, setting)
 }
 
 fn write_reassignments(
   edit out: [Reassignment],
   pairs: [(Overrun, Overrun)],
   shortlist: Shortlist,
-  tables: ClockTables,
-  calendar: Calendar,
+  setting: Setting,
 ) {
+  require out.size == pairs.size
+  claim every written in out {
+    any pair in pairs { is_pair_of(written, pair, shortlist.first_lead, setting) }
+  }
+
   var ranks = RankSet.new(shortlist.rank_count)
   spec all = pairs.map(pair => pair.0.rank)
   for i, (current, _) in pairs {
@@ -176,10 +332,16 @@ fn write_reassignments(
 
   ranks.count(pairs.size)
 
-  for (current, proposed) in pairs {
+  for i, (current, proposed) in pairs {
+    invariant every j in 0..i {
+      out.get(ranks.place(all[j])) is some(written)
+        and is_pair_of(written, pairs[j], shortlist.first_lead, setting)
+    }
+
+    prove current.rank == all[i]
     out[ranks.place_of(current.rank)] = Reassignment {
-      current: miss_of(current, :overall, shortlist.first_lead, tables, calendar),
-      proposed: miss_of(proposed, :overall, shortlist.first_lead, tables, calendar),
+      current: miss_of(current, :overall, shortlist.first_lead, setting),
+      proposed: miss_of(proposed, :overall, shortlist.first_lead, setting),
     }
   }
 }
@@ -188,15 +350,16 @@ inline fn miss_of(
   overrun: Overrun,
   kind: DeadlineKind,
   first_lead: Size,
-  tables: ClockTables,
-  calendar: Calendar,
+  setting: Setting,
 ) -> Miss {
+  claim is_miss_of(result, overrun, kind is :overall, first_lead, setting)
+
   Miss {
     lead: first_lead + overrun.lead,
     kind,
-    due: calendar.time_reaching(overrun.due),
+    due: setting.calendar.time_reaching(overrun.due),
     stage: overrun.stage,
-    team: tables.holder(overrun.stage),
+    team: setting.clocks.holder(overrun.stage),
     minutes_late: overrun.minutes_late,
   }
 }

@@ -8,15 +8,18 @@ part proofs/history
 import parallel
 import ./batch { Batch, Period, check_events, join_batches }
 import ./calendar { can_cover }
-import ./comparison { compare_shortlists, join_comparisons }
+import ./comparison {
+  compare_shortlists, end_of, follow_on, is_part_of, join_comparisons, leads_end,
+}
 import ./deadlines { Limits }
+import ./misses { Question, is_comparison }
 import ./model { Lead }
 import ./moves { Finding, Findings }
 import ./replay {
   Replayed, Setting, is_packed, is_shortlist_of, pack_and_replay, plain_lead, replay_again,
 }
 import ./report
-import ./rules
+import ./rules { TeamCount }
 import ./sample { Sample }
 import ./shortlist { Floors, Shortlist }
 import ./timesheet { has_line, has_line_at, start_of_line }
@@ -67,7 +70,9 @@ pub type History {
 }
   // Each lead's minutes are the plain replay's.
   claim every i, lead in @plain { lead.is_in_order() and @minutes.has_lead(i, lead) }
-  claim every batch in @batches { has_leads_of(batch, @plain, @setting) }
+  // Each lead is in one batch, whose shortlist is true to it.
+  claim follow_on(@shortlists, @plain, 0)
+    and leads_end(@shortlists, @shortlists.size, 0) == @plain.size
   claim every batch in @batches { is_packed(batch, @setting) }
   claim @shortlists.size == @batches.size
     and every i, batch in @batches { is_shortlist_of(@shortlists[i], batch, @setting, @floors) }
@@ -133,6 +138,10 @@ fn build(
   var batches = List<Batch>(), shortlists = List<Shortlist>(), findings = List<Findings>()
   for i, attempt in take attempts {
     invariant every earlier in 0..i { tried[earlier] is not none }
+    invariant every j in 0..min(i, shortlists.size) {
+      tried[j] is some(done) and identical(done.shortlist, shortlists[j])
+    }
+
     invariant shortlists.size == batches.size == i
       and every j, batch in batches { is_shortlist_of(shortlists[j], batch, setting, floors) }
     invariant every batch in batches {
@@ -143,6 +152,10 @@ fn build(
     batches.push(take replayed.batch)
     shortlists.push(take replayed.shortlist)
     findings.push(take replayed.findings)
+  }
+
+  prove every i, shortlist in shortlists { is_part_of(shortlist, plain) } by {
+    shortlist_is_a_part(shortlist, batches[i], plain, setting)
   }
 
   minutes = Timesheet { team_count, lines: Frozen.of(lines) }
@@ -178,16 +191,11 @@ fn replay_batches(
     }
   }
 
+  claim if every attempt in result { attempt is not none } { are_consecutive(result, leads.size) }
   claim if every attempt in result { attempt is not none } { has_lines(lines, plain, leads.size) }
 
   team_count = setting.clocks.team_count
-  firsts = List.filled_by(leads.size.ceil_div(size) + 1, i => min(i * size, leads.size))
-  pages = firsts.map(first => first * (team_count + 1))
-  prove firsts[0] == 0 and firsts[firsts.size - 1] == leads.size
-  prove every i in 0..pages.size {
-    0 <= firsts[i] <= leads.size and pages[i] == start_of_line(firsts[i], team_count)
-  }
-
+  (firsts, pages) = cut_into_batches(leads.size, size, team_count)
   attempts = parallel.map_parts(edit lines, pages, (i, edit page) => {
     invariant every at in pages[i]..lines.size { lines[at] == 0 }
     invariant if every lead in 0..firsts[i] { setting.accepts(leads[lead]) } {
@@ -211,6 +219,19 @@ fn replay_batches(
   })
 
   prove every i, attempt in attempts {
+    if attempt is some(replayed) {
+      replayed.batch.first_lead == firsts[i]
+        and replayed.batch.lead_count == firsts[i + 1] - firsts[i]
+    }
+  }
+
+  prove if every attempt in attempts { attempt is not none } {
+    are_consecutive(attempts, leads.size)
+  } by {
+    batches_follow_on(attempts, firsts)
+  }
+
+  prove every i, attempt in attempts {
     attempt is none or every events in leads[firsts[i]..firsts[i + 1]] { setting.accepts(events) }
   }
 
@@ -223,10 +244,33 @@ fn replay_batches(
   attempts
 }
 
+// Returns where each batch's leads and its lines begin, and then where the last one's end.
+fn cut_into_batches(lead_count: Size, size: Size, team_count: TeamCount) -> (List<Int>, List<Int>) {
+  claim result.0.first() == 0 and result.0.last() == lead_count and result.1.size == result.0.size
+  claim every i, first in result.0 {
+    0 <= first <= lead_count and result.1[i] == start_of_line(first, team_count)
+  }
+
+  firsts = List.filled_by(lead_count.ceil_div(size) + 1, i => min(i * size, lead_count))
+  pages = firsts.map(first => first * (team_count + 1))
+  (firsts, pages)
+}
+
 // Replays every lead against these deadlines. Without any, the report has everything but misses.
 pub fn History.replay(self, deadlines: Deadlines = Deadlines {}) -> Report fails DeadlinesError {
   // Deadlines never change who held a lead, or for how long.
   claim if succeeds { identical(result.minutes, @minutes) }
+
+  // The misses are those that each lead's plain replay gives, with none left out.
+  claim if deadlines.resolve(@rules) returns limits {
+    succeeds
+      and Question { missed: limits, met: Limits {}, calendar: @setting.calendar }.is_answered(
+        result.misses,
+        @plain,
+        0,
+        @plain.size,
+      )
+  }
 
   // The misses are what these deadlines add to having none.
   comparison = @compare_limits(Limits {}, deadlines.resolve(@rules))
@@ -257,23 +301,61 @@ inline fn History.list_findings<T: Plain>(
 // Shows what would have been missed under other deadlines, had everyone acted just as they did.
 pub fn History.compare(self, current: Deadlines, proposed: Deadlines) -> Comparison
     fails DeadlinesError {
+  claim if current.resolve(@rules) returns before {
+    if proposed.resolve(@rules) returns after {
+      succeeds and is_comparison(result, @plain, 0, @plain.size, before, after, @setting.calendar)
+    }
+  }
+
   @compare_limits(current.resolve(@rules), proposed.resolve(@rules))
 }
 
 fn History.compare_limits(self, current: Limits, proposed: Limits) -> Comparison {
   proved require current.allow_a_minute() and proposed.allow_a_minute()
+  claim is_comparison(result, @plain, 0, @plain.size, current, proposed, @setting.calendar)
 
   strictest = current.stricter(proposed)
   if @floors.limits.stricter(strictest) == @floors.limits {
-    return compare_shortlists(@shortlists, @floors, @setting, current, proposed)
+    return compare_shortlists(
+      @shortlists,
+      @floors,
+      @setting,
+      current,
+      proposed,
+      @plain,
+      proof_only(0),
+    )
   }
 
   // A deadline is under its floor, so the clocks are run again, for a longer shortlist.
   floors = Floors.new(strictest, @setting.clocks)
-  parts = parallel.map(@batches, batch => {
-    shortlist = replay_again(batch, @setting, floors)
-    compare_shortlists([shortlist], floors, @setting, current, proposed)
-  })
+  parts = parallel.filled_by(@batches.size, i => @compare_again(i, floors, current, proposed))
 
-  join_comparisons(@rules.teams(), parts)
+  spec firsts = range_list(0, parts.size + 1).map(i => leads_end(@shortlists, i, 0))
+  spec added = Question { missed: proposed, met: current, calendar: @setting.calendar }
+  join_comparisons(@rules.teams(), parts, @plain, proof_only(firsts), proof_only(added))
+}
+
+fn History.compare_again(
+  self,
+  batch: Size,
+  floors: Floors,
+  current: Limits,
+  proposed: Limits,
+) -> Comparison {
+  require batch < @batches.size
+  proved require floors.fit(@setting.clocks) and floors.allow(current) and floors.allow(proposed)
+  spec first = @shortlists[batch].first_lead
+  claim is_comparison(
+    result,
+    @plain,
+    first,
+    end_of(@shortlists[batch]),
+    current,
+    proposed,
+    @setting.calendar,
+  )
+
+  shortlist = replay_again(@batches[batch], @setting, floors)
+  compare_shortlists([shortlist], floors, @setting, current, proposed, @plain, proof_only(first))
 }

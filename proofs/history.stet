@@ -12,3 +12,36 @@ spec fn has_lines(lines: [u32], plain: [Lead], count: Int) -> Bool {
   count <= plain.size
     and every i in 0..count { plain[i].is_in_order() and has_line(lines, i, plain[i]) }
 }
+
+// The position after the leads of the first `count` batches.
+spec fn attempts_end(attempts: [Replayed?], count: Int) -> Int {
+  if 0 < count <= attempts.size and attempts[count - 1] is some(last) {
+    last.batch.first_lead + last.batch.lead_count
+  } else {
+    0
+  }
+}
+
+spec fn are_consecutive(attempts: [Replayed?], lead_count: Int) -> Bool {
+  attempts_end(attempts, attempts.size) == lead_count and every i, attempt in attempts {
+    attempt is some(replayed) and replayed.batch.first_lead == attempts_end(attempts, i)
+  }
+}
+
+proof fn batches_follow_on(attempts: [Replayed?], firsts: [Int]) {
+  require firsts.size == attempts.size + 1 and firsts[0] == 0
+  require every i, attempt in attempts {
+    attempt is some(replayed)
+      and replayed.batch.first_lead == firsts[i]
+      and replayed.batch.lead_count == firsts[i + 1] - firsts[i]
+  }
+
+  claim are_consecutive(attempts, firsts[attempts.size])
+}
+
+proof fn shortlist_is_a_part(shortlist: Shortlist, batch: Batch, plain: [Lead], setting: Setting) {
+  require has_leads_of(batch, plain, setting) and batch.lead_count == batch.leads.size
+  require shortlist.first_lead == batch.first_lead
+    and identical(shortlist.plain, replay.plain_leads(batch, setting))
+  claim is_part_of(shortlist, plain)
+}

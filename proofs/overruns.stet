@@ -36,6 +36,7 @@ internal spec fn are_reassigned(
       and plain.get(pair.0.lead) is some(lead)
       and pair.0.is_of(lead.end().held, current)
       and pair.1.is_of(lead.end().held, proposed)
+      and team_of(lead.tables, Int(pair.0.stage)) != team_of(lead.tables, Int(pair.1.stage))
   }
 }
 
