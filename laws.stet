@@ -72,3 +72,17 @@ internal proof fn the_holder_had_the_lead(lead: Lead, n: Int, i: Int) {
     if i < lead.at(n - 1).held.size { the_holder_had_the_lead(lead, n - 1, i) }
   }
 }
+
+// So by the wall clock, the events that decide who's charged are just those before the due time.
+internal proof fn only_earlier_events_count(
+  event: Event,
+  count: Int,
+  due: Moment,
+  setting: Setting,
+) {
+  require setting.calendar.reaches(count, due)
+    and setting.period.first <= event.at <= setting.period.as_of
+  claim (Step.of(event, setting).minute < count) == (event.at < due)
+
+  count_is_reached_once(setting.calendar, count, due, setting.calendar.minute_of(event.at))
+}

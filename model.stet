@@ -4,7 +4,7 @@
 part laws, proofs/model, proofs/readings, proofs/stints
 
 import ./batch { Event, no_stage, pause_code, resume_code }
-import ./calendar { time_never_goes_back }
+import ./calendar { count_is_reached_once, time_never_goes_back }
 import ./clocks { ClockTables }
 import ./deadlines { Limits }
 import ./proofs/counting { place_of, source_of, start_of }
