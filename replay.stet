@@ -1,6 +1,8 @@
 // Takes a batch through the lanes. Each group goes through every step before the next is touched,
 // so that it stays in a core's nearest cache, and memory for the next can arrive meanwhile.
 
+part proofs/replay
+
 import ./batch {
   Batch, Event, Group, Period, all_groups_are_all_leads, can_pack, group_stays_packed, lane_count,
   next_group_is_new, prefetch_events, trim_late,
@@ -34,47 +36,6 @@ internal fn Setting.new(rules: Rules, hours: WorkingHours, period: Period) -> Se
   calendar = Calendar.new(hours, period.first, period.as_of)
   clocks = ClockTables.new(rules, calendar.minutes_at(period.as_of))
   Setting { period, calendar, stage_count: rules.stages.size, clocks, moves: MoveTables.new(rules) }
-}
-
-internal spec fn Setting.accepts(self, events: [Event]) -> Bool {
-  can_pack(events, @stage_count, @period)
-}
-
-// The plain replay of the lead at this position in a batch.
-internal spec fn plain_lead(batch: Batch, position: Int, setting: Setting) -> Lead {
-  Lead.of(batch.leads.get(position) else [], setting)
-}
-
-internal spec fn plain_leads(batch: Batch, setting: Setting) -> List<Lead> {
-  batch.leads.map(events => Lead.of(events, setting))
-}
-
-spec fn lanes_of(batch: Batch, group: Group, setting: Setting) -> List<Lead> {
-  count = min(lane_count, group.rows_in(batch.widths).first() else 0)
-  group.leads[..count].map(position => plain_lead(batch, position, setting))
-}
-
-// Every group of the batch has its leads' events.
-internal spec fn is_packed(batch: Batch, setting: Setting) -> Bool {
-  batch.start == setting.calendar.start
-    and batch.is_laid_out(batch.leads)
-    and every group in batch.groups { batch.has_packed(group, batch.leads, setting.period) }
-}
-
-internal spec fn is_counted(page: [u32], batch: Batch, position: Int, setting: Setting) -> Bool {
-  lead = plain_lead(batch, position, setting)
-  lead.is_in_order() and has_line(page, position, lead)
-}
-
-internal spec fn is_shortlist_of(
-  shortlist: Shortlist,
-  batch: Batch,
-  setting: Setting,
-  floors: Floors,
-) -> Bool {
-  shortlist.first_lead == batch.first_lead
-    and identical(shortlist.plain, plain_leads(batch, setting))
-    and shortlist.is_sound(floors, setting.clocks)
 }
 
 internal data Replayed { batch: Batch, shortlist: Shortlist, findings: Findings }

@@ -1,0 +1,200 @@
+// Sorts a finished draft into a shortlist.
+
+part of shortlist
+
+internal fn Draft.finish(take self, batch: Batch, floors: Floors) -> Shortlist {
+  proved require @is_of(@plain, floors.limits)
+    and every position in 0..@plain.size { @lists(position) }
+  claim result.first_lead == batch.first_lead
+  claim identical(result.plain, old @plain) and result.has_long_leads(floors)
+  claim are_sorted_visits(result.visits, result.visit_buckets, result.plain, floors)
+
+  (order, ends) = order_by_lead(@visits, batch.lead_count)
+
+  spec by_team = @leads.map(draft => draft.team_bucket(floors))
+  (leads, lead_buckets) = sort_leads(
+    @leads,
+    ends,
+    floors.by_team,
+    proof_only(by_team),
+    draft => draft.team_bucket(floors),
+  )
+
+  moved = @leads.filter(draft => draft.last_handoff >= floors.limits.overall)
+  spec by_handoff = moved.map(draft => draft.handoff_bucket(floors))
+  (handed_on, handoff_buckets) = sort_leads(
+    moved,
+    ends,
+    floors.by_handoff,
+    proof_only(by_handoff),
+    draft => draft.handoff_bucket(floors),
+  )
+
+  (visits, visit_buckets) = @sort_visits(order, floors)
+
+  spec drafts = @leads
+  spec plain = @plain
+  spec unpadded = @stints
+  stints = (take @stints).padded()
+  proof long_leads_stay(drafts, plain, unpadded, stints, floors.limits.overall)
+  Shortlist {
+    first_lead: batch.first_lead,
+    rank_count: order.size + batch.lead_count,
+    visits,
+    visit_buckets,
+    leads,
+    lead_buckets,
+    handed_on,
+    handoff_buckets,
+    stints,
+    plain: @plain,
+  }
+}
+
+// A whole vector can then be loaded from any stint.
+fn Stints.padded(take self) -> Stints {
+  claim result.extend(old self)
+
+  @held.grow_by(lane_count, 0)
+  @held.shrink_to_fit()
+  @details.shrink_to_fit()
+  self
+}
+
+// A counting sort brings each lead's readings together. Also returns where they end.
+inline fn order_by_lead(drafts: [DraftReading], lead_count: Size) -> (List<u32>, List<u32>) {
+  claim is_by_lead(result.0, drafts)
+
+  spec keys = drafts.map(draft => Int(draft.lead))
+  var ends = List.filled(lead_count, u32(0)), taken: u32 = 0
+  for i, draft in drafts {
+    invariant every lead, end in ends { end == count_at(keys, lead, i) }
+
+    ends[draft.lead] += 1
+  }
+
+  proof counting.first_start(keys, 0)
+  for position, edit end in ends {
+    invariant taken == start_of(keys, position)
+    invariant every lead in 0..ends.size {
+      ends[lead]
+        == if lead < position { start_of(keys, lead) } else { count_at(keys, lead, keys.size) }
+    }
+
+    proof counting.next_start(keys, position)
+    (end, taken) = (taken, taken + end)
+  }
+
+  proof counting.places_are_filled(keys)
+  var order = List.filled(drafts.size, u32(0))
+  for i, draft in drafts {
+    invariant every lead, end in ends { end == start_of(keys, lead) + count_at(keys, lead, i) }
+    invariant order.size == drafts.size and every j in 0..i { order[place_of(keys, j)] == j }
+
+    place = ends[draft.lead]
+    prove place == place_of(keys, i)
+    order[place] = u32(i)
+    ends[draft.lead] = place + 1
+  }
+
+  (order, ends)
+}
+
+inline fn DraftLead.team_bucket(self, floors: Floors) -> Int {
+  floors.by_team.bucket(Int(@lead.last_team), @lead.held)
+}
+
+inline fn DraftLead.handoff_bucket(self, floors: Floors) -> Int {
+  floors.by_handoff.bucket(0, @last_handoff)
+}
+
+inline fn sort_leads(
+  drafts: [DraftLead],
+  reading_ends: [u32],
+  scale: Scale,
+  keys: ProofOnly<List<Int>>,
+  bucket_of: fn(DraftLead) -> Int,
+) -> (List<LongLead>, Buckets) {
+  proved require keys.size == drafts.size
+    and every i, draft in drafts { keys[i] == bucket_of(draft) }
+  claim are_sorted_leads(result.0, result.1, drafts, keys)
+
+  var leads = List.filled(drafts.size, LongLead {}), buckets = Buckets.new(scale)
+  for i, draft in drafts {
+    invariant buckets.have_counted(keys, 0, i) and every j in 0..i { keys[j] >= 0 }
+
+    buckets.count(bucket_of(draft), true)
+  }
+
+  buckets.lay_out(scale, proof_only(keys))
+  proof counting.places_are_filled(keys)
+  for i, draft in reverse drafts {
+    invariant buckets.have_placed(keys, i) and leads.size == drafts.size
+    invariant every j in i..drafts.size { leads[place_of(keys, j)].is_copy_of(drafts[j]) }
+
+    place = buckets.place(bucket_of(draft))
+    prove place == place_of(keys, i)
+    leads[place] = LongLead { ..draft.lead, rank: reading_ends[draft.lead.lead] + draft.lead.lead }
+  }
+
+  proof all_are_placed(buckets, keys)
+  (leads, buckets)
+}
+
+// `order` lists the drafts by lead, and then by time.
+fn Draft.sort_visits(self, order: [u32], floors: Floors) -> (List<Reading>, Buckets) {
+  spec plain = @plain
+  proved require is_by_lead(order, @visits)
+    and @is_of(plain, floors.limits)
+    and every position in 0..plain.size { @lists(position) }
+  claim are_sorted_visits(result.0, result.1, plain, floors)
+
+  drafts = @visits[..]
+  scale = floors.by_stage
+  spec reads = order.map(i => drafts[i].read())
+  spec keys = range_list(0, order.size).map(i => visit_bucket(drafts, order, scale, i))
+  proof visits_are_joined(self, order, reads, keys, floors)
+
+  // Going backward, a visit's end comes just before its pauses, which join it in its bucket.
+  var buckets = Buckets.new(scale), bucket_of = List.filled(order.size, u16(0)), bucket: u16 = 0
+  for i in reverse 0..order.size {
+    invariant buckets.have_counted(keys, i, keys.size)
+      and bucket == visit_bucket(drafts, order, scale, i)
+    invariant every j in i..order.size { bucket_of[j] == keys[j] }
+
+    draft = drafts[order[i]]
+    own = u16(scale.bucket(draft.marks & stage_bits, draft.held))
+    bucket = if draft.is_end() { own } else { bucket }
+    bucket_of[i] = bucket
+    buckets.count(bucket, draft.is_end())
+  }
+
+  buckets.lay_out(scale, proof_only(keys))
+  var visits = List.filled(order.size, Reading {})
+  proof counting.places_are_filled(keys)
+  for i in reverse 0..order.size {
+    invariant buckets.have_placed(keys, i) and visits.size == order.size
+    invariant every j in i..order.size {
+      visits[place_of(keys, j)].read() == reads[j] and visits[place_of(keys, j)].bucket == keys[j]
+    }
+
+    draft = drafts[order[i]]
+    place = buckets.place(bucket_of[i])
+    prove place == place_of(keys, i)
+    visits[place] = Reading {
+      entered: draft.entered,
+      held: draft.held,
+      now: draft.now,
+      rank: u32(i + draft.lead),
+      lead: draft.lead,
+      is_end: draft.is_end(),
+      step: draft.step,
+      bucket: proof_only(bucket_of[i]),
+    }
+  }
+
+  proof visits_are_sorted(visits, buckets, reads, keys, plain, floors)
+  (visits, buckets)
+}
+
+inline fn DraftReading.is_end(self) -> Bool { (@marks & pause_mark) == 0 }
