@@ -60,3 +60,13 @@ test "a lead is listed once, however many bounces there are" {
   report = replay(counts.map(count => List.filled_by(count + 2, i => moves[i % 2])))
   expect report.bounces.size == counts.sum() and report.bounced_leads() == [0, 2, 3, 4, 6]
 }
+
+// The bounces are scanned 4,096 at a time.
+test "a bounced lead is listed once, wherever its bounces fall among thousands" {
+  bounce_counts = [each(4094, 4095, 4096, 4097, 8192), 2, 1]
+  (new, demo) = (enter("Mon 09:00", "New"), enter("Mon 09:00", "Demo"))
+  leads =
+    bounce_counts.map(count => List.filled_by(count + 2, i => if i % 2 == 0 { new } else { demo }))
+  report = history(leads, at("Mon 17:00")).replay()
+  expect report.bounces.size == bounce_counts.sum() and report.bounced_leads() == [0, 1, 2]
+}
