@@ -140,9 +140,7 @@ internal fn Batch.lay_out(leads: [[Event]], first_lead: Size, start: Moment) -> 
         and each.follows(each.rows_in(widths), order, i * lane_count)
     }
 
-    spec before = widths
     group = Group.new(leads, order.chunk_up_to(position, lane_count), slot, edit widths)
-    prove every each in groups { each.rows_in(widths) == each.rows_in(before) }
     groups.push(group)
     slot += group.slot_count
   }
@@ -204,7 +202,6 @@ inline fn Group.new(
   }
 
   widths.push(0)
-  prove group.rows_in(widths) == rows + [0]
   proof rows_add_up(rows + [0], rows.size)
   group
 }
@@ -226,12 +223,7 @@ fn longest_first(leads: [[Event]]) -> List<u16> {
   proof counting.first_start(keys, -long)
   for size in reverse 0..long + 1 {
     invariant taken == start_of(keys, 1 - size)
-    invariant every each in 0..=long {
-      places[each]
-        == if each < size { count_at(keys, -each, keys.size) } else { start_of(keys, -each) }
-    }
 
-    proof counting.next_start(keys, -size)
     (places[size], taken) = (taken, taken + places[size])
   }
 
@@ -242,8 +234,6 @@ fn longest_first(leads: [[Event]]) -> List<u16> {
       places[size] == start_of(keys, -size) + count_at(keys, -size, position)
     }
 
-    invariant order.size == leads.size and every i in 0..position { order[place_of(keys, i)] == i }
-
     edit place = places[min(lead.size, long)]
     prove place == place_of(keys, position)
     order[place] = u16(position)
@@ -251,7 +241,6 @@ fn longest_first(leads: [[Event]]) -> List<u16> {
   }
 
   proof counting.next_start(keys, -long)
-  proof counting.next_start(keys, -1)
   prove every i in 0..order.size { order[i] == source_of(keys, i) }
   spec counted = order
   order[..places[long]].sort_by(position => -leads[position].size)

@@ -18,10 +18,6 @@ inline fn dropped_bits(minutes: u32) -> Int {
 
 proof fn classes_rise(shorter: u32, longer: u32) {
   claim if shorter <= longer { length_class(shorter) <= length_class(longer) }
-
-  spec bits = dropped_bits(shorter)
-  prove if shorter <= longer { bits <= dropped_bits(longer) }
-  prove if shorter <= longer { shorter >> bits <= longer >> bits } by { cases bits }
 }
 
 // Numbers the buckets, for clocks from each key's floor up to `longest`.
@@ -120,15 +116,10 @@ internal fn Buckets.lay_out(edit self, scale: Scale, keys: ProofOnly<List<Int>>)
   proved require @have_counted(keys, 0, keys.size) and every key in keys { key >= 0 }
   claim @have_placed(keys, keys.size)
 
-  proof counting.first_start(keys, 0)
   var end: u32 = 0
   for i, edit bucket in @list {
     invariant end == start_of(keys, i)
-    invariant every j in 0..@list.size {
-      @list[j].start == count_at(keys, j, keys.size) + if j < i { start_of(keys, j) } else { 0 }
-    }
 
-    proof counting.next_start(keys, i)
     end += bucket.start
     bucket.start = end
   }

@@ -23,7 +23,6 @@ fn build(
 
   var batches = List<Batch>(), shortlists = List<Shortlist>(), findings = List<Findings>()
   for i, attempt in take attempts {
-    invariant every earlier in 0..i { tried[earlier] is not none }
     invariant every j in 0..min(i, shortlists.size) {
       tried[j] is some(done) and identical(done.shortlist, shortlists[j])
     }

@@ -175,19 +175,12 @@ internal spec fn Calendar.reaches(self, count: Int, at: Moment) -> Bool {
 internal proof fn time_never_goes_back(calendar: Calendar, earlier: Int, later: Int) {
   require 0 <= earlier <= later and calendar.covers(later)
   claim 0 <= calendar.worked_by(earlier) <= calendar.worked_by(later)
-
-  prove calendar.patterns.is_sound(calendar.days[earlier / minutes_per_day].pattern)
-  prove calendar.patterns.is_sound(calendar.days[later / minutes_per_day].pattern)
 }
 
 // The count is short of `count` at every time before the one that reaches it, and at no other.
 internal proof fn count_is_reached_once(calendar: Calendar, count: Int, at: Moment, minute: Int) {
   require calendar.reaches(count, at) and calendar.covers(minute)
   claim (calendar.worked_by(minute) < count) == (minute < calendar.minute_of(at))
-
-  spec last = calendar.minute_of(at) - 1
-  prove calendar.patterns.is_sound(calendar.days[minute / minutes_per_day].pattern)
-  prove calendar.patterns.is_sound(calendar.days[last / minutes_per_day].pattern)
 }
 
 // Working minutes are counted in 32-bit lanes. That's enough for 8,000 years without a break.

@@ -64,8 +64,6 @@ internal fn find_changes(
 
   var changes = Changes {}
   for stage in 0..max_stages {
-    invariant are_spans(changes.spans, shortlist, floors.limits, current, proposed, stage)
-
     (a, b) = (current.visit[stage], proposed.visit[stage])
     if tables.is_open(stage) {
       changes.spans[stage] = shortlist.visit_buckets.span(floors.by_stage, stage, a, b)
@@ -200,9 +198,6 @@ inline fn add_late_visits(
   // come after more pauses, so they'd only give later times.
   var due = u32.max_value()
   for i, reading in readings {
-    invariant (old overruns).is_prefix_of(overruns)
-      and every each in overruns { each.is_of(plain, missed, met) }
-    invariant every j in 0..i { is_listed_if_late(reads[j], overruns, deadline, longest) }
     invariant due == if i == 0 { u32.max_value() } else { due_after(reads[i - 1], plain, deadline) }
 
     prove reads[i] == reading.read()
@@ -269,10 +264,6 @@ fn Changes.judge_leads(
   for team, span in spans[..tables.team_count] {
     invariant every lead in between {
       shortlist.describes(lead, floors.limits.overall) and shorter < lead.held <= longer
-    }
-
-    invariant every each in 0..team {
-      has_those_between(between, shortlist.leads, spans[each], shorter, longer)
     }
 
     missed_both = span.later + pick_between(edit between, shortlist.leads, span, shorter, longer)
@@ -366,6 +357,7 @@ inline fn first_reaching(clocks: [u32], from: Size, deadline: u32) -> Size {
 
   var start = from
   loop {
+    // No stint that's been passed over reaches the deadline.
     invariant from <= start and every i in from..start { clocks[i] < deadline }
 
     row = clocks[start..start + lane_count]

@@ -42,11 +42,6 @@ internal fn ClockTables.new(rules: Rules, end_minute: u32) -> ClockTables {
 
   var tables = ClockTables { team_count: rules.team_names.size, end_minute }
   for i, stage in rules.stages {
-    invariant every j in 0..i { tables.has_stage(j, rules.stages[j]) }
-    invariant every j in i..max_stages {
-      tables.team[j] == no_team and tables.starts_paused[j] == 0 and tables.max_pause[j] == 0
-    }
-
     if stage.team is some(team) { tables.team[i] = u8(team) }
     if stage.pause is some(pause) {
       tables.starts_paused[i] = u8(pause.is_automatic)
@@ -264,7 +259,7 @@ internal simd fn Trace.run_clocks(
 
     marks = lanes.marks(held_before, next_codes, floors)
     prove every k, lead in leads { are_marks_of(marks[k], lead, row - 1, floors) } by {
-      model.step_at_once(lead, row - 1)
+      marks_are_deserved(lanes.get(k), held_before[k], next_codes[k], lead, row - 1, floors)
     }
 
     spec before = self
@@ -310,9 +305,7 @@ inline fn Lanes.step(
   }
 
   @apply(codes, look_up(tables.starts_paused, codes), look_up(tables.max_pause, codes))
-  prove every k, lead in leads { @get(k).matches(lead.at(n).apply(tables, codes[k])) } by {
-    model.step_at_once(lead, n)
-  }
+  prove every k, lead in leads { @get(k).matches(lead.at(n).apply(tables, codes[k])) }
 
   holders = look_up(team_table, @stage)
   teams = row_of(k => if @stage[k] == no_stage { no_team } else { holders[k] })
@@ -434,14 +427,7 @@ internal fn Trace.write_lines(self, edit page: [u32], leads: [u16], team_count: 
     leads.has(other) or keeps_line(old page, page, other, team_count)
   }
 
-  for k, lead in leads {
-    invariant every i in 0..k { @is_line(page, leads[i], i, team_count) }
-    invariant every other: u16 {
-      leads.has(other) or keeps_line(old page, page, other, team_count)
-    }
-
-    @write_line(edit page, lead, k, team_count)
-  }
+  for k, lead in leads { @write_line(edit page, lead, k, team_count) }
 }
 
 inline fn Trace.write_line(self, edit page: [u32], lead: u16, k: Lane16, team_count: TeamCount) {
@@ -451,7 +437,6 @@ inline fn Trace.write_line(self, edit page: [u32], lead: u16, k: Lane16, team_co
   }
 
   start = lead * (team_count + 1)
-  prove start == start_of_line(lead, team_count)
   edit line = page[start..start + team_count + 1]
   for column in 0..team_count + 1 { line[column] = @minutes[column][k] }
 }

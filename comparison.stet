@@ -178,13 +178,6 @@ fn list_reassignments(
     }
 
     write_reassignments(edit out, changes[i].reassigned, shortlists[i], setting)
-    prove every j, lead in shortlists[i].plain {
-      identical(lead, plain[shortlists[i].first_lead + j])
-    }
-
-    prove every pair in out {
-      is_reassignment(pair, plain, current, proposed, setting.calendar)
-    }
   })
 
   all
@@ -246,16 +239,7 @@ inline fn join_lists<T: Plain>(lists: [[T]], blank: T) -> (List<T>, ProofOnly<Li
 
   bounds = bounds_of(lists.size, i => lists[i].size)
   var all = List.filled(bounds[lists.size], blank)
-  parallel.parts(edit all, bounds, (i, edit out) => {
-    invariant every j in 0..i { identical(all[bounds[j]..bounds[j + 1]], lists[j]) }
-    invariant every at in 0..bounds[i] {
-      any list in lists {
-        any each in list { identical(each, all[at]) }
-      }
-    }
-
-    out.copy_from(lists[i])
-  })
+  parallel.parts(edit all, bounds, (i, edit out) => out.copy_from(lists[i]))
 
   (all, proof_only(bounds))
 }

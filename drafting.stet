@@ -78,9 +78,7 @@ internal simd fn Draft.add(
 
   add_readings(edit @visits, batch, group, trace, lanes, @plain, @floors)
 
-  spec before = @stints
   firsts = @stints.add(group, batch.widths[group.first_row], trace, lanes, @floors)
-  proof long_leads_stay(@leads, @plain, before, @stints, @floors.overall)
   add_leads(edit @leads, group, batch.widths[group.first_row], trace, firsts)
   prove every k, lead in lanes {
     lists_lead(@leads, group.leads[k], lead, @floors.overall) and every draft in @leads {
@@ -91,7 +89,6 @@ internal simd fn Draft.add(
   } by {
     all_stints_reach(@stints, firsts[k], lead, @floors)
     model.stints_reach(lead, @floors, lead.steps.size, @floors.overall)
-    model.held_minutes_have_teams(lead, lead.steps.size)
   }
 }
 
@@ -115,8 +112,6 @@ inline fn add_readings(
   var scan = Scan { mark: visit_mark, slot_count: group.slot_count }
   spec var from = 0
   while scan.next(trace, proof_only(from)) is some(slot) {
-    invariant scan.is_at(trace, from) and (old readings).is_prefix_of(readings)
-    invariant are_linked(readings, plain, floors)
     invariant every k, lead in lanes {
       are_read_to(readings, group.leads[k], lead, floors, trace.steps_before(k, from))
     }
@@ -142,8 +137,6 @@ inline fn add_readings(
       step: proof_only(trace.steps_before(lane, slot)),
     }
 
-    prove trace.entry(slot).records(lane, lanes[lane], reading.step, floors)
-    proof one_more_reading(readings, reading, plain, floors)
     readings.push(reading)
     spec from = slot + 1
   }
@@ -192,8 +185,6 @@ inline fn Stints.add(
   var places = copy firsts, scan = Scan { mark: stint_mark, slot_count: group.slot_count }
   spec var from = 0
   while scan.next(trace, proof_only(from)) is some(slot) {
-    invariant scan.is_at(trace, from)
-    invariant (old @held).is_prefix_of(held) and (old @details).is_prefix_of(details)
     invariant every k, lead in lanes {
       places[k] == firsts[k] + stints_before(trace, lead, floors, k, from)
     }
@@ -248,16 +239,11 @@ inline fn add_leads(
 
   var rest = u64(masks.bitmask_x16(k => (u32(k) < width) & (trace.overall.stint_count[k] > 0)))
   while rest != 0 {
-    invariant (old drafts).is_prefix_of(drafts)
     invariant every k in 0..64 { not has_bit(rest, k) or (k < width and counts[k] > 0) }
     invariant every k in 0..Int(width) {
       counts[k] == 0
         or has_bit(rest, k)
         or (any draft in drafts { draft.is_from(group, trace, firsts, k) })
-    }
-
-    invariant every i in old drafts.size..drafts.size {
-      any k in 0..Int(width) { counts[k] > 0 and drafts[i].is_from(group, trace, firsts, k) }
     }
 
     drafts.push(draft_lead(group, trace, firsts, masks.first_set_bit(rest)))
@@ -314,9 +300,6 @@ inline fn Scan.next(edit self, trace: Trace, from: ProofOnly<Int>) -> Size? {
     inside = u64.max_value() >> max(0, @end - @slot_count)
     marked = masks.bitmask_x64(k => (block[k] & @mark) != 0)
     @rest = inside & marked
-    prove every k in 0..block_size {
-      has_bit(@rest, k) == (has_bit(marked, k) and @end - block_size + k < @slot_count)
-    }
   }
 
   slot = @end - block_size + masks.first_set_bit(@rest)

@@ -35,6 +35,7 @@ internal proof fn each_held_minute_has_one_team(lead: Lead, n: Int) {
 
   spec tables = lead.tables
   if n == 0 {
+    // Before the first step, no team has any minutes.
     prove every count in 0..=tables.team_count { lead.at(0).held_by_teams(tables, count) == 0 }
   } else {
     each_held_minute_has_one_team(lead, n - 1)
@@ -84,5 +85,6 @@ internal proof fn only_earlier_events_count(
     and setting.period.first <= event.at <= setting.period.as_of
   claim (Step.of(event, setting).minute < count) == (event.at < due)
 
+  // The calendar's count never falls, so it's under `count` just until the due time.
   count_is_reached_once(setting.calendar, count, due, setting.calendar.minute_of(event.at))
 }

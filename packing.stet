@@ -36,14 +36,10 @@ internal simd fn Batch.pack_group(
   after_next = @groups[min(position + 2, @groups.size - 1)]
   start = @start.micros()
   var codes_seen: u32 = 0, out_of_order: u64 = 0
-  proof zero_has_no_bits()
   for lane, lead in group.leads[..widths[0]] {
     invariant every k in lane..64 { not has_bit(out_of_order, k) }
     invariant are_all_known(codes_seen, stage_count)
       == every k in 0..lane { are_known(leads[group.leads[k]], stage_count) }
-    invariant every k in 0..lane {
-      has_bit(out_of_order, k) or period.starts_by(leads[group.leads[k]])
-    }
 
     invariant every k in 0..lane {
       has_bit(out_of_order, k) or is_column(words, k, widths, leads[group.leads[k]], start, period)
@@ -52,10 +48,7 @@ internal simd fn Batch.pack_group(
     leads.prefetch(after_next.leads[lane])
     prefetch_events(leads[next.leads[lane]])
 
-    spec before = words
     is_packed = pack_in_order(edit words, lane, widths, leads[lead], start, period, edit codes_seen)
-    proof columns_stay(before, words, group, widths, leads, lane, start, period)
-    proof set_bit_if(out_of_order, lane, not is_packed)
     out_of_order |= if is_packed { 0 } else { u64(1) <<% lane }
   }
 
@@ -145,7 +138,6 @@ inline fn pack_in_order(
 
   is_packed = (steps_back == 0) & (previous <= u64(period.as_of.micros() - start))
   prove if is_packed { is_column(words, lane, widths, events, start, period) } by {
-    prove every i in 0..events.size { times[i] == events[i].at.micros() - start }
     counting.sorted_keys_stay(period.keys(events))
   }
 
@@ -181,8 +173,6 @@ inline fn repack_short(
       period.first <= events[k].at and keys[k] == (times[k] - start) * lane_count + k
     }
 
-    invariant every k in i..lane_count { keys[k] == Int.max_value() }
-
     if event.at < period.first { return false }
     micros = min(event.at.micros(), period.as_of.micros() + 1) - start
     keys[i] = micros * lane_count + i
@@ -198,7 +188,6 @@ inline fn repack_short(
     order[smaller.count_ones()] = i
   }
 
-  prove every row in 0..events.size { order[row] == source_of(times, row) }
   write_column(edit words, lane, widths, events.size, start, period, row => events[order[row]])
   true
 }

@@ -41,7 +41,6 @@ internal spec fn RankSet.is_counted(self) -> Bool {
 internal fn RankSet.new(rank_count: Size) -> RankSet {
   claim result.is_filling() and result.added.is_empty()
 
-  prove every end in 0..=64 { count_bits(0, end) == 0 } by { zero_has_no_bits() }
   RankSet { words: List.filled(rank_count.ceil_div(64), RankWord {}), added: proof_only([]) }
 }
 
@@ -64,10 +63,6 @@ internal inline fn RankSet.count(edit self, size: Size) {
   var earlier: Size = 0
   for i, edit word in @words {
     invariant earlier == count_ranks(before.words[..i])
-    invariant every j in 0..@words.size {
-      @words[j].bits == before.words[j].bits
-        and (j >= i or @words[j].earlier == count_ranks(before.words[..j]))
-    }
 
     proof ones_are_bits(word.bits)
     word.earlier = earlier

@@ -135,12 +135,7 @@ internal fn replay_again(batch: Batch, setting: Setting, floors: Floors) -> Shor
   claim is_shortlist_of(result, batch, setting, floors)
 
   var work = Workspace.new(batch, setting, floors)
-  proof all_groups_are_all_leads(batch)
-  for position in 0..batch.groups.size {
-    invariant work.has_drafted(batch, position, setting, floors)
-
-    work.run_clocks(batch, position, setting, floors)
-  }
+  for position in 0..batch.groups.size { work.run_clocks(batch, position, setting, floors) }
 
   (take work.draft).finish(batch, floors)
 }
@@ -162,7 +157,7 @@ spec fn Workspace.has_drafted(
 
 fn Workspace.new(batch: Batch, setting: Setting, floors: Floors) -> Workspace {
   proved require batch.is_laid_out(batch.leads)
-  claim result.has_drafted(batch, 0, setting, floors) by { all_groups_are_all_leads(batch) }
+  claim result.has_drafted(batch, 0, setting, floors)
 
   size = scratch_size(batch)
   draft = Draft.new(batch, proof_only(plain_leads(batch, setting)), proof_only(floors.limits))

@@ -67,17 +67,8 @@ internal proof fn lane_has_its_lead(
   claim rows.has_lead(widths, lane, Lead.of(leads[group.leads[lane]], setting))
 
   spec events = leads[group.leads[lane]]
-  prove is_column(
-    batch.words,
-    group.first_slot + lane,
-    widths,
-    events,
-    batch.start.micros(),
-    setting.period,
-  )
   model.steps_are_events(events, setting)
   model.steps_are_in_order(events, setting)
-  prove every row in 0..events.size { row_start(widths, row) + lane < group.slot_count }
 }
 
 internal simd fn Rows.unpack(edit self, batch: Batch, group: Group, calendar: Calendar) {

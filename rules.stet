@@ -76,10 +76,7 @@ pub fn Rules.new(stages: [Stage]) -> Rules fails RulesError {
   if stages.size > max_stages { fail :too_many_stages(stages.size) }
 
   var resolved = List<ResolvedStage>(), team_names = List<Text>()
-  for i, stage in stages {
-    invariant resolved.size == i
-    invariant every j in 0..i { resolves(stages[j], resolved[j], team_names) }
-
+  for stage in stages {
     if resolved.any(other => other.name == stage.name) { fail :duplicate_stage(stage.name) }
     if stage.team is none and stage.pause is not none { fail :pause_in_closed_stage(stage.name) }
 

@@ -67,13 +67,8 @@ inline fn order_by_lead(drafts: [DraftReading], lead_count: Size) -> (List<u32>,
 
   spec keys = drafts.map(draft => Int(draft.lead))
   var ends = List.filled(lead_count, u32(0)), taken: u32 = 0
-  for i, draft in drafts {
-    invariant every lead, end in ends { end == count_at(keys, lead, i) }
+  for draft in drafts { ends[draft.lead] += 1 }
 
-    ends[draft.lead] += 1
-  }
-
-  proof counting.first_start(keys, 0)
   for position, edit end in ends {
     invariant taken == start_of(keys, position)
     invariant every lead in 0..ends.size {
@@ -81,7 +76,6 @@ inline fn order_by_lead(drafts: [DraftReading], lead_count: Size) -> (List<u32>,
         == if lead < position { start_of(keys, lead) } else { count_at(keys, lead, keys.size) }
     }
 
-    proof counting.next_start(keys, position)
     (end, taken) = (taken, taken + end)
   }
 
@@ -120,11 +114,7 @@ inline fn sort_leads(
   claim are_sorted_leads(result.0, result.1, drafts, keys)
 
   var leads = List.filled(drafts.size, LongLead {}), buckets = Buckets.new(scale)
-  for i, draft in drafts {
-    invariant buckets.have_counted(keys, 0, i) and every j in 0..i { keys[j] >= 0 }
-
-    buckets.count(bucket_of(draft), true)
-  }
+  for draft in drafts { buckets.count(bucket_of(draft), true) }
 
   buckets.lay_out(scale, proof_only(keys))
   proof counting.places_are_filled(keys)

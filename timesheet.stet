@@ -85,7 +85,6 @@ proof fn teams_add_up(lines: [u32], position: Int, lead: Lead, count: Int) {
   claim start + count < lines.size
     and lines[start..start + count].sum(minutes => Int(minutes)) == lead.end().held.size
 
-  prove lines.get(start + count) is not none
   prove every end in 0..=count {
     lines[start..start + end].sum(minutes => Int(minutes))
       == lead.end().held_by_teams(lead.tables, end)

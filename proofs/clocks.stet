@@ -27,6 +27,28 @@ internal spec fn are_marks_of(marks: u8, lead: Lead, n: Int, floors: Limits) -> 
         and ((marks & pause_mark) != 0) == (lead.step(n + 1).code == pause_code)))
 }
 
+// `no_stage` has the bit that marks a pause, but a slot in it is never on a shortlist.
+proof fn marks_are_deserved(
+  clock: LeadClock,
+  held_before: u32,
+  next_code: u32,
+  lead: Lead,
+  n: Int,
+  floors: Limits,
+) {
+  require lead.is_in_order()
+    and n >= 0
+    and floors.allow_a_minute()
+    and clock.matches(lead.at(n + 1))
+  require held_before == lead.at(n).held.size and next_code == lead.step(n + 1).code
+
+  spec floor = floors.visit[clock.stage % max_stages]
+  spec marks = marks_of(clock, held_before, next_code, floor, floors.overall)
+  claim are_marks_of(u8.wrap(marks), lead, n, floors)
+
+  model.step_at_once(lead, n)
+}
+
 // The entry for step `n` says how the lead stood when its next step came.
 internal spec fn Entry.records(self, lane: Int, lead: Lead, n: Int, floors: Limits) -> Bool {
   plain = lead.at(n + 1)
@@ -154,27 +176,13 @@ proof fn slots_follow_rows(trace: Trace, widths: [u8], leads: [Lead], floors: Li
   if row > 0 {
     slots_follow_rows(trace, widths, leads, floors, row - 1)
     spec start = row_start(widths, row - 1)
-    prove every slot in start..start + widths[row - 1] {
-      slot - start < leads.size
-        and trace.entry(slot).records(slot - start, leads[slot - start], row - 1, floors)
-    } by {
-      entry_in_row(trace, widths, leads, floors, row - 1, slot - start)
-    }
 
     prove every slot in start..=start + widths[row - 1] {
       every k in 0..lane_count {
         trace.steps_before(k, slot) == trace.steps_before(k, start) + Int(start + k < slot)
       }
     }
-
-    prove every k in 0..Int(widths[row - 1]) { rows_with(widths, k, row - 1) == row - 1 }
   }
-}
-
-proof fn entry_in_row(trace: Trace, widths: [u8], leads: [Lead], floors: Limits, row: Int, k: Int) {
-  require 0 <= row < widths.size - 1 and 0 <= k < widths[row]
-  require trace.records_rows(widths, leads, floors, widths.size - 1)
-  claim k < leads.size and trace.entry(row_start(widths, row) + k).records(k, leads[k], row, floors)
 }
 
 // Counts the rows before `end` that have this lane.

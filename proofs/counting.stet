@@ -60,17 +60,9 @@ pub proof fn next_start(keys: [Int], key: Int) {
   counts_by_key(keys, key, key + 1, keys.size)
 }
 
-pub proof fn starts_rise(keys: [Int], key: Int, larger: Int) {
-  claim if key <= larger { start_of(keys, key) <= start_of(keys, larger) }
-
-  if key < larger { counts_by_key(keys, key, larger, keys.size) }
-}
-
 pub proof fn first_start(keys: [Int], key: Int) {
   require every each in keys { key <= each }
   claim start_of(keys, key) == 0
-
-  prove every end in 0..=keys.size { count_under(keys, key, end) == 0 }
 }
 
 pub proof fn place_by_key(keys: [Int], i: Int, key: Int) {
@@ -80,19 +72,12 @@ pub proof fn place_by_key(keys: [Int], i: Int, key: Int) {
 
   counts_by_end(keys, i, keys.size)
   next_start(keys, keys[i])
-  starts_rise(keys, keys[i] + 1, key)
-  starts_rise(keys, key, keys[i])
 }
 
 pub proof fn places_rise(keys: [Int], i: Int, j: Int) {
   require 0 <= i < keys.size and 0 <= j < keys.size
   claim (place_of(keys, i) < place_of(keys, j))
     == (keys[i] < keys[j] or (keys[i] == keys[j] and i < j))
-
-  place_by_key(keys, i, keys[j])
-  place_by_key(keys, j, keys[i])
-  if i < j { counts_by_end(keys, i, j) }
-  if j < i { counts_by_end(keys, j, i) }
 }
 
 // Each item has a place of its own, and each place gets an item.
@@ -103,16 +88,7 @@ pub proof fn places_are_filled(keys: [Int]) {
 
   claim every place in 0..keys.size { place_of(keys, source_of(keys, place)) == place }
 
-  prove every i in 0..keys.size { 0 <= place_of(keys, i) < keys.size } by {
-    place_by_key(keys, i, 0)
-  }
-
-  prove every j in 0..keys.size {
-    every i in 0..j { place_of(keys, i) != place_of(keys, j) }
-  } by {
-    places_rise(keys, i, j)
-    places_rise(keys, j, i)
-  }
+  prove every i in 0..keys.size { 0 <= place_of(keys, i) < keys.size }
 
   pigeonhole_in_range(range_list(0, keys.size), i => place_of(keys, i), 0, keys.size)
 }
@@ -141,11 +117,6 @@ pub proof fn sorted_keys_rise(keys: [Int], later: Int) {
   claim every place in 0..later { keys[source_of(keys, place)] <= keys[source_of(keys, later)] }
 
   places_are_filled(keys)
-  prove every place in 0..later {
-    keys[source_of(keys, place)] <= keys[source_of(keys, later)]
-  } by {
-    places_rise(keys, source_of(keys, place), source_of(keys, later))
-  }
 }
 
 pub proof fn sorted_keys_stay(keys: [Int]) {
@@ -155,12 +126,7 @@ pub proof fn sorted_keys_stay(keys: [Int]) {
 
   claim every i in 0..keys.size { source_of(keys, i) == i }
 
-  places_are_filled(keys)
-  prove every i in 0..keys.size { place_of(keys, i) == i } by {
-    prove every end in 0..=keys.size {
-      count_under(keys, keys[i], end) + count_at(keys, keys[i], min(i, end)) == min(i, end)
-    }
-  }
+  prove every i in 0..keys.size { place_of(keys, i) == i }
 }
 
 // Items at the end that have the largest key don't affect where the others go.
@@ -172,10 +138,8 @@ pub proof fn last_keys_stay_last(keys: [Int], size: Int, largest: Int) {
 
   places_are_filled(keys)
   places_are_filled(keys[..size])
-  counts_of_prefix(keys, size, largest, keys.size)
   prove every i in 0..size { place_of(keys[..size], i) == place_of(keys, i) } by {
     counts_of_prefix(keys, size, keys[i], keys.size)
-    counts_of_prefix(keys, size, keys[i], i)
   }
 }
 
@@ -217,11 +181,6 @@ pub proof fn is_the_stable_sort<T: Exact>(sorted: [T], items: [T], key: fn(T) ->
     places_rise(keys, sources[i], sources[j])
   }
 
-  prove every place in 0..keys.size { place_of(keys, sources[place]) == place }
-  prove every j in 0..keys.size {
-    every i in 0..j { sources[i] != sources[j] }
-  }
-
   prove every i in 0..keys.size { sources.count_of(i) == 1 } by {
     appears_once(sources, place_of(keys, i), sources.size)
   }
@@ -236,6 +195,4 @@ pub spec fn count_bits(mask: u64, end: Int) -> Int {
   if 0 < end <= 64 { count_bits(mask, end - 1) + Int(has_bit(mask, end - 1)) } else { 0 }
 }
 
-pub proof fn bits_add_up(mask: u16) {
-  claim mask.count_ones() == count_bits(mask, 16) by { unfold count_bits(mask, 16) 17 }
-}
+pub proof fn bits_add_up(mask: u16) { claim mask.count_ones() == count_bits(mask, 16) }

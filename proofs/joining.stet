@@ -100,14 +100,6 @@ proof fn all_are_written(
   require are_in_place(out, overruns, places, overruns.size, visits.size, first_lead, setting)
 
   claim are_written(out, visits, overall, first_lead, setting)
-
-  prove every i, visit in visits {
-    is_miss_of(out[places[i]], visit.overrun, false, first_lead, setting)
-  }
-
-  prove every i, overrun in overall {
-    is_miss_of(out[places[visits.size + i]], overrun, true, first_lead, setting)
-  }
 }
 
 proof fn batch_is_answered(
@@ -131,11 +123,7 @@ proof fn batch_is_answered(
 
   claim question.is_answered(out, plain, shortlist.first_lead, end_of(shortlist))
 
-  prove every i, lead in shortlist.plain { identical(lead, plain[shortlist.first_lead + i]) }
   prove question.are_true(out, plain)
-  prove every i, lead in shortlist.plain {
-    question.are_all_of(out, shortlist.first_lead + i, lead)
-  }
 
   prove every position in shortlist.first_lead..end_of(shortlist) {
     identical(plain[position], shortlist.plain[position - shortlist.first_lead])
@@ -173,9 +161,5 @@ proof fn parts_are_answered(
 
   if count > 0 {
     parts_are_answered(question, misses, bounds, plain, firsts, count - 1)
-    spec last = part_at(misses, bounds, count - 1)
-    prove question.is_answered(last, plain, firsts[count - 1], firsts[count])
-    prove misses[..bounds[count]] == misses[..bounds[count - 1]] + last
-    prove every miss in last { misses.has(miss) }
   }
 }

@@ -122,9 +122,6 @@ internal proof fn next_group_is_new(batch: Batch, position: Int) {
   claim every lead in 0..batch.lead_count {
     batch.is_done(lead, position + 1) == batch.is_done(lead, position)
       or any k in 0..count { group.leads[k] == lead }
-  } by {
-    spec k = (batch.order.find_where(each => each == lead) else -1) - position * lane_count
-    prove not (0 <= k < count) or group.leads[k] == lead
   }
 }
 
@@ -161,27 +158,9 @@ proof fn sorted_by_size(leads: [[Event]], keys: [Int], counted: [u16], order: [u
   }
 
   prove every lead in order[..long_count] { leads[lead].size >= 63 }
-  prove every i in 0..long_count { leads[order[i]].size >= 63 }
-  prove every i in long_count..keys.size { order[i] == counted[i] }
-  prove every i in 0..keys.size { (i < kept) == (leads[order[i]].size > 0) }
   prove every j in 0..keys.size {
     every i in 0..j { leads[order[i]].size >= leads[order[j]].size }
   } by {
     counting.sorted_keys_rise(keys, j)
-  }
-
-  prove is_permutation(order, counted)
-  prove every j in 0..keys.size {
-    every i in 0..j { counted[i] != counted[j] }
-  }
-
-  prove every j in 0..keys.size {
-    every i in 0..j { order[i] != order[j] }
-  }
-
-  prove every lead in 0..leads.size {
-    any each in order { each == lead }
-  } by {
-    prove order.has(counted[place_of(keys, lead)])
   }
 }

@@ -131,8 +131,6 @@ proof fn all_stints_reach(stints: Stints, first: Int, lead: Lead, floors: Limits
   } by {
     model.stints_reach(lead, floors, lead.steps.size, deadline)
   }
-
-  prove every j in 0..steps.size { stints.held[first + j] == lead.at(steps[j] + 1).held.size }
 }
 
 // The group's lanes have these leads, and no two have the same one.
@@ -197,7 +195,6 @@ proof fn next_stint(
   clocks.unmarked_steps(trace, leads, slot_count, floors, k, from, slot)
   model.stints_grow(lead, floors, trace.steps_before(k, from), n)
   model.stints_grow(lead, floors, n + 1, max(n + 1, lead.steps.size))
-  model.no_stint_follows_the_end(lead, floors, max(n + 1, lead.steps.size))
   model.step_at_once(lead, n)
 }
 

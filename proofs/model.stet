@@ -26,6 +26,8 @@ internal proof fn steps_are_in_order(events: [Event], setting: Setting) {
   } by {
     spec next = min(n + 1, events.size - 1)
     counting.sorted_keys_rise(keys, next)
+
+    // The events are sorted by time, and the calendar keeps their order.
     later_events_have_later_steps(
       events[source_of(keys, n)],
       events[source_of(keys, next)],
@@ -57,9 +59,7 @@ internal proof fn late_events_are_ignored(events: [Event], size: Int, setting: S
 
   spec keys = setting.period.keys(events)
   spec late = setting.period.as_of.micros() + 1
-  prove setting.period.keys(events[..size]) == keys[..size]
   counting.last_keys_stay_last(keys, size, late)
-  prove Lead.of(events[..size], setting).steps == Lead.of(events, setting).steps
 }
 
 // A wait's excused minutes come first, and the rest are held without a break.
@@ -107,7 +107,6 @@ internal proof fn step_at_once(lead: Lead, n: Int) {
   )
 
   if n > 0 { step_at_once(lead, n - 1) }
-  prove lead.is_sound_at(n)
   wait_at_once(
     before,
     lead.step(n + 1).minute - before.now,
@@ -152,9 +151,6 @@ internal proof fn step_goes_to_its_team(lead: Lead, n: Int, team: Int) {
   step_at_once(lead, n)
   spec gained = after.held[before.held.size..]
   prove after.held == before.held + gained
-  prove every minute in gained { minute.stage == after.stage }
-  prove gained.count(minute => team_of(lead.tables, minute.stage) == team)
-    == if team_of(lead.tables, after.stage) == team { gained.size } else { 0 }
 }
 
 proof fn step_goes_to_one_team(lead: Lead, n: Int, count: Int) {

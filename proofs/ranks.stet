@@ -2,9 +2,7 @@
 
 part of ranks
 
-proof fn ones_are_bits(bits: u64) {
-  claim bits.count_ones() == count_bits(bits, 64) by { unfold count_bits(bits, 64) 65 }
-}
+proof fn ones_are_bits(bits: u64) { claim bits.count_ones() == count_bits(bits, 64) }
 
 proof fn one_more_bit(bits: u64, k: Int) {
   require 0 <= k < 64
@@ -13,7 +11,6 @@ proof fn one_more_bit(bits: u64, k: Int) {
   claim every j in 0..64 { has_bit(more, j) == (has_bit(bits, j) or j == k) }
   claim count_bits(more, 64) == count_bits(bits, 64) + Int(not has_bit(bits, k))
 
-  set_bit_if(bits, k, true)
   prove every end in 0..=64 {
     count_bits(more, end) == count_bits(bits, end) + Int(k < end and not has_bit(bits, k))
   }
@@ -60,12 +57,6 @@ proof fn places_fit(before: RankSet, after: RankSet) {
     after.place(rank) == ranks_under(before.words, rank) and 0 <= after.place(rank) < added.size
   } by {
     places_rise(before, rank, before.words.size * 64)
-  }
-
-  prove every j in 0..added.size {
-    every i in 0..j { after.place(added[i]) != after.place(added[j]) }
-  } by {
-    places_rise(before, min(added[i], added[j]), max(added[i], added[j]))
   }
 
   pigeonhole_in_range(added, rank => after.place(rank), 0, added.size)

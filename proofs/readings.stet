@@ -93,7 +93,6 @@ internal proof fn readings_reach(lead: Lead, floors: Limits, n: Int, deadline: I
   step_at_once(lead, n)
   visits_are_unbroken(lead, floors, n)
   visit_is_in_its_stage(lead, n + 1)
-  the_past_is_kept(lead, lead.last_read(n, floors) + 1, n + 1)
 }
 
 internal proof fn the_last_visit_ends(lead: Lead, floors: Limits, n: Int) {

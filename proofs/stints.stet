@@ -36,7 +36,6 @@ internal proof fn stints_reach(lead: Lead, floors: Limits, end: Int, deadline: I
   if end > 0 {
     stints_reach(lead, floors, end - 1, deadline)
     step_at_once(lead, end - 1)
-    prove not lead.is_stint(end - 1, floors) or steps[steps.size - 1] == end - 1
   }
 }
 

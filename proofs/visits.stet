@@ -88,24 +88,6 @@ spec fn are_read_to(
     and last_link(drafts, position) == lead.last_read(end, floors)
 }
 
-proof fn one_more_reading(
-  drafts: [DraftReading],
-  next: DraftReading,
-  plain: [Lead],
-  floors: Limits,
-) {
-  require are_linked(drafts, plain, floors)
-    and next.read().follows(last_link(drafts, next.lead), plain, floors)
-  require (next.marks & stage_bits) == next.read().standing(plain).stage
-  claim are_linked(drafts + [next], plain, floors)
-  claim every lead in 0..plain.size {
-    last_link(drafts + [next], lead)
-      == if lead == next.lead { next.read().link() } else { last_link(drafts, lead) }
-  }
-
-  prove every i in 0..=drafts.size { identical((drafts + [next])[..i], drafts[..i]) }
-}
-
 proof fn last_link_by_place(drafts: [DraftReading], keys: [Int], lead: Int, end: Int) {
   require keys == drafts.map(draft => Int(draft.lead)) and 0 <= end <= drafts.size
 
@@ -250,7 +232,6 @@ proof fn visits_are_joined(whole: Draft, order: [u32], reads: [Read], keys: [Int
   sorting_by_lead_joins_visits(drafts, by_lead, plain, floors.limits)
   counting.none_is_lost(drafts, by_lead)
   prove reads == in_order_of(drafts, by_lead).map(draft => draft.read())
-  prove every i, draft in drafts { reads[place_of(by_lead, i)] == draft.read() }
 }
 
 internal spec fn are_sorted_visits(
@@ -396,7 +377,6 @@ internal proof fn no_visit_is_hidden(
   if span.start <= span.end <= reads.size {
     spec inside = shortlist.visits[span.start..span.end].map(reading => reading.read())
     prove inside == reads[span.start..span.end]
-    prove every place in Int(span.start)..span.end { inside[place - span.start] == reads[place] }
     prove span.start == span.end
       or (reads[span.end - 1].is_end and (span.start == 0 or reads[span.start - 1].is_end))
     prove are_whole_visits(inside, plain, floors.limits)
