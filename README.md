@@ -72,12 +72,32 @@ Some input takes a slower path to the same answers:
 - A single lead can only use one lane, so `History.new` takes about 50 ms for one with a million events. bench/main.stet times that.
 
 ## What's proved
-The proofs are about the two steps in lead_clock.stet that every lane runs: letting time pass, and applying an event. They suppose that time doesn't go back, and that the clocks don't start ahead of the calendar.
-- Each working minute that passes for an open lead is either held or paused, and a closed lead's is neither. No count overflows.
-- Minutes are only excused during a pause, and come out of its allowance.
-- No event changes the overall clock, and time never turns it back.
+The proofs hold the real code to a plain replay, model.stet, which takes one lead a working minute at a time and writes down each minute that a team held. They cover the calls that return, for any rules, leads and deadlines, and whatever the sample guesses. The main claims are in handoff.stet, in the words of model.stet and misses.stet, and proofs/ has the lemmas.
+
+The package agrees with the plain replay:
+- **Minutes.** A report's `held`, `paused` and `overall` are what the plain replay gives for that lead's own events, whichever leads are replayed with it and whatever the deadlines. That takes in sorting and packing the events, dividing times into minutes, and the lanes. A lead's time never goes back, and none of its counts wraps.
+- **Misses.** Each miss that `replay` reports, for a visit or overall, is one of the plain replay's. It has that lead, the stage of the last allowed minute, that stage's team, the time when that minute ended, and the right `minutes_late`. None of the plain replay's is left out, so no floor or bucket hides one.
+- **Comparisons.** The same holds of `added` and `cleared`, for what's missed under only one set of deadlines. Each pair in `reassigned` is two true misses of one lead's overall deadline, by different teams.
+- **Rules.** Each stage is replayed with its own team, pause rule and deadline.
+
+The plain replay keeps the spec's rules. The first three of these are in laws.stet, and the last is claimed of the lanes' own steps, in lead_clock.stet.
+- Every working minute of an open lead belongs to exactly one team or to a pause, and a closed lead's belongs to neither.
+- A held minute, and so a miss, goes to the stage that the lead had last entered before that minute ended.
+- No later event or time resets the overall clock, or changes a deadline's due minute or its stage.
+- A pause excuses every minute until the visit's allowance is used up, and nothing else excuses one. Only a move to another stage starts a visit or renews the allowance.
+
+The proofs stop at the calendar's tables. They show that its count never falls, and that a due time ends a minute that it counts, but not that it counts the right minutes. Nor do they show that no call panics.
 
 ## What's only tested
-Everything around those steps is only tested: converting times, sorting and packing events, the loops over lanes, what an event does to the stage and the pause, giving held minutes to the stage's team, jumps and bounces. So is everything about deadlines: the shortlist, which ones were missed and when, who is charged, and comparisons. Whole reports are compared with a plain replay that walks the wall clock a minute at a time (tests/plain.tests), on random rules, hours and leads.
+- Which minutes are worked, given the zone, the shifts and the holidays.
+- That no miss is listed twice, the order of the lists, and the time in a miss's `:visit`.
+- A comparison's counts for each team, and that `reassigned` leaves nothing out.
+- Illegal jumps, bounces and refused pauses.
+- That teams with the same name are one team, that good input is accepted, and which error bad input gets.
 
-Bad rules, shifts, deadlines, stage ids in events, and periods are refused at run time, with an error that says why. Asking a report or the rules for a lead or an id that they don't have panics.
+Whole reports and comparisons are tested against a second plain replay, which walks the wall clock (tests/plain.tests). The rules, hours and leads are random. They span 90 minutes to ten weeks in ten zones, and include histories that are large enough to be sampled.
+
+## What's checked at run time
+Bad rules, shifts, deadlines, stage ids in events, and periods are refused, with an error that says why. Asking a report or the rules for a lead or an id that they don't have panics.
+
+The proofs rely on three checks of the package's own work, which panic if they fail: that every floor is at least a minute, that the room counted for a batch's misses is what they need, and that no two have the same rank in its order. The compiler's guards on indexes and sums run too.
