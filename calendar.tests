@@ -90,6 +90,13 @@ test "the first and last days that a zone covers can be counted" {
   expect minutes_between(hours, "9999-12-31T00:00", "9999-12-31T23:59") == 1439
 }
 
+test "a century is counted promptly in a zone that keeps summer time all year" {
+  // This is how RFC 8536 writes such a zone.
+  all_summer = zone.parse_posix("EST5EDT,0/0,J365/25") else panic("the rule is valid")
+  hours = WorkingHours.new(all_summer, [Shift { days: Weekday.all, start: 9h, end: 17h }])
+  expect minutes_between(hours, "1927-01-01T00:00", "2027-01-01T13:30") == 36_525 * 480 + 30
+}
+
 test "a working minute is found across a long gap" {
   new_year = utc("2027-01-01T00:00")
   closed = List.filled_by(each(0, 400), day => time.date(new_year + (day + 7) * 24h))
