@@ -196,6 +196,11 @@ internal fn Calendar.new(hours: WorkingHours, first: Moment, last: Moment) -> Ca
   require can_cover(first, last)
   claim result.start <= first
 
+  // A search for the zone's next change may go through thousands of years, so none is repeated.
+  claim before Zone.next_change(_, from) {
+    every Zone.next_change returned found { found is some(change) and change <= from }
+  }
+
   start = first.round_down(24h)
   var days = List<Day>(), patterns = Patterns {}, worked_before: u32 = 0
   var by_stretches = Map<List<Stretch>, u32>(), by_minutes = Map<List<u8>, u32>()
