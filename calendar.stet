@@ -48,16 +48,24 @@ const ticks_per_minute = micros_per_minute >> 8
 // A stretch of a UTC day in which the local clock runs evenly through part of one local day.
 data Stretch { weekday: Weekday, is_holiday: Bool, local_start: Int, size: Int }
 
-// Cuts a UTC day at the local midnight, and wherever the clocks change.
-fn WorkingHours.stretches(self, day_start: Moment) -> List<Stretch> {
+// Cuts a UTC day at the local midnight, and wherever the clocks change. `next_change` is when they
+// next do, which is kept from day to day until it has passed.
+inline fn WorkingHours.stretches(
+  self,
+  day_start: Moment,
+  edit next_change: Moment?,
+) -> List<Stretch> {
   var stretches = List<Stretch>(), start = day_start
   while start < day_start + 24h {
+    invariant is_furthest_found(next_change)
+
     local_minute = (start.seconds() + @zone.offset_at(start).seconds).floor_div(60)
     local_day = local_minute.floor_div(minutes_per_day)
     local_start = local_minute.floor_mod(minutes_per_day)
 
     var end = min(day_start + 24h, start + (minutes_per_day - local_start) * 1m)
-    if @zone.next_change(start) is some(change) { end = min(end, change.round_up(1m)) }
+    if next_change is some(change) and change <= start { next_change = @zone.next_change(start) }
+    if next_change is some(change) { end = min(end, change.round_up(1m)) }
 
     stretches.push(Stretch {
       weekday: Weekday.all[(local_day + 3).floor_mod(7)],  // Day 0 was a Thursday.
@@ -204,11 +212,13 @@ internal fn Calendar.new(hours: WorkingHours, first: Moment, last: Moment) -> Ca
   start = first.round_down(24h)
   var days = List<Day>(), patterns = Patterns {}, worked_before: u32 = 0
   var by_stretches = Map<List<Stretch>, u32>(), by_minutes = Map<List<u8>, u32>()
+  var next_change = hours.zone.next_change(start)
   for day in 0..=(last - start) / 24h {
     invariant days.size == day and patterns.are_sound() and are_in_order(days, patterns)
     invariant every each in days { each.worked(patterns, minutes_per_day) <= worked_before }
+    invariant is_furthest_found(next_change)
 
-    stretches = hours.stretches(start + day * 24h)
+    stretches = hours.stretches(start + day * 24h, edit next_change)
     pattern = by_stretches.get_or_insert_by(stretches, () => {
       is_worked = mark_shifts(hours.shifts, stretches)
       by_minutes.get_or_insert_by(is_worked, () => patterns.add(is_worked))

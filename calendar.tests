@@ -1,4 +1,6 @@
+import random
 import tzdata
+import zone { Offset }
 
 fn utc(text: Str) -> Moment {
   time.parse("{text}:00Z") else panic("a test's time is valid")
@@ -58,8 +60,27 @@ test "each minute agrees with the local clock" (
   draws: ShiftDraws,
   days: HolidayDraw,
 ) {
-  local_zone = zone_named(oddity.zone_name)
-  first = utc(oddity.start)
+  expect_local_clock(zone_named(oddity.zone_name), utc(oddity.start), draws, days)
+}
+
+test "it agrees however often the clocks change, and wherever the calendar starts" (
+  seed: u64,
+  draws: ShiftDraws,
+  days: HolidayDraw,
+) {
+  var rng = random.new(seed)
+  monday = utc("2027-01-04T00:00")
+  changes = List.filled_by(rng.below(30), _ => {
+    step = [1s, 1m, 24h][rng.below(3)]
+    at = monday + rng.below(120h / step) * step + rng.between(-1, 1) * 1s
+    (at, Offset { seconds: [0, 3600, rng.between(-90_000, 90_000)][rng.below(3)], name: "" })
+  })
+
+  restless = Zone.from_changes(Offset { seconds: 0, name: "" }, changes)
+  expect_local_clock(restless, monday + rng.below(3000) * 1m, draws, days)
+}
+
+fn expect_local_clock(local_zone: Zone, first: Moment, draws: ShiftDraws, days: HolidayDraw) {
   holiday = time.date(first + days * 24h)
   shifts = draws.map(((weekdays, a, b)) => {
     Shift { days: weekdays, start: min(a, b) * 1m, end: (max(a, b) + 1) * 1m }

@@ -77,3 +77,10 @@ spec fn is_run(days: [Day], patterns: Patterns, worked_before: Int, run: Run) ->
     is_reached_in(days, patterns, count, count + run.idle - 1)
   }
 }
+
+// No search of the zone has gone past this change. One that finds none goes to the end of time.
+spec fn is_furthest_found(change: Moment?) -> Bool {
+  every Zone.next_change returned found {
+    if change is some(furthest) { found is some(other) and other <= furthest }
+  }
+}
