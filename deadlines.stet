@@ -61,6 +61,12 @@ internal fn Deadlines.resolve(self, rules: Rules) -> Limits fails DeadlinesError
 
   claim if succeeds { result.allow_a_minute() }
 
+  // No deadline is quietly dropped, and none that a team could meet is refused.
+  claim succeeds
+    == (@overall != 0 and every name, minutes in @stages {
+      minutes > 0 and rules.stage(name) is some(id) and rules.stages[Int(id)].team is not none
+    })
+
   // A miss is charged to whoever held the last allowed minute, so there has to be one.
   if @overall == 0 or @stages.any((_, minutes) => minutes == 0) { fail :zero_minutes }
 

@@ -66,22 +66,59 @@ spec fn resolves(stage: Stage, resolved: ResolvedStage, team_names: [Text]) -> B
   }
 }
 
-pub fn Rules.new(stages: [Stage]) -> Rules fails RulesError {
-  // Each stage keeps its position, its team and its pause rule.
-  claim if succeeds {
-    result.stages.size == stages.size
-      and every i, stage in stages { resolves(stage, result.stages[i], result.team_names) }
+spec fn are_ids_of(ids: [StageId], names: [Text], stages: [Stage]) -> Bool {
+  ids.size == names.size
+    and every i, id in ids { Int(id) < stages.size and stages[Int(id)].name == names[i] }
+}
+
+spec fn are_distinct(names: [Text]) -> Bool {
+  every j, name in names {
+    every i in 0..j { names[i] != name }
   }
+}
+
+// The stage has a name of its own, leads to stages that exist, and only pauses if it has a team.
+spec fn is_well_formed(stages: [Stage], position: Int) -> Bool {
+  stages.get(position) is some(stage)
+    and (every earlier in 0..position { stages[earlier].name != stage.name })
+    and (every name in stage.next {
+      any other in stages { other.name == name }
+    })
+    and (stage.team is not none or stage.pause is none)
+}
+
+pub fn Rules.new(stages: [Stage]) -> Rules fails RulesError {
+  claim succeeds == (stages.size <= 16 and every i in 0..stages.size { is_well_formed(stages, i) })
+
+  // Each stage keeps its position, its team, its pause rule and the stages that may follow it.
+  claim if succeeds {
+    result.stages.size == stages.size and every i, stage in stages {
+      resolves(stage, result.stages[i], result.team_names)
+        and are_ids_of(result.stages[i].next, stage.next, stages)
+    }
+  }
+
+  // Stages that name the same team share it.
+  claim if succeeds { are_distinct(result.team_names) }
 
   if stages.size > max_stages { fail :too_many_stages(stages.size) }
 
   var resolved = List<ResolvedStage>(), team_names = List<Text>()
-  for stage in stages {
+  for done, stage in stages {
+    invariant resolved.size == done and are_distinct(team_names)
+    invariant every i in 0..done {
+      is_well_formed(stages, i)
+        and resolves(stages[i], resolved[i], team_names)
+        and are_ids_of(resolved[i].next, stages[i].next, stages)
+    }
+
     if resolved.any(other => other.name == stage.name) { fail :duplicate_stage(stage.name) }
     if stage.team is none and stage.pause is not none { fail :pause_in_closed_stage(stage.name) }
 
     var next = List<StageId>()
-    for name in stage.next {
+    for i, name in stage.next {
+      invariant are_ids_of(next, stage.next[..i], stages)
+
       position = stages.find_where(other => other.name == name) else fail :unknown_stage(name)
       next.push(StageId(u8(position)))
     }
@@ -100,10 +137,16 @@ fn find_or_add_team(edit names: List<Text>, name: Str) -> TeamId {
 }
 
 pub fn Rules.stage(self, name: Str) -> StageId? {
+  claim if result is some(id) { @stages[Int(id)].name == name and @stage_name(id) == name }
+  claim (result is none) == every stage in @stages { stage.name != name }
+
   StageId(u8(try @stages.find_where(stage => stage.name == name)))
 }
 
 pub fn Rules.team(self, name: Str) -> TeamId? {
+  claim if result is some(id) { @team_names[Int(id)] == name and @team_name(id) == name }
+  claim (result is none) == every other in @team_names { other != name }
+
   TeamId(u8(try @team_names.find_where(other => other == name)))
 }
 
