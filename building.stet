@@ -78,6 +78,9 @@ fn replay_batches(
 
   claim if every attempt in result { attempt is not none } { are_consecutive(result, leads.size) }
   claim if every attempt in result { attempt is not none } { has_lines(lines, plain, leads.size) }
+  claim if every attempt in result { attempt is not none } {
+    every events in leads { setting.accepts(events) }
+  }
 
   team_count = setting.clocks.team_count
   (firsts, pages) = cut_into_batches(leads.size, size, team_count)

@@ -77,11 +77,14 @@ pub type History {
   claim @shortlists.size == @batches.size
     and every i, batch in @batches { is_shortlist_of(@shortlists[i], batch, @setting, @floors) }
 
-// The history's plain replays are of these events, under these rules.
+// The history's plain replays are of these events, under these rules. Its calendar goes back to the
+// oldest of them, or the plain replay would lose that lead's first minutes too.
 pub spec fn History.is_of(self, rules: Rules, leads: [List<Event>], as_of: Moment) -> Bool {
   identical(@rules, rules)
     and @setting.clocks.follow(rules)
     and @setting.period.as_of == as_of
+    and @setting.stage_count == rules.stages.size
+    and (every events in leads { @setting.accepts(events) })
     and @plain.size == leads.size
     and every i, events in leads { identical(@plain[i], Lead.of(events, @setting)) }
 }

@@ -32,6 +32,7 @@ internal type Setting {
 
 internal fn Setting.new(rules: Rules, hours: WorkingHours, period: Period) -> Setting {
   claim result.period == period and result.clocks.follow(rules)
+  claim result.stage_count == rules.stages.size
 
   calendar = Calendar.new(hours, period.first, period.as_of)
   clocks = ClockTables.new(rules, calendar.minutes_at(period.as_of))

@@ -1,4 +1,5 @@
 import handoff { Bounce, Event, IllegalJump, RefusedPause, Report, UnsupportedPeriod }
+import time { Date }
 import ./office { at, enter, history, pause, resume, stage, team }
 
 fn replay(leads: [List<Event>]) -> Report { history(leads, at("Thu 17:00")).replay() }
@@ -52,6 +53,23 @@ test "a period that can't be counted is refused" {
   expect history([[first]], Moment.epoch() + (last_year - 1970) * 8766h) fails UnsupportedPeriod {
     ..,
   }
+}
+
+fn new_year(year: time.Year) -> Moment { Date { year, month: 1, day: 1 }.start_of_day() }
+
+test "a period may reach each of its limits, but not go a microsecond further" {
+  (first, as_of, before, after) = each(
+    (new_year(0), new_year(1), 1us, 0us),
+    (new_year(9999), new_year(9999) + 365 * 24h - 1us, 0us, 1us),
+    (new_year(1000), new_year(9000), 0us, 1us),
+  )
+
+  opened = Event { at: first, action: :enter(stage("New")) }
+  expect history([[opened]], as_of) succeeds
+
+  (earliest, latest) = (first - before, as_of + after)
+  lead: List<Event> = [Event { ..opened, at: earliest }]
+  expect history([lead], latest) fails UnsupportedPeriod { earliest: earliest, as_of: latest }
 }
 
 test "a lead is listed once, however many bounces there are" {
