@@ -104,6 +104,26 @@ fn expect_local_clock(local_zone: Zone, first: Moment, draws: ShiftDraws, days: 
   }
 }
 
+test "every one of many shifts and holidays counts" (seed: u64) {
+  var rng = random.new(seed)
+  monday = utc("2027-01-04T00:00")
+  holidays = List.filled_by(rng.below(100), _ => time.date(monday + rng.below(365) * 24h))
+  shifts = List.filled_by(rng.below(40), _ => {
+    start = rng.below(24) * 1h
+    Shift { days: Weekday.all.filter(_ => rng.chance(0.3)), start, end: start + 1h }
+  })
+
+  hours = WorkingHours.new(Zone.new_utc(), shifts, holidays)
+  calendar = Calendar.new(hours, monday, monday + 365 * 24h)
+  for day in 0..365 {
+    midnight = monday + day * 24h
+    todays = shifts.filter(shift => shift.days.has(Weekday.all[day % 7]))
+    usual = Set.of(todays.map(shift => shift.start)).size * 60
+    expect calendar.minutes_at(midnight + 24h) - calendar.minutes_at(midnight)
+      == if holidays.has(time.date(midnight)) { 0 } else { usual }
+  }
+}
+
 test "the first and last days that a zone covers can be counted" {
   always = Shift { days: Weekday.all, start: 0h, end: 24h }
   hours = WorkingHours.new(zone_named(each("Pacific/Auckland", "America/Los_Angeles")), [always])
