@@ -1,13 +1,14 @@
 # Notes
 
 ## Open questions
-SPEC.md leaves these open. Each has the answer that the package gives today.
+SPEC.md leaves these open. Each has the answer that the package gives today, and tests/open_questions.tests shows the first three.
 
-- **Who is charged when a lead changes hands just as its overall deadline runs out?** The team that held the last allowed minute. So a team can't use up the time by Friday's close, and pass the blame on over the weekend.
-- **Does a stage's deadline start again when a lead comes back to it?** Yes, and so does its allowance for pauses. Only the overall clock carries on.
-- **Does an illegal jump move the lead?** Yes. It's reported and then followed, since the history says who really had the lead.
-- **What is a bounce?** A handoff to a team that has held the lead before.
-- **Can teams have different working hours?** No. One calendar serves them all, so that their minutes add up.
+- **Does a stage's deadline start again when a lead comes back to it?** Yes, and so does its allowance for pauses. The overall clock carries on, but pauses stop it. So a team that moves a lead out and straight back whenever the allowance runs out can keep it waiting forever with no miss, and with no bounce if both stages are its own. The alternative is one allowance for each lead in each stage, over all its visits.
+- **Who is charged when a lead changes hands just as its overall deadline runs out?** The team that held the last allowed minute. So a team can't use up the time by Friday's close, and pass the blame on over the weekend. But one that closes a lead exactly on time is charged, with the old due time, if anyone reopens it. The alternative is to charge whoever holds the first late minute.
+- **Do seconds count?** No. They're dropped, so a minute belongs to whoever holds the lead as it ends, and an hour from 09:00:59 is due at 10:00:00. The alternative is to count seconds, of which the lanes could hold 136 years.
+- **Does an illegal jump move the lead?** Yes. It's reported and then followed, since the history says who really had the lead. So one to a closing stage stops the clocks. The alternative is to leave the lead where it was.
+- **What is a bounce?** A handoff to a team that has held the lead before, however briefly. That includes a planned route such as Sales to Legal and back. The alternative is for the rules to say which returns are expected.
+- **Can teams have different working hours?** No. One calendar serves them all, so that their minutes add up. A team in another zone is charged for that calendar's hours, and not for its own.
 
 ## Rules that must always hold
 1. Every working minute of an open lead belongs to exactly one team or to a pause.
@@ -18,7 +19,6 @@ SPEC.md leaves these open. Each has the answer that the package gives today.
 6. Trying other deadlines changes only what was missed, and never who held a lead or for how long.
 
 ## Other rules
-- Seconds are dropped, so a minute belongs to whoever holds the lead as it ends.
 - Events may come in any order. Those with the same time keep the order given, and one at exactly `as_of` counts.
 - A lead opens when it first enters a stage with a team, and may start in any stage. One with no events has no minutes.
 - Entering the stage that a lead is already in does nothing.

@@ -1,0 +1,33 @@
+// What today's answers to the open questions in NOTES.md allow. Another answer would change these.
+
+import handoff { Deadlines, Event, Report }
+import ./office { at, enter, history, pause, team }
+
+fn with_an_hour(events: List<Event>) -> Report {
+  history([events], at("Thu 17:00")).replay(Deadlines { overall: 60 })
+}
+
+fn plus(event: Event, delay: Duration) -> Event { Event { ..event, at: event.at + delay } }
+
+test "passing a lead back and forth renews its pauses, which can hold its overall clock still" {
+  round = [enter("Mon 09:00", "New"), enter("Mon 09:00", "Demo"), pause("Mon 09:00")]
+  hourly = List.filled_by(80, hour => round.map(event => plus(event, hour * 1h)))
+  report = with_an_hour(hourly.flatten())
+  expect report.minutes.overall(0) == 0 and report.minutes.paused(0) == 4 * 480
+  expect report.misses.is_empty() and report.bounced_leads() == [0]
+}
+
+test "a team that closes a lead just in time is charged if another reopens it" {
+  closed: List<Event> = [enter("Mon 09:00", "New"), enter("Mon 10:00", "Lost")]
+  expect with_an_hour(closed).misses.is_empty()
+  expect with_an_hour(closed + [enter("Thu 09:00", "Demo")]).misses is [miss]
+    and miss.team == team("Marketing")
+    and miss.due == at("Mon 10:00")
+}
+
+test "dropping seconds can bring a deadline forward by 59 of them, and so move the blame" {
+  events = [plus(enter("Mon 09:00", "New"), 59s), plus(enter("Mon 10:00", "Demo"), 1s)]
+  expect with_an_hour(events.list()).misses is [miss]
+    and miss.team == team("Marketing")
+    and miss.due == at("Mon 10:00")
+}
