@@ -72,7 +72,7 @@ Some input takes a slower path to the same answers:
 - A single lead can only use one lane, so `History.new` takes about 50 ms for one with a million events. bench/main.stet times that.
 
 ## What's proved
-The proofs hold the real code to a plain replay, model.stet, which takes one lead a working minute at a time and writes down each minute that a team held. They cover the calls that return, for any rules, leads and deadlines, and whatever the sample guesses. The main claims are in handoff.stet, in the words of model.stet and misses.stet, and proofs/ has the lemmas.
+The proofs hold the real code to a plain replay, model.stet, which takes one lead a working minute at a time and writes down each minute that a team held. They cover the calls that return, for any rules, leads and deadlines, and whatever the sample guesses. Both read the same calendar of working minutes. The main claims are in handoff.stet, in the words of model.stet and misses.stet, and proofs/ has the lemmas.
 
 The package agrees with the plain replay:
 - **Minutes.** A report's `held`, `paused` and `overall` are what the plain replay gives for that lead's own events, whichever leads are replayed with it and whatever the deadlines. That takes in sorting and packing the events, dividing times into minutes, and the lanes. A lead's time never goes back, and none of its counts wraps.
@@ -80,20 +80,24 @@ The package agrees with the plain replay:
 - **Comparisons.** The same holds of `added` and `cleared`, for what's missed under only one set of deadlines. Each pair in `reassigned` is two true misses of one lead's overall deadline, by different teams.
 - **Rules.** Each stage is replayed with its own team, pause rule and deadline.
 
+Input is taken as it's meant:
+- Rules and deadlines are accepted exactly when they're well formed, so a misspelled deadline is never dropped. A history with an unknown stage is never accepted.
+- A name finds just the stage or the team that has it, and teams with the same name are one team.
+
 The plain replay keeps the spec's rules. The first three of these are in laws.stet, and the last is claimed of the lanes' own steps, in lead_clock.stet.
 - Every working minute of an open lead belongs to exactly one team or to a pause, and a closed lead's belongs to neither.
 - A held minute, and so a miss, goes to the stage that the lead had last entered before that minute ended.
 - No later event or time resets the overall clock, or changes a deadline's due minute or its stage.
 - A pause excuses every minute until the visit's allowance is used up, and nothing else excuses one. Only a move to another stage starts a visit or renews the allowance.
 
-The proofs stop at the calendar's tables. They show that its count never falls, and that a due time ends a minute that it counts, but not that it counts the right minutes. Nor do they show that no call panics.
+The proofs stop at the calendar's tables. They show that it covers every event up to `as_of`, that its count never falls, that a due time ends a minute that it counts, and that making it searches no part of the zone twice. They don't show that it counts the right minutes, or that no call panics.
 
 ## What's only tested
-- Which minutes are worked, given the zone, the shifts and the holidays.
+- Which minutes are worked, given the zone, the shifts and the holidays, and that they're the same wherever the calendar starts, which depends on the other leads.
 - That no miss is listed twice, the order of the lists, and the time in a miss's `:visit`.
 - A comparison's counts for each team, and that `reassigned` leaves nothing out.
 - Illegal jumps, bounces and refused pauses.
-- That teams with the same name are one team, that good input is accepted, and which error bad input gets.
+- That good shifts and events are accepted, that bad shifts and periods aren't, and which error bad input gets.
 
 Whole reports and comparisons are tested against a second plain replay, which walks the wall clock (tests/plain.tests). The rules, hours and leads are random. They span 90 minutes to ten weeks in ten zones, and include histories that are large enough to be sampled.
 
