@@ -219,6 +219,8 @@ internal simd fn Trace.run_clocks(
     }
 
     invariant every k, lead in leads { overall.follow(k, lead, row - 1, floors) }
+
+    // Each team's total is the plain replay's so far.
     invariant every k, lead in leads {
       every team in 0..tables.team_count {
         @minutes[team][k] == lead.at(row - 1).held_by(tables, team)
@@ -262,9 +264,7 @@ internal simd fn Trace.run_clocks(
       marks_are_deserved(lanes.get(k), held_before[k], next_codes[k], lead, row - 1, floors)
     }
 
-    spec before = self
     @store(slot, lanes, marks, entry_slots)
-    proof one_more_row(before, self, widths, leads, floors, row - 1)
     (slot, codes) = (next_slot, next_codes)
   }
 

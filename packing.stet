@@ -37,7 +37,6 @@ internal simd fn Batch.pack_group(
   start = @start.micros()
   var codes_seen: u32 = 0, out_of_order: u64 = 0
   for lane, lead in group.leads[..widths[0]] {
-    invariant every k in lane..64 { not has_bit(out_of_order, k) }
     invariant are_all_known(codes_seen, stage_count)
       == every k in 0..lane { are_known(leads[group.leads[k]], stage_count) }
 

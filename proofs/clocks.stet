@@ -73,24 +73,6 @@ internal spec fn Trace.records_rows(
   }
 }
 
-proof fn one_more_row(
-  before: Trace,
-  after: Trace,
-  widths: [u8],
-  leads: [Lead],
-  floors: Limits,
-  row: Int,
-) {
-  spec slot = row_start(widths, row)
-
-  require 0 <= row < widths.size and before.records_rows(widths, leads, floors, row)
-  require every earlier in 0..slot { after.entry(earlier) == before.entry(earlier) }
-  require widths[row] <= leads.size
-    and every k, lead in leads { after.entry(slot + k).records(k, lead, row, floors) }
-
-  claim after.records_rows(widths, leads, floors, row + 1)
-}
-
 internal spec fn Trace.has_minutes(self, k: Int, lead: Lead) -> Bool {
   0 <= k < lane_count
     and every column in 0..=lead.tables.team_count { @minutes[column][k] == lead.line(column) }

@@ -124,10 +124,6 @@ proof fn batch_is_answered(
   claim question.is_answered(out, plain, shortlist.first_lead, end_of(shortlist))
 
   prove question.are_true(out, plain)
-
-  prove every position in shortlist.first_lead..end_of(shortlist) {
-    identical(plain[position], shortlist.plain[position - shortlist.first_lead])
-  }
 }
 
 spec fn part_at(misses: [Miss], bounds: [Int], i: Int) -> [Miss] {

@@ -20,7 +20,6 @@ internal proof fn steps_are_in_order(events: [Event], setting: Setting) {
 
   claim lead.is_in_order()
 
-  steps_are_events(events, setting)
   prove every n in 0..lead.steps.size {
     0 <= lead.step(n).minute <= lead.step(n + 1).minute <= lead.tables.end_minute
   } by {
@@ -48,7 +47,11 @@ proof fn later_events_have_later_steps(event: Event, later: Event, setting: Sett
 
   spec calendar = setting.calendar
   spec middle = calendar.minute_of(min(later.at, as_of))
+
+  // The calendar's count doesn't fall between the two events.
   time_never_goes_back(calendar, calendar.minute_of(min(event.at, as_of)), middle)
+
+  // Nor does it between the later one and the end.
   time_never_goes_back(calendar, middle, calendar.minute_of(as_of))
 }
 

@@ -102,10 +102,7 @@ proof fn last_link_by_place(drafts: [DraftReading], keys: [Int], lead: Int, end:
   decreases end
 
   counting.places_are_filled(keys)
-  if end > 0 {
-    last_link_by_place(drafts, keys, lead, end - 1)
-    prove keys[end - 1] != lead or place_of(keys, end - 1) == start_of(keys, lead) + count - 1
-  }
+  if end > 0 { last_link_by_place(drafts, keys, lead, end - 1) }
 }
 
 proof fn sorting_by_lead_joins_visits(
