@@ -70,6 +70,14 @@ type Lanes {
   is_paused: Row = zeros,
   pause_left: Row = zeros,
   visit_held: Row = zeros,
+  // What each lane has left of each stage's allowance. `pause_left` is saved here after every wait.
+  allowances: [Row; max_stages],
+}
+
+inline fn Lanes.new(now: Row, tables: ClockTables) -> Lanes {
+  var allowances = [zeros; max_stages]
+  for stage in 0..max_stages { allowances[stage] = row_of(_ => tables.max_pause[stage]) }
+  Lanes { now, allowances }
 }
 
 inline fn Lanes.get(self, k: Lane16) -> LeadClock {
@@ -102,13 +110,33 @@ inline fn Lanes.run_until(edit self, minutes: Row, teams: Row) {
   for k in 0..lane_count { @set(k, @get(k).run_until(minutes[k], teams[k] != no_team)) }
 }
 
-inline fn Lanes.apply(edit self, codes: Row, starts_paused: Row, max_pause: Row) {
+inline fn Lanes.apply(edit self, codes: Row, starts_paused: Row, pause_left: Row) {
   claim every k in 0..lane_count {
-    @get(k) == (old self).get(k).apply(codes[k], starts_paused[k] != 0, max_pause[k])
+    @get(k) == (old self).get(k).apply(codes[k], starts_paused[k] != 0, pause_left[k])
   }
 
   for k in 0..lane_count {
-    @set(k, @get(k).apply(codes[k], starts_paused[k] != 0, max_pause[k]))
+    @set(k, @get(k).apply(codes[k], starts_paused[k] != 0, pause_left[k]))
+  }
+}
+
+// Returns what each lane has left in the stage that it enters. Trying every stage is faster than
+// indexing a lane at a time.
+inline fn Lanes.allowances_in(self, codes: Row) -> Row {
+  var left = zeros
+  for stage in 0..u32(max_stages) {
+    for k in 0..lane_count {
+      left[k] = if codes[k] == stage { @allowances[stage][k] } else { left[k] }
+    }
+  }
+
+  left
+}
+
+inline fn Lanes.save_allowances(edit self) {
+  for stage in 0..u32(max_stages) {
+    @allowances[stage] =
+      row_of(k => if @stage[k] == stage { @pause_left[k] } else { @allowances[stage][k] })
   }
 }
 
@@ -210,7 +238,7 @@ internal simd fn Trace.run_clocks(
   for team in 0..tables.team_count { @minutes[team] = zeros }
 
   (first_codes, first_minutes) = load_events(rows, 0, widths[0], tables.end_minute)
-  var slot: Size = 0, codes = first_codes, lanes = Lanes { now: first_minutes }
+  var slot: Size = 0, codes = first_codes, lanes = Lanes.new(first_minutes, tables)
   var entry_slots = zeros, overall = OverallNotes {}
   for row in 1..widths.size {
     invariant slot == row_start(widths, row - 1) and @records_rows(widths, leads, floors, row - 1)
@@ -304,12 +332,13 @@ inline fn Lanes.step(
     model.step_at_once(lead, n)
   }
 
-  @apply(codes, look_up(tables.starts_paused, codes), look_up(tables.max_pause, codes))
+  @apply(codes, look_up(tables.starts_paused, codes), @allowances_in(codes))
   prove every k, lead in leads { @get(k).matches(lead.at(n).apply(tables, codes[k])) }
 
   holders = look_up(team_table, @stage)
   teams = row_of(k => if @stage[k] == no_stage { no_team } else { holders[k] })
   @run_until(until, teams)
+  @save_allowances()
   teams
 }
 

@@ -12,7 +12,7 @@ internal data LeadClock {
   held: u32,
   paused: u32,
   is_paused: Bool,
-  // How much more of this visit may be paused. It's 0 in a stage with no pause rule.
+  // What's left of the lead's allowance in this stage. It's 0 in a stage with no pause rule.
   pause_left: u32,
   // The minutes held in this visit to the stage.
   visit_held: u32,
@@ -74,28 +74,29 @@ internal inline fn LeadClock.run_until(self, now: u32, is_open: Bool) -> LeadClo
   }
 }
 
-// Applies an event. If it enters a stage, the other arguments are that stage's pause rule.
+// Applies an event. If it enters a stage, the other arguments say whether that stage pauses by
+// itself, and what the lead has left of its allowance there.
 internal inline fn LeadClock.apply(
   self,
   code: u32,
   starts_paused: Bool,
-  max_pause: u32,
+  pause_left: u32,
 ) -> LeadClock {
   claim if @is_sound() { result.is_sound() }
 
   // No event resets the overall clock, or gains or loses a minute.
   claim result.held == @held and result.paused == @paused and result.now == @now
 
-  // Entering another stage starts a visit, with that stage's own pause rule.
+  // Entering another stage starts a visit, with that stage's own pause rule and allowance.
   spec enters = code <= no_stage and code != @stage
   claim if enters {
     result.stage == code
       and result.visit_held == 0
       and result.is_paused == starts_paused
-      and result.pause_left == max_pause
+      and result.pause_left == pause_left
   }
 
-  // Nothing else restarts a visit, or renews its allowance.
+  // Nothing else restarts a visit, or changes the allowance.
   claim if code == pause_code { result == LeadClock { ..self, is_paused: true } }
   claim if code == resume_code { result == LeadClock { ..self, is_paused: false } }
   claim if code == @stage and code <= no_stage { result == self }
@@ -106,7 +107,7 @@ internal inline fn LeadClock.apply(
     ..self,
     stage: if moves { code } else { @stage },
     is_paused: if moves { starts_paused } else { stays_paused },
-    pause_left: if moves { max_pause } else { @pause_left },
+    pause_left: if moves { pause_left } else { @pause_left },
     visit_held: if moves { 0 } else { @visit_held },
   }
 }

@@ -17,7 +17,7 @@ internal const no_team: u8 = max_stages
 pub data PauseRule {
   // If this is true, a lead is paused as it enters the stage, with no need for an event.
   is_automatic: Bool = false,
-  // The most working minutes that one visit to the stage may spend paused, over all its pauses.
+  // The most working minutes that one lead may spend paused in the stage, over all its visits.
   max_minutes: u32? = none,
 }
 

@@ -9,12 +9,13 @@ fn with_an_hour(events: List<Event>) -> Report {
 
 fn plus(event: Event, delay: Duration) -> Event { Event { ..event, at: event.at + delay } }
 
-test "passing a lead back and forth renews its pauses, which can hold its overall clock still" {
+test "passing a lead back and forth doesn't renew its pauses, or hold its overall clock still" {
   round = [enter("Mon 09:00", "New"), enter("Mon 09:00", "Demo"), pause("Mon 09:00")]
   hourly = List.filled_by(80, hour => round.map(event => plus(event, hour * 1h)))
   report = with_an_hour(hourly.flatten())
-  expect report.minutes.overall(0) == 0 and report.minutes.paused(0) == 4 * 480
-  expect report.misses.is_empty() and report.bounced_leads() == [0]
+  expect report.minutes.overall(0) == 4 * 480 - 60 and report.minutes.paused(0) == 60
+  expect report.misses is [miss] and miss.team == team("Sales") and miss.due == at("Mon 11:00")
+  expect report.bounced_leads() == [0]
 }
 
 test "a team that closes a lead just in time is charged if another reopens it" {

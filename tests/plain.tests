@@ -39,7 +39,8 @@ pub data PlainLead {
   entered: Moment = Moment.epoch(),
   past_teams: List<TeamId> = [],
   is_paused: Bool = false,
-  paused_in_visit: Int = 0,
+  // The minutes that were excused in each stage, over all the lead's visits.
+  paused_in: [Int; 16] = [0; 16],
   // Every minute that a team held the lead.
   held: List<HeldMinute> = [],
   paused: Int = 0,
@@ -75,9 +76,9 @@ fn PlainLead.spend(edit self, setup: Setup, start: Moment) {
   stage = @stage else return
   team = @team else return
   limit = setup.stages[Int(stage)].pause?.max_minutes
-  if @is_paused and not (limit is some(minutes) and @paused_in_visit == minutes) {
+  if @is_paused and not (limit is some(minutes) and @paused_in[Int(stage)] == minutes) {
     @paused += 1
-    @paused_in_visit += 1
+    @paused_in[Int(stage)] += 1
   } else {
     @held.push(HeldMinute { start, entered: @entered, stage, team })
   }
@@ -103,7 +104,6 @@ fn PlainLead.enter(edit self, setup: Setup, to: StageId, at: Moment) {
   @team = setup.team_of(to)
   @entered = at
   @is_paused = target.pause is some(rule) and rule.is_automatic
-  @paused_in_visit = 0
 
   team = @team else return
   if @past_teams.last() is some(from) and from != team and @past_teams.has(team) {
