@@ -7,7 +7,7 @@ import ./batch { are_rows, lane_count, no_stage, pause_code, row_start }
 import ./rows { Rows, store_row }
 import ./deadlines { Limits, unlimited }
 import ./lead_clock { LeadClock, is_move }
-import ./model { Lead, team_of }
+import ./model { Lead, Standing, team_of }
 import ./rules { ResolvedStage, Rules, StageId, TeamCount, TeamId, max_stages, no_team }
 import ./timesheet { start_of_line }
 
@@ -75,8 +75,12 @@ type Lanes {
 }
 
 inline fn Lanes.new(now: Row, tables: ClockTables) -> Lanes {
+  claim every k in 0..lane_count {
+    result.matches(k, Standing { now: now[k], allowances: tables.max_pause })
+  }
+
   var allowances = [zeros; max_stages]
-  for stage in 0..max_stages { allowances[stage] = row_of(_ => tables.max_pause[stage]) }
+  for stage in 0..max_stages { allowances[stage] = [tables.max_pause[stage]; lane_count] }
   Lanes { now, allowances }
 }
 
@@ -120,11 +124,19 @@ inline fn Lanes.apply(edit self, codes: Row, starts_paused: Row, pause_left: Row
   }
 }
 
-// Returns what each lane has left in the stage that it enters. Trying every stage is faster than
-// indexing a lane at a time.
+// Returns what each lane has left in the stage that it enters. Trying every stage keeps the work
+// in vectors.
 inline fn Lanes.allowances_in(self, codes: Row) -> Row {
+  claim every k in 0..lane_count {
+    result[k] == if codes[k] < max_stages { @allowances[codes[k]][k] } else { 0 }
+  }
+
   var left = zeros
   for stage in 0..u32(max_stages) {
+    invariant every k in 0..lane_count {
+      left[k] == if codes[k] < stage { @allowances[codes[k]][k] } else { 0 }
+    }
+
     for k in 0..lane_count {
       left[k] = if codes[k] == stage { @allowances[stage][k] } else { left[k] }
     }
@@ -134,6 +146,13 @@ inline fn Lanes.allowances_in(self, codes: Row) -> Row {
 }
 
 inline fn Lanes.save_allowances(edit self) {
+  claim every stage in 0..max_stages {
+    every k in 0..lane_count {
+      @allowances[stage][k]
+        == if @stage[k] == stage { @pause_left[k] } else { (old @allowances)[stage][k] }
+    }
+  }
+
   for stage in 0..u32(max_stages) {
     @allowances[stage] =
       row_of(k => if @stage[k] == stage { @pause_left[k] } else { @allowances[stage][k] })
@@ -243,7 +262,7 @@ internal simd fn Trace.run_clocks(
   for row in 1..widths.size {
     invariant slot == row_start(widths, row - 1) and @records_rows(widths, leads, floors, row - 1)
     invariant every k, lead in leads {
-      lanes.get(k).matches(lead.at(row - 1)) and codes[k] == lead.step(row - 1).code
+      lanes.matches(k, lead.at(row - 1)) and codes[k] == lead.step(row - 1).code
     }
 
     invariant every k, lead in leads { overall.follow(k, lead, row - 1, floors) }
@@ -321,19 +340,19 @@ inline fn Lanes.step(
   proved require every k, lead in leads {
     identical(lead.tables, tables)
       and lead.is_in_order()
-      and @get(k).matches(lead.at(n))
+      and @matches(k, lead.at(n))
       and codes[k] == lead.step(n).code
       and until[k] == lead.step(n + 1).minute
   }
 
   claim every k, lead in leads {
-    @get(k).matches(lead.at(n + 1)) and result[k] == team_of(tables, lead.at(n + 1).stage)
+    @matches(k, lead.at(n + 1)) and result[k] == team_of(tables, lead.at(n + 1).stage)
   } by {
     model.step_at_once(lead, n)
   }
 
   @apply(codes, look_up(tables.starts_paused, codes), @allowances_in(codes))
-  prove every k, lead in leads { @get(k).matches(lead.at(n).apply(tables, codes[k])) }
+  prove every k, lead in leads { @matches(k, lead.at(n).apply(tables, codes[k])) }
 
   holders = look_up(team_table, @stage)
   teams = row_of(k => if @stage[k] == no_stage { no_team } else { holders[k] })

@@ -29,7 +29,7 @@ internal spec fn LeadClock.matches(self, plain: Standing) -> Bool {
     and @held == plain.held.size
     and @paused == plain.paused
     and @is_paused == plain.is_paused
-    and @pause_left == plain.pause_left
+    and @pause_left == plain.pause_left()
     and @visit_held == plain.visit_held()
 }
 

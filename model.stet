@@ -62,7 +62,8 @@ internal spec data Standing {
   visit_start: Int = 0,
   paused: Int = 0,
   is_paused: Bool = false,
-  pause_left: Int = 0,
+  // What the lead has left of each stage's allowance.
+  allowances: [u32; max_stages] = [0; max_stages],
 }
 
 internal spec fn team_of(tables: ClockTables, stage: Int) -> Int {
@@ -89,14 +90,20 @@ internal spec fn Standing.visit(self) -> [HeldMinute] {
 
 internal spec fn Standing.visit_held(self) -> Int { @held.size - @visit_start }
 
-internal spec fn Standing.is_excused(self) -> Bool { @is_paused and @pause_left > 0 }
+internal spec fn Standing.pause_left(self) -> Int {
+  if 0 <= @stage < max_stages { @allowances[@stage] } else { 0 }
+}
+
+internal spec fn Standing.is_excused(self) -> Bool { @is_paused and @pause_left() > 0 }
 
 // One working minute passes.
 internal spec fn Standing.tick(self, is_open: Bool) -> Standing {
   now = @now + 1
   if not is_open { return Standing { ..self, now } }
   if @is_excused() {
-    return Standing { ..self, now, paused: @paused + 1, pause_left: @pause_left - 1 }
+    var allowances = @allowances
+    allowances[@stage] -= 1
+    return Standing { ..self, now, paused: @paused + 1, allowances }
   }
 
   Standing { ..self, now, held: @held + [HeldMinute { end: now, stage: @stage }] }
@@ -117,7 +124,6 @@ internal spec fn Standing.apply(self, tables: ClockTables, code: Int) -> Standin
     stage: code,
     visit_start: @held.size,
     is_paused: tables.starts_paused[code % max_stages] != 0,
-    pause_left: tables.max_pause[code % max_stages],
   }
 }
 
@@ -125,7 +131,9 @@ internal spec fn Standing.apply(self, tables: ClockTables, code: Int) -> Standin
 internal spec fn Lead.at(self, n: Int) -> Standing {
   opaque
 
-  if n <= 0 { return Standing { now: @step(0).minute } }
+  if n <= 0 {
+    return Standing { now: @step(0).minute, allowances: @tables.max_pause }
+  }
 
   moved = @at(n - 1).apply(@tables, @step(n - 1).code)
   moved.wait(@step(n).minute - moved.now, team_of(@tables, moved.stage) != no_team)

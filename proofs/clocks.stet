@@ -2,6 +2,13 @@
 
 part of clocks
 
+// The lane has the plain replay's clocks, and what it has left of every stage's allowance.
+spec fn Lanes.matches(self, k: Int, plain: Standing) -> Bool {
+  0 <= k < lane_count
+    and @get(k).matches(plain)
+    and every stage in 0..max_stages { @allowances[stage][k] == plain.allowances[stage] }
+}
+
 internal spec data Entry { marks: u8, lane: Int, now: Int, held: Int, visit_held: Int }
 
 internal spec fn Trace.entry(self, slot: Int) -> Entry {

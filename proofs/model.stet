@@ -73,7 +73,7 @@ internal spec fn Standing.comes_of_waiting(
   is_open: Bool,
 ) -> Bool {
   open = if is_open { minutes } else { 0 }
-  excused = if before.is_paused { min(open, before.pause_left) } else { 0 }
+  excused = if before.is_paused { min(open, before.pause_left()) } else { 0 }
   minutes >= 0
     and excused >= 0
     and @now == before.now + minutes
@@ -81,7 +81,9 @@ internal spec fn Standing.comes_of_waiting(
     and @visit_start == before.visit_start
     and @is_paused == before.is_paused
     and @paused == before.paused + excused
-    and @pause_left == before.pause_left - excused
+    and (every stage in 0..max_stages {
+      @allowances[stage] == before.allowances[stage] - if stage == @stage { excused } else { 0 }
+    })
     and @held.size == before.held.size + open - excused
     and (every i in 0..before.held.size { @held[i] == before.held[i] })
     and every i in before.held.size..@held.size {
@@ -90,7 +92,7 @@ internal spec fn Standing.comes_of_waiting(
 }
 
 proof fn wait_at_once(before: Standing, minutes: Int, is_open: Bool) {
-  require minutes >= 0 and before.pause_left >= 0
+  require minutes >= 0
   claim before.wait(minutes, is_open).comes_of_waiting(before, minutes, is_open)
 
   if minutes > 0 { wait_at_once(before, minutes - 1, is_open) }
@@ -122,7 +124,6 @@ internal spec fn Lead.is_sound_at(self, n: Int) -> Bool {
   at.now == @step(n).minute
     and at.held.size + at.paused <= at.now
     and at.paused >= 0
-    and at.pause_left >= 0
     and 0 <= at.stage <= no_stage
     and 0 <= at.visit_start <= at.held.size
     and (team_of(@tables, at.stage) != no_team or at.visit_held() == 0)
@@ -188,7 +189,6 @@ internal proof fn held_minutes_have_teams(lead: Lead, n: Int) {
 
 internal proof fn closed_leads_have_no_visit(lead: Lead, n: Int) {
   claim team_of(lead.tables, lead.at(n).stage) != no_team or lead.at(n).visit_held() == 0
-  claim lead.at(n).pause_left >= 0
 
   if n > 0 {
     closed_leads_have_no_visit(lead, n - 1)
