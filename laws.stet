@@ -44,6 +44,72 @@ internal proof fn each_held_minute_has_one_team(lead: Lead, n: Int) {
   }
 }
 
+// Whether the steps before `n` leave the lead paused. A move ends a pause, and may start one.
+internal spec fn Lead.is_paused_before(self, n: Int) -> Bool {
+  if n <= 0 { return false }
+
+  code = @step(n - 1).code
+  if code == pause_code or code == resume_code { return code == pause_code }
+  if 0 <= code < max_stages and code != @stage_before(n - 1) {
+    return @tables.starts_paused[code] != 0
+  }
+
+  @is_paused_before(n - 1)
+}
+
+// The working minutes before step `n` that the lead spent open and paused in a stage, over all its
+// visits, whether or not they were excused.
+internal spec fn Lead.paused_in(self, stage: Int, n: Int) -> Int {
+  if n <= 0 { return 0 }
+
+  counts = @stage_before(n) == stage and @is_paused_before(n)
+  @paused_in(stage, n - 1) + if counts { @open_minutes(n) - @open_minutes(n - 1) } else { 0 }
+}
+
+// The minutes before step `n` that the replay excused while the lead was in a stage.
+internal spec fn Lead.excused_in(self, stage: Int, n: Int) -> Int {
+  if n <= 0 { return 0 }
+
+  @excused_in(stage, n - 1)
+    + if @stage_before(n) == stage { @at(n).paused - @at(n - 1).paused } else { 0 }
+}
+
+// However a lead is passed around, closed or reopened, a stage never excuses more than its
+// allowance.
+internal proof fn no_allowance_is_exceeded(lead: Lead, stage: Int, n: Int) {
+  require lead.is_in_order() and 0 <= stage < max_stages and n >= 0
+  claim lead.excused_in(stage, n) <= lead.tables.max_pause[stage]
+
+  pauses_are_excused_while_the_allowance_lasts(lead, stage, n)
+}
+
+// A stage excuses every paused minute until its allowance is used up, and nothing else uses it.
+internal proof fn pauses_are_excused_while_the_allowance_lasts(lead: Lead, stage: Int, n: Int) {
+  require lead.is_in_order() and 0 <= stage < max_stages and n >= 0
+
+  spec allowance = Int(lead.tables.max_pause[stage])
+  claim lead.excused_in(stage, n) == min(lead.paused_in(stage, n), allowance)
+  claim lead.at(n).allowances[stage] == allowance - lead.excused_in(stage, n)
+
+  if n > 0 {
+    pauses_are_excused_while_the_allowance_lasts(lead, stage, n - 1)
+    pauses_follow_the_events(lead, n)
+    no_minute_is_lost(lead, n)
+    step_at_once(lead, n - 1)
+  }
+}
+
+internal proof fn pauses_follow_the_events(lead: Lead, n: Int) {
+  require lead.is_in_order() and n >= 0
+  claim lead.stage_before(n) == no_stage or lead.at(n).is_paused == lead.is_paused_before(n)
+
+  if n > 0 {
+    pauses_follow_the_events(lead, n - 1)
+    no_minute_is_lost(lead, n - 1)
+    step_at_once(lead, n - 1)
+  }
+}
+
 // No later event or time resets the overall clock, or changes when one of its minutes ended or
 // where the lead was then. So none changes a deadline's due minute, or who's charged.
 internal proof fn the_past_is_kept(lead: Lead, n: Int, later: Int) {

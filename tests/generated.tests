@@ -54,7 +54,7 @@ test "it matches with sixteen teams, at the edges of groups and batches" {
   expect_plain_answers(edit rng, world, lead_count)
 }
 
-// This and the next test state the rules directly, in case the plain replay shares a mistake.
+// This and the next two tests state the rules directly, in case the plain replay shares a mistake.
 test "however a lead is passed around, its overall deadline falls at the same time" (seed: u64) {
   var rng = random.new(seed)
   step = any_step(edit rng)
@@ -92,6 +92,46 @@ test "no open minute is lost, and nobody is charged for a lead that they didn't 
       == Rules.new(world.setup.stages).team_name(miss.team)
     expect working_minutes.has(miss.due - 1m)
   }
+}
+
+// Takes the limit off one stage's pause rule, and the rule off every other stage.
+fn pausing_only_in(take world: World, name: Str) -> World {
+  for edit stage in world.setup.stages {
+    stage.pause = if stage.name == name {
+      stage.pause.map(rule => PauseRule { ..rule, max_minutes: none })
+    } else {
+      none
+    }
+  }
+
+  world
+}
+
+test "however a lead is passed around, each stage excuses its pauses up to one allowance" (
+  seed: u64,
+) {
+  var rng = random.new(seed)
+  step = any_step(edit rng)
+  world = any_world(edit rng, step)
+
+  // The leads are long, so that they come back to each stage.
+  leads = List.filled_by(20, _ => List.filled_by(10, _ => world.any_lead(edit rng)).flatten())
+  var expected = List.filled(leads.size, 0)
+  for stage in world.setup.stages {
+    rule = stage.pause else continue
+    unlimited = pausing_only_in(world, stage.name).history_of(leads).replay().minutes
+    for lead in 0..leads.size {
+      paused = unlimited.paused(lead)
+      expected[lead] += if rule.max_minutes is some(allowance) {
+        min(paused, allowance)
+      } else {
+        paused
+      }
+    }
+  }
+
+  minutes = world.history_of(leads).replay().minutes
+  expect List.filled_by(leads.size, lead => minutes.paused(lead)) == expected
 }
 
 fn counterpart(misses: [Miss], miss: Miss) -> Miss? {
