@@ -4,7 +4,16 @@ import handoff { Deadlines, Event, History, PauseRule, Rules, Shift, Stage, Week
 import time { Date }
 import zone { Zone }
 
+const start = Date { year: 1, month: 1, day: 1 }.start_of_day()
+const span = Date { year: 8001, month: 1, day: 1 }.start_of_day() - start
+
 fn main() {
+  always = WorkingHours.new(Zone.new_utc(), [Shift { days: Weekday.all, start: 0h, end: 24h }])
+  check_due_times(always)
+  check_allowances(always)
+}
+
+fn check_due_times(always: WorkingHours) {
   rules = Rules.new([
     Stage { name: "New", team: "Marketing", next: ["Demo"] },
     Stage { name: "Demo", team: "Sales", pause: PauseRule {} },
@@ -12,9 +21,6 @@ fn main() {
 
   new = rules.stage("New") else panic("the stage exists")
   demo = rules.stage("Demo") else panic("the stage exists")
-  always = WorkingHours.new(Zone.new_utc(), [Shift { days: Weekday.all, start: 0h, end: 24h }])
-  start = Date { year: 1, month: 1, day: 1 }.start_of_day()
-  span = Date { year: 8001, month: 1, day: 1 }.start_of_day() - start
   handover = start + 3_000_000_000 * 1m
   leads: List<List<Event>> = List.filled_by(100_000, i => [
     Event { at: start, action: :enter(new) },
@@ -32,5 +38,32 @@ fn main() {
     if miss.due != start + (4_000_000_000 + i) * 1m { panic("a due time is wrong") }
     if report.minutes.paused(i) != i { panic("a pause is miscounted") }
     if report.minutes.overall(i) + i != span / 1m { panic("a lead's minutes don't add up") }
+  }
+}
+
+// Each lead is closed and reopened at a different time, before or after its allowance runs out.
+fn check_allowances(always: WorkingHours) {
+  allowance: u32 = 4_000_000_000
+  rules = Rules.new([
+    Stage {
+      name: "Demo",
+      team: "Sales",
+      pause: PauseRule { is_automatic: true, max_minutes: allowance },
+    },
+    Stage { name: "Lost", team: none },
+  ])
+
+  demo = rules.stage("Demo") else panic("the stage exists")
+  lost = rules.stage("Lost") else panic("the stage exists")
+  leads: List<List<Event>> = List.filled_by(100_000, i => [
+    Event { at: start, action: :enter(demo) },
+    Event { at: start + i * 42_000m, action: :enter(lost) },
+    Event { at: start + i * 42_000m, action: :enter(demo) },
+  ])
+
+  minutes = History.new(rules, always, leads, start + span).replay().minutes
+  for i in 0..leads.size {
+    if minutes.paused(i) != allowance { panic("an allowance is miscounted") }
+    if minutes.overall(i) + allowance != span / 1m { panic("a lead's minutes don't add up") }
   }
 }
