@@ -1,4 +1,4 @@
-// What today's answers to the open questions in NOTES.md allow. Another answer would change these.
+// The owner's answers to questions that SPEC.md left open. NOTES.md has them as rules.
 
 import handoff { Deadlines, Event, Report }
 import ./office { at, enter, history, pause, team }
@@ -31,4 +31,10 @@ test "dropping seconds can bring a deadline forward by 59 of them, and so move t
   expect with_an_hour(events.list()).misses is [miss]
     and miss.team == team("Marketing")
     and miss.due == at("Mon 10:00")
+}
+
+test "an illegal jump to a closing stage stops the clocks" {
+  report = with_an_hour([enter("Mon 09:00", "New"), enter("Mon 09:30", "Won")])
+  expect report.illegal_jumps.size == 1
+  expect report.minutes.overall(0) == 30 and report.misses.is_empty()
 }
