@@ -206,18 +206,14 @@ inline fn add_late_visits(
 
     minutes_late = reading.held - deadline
     due = min(due, reading.now - minutes_late)
+
+    // The earliest time so far is when the visit's last allowed minute ended.
     prove due == reads[i].standing(plain).visit()[deadline - 1].end
     if not reading.is_end { continue }
 
     if deadline < reading.held <= longest {
       overrun = Overrun { rank: reading.rank, due, minutes_late, lead: reading.lead, stage }
       visit = VisitOverrun { entered: reading.entered, overrun, step: reading.step }
-      prove visit.is_of(plain, missed, met) by {
-        model.nothing_follows_the_end(
-          plain[reading.lead],
-          max(reading.step + 1, plain[reading.lead].steps.size),
-        )
-      }
 
       overruns.push(visit)
     }

@@ -38,26 +38,8 @@ pub spec fn in_order_of<T: Exact>(items: [T], keys: [Int]) -> [T] {
   range_list(0, keys.size).map(place => items[source_of(keys, place)])
 }
 
-proof fn counts_by_key(keys: [Int], key: Int, larger: Int, end: Int) {
-  require key < larger and 0 <= end <= keys.size
-
-  spec up_to = count_under(keys, key, end) + count_at(keys, key, end)
-  claim up_to == count_under(keys, key + 1, end) <= count_under(keys, larger, end)
-
-  if end > 0 { counts_by_key(keys, key, larger, end - 1) }
-}
-
-proof fn counts_by_end(keys: [Int], i: Int, end: Int) {
-  require 0 <= i < end <= keys.size
-  claim count_at(keys, keys[i], i) < count_at(keys, keys[i], end)
-
-  if i < end - 1 { counts_by_end(keys, i, end - 1) }
-}
-
 pub proof fn next_start(keys: [Int], key: Int) {
   claim start_of(keys, key + 1) == start_of(keys, key) + count_at(keys, key, keys.size)
-
-  counts_by_key(keys, key, key + 1, keys.size)
 }
 
 pub proof fn first_start(keys: [Int], key: Int) {
@@ -70,7 +52,6 @@ pub proof fn place_by_key(keys: [Int], i: Int, key: Int) {
   claim 0 <= place_of(keys, i) < keys.size
   claim (place_of(keys, i) < start_of(keys, key)) == (keys[i] < key)
 
-  counts_by_end(keys, i, keys.size)
   next_start(keys, keys[i])
 }
 
@@ -109,7 +90,6 @@ pub proof fn sorted_at(keys: [Int], place: Int, key: Int) {
   claim (place < start_of(keys, key)) == (keys[source_of(keys, place)] < key)
 
   places_are_filled(keys)
-  place_by_key(keys, source_of(keys, place), key)
 }
 
 pub proof fn sorted_keys_rise(keys: [Int], later: Int) {

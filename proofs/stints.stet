@@ -58,6 +58,5 @@ internal proof fn no_stint_follows_the_end(lead: Lead, floors: Limits, n: Int) {
   if n > lead.steps.size {
     no_stint_follows_the_end(lead, floors, n - 1)
     nothing_follows_the_end(lead, n - 1)
-    nothing_follows_the_end(lead, n)
   }
 }
