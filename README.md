@@ -51,7 +51,7 @@ demo/main.stet adds a time zone, a holiday, pauses and deadlines for stages. Run
 | `history.replay(deadlines)` | Returns `misses`, `illegal_jumps`, `bounces`, `bounced_leads()`, `refused_pauses`, and `minutes`, which has `held(lead, team)`, `paused(lead)` and `overall(lead)`. |
 | `history.compare(current, proposed)` | Returns each team's count of misses under both sets of deadlines, and the misses that would be `added`, `cleared` or `reassigned`. |
 
-A lead is known by its position in `leads`. A deadline is a number of working minutes, either for each visit to a stage or for the lead overall, and pauses stop both clocks. A miss is charged to the team that held the last allowed minute. NOTES.md has the finer rules.
+A lead is known by its position in `leads`. A deadline is a number of working minutes, either for each visit to a stage or for the lead overall, and pauses stop both clocks. A `PauseRule`'s `max_minutes` is each lead's allowance in that stage, for all its visits together. A miss is charged to the team that held the last allowed minute. NOTES.md has the finer rules.
 
 ## Speed
 Leads run 16 at a time, one in each SIMD lane, and batches of up to 4,096 run on all cores. batch.stet has the layout, moves.stet and clocks.stet have the state machines, and replay.stet takes a batch through them.
@@ -62,14 +62,14 @@ bench/month_end is a large company's review of two million leads with twenty mil
 
 | | One core | Four cores |
 |-|-:|-:|
-| `History.new` | 290 ms | 95 ms |
+| `History.new` | 315 ms | 100 ms |
 | `replay`, with 1.2 million misses | 40 ms | 13 ms |
 | `compare`, on average | 12 ms | 4 ms |
 
 Some input takes a slower path to the same answers:
 - A large history shortlists about the longest quarter of each stage's visits, and the longer half of its leads. For a deadline that's stricter than those, the lanes run again, which here makes a call take 50 ms or more on four cores.
 - The calendar's start is guessed from a sample. If some event is far older, `History.new` starts again, and takes a little over twice as long.
-- A single lead can only use one lane, so `History.new` takes about 50 ms for one with a million events. bench/main.stet times that.
+- A single lead can only use one lane, so `History.new` takes about 65 ms for one with a million events. bench/main.stet times that.
 
 ## What's proved
 The proofs hold the real code to a plain replay, model.stet, which takes one lead a working minute at a time and writes down each minute that a team held. They cover the calls that return, for any rules, leads and deadlines, and whatever the sample guesses. Both read the same calendar of working minutes. The main claims are in handoff.stet, in the words of model.stet and misses.stet, and proofs/ has the lemmas.
@@ -84,11 +84,14 @@ Input is taken as it's meant:
 - Rules and deadlines are accepted exactly when they're well formed, so a misspelled deadline is never dropped. A history with an unknown stage is never accepted.
 - A name finds just the stage or the team that has it, and teams with the same name are one team.
 
-The plain replay keeps the spec's rules. The first three of these are in laws.stet, and the last is claimed of the lanes' own steps, in lead_clock.stet.
+The plain replay keeps these rules, which laws.stet words from a lead's events:
 - Every working minute of an open lead belongs to exactly one team or to a pause, and a closed lead's belongs to neither.
 - A held minute, and so a miss, goes to the stage that the lead had last entered before that minute ended.
 - No later event or time resets the overall clock, or changes a deadline's due minute or its stage.
-- A pause excuses every minute until the visit's allowance is used up, and nothing else excuses one. Only a move to another stage starts a visit or renews the allowance.
+- However a lead is passed around, closed or reopened, the minutes excused in a stage never add up to more than its allowance.
+- A paused lead's working minute is always excused while that stage's allowance has some left. Nothing else excuses a minute, or uses up an allowance.
+
+Only a move to another stage starts a visit. That's claimed of the lanes' own steps, in lead_clock.stet.
 
 The proofs stop at the calendar's tables. They show that it covers every event up to `as_of`, that its count never falls, that a due time ends a minute that it counts, and that making it searches no part of the zone twice. They don't show that it counts the right minutes, or that no call panics.
 
