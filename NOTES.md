@@ -12,6 +12,9 @@ None.
 6. Trying other deadlines changes only what was missed, and never who held a lead or for how long.
 7. However a lead is passed around, closed or reopened, the minutes excused in a stage never add up to more than that stage's allowance.
 8. A paused lead's working minute is always excused while that stage's allowance has some left.
+9. A team misses its total deadline for a lead exactly when the report says that it held that lead for longer, and is late by exactly the difference.
+10. Moving a lead among one team's own stages never restarts that team's turn.
+11. Team deadlines never change anyone's minutes, or any stage's or overall miss.
 
 ## Other rules
 - Events may come in any order. Those with the same time keep the order given, and one at exactly `as_of` counts.
@@ -25,9 +28,15 @@ None.
 - A stage's deadline starts again at each visit.
 - A miss goes to the team that held the last allowed minute. That includes one that closed the lead exactly on time, which is charged with the old due time if the lead is reopened and kept waiting.
 - A lead misses its overall deadline at most once, and a stage's at most once for each visit. `minutes_late` runs to the end of the visit, or of the lead's open time, or to `as_of`.
+- A team's turn begins when a lead enters one of its stages from another team's, from a closing stage, or as its first stage. It ends when the lead enters another team's stage or a closing stage, however briefly and even by an illegal jump, or at `as_of`. A pause doesn't end it. Each turn's clock starts from zero, and misses at most once.
+- A team's total clock counts every minute that it held the lead, over all its stages and turns, and misses at most once. A team that hands a lead on with its total exactly used up misses only if it holds the lead for another minute, and then with the old due time and stage.
+- A turn's or a total's `minutes_late` is how far that same clock ran past the deadline, so other teams' minutes never add to it.
+- Every deadline is judged separately, so one delay can miss all four kinds. A lead's misses are listed as visits, turns, totals and then the overall one, each kind in order of due time. So are a comparison's `added` and `cleared`.
+- A turn or a total that's missed under both sets of a comparison is in both of its team's counts, and in none of the lists.
+- A deadline for a name that's no team's is refused, even if a stage has that name. A stage and a team may share a name, and their deadlines stay separate.
 - A pause ends when it's resumed, or when the lead moves to another stage. With `is_automatic`, one starts at every visit, and draws on the same allowance as any other.
 - Each lead has one allowance of `max_minutes` in each stage, for all its visits together, even where two stages have one team. Only a working minute that a pause excuses uses it up. Nothing renews it: not a move, a handoff, an illegal jump, or closing and reopening the lead.
-- Once an allowance is used up, the stage's team holds the lead from the next working minute, and both clocks run. A pause with nothing left, or with an allowance of 0, excuses nothing and isn't reported as refused.
+- Once an allowance is used up, the stage's team holds the lead from the next working minute, and all its clocks run. A pause with nothing left, or with an allowance of 0, excuses nothing and isn't reported as refused.
 - A pause in a stage with no pause rule, or before any stage, is reported and stops no clock. Pausing a paused lead, or resuming a running one, does nothing.
 - One calendar serves all teams, so a team in another zone is charged for that calendar's hours.
 - Shifts may overlap. A holiday removes its whole local date, and an hour that the clocks repeat counts twice.
