@@ -1,50 +1,8 @@
 // Each lead has one pause allowance in each stage, for all its visits together.
 
-import handoff {
-  Deadlines, Event, History, IllegalJump, Miss, PauseRule, Report, Rules, Stage, StageId, TeamId,
-}
-import time
+import handoff { Deadlines, Event, History, IllegalJump, Miss, Report }
 import ./office { office_hours }
-
-fn sales_rules(quote_allowance: u32? = 120) -> Rules {
-  Rules.new([
-    Stage { name: "New", team: "Marketing", next: ["Demo", "Lost"] },
-    Stage {
-      name: "Demo",
-      team: "Sales",
-      next: ["New", "Quote", "Lost"],
-      pause: PauseRule { max_minutes: 480 },
-    },
-    Stage {
-      name: "Quote",
-      team: "Sales",
-      next: ["Demo", "Contract", "Lost"],
-      pause: PauseRule { max_minutes: quote_allowance },
-    },
-    Stage {
-      name: "Contract",
-      team: "Legal",
-      next: ["Quote", "Lost"],
-      pause: PauseRule { is_automatic: true, max_minutes: 60 },
-    },
-    Stage { name: "Lost", team: none, next: ["New"] },
-  ])
-}
-
-fn stage(name: Str) -> StageId { sales_rules().stage(name) else panic("no such stage") }
-
-fn team(name: Str) -> TeamId { sales_rules().team(name) else panic("no such team") }
-
-// The day is in January 2027, when the 4th is a Monday.
-fn at(day: Int, clock_time: Str) -> Moment {
-  time.parse("2027-01-{day.zero_pad(2)}T{clock_time}:00Z") else panic("no such time")
-}
-
-fn enter(day: Int, clock_time: Str, name: Str) -> Event {
-  Event { at: at(day, clock_time), action: :enter(stage(name)) }
-}
-
-fn pause(day: Int, clock_time: Str) -> Event { Event { at: at(day, clock_time), action: :pause } }
+import ./sales { at, enter, pause, sales_rules, stage, team }
 
 fn replay(
   leads: [List<Event>],
