@@ -1,13 +1,14 @@
 // Runs the clocks of 16 leads at a time. lead_clock.stet says what happens in each lane.
 
-part proofs/clocks
+part team_clocks, proofs/clocks
 
 import masks { Lane16 }
-import ./batch { are_rows, lane_count, no_stage, pause_code, row_start }
-import ./rows { Rows, store_row }
-import ./deadlines { Limits, unlimited }
+import ./batch { Batch, Group, are_rows, lane_count, no_stage, pause_code, row_start }
+import ./rows { Rows, each_lane_where, scratch_size, store_row }
+import ./deadlines { DeadlineKind, Limits, TeamLimits, unlimited }
 import ./lead_clock { LeadClock, is_move }
 import ./model { Lead, Standing, team_of }
+import ./replay { Setting, lanes_of }
 import ./rules { ResolvedStage, Rules, StageId, TeamCount, TeamId, max_stages, no_team }
 import ./timesheet { start_of_line }
 

@@ -1,13 +1,14 @@
 // How other deadlines would change what was missed.
 
-part proofs/joining
+part team_changes, proofs/joining
 
 import parallel
-import ./batch { are_bounds, bounds_of }
+import ./batch { Batch, are_bounds, bounds_of }
 import ./changes {
   Changes, Overrun, VisitOverrun, are_overall, are_reassigned, are_spans, find_changes, list_visits,
   visit_overruns,
 }
+import ./clocks { TeamOverrun, find_team_overruns }
 import ./deadlines { DeadlineKind, Limits, Miss }
 import ./misses { Question, is_comparison, is_reassignment }
 import ./model { Lead }
@@ -22,7 +23,7 @@ pub data TeamChange { team: TeamId, current: Int = 0, proposed: Int = 0 }
 // An overall deadline that's missed either way, but by different teams.
 pub data Reassignment { current: Miss, proposed: Miss }
 
-// The last three lists are in order of lead.
+// The last three lists are in the order of a report's misses.
 pub data Comparison {
   teams: List<TeamChange>,
   // These are only missed under the proposed deadlines.

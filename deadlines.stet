@@ -8,9 +8,15 @@ pub data Deadlines {
   overall: u32? = none,
   // For each visit to a stage, by the stage's name.
   stages: Map<Text, u32> = Map(),
+  // For all the time that a team holds a lead, by the team's name.
+  totals: Map<Text, u32> = Map(),
 }
 
-pub type DeadlinesError = unknown_stage(Text) | closed_stage(Text) | zero_minutes
+pub type DeadlinesError =
+  | unknown_stage(Text)
+  | closed_stage(Text)
+  | zero_minutes
+  | unknown_team(Text)
 
 DeadlinesError is Shown {
   fn text(self) -> Text {
@@ -18,6 +24,7 @@ DeadlinesError is Shown {
       :unknown_stage(name) => "there's a deadline for {name}, but no stage has that name"
       :closed_stage(name) => "{name} has a deadline, but no team to meet it"
       :zero_minutes => "a deadline has to allow at least a minute"
+      :unknown_team(name) => "there's a deadline for {name}, but no team has that name"
     }
   }
 }
@@ -25,11 +32,28 @@ DeadlinesError is Shown {
 // No calendar has this many working minutes.
 internal const unlimited = u32.max_value()
 
-// Deadlines whose stages have been looked up.
+// The teams' own deadlines, by TeamId.
+internal data TeamLimits { total: [u32; max_stages] = [unlimited; max_stages] }
+
+internal fn TeamLimits.is_empty(self) -> Bool { self == TeamLimits {} }
+
+// Takes the shorter of each pair of deadlines.
+internal fn TeamLimits.stricter(self, other: TeamLimits) -> TeamLimits {
+  var limits = TeamLimits {}
+  for team in 0..max_stages { limits.total[team] = min(@total[team], other.total[team]) }
+
+  limits
+}
+
+// Deadlines whose stages and teams have been looked up.
 internal data Limits {
   visit: [u32; max_stages] = [unlimited; max_stages],
   overall: u32 = unlimited,
+  teams: TeamLimits = TeamLimits {},
 }
+
+// Keeps the deadlines that a shortlist can judge.
+internal fn Limits.without_teams(self) -> Limits { Limits { visit: @visit, overall: @overall } }
 
 internal spec fn Limits.allow_a_minute(self) -> Bool {
   @overall >= 1 and every stage in 0..max_stages { @visit[stage] >= 1 }
@@ -39,7 +63,7 @@ internal spec fn Limits.are_within(self, other: Limits) -> Bool {
   @overall <= other.overall and every stage in 0..max_stages { @visit[stage] <= other.visit[stage] }
 }
 
-// Takes the shorter of each pair of deadlines.
+// Takes the shorter of each pair of deadlines, and leaves out the teams' own, which have no floors.
 internal fn Limits.stricter(self, other: Limits) -> Limits {
   claim result.overall == min(@overall, other.overall)
   claim every stage in 0..max_stages {
@@ -68,20 +92,33 @@ internal fn Deadlines.resolve(self, rules: Rules) -> Limits fails DeadlinesError
     })
 
   // A miss is charged to whoever held the last allowed minute, so there has to be one.
-  if @overall == 0 or @stages.any((_, minutes) => minutes == 0) { fail :zero_minutes }
+  if @overall == 0 or has_zero(@stages) or has_zero(@totals) { fail :zero_minutes }
 
   for name, _ in @stages {
     stage = rules.stage(name) else fail :unknown_stage(name)
     if rules.stages[Int(stage)].team is none { fail :closed_stage(name) }
   }
 
-  var limits = Limits { overall: @overall else unlimited }
+  teams = TeamLimits { total: by_team(@totals, rules) }
+  var limits = Limits { overall: @overall else unlimited, teams }
   for i, stage in rules.stages { limits.visit[i] = @stages.get(stage.name) else unlimited }
   limits
 }
 
+fn has_zero(deadlines: Map<Text, u32>) -> Bool { deadlines.any((_, minutes) => minutes == 0) }
+
+fn by_team(deadlines: Map<Text, u32>, rules: Rules) -> [u32; max_stages] fails DeadlinesError {
+  for name, _ in deadlines {
+    if rules.team(name) is none { fail :unknown_team(name) }
+  }
+
+  var limits = [unlimited; max_stages]
+  for team, name in rules.team_names { limits[team] = deadlines.get(name) else unlimited }
+  limits
+}
+
 // Says which of a lead's deadlines is meant. A visit to a stage is known by the time that it began.
-pub type DeadlineKind = visit(Moment) | overall
+pub type DeadlineKind = visit(Moment) | total | overall
 
 pub data Miss {
   lead: Int,
@@ -91,6 +128,7 @@ pub data Miss {
   // Where the lead was during that minute, and who held it.
   stage: StageId,
   team: TeamId,
-  // How long the clock ran past the deadline, whoever held the lead afterward.
+  // How long the clock ran past the deadline. The overall clock runs on whoever holds the lead, and
+  // a team's only while that team does.
   minutes_late: u32,
 }

@@ -178,7 +178,8 @@ fn History.compare_limits(self, current: Limits, proposed: Limits) -> Comparison
   claim is_comparison(result, @plain, 0, @plain.size, current, proposed, @setting.calendar)
 
   strictest = current.stricter(proposed)
-  if @floors.limits.stricter(strictest) == @floors.limits {
+  is_shortlisted = @floors.limits.stricter(strictest) == @floors.limits
+  if is_shortlisted and current.teams.is_empty() and proposed.teams.is_empty() {
     return compare_shortlists(
       @shortlists,
       @floors,
@@ -190,13 +191,32 @@ fn History.compare_limits(self, current: Limits, proposed: Limits) -> Comparison
     )
   }
 
-  // A deadline is under its floor, so the clocks are run again, for a longer shortlist.
+  // A team's deadline has the clocks run again, a batch at a time. So does one that's under its
+  // floor, for a longer shortlist.
   floors = Floors.new(strictest, @setting.clocks)
-  parts = parallel.filled_by(@batches.size, i => @compare_again(i, floors, current, proposed))
+  (before, after) = (current.without_teams(), proposed.without_teams())
+  parts = parallel.filled_by(@batches.size, i => {
+    change = if is_shortlisted {
+      @compare_shortlisted(i, before, after)
+    } else {
+      @compare_again(i, floors, before, after)
+    }
+
+    change.with_team_deadlines(@batches[i], @setting, current, proposed)
+  })
 
   spec firsts = range_list(0, parts.size + 1).map(i => leads_end(@shortlists, i, 0))
   spec added = Question { missed: proposed, met: current, calendar: @setting.calendar }
   join_comparisons(@rules.teams(), parts, @plain, proof_only(firsts), proof_only(added))
+}
+
+fn History.compare_shortlisted(self, batch: Size, current: Limits, proposed: Limits) -> Comparison {
+  require batch < @batches.size
+
+  spec first = @shortlists[batch].first_lead
+
+  own = @shortlists[batch..batch + 1]
+  compare_shortlists(own, @floors, @setting, current, proposed, @plain, proof_only(first))
 }
 
 fn History.compare_again(

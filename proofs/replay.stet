@@ -15,7 +15,7 @@ internal spec fn plain_leads(batch: Batch, setting: Setting) -> List<Lead> {
   batch.leads.map(events => Lead.of(events, setting))
 }
 
-spec fn lanes_of(batch: Batch, group: Group, setting: Setting) -> List<Lead> {
+internal spec fn lanes_of(batch: Batch, group: Group, setting: Setting) -> List<Lead> {
   count = min(lane_count, group.rows_in(batch.widths).first() else 0)
   group.leads[..count].map(position => plain_lead(batch, position, setting))
 }

@@ -2,7 +2,7 @@
 
 import handoff { Deadlines, Event, Miss, PauseRule, Rules, Shift, Stage, StageId, Weekday }
 import random { Rng }
-import ./plain { Setup, plain_replay }
+import ./plain { Setup, is_same_clock, plain_replay }
 import ./worlds { World, any_stage, any_step, any_world }
 
 fn expect_plain_answers(edit rng: Rng, world: World, lead_count: Size) {
@@ -135,7 +135,7 @@ test "however a lead is passed around, each stage excuses its pauses up to one a
 }
 
 fn counterpart(misses: [Miss], miss: Miss) -> Miss? {
-  misses.first_where(other => other.lead == miss.lead and other.kind == miss.kind)
+  misses.first_where(other => is_same_clock(miss, other))
 }
 
 test "a comparison is the difference between two replays, which differ only in misses" (seed: u64) {

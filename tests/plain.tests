@@ -122,8 +122,21 @@ pub fn PlainLead.misses(self, setup: Setup, deadlines: Deadlines) -> List<Miss> 
     if @overrun(visit, deadline, :visit(visit[0].entered)) is some(miss) { misses.push(miss) }
   }
 
+  totals = deadlines.totals.filter_map((name, deadline) => {
+    own = @held.filter(minute => setup.stages[Int(minute.stage)].team == name)
+    @overrun(own, deadline, :total)
+  })
+
+  misses.append(totals.sorted_by(miss => miss.due))
   if @overrun(@held, deadlines.overall, :overall) is some(miss) { misses.push(miss) }
   misses
+}
+
+// The two misses are of one clock, though perhaps by different deadlines.
+pub fn is_same_clock(miss: Miss, other: Miss) -> Bool {
+  other.lead == miss.lead
+    and other.kind == miss.kind
+    and (miss.kind is not :total or other.team == miss.team)
 }
 
 fn PlainLead.overrun(

@@ -5,7 +5,7 @@ import handoff {
   Bounce, Deadlines, Event, IllegalJump, Miss, RefusedPause, Report, Rules, TeamChange,
 }
 import random { Rng }
-import ./plain { PlainLead, plain_replay }
+import ./plain { PlainLead, is_same_clock, plain_replay }
 import ./worlds { World, any_world }
 
 // The leads are drawn from a few kinds, so that few need the slow replay.
@@ -49,7 +49,7 @@ fn Crowd.any_deadlines(self, edit rng: Rng) -> Deadlines {
     }
   }
 
-  deadlines
+  if rng.chance(0.5) { deadlines } else { @world.with_team_deadlines(edit rng, deadlines) }
 }
 
 // Picks a deadline within a minute of a length, which isn't among the shortest `percent`.
@@ -80,7 +80,7 @@ fn Crowd.misses_where(
   @spread(@kinds.map(lead => {
     other_misses = lead.misses(@world.setup, others)
     lead.misses(@world.setup, deadlines).filter(miss => {
-      is_wanted(miss, other_misses.first_where(other => other.kind == miss.kind))
+      is_wanted(miss, other_misses.first_where(other => is_same_clock(miss, other)))
     })
   }))
 }

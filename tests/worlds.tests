@@ -100,6 +100,15 @@ pub fn World.any_deadlines(self, edit rng: Rng) -> Deadlines {
     }
   }
 
+  // Deadlines take another path if no team has any.
+  if rng.chance(0.5) { deadlines } else { @with_team_deadlines(edit rng, deadlines) }
+}
+
+pub fn World.with_team_deadlines(self, edit rng: Rng, take deadlines: Deadlines) -> Deadlines {
+  for name in Set.of(@setup.stages.filter_map(stage => stage.team)) {
+    if any_limit(edit rng, @step, 12) is some(minutes) { deadlines.totals[name] = minutes }
+  }
+
   deadlines
 }
 
