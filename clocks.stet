@@ -165,6 +165,11 @@ inline fn look_up(by_stage: [u32; max_stages], codes: Row) -> Row {
   row_of(k => by_stage[Int(codes[k] % max_stages)])
 }
 
+inline fn teams_of(team_table: Row, stages: Row) -> Row {
+  holders = look_up(team_table, stages)
+  row_of(k => if stages[k] == no_stage { no_team } else { holders[k] })
+}
+
 inline fn row_of(lane: fn(Lane16) -> u32) -> Row {
   var row: Row = [0; lane_count]
   for k in 0..lane_count { row[k] = lane(k) }
@@ -355,8 +360,7 @@ inline fn Lanes.step(
   @apply(codes, look_up(tables.starts_paused, codes), @allowances_in(codes))
   prove every k, lead in leads { @matches(k, lead.at(n).apply(tables, codes[k])) }
 
-  holders = look_up(team_table, @stage)
-  teams = row_of(k => if @stage[k] == no_stage { no_team } else { holders[k] })
+  teams = teams_of(team_table, @stage)
   @run_until(until, teams)
   @save_allowances()
   teams

@@ -8,6 +8,9 @@ pub data Deadlines {
   overall: u32? = none,
   // For each visit to a stage, by the stage's name.
   stages: Map<Text, u32> = Map(),
+  // For each of a team's turns, by the team's name. A turn lasts from when the team gets a lead
+  // until the lead is closed or goes to another team.
+  turns: Map<Text, u32> = Map(),
   // For all the time that a team holds a lead, by the team's name.
   totals: Map<Text, u32> = Map(),
 }
@@ -33,14 +36,24 @@ DeadlinesError is Shown {
 internal const unlimited = u32.max_value()
 
 // The teams' own deadlines, by TeamId.
-internal data TeamLimits { total: [u32; max_stages] = [unlimited; max_stages] }
+internal data TeamLimits {
+  turn: [u32; max_stages] = [unlimited; max_stages],
+  total: [u32; max_stages] = [unlimited; max_stages],
+}
+
+internal inline fn TeamLimits.deadline(self, team: Int, is_turn: Bool) -> u32 {
+  if is_turn { @turn[team] } else { @total[team] }
+}
 
 internal fn TeamLimits.is_empty(self) -> Bool { self == TeamLimits {} }
 
 // Takes the shorter of each pair of deadlines.
 internal fn TeamLimits.stricter(self, other: TeamLimits) -> TeamLimits {
   var limits = TeamLimits {}
-  for team in 0..max_stages { limits.total[team] = min(@total[team], other.total[team]) }
+  for team in 0..max_stages {
+    limits.turn[team] = min(@turn[team], other.turn[team])
+    limits.total[team] = min(@total[team], other.total[team])
+  }
 
   limits
 }
@@ -92,14 +105,16 @@ internal fn Deadlines.resolve(self, rules: Rules) -> Limits fails DeadlinesError
     })
 
   // A miss is charged to whoever held the last allowed minute, so there has to be one.
-  if @overall == 0 or has_zero(@stages) or has_zero(@totals) { fail :zero_minutes }
+  if @overall == 0 or has_zero(@stages) or has_zero(@turns) or has_zero(@totals) {
+    fail :zero_minutes
+  }
 
   for name, _ in @stages {
     stage = rules.stage(name) else fail :unknown_stage(name)
     if rules.stages[Int(stage)].team is none { fail :closed_stage(name) }
   }
 
-  teams = TeamLimits { total: by_team(@totals, rules) }
+  teams = TeamLimits { turn: by_team(@turns, rules), total: by_team(@totals, rules) }
   var limits = Limits { overall: @overall else unlimited, teams }
   for i, stage in rules.stages { limits.visit[i] = @stages.get(stage.name) else unlimited }
   limits
@@ -117,8 +132,9 @@ fn by_team(deadlines: Map<Text, u32>, rules: Rules) -> [u32; max_stages] fails D
   limits
 }
 
-// Says which of a lead's deadlines is meant. A visit to a stage is known by the time that it began.
-pub type DeadlineKind = visit(Moment) | total | overall
+// Says which of a lead's deadlines is meant. A visit to a stage, or a team's turn, is known by the
+// time that it began.
+pub type DeadlineKind = visit(Moment) | turn(Moment) | total | overall
 
 pub data Miss {
   lead: Int,

@@ -9,7 +9,7 @@ import ./timesheet { Timesheet }
 // A `lead` is a position in the list that was given to `History.new`. Each list is in order of
 // lead, and then of time.
 pub data Report {
-  // A lead's visits come first, then its totals, and its overall deadline last.
+  // A lead's visits come first, then its turns, then its totals, and its overall deadline last.
   misses: List<Miss>,
   illegal_jumps: List<IllegalJump>,
   bounces: List<Bounce>,

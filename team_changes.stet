@@ -16,8 +16,8 @@ internal fn Comparison.with_team_deadlines(
 
   for overrun in find_team_overruns(batch, setting, strictest) {
     team = Int(setting.clocks.holder(overrun.stage))
-    before = current.teams.total[team]
-    after = proposed.teams.total[team]
+    before = current.teams.deadline(team, overrun.kind is :turn(_))
+    after = proposed.teams.deadline(team, overrun.kind is :turn(_))
     @teams[team].current += Int(overrun.held > before)
     @teams[team].proposed += Int(overrun.held > after)
     if overrun.held <= before {
@@ -53,8 +53,9 @@ inline fn team_miss_of(
 inline fn sort_key(miss: Miss, batch: Batch) -> Int {
   kind = match miss.kind {
     :visit(_) => 0
-    :total => 1
-    :overall => 2
+    :turn(_) => 1
+    :total => 2
+    :overall => 3
   }
 
   (((miss.lead - batch.first_lead) * 4 + kind) << 32) + (miss.due - batch.start) / 1m

@@ -63,7 +63,10 @@ simd fn run_team_clocks(
   team_table = row_of(stage => tables.team[stage])
   (first_codes, first_minutes) = load_events(rows, 0, widths[0], tables.end_minute)
   var slot: Size = 0, codes = first_codes, lanes = Lanes.new(first_minutes, tables)
-  var totals = [Timers {}; max_stages]
+  var turns = Timers {}, totals = [Timers {}; max_stages]
+
+  // The slot of the event that began each lane's turn.
+  var entry_slots = row_of(k => u32(k))
   for row in 1..widths.size {
     next_slot = slot + widths[row - 1]
     (next_codes, minutes) = load_events(rows, next_slot, widths[row], tables.end_minute)
@@ -76,6 +79,20 @@ simd fn run_team_clocks(
       totals[team].run(own, lanes.now, lanes.stage, [limits.total[team]; lane_count])
     }
 
+    deadlines = look_up(limits.turn, teams)
+    turns.run(gained, lanes.now, lanes.stage, deadlines)
+    ends = turn_ends(teams, next_codes, team_table)
+    each_lane_where(
+      k => (ends[k] != 0) & (turns.held[k] > deadlines[k]),
+      k => {
+        began = batch.time_at(group.first_slot + entry_slots[k])
+        overruns.push(turns.overrun(k, :turn(began), group))
+      },
+    )
+
+    turns.held = row_of(k => if ends[k] != 0 { 0 } else { turns.held[k] })
+    row_slot = u32(next_slot + lane_count) - lane_count
+    entry_slots = row_of(k => if ends[k] != 0 { row_slot + u32(k) } else { entry_slots[k] })
     (slot, codes) = (next_slot, next_codes)
   }
 
@@ -85,4 +102,10 @@ simd fn run_team_clocks(
       k => { overruns.push(totals[team].overrun(k, :total, group)) },
     )
   }
+}
+
+// Returns 1 for each lane whose next event takes its lead to another team, or to none.
+inline fn turn_ends(teams: Row, next_codes: Row, team_table: Row) -> Row {
+  next_teams = teams_of(team_table, next_codes)
+  row_of(k => if (next_codes[k] <= no_stage) & (next_teams[k] != teams[k]) { 1 } else { 0 })
 }

@@ -134,6 +134,54 @@ test "however a lead is passed around, each stage excuses its pauses up to one a
   expect List.filled_by(leads.size, lead => minutes.paused(lead)) == expected
 }
 
+test "a team misses its total by just the minutes that the report says it held too long" (
+  seed: u64,
+) {
+  var rng = random.new(seed)
+  step = any_step(edit rng)
+  world = any_world(edit rng, step)
+  deadlines = world.with_team_deadlines(edit rng, Deadlines {})
+  report = world.history_of(List.filled_by(20, _ => world.any_lead(edit rng))).replay(deadlines)
+
+  rules = Rules.new(world.setup.stages)
+  for lead in 0..20 {
+    for team in rules.teams() {
+      allowed = deadlines.totals.get(rules.team_name(team)) else u32.max_value()
+      excess = report.minutes.held(lead, team) - allowed
+      found = report.misses.filter(
+        miss => miss.lead == lead and miss.team == team and miss.kind is :total
+      )
+      expect found.size == Int(excess > 0) and found.all(miss => miss.minutes_late == excess)
+    }
+  }
+}
+
+test "however a lead moves among one team's stages, it has one turn" (seed: u64) {
+  var rng = random.new(seed)
+  step = any_step(edit rng)
+  var world = any_world(edit rng, step)
+  for edit stage in world.setup.stages { stage.team = "Sales" }
+  opened: List<Event> = [Event { at: world.start, action: :enter(StageId(0)) }]
+  history = world.history_of(List.filled_by(20, _ => opened + world.any_lead(edit rng)))
+
+  allowed = u32(1 + rng.below(300))
+  overall = history.replay(Deadlines { overall: allowed }).misses
+  expect history.replay(Deadlines { turns: Map.of_pairs([("Sales", allowed)]) }).misses
+    == overall.map(miss => Miss { ..miss, kind: :turn(world.start) })
+}
+
+test "team deadlines change nothing else in a report" (seed: u64) {
+  var rng = random.new(seed)
+  step = any_step(edit rng)
+  world = any_world(edit rng, step)
+  history = world.history_of(List.filled_by(40, _ => world.any_lead(edit rng)))
+  others = Deadlines { ..world.any_deadlines(edit rng), turns: Map(), totals: Map() }
+
+  var report = history.replay(world.with_team_deadlines(edit rng, others))
+  report.misses.retain(miss => miss.kind is :visit(_) | :overall)
+  expect report == history.replay(others)
+}
+
 fn counterpart(misses: [Miss], miss: Miss) -> Miss? {
   misses.first_where(other => is_same_clock(miss, other))
 }

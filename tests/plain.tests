@@ -37,6 +37,7 @@ pub data PlainLead {
   stage: StageId? = none,
   team: TeamId? = none,
   entered: Moment = Moment.epoch(),
+  turn_began: Moment = Moment.epoch(),
   past_teams: List<TeamId> = [],
   is_paused: Bool = false,
   // The minutes that were excused in each stage, over all the lead's visits.
@@ -49,7 +50,13 @@ pub data PlainLead {
   refused_pauses: List<RefusedPause> = [],
 }
 
-pub data HeldMinute { start: Moment, entered: Moment, stage: StageId, team: TeamId }
+pub data HeldMinute {
+  start: Moment,
+  entered: Moment,
+  turn_began: Moment,
+  stage: StageId,
+  team: TeamId,
+}
 
 pub fn plain_replay(
   setup: Setup,
@@ -80,7 +87,7 @@ fn PlainLead.spend(edit self, setup: Setup, start: Moment) {
     @paused += 1
     @paused_in[Int(stage)] += 1
   } else {
-    @held.push(HeldMinute { start, entered: @entered, stage, team })
+    @held.push(HeldMinute { start, entered: @entered, turn_began: @turn_began, stage, team })
   }
 }
 
@@ -100,6 +107,7 @@ fn PlainLead.enter(edit self, setup: Setup, to: StageId, at: Moment) {
     @illegal_jumps.push(IllegalJump { lead: @lead, at, from, to })
   }
 
+  if setup.team_of(to) != @team { @turn_began = at }
   @stage = to
   @team = setup.team_of(to)
   @entered = at
@@ -120,6 +128,12 @@ pub fn PlainLead.misses(self, setup: Setup, deadlines: Deadlines) -> List<Miss> 
   for visit in @visits() {
     deadline = deadlines.stages.get(setup.stages[Int(visit[0].stage)].name)
     if @overrun(visit, deadline, :visit(visit[0].entered)) is some(miss) { misses.push(miss) }
+  }
+
+  for turn in @held.chunks_by(minute => minute.turn_began) {
+    name = setup.stages[Int(turn[0].stage)].team else panic("a team held the lead")
+    deadline = deadlines.turns.get(name)
+    if @overrun(turn, deadline, :turn(turn[0].turn_began)) is some(miss) { misses.push(miss) }
   }
 
   totals = deadlines.totals.filter_map((name, deadline) => {

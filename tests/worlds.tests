@@ -106,6 +106,7 @@ pub fn World.any_deadlines(self, edit rng: Rng) -> Deadlines {
 
 pub fn World.with_team_deadlines(self, edit rng: Rng, take deadlines: Deadlines) -> Deadlines {
   for name in Set.of(@setup.stages.filter_map(stage => stage.team)) {
+    if any_limit(edit rng, @step, 8) is some(minutes) { deadlines.turns[name] = minutes }
     if any_limit(edit rng, @step, 12) is some(minutes) { deadlines.totals[name] = minutes }
   }
 
