@@ -61,6 +61,14 @@ pub fn deadlines(percent: fn() -> Int) -> Deadlines {
   scaled
 }
 
+// Gives every team both of its deadlines, scaled in the same way.
+pub fn add_team_deadlines(edit scaled: Deadlines, percent: fn() -> Int) {
+  for team in Set.of(Step.all.map(step => "{step.team}")) {
+    scaled.turns[team] = u32(3840 * percent() / 100)
+    scaled.totals[team] = u32(4800 * percent() / 100)
+  }
+}
+
 pub fn make_lead(edit rng: Rng) -> List<Event> {
   is_long = rng.chance(0.01)
   size = if is_long { rng.between(50, 300) } else { rng.between(2, 15) }

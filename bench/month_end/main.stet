@@ -1,5 +1,6 @@
 // Times a large company's month-end review, as of each of the last three month ends. The optional
-// argument is the number of leads. The findings go to standard output, and the times to the log.
+// argument is the number of leads, and --teams gives every team both of its own deadlines too. The
+// findings go to standard output, and the times to the log.
 
 import handoff { Deadlines, Event, History, Report, Rules }
 import random
@@ -70,19 +71,27 @@ fn review(
 }
 
 fn main() -> u8 {
-  count = match Env.args() {
+  has_team_deadlines = Env.args().any(argument => argument == "--teams")
+  count = match Env.args().filter(argument => argument != "--teams") {
     [] => 2_000_000
     [argument] if argument.to_int() is some(number) and number >= 0 => number
     else => {
-      Log.line("usage: month_end [number of leads]")
+      Log.line("usage: month_end [--teams] [number of leads]")
       return 2
     }
   }
 
   var rng = random.new(1)
   leads = List.filled_by(count, _ => company.make_lead(edit rng))
-  current = company.deadlines(() => 100)
-  proposals = List.filled_by(20, i => company.deadlines(() => 60 + 4 * i + rng.below(21)))
+  var current = company.deadlines(() => 100)
+  var proposals = List.filled_by(20, i => company.deadlines(() => 60 + 4 * i + rng.below(21)))
+  if has_team_deadlines {
+    company.add_team_deadlines(edit current, () => 100)
+    for i, edit proposed in proposals {
+      company.add_team_deadlines(edit proposed, () => 60 + 4 * i + rng.below(21))
+    }
+  }
+
   Console.print("{leads.size} leads, {leads.sum(lead => lead.size)} events")
 
   var watch = Stopwatch { last: Clock.monotonic() }
