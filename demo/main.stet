@@ -67,7 +67,13 @@ data Labels { rules: Rules, local_zone: Zone, leads: List<Text> }
 fn Labels.time(self, at: Moment) -> Text { @local_zone.format("%a %-d %b %H:%M", at) }
 
 fn Labels.miss(self, miss: Miss) -> List<Text> {
-  deadline = if miss.kind is :overall { "overall" } else { @rules.stage_name(miss.stage) }
+  deadline: Text = match miss.kind {
+    :visit(_) => @rules.stage_name(miss.stage)
+    :turn(began) => "turn from {@time(began)}"
+    :total => "team's total"
+    :overall => "overall"
+  }
+
   [
     @leads[miss.lead],
     deadline,
@@ -119,9 +125,22 @@ fn main() {
   history = History.new(rules, hours, leads.values(), read_time(berlin, "2027-01-08 09:00"))
   labels = Labels { rules, local_zone: berlin, leads: leads.keys() }
 
-  current = Deadlines { overall: 960, stages: Map.of_pairs([("New", 120), ("Qualified", 240)]) }
+  // Sales passes a lead on within a day of getting it, and keeps it for two days at most in all.
+  current = Deadlines {
+    overall: 960,
+    stages: Map.of_pairs([("New", 120), ("Qualified", 240)]),
+    turns: Map.of_pairs([("Sales", 480)]),
+    totals: Map.of_pairs([("Sales", 960)]),
+  }
+
   print_report(labels, history.replay(current))
 
-  proposed = Deadlines { overall: 780, stages: Map.of_pairs([("New", 240), ("Qualified", 210)]) }
+  proposed = Deadlines {
+    overall: 780,
+    stages: Map.of_pairs([("New", 240), ("Qualified", 210)]),
+    turns: Map.of_pairs([("Sales", 720)]),
+    totals: Map.of_pairs([("Marketing", 210), ("Sales", 960)]),
+  }
+
   print_comparison(labels, history.compare(current, proposed))
 }
