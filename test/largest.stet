@@ -11,6 +11,7 @@ fn main() {
   always = WorkingHours.new(Zone.new_utc(), [Shift { days: Weekday.all, start: 0h, end: 24h }])
   check_due_times(always)
   check_allowances(always)
+  check_team_deadlines(always)
 }
 
 fn check_due_times(always: WorkingHours) {
@@ -65,5 +66,40 @@ fn check_allowances(always: WorkingHours) {
   for i in 0..leads.size {
     if minutes.paused(i) != allowance { panic("an allowance is miscounted") }
     if minutes.overall(i) + allowance != span / 1m { panic("a lead's minutes don't add up") }
+  }
+}
+
+// Sales has each lead for a billion minutes, and gets it back after a different time with
+// Marketing.
+fn check_team_deadlines(always: WorkingHours) {
+  rules =
+    Rules.new([Stage { name: "New", team: "Marketing" }, Stage { name: "Demo", team: "Sales" }])
+  new = rules.stage("New") else panic("the stage exists")
+  demo = rules.stage("Demo") else panic("the stage exists")
+  handover = start + 1_000_000_000 * 1m
+  leads: List<List<Event>> = List.filled_by(100_000, i => [
+    Event { at: start, action: :enter(demo) },
+    Event { at: handover, action: :enter(new) },
+    Event { at: handover + i * 1m, action: :enter(demo) },
+  ])
+
+  deadlines = Deadlines {
+    turns: Map.of_pairs([("Sales", 3_200_000_000)]),
+    totals: Map.of_pairs([("Sales", 4_000_000_000)]),
+  }
+
+  misses = History.new(rules, always, leads, start + span).replay(deadlines).misses
+  if misses.size != 2 * leads.size { panic("every lead should miss a turn and a total") }
+
+  for i in 0..leads.size {
+    (turn, total) = (misses[2 * i], misses[2 * i + 1])
+    if turn.lead != i or turn.kind != :turn(handover + i * 1m) { panic("a turn is misplaced") }
+    if total.lead != i or total.kind is not :total { panic("a total is misplaced") }
+    if turn.due != start + (4_200_000_000 + i) * 1m { panic("a turn's due time is wrong") }
+    if total.due != start + (4_000_000_000 + i) * 1m { panic("a total's due time is wrong") }
+  }
+
+  if misses.any(miss => miss.due + Int(miss.minutes_late) * 1m != start + span) {
+    panic("a late clock should run to the end")
   }
 }

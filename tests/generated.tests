@@ -6,18 +6,23 @@ import ./plain { Setup, is_same_clock, plain_replay }
 import ./worlds { World, any_stage, any_step, any_world }
 
 fn expect_plain_answers(edit rng: Rng, world: World, lead_count: Size) {
-  deadlines = world.any_deadlines(edit rng)
   leads = List.filled_by(lead_count, _ => world.any_lead(edit rng))
-  expect_plain_report(world, leads, deadlines)
+  expect_plain_report(edit rng, world, leads)
 }
 
-fn expect_plain_report(world: World, leads: [List<Event>], deadlines: Deadlines) {
-  report = world.history_of(leads).replay(deadlines)
+// Tries some deadlines both without the teams' own and with them.
+fn expect_plain_report(edit rng: Rng, world: World, leads: [List<Event>]) {
+  deadlines = Deadlines { ..world.any_deadlines(edit rng), turns: Map(), totals: Map() }
+  for_teams = world.with_team_deadlines(edit rng, deadlines)
+  history = world.history_of(leads)
+  report = history.replay(deadlines)
 
   working_minutes = world.working_minutes()
   expected =
     List.filled_by(leads.size, i => plain_replay(world.setup, working_minutes, i, leads[i]))
   expect report.misses == expected.flat_map(lead => lead.misses(world.setup, deadlines))
+  expect history.replay(for_teams).misses
+    == expected.flat_map(lead => lead.misses(world.setup, for_teams))
   expect report.illegal_jumps == expected.flat_map(lead => lead.illegal_jumps)
   expect report.bounces == expected.flat_map(lead => lead.bounces)
   expect report.refused_pauses == expected.flat_map(lead => lead.refused_pauses)
@@ -253,5 +258,5 @@ test "long leads, which go in smaller batches, match a plain replay" {
   var rng = random.new(3)
   world = any_world(edit rng, 20m)
   leads = List.filled_by(140, _ => List.filled_by(70, _ => world.any_lead(edit rng)).flatten())
-  expect_plain_report(world, leads, world.any_deadlines(edit rng))
+  expect_plain_report(edit rng, world, leads)
 }

@@ -19,7 +19,8 @@ const month_end = Date { year: 2026, month: 11, day: 1 }.start_of_day()
 
 test "recent leads match a plain replay, across a holiday and a change of the clocks" {
   leads = company_leads()
-  deadlines = company.deadlines(() => 70)
+  var deadlines = company.deadlines(() => 70)
+  if each(false, true) { company.add_team_deadlines(edit deadlines, () => 40) }
   report = history_of(leads, month_end).replay(deadlines)
 
   setup = Setup {
@@ -57,8 +58,12 @@ const unsampled = 1000
 test "floors don't change a comparison" {
   leads = company_leads()
   percent = each(20, 70, 100, 150)
-  current = company.deadlines(() => 100)
-  proposed = company.deadlines(() => percent)
+  var current = company.deadlines(() => 100), proposed = company.deadlines(() => percent)
+  if each(false, true) {
+    company.add_team_deadlines(edit current, () => 100)
+    company.add_team_deadlines(edit proposed, () => percent)
+  }
+
   whole = history_of(leads, month_end).compare(current, proposed)
 
   var added = List<Miss>(), cleared = List<Miss>(), reassigned = List<Miss>()

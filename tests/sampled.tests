@@ -117,6 +117,17 @@ test "a sampled history's report matches a plain replay" (seed: u64) {
   expect report == expected and report.bounced_leads() == bounced
 }
 
+test "a sampled history serves the strictest team deadlines" {
+  var rng = random.new(each(1, 2, 3))
+  crowd = any_crowd(edit rng)
+  one_minute =
+    Map.of(crowd.world.setup.stages.filter_map(stage => stage.team), name => (name, u32(1)))
+  deadlines = Deadlines { turns: one_minute, totals: one_minute }
+  expected = crowd.misses(deadlines)
+  expect not expected.is_empty()
+  expect crowd.world.history_of(crowd.leads).replay(deadlines).misses == expected
+}
+
 fn is_only_here(_miss: Miss, other: Miss?) -> Bool { other is none }
 
 fn changes_team(miss: Miss, other: Miss?) -> Bool { other is some(same) and same.team != miss.team }
