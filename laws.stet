@@ -123,6 +123,52 @@ internal proof fn the_past_is_kept(lead: Lead, n: Int, later: Int) {
   }
 }
 
+// Moving a lead among one team's own stages never restarts that team's turn, and nor does a pause.
+// The turn keeps the minutes that it had, and gains every one that's held.
+internal proof fn a_turn_outlasts_its_teams_moves(lead: Lead, n: Int, later: Int) {
+  spec team = team_of(lead.tables, lead.stage_before(n))
+
+  require lead.is_in_order() and 0 <= n <= later
+  require every next in n..=later { team_of(lead.tables, lead.stage_before(next)) == team }
+
+  spec (before, after) = (lead.at(n), lead.at(later))
+  claim every step in n..later { not lead.ends_turn_at(step) }
+  claim before.turn().is_prefix_of(after.turn())
+  claim after.turn().size - before.turn().size == after.held.size - before.held.size
+
+  decreases later
+
+  if n < later {
+    a_turn_outlasts_its_teams_moves(lead, n, later - 1)
+    a_change_of_team_begins_a_turn(lead, later - 1)
+    turn_runs_on(lead, later - 1)
+  }
+}
+
+// A turn ends just when the lead goes to another team or to none, and the next starts from zero.
+internal proof fn a_change_of_team_begins_a_turn(lead: Lead, n: Int) {
+  require lead.is_in_order() and n >= 0
+  claim lead.ends_turn_at(n)
+    == (team_of(lead.tables, lead.stage_before(n + 1))
+      != team_of(lead.tables, lead.stage_before(n)))
+  claim if lead.ends_turn_at(n) {
+    lead.at(n + 1).turn().size == lead.at(n + 1).held.size - lead.at(n).held.size
+  }
+
+  no_minute_is_lost(lead, n)
+  turn_runs_on(lead, n)
+}
+
+// Other teams' minutes never add to a team's clocks.
+internal proof fn teams_count_their_own_minutes(lead: Lead, clock: TeamClock) {
+  require lead.is_in_order()
+  claim every minute in lead.minutes_of(clock) {
+    team_of(lead.tables, minute.stage) == lead.owner_of(clock)
+  }
+
+  if clock is :turn(n) and n >= 0 { turns_have_one_team(lead, n) }
+}
+
 // A held minute is put down to the stage that the lead had last entered when that minute ended.
 internal proof fn the_holder_had_the_lead(lead: Lead, n: Int, i: Int) {
   require lead.is_in_order() and n >= 0 and 0 <= i < lead.at(n).held.size

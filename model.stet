@@ -1,12 +1,12 @@
 // The plain replay that the proofs hold the lanes to. It takes one lead, a working minute at a
 // time, and writes down each minute that a team held. It's never compiled.
 
-part laws, proofs/model, proofs/readings, proofs/stints
+part laws, proofs/model, proofs/readings, proofs/stints, proofs/teams
 
 import ./batch { Event, no_stage, pause_code, resume_code }
 import ./calendar { count_is_reached_once, time_never_goes_back }
 import ./clocks { ClockTables }
-import ./deadlines { Limits }
+import ./deadlines { Limits, TeamLimits }
 import ./proofs/counting { place_of, source_of, start_of }
 import ./replay { Setting }
 import ./rules { max_stages, no_team }
@@ -60,6 +60,8 @@ internal spec data Standing {
   held: List<HeldMinute> = [],
   // How many of those came before this visit to the stage.
   visit_start: Int = 0,
+  // And how many came before this team's turn.
+  turn_start: Int = 0,
   paused: Int = 0,
   is_paused: Bool = false,
   // What the lead has left of each stage's allowance.
@@ -89,6 +91,16 @@ internal spec fn Standing.visit(self) -> [HeldMinute] {
 }
 
 internal spec fn Standing.visit_held(self) -> Int { @held.size - @visit_start }
+
+// The minutes of this turn's clock.
+internal spec fn Standing.turn(self) -> [HeldMinute] {
+  if 0 <= @turn_start <= @held.size { @held[@turn_start..] } else { [] }
+}
+
+// The minutes of a team's total clock.
+internal spec fn Standing.total(self, tables: ClockTables, team: Int) -> [HeldMinute] {
+  @held.filter(minute => team_of(tables, minute.stage) == team)
+}
 
 internal spec fn Standing.pause_left(self) -> Int {
   if 0 <= @stage < max_stages { @allowances[@stage] } else { 0 }
@@ -123,6 +135,11 @@ internal spec fn Standing.apply(self, tables: ClockTables, code: Int) -> Standin
     ..self,
     stage: code,
     visit_start: @held.size,
+    turn_start: if team_of(tables, code) == team_of(tables, @stage) {
+      @turn_start
+    } else {
+      @held.size
+    },
     is_paused: tables.starts_paused[code % max_stages] != 0,
   }
 }
@@ -171,4 +188,38 @@ internal spec fn Lead.visit_lapse(self, n: Int, limits: Limits) -> Lapse? {
 
 internal spec fn Lead.only_misses_visit(self, n: Int, missed: Limits, met: Limits) -> Bool {
   @visit_lapse(n, missed) is not none and @visit_lapse(n, met) is none
+}
+
+// Step `n` takes the lead to another team, or to none.
+internal spec fn Lead.ends_turn_at(self, n: Int) -> Bool {
+  @moves_at(n) and team_of(@tables, @step(n).code) != team_of(@tables, @at(n).stage)
+}
+
+// A turn is known by the step that ends it, and a total by its team.
+internal spec type TeamClock = turn(Int) | total(Int)
+
+internal spec fn Lead.owner_of(self, clock: TeamClock) -> Int {
+  match clock {
+    :turn(n) => team_of(@tables, @at(n).stage)
+    :total(team) => team
+  }
+}
+
+internal spec fn Lead.minutes_of(self, clock: TeamClock) -> [HeldMinute] {
+  match clock {
+    :turn(n) => if @ends_turn_at(n) { @at(n).turn() } else { [] }
+    :total(team) => @end().total(@tables, team)
+  }
+}
+
+internal spec fn Lead.team_lapse(self, clock: TeamClock, limits: TeamLimits) -> Lapse? {
+  opaque
+
+  team = @owner_of(clock)
+  if not (0 <= team < @tables.team_count) { return none }
+
+  lapse_of(
+    @minutes_of(clock),
+    if clock is :turn(_) { limits.turn[team] } else { limits.total[team] },
+  )
 }

@@ -79,6 +79,7 @@ internal spec fn Standing.comes_of_waiting(
     and @now == before.now + minutes
     and @stage == before.stage
     and @visit_start == before.visit_start
+    and @turn_start == before.turn_start
     and @is_paused == before.is_paused
     and @paused == before.paused + excused
     and (every stage in 0..max_stages {
