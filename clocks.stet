@@ -1,15 +1,19 @@
 // Runs the clocks of 16 leads at a time. lead_clock.stet says what happens in each lane.
 
-part team_clocks, proofs/clocks
+part team_clocks, proofs/clocks, proofs/team_clocks
 
 import masks { Lane16 }
-import ./batch { Batch, Group, are_rows, lane_count, no_stage, pause_code, row_start }
-import ./rows { Rows, each_lane_where, scratch_size, store_row }
+import ./batch {
+  Batch, Group, all_groups_are_all_leads, are_rows, lane_count, next_group_is_new, no_stage,
+  pause_code, row_start,
+}
+import ./rows { Rows, lane_has_its_lead, scratch_size, store_row }
 import ./deadlines { DeadlineKind, Limits, TeamLimits, unlimited }
 import ./lead_clock { LeadClock, is_move }
-import ./model { Lead, Standing, team_of }
-import ./replay { Setting, lanes_of }
+import ./model { HeldMinute, Lead, Standing, TeamClock, team_of }
+import ./replay { Setting, is_packed, lanes_of, plain_leads }
 import ./rules { ResolvedStage, Rules, StageId, TeamCount, TeamId, max_stages, no_team }
+import ./shortlist { are_lanes }
 import ./timesheet { start_of_line }
 
 internal data ClockTables {

@@ -45,6 +45,10 @@ internal inline fn TeamLimits.deadline(self, team: Int, is_turn: Bool) -> u32 {
   if is_turn { @turn[team] } else { @total[team] }
 }
 
+internal spec fn TeamLimits.allow_a_minute(self) -> Bool {
+  every team in 0..max_stages { @turn[team] >= 1 and @total[team] >= 1 }
+}
+
 internal fn TeamLimits.is_empty(self) -> Bool { self == TeamLimits {} }
 
 // Takes the shorter of each pair of deadlines.

@@ -6,7 +6,7 @@ part laws, proofs/model, proofs/readings, proofs/stints, proofs/teams
 import ./batch { Event, no_stage, pause_code, resume_code }
 import ./calendar { count_is_reached_once, time_never_goes_back }
 import ./clocks { ClockTables }
-import ./deadlines { Limits, TeamLimits }
+import ./deadlines { DeadlineKind, Limits, TeamLimits }
 import ./proofs/counting { place_of, source_of, start_of }
 import ./replay { Setting }
 import ./rules { max_stages, no_team }
@@ -197,6 +197,10 @@ internal spec fn Lead.ends_turn_at(self, n: Int) -> Bool {
 
 // A turn is known by the step that ends it, and a total by its team.
 internal spec type TeamClock = turn(Int) | total(Int)
+
+internal spec fn TeamClock.is_kind(self, kind: DeadlineKind) -> Bool {
+  if self is :turn(_) { kind is :turn(_) } else { kind is :total }
+}
 
 internal spec fn Lead.owner_of(self, clock: TeamClock) -> Int {
   match clock {

@@ -7,31 +7,13 @@ part of clocks
 
 // A team's clock that ran past its deadline. `lead` is a position in the batch, and `due` is in
 // working minutes.
-internal data TeamOverrun { kind: DeadlineKind, held: u32, due: u32, lead: u16, stage: StageId }
-
-// A clock for each lane. Once it has reached its deadline, `due` says when the last allowed minute
-// ended, and `stage` where the lead was then. Until then, those two mean nothing.
-type Timers { held: Row = zeros, due: Row = zeros, stage: Row = zeros }
-
-// Adds the minutes that were held since the last event. A wait's excused minutes come first, so
-// these ran up to `now` without a break, and a deadline can be counted back from there.
-inline fn Timers.run(edit self, gained: Row, now: Row, stage: Row, deadlines: Row) {
-  for k in 0..lane_count {
-    had_time = @held[k] < deadlines[k]
-    @held[k] +%= gained[k]
-    @due[k] = if had_time { now[k] -% (@held[k] -% deadlines[k]) } else { @due[k] }
-    @stage[k] = if had_time { stage[k] } else { @stage[k] }
-  }
-}
-
-inline fn Timers.overrun(self, k: Lane16, kind: DeadlineKind, group: Group) -> TeamOverrun {
-  TeamOverrun {
-    kind,
-    held: @held[k],
-    due: @due[k],
-    lead: group.leads[k],
-    stage: StageId(u8(@stage[k])),
-  }
+internal data TeamOverrun {
+  kind: DeadlineKind,
+  held: u32,
+  due: u32,
+  lead: u16,
+  stage: StageId,
+  clock: ProofOnly<TeamClock>,
 }
 
 // Lists the batch's clocks that ran past these deadlines, in no order.
@@ -40,16 +22,56 @@ internal fn find_team_overruns(
   setting: Setting,
   limits: TeamLimits,
 ) -> List<TeamOverrun> {
+  spec plain = plain_leads(batch, setting)
+  proved require is_packed(batch, setting) and limits.allow_a_minute()
+
+  // They're the ones that each lead's plain replay gives, with none left out.
+  claim are_team_overruns(result, plain, limits)
+  claim every position, lead in plain { list_clocks(result, position, lead, limits) }
+
   var overruns = List<TeamOverrun>(), rows = Rows.new(scratch_size(batch))
-  for group in batch.groups {
-    rows.unpack(batch, group, setting.calendar)
+  proof all_groups_are_all_leads(batch)
+  prove every position, lead in plain {
+    not batch.is_done(position, 0) or list_clocks(overruns, position, lead, limits)
+  } by {
+    no_steps_miss_nothing(position, lead, limits)
+  }
+
+  for done, group in batch.groups {
+    invariant are_team_overruns(overruns, plain, limits)
+    invariant every position, lead in plain {
+      not batch.is_done(position, done) or list_clocks(overruns, position, lead, limits)
+    }
+
     spec leads = lanes_of(batch, group, setting)
-    run_team_clocks(edit overruns, batch, group, rows, setting.clocks, limits, proof_only(leads))
+    rows.unpack(batch, group, setting.calendar)
+    prove every k, lead in leads { rows.has_lead(group.rows_in(batch.widths), k, lead) } by {
+      lane_has_its_lead(rows, batch, group, batch.leads, setting, k)
+    }
+
+    proof next_group_is_new(batch, done)
+    spec before = overruns
+    run_team_clocks(
+      edit overruns,
+      batch,
+      group,
+      rows,
+      setting.clocks,
+      limits,
+      proof_only(leads),
+      proof_only(plain),
+    )
+    prove every position, lead in plain {
+      not batch.is_done(position, done + 1) or list_clocks(overruns, position, lead, limits)
+    } by {
+      clocks_stay_listed(before, overruns, position, lead, limits)
+    }
   }
 
   overruns
 }
 
+// `leads` has the plain replay of each of the group's leads, and `plain` of each of the batch's.
 simd fn run_team_clocks(
   edit overruns: List<TeamOverrun>,
   batch: Batch,
@@ -58,36 +80,84 @@ simd fn run_team_clocks(
   tables: ClockTables,
   limits: TeamLimits,
   leads: ProofOnly<List<Lead>>,
+  plain: ProofOnly<List<Lead>>,
 ) {
+  spec all_widths = group.rows_in(batch.widths)
+  proved require are_rows(all_widths, group.slot_count)
+    and limits.allow_a_minute()
+    and tables.is_sound()
+  proved require leads.size == all_widths[0] and every k, lead in leads {
+    identical(lead.tables, tables) and rows.has_lead(all_widths, k, lead)
+  }
+
+  proved require are_lanes(leads, group, plain) and are_team_overruns(overruns, plain, limits)
+  claim (old overruns).is_prefix_of(overruns) and are_team_overruns(overruns, plain, limits)
+  claim every k, lead in leads { list_clocks(overruns, group.leads[k], lead, limits) } by {
+    all_clocks_are_listed(overruns, group.leads[k], lead, limits)
+  }
+
   widths = batch.widths_of(group)
   team_table = row_of(stage => tables.team[stage])
   (first_codes, first_minutes) = load_events(rows, 0, widths[0], tables.end_minute)
   var slot: Size = 0, codes = first_codes, lanes = Lanes.new(first_minutes, tables)
   var turns = Timers {}, totals = [Timers {}; max_stages]
+  has_lead = row_of(k => if u32(k) < widths[0] { 1 } else { 0 })
 
   // The slot of the event that began each lane's turn.
   var entry_slots = row_of(k => u32(k))
   for row in 1..widths.size {
-    next_slot = slot + widths[row - 1]
-    (next_codes, minutes) = load_events(rows, next_slot, widths[row], tables.end_minute)
-    held_before = lanes.held
-    teams = lanes.step(codes, minutes, tables, team_table, leads, proof_only(row - 1))
-    gained = row_of(k => lanes.held[k] -% held_before[k])
-
-    for team in 0..u32(tables.team_count) {
-      own = row_of(k => if teams[k] == team { gained[k] } else { 0 })
-      totals[team].run(own, lanes.now, lanes.stage, [limits.total[team]; lane_count])
+    invariant slot == row_start(widths, row - 1)
+    invariant every k, lead in leads {
+      lanes.matches(k, lead.at(row - 1)) and codes[k] == lead.step(row - 1).code
     }
 
-    deadlines = look_up(limits.turn, teams)
-    turns.run(gained, lanes.now, lanes.stage, deadlines)
-    ends = turn_ends(teams, next_codes, team_table)
-    each_lane_where(
-      k => (ends[k] != 0) & (turns.held[k] > deadlines[k]),
-      k => {
-        began = batch.time_at(group.first_slot + entry_slots[k])
-        overruns.push(turns.overrun(k, :turn(began), group))
-      },
+    invariant are_totals(totals, leads, limits, row - 1)
+    invariant are_turns(turns, leads, limits, row - 1)
+    invariant (old overruns).is_prefix_of(overruns) and are_team_overruns(overruns, plain, limits)
+    invariant every k, lead in leads {
+      every n in 1..row { list_clock(overruns, group.leads[k], lead, :turn(n), limits) }
+    }
+
+    next_slot = slot + widths[row - 1]
+    (next_codes, minutes) = load_events(rows, next_slot, widths[row], tables.end_minute)
+    prove next_slot == row_start(widths, row)
+    prove every k, lead in leads {
+      next_codes[k] == lead.step(row).code and minutes[k] == lead.step(row).minute
+    }
+
+    n: ProofOnly<Int> = proof_only(row - 1)
+    held_before = lanes.held
+    teams = lanes.step(codes, minutes, tables, team_table, leads, n)
+    wait = Wait {
+      teams,
+      held: row_of(k => lanes.held[k] -% held_before[k]),
+      end: lanes.now,
+      stage: lanes.stage,
+    }
+
+    prove every k, lead in leads { wait.follows(k, lead, n) } by { model.step_at_once(lead, n) }
+
+    run_totals(edit totals, wait, tables.team_count, limits, leads, n)
+    deadlines = run_turns(edit turns, wait, limits, leads, n)
+
+    ends = turn_ends(teams, next_codes, team_table, has_lead)
+    prove every k, lead in leads { (ends[k] != 0) == lead.ends_turn_at(row) }
+    prove every k, lead in leads {
+      turns.has_lapse(k, ends[k] != 0 and turns.held[k] > deadlines[k], lead, :turn(row), limits)
+    } by {
+      turn_has_lapse(turns, k, lead, row, limits)
+    }
+
+    turns.note_late(
+      edit overruns,
+      ends,
+      deadlines,
+      group,
+      k => :turn(batch.time_at(group.first_slot + entry_slots[k])),
+      proof_only(:turn(row)),
+      proof_only(limits),
+      leads,
+      plain,
     )
 
     turns.held = row_of(k => if ends[k] != 0 { 0 } else { turns.held[k] })
@@ -96,16 +166,176 @@ simd fn run_team_clocks(
     (slot, codes) = (next_slot, next_codes)
   }
 
+  prove every lead in leads {
+    lead.steps.size < widths.size and lead.at(widths.size - 1).held == lead.end().held
+  } by {
+    model.nothing_follows_the_end(lead, widths.size - 1)
+  }
+
   for team in 0..tables.team_count {
-    each_lane_where(
-      k => totals[team].held[k] > limits.total[team],
-      k => { overruns.push(totals[team].overrun(k, :total, group)) },
+    invariant (old overruns).is_prefix_of(overruns) and are_team_overruns(overruns, plain, limits)
+    invariant every k, lead in leads {
+      every n in 1..widths.size { list_clock(overruns, group.leads[k], lead, :turn(n), limits) }
+    }
+
+    invariant every k, lead in leads {
+      every done in 0..team {
+        list_clock(overruns, group.leads[k], lead, :total(done), limits)
+      }
+    }
+
+    deadlines = [limits.total[team]; lane_count]
+    totals[team].note_late(
+      edit overruns,
+      has_lead,
+      deadlines,
+      group,
+      _ => :total,
+      proof_only(:total(team)),
+      proof_only(limits),
+      leads,
+      plain,
     )
   }
 }
 
+// What each lane did between two events. Any excused minutes came first, so the `held` ones ran up
+// to `end` without a break.
+type Wait { teams: Row, stage: Row, held: Row, end: Row }
+
+inline fn run_totals(
+  edit totals: [Timers; max_stages],
+  wait: Wait,
+  team_count: TeamCount,
+  limits: TeamLimits,
+  leads: ProofOnly<List<Lead>>,
+  n: ProofOnly<Int>,
+) {
+  proved require every k, lead in leads {
+    wait.follows(k, lead, n) and lead.tables.team_count == team_count
+  }
+
+  proved require are_totals(totals, leads, limits, n)
+  claim are_totals(totals, leads, limits, n + 1)
+
+  for team in 0..u32(team_count) {
+    invariant every later in Int(team)..max_stages { totals[later] == (old totals)[later] }
+    invariant every k, lead in leads {
+      every done in 0..Int(team) {
+        totals[done].matches(k, lead.at(n + 1).total(lead.tables, done), limits.total[done])
+      }
+    }
+
+    own = Wait { ..wait, held: row_of(k => if wait.teams[k] == team { wait.held[k] } else { 0 }) }
+    totals[team].run(own, [limits.total[team]; lane_count])
+    prove every k, lead in leads {
+      totals[team].matches(k, lead.at(n + 1).total(lead.tables, team), limits.total[team])
+    } by {
+      model.total_runs_on(lead, n, team)
+    }
+  }
+}
+
+// Returns each lane's deadline. Where no team has the lead, the clock stays at 0, which meets any.
+inline fn run_turns(
+  edit turns: Timers,
+  wait: Wait,
+  limits: TeamLimits,
+  leads: ProofOnly<List<Lead>>,
+  n: ProofOnly<Int>,
+) -> Row {
+  proved require limits.allow_a_minute() and every k, lead in leads { wait.follows(k, lead, n) }
+  proved require are_turns(turns, leads, limits, n)
+  claim every k, lead in leads {
+    result[k] == turn_deadline(lead, n + 1, limits)
+      and turns.matches(k, lead.at(n + 1).turn(), result[k])
+  } by {
+    model.step_at_once(lead, n)
+    model.turn_runs_on(lead, n)
+  }
+
+  deadlines = look_up(limits.turn, wait.teams)
+  turns.run(wait, deadlines)
+  deadlines
+}
+
 // Returns 1 for each lane whose next event takes its lead to another team, or to none.
-inline fn turn_ends(teams: Row, next_codes: Row, team_table: Row) -> Row {
+inline fn turn_ends(teams: Row, next_codes: Row, team_table: Row, has_lead: Row) -> Row {
   next_teams = teams_of(team_table, next_codes)
-  row_of(k => if (next_codes[k] <= no_stage) & (next_teams[k] != teams[k]) { 1 } else { 0 })
+  row_of(k => if (next_codes[k] <= no_stage) & (next_teams[k] != teams[k]) {
+    has_lead[k]
+  } else {
+    0
+  })
+}
+
+// A clock for each lane. Once it has reached its deadline, `due` says when the last allowed minute
+// ended, and `stage` where the lead was then. Until then, those two mean nothing.
+type Timers { held: Row = zeros, due: Row = zeros, stage: Row = zeros }
+
+inline fn Timers.run(edit self, wait: Wait, deadlines: Row) {
+  claim every k in 0..lane_count {
+    @held[k] == (old @held)[k] +% wait.held[k]
+      and if (old @held)[k] < deadlines[k] {
+        @due[k] == wait.end[k] -% (@held[k] -% deadlines[k]) and @stage[k] == wait.stage[k]
+      } else {
+        @due[k] == (old @due)[k] and @stage[k] == (old @stage)[k]
+      }
+  }
+
+  // The callers' claims show that `held` never wraps, and that `due` doesn't once it has a meaning.
+  for k in 0..lane_count {
+    had_time = @held[k] < deadlines[k]
+    @held[k] +%= wait.held[k]
+    @due[k] = if had_time { wait.end[k] -% (@held[k] -% deadlines[k]) } else { @due[k] }
+    @stage[k] = if had_time { wait.stage[k] } else { @stage[k] }
+  }
+}
+
+// Adds an overrun for each lane whose clock `ends` here, and is past its deadline.
+inline fn Timers.note_late(
+  self,
+  edit overruns: List<TeamOverrun>,
+  ends: Row,
+  deadlines: Row,
+  group: Group,
+  kind_of: pure fn(Lane16) -> DeadlineKind,
+  clock: ProofOnly<TeamClock>,
+  limits: ProofOnly<TeamLimits>,
+  leads: ProofOnly<List<Lead>>,
+  plain: ProofOnly<List<Lead>>,
+) {
+  proved require are_lanes(leads, group, plain) and are_team_overruns(overruns, plain, limits)
+  proved require every k in 0..lane_count { clock.is_kind(kind_of(k)) }
+  proved require every k in leads.size..lane_count { ends[k] == 0 }
+  proved require every k, lead in leads {
+    @has_lapse(k, ends[k] != 0 and @held[k] > deadlines[k], lead, clock, limits)
+  }
+
+  claim (old overruns).is_prefix_of(overruns) and are_team_overruns(overruns, plain, limits)
+  claim every k, lead in leads { list_clock(overruns, group.leads[k], lead, clock, limits) }
+
+  var rest = u64(masks.bitmask_x16(k => (ends[k] != 0) & (@held[k] > deadlines[k])))
+  while rest != 0 {
+    invariant (old overruns).is_prefix_of(overruns) and are_team_overruns(overruns, plain, limits)
+    invariant every k in 0..64 {
+      not has_bit(rest, k) or (k < leads.size and ends[k] != 0 and @held[k] > deadlines[k])
+    }
+
+    invariant every k, lead in leads {
+      has_bit(rest, k) or list_clock(overruns, group.leads[k], lead, clock, limits)
+    }
+
+    lane = masks.first_set_bit(rest)
+    overruns.push(TeamOverrun {
+      kind: kind_of(lane),
+      held: @held[lane],
+      due: @due[lane],
+      lead: group.leads[lane],
+      stage: StageId(u8(@stage[lane])),
+      clock,
+    })
+
+    rest = masks.clear_first_set_bit(rest)
+  }
 }

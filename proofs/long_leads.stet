@@ -134,7 +134,7 @@ proof fn all_stints_reach(stints: Stints, first: Int, lead: Lead, floors: Limits
 }
 
 // The group's lanes have these leads, and no two have the same one.
-spec fn are_lanes(lanes: [Lead], group: Group, plain: [Lead]) -> Bool {
+internal spec fn are_lanes(lanes: [Lead], group: Group, plain: [Lead]) -> Bool {
   lanes.size <= lane_count and every k, lead in lanes {
     group.leads[k] < plain.size
       and identical(plain[group.leads[k]], lead)

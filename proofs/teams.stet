@@ -63,7 +63,7 @@ internal proof fn total_runs_on(lead: Lead, n: Int, team: Int) {
     == before.total(lead.tables, team) + if is_own { gained } else { [] }
 }
 
-proof fn turns_have_one_team(lead: Lead, n: Int) {
+internal proof fn turns_have_one_team(lead: Lead, n: Int) {
   require lead.is_in_order() and n >= 0
 
   spec team = team_of(lead.tables, lead.at(n).stage)
