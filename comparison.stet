@@ -1,6 +1,6 @@
 // How other deadlines would change what was missed.
 
-part team_changes, proofs/joining
+part team_changes, proofs/joining, proofs/team_changes
 
 import parallel
 import ./batch { Batch, are_bounds, bounds_of }
@@ -8,12 +8,12 @@ import ./changes {
   Changes, Overrun, VisitOverrun, are_overall, are_reassigned, are_spans, find_changes, list_visits,
   visit_overruns,
 }
-import ./clocks { TeamOverrun, find_team_overruns }
-import ./deadlines { DeadlineKind, Limits, Miss }
-import ./misses { Question, is_comparison, is_reassignment }
-import ./model { Lead }
+import ./clocks { TeamOverrun, are_team_overruns, find_team_overruns, list_clock, list_clocks }
+import ./deadlines { DeadlineKind, Limits, Miss, TeamLimits }
+import ./misses { Question, is_comparison, is_reassignment, reports }
+import ./model { Lead, TeamClock }
 import ./ranks { RankSet }
-import ./replay { Setting }
+import ./replay { Setting, is_packed, plain_leads }
 import ./rules { StageId, TeamId, max_stages }
 import ./shortlist { Floors, Shortlist }
 
@@ -337,7 +337,7 @@ inline fn miss_of(
   first_lead: Size,
   setting: Setting,
 ) -> Miss {
-  claim is_miss_of(result, overrun, kind is :overall, first_lead, setting)
+  claim result.kind == kind and has_overrun(result, overrun, first_lead, setting)
 
   Miss {
     lead: first_lead + overrun.lead,

@@ -41,18 +41,23 @@ internal data TeamLimits {
   total: [u32; max_stages] = [unlimited; max_stages],
 }
 
-internal inline fn TeamLimits.deadline(self, team: Int, is_turn: Bool) -> u32 {
-  if is_turn { @turn[team] } else { @total[team] }
-}
-
 internal spec fn TeamLimits.allow_a_minute(self) -> Bool {
   every team in 0..max_stages { @turn[team] >= 1 and @total[team] >= 1 }
 }
 
 internal fn TeamLimits.is_empty(self) -> Bool { self == TeamLimits {} }
 
+internal spec fn TeamLimits.is_stricter_of(self, one: TeamLimits, other: TeamLimits) -> Bool {
+  every team in 0..max_stages {
+    @turn[team] == min(one.turn[team], other.turn[team])
+      and @total[team] == min(one.total[team], other.total[team])
+  }
+}
+
 // Takes the shorter of each pair of deadlines.
 internal fn TeamLimits.stricter(self, other: TeamLimits) -> TeamLimits {
+  claim result.is_stricter_of(self, other)
+
   var limits = TeamLimits {}
   for team in 0..max_stages {
     limits.turn[team] = min(@turn[team], other.turn[team])
@@ -100,13 +105,24 @@ internal fn Deadlines.resolve(self, rules: Rules) -> Limits fails DeadlinesError
     }
   }
 
-  claim if succeeds { result.allow_a_minute() }
+  claim if succeeds { result.allow_a_minute() and result.teams.allow_a_minute() }
+
+  // So does each team, whatever the stages are called.
+  claim if succeeds {
+    every team, name in rules.team_names {
+      result.teams.turn[team] == (@turns.get(name) else unlimited)
+        and result.teams.total[team] == (@totals.get(name) else unlimited)
+    }
+  }
 
   // No deadline is quietly dropped, and none that a team could meet is refused.
   claim succeeds
-    == (@overall != 0 and every name, minutes in @stages {
-      minutes > 0 and rules.stage(name) is some(id) and rules.stages[Int(id)].team is not none
-    })
+    == (@overall != 0
+      and are_for_teams(@turns, rules)
+      and are_for_teams(@totals, rules)
+      and every name, minutes in @stages {
+        minutes > 0 and rules.stage(name) is some(id) and rules.stages[Int(id)].team is not none
+      })
 
   // A miss is charged to whoever held the last allowed minute, so there has to be one.
   if @overall == 0 or has_zero(@stages) or has_zero(@turns) or has_zero(@totals) {
@@ -124,9 +140,19 @@ internal fn Deadlines.resolve(self, rules: Rules) -> Limits fails DeadlinesError
   limits
 }
 
+spec fn are_for_teams(deadlines: Map<Text, u32>, rules: Rules) -> Bool {
+  every name, minutes in deadlines { minutes > 0 and rules.team_names.has(name) }
+}
+
 fn has_zero(deadlines: Map<Text, u32>) -> Bool { deadlines.any((_, minutes) => minutes == 0) }
 
 fn by_team(deadlines: Map<Text, u32>, rules: Rules) -> [u32; max_stages] fails DeadlinesError {
+  claim succeeds == every name, _ in deadlines { rules.team_names.has(name) }
+  claim if succeeds {
+    (every team, name in rules.team_names { result[team] == (deadlines.get(name) else unlimited) })
+      and every team in rules.team_names.size..max_stages { result[team] == unlimited }
+  }
+
   for name, _ in deadlines {
     if rules.team(name) is none { fail :unknown_team(name) }
   }

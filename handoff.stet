@@ -175,6 +175,7 @@ pub fn History.compare(self, current: Deadlines, proposed: Deadlines) -> Compari
 
 fn History.compare_limits(self, current: Limits, proposed: Limits) -> Comparison {
   proved require current.allow_a_minute() and proposed.allow_a_minute()
+  proved require current.teams.allow_a_minute() and proposed.teams.allow_a_minute()
   claim is_comparison(result, @plain, 0, @plain.size, current, proposed, @setting.calendar)
 
   strictest = current.stricter(proposed)
@@ -193,30 +194,40 @@ fn History.compare_limits(self, current: Limits, proposed: Limits) -> Comparison
 
   // A team's deadline has the clocks run again, a batch at a time. So does one that's under its
   // floor, for a longer shortlist.
-  floors = Floors.new(strictest, @setting.clocks)
-  (before, after) = (current.without_teams(), proposed.without_teams())
-  parts = parallel.filled_by(@batches.size, i => {
-    change = if is_shortlisted {
-      @compare_shortlisted(i, before, after)
-    } else {
-      @compare_again(i, floors, before, after)
-    }
-
-    change.with_team_deadlines(@batches[i], @setting, current, proposed)
-  })
+  lower: Floors? = if is_shortlisted { none } else { Floors.new(strictest, @setting.clocks) }
+  parts = parallel.filled_by(@batches.size, i => @compare_batch(i, lower, current, proposed))
 
   spec firsts = range_list(0, parts.size + 1).map(i => leads_end(@shortlists, i, 0))
   spec added = Question { missed: proposed, met: current, calendar: @setting.calendar }
   join_comparisons(@rules.teams(), parts, @plain, proof_only(firsts), proof_only(added))
 }
 
-fn History.compare_shortlisted(self, batch: Size, current: Limits, proposed: Limits) -> Comparison {
+// `lower_floors` is none if the history's own shortlist will do.
+fn History.compare_batch(
+  self,
+  batch: Size,
+  lower_floors: Floors?,
+  current: Limits,
+  proposed: Limits,
+) -> Comparison {
   require batch < @batches.size
-
+  spec lowest = (lower_floors else @floors).limits
+  proved require if lower_floors is some(floors) { floors.fit(@setting.clocks) }
+  proved require lowest.are_within(current) and lowest.are_within(proposed)
+  proved require current.teams.allow_a_minute() and proposed.teams.allow_a_minute()
   spec first = @shortlists[batch].first_lead
+  spec end = end_of(@shortlists[batch])
+  claim is_comparison(result, @plain, first, end, current, proposed, @setting.calendar)
 
-  own = @shortlists[batch..batch + 1]
-  compare_shortlists(own, @floors, @setting, current, proposed, @plain, proof_only(first))
+  (before, after) = (current.without_teams(), proposed.without_teams())
+  change = if lower_floors is some(floors) {
+    @compare_again(batch, floors, before, after)
+  } else {
+    own = @shortlists[batch..batch + 1]
+    compare_shortlists(own, @floors, @setting, before, after, @plain, proof_only(first))
+  }
+
+  change.with_team_deadlines(@batches[batch], @setting, current, proposed, @plain)
 }
 
 fn History.compare_again(

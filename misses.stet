@@ -3,7 +3,7 @@
 import ./calendar { Calendar }
 import ./comparison { Comparison, Reassignment }
 import ./deadlines { Limits, Miss }
-import ./model { Lapse, Lead, lapse_of, team_of }
+import ./model { Lapse, Lead, TeamClock, lapse_of, team_of }
 
 // The misses in question break the `missed` deadlines, and would have kept the `met` ones.
 internal spec data Question { missed: Limits, met: Limits, calendar: Calendar }
@@ -30,9 +30,24 @@ internal spec fn Question.visit_lapse(self, lead: Lead, n: Int) -> Lapse? {
   if lead.only_misses_visit(n + 1, @missed, @met) { lead.visit_lapse(n + 1, @missed) } else { none }
 }
 
+internal spec fn Question.team_lapse(self, lead: Lead, clock: TeamClock) -> Lapse? {
+  if lead.team_lapse(clock, @met.teams) is none {
+    lead.team_lapse(clock, @missed.teams)
+  } else {
+    none
+  }
+}
+
 internal spec fn Question.is_true_of(self, miss: Miss, lead: Lead) -> Bool {
-  if miss.kind is :overall { return reports(miss, @overall_lapse(lead), lead, @calendar) }
-  any n in 0..lead.steps.size { reports(miss, @visit_lapse(lead, n), lead, @calendar) }
+  match miss.kind {
+    :visit(_) => any n in 0..lead.steps.size {
+      reports(miss, @visit_lapse(lead, n), lead, @calendar)
+    }
+    :turn(_) | :total => any clock: TeamClock {
+      clock.is_kind(miss.kind) and reports(miss, @team_lapse(lead, clock), lead, @calendar)
+    }
+    :overall => reports(miss, @overall_lapse(lead), lead, @calendar)
+  }
 }
 
 // Each of the misses really happened, just as it's reported.
@@ -42,12 +57,28 @@ internal spec fn Question.are_true(self, misses: [Miss], plain: [Lead]) -> Bool 
   }
 }
 
+// The misses include this turn's or total's, if it has one.
+internal spec fn Question.has_clock(
+  self,
+  misses: [Miss],
+  position: Int,
+  lead: Lead,
+  clock: TeamClock,
+) -> Bool {
+  @team_lapse(lead, clock) is none or any miss in misses {
+    miss.lead == position
+      and clock.is_kind(miss.kind)
+      and reports(miss, @team_lapse(lead, clock), lead, @calendar)
+  }
+}
+
 internal spec fn Question.are_all_of(self, misses: [Miss], position: Int, lead: Lead) -> Bool {
   (@overall_lapse(lead) is none or any miss in misses {
     miss.lead == position
       and miss.kind is :overall
       and reports(miss, @overall_lapse(lead), lead, @calendar)
   })
+    and (every clock: TeamClock { @has_clock(misses, position, lead, clock) })
     and every n in 0..lead.steps.size {
       @visit_lapse(lead, n) is none or any miss in misses {
         miss.lead == position

@@ -25,8 +25,10 @@ internal type Floors {
 }
   claim @limits.allow_a_minute()
 
-// No deadline is under its floor.
-internal spec fn Floors.allow(self, limits: Limits) -> Bool { @limits.are_within(limits) }
+// No deadline is under its floor, and no team has one of its own.
+internal spec fn Floors.allow(self, limits: Limits) -> Bool {
+  @limits.are_within(limits) and limits.teams.is_empty()
+}
 
 // No bucket serves two of these tables' open stages.
 internal spec fn Floors.fit(self, tables: ClockTables) -> Bool {

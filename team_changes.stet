@@ -9,43 +9,75 @@ internal fn Comparison.with_team_deadlines(
   setting: Setting,
   current: Limits,
   proposed: Limits,
+  plain: ProofOnly<List<Lead>>,
 ) -> Comparison {
+  spec first = batch.first_lead
+  spec end = batch.first_lead + batch.leads.size
+  spec before = current.without_teams()
+  spec after = proposed.without_teams()
+  proved require is_packed(batch, setting) and is_batch_of(batch, plain, setting)
+  proved require current.teams.allow_a_minute() and proposed.teams.allow_a_minute()
+  proved require is_comparison(self, plain, first, end, before, after, setting.calendar)
+  claim is_comparison(result, plain, first, end, current, proposed, setting.calendar)
+
   // A clock that misses just one of two deadlines misses the stricter, so one run serves both sets.
   strictest = current.teams.stricter(proposed.teams)
   if strictest.is_empty() { return self }
 
-  for overrun in find_team_overruns(batch, setting, strictest) {
-    team = Int(setting.clocks.holder(overrun.stage))
-    before = current.teams.deadline(team, overrun.kind is :turn(_))
-    after = proposed.teams.deadline(team, overrun.kind is :turn(_))
-    @teams[team].current += Int(overrun.held > before)
-    @teams[team].proposed += Int(overrun.held > after)
-    if overrun.held <= before {
-      @added.push(team_miss_of(overrun, after, batch.first_lead, setting))
-    } else if overrun.held <= after {
-      @cleared.push(team_miss_of(overrun, before, batch.first_lead, setting))
-    }
+  overruns = find_team_overruns(batch, setting, strictest)
+  for overrun in overruns {
+    edit row = @teams[Int(setting.clocks.holder(overrun.stage))]
+    row.current += Int(overrun.held > deadline_of(overrun, current, setting))
+    row.proposed += Int(overrun.held > deadline_of(overrun, proposed, setting))
   }
 
-  @added.sort_by_int(miss => sort_key(miss, batch))
-  @cleared.sort_by_int(miss => sort_key(miss, batch))
+  add_team_misses(edit @added, overruns, proposed, current, batch, setting)
+  add_team_misses(edit @cleared, overruns, current, proposed, batch, setting)
+  spec added = Question { missed: proposed, met: current, calendar: setting.calendar }
+  spec cleared = Question { ..added, missed: current, met: proposed }
+  proof teams_are_answered(added, old @added, @added, overruns, strictest, batch, plain, setting)
+  proof teams_are_answered(
+    cleared,
+    old @cleared,
+    @cleared,
+    overruns,
+    strictest,
+    batch,
+    plain,
+    setting,
+  )
   self
 }
 
-inline fn team_miss_of(
-  overrun: TeamOverrun,
-  deadline: u32,
-  first_lead: Size,
+// Adds what only the `missed` deadlines count as a miss, and puts the list in a report's order.
+fn add_team_misses(
+  edit misses: List<Miss>,
+  overruns: [TeamOverrun],
+  missed: Limits,
+  met: Limits,
+  batch: Batch,
   setting: Setting,
-) -> Miss {
-  short = Overrun {
-    due: overrun.due,
-    minutes_late: overrun.held - deadline,
-    lead: overrun.lead,
-    stage: overrun.stage,
+) {
+  claim are_merged(old misses, misses, overruns, missed, met, batch.first_lead, setting)
+
+  for i, overrun in overruns {
+    invariant are_merged(old misses, misses, overruns[..i], missed, met, batch.first_lead, setting)
+
+    if overrun.held > deadline_of(overrun, met, setting) { continue }
+
+    minutes_late = overrun.held - deadline_of(overrun, missed, setting)
+    short = Overrun { due: overrun.due, minutes_late, lead: overrun.lead, stage: overrun.stage }
+    misses.push(miss_of(short, overrun.kind, batch.first_lead, setting))
   }
 
-  miss_of(short, overrun.kind, first_lead, setting)
+  misses.sort_by_int(miss => sort_key(miss, batch))
+}
+
+inline fn deadline_of(overrun: TeamOverrun, limits: Limits, setting: Setting) -> u32 {
+  claim result == allowed_minutes(overrun, limits, setting)
+
+  team = Int(setting.clocks.holder(overrun.stage))
+  if overrun.kind is :turn(_) { limits.teams.turn[team] } else { limits.teams.total[team] }
 }
 
 // Orders a batch's misses by lead, then by kind, and then by due time. A calendar's minutes fit in

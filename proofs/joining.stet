@@ -29,8 +29,12 @@ spec fn is_miss_of(
   first_lead: Int,
   setting: Setting,
 ) -> Bool {
+  has_overrun(miss, overrun, first_lead, setting)
+    and if is_overall { miss.kind is :overall } else { miss.kind is :visit(_) }
+}
+
+spec fn has_overrun(miss: Miss, overrun: Overrun, first_lead: Int, setting: Setting) -> Bool {
   miss.lead == first_lead + overrun.lead
-    and (miss.kind is :overall) == is_overall
     and miss.stage == overrun.stage
     and Int(miss.team) == setting.clocks.team[Int(overrun.stage)]
     and miss.minutes_late == overrun.minutes_late
@@ -114,6 +118,7 @@ proof fn batch_is_answered(
 ) {
   spec question = Question { missed, met, calendar: setting.calendar }
 
+  require missed.teams == met.teams
   require is_part_of(shortlist, plain)
     and every lead in shortlist.plain { identical(lead.tables, setting.clocks) }
   require are_written(out, visits, overall, shortlist.first_lead, setting)

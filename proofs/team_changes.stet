@@ -1,0 +1,143 @@
+// Why the overruns of the stricter team deadlines are enough to compare two sets.
+
+part of comparison
+
+// The batch has its part of these leads, and their time never goes back.
+internal spec fn is_batch_of(batch: Batch, plain: [Lead], setting: Setting) -> Bool {
+  batch.first_lead + batch.leads.size <= plain.size
+    and every i, lead in plain_leads(batch, setting) {
+      identical(lead, plain[batch.first_lead + i]) and lead.is_in_order()
+    }
+}
+
+spec fn allowed_minutes(overrun: TeamOverrun, limits: Limits, setting: Setting) -> Int {
+  by_team = if overrun.kind is :turn(_) { limits.teams.turn } else { limits.teams.total }
+  by_team.get(setting.clocks.team[Int(overrun.stage)]) else 0
+}
+
+spec fn is_team_miss_of(
+  miss: Miss,
+  overrun: TeamOverrun,
+  missed: Limits,
+  first_lead: Int,
+  setting: Setting,
+) -> Bool {
+  miss.lead == first_lead + overrun.lead
+    and miss.kind == overrun.kind
+    and miss.stage == overrun.stage
+    and Int(miss.team) == setting.clocks.team[Int(overrun.stage)]
+    and miss.minutes_late == overrun.held - allowed_minutes(overrun, missed, setting)
+    and setting.calendar.reaches(overrun.due, miss.due)
+}
+
+// `after` has the misses from `before`, one for each overrun that `met` allows, and nothing else.
+spec fn are_merged(
+  before: [Miss],
+  after: [Miss],
+  overruns: [TeamOverrun],
+  missed: Limits,
+  met: Limits,
+  first_lead: Int,
+  setting: Setting,
+) -> Bool {
+  (every miss in before { after.has(miss) })
+    and (every overrun in overruns {
+      overrun.held > allowed_minutes(overrun, met, setting)
+        or any miss in after { is_team_miss_of(miss, overrun, missed, first_lead, setting) }
+    })
+    and every miss in after {
+      before.has(miss) or any overrun in overruns {
+        overrun.held <= allowed_minutes(overrun, met, setting)
+          and is_team_miss_of(miss, overrun, missed, first_lead, setting)
+      }
+    }
+}
+
+// What only one set misses is an overrun of the stricter deadlines.
+proof fn stricter_deadlines_hide_nothing(
+  question: Question,
+  lead: Lead,
+  clock: TeamClock,
+  strictest: TeamLimits,
+) {
+  require strictest.is_stricter_of(question.missed.teams, question.met.teams)
+    and strictest.allow_a_minute()
+  claim question.team_lapse(lead, clock) is none or lead.team_lapse(clock, strictest) is not none
+}
+
+// An overrun that the `met` deadlines allow is a miss of the others.
+proof fn overrun_is_judged(
+  question: Question,
+  lead: Lead,
+  overrun: TeamOverrun,
+  strictest: TeamLimits,
+  setting: Setting,
+) {
+  require strictest.is_stricter_of(question.missed.teams, question.met.teams)
+  require lead.is_in_order()
+    and identical(lead.tables, setting.clocks)
+    and overrun.is_of(lead, strictest)
+
+  spec found = question.team_lapse(lead, overrun.clock)
+  claim (found is none) == (overrun.held > allowed_minutes(overrun, question.met, setting))
+  claim if found is some(lapse) {
+    lapse.due == overrun.due
+      and lapse.stage == Int(overrun.stage)
+      and lapse.minutes_late == overrun.held - allowed_minutes(overrun, question.missed, setting)
+  }
+
+  model.teams_count_their_own_minutes(lead, overrun.clock)
+}
+
+proof fn teams_are_answered(
+  question: Question,
+  before: [Miss],
+  after: [Miss],
+  overruns: [TeamOverrun],
+  strictest: TeamLimits,
+  batch: Batch,
+  plain: [Lead],
+  setting: Setting,
+) {
+  spec (missed, met) = (question.missed, question.met)
+  spec (first, end) = (batch.first_lead, batch.first_lead + batch.leads.size)
+  spec leads = plain_leads(batch, setting)
+  spec others = Question { ..question, missed: missed.without_teams(), met: met.without_teams() }
+
+  require identical(question.calendar, setting.calendar) and is_batch_of(batch, plain, setting)
+  require strictest.is_stricter_of(missed.teams, met.teams) and strictest.allow_a_minute()
+  require are_team_overruns(overruns, leads, strictest)
+  require every i, lead in leads { list_clocks(overruns, i, lead, strictest) }
+  require others.is_answered(before, plain, first, end)
+  require are_merged(before, after, overruns, missed, met, first, setting)
+
+  claim question.is_answered(after, plain, first, end)
+
+  prove question.are_true(before, plain)
+  prove every overrun in overruns {
+    found = question.team_lapse(leads[overrun.lead], overrun.clock)
+    (found is none) == (overrun.held > allowed_minutes(overrun, met, setting))
+      and every miss in after {
+        if found is not none and is_team_miss_of(miss, overrun, missed, first, setting) {
+          reports(miss, found, leads[overrun.lead], setting.calendar)
+        }
+      }
+  } by {
+    overrun_is_judged(question, leads[overrun.lead], overrun, strictest, setting)
+  }
+
+  prove question.are_true(after, plain)
+  prove every i, lead in leads {
+    every clock: TeamClock { question.has_clock(after, first + i, lead, clock) }
+  } by {
+    stricter_deadlines_hide_nothing(question, lead, clock, strictest)
+    prove list_clock(overruns, i, lead, clock, strictest)
+  }
+
+  prove every position, lead in plain {
+    if first <= position < end { question.are_all_of(after, position, lead) }
+  } by {
+    prove identical(lead, leads[position - first])
+    prove others.are_all_of(before, position, lead)
+  }
+}
