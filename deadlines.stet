@@ -105,6 +105,10 @@ internal fn Deadlines.resolve(self, rules: Rules) -> Limits fails DeadlinesError
     }
   }
 
+  claim if succeeds {
+    every i in rules.stages.size..max_stages { result.visit[i] == unlimited }
+  }
+
   claim if succeeds { result.allow_a_minute() and result.teams.allow_a_minute() }
 
   // So does each team, whatever the stages are called.

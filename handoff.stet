@@ -3,17 +3,17 @@
 
 pub module
 
-part building, proofs/history
+part building, team_laws, proofs/history, proofs/team_laws
 
 import parallel
 import ./batch { Batch, Period, check_events, join_batches }
-import ./calendar { can_cover }
+import ./calendar { Calendar, can_cover, due_times_agree }
 import ./comparison {
   compare_shortlists, end_of, follow_on, is_part_of, join_comparisons, leads_end,
 }
-import ./deadlines { Limits }
-import ./misses { Question, is_comparison }
-import ./model { Lead }
+import ./deadlines { Limits, unlimited }
+import ./misses { Question, is_comparison, reports }
+import ./model { Lapse, Lead, TeamClock, team_of }
 import ./moves { Finding, Findings }
 import ./replay {
   Replayed, Setting, is_packed, is_shortlist_of, pack_and_replay, plain_lead, replay_again,
@@ -70,6 +70,8 @@ pub type History {
 }
   // Each lead's minutes are the plain replay's.
   claim every i, lead in @plain { lead.is_in_order() and @minutes.has_lead(i, lead) }
+  // They have a column for each of the rules' teams.
+  claim @minutes.team_count == @rules.team_names.size
   // Each lead is in one batch, whose shortlist is true to it.
   claim follow_on(@shortlists, @plain, 0)
     and leads_end(@shortlists, @shortlists.size, 0) == @plain.size
