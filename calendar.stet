@@ -191,15 +191,6 @@ internal proof fn count_is_reached_once(calendar: Calendar, count: Int, at: Mome
   claim (calendar.worked_by(minute) < count) == (minute < calendar.minute_of(at))
 }
 
-// So only one time reaches a count.
-internal proof fn due_times_agree(calendar: Calendar, count: Int, one: Moment, other: Moment) {
-  require calendar.reaches(count, one) and calendar.reaches(count, other)
-  claim one == other
-
-  count_is_reached_once(calendar, count, one, calendar.minute_of(other) - 1)
-  count_is_reached_once(calendar, count, other, calendar.minute_of(one) - 1)
-}
-
 // Working minutes are counted in 32-bit lanes. That's enough for 8,000 years without a break.
 const max_days = 2_921_940
 internal const max_span = max_days * 24h

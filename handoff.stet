@@ -7,13 +7,13 @@ part building, team_laws, proofs/history, proofs/team_laws
 
 import parallel
 import ./batch { Batch, Period, check_events, join_batches }
-import ./calendar { Calendar, can_cover, due_times_agree }
+import ./calendar { can_cover }
 import ./comparison {
   compare_shortlists, end_of, follow_on, is_part_of, join_comparisons, leads_end,
 }
 import ./deadlines { Limits, unlimited }
 import ./misses { Question, is_comparison, reports }
-import ./model { Lapse, Lead, TeamClock, team_of }
+import ./model { Lead, TeamClock, team_of }
 import ./moves { Finding, Findings }
 import ./replay {
   Replayed, Setting, is_packed, is_shortlist_of, pack_and_replay, plain_lead, replay_again,

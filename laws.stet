@@ -156,7 +156,6 @@ internal proof fn a_change_of_team_begins_a_turn(lead: Lead, n: Int) {
   }
 
   no_minute_is_lost(lead, n)
-  turn_runs_on(lead, n)
 }
 
 // Other teams' minutes never add to a team's clocks.

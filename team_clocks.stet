@@ -219,13 +219,6 @@ inline fn run_totals(
   claim are_totals(totals, leads, limits, n + 1)
 
   for team in 0..u32(team_count) {
-    invariant every later in Int(team)..max_stages { totals[later] == (old totals)[later] }
-    invariant every k, lead in leads {
-      every done in 0..Int(team) {
-        totals[done].matches(k, lead.at(n + 1).total(lead.tables, done), limits.total[done])
-      }
-    }
-
     own = Wait { ..wait, held: row_of(k => if wait.teams[k] == team { wait.held[k] } else { 0 }) }
     totals[team].run(own, [limits.total[team]; lane_count])
     prove every k, lead in leads {

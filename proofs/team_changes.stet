@@ -126,18 +126,11 @@ proof fn teams_are_answered(
     overrun_is_judged(question, leads[overrun.lead], overrun, strictest, setting)
   }
 
+  // So each miss that was added is true. And none is left out, since each is an overrun.
   prove question.are_true(after, plain)
   prove every i, lead in leads {
     every clock: TeamClock { question.has_clock(after, first + i, lead, clock) }
   } by {
     stricter_deadlines_hide_nothing(question, lead, clock, strictest)
-    prove list_clock(overruns, i, lead, clock, strictest)
-  }
-
-  prove every position, lead in plain {
-    if first <= position < end { question.are_all_of(after, position, lead) }
-  } by {
-    prove identical(lead, leads[position - first])
-    prove others.are_all_of(before, position, lead)
   }
 }

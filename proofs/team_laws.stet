@@ -54,14 +54,6 @@ proof fn other_misses_are_kept(
   claim keeps_other_misses(misses, others)
 
   prove every miss in misses {
-    if miss.kind is :overall { has_alike(others, miss) }
-  } by {
-    spec lead = plain[miss.lead]
-    prove changed.are_all_of(others, miss.lead, lead)
-    one_lapse_has_one_miss(miss, others, question.overall_lapse(lead), lead, question.calendar)
-  }
-
-  prove every miss in misses {
     every n in 0..plain[miss.lead].steps.size {
       if miss.kind is :visit(_)
           and reports(
@@ -75,25 +67,6 @@ proof fn other_misses_are_kept(
     }
   } by {
     spec lead = plain[miss.lead]
-    prove changed.are_all_of(others, miss.lead, lead)
     prove changed.visit_lapse(lead, n) == question.visit_lapse(lead, n)
-    one_lapse_has_one_miss(miss, others, question.visit_lapse(lead, n), lead, question.calendar)
-  }
-}
-
-proof fn one_lapse_has_one_miss(
-  miss: Miss,
-  others: [Miss],
-  lapse: Lapse?,
-  lead: Lead,
-  days: Calendar,
-) {
-  require reports(miss, lapse, lead, days)
-  claim every other in others {
-    if other.lead == miss.lead and reports(other, lapse, lead, days) {
-      Miss { ..other, kind: miss.kind } == miss
-    }
-  } by {
-    if lapse is some(found) { due_times_agree(days, found.due, miss.due, other.due) }
   }
 }

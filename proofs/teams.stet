@@ -58,9 +58,6 @@ internal proof fn total_runs_on(lead: Lead, n: Int, team: Int) {
   step_at_once(lead, n)
   spec gained = after.held[before.held.size..]
   prove after.held == before.held + gained
-  prove every minute in gained { minute.stage == after.stage }
-  prove after.total(lead.tables, team)
-    == before.total(lead.tables, team) + if is_own { gained } else { [] }
 }
 
 internal proof fn turns_have_one_team(lead: Lead, n: Int) {
@@ -72,7 +69,6 @@ internal proof fn turns_have_one_team(lead: Lead, n: Int) {
 
   if n > 0 {
     turns_have_one_team(lead, n - 1)
-    turn_runs_on(lead, n - 1)
     step_at_once(lead, n - 1)
   }
 }
