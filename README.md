@@ -33,15 +33,27 @@ fn main() {
   for row in history.compare(Deadlines { overall: 120 }, Deadlines { overall: 240 }).teams {
     Console.print("{rules.team_name(row.team)}: {row.current} now, {row.proposed} with four hours")
   }
+
+  agreed = Deadlines {
+    turns: Map.of_pairs([("Marketing", 120)]),  // Marketing passes a lead on within two hours.
+    totals: Map.of_pairs([("Sales", 240)]),  // Sales keeps one for four hours at most in all.
+  }
+
+  for miss in history.replay(agreed).misses {
+    kind = if miss.kind is :turn(_) { "turn" } else { "total" }
+    Console.print("{rules.team_name(miss.team)} missed its {kind} by {miss.minutes_late} minutes")
+  }
 }
 ```
 ```text
 Marketing had lead 0 at 2027-01-11T10:00:00.000Z
 Marketing: 1 now, 0 with four hours
 Sales: 0 now, 1 with four hours
+Marketing missed its turn by 60 minutes
+Sales missed its total by 120 minutes
 ```
 
-demo/main.stet adds a time zone, a holiday, pauses and deadlines for stages. Run it with `stet build demo/main.stet -o tmp/demo && tmp/demo`.
+demo/main.stet adds a time zone, a holiday, pauses and all four kinds of deadline. Run it with `stet build demo/main.stet -o tmp/demo && tmp/demo`.
 
 | Call | What it does |
 |-|-|
@@ -51,7 +63,16 @@ demo/main.stet adds a time zone, a holiday, pauses and deadlines for stages. Run
 | `history.replay(deadlines)` | Returns `misses`, `illegal_jumps`, `bounces`, `bounced_leads()`, `refused_pauses`, and `minutes`, which has `held(lead, team)`, `paused(lead)` and `overall(lead)`. |
 | `history.compare(current, proposed)` | Returns each team's count of misses under both sets of deadlines, and the misses that would be `added`, `cleared` or `reassigned`. |
 
-A lead is known by its position in `leads`. A deadline is a number of working minutes, either for each visit to a stage or for the lead overall, and pauses stop both clocks. A `PauseRule`'s `max_minutes` is each lead's allowance in that stage, for all its visits together. A miss is charged to the team that held the last allowed minute. NOTES.md has the finer rules.
+A lead is known by its position in `leads`. A deadline is a number of working minutes, and pauses stop every clock. A `PauseRule`'s `max_minutes` is each lead's allowance in that stage, for all its visits together. A miss is charged to the team that held the last allowed minute. NOTES.md has the finer rules.
+
+| Field of `Deadlines` | What it limits | A miss's `kind` |
+|-|-|-|
+| `stages`, by the stage's name | Each visit to the stage | `:visit(began)` |
+| `turns`, by the team's name | Each turn, from when the team gets the lead until it's closed or goes to another team. Moves among the team's own stages don't end a turn. | `:turn(began)` |
+| `totals`, by the team's name | All the time that the team holds the lead, over all its turns | `:total` |
+| `overall` | All the time that any team holds the lead | `:overall` |
+
+Each is judged separately, and a lead's misses are listed in that order.
 
 ## Speed
 Leads run 16 at a time, one in each SIMD lane, and batches of up to 4,096 run on all cores. batch.stet has the layout, moves.stet and clocks.stet have the state machines, and replay.stet takes a batch through them.
@@ -71,14 +92,28 @@ Some input takes a slower path to the same answers:
 - The calendar's start is guessed from a sample. If some event is far older, `History.new` starts again, and takes a little over twice as long.
 - A single lead can only use one lane, so `History.new` takes about 65 ms for one with a million events. bench/main.stet times that.
 
+A history keeps nothing for turns and totals, so they cost nothing unless a team has a deadline. Then each `replay` or `compare` takes the packed events through the lanes once more, however strict the deadlines are (team_clocks.stet), and merges in what it finds (team_changes.stet). `tmp/month_end --teams` gives every team both deadlines, which doubles the misses, and makes the review take four to five times as long, or six without AVX-512. These times are from a slower machine than those above.
+
+| One month end | One core | With `--teams` | Four cores | With `--teams` |
+|-|-:|-:|-:|-:|
+| `History.new` | 550 ms | the same | 165 ms | the same |
+| `replay` | 55 ms | 335 ms | 18 ms | 100 ms |
+| `compare`, on average | 20 ms | 195 ms | 6 ms | 58 ms |
+| The whole review, with 20 comparisons | 1.0 s | 4.8 s | 0.34 s | 1.45 s |
+| Peak memory | 750 MB | 850 MB | 750 MB | 860 MB |
+
 ## What's proved
 The proofs hold the real code to a plain replay, model.stet, which takes one lead a working minute at a time and writes down each minute that a team held. They cover the calls that return, for any rules, leads and deadlines, and whatever the sample guesses. Both read the same calendar of working minutes. The main claims are in handoff.stet, in the words of model.stet and misses.stet, and proofs/ has the lemmas.
 
 The package agrees with the plain replay:
 - **Minutes.** A report's `held`, `paused` and `overall` are what the plain replay gives for that lead's own events, whichever leads are replayed with it and whatever the deadlines. That takes in sorting and packing the events, dividing times into minutes, and the lanes. A lead's time never goes back, and none of its counts wraps.
-- **Misses.** Each miss that `replay` reports, for a visit or overall, is one of the plain replay's. It has that lead, the stage of the last allowed minute, that stage's team, the time when that minute ended, and the right `minutes_late`. None of the plain replay's is left out, so no floor or bucket hides one.
+- **Misses.** Each miss that `replay` reports, of any of the four kinds, is one of the plain replay's. It has that lead, the stage of the last allowed minute, that stage's team, the time when that minute ended, and the right `minutes_late`. None of the plain replay's is left out, so no floor or bucket hides one.
 - **Comparisons.** The same holds of `added` and `cleared`, for what's missed under only one set of deadlines. Each pair in `reassigned` is two true misses of one lead's overall deadline, by different teams.
-- **Rules.** Each stage is replayed with its own team, pause rule and deadline.
+- **Rules.** Each stage is replayed with its own team, pause rule and deadline, and each team with its own turn and total deadlines.
+
+So every report keeps these rules, which are in team_laws.stet:
+- A team misses its total for a lead exactly when the report says that it held that lead for longer, and is late by exactly the difference.
+- Team deadlines never change anyone's minutes. They never add or remove a stage's or an overall miss, or change its due time, stage, team or `minutes_late`.
 
 Input is taken as it's meant:
 - Rules and deadlines are accepted exactly when they're well formed, so a misspelled deadline is never dropped. A history with an unknown stage is never accepted.
@@ -88,6 +123,8 @@ The plain replay keeps these rules, which laws.stet words from a lead's events:
 - Every working minute of an open lead belongs to exactly one team or to a pause, and a closed lead's belongs to neither.
 - A held minute, and so a miss, goes to the stage that the lead had last entered before that minute ended.
 - No later event or time resets the overall clock, or changes a deadline's due minute or its stage.
+- Moving a lead among one team's own stages never restarts that team's turn, and nor does a pause. A turn ends just when the lead goes to another team or to none, and the next starts from zero.
+- Other teams' minutes never add to a team's turn or total.
 - However a lead is passed around, closed or reopened, the minutes excused in a stage never add up to more than its allowance.
 - A paused lead's working minute is always excused while that stage's allowance has some left. Nothing else excuses a minute, or uses up an allowance.
 
@@ -97,7 +134,7 @@ The proofs stop at the calendar's tables. They show that it covers every event u
 
 ## What's only tested
 - Which minutes are worked, given the zone, the shifts and the holidays, and that they're the same wherever the calendar starts, which depends on the other leads.
-- That no miss is listed twice, the order of the lists, and the time in a miss's `:visit`.
+- That no miss is listed twice, the order of the lists, and the time in a miss's `:visit` or `:turn`.
 - A comparison's counts for each team, and that `reassigned` leaves nothing out.
 - Illegal jumps, bounces and refused pauses.
 - That good shifts and events are accepted, that bad shifts and periods aren't, and which error bad input gets.
