@@ -1,7 +1,7 @@
 # Notes
 
 ## Open questions
-None.
+- **Should the grace forgive a team's total too?** Today it doesn't. The ticket "Forgive a few minutes' lateness" forgives any miss within the grace, but rule 9 has a total missed exactly when the report's minutes are over it. The ticket doesn't name that rule, so the rule wins: with a total of 150 and a grace of 10, a team that held a lead for 153 minutes still misses, 3 late. None of the ticket's cases depends on this. To forgive it, rule 9 would have to say "for longer than the deadline and the grace together".
 
 ## Rules that must always hold
 1. Every working minute of an open lead belongs to exactly one team or to a pause.
@@ -15,6 +15,8 @@ None.
 9. A team misses its total deadline for a lead exactly when the report says that it held that lead for longer, and is late by exactly the difference.
 10. Moving a lead among one team's own stages never restarts that team's turn.
 11. Team deadlines never change anyone's minutes, or any stage's or overall miss.
+12. A miss that's later than the grace is reported exactly as it would be with no grace.
+13. A longer grace never adds a miss to a report, or changes anyone's minutes.
 
 ## Other rules
 - Events may come in any order. Those with the same time keep the order given, and one at exactly `as_of` counts.
@@ -33,6 +35,9 @@ None.
 - A turn's or a total's `minutes_late` is how far that same clock ran past the deadline, so other teams' minutes never add to it.
 - Every deadline is judged separately, so one delay can miss all four kinds. A lead's misses are listed as visits, turns, totals and then the overall one, each kind in order of due time. So are a comparison's `added` and `cleared`.
 - A turn or a total that's missed under both sets of a comparison is in both of its team's counts, and in none of the lists.
+- A visit's, a turn's or an overall miss that's late by no more than its set's grace is forgiven, and left out of the report. Each is judged by its own `minutes_late` as of `as_of`, so a later replay may report it. Forgiving one uses nothing up.
+- In a comparison, each set has its own grace, and what it forgives counts as not missed under it. So that's left out of the set's counts, is added or cleared if the other set has the miss, and is never reassigned.
+- Any grace is accepted, even in a set with no deadlines. Jumps, bounces, refused pauses and errors don't depend on it.
 - A deadline for a name that's no team's is refused, even if a stage has that name. A stage and a team may share a name, and their deadlines stay separate.
 - A pause ends when it's resumed, or when the lead moves to another stage. With `is_automatic`, one starts at every visit, and draws on the same allowance as any other.
 - Each lead has one allowance of `max_minutes` in each stage, for all its visits together, even where two stages have one team. Only a working minute that a pause excuses uses it up. Nothing renews it: not a move, a handoff, an illegal jump, or closing and reopening the lead.
