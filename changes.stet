@@ -38,7 +38,7 @@ internal data Side {
 
 internal fn Side.size(self) -> Size { @visit_count + @overall.size }
 
-// The lists are in no order. `spans` has each stage's visits that are near either deadline.
+// The lists are in no order. `spans` has each stage's visits that are near either cutoff.
 internal data Changes {
   current: Side = Side {},
   proposed: Side = Side {},
@@ -64,7 +64,7 @@ internal fn find_changes(
 
   var changes = Changes {}
   for stage in 0..max_stages {
-    (a, b) = (current.visit[stage], proposed.visit[stage])
+    (a, b) = (current.visit_cutoff(stage), proposed.visit_cutoff(stage))
     if tables.is_open(stage) {
       changes.spans[stage] = shortlist.visit_buckets.span(floors.by_stage, stage, a, b)
       proof no_visit_is_hidden(shortlist, floors, tables, stage, a, b, changes.spans[stage])
@@ -106,7 +106,7 @@ fn Changes.judge_visits(
   }
 }
 
-// Only the bucket that a deadline falls in has to be read.
+// Only the bucket that a cutoff falls in has to be read.
 fn count_late_visits(
   shortlist: Shortlist,
   floors: Floors,
@@ -114,16 +114,18 @@ fn count_late_visits(
   limits: Limits,
 ) -> [Int; max_stages] {
   var spans = [Span {}; max_stages], counts = [0; max_stages]
-  for stage, deadline in limits.visit {
+  for stage in 0..max_stages {
     if tables.is_open(stage) {
-      spans[stage] = shortlist.visit_buckets.span(floors.by_stage, stage, deadline, deadline)
+      cutoff = limits.visit_cutoff(stage)
+      spans[stage] = shortlist.visit_buckets.span(floors.by_stage, stage, cutoff, cutoff)
     }
   }
 
   for span in spans { prefetch_span(shortlist.visits, span, 2) }
   for stage, span in spans {
+    cutoff = limits.visit_cutoff(stage)
     counts[stage] = span.later + shortlist.visits[span.start..span.end].count(reading => {
-      reading.is_end & (reading.held > limits.visit[stage])
+      reading.is_end & (reading.held > cutoff)
     })
   }
 
@@ -147,14 +149,16 @@ internal fn visit_overruns(
   var overruns = List<VisitOverrun>()
   overruns.reserve_exact(count)
   for stage, span in spans {
-    if missed.visit[stage] < met.visit[stage] { prefetch_span(shortlist.visits, span, 2) }
+    if missed.visit_cutoff(stage) < met.visit_cutoff(stage) {
+      prefetch_span(shortlist.visits, span, 2)
+    }
   }
 
   for stage, span in spans {
     invariant every each in overruns { each.is_of(shortlist.plain, missed, met) }
     invariant list_visits(overruns, shortlist.plain, missed, met, stage)
 
-    if missed.visit[stage] >= met.visit[stage] { continue }
+    if missed.visit_cutoff(stage) >= met.visit_cutoff(stage) { continue }
 
     readings = shortlist.visits[span.start..span.end]
     add_late_visits(
@@ -188,11 +192,12 @@ inline fn add_late_visits(
   claim (old overruns).is_prefix_of(overruns)
     and every each in overruns { each.is_of(plain, missed, met) }
   claim every each in reads {
-    is_listed_if_late(each, overruns, missed.visit[Int(stage)], met.visit[Int(stage)])
+    is_listed_if_late(each, overruns, missed.visit_cutoff(Int(stage)), met.visit_cutoff(Int(stage)))
   }
 
   deadline = missed.visit[Int(stage)]
-  longest = met.visit[Int(stage)]
+  cutoff = missed.visit_cutoff(Int(stage))
+  longest = met.visit_cutoff(Int(stage))
 
   // The deadline is counted back from the visit's first reading that had reached it. Later ones
   // come after more pauses, so they'd only give later times.
@@ -211,7 +216,7 @@ inline fn add_late_visits(
     prove due == reads[i].standing(plain).visit()[deadline - 1].end
     if not reading.is_end { continue }
 
-    if deadline < reading.held <= longest {
+    if cutoff < reading.held <= longest {
       overrun = Overrun { rank: reading.rank, due, minutes_late, lead: reading.lead, stage }
       visit = VisitOverrun { entered: reading.entered, overrun, step: reading.step }
 

@@ -13,6 +13,9 @@ pub data Deadlines {
   turns: Map<Text, u32> = Map(),
   // For all the time that a team holds a lead, by the team's name.
   totals: Map<Text, u32> = Map(),
+  // A miss that's late by no more than this is forgiven. It moves no deadline, so the other misses
+  // keep their due times and all their minutes late.
+  grace: u32 = 0,
 }
 
 pub type DeadlinesError =
@@ -72,10 +75,20 @@ internal data Limits {
   visit: [u32; max_stages] = [unlimited; max_stages],
   overall: u32 = unlimited,
   teams: TeamLimits = TeamLimits {},
+  grace: u32 = 0,
 }
 
+// A *cutoff* is the longest that a clock can run without a miss being reported. So it decides
+// whether there's a miss, and the deadline decides what the miss says. No clock runs past
+// `unlimited`, so a cutoff loses nothing by stopping there.
+inline fn Limits.cutoff(self, deadline: u32) -> u32 { deadline.saturating_add(@grace) }
+
+internal inline fn Limits.visit_cutoff(self, stage: Int) -> u32 { @cutoff(@visit[stage]) }
+
+internal inline fn Limits.overall_cutoff(self) -> u32 { @cutoff(@overall) }
+
 // Keeps the deadlines that a shortlist can judge.
-internal fn Limits.without_teams(self) -> Limits { Limits { visit: @visit, overall: @overall } }
+internal fn Limits.without_teams(self) -> Limits { Limits { ..self, teams: TeamLimits {} } }
 
 internal spec fn Limits.allow_a_minute(self) -> Bool {
   @overall >= 1 and every stage in 0..max_stages { @visit[stage] >= 1 }
@@ -86,6 +99,7 @@ internal spec fn Limits.are_within(self, other: Limits) -> Bool {
 }
 
 // Takes the shorter of each pair of deadlines, and leaves out the teams' own, which have no floors.
+// It leaves out the grace too, since a shortlist has to reach down to a miss's due time.
 internal fn Limits.stricter(self, other: Limits) -> Limits {
   claim result.overall == min(@overall, other.overall)
   claim every stage in 0..max_stages {
@@ -110,6 +124,7 @@ internal fn Deadlines.resolve(self, rules: Rules) -> Limits fails DeadlinesError
   }
 
   claim if succeeds { result.allow_a_minute() and result.teams.allow_a_minute() }
+  claim if succeeds { result.grace == @grace }
 
   // So does each team, whatever the stages are called.
   claim if succeeds {
@@ -139,7 +154,7 @@ internal fn Deadlines.resolve(self, rules: Rules) -> Limits fails DeadlinesError
   }
 
   teams = TeamLimits { turn: by_team(@turns, rules), total: by_team(@totals, rules) }
-  var limits = Limits { overall: @overall else unlimited, teams }
+  var limits = Limits { overall: @overall else unlimited, teams, grace: @grace }
   for i, stage in rules.stages { limits.visit[i] = @stages.get(stage.name) else unlimited }
   limits
 }

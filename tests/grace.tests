@@ -1,0 +1,79 @@
+// A set of deadlines may forgive a few minutes' lateness.
+
+import handoff { DeadlineKind, Deadlines, Event, History, Miss }
+import ./office { office_hours }
+import ./sales { at, enter, pause, sales_rules, stage, team }
+
+fn history(leads: [List<Event>], as_of: Moment) -> History {
+  History.new(sales_rules(), office_hours(), leads, as_of)
+}
+
+fn allow(name: Text, minutes: u32) -> Map<Text, u32> { Map.of_pairs([(name, minutes)]) }
+
+fn missed_in_new(lead: Int, kind: DeadlineKind, due: Moment, minutes_late: u32) -> Miss {
+  Miss { lead, kind, due, stage: stage("New"), team: team("Marketing"), minutes_late }
+}
+
+fn missed_in_demo(lead: Int, kind: DeadlineKind, due: Moment, minutes_late: u32) -> Miss {
+  Miss { lead, kind, due, stage: stage("Demo"), team: team("Sales"), minutes_late }
+}
+
+// Returns a team's number of misses under the current set, and under the proposed one.
+fn counts(change: handoff.Comparison, team_name: Str) -> (Int, Int) {
+  row = change.teams[Int(team(team_name))]
+  (row.current, row.proposed)
+}
+
+fn three_leads() -> History {
+  leads: List<List<Event>> = [
+    [enter(4, "09:00", "New"), enter(4, "10:00", "Lost")],
+    [enter(4, "09:00", "New"), enter(4, "10:10", "Lost")],
+    [enter(4, "09:00", "New"), enter(4, "10:11", "Lost")],
+  ]
+  history(leads, at(4, "17:00"))
+}
+
+fn an_hour_in_new(grace: u32) -> Deadlines { Deadlines { stages: allow("New", 60), grace } }
+
+fn over_the_hour(lead: Int, minutes_late: u32) -> Miss {
+  missed_in_new(lead, :visit(at(4, "09:00")), at(4, "10:00"), minutes_late)
+}
+
+test "a visit that's late by just the grace is forgiven, and a later one keeps all its minutes" {
+  expect three_leads().replay(an_hour_in_new(10)).misses == [over_the_hour(2, 11)]
+}
+
+test "with a grace of 0, or none, nothing is forgiven" {
+  deadlines = each(an_hour_in_new(0), Deadlines { stages: allow("New", 60) })
+  expect three_leads().replay(deadlines).misses == [over_the_hour(1, 10), over_the_hour(2, 11)]
+}
+
+test "a miss is judged by its minutes late when the replay stops, without weekends or pauses" {
+  lead: List<Event> = [
+    enter(8, "15:55", "Demo"),
+    pause(11, "09:00"),
+    Event { at: at(11, "10:00"), action: :resume },
+  ]
+  deadlines = Deadlines { stages: allow("Demo", 60), grace: 10 }
+
+  report = history([lead], at(11, "10:05")).replay(deadlines)
+  expect report.misses.is_empty() and report.minutes.held(0, team("Sales")) == 70
+  expect history([lead], at(11, "10:06")).replay(deadlines).misses
+    == [missed_in_demo(0, :visit(at(8, "15:55")), at(8, "16:55"), 11)]
+}
+
+test "a miss that only one set forgives is cleared or added" {
+  eased = three_leads().compare(an_hour_in_new(0), an_hour_in_new(10))
+  expect counts(eased, "Marketing") == (2, 1) and eased.cleared == [over_the_hour(1, 10)]
+  expect eased.added.is_empty() and eased.reassigned.is_empty()
+
+  tightened = three_leads().compare(an_hour_in_new(10), an_hour_in_new(0))
+  expect counts(tightened, "Marketing") == (1, 2) and tightened.added == [over_the_hour(1, 10)]
+  expect tightened.cleared.is_empty() and tightened.reassigned.is_empty()
+}
+
+test "any grace is accepted, even with no deadlines, but it doesn't excuse a deadline of 0" {
+  expect three_leads().replay(an_hour_in_new(4_294_967_295)).misses.is_empty()
+  expect three_leads().replay(Deadlines { grace: 10 }).misses.is_empty()
+  expect three_leads().replay(Deadlines { stages: allow("New", 0), grace: 10 }) fails :zero_minutes
+}
