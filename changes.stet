@@ -75,7 +75,7 @@ internal fn find_changes(
   }
 
   changes.judge_visits(shortlist, floors, tables, current, proposed)
-  changes.judge_leads(shortlist, floors, tables, current.overall, proposed.overall)
+  changes.judge_leads(shortlist, floors, tables, current, proposed)
   changes
 }
 
@@ -234,29 +234,31 @@ fn Changes.judge_leads(
   shortlist: Shortlist,
   floors: Floors,
   tables: ClockTables,
-  current: u32,
-  proposed: u32,
+  current: Limits,
+  proposed: Limits,
 ) {
   proved require shortlist.is_sound(floors, tables)
     and tables.is_sound()
-    and floors.limits.overall <= min(current, proposed)
+    and floors.limits.overall <= min(current.overall, proposed.overall)
   proved require @current.overall.is_empty()
     and @proposed.overall.is_empty()
     and @reassigned.is_empty()
-  claim @have_overall(shortlist.plain, current, proposed)
+  claim @have_overall(shortlist.plain, current.overall, proposed.overall)
 
-  shorter = min(current, proposed)
-  longer = max(current, proposed)
+  shorter = min(current.overall_cutoff(), proposed.overall_cutoff())
+  longer = max(current.overall_cutoff(), proposed.overall_cutoff())
   var spans = [Span {}; max_stages]
   for team in 0..tables.team_count {
     invariant every each in 0..team {
-      spans[each].is_of(shortlist.lead_buckets, floors.by_team, each, current, proposed)
+      spans[each].is_of(shortlist.lead_buckets, floors.by_team, each, shorter, longer)
     }
 
-    spans[team] = shortlist.lead_buckets.span(floors.by_team, team, current, proposed)
+    spans[team] = shortlist.lead_buckets.span(floors.by_team, team, shorter, longer)
   }
 
-  late_handoffs = shortlist.handoff_buckets.span(floors.by_handoff, 0, shorter, u32.max_value())
+  // A handoff within the grace still comes after the due time.
+  earliest = min(current.overall, proposed.overall)
+  late_handoffs = shortlist.handoff_buckets.span(floors.by_handoff, 0, earliest, u32.max_value())
   for span in spans[..tables.team_count] { prefetch_span(shortlist.leads, span, 4) }
   prefetch_span(shortlist.handed_on, late_handoffs, 4)
 
@@ -272,18 +274,22 @@ fn Changes.judge_leads(
     @proposed.by_team[team] += missed_both
   }
 
-  proof no_lead_is_hidden(shortlist, floors, tables, spans, between, current, proposed)
-  edit stricter = if proposed < current { @proposed } else { @current }
-  overruns = overall_overruns(shortlist, between, shorter)
+  proof no_lead_is_hidden(shortlist, floors, tables, spans, between, shorter, longer)
+
+  // The set with the shorter cutoff may have the longer deadline.
+  is_proposed_stricter = proposed.overall_cutoff() < current.overall_cutoff()
+  edit stricter = if is_proposed_stricter { @proposed } else { @current }
+  deadline = if is_proposed_stricter { proposed.overall } else { current.overall }
+  overruns = overall_overruns(shortlist, between, deadline)
   for overrun in overruns { stricter.by_team[Int(tables.holder(overrun.stage))] += 1 }
   stricter.overall = overruns
 
   handed_on = shortlist.handed_on[late_handoffs.start..].filter(lead => lead.held > longer)
-  befores = overall_overruns(shortlist, handed_on, current)
-  afters = overall_overruns(shortlist, handed_on, proposed)
+  befores = overall_overruns(shortlist, handed_on, current.overall)
+  afters = overall_overruns(shortlist, handed_on, proposed.overall)
   @reassigned.reserve_exact(handed_on.size)
   for i, lead in handed_on {
-    invariant are_reassigned(@reassigned, shortlist.plain, current, proposed)
+    invariant are_reassigned(@reassigned, shortlist.plain, current.overall, proposed.overall)
 
     before = tables.holder(befores[i].stage)
     after = tables.holder(afters[i].stage)
@@ -293,7 +299,7 @@ fn Changes.judge_leads(
   }
 }
 
-// Adds the span's leads that only miss the shorter deadline, and counts those that miss both.
+// Adds the span's leads that only pass the shorter cutoff, and counts those that pass both.
 inline fn pick_between(
   edit between: List<LongLead>,
   leads: [LongLead],

@@ -1,6 +1,6 @@
 // A set of deadlines may forgive a few minutes' lateness.
 
-import handoff { DeadlineKind, Deadlines, Event, History, Miss }
+import handoff { DeadlineKind, Deadlines, Event, History, Miss, Reassignment }
 import ./office { office_hours }
 import ./sales { at, enter, pause, sales_rules, stage, team }
 
@@ -76,4 +76,43 @@ test "any grace is accepted, even with no deadlines, but it doesn't excuse a dea
   expect three_leads().replay(an_hour_in_new(4_294_967_295)).misses.is_empty()
   expect three_leads().replay(Deadlines { grace: 10 }).misses.is_empty()
   expect three_leads().replay(Deadlines { stages: allow("New", 0), grace: 10 }) fails :zero_minutes
+}
+
+fn handed_on_five_minutes_late() -> History {
+  lead: List<Event> = [
+    enter(4, "09:00", "New"),
+    enter(4, "11:05", "Demo"),
+    enter(4, "11:30", "Lost"),
+  ]
+  history([lead], at(4, "17:00"))
+}
+
+test "a handoff within the grace doesn't put the overall miss on the next team" {
+  deadlines = Deadlines { overall: 120, grace: 10 }
+  expect handed_on_five_minutes_late().replay(deadlines).misses
+    == [missed_in_new(0, :overall, at(4, "11:00"), 30)]
+
+  change = handed_on_five_minutes_late().compare(deadlines, deadlines)
+  expect counts(change, "Marketing") == (1, 1) and counts(change, "Sales") == (0, 0)
+}
+
+test "an overall miss that a shorter deadline forgives is cleared, and not reassigned" {
+  change = handed_on_five_minutes_late()
+    .compare(Deadlines { overall: 140, grace: 5 }, Deadlines { overall: 120, grace: 30 })
+  expect change.cleared == [missed_in_demo(0, :overall, at(4, "11:20"), 10)]
+  expect change.added.is_empty() and change.reassigned.is_empty()
+  expect counts(change, "Marketing") == (0, 0) and counts(change, "Sales") == (1, 0)
+}
+
+test "an overall miss that neither set forgives is reassigned" {
+  change = handed_on_five_minutes_late()
+    .compare(Deadlines { overall: 140, grace: 5 }, Deadlines { overall: 120, grace: 29 })
+  expect change.added.is_empty() and change.cleared.is_empty()
+  expect counts(change, "Marketing") == (0, 1) and counts(change, "Sales") == (1, 0)
+  expect change.reassigned == [
+    Reassignment {
+      current: missed_in_demo(0, :overall, at(4, "11:20"), 10),
+      proposed: missed_in_new(0, :overall, at(4, "11:00"), 30),
+    },
+  ]
 }
