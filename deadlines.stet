@@ -13,8 +13,8 @@ pub data Deadlines {
   turns: Map<Text, u32> = Map(),
   // For all the time that a team holds a lead, by the team's name.
   totals: Map<Text, u32> = Map(),
-  // A miss that's late by no more than this is forgiven. It moves no deadline, so the other misses
-  // keep their due times and all their minutes late.
+  // A miss that's late by no more than this is forgiven, unless it's of a team's total. It moves no
+  // deadline, so the other misses keep their due times and all their minutes late.
   grace: u32 = 0,
 }
 
@@ -50,26 +50,6 @@ internal spec fn TeamLimits.allow_a_minute(self) -> Bool {
 
 internal fn TeamLimits.is_empty(self) -> Bool { self == TeamLimits {} }
 
-internal spec fn TeamLimits.is_stricter_of(self, one: TeamLimits, other: TeamLimits) -> Bool {
-  every team in 0..max_stages {
-    @turn[team] == min(one.turn[team], other.turn[team])
-      and @total[team] == min(one.total[team], other.total[team])
-  }
-}
-
-// Takes the shorter of each pair of deadlines.
-internal fn TeamLimits.stricter(self, other: TeamLimits) -> TeamLimits {
-  claim result.is_stricter_of(self, other)
-
-  var limits = TeamLimits {}
-  for team in 0..max_stages {
-    limits.turn[team] = min(@turn[team], other.turn[team])
-    limits.total[team] = min(@total[team], other.total[team])
-  }
-
-  limits
-}
-
 // Deadlines whose stages and teams have been looked up.
 internal data Limits {
   visit: [u32; max_stages] = [unlimited; max_stages],
@@ -86,6 +66,11 @@ inline fn Limits.cutoff(self, deadline: u32) -> u32 { deadline.saturating_add(@g
 internal inline fn Limits.visit_cutoff(self, stage: Int) -> u32 { @cutoff(@visit[stage]) }
 
 internal inline fn Limits.overall_cutoff(self) -> u32 { @cutoff(@overall) }
+
+internal inline fn Limits.turn_cutoff(self, team: Int) -> u32 { @cutoff(@teams.turn[team]) }
+
+// A total gets no grace, since it's missed exactly when a report's minutes are over it.
+internal inline fn Limits.total_cutoff(self, team: Int) -> u32 { @teams.total[team] }
 
 // Keeps the deadlines that a shortlist can judge.
 internal fn Limits.without_teams(self) -> Limits { Limits { ..self, teams: TeamLimits {} } }
@@ -108,6 +93,32 @@ internal fn Limits.stricter(self, other: Limits) -> Limits {
 
   var limits = Limits { overall: min(@overall, other.overall) }
   for stage in 0..max_stages { limits.visit[stage] = min(@visit[stage], other.visit[stage]) }
+  limits
+}
+
+internal spec fn TeamLimits.is_stricter_of(self, one: Limits, other: Limits) -> Bool {
+  every team in 0..max_stages {
+    turns = one.turn_cutoff(team) - other.turn_cutoff(team)
+    totals = one.total_cutoff(team) - other.total_cutoff(team)
+    ((turns <= 0 and @turn[team] == one.teams.turn[team])
+        or (turns >= 0 and @turn[team] == other.teams.turn[team]))
+      and ((totals <= 0 and @total[team] == one.teams.total[team])
+        or (totals >= 0 and @total[team] == other.teams.total[team]))
+  }
+}
+
+// Of each pair of team deadlines, takes the one with the shorter cutoff.
+internal fn Limits.stricter_for_teams(self, other: Limits) -> TeamLimits {
+  claim result.is_stricter_of(self, other)
+
+  var limits = @teams
+  for team in 0..max_stages {
+    if other.turn_cutoff(team) < @turn_cutoff(team) { limits.turn[team] = other.teams.turn[team] }
+    if other.total_cutoff(team) < @total_cutoff(team) {
+      limits.total[team] = other.teams.total[team]
+    }
+  }
+
   limits
 }
 

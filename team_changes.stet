@@ -21,14 +21,14 @@ internal fn Comparison.with_team_deadlines(
   claim is_comparison(result, plain, first, end, current, proposed, setting.calendar)
 
   // A clock that misses just one of two deadlines misses the stricter, so one run serves both sets.
-  strictest = current.teams.stricter(proposed.teams)
+  strictest = current.stricter_for_teams(proposed)
   if strictest.is_empty() { return self }
 
   overruns = find_team_overruns(batch, setting, strictest)
   for overrun in overruns {
     edit row = @teams[Int(setting.clocks.holder(overrun.stage))]
-    row.current += Int(overrun.held > deadline_of(overrun, current, setting))
-    row.proposed += Int(overrun.held > deadline_of(overrun, proposed, setting))
+    row.current += Int(overrun.held > cutoff_of(overrun, current, setting))
+    row.proposed += Int(overrun.held > cutoff_of(overrun, proposed, setting))
   }
 
   add_team_misses(edit @added, overruns, proposed, current, batch, setting)
@@ -63,7 +63,8 @@ fn add_team_misses(
   for i, overrun in overruns {
     invariant are_merged(old misses, misses, overruns[..i], missed, met, batch.first_lead, setting)
 
-    if overrun.held > deadline_of(overrun, met, setting) { continue }
+    if overrun.held > cutoff_of(overrun, met, setting) { continue }
+    if overrun.held <= cutoff_of(overrun, missed, setting) { continue }
 
     minutes_late = overrun.held - deadline_of(overrun, missed, setting)
     short = Overrun { due: overrun.due, minutes_late, lead: overrun.lead, stage: overrun.stage }
@@ -78,6 +79,11 @@ inline fn deadline_of(overrun: TeamOverrun, limits: Limits, setting: Setting) ->
 
   team = Int(setting.clocks.holder(overrun.stage))
   if overrun.kind is :turn(_) { limits.teams.turn[team] } else { limits.teams.total[team] }
+}
+
+inline fn cutoff_of(overrun: TeamOverrun, limits: Limits, setting: Setting) -> u32 {
+  team = Int(setting.clocks.holder(overrun.stage))
+  if overrun.kind is :turn(_) { limits.turn_cutoff(team) } else { limits.total_cutoff(team) }
 }
 
 // Orders a batch's misses by lead, then by kind, and then by due time. A calendar's minutes fit in

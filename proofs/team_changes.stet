@@ -60,8 +60,7 @@ proof fn stricter_deadlines_hide_nothing(
   clock: TeamClock,
   strictest: TeamLimits,
 ) {
-  require strictest.is_stricter_of(question.missed.teams, question.met.teams)
-    and strictest.allow_a_minute()
+  require strictest.is_stricter_of(question.missed, question.met) and strictest.allow_a_minute()
   claim question.team_lapse(lead, clock) is none or lead.team_lapse(clock, strictest) is not none
 }
 
@@ -73,7 +72,7 @@ proof fn overrun_is_judged(
   strictest: TeamLimits,
   setting: Setting,
 ) {
-  require strictest.is_stricter_of(question.missed.teams, question.met.teams)
+  require strictest.is_stricter_of(question.missed, question.met)
   require lead.is_in_order()
     and identical(lead.tables, setting.clocks)
     and overrun.is_of(lead, strictest)
@@ -105,7 +104,7 @@ proof fn teams_are_answered(
   spec others = Question { ..question, missed: missed.without_teams(), met: met.without_teams() }
 
   require identical(question.calendar, setting.calendar) and is_batch_of(batch, plain, setting)
-  require strictest.is_stricter_of(missed.teams, met.teams) and strictest.allow_a_minute()
+  require strictest.is_stricter_of(missed, met) and strictest.allow_a_minute()
   require are_team_overruns(overruns, leads, strictest)
   require every i, lead in leads { list_clocks(overruns, i, lead, strictest) }
   require others.is_answered(before, plain, first, end)

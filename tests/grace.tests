@@ -116,3 +116,53 @@ test "an overall miss that neither set forgives is reassigned" {
     },
   ]
 }
+
+// They last 68, 68 and 80 minutes.
+fn three_turns_for_sales() -> History {
+  lead: List<Event> = [
+    enter(4, "09:00", "Demo"),
+    enter(4, "10:08", "New"),
+    enter(4, "11:00", "Demo"),
+    enter(4, "12:08", "New"),
+    enter(4, "13:00", "Demo"),
+    enter(4, "14:20", "Lost"),
+  ]
+  history([lead], at(4, "17:00"))
+}
+
+test "forgiving a visit or a turn uses nothing up, and takes nothing off a total" {
+  deadlines = Deadlines {
+    stages: allow("Demo", 60),
+    turns: allow("Sales", 65),
+    totals: allow("Sales", 150),
+    grace: 10,
+  }
+
+  expect three_turns_for_sales().replay(deadlines).misses == [
+    missed_in_demo(0, :visit(at(4, "13:00")), at(4, "14:00"), 20),
+    missed_in_demo(0, :turn(at(4, "13:00")), at(4, "14:05"), 15),
+    missed_in_demo(0, :total, at(4, "13:14"), 66),
+  ]
+}
+
+test "a turn that only the longer deadline reports has that deadline's due time" {
+  forgiving = Deadlines { turns: allow("Sales", 60), grace: 20 }
+  exact = Deadlines { turns: allow("Sales", 75) }
+  late = missed_in_demo(0, :turn(at(4, "13:00")), at(4, "14:15"), 5)
+
+  change = three_turns_for_sales().compare(forgiving, exact)
+  expect change.added == [late] and change.cleared.is_empty() and counts(change, "Sales") == (0, 1)
+  expect three_turns_for_sales().compare(exact, forgiving).cleared == [late]
+}
+
+// NOTES.md asks whether it should be.
+test "a total isn't forgiven, so it still follows the report's minutes" {
+  exact = Deadlines { totals: allow("Sales", 213) }
+  forgiving = Deadlines { ..exact, grace: 10 }
+  report = three_turns_for_sales().replay(forgiving)
+  expect report.minutes.held(0, team("Sales")) == 216
+  expect report.misses == [missed_in_demo(0, :total, at(4, "14:17"), 3)]
+
+  change = three_turns_for_sales().compare(exact, forgiving)
+  expect change.cleared.is_empty() and counts(change, "Sales") == (1, 1)
+}
