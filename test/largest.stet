@@ -12,6 +12,7 @@ fn main() {
   check_due_times(always)
   check_allowances(always)
   check_team_deadlines(always)
+  check_graces(always)
 }
 
 fn check_due_times(always: WorkingHours) {
@@ -101,5 +102,38 @@ fn check_team_deadlines(always: WorkingHours) {
 
   if misses.any(miss => miss.due + Int(miss.minutes_late) * 1m != start + span) {
     panic("a late clock should run to the end")
+  }
+}
+
+// Each lead opens a minute after the last, so the first grace forgives just the later half. The
+// others would overflow 32 bits if they were added to the deadline.
+fn check_graces(always: WorkingHours) {
+  rules = Rules.new([Stage { name: "Demo", team: "Sales" }])
+  demo = rules.stage("Demo") else panic("the stage exists")
+  leads: List<List<Event>> =
+    List.filled_by(100_000, i => [Event { at: start + i * 1m, action: :enter(demo) }])
+  history = History.new(rules, always, leads, start + span)
+
+  allowed: u32 = 1_000_000_000
+  exact = Deadlines {
+    overall: allowed,
+    stages: Map.of_pairs([("Demo", allowed)]),
+    turns: Map.of_pairs([("Sales", allowed)]),
+  }
+
+  misses = history.replay(exact).misses
+  if misses.size != 300_000 { panic("every lead should miss all three deadlines") }
+
+  for_half = Deadlines { ..exact, grace: u32(span / 1m - allowed - 50_000) }
+  if history.replay(for_half).misses != misses[..150_000] { panic("the wrong misses are kept") }
+  if history.compare(exact, for_half).cleared != misses[150_000..] {
+    panic("the wrong misses are cleared")
+  }
+
+  for grace in [u32.max_value() - allowed + 1, u32.max_value()] {
+    change = history.compare(Deadlines { ..exact, grace }, exact)
+    if change.added != misses or change.teams[0].current != 0 {
+      panic("a huge grace should forgive every miss")
+    }
   }
 }

@@ -145,7 +145,8 @@ test "a team misses its total by just the minutes that the report says it held t
   var rng = random.new(seed)
   step = any_step(edit rng)
   world = any_world(edit rng, step)
-  deadlines = world.with_team_deadlines(edit rng, Deadlines {})
+  grace = world.any_grace(edit rng)
+  deadlines = world.with_team_deadlines(edit rng, Deadlines { grace })
   report = world.history_of(List.filled_by(20, _ => world.any_lead(edit rng))).replay(deadlines)
 
   rules = Rules.new(world.setup.stages)
@@ -185,6 +186,25 @@ test "team deadlines change nothing else in a report" (seed: u64) {
   var report = history.replay(world.with_team_deadlines(edit rng, others))
   report.misses.retain(miss => miss.kind is :visit(_) | :overall)
   expect report == history.replay(others)
+}
+
+test "a longer grace only takes misses out of a report, and none that's later than it" (seed: u64) {
+  var rng = random.new(seed)
+  step = any_step(edit rng)
+  world = any_world(edit rng, step)
+  history = world.history_of(List.filled_by(40, _ => world.any_lead(edit rng)))
+  deadlines = world.any_deadlines(edit rng)
+  exact = history.replay(Deadlines { ..deadlines, grace: 0 })
+
+  var before = copy exact.misses
+  for grace in List.filled_by(6, _ => world.any_grace(edit rng)).sorted() {
+    report = history.replay(Deadlines { ..deadlines, grace })
+    expect report.misses.filter(miss => miss.minutes_late > grace)
+      == exact.misses.filter(miss => miss.minutes_late > grace)
+    expect report.misses.all(miss => before.has(miss))
+    expect handoff.Report { ..report, misses: exact.misses } == exact
+    before = report.misses
+  }
 }
 
 fn counterpart(misses: [Miss], miss: Miss) -> Miss? {

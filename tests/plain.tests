@@ -143,7 +143,7 @@ pub fn PlainLead.misses(self, setup: Setup, deadlines: Deadlines) -> List<Miss> 
 
   misses.append(totals.sorted_by(miss => miss.due))
   if @overrun(@held, deadlines.overall, :overall) is some(miss) { misses.push(miss) }
-  misses
+  misses.filter(miss => miss.minutes_late > deadlines.grace or miss.kind is :total)
 }
 
 // The two misses are of one clock, though perhaps by different deadlines.

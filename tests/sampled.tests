@@ -38,6 +38,7 @@ fn Crowd.any_deadlines(self, edit rng: Rng) -> Deadlines {
   leads = @kind_of[..100]
   var deadlines = Deadlines {
     overall: near_one(edit rng, leads.map(kind => @kinds[kind].held.size), percent / 2),
+    grace: @world.any_grace(edit rng),
   }
 
   visits = @kinds.map(lead => lead.visits().map(visit => (Int(visit[0].stage), visit.size)))

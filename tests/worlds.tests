@@ -92,8 +92,12 @@ pub fn any_stage(edit rng: Rng, step: Duration, name: Str, names: [Text], team: 
   Stage { name, team, next, pause: if rng.chance(0.7) { pause } else { none } }
 }
 
+pub fn World.any_grace(self, edit rng: Rng) -> u32 {
+  if rng.chance(0.4) { 0 } else { any_limit(edit rng, @step, 6) else 0 }
+}
+
 pub fn World.any_deadlines(self, edit rng: Rng) -> Deadlines {
-  var deadlines = Deadlines { overall: any_limit(edit rng, @step, 20) }
+  var deadlines = Deadlines { overall: any_limit(edit rng, @step, 20), grace: @any_grace(edit rng) }
   for stage in @setup.stages {
     if stage.team is not none and any_limit(edit rng, @step, 5) is some(minutes) {
       deadlines.stages[stage.name] = minutes
