@@ -1,6 +1,6 @@
 // Times a large company's month-end review, as of each of the last three month ends. The optional
-// argument is the number of leads, and --teams gives every team both of its own deadlines too. The
-// findings go to standard output, and the times to the log.
+// argument is the number of leads. --teams gives every team both of its own deadlines too, and
+// --grace gives each set a grace. The findings go to standard output, and the times to the log.
 
 import handoff { Deadlines, Event, History, Report, Rules }
 import random
@@ -72,11 +72,12 @@ fn review(
 
 fn main() -> u8 {
   has_team_deadlines = Env.args().any(argument => argument == "--teams")
-  count = match Env.args().filter(argument => argument != "--teams") {
+  has_grace = Env.args().any(argument => argument == "--grace")
+  count = match Env.args().filter(argument => argument != "--teams" and argument != "--grace") {
     [] => 2_000_000
     [argument] if argument.to_int() is some(number) and number >= 0 => number
     else => {
-      Log.line("usage: month_end [--teams] [number of leads]")
+      Log.line("usage: month_end [--teams] [--grace] [number of leads]")
       return 2
     }
   }
@@ -90,6 +91,11 @@ fn main() -> u8 {
     for i, edit proposed in proposals {
       company.add_team_deadlines(edit proposed, () => 60 + 4 * i + rng.below(21))
     }
+  }
+
+  if has_grace {
+    current.grace = 10
+    for i, edit proposed in proposals { proposed.grace = u32(3 * i) }
   }
 
   Console.print("{leads.size} leads, {leads.sum(lead => lead.size)} events")
