@@ -130,8 +130,10 @@ fn check_graces(always: WorkingHours) {
     panic("the wrong misses are cleared")
   }
 
+  var huge = copy exact
   for grace in [u32.max_value() - allowed + 1, u32.max_value()] {
-    change = history.compare(Deadlines { ..exact, grace }, exact)
+    huge.grace = grace
+    change = history.compare(huge, exact)
     if change.added != misses or change.teams[0].current != 0 {
       panic("a huge grace should forgive every miss")
     }
