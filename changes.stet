@@ -6,7 +6,7 @@ import masks
 import ./batch { lane_count }
 import ./buckets { Span, span_has_clock }
 import ./clocks { ClockTables }
-import ./deadlines { Limits }
+import ./deadlines { Limits, unlimited }
 import ./model { HeldMinute, Lapse, Lead, lapse_of, team_of }
 import ./rules { StageId, TeamId, max_stages, no_team }
 import ./shortlist {
@@ -59,7 +59,7 @@ internal fn find_changes(
 ) -> Changes {
   proved require shortlist.is_sound(floors, tables) and tables.is_sound()
   proved require floors.allow(current) and floors.allow(proposed)
-  claim result.have_overall(shortlist.plain, current.overall, proposed.overall)
+  claim result.have_overall(shortlist.plain, current, proposed)
   claim are_spans(result.spans, shortlist, floors.limits, current, proposed, max_stages)
 
   var changes = Changes {}
@@ -243,7 +243,7 @@ fn Changes.judge_leads(
   proved require @current.overall.is_empty()
     and @proposed.overall.is_empty()
     and @reassigned.is_empty()
-  claim @have_overall(shortlist.plain, current.overall, proposed.overall)
+  claim @have_overall(shortlist.plain, current, proposed)
 
   shorter = min(current.overall_cutoff(), proposed.overall_cutoff())
   longer = max(current.overall_cutoff(), proposed.overall_cutoff())
@@ -289,7 +289,7 @@ fn Changes.judge_leads(
   afters = overall_overruns(shortlist, handed_on, proposed.overall)
   @reassigned.reserve_exact(handed_on.size)
   for i, lead in handed_on {
-    invariant are_reassigned(@reassigned, shortlist.plain, current.overall, proposed.overall)
+    invariant are_reassigned(@reassigned, shortlist.plain, current, proposed)
 
     before = tables.holder(befores[i].stage)
     after = tables.holder(afters[i].stage)

@@ -58,6 +58,7 @@ internal fn compare_shortlists(
   proved require floors.allow(current) and floors.allow(proposed)
   proved require every shortlist in shortlists { shortlist.is_sound(floors, setting.clocks) }
   proved require follow_on(shortlists, plain, first_lead)
+  proved require every lead in plain { lead.is_in_order() }
   claim is_comparison(
     result,
     plain,
@@ -114,14 +115,10 @@ fn list_misses(
   proved require floors.allow(missed)
     and floors.allow(met)
     and follow_on(shortlists, plain, first_lead)
+  proved require every lead in plain { lead.is_in_order() }
   proved require changes.size == shortlists.size and every i, shortlist in shortlists {
     shortlist.is_sound(floors, setting.clocks)
-      and are_overall(
-        changes[i].side(is_proposed).overall,
-        shortlist.plain,
-        missed.overall,
-        met.overall,
-      )
+      and are_overall(changes[i].side(is_proposed).overall, shortlist.plain, missed, met)
       and are_spans(changes[i].spans, shortlist, floors.limits, missed, met, max_stages)
   }
 
@@ -162,7 +159,7 @@ fn list_reassignments(
   proved require changes.size == shortlists.size and every i, shortlist in shortlists {
     is_part_of(shortlist, plain)
       and (every lead in shortlist.plain { identical(lead.tables, setting.clocks) })
-      and are_reassigned(changes[i].reassigned, shortlist.plain, current.overall, proposed.overall)
+      and are_reassigned(changes[i].reassigned, shortlist.plain, current, proposed)
   }
 
   claim every pair in result {

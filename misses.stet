@@ -3,9 +3,10 @@
 import ./calendar { Calendar }
 import ./comparison { Comparison, Reassignment }
 import ./deadlines { Limits, Miss }
-import ./model { Lapse, Lead, TeamClock, lapse_of, team_of }
+import ./model { Lapse, Lead, TeamClock, team_of }
 
-// The misses in question break the `missed` deadlines, and would have kept the `met` ones.
+// The misses in question break the `missed` deadlines, and would have kept the `met` ones. What a
+// set forgives counts as kept.
 internal spec data Question { missed: Limits, met: Limits, calendar: Calendar }
 
 // The miss has the lapse's stage and that stage's team, and is due as its working minute ends.
@@ -18,11 +19,7 @@ internal spec fn reports(miss: Miss, lapse: Lapse?, lead: Lead, calendar: Calend
 }
 
 internal spec fn Question.overall_lapse(self, lead: Lead) -> Lapse? {
-  if lead.end().held.size <= @met.overall {
-    lapse_of(lead.end().held, @missed.overall)
-  } else {
-    none
-  }
+  if lead.overall_lapse(@met) is none { lead.overall_lapse(@missed) } else { none }
 }
 
 // This is about the visit that ends with the step after `n`.
@@ -31,8 +28,8 @@ internal spec fn Question.visit_lapse(self, lead: Lead, n: Int) -> Lapse? {
 }
 
 internal spec fn Question.team_lapse(self, lead: Lead, clock: TeamClock) -> Lapse? {
-  if lead.team_lapse(clock, @met.teams) is none {
-    lead.team_lapse(clock, @missed.teams)
+  if lead.reported_team_lapse(clock, @met) is none {
+    lead.reported_team_lapse(clock, @missed)
   } else {
     none
   }
@@ -114,8 +111,8 @@ internal spec fn is_reassignment(
     and pair.current.team != pair.proposed.team
     and pair.current.kind is :overall
     and pair.proposed.kind is :overall
-    and reports(pair.current, lapse_of(lead.end().held, current.overall), lead, calendar)
-    and reports(pair.proposed, lapse_of(lead.end().held, proposed.overall), lead, calendar)
+    and reports(pair.current, lead.overall_lapse(current), lead, calendar)
+    and reports(pair.proposed, lead.overall_lapse(proposed), lead, calendar)
 }
 
 internal spec fn is_comparison(

@@ -6,7 +6,7 @@ part laws, proofs/model, proofs/readings, proofs/stints, proofs/teams
 import ./batch { Event, no_stage, pause_code, resume_code }
 import ./calendar { count_is_reached_once, time_never_goes_back }
 import ./clocks { ClockTables }
-import ./deadlines { DeadlineKind, Limits, TeamLimits }
+import ./deadlines { DeadlineKind, Limits, TeamLimits, unlimited }
 import ./proofs/counting { place_of, source_of, start_of }
 import ./replay { Setting }
 import ./rules { max_stages, no_team }
@@ -175,6 +175,15 @@ internal spec fn lapse_of(clock: [HeldMinute], deadline: Int) -> Lapse? {
   Lapse { due: last.end, stage: last.stage, minutes_late: clock.size - deadline }
 }
 
+// A miss that's late by no more than the grace is forgiven, and a later one stays as it is.
+internal spec fn unless_forgiven(lapse: Lapse?, grace: Int) -> Lapse? {
+  if lapse is some(found) and found.minutes_late > grace { found } else { none }
+}
+
+internal spec fn Lead.overall_lapse(self, limits: Limits) -> Lapse? {
+  unless_forgiven(lapse_of(@end().held, limits.overall), limits.grace)
+}
+
 // Step `n` ends a visit, by taking the lead to another stage or to the end of the replay.
 internal spec fn Lead.moves_at(self, n: Int) -> Bool {
   0 <= @step(n).code <= no_stage and @step(n).code != @at(n).stage
@@ -183,7 +192,11 @@ internal spec fn Lead.moves_at(self, n: Int) -> Bool {
 // What's missed by the visit that step `n` ends, if it ends one.
 internal spec fn Lead.visit_lapse(self, n: Int, limits: Limits) -> Lapse? {
   deadline = limits.visit.get(@at(n).stage) else return none
-  if 0 < n <= @steps.size and @moves_at(n) { lapse_of(@at(n).visit(), deadline) } else { none }
+  if 0 < n <= @steps.size and @moves_at(n) {
+    unless_forgiven(lapse_of(@at(n).visit(), deadline), limits.grace)
+  } else {
+    none
+  }
 }
 
 internal spec fn Lead.only_misses_visit(self, n: Int, missed: Limits, met: Limits) -> Bool {
@@ -226,4 +239,10 @@ internal spec fn Lead.team_lapse(self, clock: TeamClock, limits: TeamLimits) -> 
     @minutes_of(clock),
     if clock is :turn(_) { limits.turn[team] } else { limits.total[team] },
   )
+}
+
+// A turn gets the grace, and a total doesn't.
+internal spec fn Lead.reported_team_lapse(self, clock: TeamClock, limits: Limits) -> Lapse? {
+  lapse = @team_lapse(clock, limits.teams)
+  if clock is :turn(_) { unless_forgiven(lapse, limits.grace) } else { lapse }
 }

@@ -16,14 +16,15 @@ internal fn Comparison.with_team_deadlines(
   spec before = current.without_teams()
   spec after = proposed.without_teams()
   proved require is_packed(batch, setting) and is_batch_of(batch, plain, setting)
+  proved require every lead in plain { lead.is_in_order() }
   proved require current.teams.allow_a_minute() and proposed.teams.allow_a_minute()
   proved require is_comparison(self, plain, first, end, before, after, setting.calendar)
   claim is_comparison(result, plain, first, end, current, proposed, setting.calendar)
 
+  if current.teams.is_empty() and proposed.teams.is_empty() { return self }
+
   // A clock that misses just one of two deadlines misses the stricter, so one run serves both sets.
   strictest = current.stricter_for_teams(proposed)
-  if strictest.is_empty() { return self }
-
   overruns = find_team_overruns(batch, setting, strictest)
   for overrun in overruns {
     edit row = @teams[Int(setting.clocks.holder(overrun.stage))]

@@ -42,6 +42,7 @@ internal proof fn team_deadlines_change_nothing_else(
   other: Deadlines,
 ) {
   require one.overall == other.overall and identical(one.stages, other.stages)
+  require one.grace == other.grace
   claim if history.replay(one) returns first {
     if history.replay(other) returns second {
       identical(first.minutes, second.minutes) and keeps_other_misses(first.misses, second.misses)

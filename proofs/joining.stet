@@ -118,17 +118,23 @@ proof fn batch_is_answered(
 ) {
   spec question = Question { missed, met, calendar: setting.calendar }
 
-  require missed.teams == met.teams
+  require missed.teams.is_empty() and met.allow_a_minute()
+  require every lead in plain { lead.is_in_order() }
   require is_part_of(shortlist, plain)
     and every lead in shortlist.plain { identical(lead.tables, setting.clocks) }
   require are_written(out, visits, overall, shortlist.first_lead, setting)
-  require are_overall(overall, shortlist.plain, missed.overall, met.overall)
+  require are_overall(overall, shortlist.plain, missed, met)
   require every visit in visits { visit.is_of(shortlist.plain, missed, met) }
   require list_visits(visits, shortlist.plain, missed, met, max_stages)
 
   claim question.is_answered(out, plain, shortlist.first_lead, end_of(shortlist))
 
   prove question.are_true(out, plain)
+  prove every i, lead in shortlist.plain {
+    question.are_all_of(out, shortlist.first_lead + i, lead)
+  } by {
+    model.no_clock_passes_unlimited(lead)
+  }
 }
 
 spec fn part_at(misses: [Miss], bounds: [Int], i: Int) -> [Miss] {

@@ -11,15 +11,21 @@ internal spec fn Overrun.is_of(self, clock: [HeldMinute], deadline: Int) -> Bool
   lapse_of(clock, deadline) == @lapse()
 }
 
-// These are the overall clocks that miss one deadline and meet the other, and none is left out.
-internal spec fn are_overall(overruns: [Overrun], plain: [Lead], missed: Int, met: Int) -> Bool {
+// These are the overall clocks that pass one set's cutoff and not the other's, and none is left
+// out.
+internal spec fn are_overall(
+  overruns: [Overrun],
+  plain: [Lead],
+  missed: Limits,
+  met: Limits,
+) -> Bool {
   (every overrun in overruns {
     plain.get(overrun.lead) is some(lead)
-      and overrun.is_of(lead.end().held, missed)
-      and lead.end().held.size <= met
+      and overrun.is_of(lead.end().held, missed.overall)
+      and missed.overall_cutoff() < lead.end().held.size <= met.overall_cutoff()
   })
     and every position, lead in plain {
-      if missed < lead.end().held.size <= met {
+      if missed.overall_cutoff() < lead.end().held.size <= met.overall_cutoff() {
         any overrun in overruns { overrun.lead == position }
       }
     }
@@ -28,19 +34,24 @@ internal spec fn are_overall(overruns: [Overrun], plain: [Lead], missed: Int, me
 internal spec fn are_reassigned(
   pairs: [(Overrun, Overrun)],
   plain: [Lead],
-  current: Int,
-  proposed: Int,
+  current: Limits,
+  proposed: Limits,
 ) -> Bool {
   every pair in pairs {
     pair.0.lead == pair.1.lead
       and plain.get(pair.0.lead) is some(lead)
-      and pair.0.is_of(lead.end().held, current)
-      and pair.1.is_of(lead.end().held, proposed)
+      and lead.overall_lapse(current) == pair.0.lapse()
+      and lead.overall_lapse(proposed) == pair.1.lapse()
       and team_of(lead.tables, Int(pair.0.stage)) != team_of(lead.tables, Int(pair.1.stage))
   }
 }
 
-internal spec fn Changes.have_overall(self, plain: [Lead], current: Int, proposed: Int) -> Bool {
+internal spec fn Changes.have_overall(
+  self,
+  plain: [Lead],
+  current: Limits,
+  proposed: Limits,
+) -> Bool {
   are_overall(@current.overall, plain, current, proposed)
     and are_overall(@proposed.overall, plain, proposed, current)
     and are_reassigned(@reassigned, plain, current, proposed)
@@ -121,7 +132,9 @@ internal spec fn list_visits(
 ) -> Bool {
   every position, lead in plain {
     every n in 0..lead.steps.size {
-      if lead.only_misses_visit(n + 1, missed, met) and lead.at(n + 1).stage < stage_count {
+      if lead.only_misses_visit(n + 1, missed, met)
+          and lead.at(n + 1).stage < stage_count
+          and lead.at(n + 1).held.size <= unlimited {
         any each in overruns { each.overrun.lead == position and each.step == n }
       }
     }
@@ -141,8 +154,8 @@ internal spec fn are_spans(
       spans[stage],
       floors,
       stage,
-      min(a.visit[stage], b.visit[stage]),
-      max(a.visit[stage], b.visit[stage]),
+      min(a.visit_cutoff(stage), b.visit_cutoff(stage)),
+      max(a.visit_cutoff(stage), b.visit_cutoff(stage)),
     )
   }
 }

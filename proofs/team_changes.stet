@@ -15,6 +15,15 @@ spec fn allowed_minutes(overrun: TeamOverrun, limits: Limits, setting: Setting) 
   by_team.get(setting.clocks.team[Int(overrun.stage)]) else 0
 }
 
+spec fn is_reported(overrun: TeamOverrun, limits: Limits, setting: Setting) -> Bool {
+  grace = if overrun.kind is :turn(_) { limits.grace } else { 0 }
+  overrun.held - allowed_minutes(overrun, limits, setting) > grace
+}
+
+spec fn only_misses(overrun: TeamOverrun, missed: Limits, met: Limits, setting: Setting) -> Bool {
+  is_reported(overrun, missed, setting) and not is_reported(overrun, met, setting)
+}
+
 spec fn is_team_miss_of(
   miss: Miss,
   overrun: TeamOverrun,
@@ -30,7 +39,8 @@ spec fn is_team_miss_of(
     and setting.calendar.reaches(overrun.due, miss.due)
 }
 
-// `after` has the misses from `before`, one for each overrun that `met` allows, and nothing else.
+// `after` has the misses from `before`, one for each overrun that only `missed` reports, and
+// nothing else.
 spec fn are_merged(
   before: [Miss],
   after: [Miss],
@@ -42,12 +52,12 @@ spec fn are_merged(
 ) -> Bool {
   (every miss in before { after.has(miss) })
     and (every overrun in overruns {
-      overrun.held > allowed_minutes(overrun, met, setting)
+      not only_misses(overrun, missed, met, setting)
         or any miss in after { is_team_miss_of(miss, overrun, missed, first_lead, setting) }
     })
     and every miss in after {
       before.has(miss) or any overrun in overruns {
-        overrun.held <= allowed_minutes(overrun, met, setting)
+        only_misses(overrun, missed, met, setting)
           and is_team_miss_of(miss, overrun, missed, first_lead, setting)
       }
     }
@@ -61,10 +71,14 @@ proof fn stricter_deadlines_hide_nothing(
   strictest: TeamLimits,
 ) {
   require strictest.is_stricter_of(question.missed, question.met) and strictest.allow_a_minute()
+  require lead.is_in_order() and question.met.teams.allow_a_minute()
   claim question.team_lapse(lead, clock) is none or lead.team_lapse(clock, strictest) is not none
+
+  model.no_clock_passes_unlimited(lead)
 }
 
-// An overrun that the `met` deadlines allow is a miss of the others.
+// Only the set with the shorter cutoff can be alone in reporting an overrun, which has its
+// deadline.
 proof fn overrun_is_judged(
   question: Question,
   lead: Lead,
@@ -73,12 +87,13 @@ proof fn overrun_is_judged(
   setting: Setting,
 ) {
   require strictest.is_stricter_of(question.missed, question.met)
+  require question.missed.teams.allow_a_minute() and question.met.teams.allow_a_minute()
   require lead.is_in_order()
     and identical(lead.tables, setting.clocks)
     and overrun.is_of(lead, strictest)
 
   spec found = question.team_lapse(lead, overrun.clock)
-  claim (found is none) == (overrun.held > allowed_minutes(overrun, question.met, setting))
+  claim (found is not none) == only_misses(overrun, question.missed, question.met, setting)
   claim if found is some(lapse) {
     lapse.due == overrun.due
       and lapse.stage == Int(overrun.stage)
@@ -105,6 +120,8 @@ proof fn teams_are_answered(
 
   require identical(question.calendar, setting.calendar) and is_batch_of(batch, plain, setting)
   require strictest.is_stricter_of(missed, met) and strictest.allow_a_minute()
+  require missed.teams.allow_a_minute() and met.teams.allow_a_minute()
+  require every lead in plain { lead.is_in_order() }
   require are_team_overruns(overruns, leads, strictest)
   require every i, lead in leads { list_clocks(overruns, i, lead, strictest) }
   require others.is_answered(before, plain, first, end)
@@ -112,15 +129,20 @@ proof fn teams_are_answered(
 
   claim question.is_answered(after, plain, first, end)
 
+  prove every lead in plain {
+    every clock: TeamClock { others.team_lapse(lead, clock) is none }
+  } by {
+    model.no_clock_passes_unlimited(lead)
+  }
+
   prove question.are_true(before, plain)
   prove every overrun in overruns {
     found = question.team_lapse(leads[overrun.lead], overrun.clock)
-    (found is none) == (overrun.held > allowed_minutes(overrun, met, setting))
-      and every miss in after {
-        if found is not none and is_team_miss_of(miss, overrun, missed, first, setting) {
-          reports(miss, found, leads[overrun.lead], setting.calendar)
-        }
+    (found is not none) == only_misses(overrun, missed, met, setting) and every miss in after {
+      if found is not none and is_team_miss_of(miss, overrun, missed, first, setting) {
+        reports(miss, found, leads[overrun.lead], setting.calendar)
       }
+    }
   } by {
     overrun_is_judged(question, leads[overrun.lead], overrun, strictest, setting)
   }

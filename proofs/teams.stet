@@ -80,3 +80,16 @@ internal proof fn turns_end_in_the_replay(lead: Lead, n: Int) {
 
   if n > lead.steps.size { nothing_follows_the_end(lead, n) }
 }
+
+// No clock runs past `unlimited`, so a cutoff that stops there reports nothing that's forgiven.
+internal proof fn no_clock_passes_unlimited(lead: Lead) {
+  require lead.is_in_order()
+  claim every n in 0..=lead.steps.size { lead.at(n).held.size <= unlimited } by {
+    step_at_once(lead, n)
+  }
+
+  claim every clock: TeamClock { lead.minutes_of(clock).size <= unlimited } by {
+    step_at_once(lead, lead.steps.size)
+    if clock is :turn(n) and n >= 0 { step_at_once(lead, n) }
+  }
+}
