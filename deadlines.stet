@@ -145,6 +145,12 @@ internal fn Deadlines.resolve(self, rules: Rules) -> Limits fails DeadlinesError
     }
   }
 
+  claim if succeeds {
+    every team in rules.team_names.size..max_stages {
+      result.teams.turn[team] == unlimited and result.teams.total[team] == unlimited
+    }
+  }
+
   // No deadline is quietly dropped, and none that a team could meet is refused.
   claim succeeds
     == (@overall != 0

@@ -3,7 +3,7 @@
 
 pub module
 
-part building, team_laws, proofs/history, proofs/team_laws
+part building, grace_laws, team_laws, proofs/grace_laws, proofs/history, proofs/team_laws
 
 import parallel
 import ./batch { Batch, Period, check_events, join_batches }
