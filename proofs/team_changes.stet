@@ -71,10 +71,8 @@ proof fn stricter_deadlines_hide_nothing(
   strictest: TeamLimits,
 ) {
   require strictest.is_stricter_of(question.missed, question.met) and strictest.allow_a_minute()
-  require lead.is_in_order() and question.met.teams.allow_a_minute()
+  require question.met.teams.allow_a_minute()
   claim question.team_lapse(lead, clock) is none or lead.team_lapse(clock, strictest) is not none
-
-  model.no_clock_passes_unlimited(lead)
 }
 
 // Only the set with the shorter cutoff can be alone in reporting an overrun, which has its

@@ -88,8 +88,5 @@ internal proof fn no_clock_passes_unlimited(lead: Lead) {
     step_at_once(lead, n)
   }
 
-  claim every clock: TeamClock { lead.minutes_of(clock).size <= unlimited } by {
-    step_at_once(lead, lead.steps.size)
-    if clock is :turn(n) and n >= 0 { step_at_once(lead, n) }
-  }
+  claim every clock: TeamClock { lead.minutes_of(clock).size <= unlimited }
 }
