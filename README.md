@@ -43,6 +43,11 @@ fn main() {
     kind = if miss.kind is :turn(_) { "turn" } else { "total" }
     Console.print("{rules.team_name(miss.team)} missed its {kind} by {miss.minutes_late} minutes")
   }
+
+  for miss in history.replay(Deadlines { ..agreed, grace: 60 }).misses {
+    team = rules.team_name(miss.team)
+    Console.print("With an hour's grace, {team} is still {miss.minutes_late} minutes late")
+  }
 }
 ```
 ```text
@@ -51,6 +56,7 @@ Marketing: 1 now, 0 with four hours
 Sales: 0 now, 1 with four hours
 Marketing missed its turn by 60 minutes
 Sales missed its total by 120 minutes
+With an hour's grace, Sales is still 120 minutes late
 ```
 
 demo/main.stet adds a time zone, a holiday, pauses and all four kinds of deadline. Run it with `stet build demo/main.stet -o tmp/demo && tmp/demo`.
@@ -73,6 +79,10 @@ A lead is known by its position in `leads`. A deadline is a number of working mi
 | `overall` | All the time that any team holds the lead | `:overall` |
 
 Each is judged separately, and a lead's misses are listed in that order.
+
+A set of deadlines may also have a `grace`, in working minutes, which is 0 unless it's given. A miss that's late by no more than that is forgiven and left out, like Marketing's turn above. The grace moves no deadline, so a later miss keeps its due time, its stage, its team and all its `minutes_late`. In a comparison, each set has its own grace, and what it forgives counts as not missed.
+
+**The grace doesn't forgive a team's total,** which is missed exactly when the report says that the team held the lead for longer. Whether it should is an open question in NOTES.md.
 
 ## Speed
 Leads run 16 at a time, one in each SIMD lane, and batches of up to 4,096 run on all cores. batch.stet has the layout, moves.stet and clocks.stet have the state machines, and replay.stet takes a batch through them.
@@ -102,18 +112,22 @@ A history keeps nothing for turns and totals, so they cost nothing unless a team
 | The whole review, with 20 comparisons | 1.0 s | 4.8 s | 0.34 s | 1.45 s |
 | Peak memory | 750 MB | 850 MB | 750 MB | 860 MB |
 
+A grace costs no time or memory to speak of, since it only changes which part of the shortlist is read. `tmp/month_end --grace` gives every set one. It's still the deadline, without its grace, that decides whether a call takes the slower path.
+
 ## What's proved
-The proofs hold the real code to a plain replay, model.stet, which takes one lead a working minute at a time and writes down each minute that a team held. They cover the calls that return, for any rules, leads and deadlines, and whatever the sample guesses. Both read the same calendar of working minutes. The main claims are in handoff.stet, in the words of model.stet and misses.stet, and proofs/ has the lemmas.
+The proofs hold the real code to a plain replay, model.stet, which takes one lead a working minute at a time and writes down each minute that a team held. They cover the calls that return, for any rules, leads, deadlines and graces, and whatever the sample guesses. Both read the same calendar of working minutes. The main claims are in handoff.stet, in the words of model.stet and misses.stet, and proofs/ has the lemmas.
 
 The package agrees with the plain replay:
 - **Minutes.** A report's `held`, `paused` and `overall` are what the plain replay gives for that lead's own events, whichever leads are replayed with it and whatever the deadlines. That takes in sorting and packing the events, dividing times into minutes, and the lanes. A lead's time never goes back, and none of its counts wraps.
-- **Misses.** Each miss that `replay` reports, of any of the four kinds, is one of the plain replay's. It has that lead, the stage of the last allowed minute, that stage's team, the time when that minute ended, and the right `minutes_late`. None of the plain replay's is left out, so no floor or bucket hides one.
+- **Misses.** Each miss that `replay` reports, of any of the four kinds, is one of the plain replay's. It has that lead, the stage of the last allowed minute, that stage's team, the time when that minute ended, and the right `minutes_late`. None of the plain replay's is left out, so no floor or bucket hides one. The plain replay forgives just the visits, turns and overall clocks that are late by no more than the grace.
 - **Comparisons.** The same holds of `added` and `cleared`, for what's missed under only one set of deadlines. Each pair in `reassigned` is two true misses of one lead's overall deadline, by different teams.
-- **Rules.** Each stage is replayed with its own team, pause rule and deadline, and each team with its own turn and total deadlines.
+- **Rules.** Each stage is replayed with its own team, pause rule and deadline, and each team with its own turn and total deadlines. Each set is judged with its own grace.
 
-So every report keeps these rules, which are in team_laws.stet:
-- A team misses its total for a lead exactly when the report says that it held that lead for longer, and is late by exactly the difference.
+So every report keeps these rules, which are in team_laws.stet and grace_laws.stet:
+- A team misses its total for a lead exactly when the report says that it held that lead for longer, and is late by exactly the difference, whatever the grace.
 - Team deadlines never change anyone's minutes. They never add or remove a stage's or an overall miss, or change its due time, stage, team or `minutes_late`.
+- A miss that's later than the grace is reported with the due time, stage, team and `minutes_late` that it has with no grace. No other is reported, unless it's a total's.
+- A longer grace never adds a miss to a report, or changes anyone's minutes.
 
 Input is taken as it's meant:
 - Rules and deadlines are accepted exactly when they're well formed, so a misspelled deadline is never dropped. A history with an unknown stage is never accepted.
@@ -139,7 +153,7 @@ The proofs stop at the calendar's tables. They show that it covers every event u
 - Illegal jumps, bounces and refused pauses.
 - That good shifts and events are accepted, that bad shifts and periods aren't, and which error bad input gets.
 
-Whole reports and comparisons are tested against a second plain replay, which walks the wall clock (tests/plain.tests). The rules, hours and leads are random. They span 90 minutes to ten weeks in ten zones, and include histories that are large enough to be sampled.
+Whole reports and comparisons are tested against a second plain replay, which walks the wall clock (tests/plain.tests). The rules, hours, leads, deadlines and graces are random. They span 90 minutes to ten weeks in ten zones, and include histories that are large enough to be sampled.
 
 ## What's checked at run time
 Bad rules, shifts, deadlines, stage ids in events, and periods are refused, with an error that says why. Asking a report or the rules for a lead or an id that they don't have panics.
