@@ -115,47 +115,50 @@ A history keeps nothing for turns and totals, so they cost nothing unless a team
 A grace costs no time or memory to speak of, since it only changes which part of the shortlist is read. `tmp/month_end --grace` gives every set one. It's still the deadline, without its grace, that decides whether a call takes the slower path.
 
 ## What's proved
-The proofs hold the real code to a plain replay, model.stet, which takes one lead a working minute at a time and writes down each minute that a team held. They cover the calls that return, for any rules, leads, deadlines and graces, and whatever the sample guesses. Both read the same calendar of working minutes. The main claims are in handoff.stet, in the words of model.stet and misses.stet, and proofs/ has the lemmas.
+The package is proved to agree with a plain replay (model.stet), which takes one lead a working minute at a time. That holds for any rules, leads, deadlines and grace, with two limits:
+- Both use the same calendar of working minutes. That it has the right minutes for your zone, shifts and holidays is only tested.
+- The proofs are about the answers that calls return. They don't rule out a panic.
 
-The package agrees with the plain replay:
-- **Minutes.** A report's `held`, `paused` and `overall` are what the plain replay gives for that lead's own events, whichever leads are replayed with it and whatever the deadlines. That takes in sorting and packing the events, dividing times into minutes, and the lanes. A lead's time never goes back, and none of its counts wraps.
-- **Misses.** Each miss that `replay` reports, of any of the four kinds, is one of the plain replay's. It has that lead, the stage of the last allowed minute, that stage's team, the time when that minute ended, and the right `minutes_late`. None of the plain replay's is left out, so no floor or bucket hides one. The plain replay forgives just the visits, turns and overall clocks that are late by no more than the grace.
-- **Comparisons.** The same holds of `added` and `cleared`, for what's missed under only one set of deadlines. Each pair in `reassigned` is two true misses of one lead's overall deadline, by different teams.
-- **Rules.** Each stage is replayed with its own team, pause rule and deadline, and each team with its own turn and total deadlines. Each set is judged with its own grace.
+These match the plain replay:
+- **Minutes.** Each lead's `held`, `paused` and `overall` are right, whatever the other leads and the deadlines are.
+- **Misses.** `replay` reports every miss of all four kinds, apart from those that the grace forgives, and invents none. Each has the right lead, due time and `minutes_late`, and goes to the stage and team that held the last allowed minute.
+- **Comparisons.** In the same way, `added` and `cleared` have just what's missed under one set of deadlines and not the other. Each pair in `reassigned` is two true misses of one lead's overall deadline, by different teams.
+- **Settings.** Each stage gets its own team, pause rule and deadline, each team its own turn and total deadlines, and each set its own grace.
 
-So every report keeps these rules, which are in team_laws.stet and grace_laws.stet:
-- A team misses its total for a lead exactly when the report says that it held that lead for longer, and is late by exactly the difference, whatever the grace.
-- Team deadlines never change anyone's minutes. They never add or remove a stage's or an overall miss, or change its due time, stage, team or `minutes_late`.
-- A miss that's later than the grace is reported with the due time, stage, team and `minutes_late` that it has with no grace. No other is reported, unless it's a total's.
-- A longer grace never adds a miss to a report, or changes anyone's minutes.
-
-Input is taken as it's meant:
-- Rules and deadlines are accepted exactly when they're well formed, so a misspelled deadline is never dropped. A history with an unknown stage is never accepted.
-- A name finds just the stage or the team that has it, and teams with the same name are one team.
-
-The plain replay keeps these rules, which laws.stet words from a lead's events:
+A lead's clocks keep these rules:
 - Every working minute of an open lead belongs to exactly one team or to a pause, and a closed lead's belongs to neither.
-- A held minute, and so a miss, goes to the stage that the lead had last entered before that minute ended.
-- No later event or time resets the overall clock, or changes a deadline's due minute or its stage.
-- Moving a lead among one team's own stages never restarts that team's turn, and nor does a pause. A turn ends just when the lead goes to another team or to none, and the next starts from zero.
+- A held minute goes to the stage that the lead last entered before that minute ended.
+- No event resets the overall clock, or changes who held an earlier minute.
+- Only a move to another stage starts a visit.
+- A turn ends just when the lead is closed or goes to another team, and the next starts from zero. A pause or a move among the team's own stages never restarts it.
 - Other teams' minutes never add to a team's turn or total.
-- However a lead is passed around, closed or reopened, the minutes excused in a stage never add up to more than its allowance.
+- However a lead is passed around, closed or reopened, a stage never excuses more minutes than its allowance.
 - A paused lead's working minute is always excused while that stage's allowance has some left. Nothing else excuses a minute, or uses up an allowance.
 
-Only a move to another stage starts a visit. That's claimed of the lanes' own steps, in lead_clock.stet.
+Every report keeps these:
+- A team misses its total for a lead exactly when the report says that it held that lead for longer, and is late by exactly the difference, whatever the grace.
+- Team deadlines never change anyone's minutes, or any stage's or overall miss.
+- A miss that's later than the grace has the due time, stage, team and `minutes_late` that it would have with no grace. Any other is left out, unless it's a total's.
+- A longer grace never adds a miss to a report, or changes anyone's minutes.
 
-The proofs stop at the calendar's tables. They show that it covers every event up to `as_of`, that its count never falls, that a due time ends a minute that it counts, and that making it searches no part of the zone twice. They don't show that it counts the right minutes, or that no call panics.
+Input is checked:
+- Rules are accepted exactly when they're well formed.
+- Well-formed deadlines are always accepted, and the check on deadlines finds every misspelled or otherwise bad one. That `replay` and `compare` then fail is only tested.
+- A name finds just the stage or the team that has it, and teams with the same name are one team.
+- A history is never accepted if a stage id is past the end of its rules' stages. An id is only a position, so one from other rules may pass, and then means the stage in that position here.
+
+The main claims are in handoff.stet, laws.stet, team_laws.stet and grace_laws.stet, and proofs/ has the lemmas.
 
 ## What's only tested
-- Which minutes are worked, given the zone, the shifts and the holidays, and that they're the same wherever the calendar starts, which depends on the other leads.
+- Which minutes are worked, given the zone, the shifts and the holidays, and that other leads' dates don't change them.
 - That no miss is listed twice, the order of the lists, and the time in a miss's `:visit` or `:turn`.
 - A comparison's counts for each team, and that `reassigned` leaves nothing out.
 - Illegal jumps, bounces and refused pauses.
-- That good shifts and events are accepted, that bad shifts and periods aren't, and which error bad input gets.
+- That good shifts and events are accepted, that bad shifts, periods and deadlines aren't, and which error bad input gets.
 
 Whole reports and comparisons are tested against a second plain replay, which walks the wall clock (tests/plain.tests). The rules, hours, leads, deadlines and graces are random. They span 90 minutes to ten weeks in ten zones, and include histories that are large enough to be sampled.
 
 ## What's checked at run time
 Bad rules, shifts, deadlines, stage ids in events, and periods are refused, with an error that says why. Asking a report or the rules for a lead or an id that they don't have panics.
 
-The proofs rely on three checks of the package's own work, which panic if they fail: that every floor is at least a minute, that the room counted for a batch's misses is what they need, and that no two have the same rank in its order. The compiler's guards on indexes and sums run too.
+The package also checks some of its own work as it runs, such as that it made room for just the misses that it found, and that each has its own place in the list. The proofs rely on those checks. If one fails, or an index or a sum is out of range, the call panics.
