@@ -1,0 +1,91 @@
+// Easy slips in a caller's setup. Each is either refused, or is a limit that README.md gives.
+
+import handoff { DeadlineKind, Deadlines, Event, History, Miss, Rules, Stage, StageId, TeamId }
+import ./office { office_hours }
+import ./sales { at }
+
+fn stages(quote_team: Str = "Sales", lost_team: Text? = none) -> List<Stage> {
+  [
+    Stage { name: "New", team: "Marketing", next: ["Demo", "Lost"] },
+    Stage { name: "Demo", team: "Sales", next: ["New", "Quote", "Lost"] },
+    Stage { name: "Quote", team: quote_team, next: ["Demo", "Lost"] },
+    Stage { name: "Lost", team: lost_team, next: ["New"] },
+  ]
+}
+
+fn usual_rules() -> Rules { Rules.new(stages()) }
+
+fn stage(name: Str) -> StageId { usual_rules().stage(name) else panic("no such stage") }
+
+fn team(name: Str) -> TeamId { usual_rules().team(name) else panic("no such team") }
+
+fn enter(day: Int, clock_time: Str, name: Str) -> Event {
+  Event { at: at(day, clock_time), action: :enter(stage(name)) }
+}
+
+fn miss(
+  kind: DeadlineKind,
+  team_name: Str,
+  due: Moment,
+  stage_name: Str,
+  minutes_late: u32,
+) -> Miss {
+  Miss { lead: 0, kind, due, stage: stage(stage_name), team: team(team_name), minutes_late }
+}
+
+fn rules_error(given: [Stage]) -> Text? {
+  _ = Rules.new(given) catch e { return "{e}" }
+  none
+}
+
+test "an empty team is refused, and the error says how to close a lead" {
+  expect rules_error(stages(lost_team: ""))
+    == `Lost's team "" has an empty name, and a closing stage should have no team`
+}
+
+test "a stage with no team closes the lead" {
+  lead: List<Event> = [enter(4, "09:00", "New"), enter(4, "09:30", "Lost")]
+  history = History.new(usual_rules(), office_hours(), [lead], at(4, "17:00"))
+  report = history.replay(Deadlines { overall: 60 })
+  expect report.minutes.held(0, team("Marketing")) == 30 and report.misses.is_empty()
+}
+
+test "white space around a team's name is refused, at the first stage with a bad name" {
+  (name, quoted) = each(
+    ("Sales ", `"Sales "`),
+    (" Sales", `" Sales"`),
+    (" ", `" "`),
+    ("Sales\t", `"Sales\t"`),
+    ("Sales\r", `"Sales\r"`),
+    ("Sales\u{a0}", "\"Sales\u{a0}\""),
+  )
+
+  expected = "Quote's team {quoted} begins or ends with white space"
+  expect rules_error(stages(quote_team: name)) == expected
+  expect rules_error(stages(quote_team: name, lost_team: "")) == expected
+}
+
+test "two stages have one team only if they name it in just the same way" {
+  lead: List<Event> = [
+    enter(4, "09:00", "Demo"),
+    enter(4, "10:00", "Quote"),
+    enter(4, "11:00", "Demo"),
+    enter(4, "12:00", "Lost"),
+  ]
+  deadlines = Deadlines {
+    turns: Map.of_pairs([("Sales", 60)]),
+    totals: Map.of_pairs([("Sales", 120)]),
+  }
+
+  as_one = History.new(usual_rules(), office_hours(), [lead], at(4, "17:00")).replay(deadlines)
+  expect as_one.bounces.is_empty()
+  expect as_one.misses == [
+    miss(:turn(at(4, "09:00")), "Sales", at(4, "10:00"), "Demo", 120),
+    miss(:total, "Sales", at(4, "11:00"), "Quote", 60),
+  ]
+
+  rules = Rules.new(stages(quote_team: each("Inside Sales", "sales")))
+  as_two = History.new(rules, office_hours(), [lead], at(4, "17:00")).replay(deadlines)
+  expect rules.teams().size == 3 and as_two.misses.is_empty()
+  expect as_two.bounces is [bounce] and bounce.at == at(4, "11:00")
+}
