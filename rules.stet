@@ -58,6 +58,13 @@ pub type Rules {
   claim every stage in @stages {
     if stage.team is some(team) { Int(team) < @team_names.size }
   }
+  claim every name in @team_names { is_team_name(name) }
+
+// A blank cell or a stray space would make another team, and so hide misses or invent them.
+spec fn is_team_name(name: Str) -> Bool {
+  chars = name.chars.remaining()
+  chars.size > 0 and not chars[0].is_space() and not chars[chars.size - 1].is_space()
+}
 
 spec fn resolves(stage: Stage, resolved: ResolvedStage, team_names: [Text]) -> Bool {
   resolved.name == stage.name and resolved.pause == stage.pause and match resolved.team {

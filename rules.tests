@@ -28,3 +28,30 @@ test "rules that contradict themselves are refused" {
   expect Rules.new([Stage { ..won, next: ["Lost"] }]) fails :unknown_stage("Lost")
   expect Rules.new([Stage { ..won, pause: PauseRule {} }]) fails :pause_in_closed_stage("Won")
 }
+
+// These are the characters with Unicode's White_Space property.
+fn is_white_space(code: u32) -> Bool {
+  code is 9..=13 | 0x20 | 0x85 | 0xa0 | 0x1680 | 0x2000..=0x200a
+    or code is 0x2028 | 0x2029 | 0x202f | 0x205f | 0x3000
+}
+
+fn accepted_name(team: Str) -> Text? {
+  rules = Rules.new([Stage { name: "New", team }]) catch _ { return none }
+  rules.team_name(TeamId(0))
+}
+
+test "white space is refused at either end of a team's name, and any other name is kept" {
+  for code in 0..=0x10ffff {
+    char = Char.of(u32(code)) else continue
+    for name in ["{char}", "{char}Sales", "Sales{char}"] {
+      expect accepted_name(name) == if is_white_space(u32(code)) { none } else { name }
+    }
+
+    expect accepted_name("Inside{char}Sales") == "Inside{char}Sales"
+  }
+}
+
+test "a stage's name may be empty, or have white space around it" {
+  name = each("", " ", " New", "New\u{a0}")
+  expect Rules.new([Stage { name, team: "Sales" }]).stage(name) == StageId(0)
+}
