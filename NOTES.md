@@ -2,6 +2,7 @@
 
 ## Open questions
 - **Should the grace forgive a team's total too?** Today it doesn't. The ticket "Forgive a few minutes' lateness" forgives any miss within the grace, but rule 9 has a total missed exactly when the report's minutes are over it. The ticket doesn't name that rule, so the rule wins: with a total of 150 and a grace of 10, a team that held a lead for 153 minutes still misses, 3 late. None of the ticket's cases depends on this. To forgive it, rule 9 would have to say "for longer than the deadline and the grace together".
+- **Should a zero-width character at either end of a team's name be refused too?** Today it isn't. White space is taken to be what Unicode says it is, which leaves out the zero-width space (U+200B) and the byte order mark (U+FEFF), and all other input has to stay accepted. So "Sales" with one of those is another team.
 
 ## Rules that must always hold
 1. Every working minute of an open lead belongs to exactly one team or to a pause.
@@ -17,6 +18,7 @@
 11. Team deadlines never change anyone's minutes, or any stage's or overall miss.
 12. A miss that's later than the grace is reported exactly as it would be with no grace.
 13. A longer grace never adds a miss to a report, or changes anyone's minutes.
+14. No team's name is ever empty, or begins or ends with white space.
 
 ## Other rules
 - Events may come in any order. Those with the same time keep the order given, and one at exactly `as_of` counts.

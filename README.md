@@ -84,6 +84,11 @@ A set of deadlines may also have a `grace`, in working minutes, which is 0 unles
 
 **The grace doesn't forgive a team's total,** which is missed exactly when the report says that the team held the lead for longer. Whether it should is an open question in NOTES.md.
 
+## Getting the input right
+Some slips are refused. Others can't be told from good input, and give a wrong report with no warning.
+
+**Teams' names are compared exactly.** One that's empty, or begins or ends with white space, is refused, and that includes no-break and other Unicode spaces. Give a closing stage `team: none`. No name is repaired, so "sales" and "Sales" are two teams, and so are names that differ by a zero-width character. A stage's name may be any text.
+
 ## Speed
 Leads run 16 at a time, one in each SIMD lane, and batches of up to 4,096 run on all cores. batch.stet has the layout, moves.stet and clocks.stet have the state machines, and replay.stet takes a batch through them.
 
@@ -143,6 +148,7 @@ Every report keeps these:
 
 Input is checked:
 - Rules are accepted exactly when they're well formed.
+- No team's name is ever empty, or begins or ends with white space.
 - Well-formed deadlines are always accepted, and the check on deadlines finds every misspelled or otherwise bad one. That `replay` and `compare` then fail is only tested.
 - A name finds just the stage or the team that has it, and teams with the same name are one team.
 - A history is never accepted if a stage id is past the end of its rules' stages. An id is only a position, so one from other rules may pass, and then means the stage in that position here.

@@ -1,5 +1,7 @@
 // The handoff rules: the stages, who owns each, where a lead may go next, and when it may pause.
 
+import json
+
 // A table with a byte for each stage then fits one vector shuffle.
 pub const max_stages = 16
 
@@ -24,6 +26,7 @@ pub data PauseRule {
 pub data Stage {
   name: Text,
   // The team that holds a lead in this stage. A stage with none, such as Won, closes the lead.
+  // Names are compared exactly, and can't be empty, or begin or end with white space.
   team: Text?,
   // The names of the stages that a lead may go to from here.
   next: List<Text> = [],
@@ -36,6 +39,8 @@ pub type RulesError =
   | duplicate_stage(Text)
   | unknown_stage(Text)
   | pause_in_closed_stage(Text)
+  | empty_team_name(Text)         // This has the stage's name.
+  | padded_team_name(Text, Text)  // This has the stage's name, and then the team's.
 
 RulesError is Shown {
   fn text(self) -> Text {
@@ -44,6 +49,11 @@ RulesError is Shown {
       :duplicate_stage(name) => "two stages are named {name}"
       :unknown_stage(name) => "a stage leads to {name}, but no stage has that name"
       :pause_in_closed_stage(name) => "{name} has a pause rule, but no team"
+      :empty_team_name(stage) =>
+        "{stage}'s team \"\" has an empty name, and a closing stage should have no team"
+      // A tab or a carriage return is escaped, so that it shows.
+      :padded_team_name(stage, team) =>
+        "{stage}'s team {json.quote(team)} begins or ends with white space"
     }
   }
 }
@@ -84,14 +94,15 @@ spec fn are_distinct(names: [Text]) -> Bool {
   }
 }
 
-// The stage has a name of its own, leads to stages that exist, and only pauses if it has a team.
+// The stage has a name of its own, and leads to stages that exist. Either its team has a proper
+// name, or it has no team and doesn't pause.
 spec fn is_well_formed(stages: [Stage], position: Int) -> Bool {
   stages.get(position) is some(stage)
     and (every earlier in 0..position { stages[earlier].name != stage.name })
     and (every name in stage.next {
       any other in stages { other.name == name }
     })
-    and (stage.team is not none or stage.pause is none)
+    and if stage.team is some(team) { is_team_name(team) } else { stage.pause is none }
 }
 
 pub fn Rules.new(stages: [Stage]) -> Rules fails RulesError {
@@ -121,6 +132,10 @@ pub fn Rules.new(stages: [Stage]) -> Rules fails RulesError {
 
     if resolved.any(other => other.name == stage.name) { fail :duplicate_stage(stage.name) }
     if stage.team is none and stage.pause is not none { fail :pause_in_closed_stage(stage.name) }
+    if stage.team is some(name) {
+      if name.is_empty() { fail :empty_team_name(stage.name) }
+      if is_padded(name) { fail :padded_team_name(stage.name, name) }
+    }
 
     var next = List<StageId>()
     for i, name in stage.next {
@@ -135,6 +150,12 @@ pub fn Rules.new(stages: [Stage]) -> Rules fails RulesError {
   }
 
   Rules { stages: resolved, team_names }
+}
+
+fn is_padded(name: Str) -> Bool {
+  chars = name.char_list()
+  (chars.first() is some(first) and first.is_space())
+    or (chars.last() is some(last) and last.is_space())
 }
 
 fn find_or_add_team(edit names: List<Text>, name: Str) -> TeamId {
