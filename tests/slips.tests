@@ -1,6 +1,10 @@
 // Easy slips in a caller's setup. Each is either refused, or is a limit that README.md gives.
 
-import handoff { DeadlineKind, Deadlines, Event, History, Miss, Rules, Stage, StageId, TeamId }
+import handoff {
+  DeadlineKind, Deadlines, Event, History, Miss, Rules, Shift, Stage, StageId, TeamId, WorkingHours,
+}
+import time
+import zone { Zone }
 import ./office { office_hours }
 import ./sales { at }
 
@@ -88,4 +92,28 @@ test "two stages have one team only if they name it in just the same way" {
   as_two = History.new(rules, office_hours(), [lead], at(4, "17:00")).replay(deadlines)
   expect rules.teams().size == 3 and as_two.misses.is_empty()
   expect as_two.bounces is [bounce] and bounce.at == at(4, "11:00")
+}
+
+fn hours_error(shifts: [Shift]) -> Text? {
+  _ = WorkingHours.new(Zone.new_utc(), shifts) catch e { return "{e}" }
+  none
+}
+
+test "hours with no shifts are refused" {
+  expect hours_error([]) == "the working hours have no shifts"
+}
+
+test "a shift with no days is refused, by its position" {
+  expect hours_error([Shift { start: 9h, end: 12h }, Shift { days: [], start: 13h, end: 17h }])
+    == "shift 1 has no days"
+}
+
+test "a history that happens to have no working minutes is accepted" {
+  hours = each(
+    WorkingHours.new(Zone.new_utc(), [Shift { start: 9h, end: 17h }], [time.date(at(4, "00:00"))]),
+    WorkingHours.new(Zone.new_utc(), [Shift { days: [:sunday], start: 9h, end: 9h + 1m }]),
+  )
+  history = History.new(usual_rules(), hours, [[enter(4, "09:00", "New")]], at(4, "17:00"))
+  report = history.replay(Deadlines { overall: 60 })
+  expect report.minutes.overall(0) == 0 and report.misses.is_empty()
 }
