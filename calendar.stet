@@ -17,6 +17,9 @@ pub data Shift {
 
 // A minute is a working minute if the local clock is in some shift, and the date isn't a holiday.
 pub type WorkingHours { zone: Zone, shifts: List<Shift>, holiday_numbers: Set<Int> }
+  // There's a shift, and each has some work in it, or lost hours would read as a clean month.
+  claim @shifts.size > 0
+  claim every shift in @shifts { shift.days.size > 0 and shift.end - shift.start >= 1m }
 
 pub data InvalidShift { position: Int }
 
