@@ -19,6 +19,7 @@
 12. A miss that's later than the grace is reported exactly as it would be with no grace.
 13. A longer grace never adds a miss to a report, or changes anyone's minutes.
 14. No team's name is ever empty, or begins or ends with white space.
+15. Accepted working hours always have a shift, and every shift has a day.
 
 ## Other rules
 - Events may come in any order. Those with the same time keep the order given, and one at exactly `as_of` counts.

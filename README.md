@@ -89,6 +89,8 @@ Some slips are refused. Others can't be told from good input, and give a wrong r
 
 **Teams' names are compared exactly.** One that's empty, or begins or ends with white space, is refused, and that includes no-break and other Unicode spaces. Give a closing stage `team: none`. No name is repaired, so "sales" and "Sales" are two teams, and so are names that differ by a zero-width character. A stage's name may be any text.
 
+**Working hours need a shift, and every shift needs a day,** or they're refused. If a shift's `days` aren't given, they're Monday to Friday. A history that happens to have no working minutes, such as one that lies within a holiday, is accepted, and has no misses.
+
 ## Speed
 Leads run 16 at a time, one in each SIMD lane, and batches of up to 4,096 run on all cores. batch.stet has the layout, moves.stet and clocks.stet have the state machines, and replay.stet takes a batch through them.
 
@@ -149,6 +151,7 @@ Every report keeps these:
 Input is checked:
 - Rules are accepted exactly when they're well formed.
 - No team's name is ever empty, or begins or ends with white space.
+- Accepted working hours always have a shift, and every shift has a day and lasts at least a minute. They're refused only for having no shifts, or a shift with no days or with bad times. Which times count as bad is only tested.
 - Well-formed deadlines are always accepted, and the check on deadlines finds every misspelled or otherwise bad one. That `replay` and `compare` then fail is only tested.
 - A name finds just the stage or the team that has it, and teams with the same name are one team.
 - A history is never accepted if a stage id is past the end of its rules' stages. An id is only a position, so one from other rules may pass, and then means the stage in that position here.
@@ -160,7 +163,7 @@ The main claims are in handoff.stet, laws.stet, team_laws.stet and grace_laws.st
 - That no miss is listed twice, the order of the lists, and the time in a miss's `:visit` or `:turn`.
 - A comparison's counts for each team, and that `reassigned` leaves nothing out.
 - Illegal jumps, bounces and refused pauses.
-- That good shifts and events are accepted, that bad shifts, periods and deadlines aren't, and which error bad input gets.
+- Which start and end times a shift may have, that good events are accepted, that bad periods and deadlines aren't, and which error bad input gets.
 
 Whole reports and comparisons are tested against a second plain replay, which walks the wall clock (tests/plain.tests). The rules, hours, leads, deadlines and graces are random. They span 90 minutes to ten weeks in ten zones, and include histories that are large enough to be sampled.
 

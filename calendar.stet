@@ -29,10 +29,32 @@ InvalidShift is Shown {
   }
 }
 
+pub data NoShifts {}
+
+NoShifts is Shown {
+  fn text(self) -> Text { "the working hours have no shifts" }
+}
+
+pub data ShiftWithoutDays { position: Int }
+
+ShiftWithoutDays is Shown {
+  fn text(self) -> Text { "shift {@position} has no days" }
+}
+
 pub fn WorkingHours.new(take zone: Zone, shifts: [Shift], holidays: [Date] = []) -> WorkingHours
-    fails InvalidShift {
-  if shifts.find_where(shift => not shift.is_valid()) is some(position) {
+    fails InvalidShift | NoShifts | ShiftWithoutDays {
+  claim succeeds
+    == (shifts.size > 0
+      and every shift in shifts { shift.has_valid_times() and shift.days.size > 0 })
+  claim if succeeds { result.shifts == shifts }
+
+  if shifts.is_empty() { fail NoShifts {} }
+  if shifts.find_where(shift => not shift.has_valid_times()) is some(position) {
     fail InvalidShift { position }
+  }
+
+  if shifts.find_where(shift => shift.days.is_empty()) is some(position) {
+    fail ShiftWithoutDays { position }
   }
 
   var holiday_numbers = Set<Int>()
@@ -40,7 +62,7 @@ pub fn WorkingHours.new(take zone: Zone, shifts: [Shift], holidays: [Date] = [])
   WorkingHours { zone, shifts, holiday_numbers }
 }
 
-fn Shift.is_valid(self) -> Bool {
+fn Shift.has_valid_times(self) -> Bool {
   0h <= @start < @end <= 24h and @start.round_down(1m) == @start and @end.round_down(1m) == @end
 }
 

@@ -52,7 +52,8 @@ table Oddity       | zone_name: Str        | start: Str {
 }
 
 type DayMinute = Int where 0 <= it < 1440
-type ShiftDraws = List<(List<Weekday>, DayMinute, DayMinute)> where it.size <= 4
+type ShiftDays = List<Weekday> where it.size >= 1
+type ShiftDraws = List<(ShiftDays, DayMinute, DayMinute)> where 1 <= it.size <= 4
 type HolidayDraw = Int where 0 <= it <= 5
 
 test "each minute agrees with the local clock" (
@@ -108,9 +109,11 @@ test "every one of many shifts and holidays counts" (seed: u64) {
   var rng = random.new(seed)
   monday = utc("2027-01-04T00:00")
   holidays = List.filled_by(rng.below(100), _ => time.date(monday + rng.below(365) * 24h))
-  shifts = List.filled_by(rng.below(40), _ => {
+  shifts = List.filled_by(1 + rng.below(40), _ => {
     start = rng.below(24) * 1h
-    Shift { days: Weekday.all.filter(_ => rng.chance(0.3)), start, end: start + 1h }
+    sure_day = Weekday.all[rng.below(7)]
+    days = Weekday.all.filter(day => day == sure_day or rng.chance(0.2))
+    Shift { days, start, end: start + 1h }
   })
 
   hours = WorkingHours.new(Zone.new_utc(), shifts, holidays)

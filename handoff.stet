@@ -33,6 +33,8 @@ pub type TeamId = rules.TeamId
 
 pub type WorkingHours = calendar.WorkingHours
 pub type InvalidShift = calendar.InvalidShift
+pub type NoShifts = calendar.NoShifts
+pub type ShiftWithoutDays = calendar.ShiftWithoutDays
 pub type Shift = calendar.Shift
 pub type Weekday = calendar.Weekday
 

@@ -54,7 +54,8 @@ pub fn any_world(edit rng: Rng, step: Duration) -> World {
 }
 
 fn any_shift(edit rng: Rng) -> Shift {
-  days = Weekday.all.filter(_ => rng.chance(0.8))
+  var days = Weekday.all.filter(_ => rng.chance(0.8))
+  if days.is_empty() { days.push(Weekday.all[rng.below(7)]) }
   if rng.chance(0.3) {
     first_minute = rng.below(1440)
     return Shift { days, start: first_minute * 1m, end: rng.between(first_minute + 1, 1440) * 1m }
