@@ -105,6 +105,27 @@ fn expect_local_clock(local_zone: Zone, first: Moment, draws: ShiftDraws, days: 
   }
 }
 
+test "any night is counted on just its own days, once it's written as its error says" (
+  days: ShiftDays,
+  seed: u64,
+) {
+  var rng = random.new(seed)
+  start = rng.between(12 * 60 + 1, 24 * 60 - 1) * 1m
+  end = rng.between(1, 12 * 60) * 1m
+  expect WorkingHours.new(Zone.new_utc(), [Shift { days, start, end }]) fails InvalidShift(error)
+    and "{error}".ends_with("one until 24h, and a second from 0h on the following days")
+
+  following = days.map(day => Weekday.all[(Int(day) + 1) % 7])
+  halves = [Shift { days, start, end: 24h }, Shift { days: following, start: 0h, end }]
+  monday = utc("2027-01-04T12:00")
+  calendar = Calendar.new(WorkingHours.new(Zone.new_utc(), halves), monday, monday + 7 * 24h)
+  for i, day in Weekday.all {
+    noon = monday + i * 24h
+    expect calendar.minutes_at(noon + 24h) - calendar.minutes_at(noon)
+      == if days.has(day) { (24h - start + end) / 1m } else { 0 }
+  }
+}
+
 test "every one of many shifts and holidays counts" (seed: u64) {
   var rng = random.new(seed)
   monday = utc("2027-01-04T00:00")
