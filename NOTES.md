@@ -47,5 +47,5 @@
 - Once an allowance is used up, the stage's team holds the lead from the next working minute, and all its clocks run. A pause with nothing left, or with an allowance of 0, excuses nothing and isn't reported as refused.
 - A pause in a stage with no pause rule, or before any stage, is reported and stops no clock. Pausing a paused lead, or resuming a running one, does nothing.
 - One calendar serves all teams, so a team in another zone is charged for that calendar's hours.
-- Shifts may overlap. A holiday removes its whole local date, and an hour that the clocks repeat counts twice.
+- Shifts may overlap, and a night shift is two, with the second on the following days. A holiday removes its whole local date, and an hour that the clocks repeat counts twice.
 - A history has to lie within the years 0 to 9999, which time zones cover, and span at most 8,000 years, which 32-bit lanes can count.

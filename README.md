@@ -64,7 +64,7 @@ demo/main.stet adds a time zone, a holiday, pauses and all four kinds of deadlin
 | Call | What it does |
 |-|-|
 | `Rules.new(stages)` | Checks up to 16 stages. Each has a team, the stages that may follow it, and perhaps a `PauseRule`. A stage with no team closes the lead. |
-| `WorkingHours.new(zone, shifts, holidays)` | Says which minutes count, by the local clock. |
+| `WorkingHours.new(zone, shifts, holidays)` | Says which minutes count, by the local clock. A night shift is two shifts, with the second on the following days, as shown below. |
 | `History.new(rules, hours, leads, as_of)` | Runs every lead's clocks up to `as_of`, once for any number of deadlines. An event's action is `:enter(stage)`, `:pause` or `:resume`. |
 | `history.replay(deadlines)` | Returns `misses`, `illegal_jumps`, `bounces`, `bounced_leads()`, `refused_pauses`, and `minutes`, which has `held(lead, team)`, `paused(lead)` and `overall(lead)`. |
 | `history.compare(current, proposed)` | Returns each team's count of misses under both sets of deadlines, and the misses that would be `added`, `cleared` or `reassigned`. |
@@ -90,6 +90,17 @@ Some slips are refused. Others can't be told from good input, and give a wrong r
 **Teams' names are compared exactly.** One that's empty, or begins or ends with white space, is refused, and that includes no-break and other Unicode spaces. Give a closing stage `team: none`. No name is repaired, so "sales" and "Sales" are two teams, and so are names that differ by a zero-width character. A stage's name may be any text.
 
 **Working hours need a shift, and every shift needs a day,** or they're refused. If a shift's `days` aren't given, they're Monday to Friday. A history that happens to have no working minutes, such as one that lies within a holiday, is accepted, and has no misses.
+
+**A night shift is two shifts, with the second on the following days.** One that ends before it starts is refused, since 09:00 to 05:00 is an easy slip too. These are Monday to Friday nights, from 22:00 to 06:00:
+
+```stet
+nights = [
+  Shift { start: 22h, end: 24h },  // Monday to Friday
+  Shift { days: [:tuesday, :wednesday, :thursday, :friday, :saturday], start: 0h, end: 6h },
+]
+```
+
+A holiday removes its own date, and so cuts a night at midnight. With a Saturday as a holiday, Friday night has only the two hours before midnight. With the Friday as one, it has only the six after.
 
 ## Speed
 Leads run 16 at a time, one in each SIMD lane, and batches of up to 4,096 run on all cores. batch.stet has the layout, moves.stet and clocks.stet have the state machines, and replay.stet takes a batch through them.

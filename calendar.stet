@@ -8,7 +8,8 @@ import zone { Zone }
 pub type Weekday = monday | tuesday | wednesday | thursday | friday | saturday | sunday
 
 // Work runs from `start` until `end` on each of the days. Both are read off the local clock, from
-// 0h to 24h, so a night shift is written as two.
+// 0h to 24h. So a night shift is two shifts, with the second on the following days: for Monday to
+// Friday nights, the one from 0h is on Tuesday to Saturday.
 pub data Shift {
   days: List<Weekday> = [:monday, :tuesday, :wednesday, :thursday, :friday],
   start: Duration,
@@ -25,7 +26,8 @@ pub data InvalidShift { position: Int }
 
 InvalidShift is Shown {
   fn text(self) -> Text {
-    "shift {@position} has to start before it ends, in whole minutes from 0h to 24h"
+    "shift {@position} has to start before it ends, in whole minutes from 0h to 24h. "
+      + "A night shift is two shifts: one until 24h, and a second from 0h on the following days"
   }
 }
 
