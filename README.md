@@ -102,6 +102,10 @@ nights = [
 
 A holiday removes its own date, and so cuts a night at midnight. With a Saturday as a holiday, Friday night has only the two hours before midnight. With the Friday as one, it has only the six after.
 
+**Events with the same time have to be given in the order that they happened, and each only once.** Others may come in any order. If a lead went to Demo and then Lost at the same time, an export that's newest first leaves it open in Demo, so reverse such an export.
+
+**Every time is taken as real.** A missing one that comes through as 1970-01-01 charges a team millions of minutes. So correct any placeholders, or leave those leads out, first.
+
 ## Speed
 Leads run 16 at a time, one in each SIMD lane, and batches of up to 4,096 run on all cores. batch.stet has the layout, moves.stet and clocks.stet have the state machines, and replay.stet takes a batch through them.
 

@@ -38,6 +38,11 @@ fn miss(
   Miss { lead: 0, kind, due, stage: stage(stage_name), team: team(team_name), minutes_late }
 }
 
+fn with_an_hour(lead: [Event]) -> Report {
+  history = History.new(usual_rules(), office_hours(), [lead.list()], at(4, "17:00"))
+  history.replay(Deadlines { overall: 60 })
+}
+
 fn rules_error(given: [Stage]) -> Text? {
   _ = Rules.new(given) catch e { return "{e}" }
   none
@@ -49,9 +54,7 @@ test "an empty team is refused, and the error says how to close a lead" {
 }
 
 test "a stage with no team closes the lead" {
-  lead: List<Event> = [enter(4, "09:00", "New"), enter(4, "09:30", "Lost")]
-  history = History.new(usual_rules(), office_hours(), [lead], at(4, "17:00"))
-  report = history.replay(Deadlines { overall: 60 })
+  report = with_an_hour([enter(4, "09:00", "New"), enter(4, "09:30", "Lost")])
   expect report.minutes.held(0, team("Marketing")) == 30 and report.misses.is_empty()
 }
 
@@ -150,4 +153,22 @@ test "Monday to Friday nights have none of Sunday night, and all of Friday night
 test "a holiday cuts a night at midnight" {
   report = overnight(8, [time.date(at(9, "00:00"))])
   expect report.minutes.overall(0) == 120 and report.misses.is_empty()
+}
+
+test "events with the same time are taken in the order given, even if that's newest first" {
+  lead = [enter(4, "09:00", "New"), enter(4, "09:30", "Demo"), enter(4, "09:30", "Lost")]
+  in_order = with_an_hour(lead)
+  expect in_order.misses.is_empty() and in_order.illegal_jumps.is_empty()
+
+  newest_first = with_an_hour(lead.reversed())
+  expect newest_first.illegal_jumps is [jump]
+    and (jump.from, jump.to) == (stage("Lost"), stage("Demo"))
+  expect newest_first.misses == [miss(:overall, "Sales", at(4, "10:00"), "Demo", 420)]
+}
+
+test "a placeholder date is taken as a real one" {
+  undated = Event { at: Moment.epoch(), action: :enter(stage("Demo")) }
+  report = with_an_hour([enter(4, "09:00", "New"), undated, enter(4, "09:30", "Lost")])
+  expect report.minutes.held(0, team("Sales")) == 7_138_560
+  expect report.minutes.held(0, team("Marketing")) == 30
 }
