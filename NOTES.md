@@ -1,7 +1,6 @@
 # Notes
 
 ## Open questions
-- **Should the grace forgive a team's total too?** Today it doesn't. The ticket "Forgive a few minutes' lateness" forgives any miss within the grace, but rule 9 has a total missed exactly when the report's minutes are over it. The ticket doesn't name that rule, so the rule wins: with a total of 150 and a grace of 10, a team that held a lead for 153 minutes still misses, 3 late. None of the ticket's cases depends on this. To forgive it, rule 9 would have to say "for longer than the deadline and the grace together".
 - **Should a zero-width character at either end of a team's name be refused too?** Today it isn't. White space is taken to be what Unicode says it is, which leaves out the zero-width space (U+200B) and the byte order mark (U+FEFF), and all other input has to stay accepted. So "Sales" with one of those is another team.
 
 ## Rules that must always hold
@@ -20,6 +19,7 @@
 13. A longer grace never adds a miss to a report, or changes anyone's minutes.
 14. No team's name is ever empty, or begins or ends with white space.
 15. Accepted working hours always have a shift, and every shift has a day.
+16. The grace never forgives a team's total.
 
 ## Other rules
 - Events may come in any order. Those with the same time keep the order given, and one at exactly `as_of` counts.
@@ -30,8 +30,8 @@
 - Any handoff to a team that has held the lead before is a bounce, however briefly it held it, and even on a planned route such as Sales to Legal and back.
 - A closed lead can reopen. Its overall clock carries on, without the time that it was closed, and its earlier teams still count for bounces.
 - Taking exactly the time allowed is on time. A deadline has to be at least a minute, and a closing stage can't have one.
-- A stage's deadline starts again at each visit.
-- A miss goes to the team that held the last allowed minute. That includes one that closed the lead exactly on time, which is charged with the old due time if the lead is reopened and kept waiting.
+- A stage's deadline starts again at each visit, including one that reopens a closed lead.
+- A miss goes to the team that held the last allowed minute, even if it handed the lead on just then. That includes one that closed the lead exactly on time, which is charged with the old due time if the lead is reopened and kept waiting.
 - A lead misses its overall deadline at most once, and a stage's at most once for each visit. `minutes_late` runs to the end of the visit, or of the lead's open time, or to `as_of`.
 - A team's turn begins when a lead enters one of its stages from another team's, from a closing stage, or as its first stage. It ends when the lead enters another team's stage or a closing stage, however briefly and even by an illegal jump, or at `as_of`. A pause doesn't end it. Each turn's clock starts from zero, and misses at most once.
 - A team's total clock counts every minute that it held the lead, over all its stages and turns, and misses at most once. A team that hands a lead on with its total exactly used up misses only if it holds the lead for another minute, and then with the old due time and stage.

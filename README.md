@@ -69,7 +69,7 @@ demo/main.stet adds a time zone, a holiday, pauses and all four kinds of deadlin
 | `history.replay(deadlines)` | Returns `misses`, `illegal_jumps`, `bounces`, `bounced_leads()`, `refused_pauses`, and `minutes`, which has `held(lead, team)`, `paused(lead)` and `overall(lead)`. |
 | `history.compare(current, proposed)` | Returns each team's count of misses under both sets of deadlines, and the misses that would be `added`, `cleared` or `reassigned`. |
 
-A lead is known by its position in `leads`. A deadline is a number of working minutes, and pauses stop every clock. A `PauseRule`'s `max_minutes` is each lead's allowance in that stage, for all its visits together. A miss is charged to the team that held the last allowed minute. NOTES.md has the finer rules.
+A lead is known by its position in `leads`, and a stage id is only a position in `stages`. A deadline is a number of working minutes, and pauses stop every clock. A `PauseRule`'s `max_minutes` is each lead's allowance in that stage, for all its visits together. A miss is charged to the team that held the last allowed minute, even if it handed the lead on just then. NOTES.md has the finer rules.
 
 | Field of `Deadlines` | What it limits | A miss's `kind` |
 |-|-|-|
@@ -78,11 +78,11 @@ A lead is known by its position in `leads`. A deadline is a number of working mi
 | `totals`, by the team's name | All the time that the team holds the lead, over all its turns | `:total` |
 | `overall` | All the time that any team holds the lead | `:overall` |
 
-Each is judged separately, and a lead's misses are listed in that order.
+Each is judged separately, and a lead's misses are listed in that order. Closing and reopening a lead starts a new visit and a new turn, so only a total or an overall deadline catches a team that does that to gain time.
 
 A set of deadlines may also have a `grace`, in working minutes, which is 0 unless it's given. A miss that's late by no more than that is forgiven and left out, like Marketing's turn above. The grace moves no deadline, so a later miss keeps its due time, its stage, its team and all its `minutes_late`. In a comparison, each set has its own grace, and what it forgives counts as not missed.
 
-**The grace doesn't forgive a team's total,** which is missed exactly when the report says that the team held the lead for longer. Whether it should is an open question in NOTES.md.
+**The grace never forgives a team's total,** so a total catches a team that's always slightly late. It's missed exactly when the report says that the team held the lead for longer.
 
 ## Getting the input right
 Some slips are refused. Others can't be told from good input, and give a wrong report with no warning.
@@ -183,6 +183,6 @@ The main claims are in handoff.stet, laws.stet, team_laws.stet and grace_laws.st
 Whole reports and comparisons are tested against a second plain replay, which walks the wall clock (tests/plain.tests). The rules, hours, leads, deadlines and graces are random. They span 90 minutes to ten weeks in ten zones, and include histories that are large enough to be sampled.
 
 ## What's checked at run time
-Bad rules, shifts, deadlines, stage ids in events, and periods are refused, with an error that says why. Asking a report or the rules for a lead or an id that they don't have panics.
+Bad rules, working hours, deadlines, stage ids in events, and periods are refused, with an error that says why. Asking a report or the rules for a lead or an id that they don't have panics.
 
 The package also checks some of its own work as it runs, such as that it made room for just the misses that it found, and that each has its own place in the list. The proofs rely on those checks. If one fails, or an index or a sum is out of range, the call panics.

@@ -30,3 +30,6 @@ Cases 1 to 5 are still open. These don't break NOTES.md either, but in each a ca
 7. **A slip in a team's name makes another team.** Demo belongs to "Sales", and Quote to "Sales " with a space. A lead spends an hour each in Demo, Quote and Demo, and is closed. Sales has a turn of 60 and a total of 120, and misses neither, but there's a bounce. Without the space it misses both, by 120 and 60. Likewise, if Lost's team is "", as a blank cell would give, Lost doesn't close the lead: one that's lost at 09:30 misses an overall deadline of 60 by 420.
 8. **A placeholder date is replayed as a real one.** A lead enters New, Demo at 09:10 and Lost at 09:30, but Demo's time comes through as 1970-01-01. Sales is charged 7,138,560 minutes in place of 20, and misses an overall deadline of 60. Since Demo may go to New, there's no illegal jump to show it.
 9. **Working hours with no shifts, or only shifts with no days, are accepted.** Everyone then has 0 minutes and no misses, which reads as a clean month.
+
+## Since then
+The owner has decided all nine cases, in the ticket "Easy slips in our setup give a wrong report and no warning". README.md and NOTES.md have the rules.

@@ -155,7 +155,6 @@ test "a turn that only the longer deadline reports has that deadline's due time"
   expect three_turns_for_sales().compare(exact, forgiving).cleared == [late]
 }
 
-// NOTES.md asks whether it should be.
 test "a total isn't forgiven, so it still follows the report's minutes" {
   exact = Deadlines { totals: allow("Sales", 213) }
   forgiving = Deadlines { ..exact, grace: 10 }

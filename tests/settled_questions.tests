@@ -26,6 +26,21 @@ test "a team that closes a lead just in time is charged if another reopens it" {
     and miss.due == at("Mon 10:00")
 }
 
+test "only a total or an overall deadline catches a team that keeps closing and reopening a lead" {
+  round = [enter("Mon 09:00", "New"), enter("Mon 10:00", "Lost")]
+  hourly = List.filled_by(8, hour => round.map(event => plus(event, hour * 1h)))
+  report = history([hourly.flatten()], at("Mon 17:00")).replay(Deadlines {
+    overall: 60,
+    stages: Map.of_pairs([("New", 60)]),
+    turns: Map.of_pairs([("Marketing", 60)]),
+    totals: Map.of_pairs([("Marketing", 60)]),
+  })
+
+  expect report.misses.map(miss => (miss.kind, miss.minutes_late))
+    == [(:total, 420), (:overall, 420)]
+  expect report.bounces.is_empty() and report.illegal_jumps.is_empty()
+}
+
 test "dropping seconds can bring a deadline forward by 59 of them, and so move the blame" {
   events = [plus(enter("Mon 09:00", "New"), 59s), plus(enter("Mon 10:00", "Demo"), 1s)]
   expect with_an_hour(events.list()).misses is [miss]
