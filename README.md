@@ -165,7 +165,7 @@ Every report keeps these:
 
 Input is checked:
 - Rules are accepted exactly when they're well formed.
-- No team's name is ever empty, or begins or ends with white space.
+- No team's name is ever empty, or begins or ends with white space. That white space means just what it does in Unicode is only tested, for every character.
 - Accepted working hours always have a shift, and every shift has a day and lasts at least a minute. They're refused only for having no shifts, or a shift with no days or with bad times. Which times count as bad is only tested.
 - Well-formed deadlines are always accepted, and the check on deadlines finds every misspelled or otherwise bad one. That `replay` and `compare` then fail is only tested.
 - A name finds just the stage or the team that has it, and teams with the same name are one team.
