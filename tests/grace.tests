@@ -1,28 +1,7 @@
 // A set of deadlines may forgive a few minutes' lateness.
 
-import handoff { DeadlineKind, Deadlines, Event, History, Miss, Reassignment }
-import ./office { office_hours }
-import ./sales { at, enter, pause, sales_rules, stage, team }
-
-fn history(leads: [List<Event>], as_of: Moment) -> History {
-  History.new(sales_rules(), office_hours(), leads, as_of)
-}
-
-fn allow(name: Text, minutes: u32) -> Map<Text, u32> { Map.of_pairs([(name, minutes)]) }
-
-fn missed_in_new(lead: Int, kind: DeadlineKind, due: Moment, minutes_late: u32) -> Miss {
-  Miss { lead, kind, due, stage: stage("New"), team: team("Marketing"), minutes_late }
-}
-
-fn missed_in_demo(lead: Int, kind: DeadlineKind, due: Moment, minutes_late: u32) -> Miss {
-  Miss { lead, kind, due, stage: stage("Demo"), team: team("Sales"), minutes_late }
-}
-
-// Returns a team's number of misses under the current set, and under the proposed one.
-fn counts(change: handoff.Comparison, team_name: Str) -> (Int, Int) {
-  row = change.teams[Int(team(team_name))]
-  (row.current, row.proposed)
-}
+import handoff { Deadlines, Event, History, Miss, Reassignment }
+import ./office { allow, at, counts, enter, history, miss, pause, resume, team }
 
 fn three_leads() -> History {
   leads: List<List<Event>> = [
@@ -30,13 +9,13 @@ fn three_leads() -> History {
     [enter(4, "09:00", "New"), enter(4, "10:10", "Lost")],
     [enter(4, "09:00", "New"), enter(4, "10:11", "Lost")],
   ]
-  history(leads, at(4, "17:00"))
+  history(leads)
 }
 
 fn an_hour_in_new(grace: u32) -> Deadlines { Deadlines { stages: allow("New", 60), grace } }
 
 fn over_the_hour(lead: Int, minutes_late: u32) -> Miss {
-  missed_in_new(lead, :visit(at(4, "09:00")), at(4, "10:00"), minutes_late)
+  miss(:visit(at(4, "09:00")), "Marketing", at(4, "10:00"), "New", minutes_late, lead)
 }
 
 test "a visit that's late by just the grace is forgiven, and a later one keeps all its minutes" {
@@ -49,17 +28,13 @@ test "with a grace of 0, or none, nothing is forgiven" {
 }
 
 test "a miss is judged by its minutes late when the replay stops, without weekends or pauses" {
-  lead: List<Event> = [
-    enter(8, "15:55", "Demo"),
-    pause(11, "09:00"),
-    Event { at: at(11, "10:00"), action: :resume },
-  ]
+  lead: List<Event> = [enter(8, "15:55", "Demo"), pause(11, "09:00"), resume(11, "10:00")]
   deadlines = Deadlines { stages: allow("Demo", 60), grace: 10 }
 
   report = history([lead], at(11, "10:05")).replay(deadlines)
   expect report.misses.is_empty() and report.minutes.held(0, team("Sales")) == 70
   expect history([lead], at(11, "10:06")).replay(deadlines).misses
-    == [missed_in_demo(0, :visit(at(8, "15:55")), at(8, "16:55"), 11)]
+    == [miss(:visit(at(8, "15:55")), "Sales", at(8, "16:55"), "Demo", 11)]
 }
 
 test "a miss that only one set forgives is cleared or added" {
@@ -84,13 +59,13 @@ fn handed_on_five_minutes_late() -> History {
     enter(4, "11:05", "Demo"),
     enter(4, "11:30", "Lost"),
   ]
-  history([lead], at(4, "17:00"))
+  history([lead])
 }
 
 test "a handoff within the grace doesn't put the overall miss on the next team" {
   deadlines = Deadlines { overall: 120, grace: 10 }
   expect handed_on_five_minutes_late().replay(deadlines).misses
-    == [missed_in_new(0, :overall, at(4, "11:00"), 30)]
+    == [miss(:overall, "Marketing", at(4, "11:00"), "New", 30)]
 
   change = handed_on_five_minutes_late().compare(deadlines, deadlines)
   expect counts(change, "Marketing") == (1, 1) and counts(change, "Sales") == (0, 0)
@@ -99,7 +74,7 @@ test "a handoff within the grace doesn't put the overall miss on the next team" 
 test "an overall miss that a shorter deadline forgives is cleared, and not reassigned" {
   change = handed_on_five_minutes_late()
     .compare(Deadlines { overall: 140, grace: 5 }, Deadlines { overall: 120, grace: 30 })
-  expect change.cleared == [missed_in_demo(0, :overall, at(4, "11:20"), 10)]
+  expect change.cleared == [miss(:overall, "Sales", at(4, "11:20"), "Demo", 10)]
   expect change.added.is_empty() and change.reassigned.is_empty()
   expect counts(change, "Marketing") == (0, 0) and counts(change, "Sales") == (1, 0)
 }
@@ -111,8 +86,8 @@ test "an overall miss that neither set forgives is reassigned" {
   expect counts(change, "Marketing") == (0, 1) and counts(change, "Sales") == (1, 0)
   expect change.reassigned == [
     Reassignment {
-      current: missed_in_demo(0, :overall, at(4, "11:20"), 10),
-      proposed: missed_in_new(0, :overall, at(4, "11:00"), 30),
+      current: miss(:overall, "Sales", at(4, "11:20"), "Demo", 10),
+      proposed: miss(:overall, "Marketing", at(4, "11:00"), "New", 30),
     },
   ]
 }
@@ -127,7 +102,7 @@ fn three_turns_for_sales() -> History {
     enter(4, "13:00", "Demo"),
     enter(4, "14:20", "Lost"),
   ]
-  history([lead], at(4, "17:00"))
+  history([lead])
 }
 
 test "forgiving a visit or a turn uses nothing up, and takes nothing off a total" {
@@ -139,16 +114,16 @@ test "forgiving a visit or a turn uses nothing up, and takes nothing off a total
   }
 
   expect three_turns_for_sales().replay(deadlines).misses == [
-    missed_in_demo(0, :visit(at(4, "13:00")), at(4, "14:00"), 20),
-    missed_in_demo(0, :turn(at(4, "13:00")), at(4, "14:05"), 15),
-    missed_in_demo(0, :total, at(4, "13:14"), 66),
+    miss(:visit(at(4, "13:00")), "Sales", at(4, "14:00"), "Demo", 20),
+    miss(:turn(at(4, "13:00")), "Sales", at(4, "14:05"), "Demo", 15),
+    miss(:total, "Sales", at(4, "13:14"), "Demo", 66),
   ]
 }
 
 test "a turn that only the longer deadline reports has that deadline's due time" {
   forgiving = Deadlines { turns: allow("Sales", 60), grace: 20 }
   exact = Deadlines { turns: allow("Sales", 75) }
-  late = missed_in_demo(0, :turn(at(4, "13:00")), at(4, "14:15"), 5)
+  late = miss(:turn(at(4, "13:00")), "Sales", at(4, "14:15"), "Demo", 5)
 
   change = three_turns_for_sales().compare(forgiving, exact)
   expect change.added == [late] and change.cleared.is_empty() and counts(change, "Sales") == (0, 1)
@@ -160,7 +135,7 @@ test "a total isn't forgiven, so it still follows the report's minutes" {
   forgiving = Deadlines { ..exact, grace: 10 }
   report = three_turns_for_sales().replay(forgiving)
   expect report.minutes.held(0, team("Sales")) == 216
-  expect report.misses == [missed_in_demo(0, :total, at(4, "14:17"), 3)]
+  expect report.misses == [miss(:total, "Sales", at(4, "14:17"), "Demo", 3)]
 
   change = three_turns_for_sales().compare(exact, forgiving)
   expect change.cleared.is_empty() and counts(change, "Sales") == (1, 1)

@@ -2,48 +2,48 @@ import handoff { Bounce, Event, IllegalJump, RefusedPause, Report, UnsupportedPe
 import time { Date }
 import ./office { at, enter, history, pause, resume, stage, team }
 
-fn replay(leads: [List<Event>]) -> Report { history(leads, at("Thu 17:00")).replay() }
+fn replay(leads: [List<Event>]) -> Report { history(leads, at(7, "17:00")).replay() }
 
 test "an illegal jump is reported, and then followed" {
   report =
-    replay([[enter("Mon 09:00", "New"), enter("Mon 20:00", "Contract"), enter("Tue 09:00", "Won")]])
+    replay([[enter(4, "09:00", "New"), enter(4, "20:00", "Review"), enter(5, "09:00", "Won")]])
   expect report.illegal_jumps
-    == [IllegalJump { lead: 0, at: at("Mon 20:00"), from: stage("New"), to: stage("Contract") }]
+    == [IllegalJump { lead: 0, at: at(4, "20:00"), from: stage("New"), to: stage("Review") }]
 }
 
 test "a lead may start in any stage, and entering the same one again isn't a move" {
-  report = replay([[enter("Mon 09:00", "Contract"), enter("Mon 10:00", "Contract")]])
+  report = replay([[enter(4, "09:00", "Review"), enter(4, "10:00", "Review")]])
   expect report.illegal_jumps.is_empty() and report.bounces.is_empty()
 }
 
 test "a lead bounces each time that it goes back to an earlier team" {
-  new = enter("Mon 09:00", "New")
-  demo = enter("Mon 10:00", "Demo")
-  back = enter("Tue 09:00", "New")
+  new = enter(4, "09:00", "New")
+  demo = enter(4, "10:00", "Demo")
+  back = enter(5, "09:00", "New")
   report = replay([
-    [new, demo, enter("Mon 11:00", "Contract")],
-    [new, demo, back, enter("Tue 10:00", "Demo")],
-    [new, enter("Mon 10:00", each("Nurture", "Lost")), back],
-    [new, demo, enter("Mon 11:00", "Lost"), back],
+    [new, demo, enter(4, "11:00", "Review")],
+    [new, demo, back, enter(5, "10:00", "Demo")],
+    [new, enter(4, "10:00", each("Nurture", "Lost")), back],
+    [new, demo, enter(4, "11:00", "Lost"), back],
   ])
 
   expect report.bounced_leads() == [1, 3]
   expect report.bounces == [
-    Bounce { lead: 1, at: at("Tue 09:00"), from: team("Sales"), to: team("Marketing") },
-    Bounce { lead: 1, at: at("Tue 10:00"), from: team("Marketing"), to: team("Sales") },
-    Bounce { lead: 3, at: at("Tue 09:00"), from: team("Sales"), to: team("Marketing") },
+    Bounce { lead: 1, at: at(5, "09:00"), from: team("Sales"), to: team("Marketing") },
+    Bounce { lead: 1, at: at(5, "10:00"), from: team("Marketing"), to: team("Sales") },
+    Bounce { lead: 3, at: at(5, "09:00"), from: team("Sales"), to: team("Marketing") },
   ]
 }
 
 test "a pause needs a stage with a pause rule" {
   report = replay([
-    [pause("Mon 08:00"), enter("Mon 09:00", "New"), pause("Mon 10:00"), resume("Mon 11:00")],
-    [enter("Mon 09:00", "Demo"), pause("Mon 10:00")],
+    [pause(4, "08:00"), enter(4, "09:00", "New"), pause(4, "10:00"), resume(4, "11:00")],
+    [enter(4, "09:00", "Demo"), pause(4, "10:00")],
   ])
 
   expect report.refused_pauses == [
-    RefusedPause { lead: 0, at: at("Mon 08:00"), stage: none },
-    RefusedPause { lead: 0, at: at("Mon 10:00"), stage: stage("New") },
+    RefusedPause { lead: 0, at: at(4, "08:00"), stage: none },
+    RefusedPause { lead: 0, at: at(4, "10:00"), stage: stage("New") },
   ]
 }
 
@@ -74,7 +74,7 @@ test "a period may reach each of its limits, but not go a microsecond further" {
 
 test "a lead is listed once, however many bounces there are" {
   counts = [3, 0, 4093, 1, 9000, 0, 2]
-  moves = [enter("Mon 09:00", "New"), enter("Mon 09:00", "Demo")]
+  moves = [enter(4, "09:00", "New"), enter(4, "09:00", "Demo")]
   report = replay(counts.map(count => List.filled_by(count + 2, i => moves[i % 2])))
   expect report.bounces.size == counts.sum() and report.bounced_leads() == [0, 2, 3, 4, 6]
 }
@@ -82,9 +82,9 @@ test "a lead is listed once, however many bounces there are" {
 // The bounces are scanned 4,096 at a time.
 test "a bounced lead is listed once, wherever its bounces fall among thousands" {
   bounce_counts = [each(4094, 4095, 4096, 4097, 8192), 2, 1]
-  (new, demo) = (enter("Mon 09:00", "New"), enter("Mon 09:00", "Demo"))
+  (new, demo) = (enter(4, "09:00", "New"), enter(4, "09:00", "Demo"))
   leads =
     bounce_counts.map(count => List.filled_by(count + 2, i => if i % 2 == 0 { new } else { demo }))
-  report = history(leads, at("Mon 17:00")).replay()
+  report = history(leads).replay()
   expect report.bounces.size == bounce_counts.sum() and report.bounced_leads() == [0, 1, 2]
 }

@@ -1,46 +1,16 @@
 // Easy slips in a caller's setup. Each is either refused, or is a limit that README.md gives.
 
-import handoff {
-  DeadlineKind, Deadlines, Event, History, Miss, Report, Rules, Shift, Stage, StageId, TeamId,
-  WorkingHours,
-}
+import handoff { Deadlines, Event, Report, Rules, Shift, Stage, WorkingHours }
 import time { Date }
 import zone { Zone }
-import ./office { office_hours }
-import ./sales { at }
+import ./office { allow, at, enter, history, miss, office_stages, stage, team, with_an_hour }
 
-fn stages(quote_team: Str = "Sales", lost_team: Text? = none) -> List<Stage> {
-  [
-    Stage { name: "New", team: "Marketing", next: ["Demo", "Lost"] },
-    Stage { name: "Demo", team: "Sales", next: ["New", "Quote", "Lost"] },
-    Stage { name: "Quote", team: quote_team, next: ["Demo", "Lost"] },
-    Stage { name: "Lost", team: lost_team, next: ["New"] },
-  ]
-}
-
-fn usual_rules() -> Rules { Rules.new(stages()) }
-
-fn stage(name: Str) -> StageId { usual_rules().stage(name) else panic("no such stage") }
-
-fn team(name: Str) -> TeamId { usual_rules().team(name) else panic("no such team") }
-
-fn enter(day: Int, clock_time: Str, name: Str) -> Event {
-  Event { at: at(day, clock_time), action: :enter(stage(name)) }
-}
-
-fn miss(
-  kind: DeadlineKind,
-  team_name: Str,
-  due: Moment,
-  stage_name: Str,
-  minutes_late: u32,
-) -> Miss {
-  Miss { lead: 0, kind, due, stage: stage(stage_name), team: team(team_name), minutes_late }
-}
-
-fn with_an_hour(lead: [Event]) -> Report {
-  history = History.new(usual_rules(), office_hours(), [lead.list()], at(4, "17:00"))
-  history.replay(Deadlines { overall: 60 })
+// The office's stages, with other teams for two of them.
+fn stages(quote_team: Text = "Sales", lost_team: Text? = none) -> List<Stage> {
+  var changed = copy office_stages
+  changed[Int(stage("Quote"))].team = quote_team
+  changed[Int(stage("Lost"))].team = lost_team
+  changed
 }
 
 fn rules_error(given: [Stage]) -> Text? {
@@ -80,12 +50,9 @@ test "two stages have one team only if they name it in just the same way" {
     enter(4, "11:00", "Demo"),
     enter(4, "12:00", "Lost"),
   ]
-  deadlines = Deadlines {
-    turns: Map.of_pairs([("Sales", 60)]),
-    totals: Map.of_pairs([("Sales", 120)]),
-  }
+  deadlines = Deadlines { turns: allow("Sales", 60), totals: allow("Sales", 120) }
 
-  as_one = History.new(usual_rules(), office_hours(), [lead], at(4, "17:00")).replay(deadlines)
+  as_one = history([lead]).replay(deadlines)
   expect as_one.bounces.is_empty()
   expect as_one.misses == [
     miss(:turn(at(4, "09:00")), "Sales", at(4, "10:00"), "Demo", 120),
@@ -93,8 +60,8 @@ test "two stages have one team only if they name it in just the same way" {
   ]
 
   rules = Rules.new(stages(quote_team: each("Inside Sales", "sales")))
-  as_two = History.new(rules, office_hours(), [lead], at(4, "17:00")).replay(deadlines)
-  expect rules.teams().size == 3 and as_two.misses.is_empty()
+  as_two = history([lead], rules: rules).replay(deadlines)
+  expect rules.teams().size == 4 and as_two.misses.is_empty()
   expect as_two.bounces is [bounce] and bounce.at == at(4, "11:00")
 }
 
@@ -117,8 +84,7 @@ test "a history that happens to have no working minutes is accepted" {
     WorkingHours.new(Zone.new_utc(), [Shift { start: 9h, end: 17h }], [time.date(at(4, "00:00"))]),
     WorkingHours.new(Zone.new_utc(), [Shift { days: [:sunday], start: 9h, end: 9h + 1m }]),
   )
-  history = History.new(usual_rules(), hours, [[enter(4, "09:00", "New")]], at(4, "17:00"))
-  report = history.replay(Deadlines { overall: 60 })
+  report = history([[enter(4, "09:00", "New")]], hours: hours).replay(Deadlines { overall: 60 })
   expect report.minutes.overall(0) == 0 and report.misses.is_empty()
 }
 
@@ -137,8 +103,7 @@ fn overnight(day: Int, holidays: [Date] = []) -> Report {
   ]
   hours = WorkingHours.new(Zone.new_utc(), nights, holidays)
   lead: List<Event> = [enter(day, "12:00", "New"), enter(day + 1, "12:00", "Lost")]
-  history = History.new(usual_rules(), hours, [lead], at(11, "12:00"))
-  history.replay(Deadlines { stages: Map.of_pairs([("New", 240)]) })
+  history([lead], at(11, "12:00"), hours: hours).replay(Deadlines { stages: allow("New", 240) })
 }
 
 test "Monday to Friday nights have none of Sunday night, and all of Friday night" {

@@ -1,24 +1,7 @@
 // A team may have deadlines of its own.
 
-import handoff { DeadlineKind, Deadlines, Event, History, Miss, Rules, Stage, StageId, TeamChange }
-import ./office { office_hours }
-import ./sales { at, enter, pause, sales_rules, stage, team }
-
-fn history(lead: List<Event>, as_of: Moment) -> History {
-  History.new(sales_rules(), office_hours(), [lead], as_of)
-}
-
-fn for_sales(minutes: u32) -> Map<Text, u32> { Map.of_pairs([("Sales", minutes)]) }
-
-fn miss(
-  kind: DeadlineKind,
-  team_name: Str,
-  due: Moment,
-  stage_name: Str,
-  minutes_late: u32,
-) -> Miss {
-  Miss { lead: 0, kind, due, stage: stage(stage_name), team: team(team_name), minutes_late }
-}
+import handoff { Deadlines, Event, History, Rules, Stage, StageId, TeamChange }
+import ./office { allow, at, enter, history, miss, pause, stage, team }
 
 test "moving a lead among a team's own stages doesn't restart its turn" {
   lead: List<Event> = [
@@ -31,10 +14,10 @@ test "moving a lead among a team's own stages doesn't restart its turn" {
   ]
   deadlines = Deadlines {
     stages: Map.of_pairs([("Demo", 60), ("Quote", 60)]),
-    turns: for_sales(200),
+    turns: allow("Sales", 200),
   }
 
-  expect history(lead, at(4, "17:00")).replay(deadlines).misses
+  expect history([lead]).replay(deadlines).misses
     == [miss(:turn(at(4, "09:00")), "Sales", at(4, "12:20"), "Quote", 100)]
 }
 
@@ -45,7 +28,7 @@ test "a team that uses up the overall time misses its total, though another has 
     enter(5, "09:05", "Lost"),
   ]
   deadlines = Deadlines { overall: 480, totals: Map.of_pairs([("Marketing", 240), ("Sales", 240)]) }
-  expect history(lead, at(5, "17:00")).replay(deadlines).misses == [
+  expect history([lead], at(5, "17:00")).replay(deadlines).misses == [
     miss(:total, "Marketing", at(4, "13:00"), "New", 239),
     miss(:overall, "Sales", at(4, "17:00"), "Demo", 5),
   ]
@@ -60,11 +43,11 @@ fn two_turns_for_sales() -> History {
     enter(4, "12:30", "Contract"),
     enter(4, "15:00", "Lost"),
   ]
-  history(lead, at(4, "17:00"))
+  history([lead])
 }
 
 test "turns that are exactly on time can add up to a missed total" {
-  deadlines = Deadlines { turns: for_sales(90), totals: for_sales(160) }
+  deadlines = Deadlines { turns: allow("Sales", 90), totals: allow("Sales", 160) }
   expect two_turns_for_sales().replay(deadlines).misses
     == [miss(:total, "Sales", at(4, "12:10"), "Quote", 20)]
 }
@@ -76,9 +59,9 @@ test "a total that's exactly used up is missed once the team holds the lead agai
     enter(5, "10:00", "Quote"),
     enter(5, "10:30", "Lost"),
   ]
-  deadlines = Deadlines { turns: for_sales(120), totals: for_sales(120) }
-  expect history(lead, at(5, "10:00")).replay(deadlines).misses.is_empty()
-  expect history(lead, at(5, "17:00")).replay(deadlines).misses
+  deadlines = Deadlines { turns: allow("Sales", 120), totals: allow("Sales", 120) }
+  expect history([lead], at(5, "10:00")).replay(deadlines).misses.is_empty()
+  expect history([lead], at(5, "17:00")).replay(deadlines).misses
     == [miss(:total, "Sales", at(4, "11:00"), "Demo", 30)]
 }
 
@@ -86,12 +69,12 @@ test "one delay can miss all four kinds of deadline, and none counts a pause or 
   lead: List<Event> = [enter(8, "16:00", "Quote"), pause(8, "16:30")]
   deadlines = Deadlines {
     overall: 30,
-    stages: Map.of_pairs([("Quote", 75)]),
-    turns: for_sales(60),
-    totals: for_sales(45),
+    stages: allow("Quote", 75),
+    turns: allow("Sales", 60),
+    totals: allow("Sales", 45),
   }
 
-  expect history(lead, at(11, "12:00")).replay(deadlines).misses == [
+  expect history([lead], at(11, "12:00")).replay(deadlines).misses == [
     miss(:visit(at(8, "16:00")), "Sales", at(11, "11:15"), "Quote", 45),
     miss(:turn(at(8, "16:00")), "Sales", at(11, "11:00"), "Quote", 60),
     miss(:total, "Sales", at(11, "10:45"), "Quote", 75),
@@ -106,8 +89,8 @@ test "a handoff ends a turn, however briefly, and the total carries on" {
     enter(4, "11:00", "Demo"),
     enter(4, "13:00", "Lost"),
   ]
-  deadlines = Deadlines { turns: for_sales(100), totals: for_sales(200) }
-  expect history(lead, at(4, "17:00")).replay(deadlines).misses == [
+  deadlines = Deadlines { turns: allow("Sales", 100), totals: allow("Sales", 200) }
+  expect history([lead]).replay(deadlines).misses == [
     miss(:turn(at(4, "09:00")), "Sales", at(4, "10:40"), "Demo", 20),
     miss(:turn(at(4, "11:00")), "Sales", at(4, "12:40"), "Demo", 20),
     miss(:total, "Sales", at(4, "12:20"), "Demo", 40),
@@ -121,12 +104,12 @@ test "a turn is known by the very event that began it, even after a pause or out
     Event { at: began, action: :enter(stage("Demo")) },
     enter(4, "08:00", "Quote"),
   ]
-  expect history(lead, at(4, "17:00")).replay(Deadlines { turns: for_sales(60) }).misses
+  expect history([lead]).replay(Deadlines { turns: allow("Sales", 60) }).misses
     == [miss(:turn(began), "Sales", at(4, "10:00"), "Quote", 420)]
 }
 
 test "a comparison counts turns and totals, and lists those that only one set misses" {
-  current = Deadlines { turns: for_sales(60), totals: Map.of_pairs([("Legal", 70)]) }
+  current = Deadlines { turns: allow("Sales", 60), totals: allow("Legal", 70) }
   proposed = Deadlines { totals: Map.of_pairs([("Marketing", 20), ("Sales", 60), ("Legal", 80)]) }
   change = two_turns_for_sales().compare(current, proposed)
 
@@ -153,7 +136,7 @@ test "a lead's totals are listed by due time, and not by team" {
     enter(4, "12:00", "Quote"),
   ]
   deadlines = Deadlines { totals: Map.of_pairs([("Marketing", 30), ("Sales", 60)]) }
-  expect history(lead, at(4, "12:01")).replay(deadlines).misses == [
+  expect history([lead], at(4, "12:01")).replay(deadlines).misses == [
     miss(:total, "Sales", at(4, "10:00"), "Demo", 1),
     miss(:total, "Marketing", at(4, "10:30"), "New", 90),
   ]
@@ -166,22 +149,22 @@ test "a total that's used up isn't missed by a visit that's all excused" {
     enter(4, "11:00", "Demo"),
     pause(4, "11:00"),
   ]
-  expect history(lead, at(4, "17:00")).replay(Deadlines { totals: for_sales(60) }).misses.is_empty()
+  expect history([lead]).replay(Deadlines { totals: allow("Sales", 60) }).misses.is_empty()
 }
 
 test "a deadline for a name that's no team's is refused, even if it's a stage's" {
   name = each("Support", "Demo")
-  named: Map<Text, u32> = Map.of_pairs([(name, 60)])
+  named = allow(name, 60)
   bad = each(Deadlines { turns: named }, Deadlines { totals: named })
-  empty = history([], at(4, "17:00"))
+  empty = history([[]])
   expect empty.replay(bad) fails :unknown_team(name)
   expect empty.compare(bad, Deadlines {}) fails :unknown_team(name)
   expect empty.compare(Deadlines {}, bad) fails :unknown_team(name)
 }
 
 test "a team's deadline of no minutes is refused" {
-  bad = each(Deadlines { turns: for_sales(0) }, Deadlines { totals: for_sales(0) })
-  empty = history([], at(4, "17:00"))
+  bad = each(Deadlines { turns: allow("Sales", 0) }, Deadlines { totals: allow("Sales", 0) })
+  empty = history([[]])
   expect empty.replay(bad) fails :zero_minutes
   expect empty.compare(bad, Deadlines {}) fails :zero_minutes
   expect empty.compare(Deadlines {}, bad) fails :zero_minutes
@@ -197,12 +180,12 @@ test "a stage and a team that share a name have separate deadlines" {
     Event { at: at(4, "10:00"), action: :enter(StageId(1)) },
   ]
   deadlines = Deadlines {
-    stages: Map.of_pairs([("Legal", 10)]),
-    turns: Map.of_pairs([("Legal", 20)]),
-    totals: Map.of_pairs([("Legal", 30)]),
+    stages: allow("Legal", 10),
+    turns: allow("Legal", 20),
+    totals: allow("Legal", 30),
   }
 
-  misses = History.new(rules, office_hours(), [lead], at(4, "11:00")).replay(deadlines).misses
+  misses = history([lead], at(4, "11:00"), rules).replay(deadlines).misses
   expect misses.map(each => (each.kind, each.due)) == [
     (:visit(at(4, "09:00")), at(4, "09:10")),
     (:turn(at(4, "10:00")), at(4, "10:20")),
