@@ -1,7 +1,45 @@
 // Each lead has one pause allowance in each stage, for all its visits together.
 
-import handoff { Deadlines, Event, IllegalJump, Report }
-import ./office { allow, at, enter, history, miss, pause, resume, stage, team, with_allowance }
+import handoff { Deadlines, Event, IllegalJump, PauseRule, Report, Rules, Stage }
+import ./office {
+  allow, at, delayed, enter, history, miss, pause, resume, stage, team, with_allowance,
+}
+
+test "pausing again doesn't renew a stage's allowance" {
+  lead: List<Event> = [
+    enter(4, "09:00", "Demo"),
+    pause(4, "09:00"),
+    resume(4, "09:40"),
+    enter(4, "10:00", "Demo"),
+    pause(4, "10:00"),
+  ]
+  minutes = history([lead], rules: with_allowance("Demo", 60)).replay().minutes
+  expect minutes.paused(0) == 60 and minutes.overall(0) == 420
+  expect ["Marketing", "Sales", "Legal"].map(name => minutes.held(0, team(name))) == [0, 420, 0]
+}
+
+test "an allowance of 0 excuses nothing, and one of 1 excuses a minute" {
+  allowance: u32 = each(0, 1)
+  rule = PauseRule { is_automatic: each(false, true), max_minutes: allowance }
+  rules = Rules.new([Stage { name: "New", team: "Marketing", pause: rule }])
+  var lead: List<Event> = [enter(4, "09:00", "New")]
+  if not rule.is_automatic { lead.push(pause(4, "09:10")) }
+
+  report = history([lead], rules: rules).replay(Deadlines { overall: 60 })
+  expect report.minutes.paused(0) == allowance and report.minutes.overall(0) == 480 - allowance
+  expect report.misses is [miss] and miss.due == at(4, "10:00") + allowance * 1m
+  expect report.refused_pauses.is_empty()
+}
+
+test "passing a lead back and forth doesn't renew its pauses, or hold its overall clock still" {
+  round = [enter(4, "09:00", "New"), enter(4, "09:00", "Demo"), pause(4, "09:00")]
+  hourly = List.filled_by(80, hour => round.map(event => delayed(event, hour * 1h)))
+  report = history([hourly.flatten()], at(7, "17:00"), with_allowance("Demo", 60))
+    .replay(Deadlines { overall: 60 })
+  expect report.minutes.overall(0) == 4 * 480 - 60 and report.minutes.paused(0) == 60
+  expect report.misses is [miss] and miss.team == team("Sales") and miss.due == at(4, "11:00")
+  expect report.bounced_leads() == [0]
+}
 
 test "moving a lead out and straight back each evening doesn't hold its overall clock still" {
   var lead: List<Event> = [enter(4, "09:00", "Demo"), pause(4, "09:00")]

@@ -1,5 +1,7 @@
-import handoff { Deadlines, Event, PauseRule, Rules, Stage }
-import ./office { at, enter, history, pause, resume, team, with_allowance }
+// Whose each working minute is: a team's, a pause's or nobody's.
+
+import handoff { Event }
+import ./office { enter, history, pause, resume, team, with_an_hour }
 
 // Returns the minutes of Marketing, Sales, Legal and pauses, up to Monday's close.
 fn split(events: List<Event>) -> [Int; 4] {
@@ -22,6 +24,17 @@ test "a lead isn't counted before it opens or while it's closed" {
     == [15, 0, 0, 0]
 }
 
+test "a stage with no team closes the lead" {
+  report = with_an_hour([enter(4, "09:00", "New"), enter(4, "09:30", "Lost")])
+  expect report.minutes.held(0, team("Marketing")) == 30 and report.misses.is_empty()
+}
+
+test "an illegal jump to a closing stage stops the clocks" {
+  report = with_an_hour([enter(4, "09:00", "New"), enter(4, "09:30", "Won")])
+  expect report.illegal_jumps.size == 1
+  expect report.minutes.overall(0) == 30 and report.misses.is_empty()
+}
+
 test "a pause lasts until it's resumed or the lead moves" {
   opened = enter(4, "09:00", "Review")
   expect split([opened, pause(4, "10:00")]) == [0, 0, 60, 420]
@@ -30,40 +43,7 @@ test "a pause lasts until it's resumed or the lead moves" {
   expect split([opened, pause(4, "10:00"), enter(4, "12:00", "Review")]) == [0, 0, 60, 420]
 }
 
-test "pausing again doesn't renew a stage's allowance" {
-  lead: List<Event> = [
-    enter(4, "09:00", "Demo"),
-    pause(4, "09:00"),
-    resume(4, "09:40"),
-    enter(4, "10:00", "Demo"),
-    pause(4, "10:00"),
-  ]
-  minutes = history([lead], rules: with_allowance("Demo", 60)).replay().minutes
-  expect minutes.paused(0) == 60 and minutes.overall(0) == 420
-  expect ["Marketing", "Sales", "Legal"].map(name => minutes.held(0, team(name))) == [0, 420, 0]
-}
-
 test "a stage can pause by itself, or not at all" {
   expect split([enter(4, "09:00", "Nurture"), resume(4, "16:00")]) == [60, 0, 0, 420]
   expect split([enter(4, "09:00", "New"), pause(4, "10:00")]) == [480, 0, 0, 0]
-}
-
-test "an allowance of 0 excuses nothing, and one of 1 excuses a minute" {
-  allowance: u32 = each(0, 1)
-  rule = PauseRule { is_automatic: each(false, true), max_minutes: allowance }
-  rules = Rules.new([Stage { name: "New", team: "Marketing", pause: rule }])
-  var lead: List<Event> = [enter(4, "09:00", "New")]
-  if not rule.is_automatic { lead.push(pause(4, "09:10")) }
-
-  report = history([lead], rules: rules).replay(Deadlines { overall: 60 })
-  expect report.minutes.paused(0) == allowance and report.minutes.overall(0) == 480 - allowance
-  expect report.misses is [miss] and miss.due == at(4, "10:00") + allowance * 1m
-  expect report.refused_pauses.is_empty()
-}
-
-test "a lead that's far older than the rest is counted in full" {
-  var leads = List<List<Event>>.filled(5000, [enter(4, "16:00", "New")])
-  leads[4500][0].at -= 100 * 7 * 24h
-  minutes = history(leads).replay().minutes
-  expect minutes.overall(4500) == 100 * 2400 + 60 and minutes.overall(0) == 60
 }

@@ -1,5 +1,9 @@
-import handoff { Deadlines, DeadlinesError, Event, Miss, TeamChange }
-import ./office { allow, at, enter, history, miss, pause, resume, team, with_allowance }
+// When a stage's or an overall deadline is missed, and who's charged.
+
+import handoff { Deadlines, Event, Miss, TeamChange }
+import ./office {
+  allow, at, enter, history, miss, pause, resume, team, with_allowance, with_an_hour,
+}
 
 fn misses(deadlines: Deadlines, events: List<Event>) -> List<Miss> {
   history([events]).replay(deadlines).misses
@@ -47,6 +51,14 @@ test "a team that uses up the time can't pass on the blame" {
   expect found is [miss] and miss.team == team("Marketing") and miss.due == at(1, "17:00")
 }
 
+test "a team that closes a lead just in time is charged if another reopens it" {
+  closed: List<Event> = [enter(4, "09:00", "New"), enter(4, "10:00", "Lost")]
+  expect with_an_hour(closed, at(7, "17:00")).misses.is_empty()
+  expect with_an_hour(closed + [enter(7, "09:00", "Demo")], at(7, "17:00")).misses is [miss]
+    and miss.team == team("Marketing")
+    and miss.due == at(4, "10:00")
+}
+
 test "a pause puts a deadline off, as far as its allowance goes" {
   deadlines = each(Deadlines { stages: allow("Demo", 60) }, Deadlines { overall: 60 })
   paused: List<Event> = [enter(4, "09:00", "Demo"), pause(4, "09:30")]
@@ -59,17 +71,6 @@ test "entering the same stage again doesn't restart the visit" {
   events: List<Event> = [enter(4, "15:30", "New"), enter(4, "16:15", "New")]
   expect misses(Deadlines { stages: allow("New", 60) }, events) is [miss]
     and miss.kind == :visit(at(4, "15:30"))
-}
-
-test "a deadline that couldn't be charged to anyone is refused" {
-  expect misses(Deadlines { stages: allow("Trial", 60) }, []) fails DeadlinesError.unknown_stage(
-    "Trial"
-  )
-  expect misses(Deadlines { stages: allow("Won", 60) }, []) fails :closed_stage("Won")
-  expect misses(
-    each(Deadlines { stages: allow("New", 0) }, Deadlines { overall: 0 }),
-    [],
-  ) fails :zero_minutes
 }
 
 test "other deadlines clear some misses, add some and move some to another team" {

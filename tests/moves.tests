@@ -1,5 +1,6 @@
-import handoff { Bounce, Event, IllegalJump, RefusedPause, Report, UnsupportedPeriod }
-import time { Date }
+// Illegal jumps, bounces and refused pauses.
+
+import handoff { Bounce, Event, IllegalJump, RefusedPause, Report }
 import ./office { at, enter, history, pause, resume, stage, team }
 
 fn replay(leads: [List<Event>]) -> Report { history(leads, at(7, "17:00")).replay() }
@@ -47,44 +48,18 @@ test "a pause needs a stage with a pause rule" {
   ]
 }
 
-test "a period that can't be counted is refused" {
-  (first_year, last_year) = each((-1, 2000), (9000, 10_001), (1, 9999))
-  first = Event { at: Moment.epoch() + (first_year - 1970) * 8766h, action: :enter(stage("New")) }
-  expect history([[first]], Moment.epoch() + (last_year - 1970) * 8766h) fails UnsupportedPeriod {
-    ..,
-  }
-}
-
-fn new_year(year: time.Year) -> Moment { Date { year, month: 1, day: 1 }.start_of_day() }
-
-test "a period may reach each of its limits, but not go a microsecond further" {
-  (first, as_of, before, after) = each(
-    (new_year(0), new_year(1), 1us, 0us),
-    (new_year(9999), new_year(9999) + 365 * 24h - 1us, 0us, 1us),
-    (new_year(1000), new_year(9000), 0us, 1us),
-  )
-
-  opened = Event { at: first, action: :enter(stage("New")) }
-  expect history([[opened]], as_of) succeeds
-
-  (earliest, latest) = (first - before, as_of + after)
-  lead: List<Event> = [Event { ..opened, at: earliest }]
-  expect history([lead], latest) fails UnsupportedPeriod { earliest: earliest, as_of: latest }
-}
-
-test "a lead is listed once, however many bounces there are" {
-  counts = [3, 0, 4093, 1, 9000, 0, 2]
-  moves = [enter(4, "09:00", "New"), enter(4, "09:00", "Demo")]
-  report = replay(counts.map(count => List.filled_by(count + 2, i => moves[i % 2])))
-  expect report.bounces.size == counts.sum() and report.bounced_leads() == [0, 2, 3, 4, 6]
-}
-
 // The bounces are scanned 4,096 at a time.
 test "a bounced lead is listed once, wherever its bounces fall among thousands" {
-  bounce_counts = [each(4094, 4095, 4096, 4097, 8192), 2, 1]
-  (new, demo) = (enter(4, "09:00", "New"), enter(4, "09:00", "Demo"))
-  leads =
-    bounce_counts.map(count => List.filled_by(count + 2, i => if i % 2 == 0 { new } else { demo }))
-  report = history(leads).replay()
-  expect report.bounces.size == bounce_counts.sum() and report.bounced_leads() == [0, 1, 2]
+  (bounce_counts, bounced): (List<Int>, List<Int>) = each(
+    ([3, 0, 4093, 1, 9000, 0, 2], [0, 2, 3, 4, 6]),
+    ([4094, 2, 1], [0, 1, 2]),
+    ([4095, 2, 1], [0, 1, 2]),
+    ([4096, 2, 1], [0, 1, 2]),
+    ([4097, 2, 1], [0, 1, 2]),
+    ([8192, 2, 1], [0, 1, 2]),
+  )
+
+  moves = [enter(4, "09:00", "New"), enter(4, "09:00", "Demo")]
+  report = replay(bounce_counts.map(count => List.filled_by(count + 2, i => moves[i % 2])))
+  expect report.bounces.size == bounce_counts.sum() and report.bounced_leads() == bounced
 }

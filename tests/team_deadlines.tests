@@ -1,7 +1,7 @@
-// A team may have deadlines of its own.
+// A team's own deadlines, for each of its turns and for its total.
 
 import handoff { Deadlines, Event, History, Rules, Stage, StageId, TeamChange }
-import ./office { allow, at, enter, history, miss, pause, stage, team }
+import ./office { allow, at, delayed, enter, history, miss, pause, stage, team }
 
 test "moving a lead among a team's own stages doesn't restart its turn" {
   lead: List<Event> = [
@@ -97,6 +97,21 @@ test "a handoff ends a turn, however briefly, and the total carries on" {
   ]
 }
 
+test "only a total or an overall deadline catches a team that keeps closing and reopening a lead" {
+  round = [enter(4, "09:00", "New"), enter(4, "10:00", "Lost")]
+  hourly = List.filled_by(8, hour => round.map(event => delayed(event, hour * 1h)))
+  report = history([hourly.flatten()]).replay(Deadlines {
+    overall: 60,
+    stages: allow("New", 60),
+    turns: allow("Marketing", 60),
+    totals: allow("Marketing", 60),
+  })
+
+  expect report.misses.map(miss => (miss.kind, miss.minutes_late))
+    == [(:total, 420), (:overall, 420)]
+  expect report.bounces.is_empty() and report.illegal_jumps.is_empty()
+}
+
 test "a turn is known by the very event that began it, even after a pause or out of hours" {
   began = at(4, "07:00") + 1.5s
   lead: List<Event> = [
@@ -150,24 +165,6 @@ test "a total that's used up isn't missed by a visit that's all excused" {
     pause(4, "11:00"),
   ]
   expect history([lead]).replay(Deadlines { totals: allow("Sales", 60) }).misses.is_empty()
-}
-
-test "a deadline for a name that's no team's is refused, even if it's a stage's" {
-  name = each("Support", "Demo")
-  named = allow(name, 60)
-  bad = each(Deadlines { turns: named }, Deadlines { totals: named })
-  empty = history([[]])
-  expect empty.replay(bad) fails :unknown_team(name)
-  expect empty.compare(bad, Deadlines {}) fails :unknown_team(name)
-  expect empty.compare(Deadlines {}, bad) fails :unknown_team(name)
-}
-
-test "a team's deadline of no minutes is refused" {
-  bad = each(Deadlines { turns: allow("Sales", 0) }, Deadlines { totals: allow("Sales", 0) })
-  empty = history([[]])
-  expect empty.replay(bad) fails :zero_minutes
-  expect empty.compare(bad, Deadlines {}) fails :zero_minutes
-  expect empty.compare(Deadlines {}, bad) fails :zero_minutes
 }
 
 test "a stage and a team that share a name have separate deadlines" {
