@@ -29,6 +29,20 @@ test "rules that contradict themselves are refused" {
   expect Rules.new([Stage { ..won, pause: PauseRule {} }]) fails :pause_in_closed_stage("Won")
 }
 
+test "the error for bad rules says what's wrong" {
+  new = Stage { name: "New", team: "Marketing", next: ["Demo", "Lost"] }
+  demo = Stage { name: "Demo", team: "Sales", next: ["New", "Lost"] }
+  lost = Stage { name: "Lost", team: none, next: ["New"] }
+  (stages, expected): (List<Stage>, Str) = each(
+    (numbered_stages(17), "there are 17 stages, and the limit is 16"),
+    ([new, new, demo, lost], "two stages are named New"),
+    ([new, demo], "a stage leads to Lost, but no stage has that name"),
+    ([new, demo, Stage { ..lost, pause: PauseRule {} }], "Lost has a pause rule, but no team"),
+  )
+
+  expect Rules.new(stages) fails error and "{error}" == expected
+}
+
 // These are the characters with Unicode's White_Space property.
 fn is_white_space(code: u32) -> Bool {
   code is 9..=13 | 0x20 | 0x85 | 0xa0 | 0x1680 | 0x2000..=0x200a

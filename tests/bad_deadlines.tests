@@ -29,3 +29,20 @@ test "a team's deadline of no minutes is refused" {
   expect empty.compare(bad, Deadlines {}) fails :zero_minutes
   expect empty.compare(Deadlines {}, bad) fails :zero_minutes
 }
+
+test "the error for a bad deadline says what's wrong" {
+  (bad, expected) = each(
+    (
+      Deadlines { stages: allow("Trial", 60) },
+      "there's a deadline for Trial, but no stage has that name",
+    ),
+    (Deadlines { stages: allow("Lost", 60) }, "Lost has a deadline, but no team to meet it"),
+    (
+      Deadlines { turns: allow("Support", 60) },
+      "there's a deadline for Support, but no team has that name",
+    ),
+    (Deadlines { overall: 0 }, "a deadline has to allow at least a minute"),
+  )
+
+  expect history([[]]).replay(bad) fails error and "{error}" == expected
+}

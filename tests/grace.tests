@@ -140,3 +140,55 @@ test "a total isn't forgiven, so it still follows the report's minutes" {
   change = three_turns_for_sales().compare(exact, forgiving)
   expect change.cleared.is_empty() and counts(change, "Sales") == (1, 1)
 }
+
+// Marketing's turns last 90 and 60 minutes, and Sales has the 30 between them.
+fn sent_back_to_marketing() -> History {
+  lead: List<Event> = [
+    enter(4, "09:00", "New"),
+    enter(4, "10:30", "Demo"),
+    enter(4, "11:00", "New"),
+    enter(4, "12:00", "Lost"),
+  ]
+  history([lead])
+}
+
+fn all_four_with_a_grace() -> Deadlines {
+  Deadlines {
+    overall: 100,
+    stages: allow("New", 60),
+    turns: allow("Marketing", 50),
+    totals: allow("Marketing", 145),
+    grace: 10,
+  }
+}
+
+test "with all four kinds of deadline, the misses that aren't forgiven keep their order" {
+  expect sent_back_to_marketing().replay(all_four_with_a_grace()).misses == [
+    miss(:visit(at(4, "09:00")), "Marketing", at(4, "10:00"), "New", 30),
+    miss(:turn(at(4, "09:00")), "Marketing", at(4, "09:50"), "New", 40),
+    miss(:total, "Marketing", at(4, "11:55"), "New", 5),
+    miss(:overall, "Sales", at(4, "10:40"), "Demo", 80),
+  ]
+}
+
+test "one comparison can add, clear and reassign misses, and only count a turn that both miss" {
+  proposed = Deadlines {
+    overall: 80,
+    turns: allow("Marketing", 85),
+    totals: Map.of_pairs([("Marketing", 150), ("Sales", 25)]),
+  }
+
+  change = sent_back_to_marketing().compare(all_four_with_a_grace(), proposed)
+  expect counts(change, "Marketing") == (3, 2) and counts(change, "Sales") == (1, 1)
+  expect change.added == [miss(:total, "Sales", at(4, "10:55"), "Demo", 5)]
+  expect change.cleared == [
+    miss(:visit(at(4, "09:00")), "Marketing", at(4, "10:00"), "New", 30),
+    miss(:total, "Marketing", at(4, "11:55"), "New", 5),
+  ]
+  expect change.reassigned == [
+    Reassignment {
+      current: miss(:overall, "Sales", at(4, "10:40"), "Demo", 80),
+      proposed: miss(:overall, "Marketing", at(4, "10:20"), "New", 100),
+    },
+  ]
+}

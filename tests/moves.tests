@@ -1,7 +1,7 @@
 // Illegal jumps, bounces and refused pauses.
 
 import handoff { Bounce, Event, IllegalJump, RefusedPause, Report }
-import ./office { at, enter, history, pause, resume, stage, team }
+import ./office { at, enter, history, miss, pause, resume, stage, team, with_an_hour }
 
 fn replay(leads: [List<Event>]) -> Report { history(leads, at(7, "17:00")).replay() }
 
@@ -62,4 +62,19 @@ test "a bounced lead is listed once, wherever its bounces fall among thousands" 
   moves = [enter(4, "09:00", "New"), enter(4, "09:00", "Demo")]
   report = replay(bounce_counts.map(count => List.filled_by(count + 2, i => moves[i % 2])))
   expect report.bounces.size == bounce_counts.sum() and report.bounced_leads() == bounced
+}
+
+test "a pause while a lead is closed is refused, and excuses nothing once it's reopened" {
+  report = with_an_hour([
+    enter(4, "09:00", "New"),
+    enter(4, "09:30", "Lost"),
+    pause(4, "10:00"),
+    enter(4, "16:00", "New"),
+  ])
+
+  expect report.refused_pauses
+    == [RefusedPause { lead: 0, at: at(4, "10:00"), stage: stage("Lost") }]
+  expect report.minutes.held(0, team("Marketing")) == 90 and report.minutes.paused(0) == 0
+  expect report.misses == [miss(:overall, "Marketing", at(4, "16:30"), "New", 30)]
+  expect report.illegal_jumps.is_empty() and report.bounces.is_empty()
 }

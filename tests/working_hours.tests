@@ -59,3 +59,9 @@ test "a holiday cuts a night at midnight" {
   report = overnight(8, [time.date(at(9, "00:00"))])
   expect report.minutes.overall(0) == 120 and report.misses.is_empty()
 }
+
+test "a holiday on the day that a night begins leaves the hours after midnight" {
+  report = overnight(8, [time.date(at(8, "00:00"))])
+  expect report.minutes.overall(0) == 360
+  expect report.misses == [miss(:visit(at(8, "12:00")), "Marketing", at(9, "04:00"), "New", 120)]
+}
