@@ -13,7 +13,7 @@ data Crowd { world: World, kinds: List<PlainLead>, kind_of: List<Int>, leads: Li
 
 fn any_crowd(edit rng: Rng) -> Crowd {
   world = any_world(edit rng, 20m)
-  events = List.filled_by(40, _ => world.any_lead(edit rng))
+  events = world.any_leads(edit rng, 40)
   working_minutes = world.working_minutes()
   kinds = events.map(lead => plain_replay(world.setup, working_minutes, 0, lead))
 

@@ -28,8 +28,13 @@ const step_count = 90
 // steps, so that they often tie.
 pub data World { setup: Setup, start: Moment, step: Duration }
 
-// Events then span an hour and a half, 30 hours or a little over a week.
-pub fn any_step(edit rng: Rng) -> Duration { [1m, 20m, 20m, 2h][rng.below(4)] }
+// Starts a random test, whose events span an hour and a half, 30 hours or a little over a week.
+pub fn seeded_world(seed: u64) -> (Rng, World) {
+  var rng = random.new(seed)
+  step = [1m, 20m, 20m, 2h][rng.below(4)]
+  world = any_world(edit rng, step)
+  (rng, world)
+}
 
 pub fn any_world(edit rng: Rng, step: Duration) -> World {
   place = Place.all[rng.below(Place.all.size)]
@@ -134,6 +139,10 @@ pub fn World.any_lead(self, edit rng: Rng) -> List<Event> {
   })
 
   if rng.chance(0.8) { events.sorted_by(event => event.at) } else { events }
+}
+
+pub fn World.any_leads(self, edit rng: Rng, count: Size) -> List<List<Event>> {
+  List.filled_by(count, _ => @any_lead(edit rng))
 }
 
 pub fn World.working_minutes(self) -> List<Moment> { @setup.working_minutes(@start) }
