@@ -12,7 +12,7 @@ import ./comparison {
   compare_shortlists, end_of, follow_on, is_part_of, join_comparisons, leads_end,
 }
 import ./deadlines { Limits, unlimited }
-import ./misses { Question, is_comparison, reports }
+import ./misses { Question, has_alike, is_comparison, reports }
 import ./model { Lead, TeamClock, team_of }
 import ./moves { Finding, Findings }
 import ./replay {

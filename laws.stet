@@ -74,16 +74,8 @@ internal spec fn Lead.excused_in(self, stage: Int, n: Int) -> Int {
     + if @stage_before(n) == stage { @at(n).paused - @at(n - 1).paused } else { 0 }
 }
 
-// However a lead is passed around, closed or reopened, a stage never excuses more than its
-// allowance.
-internal proof fn no_allowance_is_exceeded(lead: Lead, stage: Int, n: Int) {
-  require lead.is_in_order() and 0 <= stage < max_stages and n >= 0
-  claim lead.excused_in(stage, n) <= lead.tables.max_pause[stage]
-
-  pauses_are_excused_while_the_allowance_lasts(lead, stage, n)
-}
-
-// A stage excuses every paused minute until its allowance is used up, and nothing else uses it.
+// A stage excuses every paused minute until its allowance is used up, and never more, however the
+// lead is passed around, closed or reopened. Nothing else uses the allowance.
 internal proof fn pauses_are_excused_while_the_allowance_lasts(lead: Lead, stage: Int, n: Int) {
   require lead.is_in_order() and 0 <= stage < max_stages and n >= 0
 

@@ -132,3 +132,15 @@ internal spec fn is_comparison(
       is_reassignment(pair, plain, current, proposed, calendar)
     }
 }
+
+// One of the others is the same, except perhaps for when a visit or a turn began, which no proof
+// covers.
+internal spec fn has_alike(others: [Miss], miss: Miss) -> Bool {
+  any other in others {
+    Miss { ..other, kind: miss.kind } == miss and match miss.kind {
+      :visit(_) => other.kind is :visit(_)
+      :turn(_) => other.kind is :turn(_)
+      else => other.kind == miss.kind
+    }
+  }
+}

@@ -64,15 +64,3 @@ internal proof fn team_deadlines_change_nothing_else(
 spec fn keeps_other_misses(misses: [Miss], others: [Miss]) -> Bool {
   every miss in misses { miss.kind is :turn(_) | :total or has_alike(others, miss) }
 }
-
-// One of the others is the same, except perhaps for when a visit or a turn began, which no proof
-// covers.
-spec fn has_alike(others: [Miss], miss: Miss) -> Bool {
-  any other in others {
-    Miss { ..other, kind: miss.kind } == miss and match miss.kind {
-      :visit(_) => other.kind is :visit(_)
-      :turn(_) => other.kind is :turn(_)
-      else => other.kind == miss.kind
-    }
-  }
-}

@@ -74,7 +74,7 @@ fn main() -> u8 {
     make_lead(edit rng, event_count, 48h)
   }))
 
-  // This is the worst case, since it leaves 31 lanes idle, and every core but one.
+  // This is the worst case, since it leaves 15 of the 16 lanes idle, and every core but one.
   measure("One long history", [make_lead(edit rng, count, 4s)])
   0
 }
