@@ -16,7 +16,7 @@ fn build(
   floors = try picked.choose_floors(setting)
 
   team_count = setting.clocks.team_count
-  var lines = List.filled(leads.size * (team_count + 1), u32(0))
+  var lines = blank_lines(leads.size, team_count)
   attempts = replay_batches(leads, picked.batch_size, setting, floors, edit lines)
   spec plain = leads.map(events => Lead.of(events, setting))
   spec tried = attempts
@@ -140,6 +140,6 @@ fn cut_into_batches(lead_count: Size, size: Size, team_count: TeamCount) -> (Lis
   }
 
   firsts = List.filled_by(lead_count.ceil_div(size) + 1, i => min(i * size, lead_count))
-  pages = firsts.map(first => first * (team_count + 1))
+  pages = firsts.map(first => line_start(first, team_count))
   (firsts, pages)
 }

@@ -14,7 +14,7 @@ import ./model { HeldMinute, Lead, Standing, TeamClock, team_of }
 import ./replay { Setting, is_packed, lanes_of, plain_leads }
 import ./rules { ResolvedStage, Rules, StageId, TeamCount, TeamId, max_stages, no_team }
 import ./shortlist { are_lanes }
-import ./timesheet { start_of_line }
+import ./timesheet { line_size, line_start, start_of_line }
 
 internal data ClockTables {
   team_count: TeamCount,
@@ -493,7 +493,7 @@ inline fn Trace.write_line(self, edit page: [u32], lead: u16, k: Lane16, team_co
     other == lead or keeps_line(old page, page, other, team_count)
   }
 
-  start = lead * (team_count + 1)
-  edit line = page[start..start + team_count + 1]
-  for column in 0..team_count + 1 { line[column] = @minutes[column][k] }
+  start = line_start(lead, team_count)
+  edit line = page[start..start + line_size(team_count)]
+  for column in 0..line_size(team_count) { line[column] = @minutes[column][k] }
 }

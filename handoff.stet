@@ -22,7 +22,7 @@ import ./report
 import ./rules { TeamCount }
 import ./sample { Sample }
 import ./shortlist { Floors, Shortlist }
-import ./timesheet { has_line, has_line_at, start_of_line }
+import ./timesheet { blank_lines, has_line, has_line_at, line_start, start_of_line }
 
 pub type Rules = rules.Rules
 pub type RulesError = rules.RulesError

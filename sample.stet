@@ -7,6 +7,7 @@ import ./deadlines { Limits, unlimited }
 import ./replay { Setting, pack_and_replay }
 import ./rules { max_stages }
 import ./shortlist { Floors }
+import ./timesheet { blank_lines }
 
 // A batch with about this many events fits a core's cache, and is a small enough job to share out.
 const events_per_batch = 65_536
@@ -43,7 +44,7 @@ internal fn Sample.choose_floors(self, setting: Setting) -> Floors? {
   lowest = Floors.new(Limits { visit: [1; max_stages], overall: 1 }, setting.clocks)
   if @leads.is_empty() { return lowest }
 
-  var unused_page = List.filled(@leads.size * (setting.clocks.team_count + 1), u32(0))
+  var unused_page = blank_lines(@leads.size, setting.clocks.team_count)
   replayed = try pack_and_replay(@leads, 0, setting, lowest, edit unused_page)
   all = replayed.shortlist
 

@@ -7,7 +7,18 @@ import ./rules { TeamCount, TeamId }
 // shares its lines with all its reports.
 pub type Timesheet { internal team_count: TeamCount, internal lines: Frozen<List<u32>> }
 
-// Where a lead's line begins. Proofs count it up, since they're poor at multiplying.
+internal inline fn line_size(team_count: TeamCount) -> Int { team_count + 1 }
+
+// Where a lead's line begins, in the whole timesheet or in a batch's page of it.
+internal inline fn line_start(lead: Size, team_count: TeamCount) -> Int {
+  lead * line_size(team_count)
+}
+
+internal inline fn blank_lines(lead_count: Size, team_count: TeamCount) -> List<u32> {
+  List.filled(lead_count * line_size(team_count), u32(0))
+}
+
+// This is `line_start` for proofs, which count it up since they're poor at multiplying.
 internal spec fn start_of_line(position: Int, team_count: TeamCount) -> Int {
   claim result == max(0, position) * (team_count + 1)
 
@@ -36,8 +47,6 @@ internal spec fn Timesheet.has_lead(self, position: Int, lead: Lead) -> Bool {
   @team_count == lead.tables.team_count and has_line(@lines.value, position, lead)
 }
 
-inline fn Timesheet.line_start(self, lead: Size) -> Int { lead * (@team_count + 1) }
-
 // The working minutes for which a team held a lead, apart from pauses.
 pub inline fn Timesheet.held(self, lead: Size, team: TeamId) -> Int {
   claim every plain: Lead {
@@ -47,8 +56,9 @@ pub inline fn Timesheet.held(self, lead: Size, team: TeamId) -> Int {
   if Int(team) >= @team_count { panic("the rules have no such team") }
 
   // Callers mostly go through the leads in order, faster than memory arrives unasked.
-  @lines.value.prefetch(@line_start(lead) + 1024)
-  @lines.value[@line_start(lead) + Int(team)]
+  start = line_start(lead, @team_count)
+  @lines.value.prefetch(start + 1024)
+  @lines.value[start + Int(team)]
 }
 
 pub fn Timesheet.paused(self, lead: Size) -> Int {
@@ -56,7 +66,7 @@ pub fn Timesheet.paused(self, lead: Size) -> Int {
     if @has_lead(lead, plain) { result == plain.end().paused }
   }
 
-  @lines.value[@line_start(lead) + @team_count]
+  @lines.value[line_start(lead, @team_count) + @team_count]
 }
 
 // The lead's overall clock: the working minutes for which any team held it.
@@ -69,8 +79,8 @@ pub fn Timesheet.overall(self, lead: Size) -> Int {
     teams_add_up(@lines.value, lead, plain, @team_count)
   }
 
-  start = @line_start(lead)
-  line = @lines.value[start..start + @team_count + 1]
+  start = line_start(lead, @team_count)
+  line = @lines.value[start..start + line_size(@team_count)]
   line[..@team_count].sum(minutes => Int(minutes))
 }
 
