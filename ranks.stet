@@ -1,9 +1,22 @@
-// A set of ranks, which sorts them by counting the bits below each.
+// Ranks, which put a batch's misses in a report's order.
+//
+// Each of a shortlist's readings may give a visit's miss, and each lead an overall one. They're
+// ranked lead by lead, with a lead's readings in order of time, and then its overall clock.
+//
+//     rank   0        1        2        3        4        5
+//     lead   0        0        0        1        2        2
+//            reading  reading  overall  overall  reading  overall
 
 part proofs/ranks
 
 import ./proofs/counting { count_bits }
 
+// Returns the rank that follows this many readings, and this many leads' overall clocks.
+internal inline fn rank_after(reading_count: Size, lead_count: Size) -> Int {
+  reading_count + lead_count
+}
+
+// A set of ranks, which sorts them by counting the bits below each.
 internal type RankSet { words: List<RankWord>, internal readonly added: ProofOnly<List<u32>> }
 
 data RankWord { bits: u64 = 0, earlier: Size = 0 }

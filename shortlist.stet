@@ -14,6 +14,7 @@ import ./clocks { ClockTables, Trace, pause_mark, stage_bits, stint_mark, visit_
 import ./deadlines { Limits, unlimited }
 import ./model { HeldMinute, Lead, Standing, counted_back, team_of }
 import ./proofs/counting { count_at, in_order_of, place_of, source_of, start_of }
+import ./ranks { rank_after }
 import ./rules { StageId, TeamId, max_stages, no_team }
 
 // Floors, and the scales that a shortlist with them is sorted by.
@@ -87,7 +88,7 @@ internal data Reading {
   held: u32 = 0,
   // The calendar's count of working minutes.
   now: u32 = 0,
-  // Ranks number a batch's readings and leads in the order that a Report would list their misses.
+  // Where a report would list its miss among the batch's, as ranks.stet explains.
   rank: u32 = 0,
   lead: u16 = 0,
   is_end: Bool = false,

@@ -39,7 +39,7 @@ internal fn Draft.finish(take self, batch: Batch, floors: Floors) -> Shortlist {
   proof long_leads_stay(drafts, plain, unpadded, stints, floors.limits.overall)
   Shortlist {
     first_lead: batch.first_lead,
-    rank_count: order.size + batch.lead_count,
+    rank_count: rank_after(order.size, batch.lead_count),
     visits,
     visit_buckets,
     leads,
@@ -124,14 +124,20 @@ inline fn sort_leads(
 
     place = buckets.place(bucket_of(draft))
     prove place == place_of(keys, i)
-    leads[place] = LongLead { ..draft.lead, rank: reading_ends[draft.lead.lead] + draft.lead.lead }
+
+    // An overall clock comes after its own lead's readings, and all that earlier leads have.
+    position = draft.lead.lead
+    leads[place] = LongLead {
+      ..draft.lead,
+      rank: u32(rank_after(reading_ends[position], position)),
+    }
   }
 
   proof all_are_placed(buckets, keys)
   (leads, buckets)
 }
 
-// `order` lists the drafts by lead, and then by time.
+// `order` lists the drafts by lead, and then by time, which is the order of their ranks.
 fn Draft.sort_visits(self, order: [u32], floors: Floors) -> (List<Reading>, Buckets) {
   spec plain = @plain
   proved require is_by_lead(order, @visits)
@@ -175,7 +181,7 @@ fn Draft.sort_visits(self, order: [u32], floors: Floors) -> (List<Reading>, Buck
       entered: draft.entered,
       held: draft.held,
       now: draft.now,
-      rank: u32(i + draft.lead),
+      rank: u32(rank_after(i, draft.lead)),
       lead: draft.lead,
       is_end: draft.is_end(),
       step: draft.step,
