@@ -29,19 +29,25 @@ internal type Scale {
 }
 
 // No bucket serves two keys.
-internal spec fn Scale.is_for(self, floors: [u32]) -> Bool {
-  floors.size <= max_stages and every key, floor in floors {
+internal spec fn Scale.is_for(self, floor_by_key: [u32]) -> Bool {
+  floor_by_key.size <= max_stages and every key, floor in floor_by_key {
     @bucket(key, floor) >= 0
       and every earlier in 0..key { @bucket(earlier, @longest) < @bucket(key, floor) }
   }
 }
 
-internal fn Scale.new(floors: [u32], longest: u32) -> Scale {
-  claim result.is_for(floors)
+internal fn Scale.new(floor_by_key: [u32], longest: u32) -> Scale {
+  claim result.is_for(floor_by_key)
 
-  var scale = Scale { offsets: [0; max_stages], longest, key_count: floors.size, bucket_count: 0 }
-  for key, floor in floors {
-    invariant scale.is_for(floors[..key])
+  var scale = Scale {
+    offsets: [0; max_stages],
+    longest,
+    key_count: floor_by_key.size,
+    bucket_count: 0,
+  }
+
+  for key, floor in floor_by_key {
+    invariant scale.is_for(floor_by_key[..key])
     invariant every earlier in 0..key { scale.bucket(earlier, longest) < scale.bucket_count }
 
     proof classes_rise(min(floor, longest), longest)

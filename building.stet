@@ -13,11 +13,11 @@ fn build(
   claim if result is some(history) { history.is_of(rules, leads, period.as_of) }
 
   setting = Setting.new(rules, hours, period)
-  floors = try picked.choose_floors(setting)
+  scales = try picked.choose_scales(setting)
 
   team_count = setting.clocks.team_count
   var lines = blank_lines(leads.size, team_count)
-  attempts = replay_batches(leads, picked.batch_size, setting, floors, edit lines)
+  attempts = replay_batches(leads, picked.batch_size, setting, scales, edit lines)
   spec plain = leads.map(events => Lead.of(events, setting))
   spec tried = attempts
 
@@ -28,7 +28,7 @@ fn build(
     }
 
     invariant shortlists.size == batches.size == i
-      and every j, batch in batches { is_shortlist_of(shortlists[j], batch, setting, floors) }
+      and every j, batch in batches { is_shortlist_of(shortlists[j], batch, setting, scales) }
     invariant every batch in batches {
       is_packed(batch, setting) and has_leads_of(batch, plain, setting)
     }
@@ -47,7 +47,7 @@ fn build(
   History {
     rules,
     setting,
-    floors,
+    scales,
     batches,
     shortlists,
     findings,
@@ -61,17 +61,17 @@ fn replay_batches(
   leads: [List<Event>],
   size: Size,
   setting: Setting,
-  floors: Floors,
+  scales: Scales,
   edit lines: [u32],
 ) -> List<Replayed?> {
   spec plain = leads.map(events => Lead.of(events, setting))
-  proved require floors.fit(setting.clocks)
+  proved require scales.fit(setting.clocks)
   proved require lines.size == start_of_line(leads.size, setting.clocks.team_count)
   proved require every minutes in lines { minutes == 0 }
   claim every attempt in result {
     if attempt is some(replayed) {
       is_packed(replayed.batch, setting)
-        and is_shortlist_of(replayed.shortlist, replayed.batch, setting, floors)
+        and is_shortlist_of(replayed.shortlist, replayed.batch, setting, scales)
         and has_leads_of(replayed.batch, plain, setting)
     }
   }
@@ -91,7 +91,7 @@ fn replay_batches(
     }
 
     attempt =
-      pack_and_replay(leads[firsts[i]..firsts[i + 1]], firsts[i], setting, floors, edit page)
+      pack_and_replay(leads[firsts[i]..firsts[i + 1]], firsts[i], setting, scales, edit page)
     prove every lead in firsts[i]..firsts[i + 1] {
       if attempt is not none {
         plain[lead].is_in_order()

@@ -7,10 +7,11 @@ import ./batch { lane_count }
 import ./buckets { Span, span_has_clock }
 import ./clocks { ClockTables }
 import ./deadlines { Limits, unlimited }
+import ./floors { Floors }
 import ./model { HeldMinute, Lapse, Lead, lapse_of, team_of }
 import ./rules { StageId, TeamId, max_stages, no_team }
 import ./shortlist {
-  Floors, LongLead, Read, Reading, Shortlist, are_whole_visits, no_visit_is_hidden,
+  Scales, LongLead, Read, Reading, Shortlist, are_whole_visits, no_visit_is_hidden,
 }
 
 // A short form of a Miss. `lead` is a position in the batch, and `due` is in working minutes.
@@ -52,30 +53,30 @@ internal inline fn Changes.side(self, is_proposed: Bool) -> read Side {
 
 internal fn find_changes(
   shortlist: Shortlist,
-  floors: Floors,
+  scales: Scales,
   tables: ClockTables,
   current: Limits,
   proposed: Limits,
 ) -> Changes {
-  proved require shortlist.is_sound(floors, tables) and tables.is_sound()
-  proved require floors.allow(current) and floors.allow(proposed)
+  proved require shortlist.is_sound(scales, tables) and tables.is_sound()
+  proved require scales.allow(current) and scales.allow(proposed)
   claim result.have_overall(shortlist.plain, current, proposed)
-  claim are_spans(result.spans, shortlist, floors.limits, current, proposed, max_stages)
+  claim are_spans(result.spans, shortlist, scales.floors, current, proposed, max_stages)
 
   var changes = Changes {}
   for stage in 0..max_stages {
     (a, b) = (current.visit_cutoff(stage), proposed.visit_cutoff(stage))
     if tables.is_open(stage) {
-      changes.spans[stage] = shortlist.visit_buckets.span(floors.by_stage, stage, a, b)
-      proof no_visit_is_hidden(shortlist, floors, tables, stage, a, b, changes.spans[stage])
+      changes.spans[stage] = shortlist.visit_buckets.span(scales.by_stage, stage, a, b)
+      proof no_visit_is_hidden(shortlist, scales, tables, stage, a, b, changes.spans[stage])
     } else {
       changes.spans[stage] = Span {}
-      proof closed_stages_have_no_visits(shortlist, floors, tables, stage, a, b)
+      proof closed_stages_have_no_visits(shortlist, scales, tables, stage, a, b)
     }
   }
 
-  changes.judge_visits(shortlist, floors, tables, current, proposed)
-  changes.judge_leads(shortlist, floors, tables, current, proposed)
+  changes.judge_visits(shortlist, scales, tables, current, proposed)
+  changes.judge_leads(shortlist, scales, tables, current, proposed)
   changes
 }
 
@@ -87,15 +88,15 @@ inline fn prefetch_span<T: Plain>(items: [T], span: Span, items_per_line: Int) {
 fn Changes.judge_visits(
   edit self,
   shortlist: Shortlist,
-  floors: Floors,
+  scales: Scales,
   tables: ClockTables,
   current: Limits,
   proposed: Limits,
 ) {
   claim @current.overall == old @current.overall and @proposed.overall == old @proposed.overall
 
-  before = count_late_visits(shortlist, floors, tables, current)
-  after = count_late_visits(shortlist, floors, tables, proposed)
+  before = count_late_visits(shortlist, scales, tables, current)
+  after = count_late_visits(shortlist, scales, tables, proposed)
   for stage in 0..max_stages {
     if not tables.is_open(stage) { continue }
 
@@ -109,7 +110,7 @@ fn Changes.judge_visits(
 // Only the bucket that a cutoff falls in has to be read.
 fn count_late_visits(
   shortlist: Shortlist,
-  floors: Floors,
+  scales: Scales,
   tables: ClockTables,
   limits: Limits,
 ) -> [Int; max_stages] {
@@ -117,7 +118,7 @@ fn count_late_visits(
   for stage in 0..max_stages {
     if tables.is_open(stage) {
       cutoff = limits.visit_cutoff(stage)
-      spans[stage] = shortlist.visit_buckets.span(floors.by_stage, stage, cutoff, cutoff)
+      spans[stage] = shortlist.visit_buckets.span(scales.by_stage, stage, cutoff, cutoff)
     }
   }
 
@@ -139,9 +140,9 @@ internal fn visit_overruns(
   count: Size,
   missed: Limits,
   met: Limits,
-  floors: ProofOnly<Limits>,
+  floors: ProofOnly<Floors>,
 ) -> List<VisitOverrun> {
-  proved require floors.allow_a_minute() and floors.are_within(missed) and floors.are_within(met)
+  proved require floors.are_positive() and floors.are_within(missed) and floors.are_within(met)
   proved require are_spans(spans, shortlist, floors, missed, met, max_stages)
   claim every each in result { each.is_of(shortlist.plain, missed, met) }
   claim list_visits(result, shortlist.plain, missed, met, max_stages)
@@ -182,10 +183,10 @@ inline fn add_late_visits(
   missed: Limits,
   met: Limits,
   plain: ProofOnly<List<Lead>>,
-  floors: ProofOnly<Limits>,
+  floors: ProofOnly<Floors>,
 ) {
   spec reads = readings.map(reading => reading.read())
-  proved require floors.allow_a_minute() and floors.are_within(missed) and floors.are_within(met)
+  proved require floors.are_positive() and floors.are_within(missed) and floors.are_within(met)
   proved require are_whole_visits(reads, plain, floors)
     and every each in reads { each.standing(plain).stage == Int(stage) }
   proved require every each in overruns { each.is_of(plain, missed, met) }
@@ -232,14 +233,14 @@ inline fn add_late_visits(
 fn Changes.judge_leads(
   edit self,
   shortlist: Shortlist,
-  floors: Floors,
+  scales: Scales,
   tables: ClockTables,
   current: Limits,
   proposed: Limits,
 ) {
-  proved require shortlist.is_sound(floors, tables)
+  proved require shortlist.is_sound(scales, tables)
     and tables.is_sound()
-    and floors.limits.overall <= min(current.overall, proposed.overall)
+    and scales.floors.overall <= min(current.overall, proposed.overall)
   proved require @current.overall.is_empty()
     and @proposed.overall.is_empty()
     and @reassigned.is_empty()
@@ -250,15 +251,15 @@ fn Changes.judge_leads(
   var spans = [Span {}; max_stages]
   for team in 0..tables.team_count {
     invariant every each in 0..team {
-      spans[each].is_of(shortlist.lead_buckets, floors.by_team, each, shorter, longer)
+      spans[each].is_of(shortlist.lead_buckets, scales.by_team, each, shorter, longer)
     }
 
-    spans[team] = shortlist.lead_buckets.span(floors.by_team, team, shorter, longer)
+    spans[team] = shortlist.lead_buckets.span(scales.by_team, team, shorter, longer)
   }
 
   // A handoff within the grace still comes after the due time.
   earliest = min(current.overall, proposed.overall)
-  late_handoffs = shortlist.handoff_buckets.span(floors.by_handoff, 0, earliest, u32.max_value())
+  late_handoffs = shortlist.handoff_buckets.span(scales.by_handoff, 0, earliest, u32.max_value())
   for span in spans[..tables.team_count] { prefetch_span(shortlist.leads, span, 4) }
   prefetch_span(shortlist.handed_on, late_handoffs, 4)
 
@@ -266,7 +267,7 @@ fn Changes.judge_leads(
   between.reserve_exact(spans.sum(span => Int(span.end - span.start)))
   for team, span in spans[..tables.team_count] {
     invariant every lead in between {
-      shortlist.describes(lead, floors.limits.overall) and shorter < lead.held <= longer
+      shortlist.describes(lead, scales.floors.overall) and shorter < lead.held <= longer
     }
 
     missed_both = span.later + pick_between(edit between, shortlist.leads, span, shorter, longer)
@@ -274,7 +275,7 @@ fn Changes.judge_leads(
     @proposed.by_team[team] += missed_both
   }
 
-  proof no_lead_is_hidden(shortlist, floors, tables, spans, between, shorter, longer)
+  proof no_lead_is_hidden(shortlist, scales, tables, spans, between, shorter, longer)
 
   // The set with the shorter cutoff may have the longer deadline.
   is_proposed_stricter = proposed.overall_cutoff() < current.overall_cutoff()

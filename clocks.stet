@@ -9,6 +9,7 @@ import ./batch {
 }
 import ./rows { Rows, lane_has_its_lead, scratch_size, store_row }
 import ./deadlines { DeadlineKind, Limits, TeamLimits, unlimited }
+import ./floors { Floors }
 import ./lead_clock { LeadClock, is_move }
 import ./model { HeldMinute, Lead, Standing, TeamClock, team_of }
 import ./replay { Setting, is_packed, lanes_of, plain_leads }
@@ -248,11 +249,11 @@ internal simd fn Trace.run_clocks(
   widths: [u8],
   rows: Rows,
   tables: ClockTables,
-  floors: Limits,
+  floors: Floors,
   leads: ProofOnly<List<Lead>>,
 ) {
   spec last = widths.size - 1
-  proved require are_rows(widths, row_start(widths, last)) and floors.allow_a_minute()
+  proved require are_rows(widths, row_start(widths, last)) and floors.are_positive()
   proved require leads.size == widths[0] and every k, lead in leads {
     identical(lead.tables, tables) and rows.has_lead(widths, k, lead)
   }
@@ -407,7 +408,7 @@ inline fn OverallNotes.add(edit self, held_before: Row, held: Row, teams: Row, f
   }
 }
 
-inline fn Lanes.marks(self, held_before: Row, next_codes: Row, floors: Limits) -> [u8; lane_count] {
+inline fn Lanes.marks(self, held_before: Row, next_codes: Row, floors: Floors) -> [u8; lane_count] {
   claim every k in 0..lane_count {
     result[k] == u8.wrap(
       marks_of(

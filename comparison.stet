@@ -10,12 +10,13 @@ import ./changes {
 }
 import ./clocks { TeamOverrun, are_team_overruns, find_team_overruns, list_clock, list_clocks }
 import ./deadlines { DeadlineKind, Limits, Miss, TeamLimits }
+import ./floors { Floors }
 import ./misses { Question, is_comparison, is_reassignment, reports }
 import ./model { Lead, TeamClock }
 import ./ranks { RankSet }
 import ./replay { Setting, is_packed, plain_leads }
 import ./rules { StageId, TeamId, max_stages }
-import ./shortlist { Floors, Shortlist }
+import ./shortlist { Scales, Shortlist }
 
 // How many misses a team is charged with, under each set of deadlines.
 pub data TeamChange { team: TeamId, current: Int = 0, proposed: Int = 0 }
@@ -48,15 +49,15 @@ const blank_pair = Reassignment { current: blank_miss, proposed: blank_miss }
 // places.
 internal fn compare_shortlists(
   shortlists: [Shortlist],
-  floors: Floors,
+  scales: Scales,
   setting: Setting,
   current: Limits,
   proposed: Limits,
   plain: ProofOnly<List<Lead>>,
   first_lead: ProofOnly<Int>,
 ) -> Comparison {
-  proved require floors.allow(current) and floors.allow(proposed)
-  proved require every shortlist in shortlists { shortlist.is_sound(floors, setting.clocks) }
+  proved require scales.allow(current) and scales.allow(proposed)
+  proved require every shortlist in shortlists { shortlist.is_sound(scales, setting.clocks) }
   proved require follow_on(shortlists, plain, first_lead)
   proved require every lead in plain { lead.is_in_order() }
   claim is_comparison(
@@ -70,7 +71,7 @@ internal fn compare_shortlists(
   )
 
   tables = setting.clocks
-  changes = parallel.map(shortlists, list => find_changes(list, floors, tables, current, proposed))
+  changes = parallel.map(shortlists, list => find_changes(list, scales, tables, current, proposed))
   var teams = List.filled_by(tables.team_count, team => TeamChange { team: TeamId(u8(team)) })
   for batch in changes {
     for team, edit row in teams {
@@ -82,10 +83,10 @@ internal fn compare_shortlists(
   Comparison {
     teams,
     added: list_misses(
-      shortlists, changes, true, floors, setting, proposed, current, plain, first_lead,
+      shortlists, changes, true, scales, setting, proposed, current, plain, first_lead,
     ),
     cleared: list_misses(
-      shortlists, changes, false, floors, setting, current, proposed, plain, first_lead,
+      shortlists, changes, false, scales, setting, current, proposed, plain, first_lead,
     ),
     reassigned: list_reassignments(
       shortlists,
@@ -104,7 +105,7 @@ fn list_misses(
   shortlists: [Shortlist],
   changes: [Changes],
   is_proposed: Bool,
-  floors: Floors,
+  scales: Scales,
   setting: Setting,
   missed: Limits,
   met: Limits,
@@ -112,14 +113,14 @@ fn list_misses(
   first_lead: ProofOnly<Int>,
 ) -> List<Miss> {
   spec question = Question { missed, met, calendar: setting.calendar }
-  proved require floors.allow(missed)
-    and floors.allow(met)
+  proved require scales.allow(missed)
+    and scales.allow(met)
     and follow_on(shortlists, plain, first_lead)
   proved require every lead in plain { lead.is_in_order() }
   proved require changes.size == shortlists.size and every i, shortlist in shortlists {
-    shortlist.is_sound(floors, setting.clocks)
+    shortlist.is_sound(scales, setting.clocks)
       and are_overall(changes[i].side(is_proposed).overall, shortlist.plain, missed, met)
-      and are_spans(changes[i].spans, shortlist, floors.limits, missed, met, max_stages)
+      and are_spans(changes[i].spans, shortlist, scales.floors, missed, met, max_stages)
   }
 
   claim question.is_answered(
@@ -130,7 +131,7 @@ fn list_misses(
   )
 
   spec firsts = range_list(0, shortlists.size + 1).map(i => leads_end(shortlists, i, first_lead))
-  lowest: ProofOnly<Limits> = proof_only(floors.limits)
+  floors: ProofOnly<Floors> = proof_only(scales.floors)
   bounds = bounds_of(changes.size, i => changes[i].side(is_proposed).size())
   var all = List.filled(bounds[changes.size], blank_miss)
   parallel.parts(edit all, bounds, (i, edit out) => {
@@ -139,7 +140,7 @@ fn list_misses(
     }
 
     side = changes[i].side(is_proposed)
-    visits = visit_overruns(shortlists[i], changes[i].spans, side.visit_count, missed, met, lowest)
+    visits = visit_overruns(shortlists[i], changes[i].spans, side.visit_count, missed, met, floors)
     write_misses(edit out, visits, side.overall, shortlists[i], setting)
     proof batch_is_answered(out, visits, side.overall, shortlists[i], plain, missed, met, setting)
   })

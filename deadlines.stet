@@ -79,24 +79,7 @@ internal spec fn Limits.allow_a_minute(self) -> Bool {
   @overall >= 1 and every stage in 0..max_stages { @visit[stage] >= 1 }
 }
 
-internal spec fn Limits.are_within(self, other: Limits) -> Bool {
-  @overall <= other.overall and every stage in 0..max_stages { @visit[stage] <= other.visit[stage] }
-}
-
-// Takes the shorter of each pair of deadlines, and leaves out the teams' own, which have no floors.
-// It leaves out the grace too, since a shortlist has to reach down to a miss's due time.
-internal fn Limits.stricter(self, other: Limits) -> Limits {
-  claim result.overall == min(@overall, other.overall)
-  claim every stage in 0..max_stages {
-    result.visit[stage] == min(@visit[stage], other.visit[stage])
-  }
-
-  var limits = Limits { overall: min(@overall, other.overall) }
-  for stage in 0..max_stages { limits.visit[stage] = min(@visit[stage], other.visit[stage]) }
-  limits
-}
-
-internal spec fn TeamLimits.is_stricter_of(self, one: Limits, other: Limits) -> Bool {
+internal spec fn TeamLimits.have_shorter_cutoffs(self, one: Limits, other: Limits) -> Bool {
   every team in 0..max_stages {
     turns = one.turn_cutoff(team) - other.turn_cutoff(team)
     totals = one.total_cutoff(team) - other.total_cutoff(team)
@@ -107,14 +90,18 @@ internal spec fn TeamLimits.is_stricter_of(self, one: Limits, other: Limits) -> 
   }
 }
 
-// Of each pair of team deadlines, takes the one with the shorter cutoff.
-internal fn Limits.stricter_for_teams(self, other: Limits) -> TeamLimits {
-  claim result.is_stricter_of(self, other)
+// Of each pair of team deadlines, takes the one with the shorter cutoff, which may be the longer
+// deadline.
+internal fn TeamLimits.with_shorter_cutoffs(one: Limits, other: Limits) -> TeamLimits {
+  claim result.have_shorter_cutoffs(one, other)
 
-  var limits = @teams
+  var limits = one.teams
   for team in 0..max_stages {
-    if other.turn_cutoff(team) < @turn_cutoff(team) { limits.turn[team] = other.teams.turn[team] }
-    if other.total_cutoff(team) < @total_cutoff(team) {
+    if other.turn_cutoff(team) < one.turn_cutoff(team) {
+      limits.turn[team] = other.teams.turn[team]
+    }
+
+    if other.total_cutoff(team) < one.total_cutoff(team) {
       limits.total[team] = other.teams.total[team]
     }
   }

@@ -20,11 +20,11 @@ internal type Draft {
   stints: Stints = Stints { held: [], details: [] },
   // The plain replay of each of the batch's leads.
   plain: ProofOnly<List<Lead>>,
-  floors: ProofOnly<Limits>,
+  floors: ProofOnly<Floors>,
 }
 
 // All that the draft has is true of these leads.
-internal spec fn Draft.is_of(self, plain: [Lead], floors: Limits) -> Bool {
+internal spec fn Draft.is_of(self, plain: [Lead], floors: Floors) -> Bool {
   identical(@plain, plain)
     and @floors == floors
     and plain.size <= max_batch_size
@@ -45,9 +45,9 @@ internal spec fn Draft.lists(self, position: Int) -> Bool {
 internal fn Draft.new(
   batch: Batch,
   plain: ProofOnly<List<Lead>>,
-  floors: ProofOnly<Limits>,
+  floors: ProofOnly<Floors>,
 ) -> Draft {
-  proved require floors.allow_a_minute() and plain.size <= max_batch_size
+  proved require floors.are_positive() and plain.size <= max_batch_size
   claim result.is_of(plain, floors)
   claim every position, lead in plain { lead.steps.size > 0 or result.lists(position) }
 
@@ -99,7 +99,7 @@ inline fn add_readings(
   trace: Trace,
   lanes: ProofOnly<List<Lead>>,
   plain: ProofOnly<List<Lead>>,
-  floors: ProofOnly<Limits>,
+  floors: ProofOnly<Floors>,
 ) {
   proved require trace.is_of(lanes, group.slot_count, floors) and are_lanes(lanes, group, plain)
   proved require are_linked(readings, plain, floors) and have_all_ended(readings, plain.size)
@@ -159,7 +159,7 @@ inline fn Stints.add(
   width: u8,
   trace: Trace,
   lanes: ProofOnly<List<Lead>>,
-  floors: ProofOnly<Limits>,
+  floors: ProofOnly<Floors>,
 ) -> [u32; lane_count] {
   proved require trace.is_of(lanes, group.slot_count, floors) and width == lanes.size
   proved require @held.size == @details.size

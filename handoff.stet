@@ -12,6 +12,7 @@ import ./comparison {
   compare_shortlists, end_of, follow_on, is_part_of, join_comparisons, leads_end,
 }
 import ./deadlines { Limits, unlimited }
+import ./floors { Floors }
 import ./misses { Question, has_alike, is_comparison, reports }
 import ./model { Lead, TeamClock, team_of }
 import ./moves { Finding, Findings }
@@ -21,7 +22,7 @@ import ./replay {
 import ./report
 import ./rules { TeamCount }
 import ./sample { Sample }
-import ./shortlist { Floors, Shortlist }
+import ./shortlist { Scales, Shortlist }
 import ./timesheet { blank_lines, has_line, has_line_at, line_start, start_of_line }
 
 pub type Rules = rules.Rules
@@ -61,7 +62,7 @@ pub type Reassignment = comparison.Reassignment
 pub type History {
   rules: Rules,
   setting: Setting,
-  floors: Floors,
+  scales: Scales,
   // These have an item for each batch.
   batches: List<Batch>,
   shortlists: List<Shortlist>,
@@ -79,7 +80,7 @@ pub type History {
     and leads_end(@shortlists, @shortlists.size, 0) == @plain.size
   claim every batch in @batches { is_packed(batch, @setting) }
   claim @shortlists.size == @batches.size
-    and every i, batch in @batches { is_shortlist_of(@shortlists[i], batch, @setting, @floors) }
+    and every i, batch in @batches { is_shortlist_of(@shortlists[i], batch, @setting, @scales) }
 
 // The history's plain replays are of these events, under these rules. Its calendar goes back to the
 // oldest of them, or the plain replay would lose that lead's first minutes too.
@@ -182,12 +183,12 @@ fn History.compare_limits(self, current: Limits, proposed: Limits) -> Comparison
   proved require current.teams.allow_a_minute() and proposed.teams.allow_a_minute()
   claim is_comparison(result, @plain, 0, @plain.size, current, proposed, @setting.calendar)
 
-  strictest = current.stricter(proposed)
-  is_shortlisted = @floors.limits.stricter(strictest) == @floors.limits
+  needed = Floors.needed_for(current, proposed)
+  is_shortlisted = @scales.floors.reach_down_to(needed)
   if is_shortlisted and current.teams.is_empty() and proposed.teams.is_empty() {
     return compare_shortlists(
       @shortlists,
-      @floors,
+      @scales,
       @setting,
       current,
       proposed,
@@ -198,7 +199,7 @@ fn History.compare_limits(self, current: Limits, proposed: Limits) -> Comparison
 
   // A team's deadline has the clocks run again, a batch at a time. So does one that's under its
   // floor, for a longer shortlist.
-  lower: Floors? = if is_shortlisted { none } else { Floors.new(strictest, @setting.clocks) }
+  lower: Scales? = if is_shortlisted { none } else { Scales.new(needed, @setting.clocks) }
   parts = parallel.filled_by(@batches.size, i => @compare_batch(i, lower, current, proposed))
 
   spec firsts = range_list(0, parts.size + 1).map(i => leads_end(@shortlists, i, 0))
@@ -206,17 +207,17 @@ fn History.compare_limits(self, current: Limits, proposed: Limits) -> Comparison
   join_comparisons(@rules.teams(), parts, @plain, proof_only(firsts), proof_only(added))
 }
 
-// `lower_floors` is none if the history's own shortlist will do.
+// `lower_scales` is none if the history's own shortlist will do.
 fn History.compare_batch(
   self,
   batch: Size,
-  lower_floors: Floors?,
+  lower_scales: Scales?,
   current: Limits,
   proposed: Limits,
 ) -> Comparison {
   require batch < @batches.size
-  spec lowest = (lower_floors else @floors).limits
-  proved require if lower_floors is some(floors) { floors.fit(@setting.clocks) }
+  spec lowest = (lower_scales else @scales).floors
+  proved require if lower_scales is some(scales) { scales.fit(@setting.clocks) }
   proved require lowest.are_within(current) and lowest.are_within(proposed)
   proved require current.teams.allow_a_minute() and proposed.teams.allow_a_minute()
   spec first = @shortlists[batch].first_lead
@@ -224,11 +225,11 @@ fn History.compare_batch(
   claim is_comparison(result, @plain, first, end, current, proposed, @setting.calendar)
 
   (before, after) = (current.without_teams(), proposed.without_teams())
-  change = if lower_floors is some(floors) {
-    @compare_again(batch, floors, before, after)
+  change = if lower_scales is some(scales) {
+    @compare_again(batch, scales, before, after)
   } else {
     own = @shortlists[batch..batch + 1]
-    compare_shortlists(own, @floors, @setting, before, after, @plain, proof_only(first))
+    compare_shortlists(own, @scales, @setting, before, after, @plain, proof_only(first))
   }
 
   change.with_team_deadlines(@batches[batch], @setting, current, proposed, @plain)
@@ -237,12 +238,12 @@ fn History.compare_batch(
 fn History.compare_again(
   self,
   batch: Size,
-  floors: Floors,
+  scales: Scales,
   current: Limits,
   proposed: Limits,
 ) -> Comparison {
   require batch < @batches.size
-  proved require floors.fit(@setting.clocks) and floors.allow(current) and floors.allow(proposed)
+  proved require scales.fit(@setting.clocks) and scales.allow(current) and scales.allow(proposed)
   spec first = @shortlists[batch].first_lead
   claim is_comparison(
     result,
@@ -254,6 +255,6 @@ fn History.compare_again(
     @setting.calendar,
   )
 
-  shortlist = replay_again(@batches[batch], @setting, floors)
-  compare_shortlists([shortlist], floors, @setting, current, proposed, @plain, proof_only(first))
+  shortlist = replay_again(@batches[batch], @setting, scales)
+  compare_shortlists([shortlist], scales, @setting, current, proposed, @plain, proof_only(first))
 }

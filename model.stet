@@ -7,6 +7,7 @@ import ./batch { Event, no_stage, pause_code, resume_code }
 import ./calendar { count_is_reached_once, time_never_goes_back }
 import ./clocks { ClockTables }
 import ./deadlines { DeadlineKind, Limits, TeamLimits, unlimited }
+import ./floors { Floors }
 import ./proofs/counting { place_of, source_of, start_of }
 import ./replay { Setting }
 import ./rules { max_stages, no_team }

@@ -13,7 +13,7 @@ import ./clocks { ClockTables, Trace }
 import ./model { Lead }
 import ./moves { Findings, MoveTables }
 import ./rules { Rules }
-import ./shortlist { Draft, Floors, Shortlist }
+import ./shortlist { Draft, Scales, Shortlist }
 import ./timesheet { has_line, start_of_line }
 
 // What all of a history's batches are replayed by.
@@ -47,16 +47,16 @@ internal fn pack_and_replay(
   leads: [List<Event>],
   first_lead: Size,
   setting: Setting,
-  floors: Floors,
+  scales: Scales,
   edit page: [u32],
 ) -> Replayed? {
-  proved require floors.fit(setting.clocks)
+  proved require scales.fit(setting.clocks)
   proved require page.size == start_of_line(leads.size, setting.clocks.team_count)
   proved require every minutes in page { minutes == 0 }
   claim (result is not none) == every events in leads { setting.accepts(events) }
   claim if result is some(replayed) {
     is_packed(replayed.batch, setting)
-      and is_shortlist_of(replayed.shortlist, replayed.batch, setting, floors)
+      and is_shortlist_of(replayed.shortlist, replayed.batch, setting, scales)
   }
 
   claim if result is some(replayed) {
@@ -83,7 +83,7 @@ internal fn pack_and_replay(
   }
 
   proof all_groups_are_all_leads(batch)
-  var work = Workspace.new(batch, setting, floors), findings = Findings {}
+  var work = Workspace.new(batch, setting, scales), findings = Findings {}
   for position in 0..batch.groups.size {
     invariant every i in 0..position {
       batch.has_packed(batch.groups[i], batch.leads, setting.period)
@@ -97,7 +97,7 @@ internal fn pack_and_replay(
       not batch.is_done(i, position) or is_counted(page, batch, i, setting)
     }
 
-    invariant work.has_drafted(batch, position, setting, floors)
+    invariant work.has_drafted(batch, position, setting, scales)
 
     spec before = batch
     if not batch.pack_group(position, trimmed, setting.stage_count, setting.period) { return none }
@@ -108,7 +108,7 @@ internal fn pack_and_replay(
     }
 
     group = batch.groups[position]
-    work.run_clocks(batch, position, setting, floors)
+    work.run_clocks(batch, position, setting, scales)
     work.trace.write_lines(
       edit page,
       group.leads[..batch.widths[group.first_row]],
@@ -124,21 +124,21 @@ internal fn pack_and_replay(
 
   proof all_groups_are_all_leads(batch)
   Replayed {
-    shortlist: (take work.draft).finish(batch, floors),
+    shortlist: (take work.draft).finish(batch, scales),
     findings: findings.sorted(leads.size),
     batch,
   }
 }
 
 // Runs a packed batch's clocks again, for a shortlist with other floors.
-internal fn replay_again(batch: Batch, setting: Setting, floors: Floors) -> Shortlist {
-  proved require is_packed(batch, setting) and floors.fit(setting.clocks)
-  claim is_shortlist_of(result, batch, setting, floors)
+internal fn replay_again(batch: Batch, setting: Setting, scales: Scales) -> Shortlist {
+  proved require is_packed(batch, setting) and scales.fit(setting.clocks)
+  claim is_shortlist_of(result, batch, setting, scales)
 
-  var work = Workspace.new(batch, setting, floors)
-  for position in 0..batch.groups.size { work.run_clocks(batch, position, setting, floors) }
+  var work = Workspace.new(batch, setting, scales)
+  for position in 0..batch.groups.size { work.run_clocks(batch, position, setting, scales) }
 
-  (take work.draft).finish(batch, floors)
+  (take work.draft).finish(batch, scales)
 }
 
 type Workspace { rows: Rows, trace: Trace, draft: Draft }
@@ -149,19 +149,19 @@ spec fn Workspace.has_drafted(
   batch: Batch,
   group_count: Int,
   setting: Setting,
-  floors: Floors,
+  scales: Scales,
 ) -> Bool {
-  @draft.is_of(plain_leads(batch, setting), floors.limits) and every lead in 0..batch.lead_count {
+  @draft.is_of(plain_leads(batch, setting), scales.floors) and every lead in 0..batch.lead_count {
     if batch.is_done(lead, group_count) { @draft.lists(lead) }
   }
 }
 
-fn Workspace.new(batch: Batch, setting: Setting, floors: Floors) -> Workspace {
+fn Workspace.new(batch: Batch, setting: Setting, scales: Scales) -> Workspace {
   proved require batch.is_laid_out(batch.leads)
-  claim result.has_drafted(batch, 0, setting, floors)
+  claim result.has_drafted(batch, 0, setting, scales)
 
   size = scratch_size(batch)
-  draft = Draft.new(batch, proof_only(plain_leads(batch, setting)), proof_only(floors.limits))
+  draft = Draft.new(batch, proof_only(plain_leads(batch, setting)), proof_only(scales.floors))
   Workspace { rows: Rows.new(size), trace: Trace.new(size), draft }
 }
 
@@ -170,14 +170,14 @@ inline fn Workspace.run_clocks(
   batch: Batch,
   position: Size,
   setting: Setting,
-  floors: Floors,
+  scales: Scales,
 ) {
   require position < batch.groups.size
   spec leads = lanes_of(batch, batch.groups[position], setting)
   proved require batch.start == setting.calendar.start and batch.is_laid_out(batch.leads)
   proved require batch.has_packed(batch.groups[position], batch.leads, setting.period)
-  proved require @has_drafted(batch, position, setting, floors)
-  claim @has_drafted(batch, position + 1, setting, floors)
+  proved require @has_drafted(batch, position, setting, scales)
+  claim @has_drafted(batch, position + 1, setting, scales)
   claim every k, lead in leads { lead.is_in_order() and @trace.has_minutes(k, lead) }
 
   group = batch.groups[position]
@@ -186,8 +186,8 @@ inline fn Workspace.run_clocks(
     rows.lane_has_its_lead(@rows, batch, group, batch.leads, setting, k)
   }
 
-  @trace.run_clocks(batch.widths_of(group), @rows, setting.clocks, floors.limits, proof_only(leads))
-  proof clocks.read_by_slot(@trace, @rows, group.rows_in(batch.widths), leads, floors.limits)
+  @trace.run_clocks(batch.widths_of(group), @rows, setting.clocks, scales.floors, proof_only(leads))
+  proof clocks.read_by_slot(@trace, @rows, group.rows_in(batch.widths), leads, scales.floors)
   proof next_group_is_new(batch, position)
   @draft.add(batch, group, @trace, proof_only(leads))
 }

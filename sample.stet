@@ -3,10 +3,11 @@
 
 import ./batch { Event, Period, lane_count, max_batch_size }
 import ./calendar { can_cover }
-import ./deadlines { Limits, unlimited }
+import ./deadlines { unlimited }
+import ./floors { Floors }
 import ./replay { Setting, pack_and_replay }
 import ./rules { max_stages }
-import ./shortlist { Floors }
+import ./shortlist { Scales }
 import ./timesheet { blank_lines }
 
 // A batch with about this many events fits a core's cache, and is a small enough job to share out.
@@ -38,26 +39,26 @@ internal fn Sample.guess_period(self, as_of: Moment) -> Period? {
 // Picks floors that keep the longest quarter of each stage's visits, and the longer half of the
 // leads, since deadlines are seldom set so that more than those miss them. Where the sample shows
 // too little, they keep every clock that ran. Returns none if the sample can't be packed.
-internal fn Sample.choose_floors(self, setting: Setting) -> Floors? {
-  claim if result is some(floors) { floors.fit(setting.clocks) }
+internal fn Sample.choose_scales(self, setting: Setting) -> Scales? {
+  claim if result is some(scales) { scales.fit(setting.clocks) }
 
-  lowest = Floors.new(Limits { visit: [1; max_stages], overall: 1 }, setting.clocks)
+  lowest = Scales.new(Floors { visit: [1; max_stages], overall: 1 }, setting.clocks)
   if @leads.is_empty() { return lowest }
 
   var unused_page = blank_lines(@leads.size, setting.clocks.team_count)
   replayed = try pack_and_replay(@leads, 0, setting, lowest, edit unused_page)
   all = replayed.shortlist
 
-  var limits = Limits { ..lowest.limits, overall: percentile(all.leads.map(lead => lead.held), 50) }
+  var floors = Floors { ..lowest.floors, overall: percentile(all.leads.map(lead => lead.held), 50) }
   for stage in 0..max_stages {
     if not setting.clocks.is_open(stage) { continue }
 
     span = all.visit_buckets.span(lowest.by_stage, stage, 1, unlimited)
     ends = all.visits[span.start..span.end].filter(reading => reading.is_end)
-    limits.visit[stage] = percentile(ends.map(reading => reading.held), 75)
+    floors.visit[stage] = percentile(ends.map(reading => reading.held), 75)
   }
 
-  Floors.new(limits, setting.clocks)
+  Scales.new(floors, setting.clocks)
 }
 
 // A few visits to a rare stage could set its floor far too high, which would slow every replay.

@@ -12,46 +12,47 @@ import ./rows { block_size }
 import ./buckets { Buckets, Scale, Span, all_are_placed, buckets_rise }
 import ./clocks { ClockTables, Trace, pause_mark, stage_bits, stint_mark, visit_mark }
 import ./deadlines { Limits, unlimited }
+import ./floors { Floors }
 import ./model { HeldMinute, Lead, Standing, counted_back, team_of }
 import ./proofs/counting { count_at, in_order_of, place_of, source_of, start_of }
 import ./ranks { rank_after }
 import ./rules { StageId, TeamId, max_stages, no_team }
 
-// Floors, and the scales that a shortlist with them is sorted by.
-internal type Floors {
-  internal readonly limits: Limits,
+// The scales that a shortlist is sorted by, and the floors that they start from.
+internal type Scales {
+  internal readonly floors: Floors,
   internal readonly by_stage: Scale,
   internal readonly by_team: Scale,
   internal readonly by_handoff: Scale,
 }
-  claim @limits.allow_a_minute()
+  claim @floors.are_positive()
 
 // No deadline is under its floor, and no team has one of its own.
-internal spec fn Floors.allow(self, limits: Limits) -> Bool {
-  @limits.are_within(limits) and limits.teams.is_empty()
+internal spec fn Scales.allow(self, limits: Limits) -> Bool {
+  @floors.are_within(limits) and limits.teams.is_empty()
 }
 
 // No bucket serves two of these tables' open stages.
-internal spec fn Floors.fit(self, tables: ClockTables) -> Bool {
+internal spec fn Scales.fit(self, tables: ClockTables) -> Bool {
   every stage in 0..max_stages {
     every earlier in 0..stage {
       team_of(tables, stage) == no_team
-        or @by_stage.bucket(earlier, unlimited) < @by_stage.bucket(stage, @limits.visit[stage])
+        or @by_stage.bucket(earlier, unlimited) < @by_stage.bucket(stage, @floors.visit[stage])
     }
   }
 }
 
-internal fn Floors.new(limits: Limits, tables: ClockTables) -> Floors {
-  require limits.overall >= 1 and limits.visit.all(floor => floor >= 1)
-  claim result.limits == limits and result.fit(tables)
+internal fn Scales.new(floors: Floors, tables: ClockTables) -> Scales {
+  require floors.overall >= 1 and floors.visit.all(floor => floor >= 1)
+  claim result.floors == floors and result.fit(tables)
 
   visits =
-    List.filled_by(max_stages, i => if tables.is_open(i) { limits.visit[i] } else { unlimited })
-  Floors {
-    limits,
+    List.filled_by(max_stages, i => if tables.is_open(i) { floors.visit[i] } else { unlimited })
+  Scales {
+    floors,
     by_stage: Scale.new(visits, tables.end_minute),
-    by_team: Scale.new(List.filled(tables.team_count, limits.overall), tables.end_minute),
-    by_handoff: Scale.new([limits.overall], tables.end_minute),
+    by_team: Scale.new(List.filled(tables.team_count, floors.overall), tables.end_minute),
+    by_handoff: Scale.new([floors.overall], tables.end_minute),
   }
 }
 
@@ -73,11 +74,11 @@ internal data Shortlist {
 }
 
 // The shortlist is true to its leads' plain replays, and has every clock that reached its floor.
-internal spec fn Shortlist.is_sound(self, floors: Floors, tables: ClockTables) -> Bool {
-  floors.fit(tables)
+internal spec fn Shortlist.is_sound(self, scales: Scales, tables: ClockTables) -> Bool {
+  scales.fit(tables)
     and @plain.size <= max_batch_size
-    and @has_long_leads(floors)
-    and are_sorted_visits(@visits, @visit_buckets, @plain, floors)
+    and @has_long_leads(scales)
+    and are_sorted_visits(@visits, @visit_buckets, @plain, scales)
     and every lead in @plain { identical(lead.tables, tables) }
 }
 

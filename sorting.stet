@@ -2,41 +2,41 @@
 
 part of shortlist
 
-internal fn Draft.finish(take self, batch: Batch, floors: Floors) -> Shortlist {
-  proved require @is_of(@plain, floors.limits)
+internal fn Draft.finish(take self, batch: Batch, scales: Scales) -> Shortlist {
+  proved require @is_of(@plain, scales.floors)
     and every position in 0..@plain.size { @lists(position) }
   claim result.first_lead == batch.first_lead
-  claim identical(result.plain, old @plain) and result.has_long_leads(floors)
-  claim are_sorted_visits(result.visits, result.visit_buckets, result.plain, floors)
+  claim identical(result.plain, old @plain) and result.has_long_leads(scales)
+  claim are_sorted_visits(result.visits, result.visit_buckets, result.plain, scales)
 
   (order, ends) = order_by_lead(@visits, batch.lead_count)
 
-  spec by_team = @leads.map(draft => draft.team_bucket(floors))
+  spec by_team = @leads.map(draft => draft.team_bucket(scales))
   (leads, lead_buckets) = sort_leads(
     @leads,
     ends,
-    floors.by_team,
+    scales.by_team,
     proof_only(by_team),
-    draft => draft.team_bucket(floors),
+    draft => draft.team_bucket(scales),
   )
 
-  moved = @leads.filter(draft => draft.last_handoff >= floors.limits.overall)
-  spec by_handoff = moved.map(draft => draft.handoff_bucket(floors))
+  moved = @leads.filter(draft => draft.last_handoff >= scales.floors.overall)
+  spec by_handoff = moved.map(draft => draft.handoff_bucket(scales))
   (handed_on, handoff_buckets) = sort_leads(
     moved,
     ends,
-    floors.by_handoff,
+    scales.by_handoff,
     proof_only(by_handoff),
-    draft => draft.handoff_bucket(floors),
+    draft => draft.handoff_bucket(scales),
   )
 
-  (visits, visit_buckets) = @sort_visits(order, floors)
+  (visits, visit_buckets) = @sort_visits(order, scales)
 
   spec drafts = @leads
   spec plain = @plain
   spec unpadded = @stints
   stints = (take @stints).padded()
-  proof long_leads_stay(drafts, plain, unpadded, stints, floors.limits.overall)
+  proof long_leads_stay(drafts, plain, unpadded, stints, scales.floors.overall)
   Shortlist {
     first_lead: batch.first_lead,
     rank_count: rank_after(order.size, batch.lead_count),
@@ -94,12 +94,12 @@ inline fn order_by_lead(drafts: [DraftReading], lead_count: Size) -> (List<u32>,
   (order, ends)
 }
 
-inline fn DraftLead.team_bucket(self, floors: Floors) -> Int {
-  floors.by_team.bucket(Int(@lead.last_team), @lead.held)
+inline fn DraftLead.team_bucket(self, scales: Scales) -> Int {
+  scales.by_team.bucket(Int(@lead.last_team), @lead.held)
 }
 
-inline fn DraftLead.handoff_bucket(self, floors: Floors) -> Int {
-  floors.by_handoff.bucket(0, @last_handoff)
+inline fn DraftLead.handoff_bucket(self, scales: Scales) -> Int {
+  scales.by_handoff.bucket(0, @last_handoff)
 }
 
 inline fn sort_leads(
@@ -138,18 +138,18 @@ inline fn sort_leads(
 }
 
 // `order` lists the drafts by lead, and then by time, which is the order of their ranks.
-fn Draft.sort_visits(self, order: [u32], floors: Floors) -> (List<Reading>, Buckets) {
+fn Draft.sort_visits(self, order: [u32], scales: Scales) -> (List<Reading>, Buckets) {
   spec plain = @plain
   proved require is_by_lead(order, @visits)
-    and @is_of(plain, floors.limits)
+    and @is_of(plain, scales.floors)
     and every position in 0..plain.size { @lists(position) }
-  claim are_sorted_visits(result.0, result.1, plain, floors)
+  claim are_sorted_visits(result.0, result.1, plain, scales)
 
   drafts = @visits[..]
-  scale = floors.by_stage
+  scale = scales.by_stage
   spec reads = order.map(i => drafts[i].read())
   spec keys = range_list(0, order.size).map(i => visit_bucket(drafts, order, scale, i))
-  proof visits_are_joined(self, order, reads, keys, floors)
+  proof visits_are_joined(self, order, reads, keys, scales)
 
   // Going backward, a visit's end comes just before its pauses, which join it in its bucket.
   var buckets = Buckets.new(scale), bucket_of = List.filled(order.size, u16(0)), bucket: u16 = 0
@@ -189,7 +189,7 @@ fn Draft.sort_visits(self, order: [u32], floors: Floors) -> (List<Reading>, Buck
     }
   }
 
-  proof visits_are_sorted(visits, buckets, reads, keys, plain, floors)
+  proof visits_are_sorted(visits, buckets, reads, keys, plain, scales)
   (visits, buckets)
 }
 

@@ -24,7 +24,7 @@ internal fn Comparison.with_team_deadlines(
   if current.teams.is_empty() and proposed.teams.is_empty() { return self }
 
   // A clock that misses just one of two deadlines misses the stricter, so one run serves both sets.
-  strictest = current.stricter_for_teams(proposed)
+  strictest = TeamLimits.with_shorter_cutoffs(current, proposed)
   overruns = find_team_overruns(batch, setting, strictest)
   for overrun in overruns {
     edit row = @teams[Int(setting.clocks.holder(overrun.stage))]

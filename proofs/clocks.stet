@@ -25,7 +25,7 @@ internal spec fn Trace.entry(self, slot: Int) -> Entry {
   }
 }
 
-internal spec fn are_marks_of(marks: u8, lead: Lead, n: Int, floors: Limits) -> Bool {
+internal spec fn are_marks_of(marks: u8, lead: Lead, n: Int, floors: Floors) -> Bool {
   stage = lead.at(n + 1).stage
   ((marks & stint_mark) != 0) == lead.is_stint(n, floors)
     and ((marks & visit_mark) != 0) == lead.is_read(n, floors)
@@ -41,12 +41,9 @@ proof fn marks_are_deserved(
   next_code: u32,
   lead: Lead,
   n: Int,
-  floors: Limits,
+  floors: Floors,
 ) {
-  require lead.is_in_order()
-    and n >= 0
-    and floors.allow_a_minute()
-    and clock.matches(lead.at(n + 1))
+  require lead.is_in_order() and n >= 0 and floors.are_positive() and clock.matches(lead.at(n + 1))
   require held_before == lead.at(n).held.size and next_code == lead.step(n + 1).code
 
   spec floor = floors.visit[clock.stage % max_stages]
@@ -57,7 +54,7 @@ proof fn marks_are_deserved(
 }
 
 // The entry for step `n` says how the lead stood when its next step came.
-internal spec fn Entry.records(self, lane: Int, lead: Lead, n: Int, floors: Limits) -> Bool {
+internal spec fn Entry.records(self, lane: Int, lead: Lead, n: Int, floors: Floors) -> Bool {
   plain = lead.at(n + 1)
   @lane == lane
     and @now == plain.now
@@ -70,7 +67,7 @@ internal spec fn Trace.records_rows(
   self,
   widths: [u8],
   leads: [Lead],
-  floors: Limits,
+  floors: Floors,
   count: Int,
 ) -> Bool {
   count <= widths.size and every row in 0..count {
@@ -85,7 +82,7 @@ internal spec fn Trace.has_minutes(self, k: Int, lead: Lead) -> Bool {
     and every column in 0..=lead.tables.team_count { @minutes[column][k] == lead.line(column) }
 }
 
-internal spec fn OverallNotes.follow(self, k: Int, lead: Lead, n: Int, floors: Limits) -> Bool {
+internal spec fn OverallNotes.follow(self, k: Int, lead: Lead, n: Int, floors: Floors) -> Bool {
   held = lead.at(n).held
   0 <= k < lane_count
     and @stint_count[k] == lead.stints(floors, n).size <= held.size
@@ -96,7 +93,7 @@ internal spec fn OverallNotes.follow(self, k: Int, lead: Lead, n: Int, floors: L
     }
 }
 
-internal spec fn Trace.has_overall(self, k: Int, lead: Lead, last: Int, floors: Limits) -> Bool {
+internal spec fn Trace.has_overall(self, k: Int, lead: Lead, last: Int, floors: Floors) -> Bool {
   @overall.follow(k, lead, last, floors) and @total_held[k] == lead.end().held.size
 }
 
@@ -134,9 +131,9 @@ internal spec fn Trace.steps_before(self, lane: Int, slot: Int) -> Int {
 }
 
 // Read a slot at a time, the trace has each lead's steps in order, and how its overall clock ended.
-internal spec fn Trace.is_of(self, leads: [Lead], slot_count: Int, floors: Limits) -> Bool {
+internal spec fn Trace.is_of(self, leads: [Lead], slot_count: Int, floors: Floors) -> Bool {
   leads.size <= lane_count
-    and floors.allow_a_minute()
+    and floors.are_positive()
     and (every slot in 0..slot_count {
       lane = @entry(slot).lane
       0 <= lane < leads.size
@@ -149,7 +146,7 @@ internal spec fn Trace.is_of(self, leads: [Lead], slot_count: Int, floors: Limit
     }
 }
 
-proof fn slots_follow_rows(trace: Trace, widths: [u8], leads: [Lead], floors: Limits, row: Int) {
+proof fn slots_follow_rows(trace: Trace, widths: [u8], leads: [Lead], floors: Floors, row: Int) {
   require are_rows(widths, row_start(widths, widths.size - 1)) and 0 <= row < widths.size
   require trace.records_rows(widths, leads, floors, widths.size - 1)
   claim every k in 0..lane_count {
@@ -191,11 +188,11 @@ internal proof fn read_by_slot(
   rows: Rows,
   widths: [u8],
   leads: [Lead],
-  floors: Limits,
+  floors: Floors,
 ) {
   spec last = widths.size - 1
 
-  require are_rows(widths, row_start(widths, last)) and floors.allow_a_minute()
+  require are_rows(widths, row_start(widths, last)) and floors.are_positive()
   require leads.size == widths[0] and trace.records_rows(widths, leads, floors, last)
   require every k, lead in leads {
     rows.has_lead(widths, k, lead) and trace.has_overall(k, lead, last, floors)
@@ -215,7 +212,7 @@ internal proof fn unmarked_steps(
   trace: Trace,
   leads: [Lead],
   slot_count: Int,
-  floors: Limits,
+  floors: Floors,
   k: Int,
   from: Int,
   to: Int,

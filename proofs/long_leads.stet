@@ -33,15 +33,15 @@ internal spec fn Shortlist.describes(self, long: LongLead, floor: Int) -> Bool {
   @plain.get(long.lead) is some(lead) and long.is_of(lead, @stints, floor)
 }
 
-internal spec fn Shortlist.has_long_leads(self, floors: Floors) -> Bool {
-  floor = floors.limits.overall
+internal spec fn Shortlist.has_long_leads(self, scales: Scales) -> Bool {
+  floor = scales.floors.overall
   (every long in @leads { @describes(long, floor) })
     and (every long in @handed_on { @describes(long, floor) })
     and every position, lead in @plain {
       lead.end().held.size < floor or any place, long in @leads {
         long.lead == position
           and long.is_kept_after(lead, long.held - 1)
-          and @lead_buckets.hold(place, floors.by_team.bucket(Int(long.last_team), long.held))
+          and @lead_buckets.hold(place, scales.by_team.bucket(Int(long.last_team), long.held))
       }
     }
 }
@@ -106,7 +106,7 @@ spec fn lists_lead(drafts: [DraftLead], position: Int, lead: Lead, floor: Int) -
 }
 
 // The stints from `first` on begin with the lead's first `count`.
-spec fn Stints.begin_with(self, first: Int, lead: Lead, floors: Limits, count: Int) -> Bool {
+spec fn Stints.begin_with(self, first: Int, lead: Lead, floors: Floors, count: Int) -> Bool {
   steps = lead.stints(floors, lead.steps.size)
   first >= 0
     and 0 <= count <= steps.size
@@ -119,7 +119,7 @@ spec fn Stints.begin_with(self, first: Int, lead: Lead, floors: Limits, count: I
     }
 }
 
-proof fn all_stints_reach(stints: Stints, first: Int, lead: Lead, floors: Limits) {
+proof fn all_stints_reach(stints: Stints, first: Int, lead: Lead, floors: Floors) {
   spec steps = lead.stints(floors, lead.steps.size)
 
   require lead.is_in_order()
@@ -160,7 +160,7 @@ proof fn lanes_are_apart(counts: [u32], lane: Int, later: Int) {
   if 0 <= lane < later - 1 { lanes_are_apart(counts, lane, later - 1) }
 }
 
-spec fn stints_before(trace: Trace, lead: Lead, floors: Limits, lane: Int, slot: Int) -> Int {
+spec fn stints_before(trace: Trace, lead: Lead, floors: Floors, lane: Int, slot: Int) -> Int {
   lead.stints(floors, trace.steps_before(lane, slot)).size
 }
 
@@ -169,7 +169,7 @@ proof fn next_stint(
   trace: Trace,
   leads: [Lead],
   slot_count: Int,
-  floors: Limits,
+  floors: Floors,
   k: Int,
   from: Int,
   slot: Int,
@@ -202,7 +202,7 @@ proof fn no_more_stints(
   trace: Trace,
   leads: [Lead],
   slot_count: Int,
-  floors: Limits,
+  floors: Floors,
   k: Int,
   from: Int,
 ) {

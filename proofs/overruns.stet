@@ -72,18 +72,18 @@ spec fn has_those_between(
 // Neither the floor nor the buckets hide a lead that's between two deadlines.
 proof fn no_lead_is_hidden(
   shortlist: Shortlist,
-  floors: Floors,
+  scales: Scales,
   tables: ClockTables,
   spans: [Span; max_stages],
   between: [LongLead],
   a: u32,
   b: u32,
 ) {
-  require shortlist.is_sound(floors, tables)
+  require shortlist.is_sound(scales, tables)
     and tables.is_sound()
-    and floors.limits.overall <= min(a, b)
+    and scales.floors.overall <= min(a, b)
   require every team in 0..tables.team_count {
-    spans[team].is_of(shortlist.lead_buckets, floors.by_team, team, a, b)
+    spans[team].is_of(shortlist.lead_buckets, scales.by_team, team, a, b)
       and has_those_between(between, shortlist.leads, spans[team], min(a, b), max(a, b))
   }
 
@@ -97,14 +97,14 @@ proof fn no_lead_is_hidden(
     team = Int(long.last_team)
     if team < tables.team_count
         and min(a, b) < long.held <= max(a, b)
-        and shortlist.lead_buckets.hold(place, floors.by_team.bucket(team, long.held)) {
+        and shortlist.lead_buckets.hold(place, scales.by_team.bucket(team, long.held)) {
       between.has(long)
     }
   } by {
     if Int(long.last_team) < tables.team_count {
       span_has_clock(
         shortlist.lead_buckets,
-        floors.by_team,
+        scales.by_team,
         Int(long.last_team),
         a,
         b,
@@ -144,7 +144,7 @@ internal spec fn list_visits(
 internal spec fn are_spans(
   spans: [Span; max_stages],
   shortlist: Shortlist,
-  floors: Limits,
+  floors: Floors,
   a: Limits,
   b: Limits,
   stage_count: Int,
@@ -162,17 +162,17 @@ internal spec fn are_spans(
 
 proof fn closed_stages_have_no_visits(
   shortlist: Shortlist,
-  floors: Floors,
+  scales: Scales,
   tables: ClockTables,
   stage: Int,
   a: u32,
   b: u32,
 ) {
-  require shortlist.is_sound(floors, tables)
+  require shortlist.is_sound(scales, tables)
     and 0 <= stage < max_stages
     and team_of(tables, stage) == no_team
     and min(a, b) >= 1
-  claim shortlist.has_visits_in(Span {}, floors.limits, stage, min(a, b), max(a, b))
+  claim shortlist.has_visits_in(Span {}, scales.floors, stage, min(a, b), max(a, b))
 
   prove every lead in shortlist.plain {
     every n in 0..lead.steps.size {

@@ -3,14 +3,14 @@
 part of model
 
 // The step after `n` is a move or a pause, and the visit's clock had then reached its floor.
-internal spec fn Lead.is_read(self, n: Int, floors: Limits) -> Bool {
+internal spec fn Lead.is_read(self, n: Int, floors: Floors) -> Bool {
   (@moves_at(n + 1) or @step(n + 1).code == pause_code)
     and floors.visit.get(@at(n + 1).stage) is some(floor)
     and @at(n + 1).visit_held() >= floor
 }
 
 // The step before `n` at which the visit that's under way was last read, or -1 if it hasn't been.
-internal spec fn Lead.last_read(self, n: Int, floors: Limits) -> Int {
+internal spec fn Lead.last_read(self, n: Int, floors: Floors) -> Int {
   claim -1 <= result < max(0, n)
 
   if n <= 0 { return -1 }
@@ -18,7 +18,7 @@ internal spec fn Lead.last_read(self, n: Int, floors: Limits) -> Int {
   if @moves_at(n) { -1 } else { n - 1 }
 }
 
-internal proof fn unread_steps(lead: Lead, floors: Limits, n: Int, later: Int) {
+internal proof fn unread_steps(lead: Lead, floors: Floors, n: Int, later: Int) {
   require 0 <= n <= later and every between in n..later { not lead.is_read(between, floors) }
   claim lead.last_read(later, floors) == lead.last_read(n, floors)
   decreases later
@@ -27,7 +27,7 @@ internal proof fn unread_steps(lead: Lead, floors: Limits, n: Int, later: Int) {
 }
 
 // A visit's clock has run without a break since it was last read, or since it reached its floor.
-spec fn Lead.is_unbroken(self, n: Int, floors: Limits) -> Bool {
+spec fn Lead.is_unbroken(self, n: Int, floors: Floors) -> Bool {
   after = @at(n + 1)
   earlier = @at(@last_read(n, floors) + 1)
   floor = Int(floors.visit.get(after.stage) else 1)
@@ -45,8 +45,8 @@ spec fn Lead.is_unbroken(self, n: Int, floors: Limits) -> Bool {
         and earlier.held.size <= after.held.size))
 }
 
-proof fn visits_are_unbroken(lead: Lead, floors: Limits, n: Int) {
-  require lead.is_in_order() and floors.allow_a_minute() and n >= 0
+proof fn visits_are_unbroken(lead: Lead, floors: Floors, n: Int) {
+  require lead.is_in_order() and floors.are_positive() and n >= 0
   claim lead.is_unbroken(n, floors)
 
   step_at_once(lead, n)
@@ -70,8 +70,8 @@ proof fn visit_is_in_its_stage(lead: Lead, n: Int) {
 
 // Counting back from the first reading that reaches a deadline gives its last allowed minute, and
 // counting back from a later one never gives an earlier minute.
-internal proof fn readings_reach(lead: Lead, floors: Limits, n: Int, deadline: Int) {
-  require lead.is_in_order() and floors.allow_a_minute() and n >= 0
+internal proof fn readings_reach(lead: Lead, floors: Floors, n: Int, deadline: Int) {
+  require lead.is_in_order() and floors.are_positive() and n >= 0
 
   spec after = lead.at(n + 1)
   spec earlier = lead.at(lead.last_read(n, floors) + 1)
@@ -95,8 +95,8 @@ internal proof fn readings_reach(lead: Lead, floors: Limits, n: Int, deadline: I
   visit_is_in_its_stage(lead, n + 1)
 }
 
-internal proof fn the_last_visit_ends(lead: Lead, floors: Limits, n: Int) {
-  require lead.is_in_order() and floors.allow_a_minute() and n >= lead.steps.size
+internal proof fn the_last_visit_ends(lead: Lead, floors: Floors, n: Int) {
+  require lead.is_in_order() and floors.are_positive() and n >= lead.steps.size
   claim lead.last_read(n, floors) == -1
 
   step_at_once(lead, n)

@@ -36,9 +36,9 @@ internal spec fn is_shortlist_of(
   shortlist: Shortlist,
   batch: Batch,
   setting: Setting,
-  floors: Floors,
+  scales: Scales,
 ) -> Bool {
   shortlist.first_lead == batch.first_lead
     and identical(shortlist.plain, plain_leads(batch, setting))
-    and shortlist.is_sound(floors, setting.clocks)
+    and shortlist.is_sound(scales, setting.clocks)
 }

@@ -3,12 +3,12 @@
 part of model
 
 // The lead was held after step `n`, and its overall clock had then reached its floor.
-internal spec fn Lead.is_stint(self, n: Int, floors: Limits) -> Bool {
+internal spec fn Lead.is_stint(self, n: Int, floors: Floors) -> Bool {
   @at(n + 1).held.size >= max(@at(n).held.size + 1, Int(floors.overall))
 }
 
 // Lists those steps, up to `end`.
-internal spec fn Lead.stints(self, floors: Limits, end: Int) -> [Int] {
+internal spec fn Lead.stints(self, floors: Floors, end: Int) -> [Int] {
   if end <= 0 { return [] }
   @stints(floors, end - 1) + if @is_stint(end - 1, floors) { [end - 1] } else { [] }
 }
@@ -20,7 +20,7 @@ internal spec fn counted_back(held: Int, now: Int, stage: Int, count: Int) -> He
 }
 
 // Counting back from the first stint that reaches a deadline gives its last allowed minute.
-internal proof fn stints_reach(lead: Lead, floors: Limits, end: Int, deadline: Int) {
+internal proof fn stints_reach(lead: Lead, floors: Floors, end: Int, deadline: Int) {
   require lead.is_in_order() and end >= 0 and 1 <= floors.overall <= deadline
 
   spec steps = lead.stints(floors, end)
@@ -39,7 +39,7 @@ internal proof fn stints_reach(lead: Lead, floors: Limits, end: Int, deadline: I
   }
 }
 
-internal proof fn stints_grow(lead: Lead, floors: Limits, n: Int, later: Int) {
+internal proof fn stints_grow(lead: Lead, floors: Floors, n: Int, later: Int) {
   require 0 <= n <= later
   claim lead.stints(floors, n).is_prefix_of(lead.stints(floors, later))
   claim if every between in n..later { not lead.is_stint(between, floors) } {
@@ -51,7 +51,7 @@ internal proof fn stints_grow(lead: Lead, floors: Limits, n: Int, later: Int) {
   if n < later { stints_grow(lead, floors, n, later - 1) }
 }
 
-internal proof fn no_stint_follows_the_end(lead: Lead, floors: Limits, n: Int) {
+internal proof fn no_stint_follows_the_end(lead: Lead, floors: Floors, n: Int) {
   require lead.is_in_order() and n >= lead.steps.size
   claim lead.stints(floors, n) == lead.stints(floors, lead.steps.size)
 

@@ -70,7 +70,8 @@ proof fn stricter_deadlines_hide_nothing(
   clock: TeamClock,
   strictest: TeamLimits,
 ) {
-  require strictest.is_stricter_of(question.missed, question.met) and strictest.allow_a_minute()
+  require strictest.have_shorter_cutoffs(question.missed, question.met)
+    and strictest.allow_a_minute()
   require question.met.teams.allow_a_minute()
   claim question.team_lapse(lead, clock) is none or lead.team_lapse(clock, strictest) is not none
 }
@@ -84,7 +85,7 @@ proof fn overrun_is_judged(
   strictest: TeamLimits,
   setting: Setting,
 ) {
-  require strictest.is_stricter_of(question.missed, question.met)
+  require strictest.have_shorter_cutoffs(question.missed, question.met)
   require question.missed.teams.allow_a_minute() and question.met.teams.allow_a_minute()
   require lead.is_in_order()
     and identical(lead.tables, setting.clocks)
@@ -117,7 +118,7 @@ proof fn teams_are_answered(
   spec others = Question { ..question, missed: missed.without_teams(), met: met.without_teams() }
 
   require identical(question.calendar, setting.calendar) and is_batch_of(batch, plain, setting)
-  require strictest.is_stricter_of(missed, met) and strictest.allow_a_minute()
+  require strictest.have_shorter_cutoffs(missed, met) and strictest.allow_a_minute()
   require missed.teams.allow_a_minute() and met.teams.allow_a_minute()
   require every lead in plain { lead.is_in_order() }
   require are_team_overruns(overruns, leads, strictest)

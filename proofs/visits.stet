@@ -26,7 +26,7 @@ internal spec fn Read.link(self) -> Int {
 }
 
 // The reading is true to the plain replay, and its visit's last one had this link.
-internal spec fn Read.follows(self, link: Int, plain: [Lead], floors: Limits) -> Bool {
+internal spec fn Read.follows(self, link: Int, plain: [Lead], floors: Floors) -> Bool {
   plain.get(@lead) is some(lead)
     and lead.is_in_order()
     and @step >= 0
@@ -38,7 +38,7 @@ internal spec fn Read.follows(self, link: Int, plain: [Lead], floors: Limits) ->
 }
 
 // Each visit's readings are together, in order, and none is missing.
-internal spec fn are_whole_visits(reads: [Read], plain: [Lead], floors: Limits) -> Bool {
+internal spec fn are_whole_visits(reads: [Read], plain: [Lead], floors: Floors) -> Bool {
   every i, each in reads {
     each.follows(if i > 0 { reads[i - 1].link() } else { -1 }, plain, floors)
       and (each.is_end or (i + 1 < reads.size and reads[i + 1].lead == each.lead))
@@ -51,7 +51,7 @@ spec fn last_link(drafts: [DraftReading], lead: Int) -> Int {
 }
 
 // In a draft, other leads' readings may come between a visit's.
-spec fn are_linked(drafts: [DraftReading], plain: [Lead], floors: Limits) -> Bool {
+spec fn are_linked(drafts: [DraftReading], plain: [Lead], floors: Floors) -> Bool {
   every i, draft in drafts {
     draft.read().follows(last_link(drafts[..i], draft.lead), plain, floors)
       and (draft.marks & stage_bits) == draft.read().standing(plain).stage
@@ -67,7 +67,7 @@ spec fn list_readings(
   drafts: [DraftReading],
   position: Int,
   lead: Lead,
-  floors: Limits,
+  floors: Floors,
   end: Int,
 ) -> Bool {
   every n in 0..end {
@@ -81,7 +81,7 @@ spec fn are_read_to(
   drafts: [DraftReading],
   position: Int,
   lead: Lead,
-  floors: Limits,
+  floors: Floors,
   end: Int,
 ) -> Bool {
   list_readings(drafts, position, lead, floors, end)
@@ -109,7 +109,7 @@ proof fn sorting_by_lead_joins_visits(
   drafts: [DraftReading],
   keys: [Int],
   plain: [Lead],
-  floors: Limits,
+  floors: Floors,
 ) {
   require keys == drafts.map(draft => Int(draft.lead))
   require are_linked(drafts, plain, floors) and have_all_ended(drafts, plain.size)
@@ -153,11 +153,11 @@ spec fn have_keys(reads: [Read], keys: [Int], plain: [Lead], scale: Scale) -> Bo
   }
 }
 
-proof fn sorting_by_bucket_keeps_visits(reads: [Read], keys: [Int], plain: [Lead], floors: Floors) {
-  require are_whole_visits(reads, plain, floors.limits)
-    and have_keys(reads, keys, plain, floors.by_stage)
-  claim are_whole_visits(in_order_of(reads, keys), plain, floors.limits)
-  claim have_keys(in_order_of(reads, keys), in_order_of(keys, keys), plain, floors.by_stage)
+proof fn sorting_by_bucket_keeps_visits(reads: [Read], keys: [Int], plain: [Lead], scales: Scales) {
+  require are_whole_visits(reads, plain, scales.floors)
+    and have_keys(reads, keys, plain, scales.by_stage)
+  claim are_whole_visits(in_order_of(reads, keys), plain, scales.floors)
+  claim have_keys(in_order_of(reads, keys), in_order_of(keys, keys), plain, scales.by_stage)
 
   counting.places_are_filled(keys)
   prove every i, each in reads {
@@ -175,7 +175,7 @@ proof fn sorting_by_bucket_keeps_visits(reads: [Read], keys: [Int], plain: [Lead
   }
 }
 
-spec fn have_every_reading(reads: [Read], plain: [Lead], floors: Limits) -> Bool {
+spec fn have_every_reading(reads: [Read], plain: [Lead], floors: Floors) -> Bool {
   every position, lead in plain {
     every n in 0..lead.steps.size {
       if lead.is_read(n, floors) {
@@ -203,30 +203,30 @@ spec fn visit_bucket(drafts: [DraftReading], order: [u32], scale: Scale, i: Int)
   }
 }
 
-proof fn visits_are_joined(whole: Draft, order: [u32], reads: [Read], keys: [Int], floors: Floors) {
+proof fn visits_are_joined(whole: Draft, order: [u32], reads: [Read], keys: [Int], scales: Scales) {
   spec drafts = whole.visits
   spec plain = whole.plain
 
-  require whole.is_of(plain, floors.limits)
+  require whole.is_of(plain, scales.floors)
 
   require is_by_lead(order, drafts)
-    and are_linked(drafts, plain, floors.limits)
+    and are_linked(drafts, plain, scales.floors)
     and have_all_ended(drafts, plain.size)
   require every position, lead in plain {
-    list_readings(drafts, position, lead, floors.limits, lead.steps.size)
+    list_readings(drafts, position, lead, scales.floors, lead.steps.size)
   }
 
   require reads.size == keys.size == order.size and every i in 0..order.size {
     reads[i] == drafts[order[i]].read()
-      and keys[i] == visit_bucket(drafts, order, floors.by_stage, i)
+      and keys[i] == visit_bucket(drafts, order, scales.by_stage, i)
   }
 
-  claim are_whole_visits(reads, plain, floors.limits)
-    and have_keys(reads, keys, plain, floors.by_stage)
-  claim have_every_reading(reads, plain, floors.limits)
+  claim are_whole_visits(reads, plain, scales.floors)
+    and have_keys(reads, keys, plain, scales.by_stage)
+  claim have_every_reading(reads, plain, scales.floors)
 
   spec by_lead = drafts.map(draft => Int(draft.lead))
-  sorting_by_lead_joins_visits(drafts, by_lead, plain, floors.limits)
+  sorting_by_lead_joins_visits(drafts, by_lead, plain, scales.floors)
   counting.none_is_lost(drafts, by_lead)
   prove reads == in_order_of(drafts, by_lead).map(draft => draft.read())
 }
@@ -235,12 +235,12 @@ internal spec fn are_sorted_visits(
   visits: [Reading],
   buckets: Buckets,
   plain: [Lead],
-  floors: Floors,
+  scales: Scales,
 ) -> Bool {
   reads = visits.map(reading => reading.read())
-  are_whole_visits(reads, plain, floors.limits)
-    and have_keys(reads, visits.map(reading => reading.key()), plain, floors.by_stage)
-    and have_every_reading(reads, plain, floors.limits)
+  are_whole_visits(reads, plain, scales.floors)
+    and have_keys(reads, visits.map(reading => reading.key()), plain, scales.by_stage)
+    and have_every_reading(reads, plain, scales.floors)
     and every place, reading in visits { buckets.hold(place, reading.bucket) }
 }
 
@@ -250,21 +250,21 @@ proof fn visits_are_sorted(
   reads: [Read],
   keys: [Int],
   plain: [Lead],
-  floors: Floors,
+  scales: Scales,
 ) {
-  require are_whole_visits(reads, plain, floors.limits)
-    and have_keys(reads, keys, plain, floors.by_stage)
-  require have_every_reading(reads, plain, floors.limits) and buckets.have_placed(keys, 0)
+  require are_whole_visits(reads, plain, scales.floors)
+    and have_keys(reads, keys, plain, scales.by_stage)
+  require have_every_reading(reads, plain, scales.floors) and buckets.have_placed(keys, 0)
   require visits.size == keys.size and every place, reading in visits {
     reading.read() == reads[source_of(keys, place)]
       and reading.bucket == keys[source_of(keys, place)]
   }
 
-  claim are_sorted_visits(visits, buckets, plain, floors)
+  claim are_sorted_visits(visits, buckets, plain, scales)
 
   all_are_placed(buckets, keys)
   counting.none_is_lost(reads, keys)
-  sorting_by_bucket_keeps_visits(reads, keys, plain, floors)
+  sorting_by_bucket_keeps_visits(reads, keys, plain, scales)
   prove visits.map(reading => reading.read()) == in_order_of(reads, keys)
   prove visits.map(reading => reading.key()) == in_order_of(keys, keys)
 }
@@ -273,7 +273,7 @@ proof fn visits_are_sorted(
 internal spec fn are_visits_between(
   reads: [Read],
   plain: [Lead],
-  floors: Limits,
+  floors: Floors,
   stage: Int,
   shortest: Int,
   longest: Int,
@@ -291,31 +291,31 @@ internal spec fn are_visits_between(
     }
 }
 
-proof fn key_is_its_stages(reads: [Read], keys: [Int], plain: [Lead], floors: Floors, i: Int) {
-  require are_whole_visits(reads, plain, floors.limits)
-    and have_keys(reads, keys, plain, floors.by_stage)
+proof fn key_is_its_stages(reads: [Read], keys: [Int], plain: [Lead], scales: Scales, i: Int) {
+  require are_whole_visits(reads, plain, scales.floors)
+    and have_keys(reads, keys, plain, scales.by_stage)
   require 0 <= i < reads.size
 
   spec stage = reads[i].standing(plain).stage
-  claim floors.by_stage.bucket(stage, floors.limits.visit[stage])
+  claim scales.by_stage.bucket(stage, scales.floors.visit[stage])
     <= keys[i]
-    <= floors.by_stage.bucket(stage, unlimited)
+    <= scales.by_stage.bucket(stage, unlimited)
 
   decreases reads.size - i
 
   if reads[i].is_end {
-    buckets_rise(floors.by_stage, stage, floors.limits.visit[stage], reads[i].held)
-    buckets_rise(floors.by_stage, stage, reads[i].held, unlimited)
+    buckets_rise(scales.by_stage, stage, scales.floors.visit[stage], reads[i].held)
+    buckets_rise(scales.by_stage, stage, reads[i].held, unlimited)
   } else {
-    key_is_its_stages(reads, keys, plain, floors, i + 1)
-    model.readings_reach(plain[reads[i].lead], floors.limits, reads[i + 1].step, 0)
+    key_is_its_stages(reads, keys, plain, scales, i + 1)
+    model.readings_reach(plain[reads[i].lead], scales.floors, reads[i + 1].step, 0)
   }
 }
 
 internal spec fn Shortlist.has_visits_in(
   self,
   span: Span,
-  floors: Limits,
+  floors: Floors,
   stage: Int,
   shortest: Int,
   longest: Int,
@@ -330,22 +330,22 @@ internal spec fn Shortlist.has_visits_in(
 // Neither the floors nor the buckets hide a visit that's between two deadlines, or cut one in two.
 internal proof fn no_visit_is_hidden(
   shortlist: Shortlist,
-  floors: Floors,
+  scales: Scales,
   tables: ClockTables,
   stage: Int,
   a: u32,
   b: u32,
   span: Span,
 ) {
-  require shortlist.is_sound(floors, tables)
+  require shortlist.is_sound(scales, tables)
     and 0 <= stage < max_stages
     and team_of(tables, stage) != no_team
-  require floors.limits.visit[stage] <= min(a, b)
-    and span.is_of(shortlist.visit_buckets, floors.by_stage, stage, a, b)
-  claim shortlist.has_visits_in(span, floors.limits, stage, min(a, b), max(a, b))
+  require scales.floors.visit[stage] <= min(a, b)
+    and span.is_of(shortlist.visit_buckets, scales.by_stage, stage, a, b)
+  claim shortlist.has_visits_in(span, scales.floors, stage, min(a, b), max(a, b))
 
   spec plain = shortlist.plain
-  spec scale = floors.by_stage
+  spec scale = scales.by_stage
   spec reads = shortlist.visits.map(reading => reading.read())
   spec keys = shortlist.visits.map(reading => reading.key())
   prove every place in 0..reads.size {
@@ -356,9 +356,9 @@ internal proof fn no_visit_is_hidden(
   prove every place, each in reads {
     if span.start <= place < span.end { each.standing(plain).stage == stage }
   } by {
-    key_is_its_stages(reads, keys, plain, floors, place)
+    key_is_its_stages(reads, keys, plain, scales, place)
     model.step_at_once(plain[each.lead], each.step)
-    buckets_rise(scale, stage, floors.limits.visit[stage], min(a, b))
+    buckets_rise(scale, stage, scales.floors.visit[stage], min(a, b))
     buckets_rise(scale, stage, max(a, b), unlimited)
   }
 
@@ -376,6 +376,6 @@ internal proof fn no_visit_is_hidden(
     prove inside == reads[span.start..span.end]
     prove span.start == span.end
       or (reads[span.end - 1].is_end and (span.start == 0 or reads[span.start - 1].is_end))
-    prove are_whole_visits(inside, plain, floors.limits)
+    prove are_whole_visits(inside, plain, scales.floors)
   }
 }
