@@ -76,7 +76,7 @@ internal inline fn Limits.total_cutoff(self, team: Int) -> u32 { @teams.total[te
 internal fn Limits.without_teams(self) -> Limits { Limits { ..self, teams: TeamLimits {} } }
 
 internal spec fn Limits.allow_a_minute(self) -> Bool {
-  @overall >= 1 and every stage in 0..max_stages { @visit[stage] >= 1 }
+  @overall >= 1 and @teams.allow_a_minute() and every stage in 0..max_stages { @visit[stage] >= 1 }
 }
 
 internal spec fn TeamLimits.have_shorter_cutoffs(self, one: Limits, other: Limits) -> Bool {
@@ -121,7 +121,7 @@ internal fn Deadlines.resolve(self, rules: Rules) -> Limits fails DeadlinesError
     every i in rules.stages.size..max_stages { result.visit[i] == unlimited }
   }
 
-  claim if succeeds { result.allow_a_minute() and result.teams.allow_a_minute() }
+  claim if succeeds { result.allow_a_minute() }
   claim if succeeds { result.grace == @grace }
 
   // So does each team, whatever the stages are called.

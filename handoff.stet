@@ -3,7 +3,7 @@
 
 pub module
 
-part building, grace_laws, team_laws, proofs/grace_laws, proofs/history, proofs/team_laws
+part building, comparing, grace_laws, team_laws, proofs/grace_laws, proofs/history, proofs/team_laws
 
 import parallel
 import ./batch { Batch, Period, check_events, join_batches }
@@ -11,7 +11,7 @@ import ./calendar { can_cover }
 import ./comparison {
   compare_shortlists, end_of, follow_on, is_part_of, join_comparisons, leads_end,
 }
-import ./deadlines { Limits, unlimited }
+import ./deadlines { Limits, TeamLimits, unlimited }
 import ./floors { Floors }
 import ./misses { Question, has_alike, is_comparison, reports }
 import ./model { Lead, TeamClock, team_of }
@@ -176,85 +176,4 @@ pub fn History.compare(self, current: Deadlines, proposed: Deadlines) -> Compari
   }
 
   @compare_limits(current.resolve(@rules), proposed.resolve(@rules))
-}
-
-fn History.compare_limits(self, current: Limits, proposed: Limits) -> Comparison {
-  proved require current.allow_a_minute() and proposed.allow_a_minute()
-  proved require current.teams.allow_a_minute() and proposed.teams.allow_a_minute()
-  claim is_comparison(result, @plain, 0, @plain.size, current, proposed, @setting.calendar)
-
-  needed = Floors.needed_for(current, proposed)
-  is_shortlisted = @scales.floors.reach_down_to(needed)
-  if is_shortlisted and current.teams.is_empty() and proposed.teams.is_empty() {
-    return compare_shortlists(
-      @shortlists,
-      @scales,
-      @setting,
-      current,
-      proposed,
-      @plain,
-      proof_only(0),
-    )
-  }
-
-  // A team's deadline has the clocks run again, a batch at a time. So does one that's under its
-  // floor, for a longer shortlist.
-  lower: Scales? = if is_shortlisted { none } else { Scales.new(needed, @setting.clocks) }
-  parts = parallel.filled_by(@batches.size, i => @compare_batch(i, lower, current, proposed))
-
-  spec firsts = range_list(0, parts.size + 1).map(i => leads_end(@shortlists, i, 0))
-  spec added = Question { missed: proposed, met: current, calendar: @setting.calendar }
-  join_comparisons(@rules.teams(), parts, @plain, proof_only(firsts), proof_only(added))
-}
-
-// `lower_scales` is none if the history's own shortlist will do.
-fn History.compare_batch(
-  self,
-  batch: Size,
-  lower_scales: Scales?,
-  current: Limits,
-  proposed: Limits,
-) -> Comparison {
-  require batch < @batches.size
-  spec lowest = (lower_scales else @scales).floors
-  proved require if lower_scales is some(scales) { scales.fit(@setting.clocks) }
-  proved require lowest.are_within(current) and lowest.are_within(proposed)
-  proved require current.teams.allow_a_minute() and proposed.teams.allow_a_minute()
-  spec first = @shortlists[batch].first_lead
-  spec end = end_of(@shortlists[batch])
-  claim is_comparison(result, @plain, first, end, current, proposed, @setting.calendar)
-
-  (before, after) = (current.without_teams(), proposed.without_teams())
-  change = if lower_scales is some(scales) {
-    @compare_again(batch, scales, before, after)
-  } else {
-    own = @shortlists[batch..batch + 1]
-    compare_shortlists(own, @scales, @setting, before, after, @plain, proof_only(first))
-  }
-
-  change.with_team_deadlines(@batches[batch], @setting, current, proposed, @plain)
-}
-
-fn History.compare_again(
-  self,
-  batch: Size,
-  scales: Scales,
-  current: Limits,
-  proposed: Limits,
-) -> Comparison {
-  require batch < @batches.size
-  proved require scales.fit(@setting.clocks) and scales.allow(current) and scales.allow(proposed)
-  spec first = @shortlists[batch].first_lead
-  claim is_comparison(
-    result,
-    @plain,
-    first,
-    end_of(@shortlists[batch]),
-    current,
-    proposed,
-    @setting.calendar,
-  )
-
-  shortlist = replay_again(@batches[batch], @setting, scales)
-  compare_shortlists([shortlist], scales, @setting, current, proposed, @plain, proof_only(first))
 }

@@ -2,10 +2,12 @@
 
 part of comparison
 
-// `self` is the batch's comparison of the other deadlines.
+// `self` is the batch's comparison of the other deadlines. `strictest` has, of each pair of team
+// deadlines, the one with the shorter cutoff.
 internal fn Comparison.with_team_deadlines(
   take self,
   batch: Batch,
+  strictest: TeamLimits,
   setting: Setting,
   current: Limits,
   proposed: Limits,
@@ -18,13 +20,10 @@ internal fn Comparison.with_team_deadlines(
   proved require is_packed(batch, setting) and is_batch_of(batch, plain, setting)
   proved require every lead in plain { lead.is_in_order() }
   proved require current.teams.allow_a_minute() and proposed.teams.allow_a_minute()
+  proved require strictest.have_shorter_cutoffs(current, proposed)
   proved require is_comparison(self, plain, first, end, before, after, setting.calendar)
   claim is_comparison(result, plain, first, end, current, proposed, setting.calendar)
 
-  if current.teams.is_empty() and proposed.teams.is_empty() { return self }
-
-  // A clock that misses just one of two deadlines misses the stricter, so one run serves both sets.
-  strictest = TeamLimits.with_shorter_cutoffs(current, proposed)
   overruns = find_team_overruns(batch, setting, strictest)
   for overrun in overruns {
     edit row = @teams[Int(setting.clocks.holder(overrun.stage))]

@@ -45,3 +45,15 @@ proof fn shortlist_is_a_part(shortlist: Shortlist, batch: Batch, plain: [Lead], 
     and identical(shortlist.plain, replay.plain_leads(batch, setting))
   claim is_part_of(shortlist, plain)
 }
+
+// The history and the rerun have, between them, every clock that either set of deadlines needs.
+spec fn History.is_served_by(self, rerun: Rerun, current: Limits, proposed: Limits) -> Bool {
+  floors = (rerun.lower_scales else @scales).floors
+  floors.are_within(current)
+    and floors.are_within(proposed)
+    and (if rerun.lower_scales is some(scales) { scales.fit(@setting.clocks) })
+    and match rerun.team_limits {
+      some(limits) => limits.have_shorter_cutoffs(current, proposed)
+      none => current.teams.is_empty() and proposed.teams.is_empty()
+    }
+}
