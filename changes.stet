@@ -47,8 +47,11 @@ internal data Changes {
   reassigned: List<(Overrun, Overrun)> = [],
 }
 
-internal inline fn Changes.side(self, is_proposed: Bool) -> read Side {
-  if is_proposed { @proposed } else { @current }
+// One of a comparison's two sets of deadlines.
+internal type DeadlineSet = current | proposed
+
+internal inline fn Changes.side(self, set: DeadlineSet) -> read Side {
+  if set is :proposed { @proposed } else { @current }
 }
 
 internal fn find_changes(

@@ -5,8 +5,8 @@ part team_changes, proofs/joining, proofs/team_changes
 import parallel
 import ./batch { Batch, are_bounds, bounds_of }
 import ./changes {
-  Changes, Overrun, VisitOverrun, are_overall, are_reassigned, are_spans, find_changes, list_visits,
-  visit_overruns,
+  Changes, DeadlineSet, Overrun, VisitOverrun, are_overall, are_reassigned, are_spans, find_changes,
+  list_visits, visit_overruns,
 }
 import ./clocks { TeamOverrun, are_team_overruns, find_team_overruns, list_clock, list_clocks }
 import ./deadlines { DeadlineKind, Limits, Miss, TeamLimits }
@@ -72,111 +72,102 @@ internal fn compare_shortlists(
 
   tables = setting.clocks
   changes = parallel.map(shortlists, list => find_changes(list, scales, tables, current, proposed))
-  var teams = List.filled_by(tables.team_count, team => TeamChange { team: TeamId(u8(team)) })
-  for batch in changes {
+  judged = Judged {
+    shortlists,
+    changes,
+    setting,
+    current,
+    proposed,
+    scales: proof_only(scales),
+    plain,
+    first_lead,
+  }
+
+  Comparison {
+    teams: judged.count_by_team(),
+    added: judged.list_misses(:proposed),
+    cleared: judged.list_misses(:current),
+    reassigned: judged.list_reassignments(),
+  }
+}
+
+// Shortlists that have been judged by two sets of deadlines. `changes` has an item for each.
+data Judged {
+  shortlists: [Shortlist],
+  changes: [Changes],
+  setting: read Setting,
+  current: Limits,
+  proposed: Limits,
+  scales: ProofOnly<Scales>,
+  plain: ProofOnly<List<Lead>>,
+  first_lead: ProofOnly<Int>,
+}
+
+// Returns this set's deadlines, and then the other's.
+inline fn Judged.limits_from(self, set: DeadlineSet) -> (Limits, Limits) {
+  if set is :proposed { (@proposed, @current) } else { (@current, @proposed) }
+}
+
+fn Judged.count_by_team(self) -> List<TeamChange> {
+  var teams = List.filled_by(@setting.clocks.team_count, i => TeamChange { team: TeamId(u8(i)) })
+  for batch in @changes {
     for team, edit row in teams {
       row.current += batch.current.by_team[team]
       row.proposed += batch.proposed.by_team[team]
     }
   }
 
-  Comparison {
-    teams,
-    added: list_misses(
-      shortlists, changes, true, scales, setting, proposed, current, plain, first_lead,
-    ),
-    cleared: list_misses(
-      shortlists, changes, false, scales, setting, current, proposed, plain, first_lead,
-    ),
-    reassigned: list_reassignments(
-      shortlists,
-      changes,
-      setting,
-      plain,
-      proof_only(current),
-      proof_only(proposed),
-    ),
-  }
+  teams
 }
 
-// Lists what only the `missed` deadlines count as a miss. Those are the proposed or the current
-// ones.
-fn list_misses(
-  shortlists: [Shortlist],
-  changes: [Changes],
-  is_proposed: Bool,
-  scales: Scales,
-  setting: Setting,
-  missed: Limits,
-  met: Limits,
-  plain: ProofOnly<List<Lead>>,
-  first_lead: ProofOnly<Int>,
-) -> List<Miss> {
-  spec question = Question { missed, met, calendar: setting.calendar }
-  proved require scales.allow(missed)
-    and scales.allow(met)
-    and follow_on(shortlists, plain, first_lead)
-  proved require every lead in plain { lead.is_in_order() }
-  proved require changes.size == shortlists.size and every i, shortlist in shortlists {
-    shortlist.is_sound(scales, setting.clocks)
-      and are_overall(changes[i].side(is_proposed).overall, shortlist.plain, missed, met)
-      and are_spans(changes[i].spans, shortlist, scales.floors, missed, met, max_stages)
-  }
-
+// Lists what's missed under this set, and not under the other.
+fn Judged.list_misses(self, set: DeadlineSet) -> List<Miss> {
+  spec question = @question(set)
+  proved require @is_sound()
   claim question.is_answered(
     result,
-    plain,
-    first_lead,
-    leads_end(shortlists, shortlists.size, first_lead),
+    @plain,
+    @first_lead,
+    leads_end(@shortlists, @shortlists.size, @first_lead),
   )
 
-  spec firsts = range_list(0, shortlists.size + 1).map(i => leads_end(shortlists, i, first_lead))
-  floors: ProofOnly<Floors> = proof_only(scales.floors)
-  bounds = bounds_of(changes.size, i => changes[i].side(is_proposed).size())
-  var all = List.filled(bounds[changes.size], blank_miss)
+  (missed, met) = @limits_from(set)
+  spec firsts = range_list(0, @shortlists.size + 1).map(i => leads_end(@shortlists, i, @first_lead))
+  floors: ProofOnly<Floors> = proof_only(@scales.floors)
+  bounds = bounds_of(@changes.size, i => @changes[i].side(set).size())
+  var all = List.filled(bounds[@changes.size], blank_miss)
   parallel.parts(edit all, bounds, (i, edit out) => {
     invariant every j in 0..i {
-      question.is_answered(part_at(all, bounds, j), plain, firsts[j], firsts[j + 1])
+      question.is_answered(part_at(all, bounds, j), @plain, firsts[j], firsts[j + 1])
     }
 
-    side = changes[i].side(is_proposed)
-    visits = visit_overruns(shortlists[i], changes[i].spans, side.visit_count, missed, met, floors)
-    write_misses(edit out, visits, side.overall, shortlists[i], setting)
-    proof batch_is_answered(out, visits, side.overall, shortlists[i], plain, missed, met, setting)
+    shortlist = @shortlists[i]
+    side = @changes[i].side(set)
+    visits = visit_overruns(shortlist, @changes[i].spans, side.visit_count, missed, met, floors)
+    write_misses(edit out, visits, side.overall, shortlist, @setting)
+    proof batch_is_answered(out, visits, side.overall, shortlist, @plain, missed, met, @setting)
   })
 
-  proof parts_are_answered(question, all, bounds, plain, firsts, changes.size)
+  proof parts_are_answered(question, all, bounds, @plain, firsts, @changes.size)
   all
 }
 
-fn list_reassignments(
-  shortlists: [Shortlist],
-  changes: [Changes],
-  setting: Setting,
-  plain: ProofOnly<List<Lead>>,
-  current: ProofOnly<Limits>,
-  proposed: ProofOnly<Limits>,
-) -> List<Reassignment> {
-  proved require changes.size == shortlists.size and every i, shortlist in shortlists {
-    is_part_of(shortlist, plain)
-      and (every lead in shortlist.plain { identical(lead.tables, setting.clocks) })
-      and are_reassigned(changes[i].reassigned, shortlist.plain, current, proposed)
-  }
-
+fn Judged.list_reassignments(self) -> List<Reassignment> {
+  proved require @is_sound()
   claim every pair in result {
-    is_reassignment(pair, plain, current, proposed, setting.calendar)
+    is_reassignment(pair, @plain, @current, @proposed, @setting.calendar)
   }
 
-  bounds = bounds_of(changes.size, i => changes[i].reassigned.size)
-  var all = List.filled(bounds[changes.size], blank_pair)
+  bounds = bounds_of(@changes.size, i => @changes[i].reassigned.size)
+  var all = List.filled(bounds[@changes.size], blank_pair)
   if all.is_empty() { return all }
 
   parallel.parts(edit all, bounds, (i, edit out) => {
     invariant every at in 0..bounds[i] {
-      is_reassignment(all[at], plain, current, proposed, setting.calendar)
+      is_reassignment(all[at], @plain, @current, @proposed, @setting.calendar)
     }
 
-    write_reassignments(edit out, changes[i].reassigned, shortlists[i], setting)
+    write_reassignments(edit out, @changes[i].reassigned, @shortlists[i], @setting)
   })
 
   all

@@ -22,6 +22,28 @@ internal spec fn follow_on(shortlists: [Shortlist], plain: [Lead], first: Int) -
   }
 }
 
+// Each shortlist serves both sets of deadlines, and has the changes that are true of its leads.
+spec fn Judged.is_sound(self) -> Bool {
+  @scales.allow(@current)
+    and @scales.allow(@proposed)
+    and follow_on(@shortlists, @plain, @first_lead)
+    and (every lead in @plain { lead.is_in_order() })
+    and @changes.size == @shortlists.size
+    and every i, shortlist in @shortlists {
+      shortlist.is_sound(@scales, @setting.clocks)
+        and @changes[i].have_overall(shortlist.plain, @current, @proposed)
+        and are_spans(@changes[i].spans, shortlist, @scales.floors, @current, @proposed, max_stages)
+    }
+}
+
+// Asks what only this set counts as a miss.
+spec fn Judged.question(self, set: DeadlineSet) -> Question {
+  match set {
+    :current => Question { missed: @current, met: @proposed, calendar: @setting.calendar }
+    :proposed => Question { missed: @proposed, met: @current, calendar: @setting.calendar }
+  }
+}
+
 spec fn is_miss_of(
   miss: Miss,
   overrun: Overrun,
