@@ -248,41 +248,3 @@ fn longest_first(leads: [[Event]]) -> List<u16> {
   order.truncate(places[1])
   order
 }
-
-// Makes one list, in which each batch writes its own part. `blank` should be all zeros, since only
-// then is a long list quick to fill.
-internal inline fn join_batches<T: Plain>(
-  batch_count: Size,
-  blank: T,
-  size_of: fn(Size) -> Size,
-  write: pure fn(Size, edit [T]),
-) -> List<T> {
-  bounds = bounds_of(batch_count, size_of)
-  var joined = List.filled(bounds[batch_count], blank)
-  if not joined.is_empty() {
-    parallel.parts(edit joined, bounds, (i, edit out) => write(i, edit out))
-  }
-
-  joined
-}
-
-internal spec fn are_bounds(bounds: [Int]) -> Bool {
-  bounds.first() == 0 and every j in 0..bounds.size {
-    every i in 0..=j { 0 <= bounds[i] <= bounds[j] }
-  }
-}
-
-// Returns where each batch's part of a list starts, and then where the last one ends.
-internal inline fn bounds_of(batch_count: Size, size_of: fn(Size) -> Size) -> List<Int> {
-  claim result.size == batch_count + 1 and are_bounds(result)
-
-  var bounds: List<Int> = [0]
-  bounds.reserve_exact(batch_count)
-  for i in 0..batch_count {
-    invariant bounds.size == i + 1 and are_bounds(bounds)
-
-    bounds.push(bounds[i] + size_of(i))
-  }
-
-  bounds
-}

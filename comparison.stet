@@ -3,7 +3,7 @@
 part team_changes, proofs/joining, proofs/team_changes
 
 import parallel
-import ./batch { Batch, are_bounds, bounds_of }
+import ./batch { Batch }
 import ./changes {
   Changes, DeadlineSet, Overrun, VisitOverrun, are_overall, are_reassigned, are_spans, find_changes,
   list_visits, visit_overruns,
@@ -11,6 +11,7 @@ import ./changes {
 import ./clocks { TeamOverrun, are_team_overruns, find_team_overruns, list_clock, list_clocks }
 import ./deadlines { DeadlineKind, Limits, Miss, TeamLimits }
 import ./floors { Floors }
+import ./joining { are_bounds, bounds_of, join_lists }
 import ./misses { Question, is_comparison, is_reassignment, reports }
 import ./model { Lead, TeamClock }
 import ./ranks { RankSet }
@@ -213,25 +214,6 @@ internal fn join_comparisons(
     cleared: all_cleared,
     reassigned,
   }
-}
-
-// Also tells proofs where each list went.
-inline fn join_lists<T: Plain>(lists: [[T]], blank: T) -> (List<T>, ProofOnly<List<Int>>) {
-  claim result.1.size == lists.size + 1
-    and are_bounds(result.1)
-    and result.1[lists.size] == result.0.size
-  claim every i, list in lists { identical(result.0[result.1[i]..result.1[i + 1]], list) }
-  claim every item in result.0 {
-    any list in lists {
-      any each in list { identical(each, item) }
-    }
-  }
-
-  bounds = bounds_of(lists.size, i => lists[i].size)
-  var all = List.filled(bounds[lists.size], blank)
-  parallel.parts(edit all, bounds, (i, edit out) => out.copy_from(lists[i]))
-
-  (all, proof_only(bounds))
 }
 
 fn write_misses(

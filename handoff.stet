@@ -6,13 +6,14 @@ pub module
 part building, comparing, grace_laws, team_laws, proofs/grace_laws, proofs/history, proofs/team_laws
 
 import parallel
-import ./batch { Batch, Period, check_events, join_batches }
+import ./batch { Batch, Period, check_events }
 import ./calendar { can_cover }
 import ./comparison {
   compare_shortlists, end_of, follow_on, is_part_of, join_comparisons, leads_end,
 }
 import ./deadlines { Limits, TeamLimits, unlimited }
 import ./floors { Floors }
+import ./joining { bounds_of, join_batches }
 import ./misses { Question, has_alike, is_comparison, reports }
 import ./model { Lead, TeamClock, team_of }
 import ./moves { Finding, Findings }
@@ -156,14 +157,10 @@ inline fn History.list_findings<T: Plain>(
   kind: pure fn(Findings) -> [Finding],
   in_full: pure fn(Finding, Size) -> T,
 ) -> List<T> {
-  join_batches(
-    @findings.size,
-    in_full(Finding {}, 0),
-    i => kind(@findings[i]).size,
-    (i, edit out) => {
-      for j, finding in kind(@findings[i]) { out[j] = in_full(finding, @batches[i].first_lead) }
-    },
-  )
+  bounds = bounds_of(@findings.size, i => kind(@findings[i]).size)
+  join_batches(bounds, in_full(Finding {}, 0), (i, edit out) => {
+    for j, finding in kind(@findings[i]) { out[j] = in_full(finding, @batches[i].first_lead) }
+  })
 }
 
 // Shows what would have been missed under other deadlines, had everyone acted just as they did.

@@ -1,8 +1,8 @@
 // What a replay found.
 
 import parallel
-import ./batch { join_batches }
 import ./deadlines { Miss }
+import ./joining { join_lists }
 import ./moves { Bounce, IllegalJump, RefusedPause }
 import ./timesheet { Timesheet }
 
@@ -34,7 +34,7 @@ pub fn Report.bounced_leads(self) -> List<Int> {
     leads[..size].list()
   })
 
-  join_batches(parts.size, 0, i => parts[i].size, (i, edit out) => out.copy_from(parts[i]))
+  join_lists(List.filled_by(parts.size, i => parts[i][..]), 0).0
 }
 
 const bounces_per_job = 4096
