@@ -9,7 +9,7 @@ import ./clocks { ClockTables }
 import ./deadlines { Limits, unlimited }
 import ./floors { Floors }
 import ./model { HeldMinute, Lapse, Lead, lapse_of, team_of }
-import ./rules { StageId, TeamId, max_stages, no_team }
+import ./rules { StageId, TeamCount, TeamId, max_stages, no_team }
 import ./shortlist {
   Scales, LongLead, Read, Reading, Shortlist, are_whole_visits, no_visit_is_hidden,
 }
@@ -231,8 +231,7 @@ inline fn add_late_visits(
   }
 }
 
-// Each miss is first counted for the lead's last team, which is usually right. That's corrected for
-// the leads whose stints are searched, which include any that were handed on after a deadline.
+// Judges the leads' overall clocks.
 fn Changes.judge_leads(
   edit self,
   shortlist: Shortlist,
@@ -251,14 +250,7 @@ fn Changes.judge_leads(
 
   shorter = min(current.overall_cutoff(), proposed.overall_cutoff())
   longer = max(current.overall_cutoff(), proposed.overall_cutoff())
-  var spans = [Span {}; max_stages]
-  for team in 0..tables.team_count {
-    invariant every each in 0..team {
-      spans[each].is_of(shortlist.lead_buckets, scales.by_team, each, shorter, longer)
-    }
-
-    spans[team] = shortlist.lead_buckets.span(scales.by_team, team, shorter, longer)
-  }
+  spans = spans_by_team(shortlist, scales, tables.team_count, shorter, longer)
 
   // A handoff within the grace still comes after the due time.
   earliest = min(current.overall, proposed.overall)
@@ -266,29 +258,114 @@ fn Changes.judge_leads(
   for span in spans[..tables.team_count] { prefetch_span(shortlist.leads, span, 4) }
   prefetch_span(shortlist.handed_on, late_handoffs, 4)
 
+  between = @count_missed_by_both(shortlist.leads, spans[..tables.team_count], shorter, longer)
+  proof no_lead_is_hidden(shortlist, scales, tables, spans, between, shorter, longer)
+  @list_missed_by_one(shortlist, between, tables, current, proposed)
+
+  handed_on = shortlist.handed_on[late_handoffs.start..].filter(lead => lead.held > longer)
+  @find_reassignments(shortlist, handed_on, tables, current, proposed)
+}
+
+// Finds the leads that are near either cutoff, among those that each team held last.
+inline fn spans_by_team(
+  shortlist: Shortlist,
+  scales: Scales,
+  team_count: TeamCount,
+  shorter: u32,
+  longer: u32,
+) -> [Span; max_stages] {
+  claim every team in 0..team_count {
+    result[team].is_of(shortlist.lead_buckets, scales.by_team, team, shorter, longer)
+  }
+
+  var spans = [Span {}; max_stages]
+  for team in 0..team_count {
+    spans[team] = shortlist.lead_buckets.span(scales.by_team, team, shorter, longer)
+  }
+
+  spans
+}
+
+// Counts the leads that pass both cutoffs, and returns those that only pass the shorter. Each is
+// counted for its last team, which is usually right, and `find_reassignments` corrects the rest.
+inline fn Changes.count_missed_by_both(
+  edit self,
+  leads: [LongLead],
+  spans: [Span],
+  shorter: u32,
+  longer: u32,
+) -> List<LongLead> {
+  claim @current.overall == old @current.overall and @proposed.overall == old @proposed.overall
+  claim every lead in result { leads.has(lead) and shorter < lead.held <= longer }
+  claim every span in spans { has_those_between(result, leads, span, shorter, longer) }
+
   var between = List<LongLead>()
   between.reserve_exact(spans.sum(span => Int(span.end - span.start)))
-  for team, span in spans[..tables.team_count] {
-    invariant every lead in between {
-      shortlist.describes(lead, scales.floors.overall) and shorter < lead.held <= longer
-    }
-
-    missed_both = span.later + pick_between(edit between, shortlist.leads, span, shorter, longer)
+  for team, span in spans {
+    missed_both = span.later + pick_between(edit between, leads, span, shorter, longer)
     @current.by_team[team] += missed_both
     @proposed.by_team[team] += missed_both
   }
 
-  proof no_lead_is_hidden(shortlist, scales, tables, spans, between, shorter, longer)
+  between
+}
 
-  // The set with the shorter cutoff may have the longer deadline.
+// Lists and counts the misses of the leads that are between the cutoffs. They all belong to the set
+// with the shorter cutoff, which may have the longer deadline.
+inline fn Changes.list_missed_by_one(
+  edit self,
+  shortlist: Shortlist,
+  between: [LongLead],
+  tables: ClockTables,
+  current: Limits,
+  proposed: Limits,
+) {
+  spec shorter = min(current.overall_cutoff(), proposed.overall_cutoff())
+  spec longer = max(current.overall_cutoff(), proposed.overall_cutoff())
+  proved require @current.overall.is_empty() and @proposed.overall.is_empty()
+  proved require every lead in between {
+    shortlist.describes(lead, min(current.overall, proposed.overall))
+      and shorter < lead.held <= longer
+  }
+
+  proved require every position, lead in shortlist.plain {
+    if shorter < lead.end().held.size <= longer {
+      any long in between { long.lead == position }
+    }
+  }
+
+  claim are_overall(@current.overall, shortlist.plain, current, proposed)
+  claim are_overall(@proposed.overall, shortlist.plain, proposed, current)
+
   is_proposed_stricter = proposed.overall_cutoff() < current.overall_cutoff()
   edit stricter = if is_proposed_stricter { @proposed } else { @current }
   deadline = if is_proposed_stricter { proposed.overall } else { current.overall }
   overruns = overall_overruns(shortlist, between, deadline)
   for overrun in overruns { stricter.by_team[Int(tables.holder(overrun.stage))] += 1 }
   stricter.overall = overruns
+}
 
-  handed_on = shortlist.handed_on[late_handoffs.start..].filter(lead => lead.held > longer)
+// These leads pass both cutoffs, and may have been handed on after a deadline. Each one's misses
+// move from its last team to the teams that held it when they were due, and are listed if those
+// differ.
+inline fn Changes.find_reassignments(
+  edit self,
+  shortlist: Shortlist,
+  handed_on: [LongLead],
+  tables: ClockTables,
+  current: Limits,
+  proposed: Limits,
+) {
+  proved require @reassigned.is_empty()
+  proved require every lead in shortlist.plain { identical(lead.tables, tables) }
+  proved require every lead in handed_on {
+    shortlist.describes(lead, min(current.overall, proposed.overall))
+      and lead.held > max(current.overall_cutoff(), proposed.overall_cutoff())
+  }
+
+  claim are_reassigned(@reassigned, shortlist.plain, current, proposed)
+  claim @current.overall == old @current.overall and @proposed.overall == old @proposed.overall
+
   befores = overall_overruns(shortlist, handed_on, current.overall)
   afters = overall_overruns(shortlist, handed_on, proposed.overall)
   @reassigned.reserve_exact(handed_on.size)
