@@ -3,7 +3,7 @@
 
 import masks { Lane16 }
 import ./batch { Batch, Group, lane_count, no_stage, pause_code }
-import ./rows { Rows, each_lane_where, load_row, look_up }
+import ./rows { Rows, each_lane_where, load_row, look_up_or }
 import ./rules { Rules, StageId, TeamId, max_stages, no_team }
 
 // A move that the rules don't allow. The replay follows it all the same.
@@ -48,7 +48,7 @@ fn SetTable.add(edit self, stage: Int, member: Int) {
 data SetRow { low: [u8; lane_count] = [0; lane_count], high: [u8; lane_count] = [0; lane_count] }
 
 inline fn SetTable.row(self, codes: [u8; lane_count]) -> SetRow {
-  SetRow { low: look_up(@low, codes, 0), high: look_up(@high, codes, 0) }
+  SetRow { low: look_up_or(@low, codes, 0), high: look_up_or(@high, codes, 0) }
 }
 
 inline fn SetRow.overlaps(self, other: SetRow, k: Int) -> Bool {
@@ -99,13 +99,13 @@ internal simd fn Findings.check_moves(
       forbidden.overlaps(entered, k)
     })
 
-    teams = look_up(tables.team, codes, no_team)
+    teams = look_up_or(tables.team, codes, no_team)
     receivers = tables.own_team.row(codes)
     note(edit @bounces, batch, group, slot, last_teams, teams, k => {
       past_teams.overlaps(receivers, k) & (teams[k] != last_teams[k])
     })
 
-    may_pause = look_up(tables.may_pause, stages, 0)
+    may_pause = look_up_or(tables.may_pause, stages, 0)
     note(edit @refused_pauses, batch, group, slot, stages, codes, k => {
       (codes[k] == pause_code) & (may_pause[k] == 0)
     })

@@ -138,8 +138,9 @@ internal inline fn store_row<T: Plain>(edit column: [T], slot: Size, row: [T; la
   for k in 0..lane_count { stored[k] = row[k] }
 }
 
-// Looks up each lane's stage in a table. Any code that isn't a stage gets `other`.
-internal inline fn look_up<T: Plain>(
+// Looks up each lane's stage in a table. Any code that isn't a stage gets `other`, unlike in
+// the clocks' `look_up_wrapped`.
+internal inline fn look_up_or<T: Plain>(
   by_stage: [T; max_stages],
   codes: [u8; lane_count],
   other: T,

@@ -247,7 +247,7 @@ inline fn run_turns(
     model.turn_runs_on(lead, n)
   }
 
-  deadlines = look_up(limits.turn, wait.teams)
+  deadlines = look_up_wrapped(limits.turn, wait.teams)
   turns.run(wait, deadlines)
   deadlines
 }
