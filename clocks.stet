@@ -124,10 +124,7 @@ internal simd fn Trace.run_clocks(
   leads: ProofOnly<List<Lead>>,
 ) {
   spec last = widths.size - 1
-  proved require are_rows(widths, row_start(widths, last)) and floors.are_positive()
-  proved require leads.size == widths[0] and every k, lead in leads {
-    identical(lead.tables, tables) and rows.has_lead(widths, k, lead)
-  }
+  proved require are_rows_of(widths, rows, tables, leads) and floors.are_positive()
 
   // At every event, and at the end, each lane stands as a plain replay of its lead does.
   claim @records_rows(widths, leads, floors, last)
@@ -135,18 +132,12 @@ internal simd fn Trace.run_clocks(
     @has_minutes(k, lead) and @has_overall(k, lead, last, floors)
   }
 
-  team_table = row_of(stage => tables.team[stage])
   for team in 0..tables.team_count { @minutes[team] = zeros }
 
-  (first_codes, first_minutes) = load_events(rows, 0, widths[0], tables.end_minute)
-  var slot: Size = 0, codes = first_codes, lanes = Lanes.new(first_minutes, tables)
-  var entry_slots = zeros, overall = OverallNotes {}
+  var walk = Walk.new(widths, rows, tables, leads), entry_slots = zeros, overall = OverallNotes {}
   for row in 1..widths.size {
-    invariant slot == row_start(widths, row - 1) and @records_rows(widths, leads, floors, row - 1)
-    invariant every k, lead in leads {
-      lanes.matches(k, lead.at(row - 1)) and codes[k] == lead.step(row - 1).code
-    }
-
+    invariant walk.is_at(row - 1, widths, tables, leads)
+    invariant @records_rows(widths, leads, floors, row - 1)
     invariant every k, lead in leads { overall.follow(k, lead, row - 1, floors) }
 
     // Each team's total is the plain replay's so far.
@@ -156,26 +147,19 @@ internal simd fn Trace.run_clocks(
       }
     }
 
-    row_slot = u32(slot + lane_count) - lane_count
-    entry_slots = row_of(k => if is_move(lanes.stage[k], codes[k]) {
-      row_slot + u32(k)
+    slot = walk.slot
+    slots = slots_of_row(slot)
+    entry_slots = row_of(k => if is_move(walk.lanes.stage[k], walk.codes[k]) {
+      slots[k]
     } else {
       entry_slots[k]
     })
 
-    next_slot = slot + widths[row - 1]
-    (next_codes, minutes) = load_events(rows, next_slot, widths[row], tables.end_minute)
-    prove next_slot == row_start(widths, row)
-    prove every k, lead in leads {
-      next_codes[k] == lead.step(row).code and minutes[k] == lead.step(row).minute
-    }
+    held_before = walk.lanes.held
+    wait = walk.advance_to(row, widths, rows, tables, leads)
 
-    held_before = lanes.held
-    teams = lanes.step(codes, minutes, tables, team_table, leads, proof_only(row - 1))
-
-    // The invariant shows that a team's total is part of `held`, so it can't wrap either.
-    gained = row_of(k => lanes.held[k] -% held_before[k])
-    add_minutes(edit @minutes, tables.team_count, teams, gained)
+    // The invariant shows that a team's total is part of the overall clock, so it can't wrap.
+    add_minutes(edit @minutes, tables.team_count, wait.teams, wait.held)
     prove every k, lead in leads {
       every team in 0..tables.team_count { @minutes[team][k] == lead.at(row).held_by(tables, team) }
     } by {
@@ -183,22 +167,21 @@ internal simd fn Trace.run_clocks(
       model.step_goes_to_its_team(lead, row - 1, team)
     }
 
-    overall.add(held_before, lanes.held, teams, floors.overall)
+    overall.add(held_before, walk.lanes.held, wait.teams, floors.overall)
     prove every k, lead in leads { overall.follow(k, lead, row, floors) } by {
       model.step_at_once(lead, row - 1)
     }
 
-    marks = lanes.marks(held_before, next_codes, floors)
+    marks = walk.lanes.marks(held_before, walk.codes, floors)
     prove every k, lead in leads { are_marks_of(marks[k], lead, row - 1, floors) } by {
-      marks_are_deserved(lanes.get(k), held_before[k], next_codes[k], lead, row - 1, floors)
+      marks_are_deserved(walk.lanes.get(k), held_before[k], walk.codes[k], lead, row - 1, floors)
     }
 
-    @store(slot, lanes, marks, entry_slots)
-    (slot, codes) = (next_slot, next_codes)
+    @store(slot, walk.lanes, marks, entry_slots)
   }
 
-  @minutes[tables.team_count] = lanes.paused
-  @total_held = lanes.held
+  @minutes[tables.team_count] = walk.lanes.paused
+  @total_held = walk.lanes.held
   @overall = overall
   prove every k, lead in leads {
     @has_minutes(k, lead) and @has_overall(k, lead, last, floors)

@@ -134,6 +134,68 @@ inline fn load_events(rows: Rows, slot: Size, width: u32, end_minute: u32) -> (R
   )
 }
 
+// The slot of each lane's event in the row that begins here.
+inline fn slots_of_row(first_slot: Size) -> Row {
+  // Converting the row's end tests once that every slot fits, so the lanes' sums need no guard.
+  first = u32(first_slot + lane_count) - lane_count
+  row_of(k => first + u32(k))
+}
+
+// The lanes on their way through a group. They've come to the row at `slot`, whose events have
+// these `codes` and are still to be applied.
+type Walk { lanes: Lanes, slot: Size, codes: Row, team_table: Row }
+
+// What each lane did between two events. Any excused minutes came first, so the `held` ones ran up
+// to `end` without a break.
+type Wait { teams: Row, stage: Row, held: Row, end: Row }
+
+// `leads` has the plain replay of each of the group's leads.
+inline fn Walk.new(
+  widths: [u8],
+  rows: Rows,
+  tables: ClockTables,
+  leads: ProofOnly<List<Lead>>,
+) -> Walk {
+  proved require are_rows_of(widths, rows, tables, leads)
+  claim result.is_at(0, widths, tables, leads)
+
+  (codes, minutes) = load_events(rows, 0, widths[0], tables.end_minute)
+  team_table = row_of(stage => tables.team[stage])
+  Walk { lanes: Lanes.new(minutes, tables), slot: 0, codes, team_table }
+}
+
+// Applies the events that the walk has come to, and waits for those in the next row.
+inline fn Walk.advance_to(
+  edit self,
+  row: Size,
+  widths: [u8],
+  rows: Rows,
+  tables: ClockTables,
+  leads: ProofOnly<List<Lead>>,
+) -> Wait {
+  proved require are_rows_of(widths, rows, tables, leads) and 0 < row < widths.size
+  proved require @is_at(row - 1, widths, tables, leads)
+  claim @is_at(row, widths, tables, leads)
+  claim every k, lead in leads { result.follows(k, lead, row - 1) } by {
+    model.step_at_once(lead, row - 1)
+  }
+
+  @slot += widths[row - 1]
+  (next_codes, minutes) = load_events(rows, @slot, widths[row], tables.end_minute)
+  prove @slot == row_start(widths, row)
+  prove every k, lead in leads {
+    next_codes[k] == lead.step(row).code and minutes[k] == lead.step(row).minute
+  }
+
+  held_before = @lanes.held
+  teams = @lanes.step(@codes, minutes, tables, @team_table, leads, proof_only(row - 1))
+  @codes = next_codes
+
+  // The claim shows that this can't wrap.
+  held = row_of(k => @lanes.held[k] -% held_before[k])
+  Wait { teams, stage: @lanes.stage, held, end: @lanes.now }
+}
+
 // Applies each lead's step `n`, and waits for its next. Returns the teams that held the leads.
 inline fn Lanes.step(
   edit self,

@@ -82,14 +82,8 @@ simd fn run_team_clocks(
   leads: ProofOnly<List<Lead>>,
   plain: ProofOnly<List<Lead>>,
 ) {
-  spec all_widths = group.rows_in(batch.widths)
-  proved require are_rows(all_widths, group.slot_count)
-    and limits.allow_a_minute()
-    and tables.is_sound()
-  proved require leads.size == all_widths[0] and every k, lead in leads {
-    identical(lead.tables, tables) and rows.has_lead(all_widths, k, lead)
-  }
-
+  proved require are_rows_of(group.rows_in(batch.widths), rows, tables, leads)
+  proved require limits.allow_a_minute() and tables.is_sound()
   proved require are_lanes(leads, group, plain) and are_team_overruns(overruns, plain, limits)
   claim (old overruns).is_prefix_of(overruns) and are_team_overruns(overruns, plain, limits)
   claim every k, lead in leads { list_clocks(overruns, group.leads[k], lead, limits) } by {
@@ -97,20 +91,14 @@ simd fn run_team_clocks(
   }
 
   widths = batch.widths_of(group)
-  team_table = row_of(stage => tables.team[stage])
-  (first_codes, first_minutes) = load_events(rows, 0, widths[0], tables.end_minute)
-  var slot: Size = 0, codes = first_codes, lanes = Lanes.new(first_minutes, tables)
+  var walk = Walk.new(widths, rows, tables, leads)
   var turns = Timers {}, totals = [Timers {}; max_stages]
   has_lead = row_of(k => if u32(k) < widths[0] { 1 } else { 0 })
 
   // The slot of the event that began each lane's turn.
-  var entry_slots = row_of(k => u32(k))
+  var entry_slots = slots_of_row(0)
   for row in 1..widths.size {
-    invariant slot == row_start(widths, row - 1)
-    invariant every k, lead in leads {
-      lanes.matches(k, lead.at(row - 1)) and codes[k] == lead.step(row - 1).code
-    }
-
+    invariant walk.is_at(row - 1, widths, tables, leads)
     invariant are_totals(totals, leads, limits, row - 1)
     invariant are_turns(turns, leads, limits, row - 1)
     invariant (old overruns).is_prefix_of(overruns) and are_team_overruns(overruns, plain, limits)
@@ -118,29 +106,12 @@ simd fn run_team_clocks(
       every n in 1..row { list_clock(overruns, group.leads[k], lead, :turn(n), limits) }
     }
 
-    next_slot = slot + widths[row - 1]
-    (next_codes, minutes) = load_events(rows, next_slot, widths[row], tables.end_minute)
-    prove next_slot == row_start(widths, row)
-    prove every k, lead in leads {
-      next_codes[k] == lead.step(row).code and minutes[k] == lead.step(row).minute
-    }
-
     n: ProofOnly<Int> = proof_only(row - 1)
-    held_before = lanes.held
-    teams = lanes.step(codes, minutes, tables, team_table, leads, n)
-    wait = Wait {
-      teams,
-      held: row_of(k => lanes.held[k] -% held_before[k]),
-      end: lanes.now,
-      stage: lanes.stage,
-    }
-
-    prove every k, lead in leads { wait.follows(k, lead, n) } by { model.step_at_once(lead, n) }
-
+    wait = walk.advance_to(row, widths, rows, tables, leads)
     run_totals(edit totals, wait, tables.team_count, limits, leads, n)
     deadlines = run_turns(edit turns, wait, limits, leads, n)
 
-    ends = turn_ends(teams, next_codes, team_table, has_lead)
+    ends = turn_ends(wait.teams, walk.codes, walk.team_table, has_lead)
     prove every k, lead in leads { (ends[k] != 0) == lead.ends_turn_at(row) }
     prove every k, lead in leads {
       turns.has_lapse(k, ends[k] != 0 and turns.held[k] > deadlines[k], lead, :turn(row), limits)
@@ -161,9 +132,8 @@ simd fn run_team_clocks(
     )
 
     turns.held = row_of(k => if ends[k] != 0 { 0 } else { turns.held[k] })
-    row_slot = u32(next_slot + lane_count) - lane_count
-    entry_slots = row_of(k => if ends[k] != 0 { row_slot + u32(k) } else { entry_slots[k] })
-    (slot, codes) = (next_slot, next_codes)
+    slots = slots_of_row(walk.slot)
+    entry_slots = row_of(k => if ends[k] != 0 { slots[k] } else { entry_slots[k] })
   }
 
   prove every lead in leads {
@@ -198,10 +168,6 @@ simd fn run_team_clocks(
     )
   }
 }
-
-// What each lane did between two events. Any excused minutes came first, so the `held` ones ran up
-// to `end` without a break.
-type Wait { teams: Row, stage: Row, held: Row, end: Row }
 
 inline fn run_totals(
   edit totals: [Timers; max_stages],

@@ -9,6 +9,36 @@ spec fn Lanes.matches(self, k: Int, plain: Standing) -> Bool {
     and every stage in 0..max_stages { @allowances[stage][k] == plain.allowances[stage] }
 }
 
+// The rows have each lane's lead, whose plain replay goes by these tables.
+internal spec fn are_rows_of(widths: [u8], rows: Rows, tables: ClockTables, leads: [Lead]) -> Bool {
+  are_rows(widths, row_start(widths, widths.size - 1))
+    and leads.size == widths[0]
+    and every k, lead in leads {
+      identical(lead.tables, tables) and rows.has_lead(widths, k, lead)
+    }
+}
+
+// Each lane stands as its lead's plain replay did when this row's step came.
+spec fn Walk.is_at(self, row: Int, widths: [u8], tables: ClockTables, leads: [Lead]) -> Bool {
+  @slot == row_start(widths, row)
+    and (every stage in 0..max_stages { @team_table[stage] == tables.team[stage] })
+    and every k, lead in leads {
+      @lanes.matches(k, lead.at(row)) and @codes[k] == lead.step(row).code
+    }
+}
+
+// The lane has the wait after step `n`.
+spec fn Wait.follows(self, k: Int, lead: Lead, n: Int) -> Bool {
+  after = lead.at(n + 1)
+  0 <= k < lane_count
+    and n >= 0
+    and lead.is_in_order()
+    and @teams[k] == team_of(lead.tables, after.stage)
+    and @stage[k] == after.stage
+    and @held[k] == after.held.size - lead.at(n).held.size
+    and @end[k] == after.now
+}
+
 internal spec data Entry { marks: u8, lane: Int, now: Int, held: Int, visit_held: Int }
 
 internal spec fn Trace.entry(self, slot: Int) -> Entry {

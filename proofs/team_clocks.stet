@@ -12,18 +12,6 @@ spec fn Timers.matches(self, k: Int, minutes: [HeldMinute], deadline: Int) -> Bo
       or (minutes[deadline - 1].end == @due[k] and minutes[deadline - 1].stage == @stage[k]))
 }
 
-// The lane has the wait after step `n`.
-spec fn Wait.follows(self, k: Int, lead: Lead, n: Int) -> Bool {
-  after = lead.at(n + 1)
-  0 <= k < lane_count
-    and n >= 0
-    and lead.is_in_order()
-    and @teams[k] == team_of(lead.tables, after.stage)
-    and @stage[k] == after.stage
-    and @held[k] == after.held.size - lead.at(n).held.size
-    and @end[k] == after.now
-}
-
 // The deadline that the lanes look up, for whoever had the lead when step `n` came.
 spec fn turn_deadline(lead: Lead, n: Int, limits: TeamLimits) -> Int {
   limits.turn[team_of(lead.tables, lead.at(n).stage) % max_stages]
