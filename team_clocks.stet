@@ -91,16 +91,13 @@ simd fn run_team_clocks(
   }
 
   widths = batch.widths_of(group)
-  var walk = Walk.new(widths, rows, tables, leads)
-  var turns = Timers {}, totals = [Timers {}; max_stages]
   has_lead = row_of(k => if u32(k) < widths[0] { 1 } else { 0 })
-
-  // The slot of the event that began each lane's turn.
-  var entry_slots = slots_of_row(0)
+  var walk = Walk.new(widths, rows, tables, leads)
+  var turns = Turns { entry_slots: slots_of_row(0) }, totals = [Timers {}; max_stages]
   for row in 1..widths.size {
     invariant walk.is_at(row - 1, widths, tables, leads)
     invariant are_totals(totals, leads, limits, row - 1)
-    invariant are_turns(turns, leads, limits, row - 1)
+    invariant are_turns(turns.timers, leads, limits, row - 1)
     invariant (old overruns).is_prefix_of(overruns) and are_team_overruns(overruns, plain, limits)
     invariant every k, lead in leads {
       every n in 1..row { list_clock(overruns, group.leads[k], lead, :turn(n), limits) }
@@ -109,31 +106,12 @@ simd fn run_team_clocks(
     n: ProofOnly<Int> = proof_only(row - 1)
     wait = walk.advance_to(row, widths, rows, tables, leads)
     run_totals(edit totals, wait, tables.team_count, limits, leads, n)
-    deadlines = run_turns(edit turns, wait, limits, leads, n)
+    deadlines = run_turns(edit turns.timers, wait, limits, leads, n)
 
     ends = turn_ends(wait.teams, walk.codes, walk.team_table, has_lead)
     prove every k, lead in leads { (ends[k] != 0) == lead.ends_turn_at(row) }
-    prove every k, lead in leads {
-      turns.has_lapse(k, ends[k] != 0 and turns.held[k] > deadlines[k], lead, :turn(row), limits)
-    } by {
-      turn_has_lapse(turns, k, lead, row, limits)
-    }
-
-    turns.note_late(
-      edit overruns,
-      ends,
-      deadlines,
-      group,
-      k => :turn(batch.time_at(group.first_slot + entry_slots[k])),
-      proof_only(:turn(row)),
-      proof_only(limits),
-      leads,
-      plain,
-    )
-
-    turns.held = row_of(k => if ends[k] != 0 { 0 } else { turns.held[k] })
-    slots = slots_of_row(walk.slot)
-    entry_slots = row_of(k => if ends[k] != 0 { slots[k] } else { entry_slots[k] })
+    turns.judge(edit overruns, ends, deadlines, batch, group, proof_only(limits), leads, plain, n)
+    turns.restart(ends, walk.slot)
   }
 
   prove every lead in leads {
@@ -142,31 +120,7 @@ simd fn run_team_clocks(
     model.nothing_follows_the_end(lead, widths.size - 1)
   }
 
-  for team in 0..tables.team_count {
-    invariant (old overruns).is_prefix_of(overruns) and are_team_overruns(overruns, plain, limits)
-    invariant every k, lead in leads {
-      every n in 1..widths.size { list_clock(overruns, group.leads[k], lead, :turn(n), limits) }
-    }
-
-    invariant every k, lead in leads {
-      every done in 0..team {
-        list_clock(overruns, group.leads[k], lead, :total(done), limits)
-      }
-    }
-
-    deadlines = [limits.total[team]; lane_count]
-    totals[team].note_late(
-      edit overruns,
-      has_lead,
-      deadlines,
-      group,
-      _ => :total,
-      proof_only(:total(team)),
-      proof_only(limits),
-      leads,
-      plain,
-    )
-  }
+  judge_totals(edit overruns, totals, has_lead, tables.team_count, group, limits, leads, plain)
 }
 
 inline fn run_totals(
@@ -194,6 +148,58 @@ inline fn run_totals(
     }
   }
 }
+
+// Adds an overrun for each total that's past its deadline, once the walk has ended.
+inline fn judge_totals(
+  edit overruns: List<TeamOverrun>,
+  totals: [Timers; max_stages],
+  has_lead: Row,
+  team_count: TeamCount,
+  group: Group,
+  limits: TeamLimits,
+  leads: ProofOnly<List<Lead>>,
+  plain: ProofOnly<List<Lead>>,
+) {
+  proved require are_lanes(leads, group, plain) and are_team_overruns(overruns, plain, limits)
+  proved require every k in 0..lane_count { (has_lead[k] != 0) == (k < leads.size) }
+  proved require every k, lead in leads {
+    lead.tables.team_count == team_count and every team in 0..team_count {
+      totals[team].matches(k, lead.end().total(lead.tables, team), limits.total[team])
+    }
+  }
+
+  claim (old overruns).is_prefix_of(overruns) and are_team_overruns(overruns, plain, limits)
+  claim every k, lead in leads {
+    every team in 0..team_count {
+      list_clock(overruns, group.leads[k], lead, :total(team), limits)
+    }
+  }
+
+  for team in 0..team_count {
+    invariant (old overruns).is_prefix_of(overruns) and are_team_overruns(overruns, plain, limits)
+    invariant every k, lead in leads {
+      every done in 0..team {
+        list_clock(overruns, group.leads[k], lead, :total(done), limits)
+      }
+    }
+
+    deadlines = [limits.total[team]; lane_count]
+    totals[team].note_late(
+      edit overruns,
+      has_lead,
+      deadlines,
+      group,
+      _ => :total,
+      proof_only(:total(team)),
+      proof_only(limits),
+      leads,
+      plain,
+    )
+  }
+}
+
+// Each lane's turn, and the slot of the event that began it.
+type Turns { timers: Timers = Timers {}, entry_slots: Row }
 
 // Returns each lane's deadline. Where no team has the lead, the clock stays at 0, which meets any.
 inline fn run_turns(
@@ -226,6 +232,66 @@ inline fn turn_ends(teams: Row, next_codes: Row, team_table: Row, has_lead: Row)
   } else {
     0
   })
+}
+
+// Adds an overrun for each turn that `ends` with the step after `n`, and is past its deadline.
+inline fn Turns.judge(
+  self,
+  edit overruns: List<TeamOverrun>,
+  ends: Row,
+  deadlines: Row,
+  batch: Batch,
+  group: Group,
+  limits: ProofOnly<TeamLimits>,
+  leads: ProofOnly<List<Lead>>,
+  plain: ProofOnly<List<Lead>>,
+  n: ProofOnly<Int>,
+) {
+  proved require are_lanes(leads, group, plain) and are_team_overruns(overruns, plain, limits)
+  proved require n >= 0 and every k in leads.size..lane_count { ends[k] == 0 }
+  proved require every k, lead in leads {
+    lead.is_in_order()
+      and lead.tables.is_sound()
+      and (ends[k] != 0) == lead.ends_turn_at(n + 1)
+      and deadlines[k] == turn_deadline(lead, n + 1, limits)
+      and @timers.matches(k, lead.at(n + 1).turn(), deadlines[k])
+  }
+
+  claim (old overruns).is_prefix_of(overruns) and are_team_overruns(overruns, plain, limits)
+  claim every k, lead in leads {
+    list_clock(overruns, group.leads[k], lead, :turn(n + 1), limits)
+  }
+
+  prove every k, lead in leads {
+    @timers.has_lapse(
+      k,
+      ends[k] != 0 and @timers.held[k] > deadlines[k],
+      lead,
+      :turn(n + 1),
+      limits,
+    )
+  } by {
+    turn_has_lapse(@timers, k, lead, n + 1, limits)
+  }
+
+  @timers.note_late(
+    edit overruns,
+    ends,
+    deadlines,
+    group,
+    k => :turn(batch.time_at(group.first_slot + @entry_slots[k])),
+    proof_only(:turn(n + 1)),
+    limits,
+    leads,
+    plain,
+  )
+}
+
+// Where a turn `ends`, the next begins from zero, with the lane's event in the row at `slot`.
+inline fn Turns.restart(edit self, ends: Row, slot: Size) {
+  @timers.held = row_of(k => if ends[k] != 0 { 0 } else { @timers.held[k] })
+  slots = slots_of_row(slot)
+  @entry_slots = row_of(k => if ends[k] != 0 { slots[k] } else { @entry_slots[k] })
 }
 
 // A clock for each lane. Once it has reached its deadline, `due` says when the last allowed minute
