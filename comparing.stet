@@ -49,6 +49,12 @@ fn History.compare_limits(self, current: Limits, proposed: Limits) -> Comparison
   parts = parallel.filled_by(@batches.size, i => @compare_batch(i, rerun, current, proposed))
 
   spec firsts = range_list(0, parts.size + 1).map(i => leads_end(@shortlists, i, 0))
+
+  // Each batch's leads begin where the last one's end, and together they're all the leads.
+  prove firsts[0] == 0 and firsts[parts.size] == @plain.size and every i, shortlist in @shortlists {
+    firsts[i] == shortlist.first_lead and firsts[i + 1] == end_of(shortlist)
+  }
+
   spec added = Question { missed: proposed, met: current, calendar: @setting.calendar }
   join_comparisons(@rules.teams(), parts, @plain, proof_only(firsts), proof_only(added))
 }
