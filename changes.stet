@@ -370,8 +370,6 @@ inline fn Changes.find_reassignments(
   afters = overall_overruns(shortlist, handed_on, proposed.overall)
   @reassigned.reserve_exact(handed_on.size)
   for i, lead in handed_on {
-    invariant are_reassigned(@reassigned, shortlist.plain, current, proposed)
-
     before = tables.holder(befores[i].stage)
     after = tables.holder(afters[i].stage)
     @current.recharge(lead.last_team, before)

@@ -136,7 +136,9 @@ internal simd fn Trace.run_clocks(
 
   var walk = Walk.new(widths, rows, tables, leads), entry_slots = zeros, overall = OverallNotes {}
   for row in 1..widths.size {
+    // Each lane stands as its lead's plain replay does, which all the other facts rest on.
     invariant walk.is_at(row - 1, widths, tables, leads)
+
     invariant @records_rows(widths, leads, floors, row - 1)
     invariant every k, lead in leads { overall.follow(k, lead, row - 1, floors) }
 
@@ -163,7 +165,6 @@ internal simd fn Trace.run_clocks(
     prove every k, lead in leads {
       every team in 0..tables.team_count { @minutes[team][k] == lead.at(row).held_by(tables, team) }
     } by {
-      model.step_at_once(lead, row - 1)
       model.step_goes_to_its_team(lead, row - 1, team)
     }
 

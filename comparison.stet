@@ -164,10 +164,6 @@ fn Judged.list_reassignments(self) -> List<Reassignment> {
   if all.is_empty() { return all }
 
   parallel.parts(edit all, bounds, (i, edit out) => {
-    invariant every at in 0..bounds[i] {
-      is_reassignment(all[at], @plain, @current, @proposed, @setting.calendar)
-    }
-
     write_reassignments(edit out, @changes[i].reassigned, @shortlists[i], @setting)
   })
 

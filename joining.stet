@@ -46,11 +46,7 @@ internal inline fn bounds_of(batch_count: Size, size_of: fn(Size) -> Size) -> Li
 
   var bounds: List<Int> = [0]
   bounds.reserve_exact(batch_count)
-  for i in 0..batch_count {
-    invariant bounds.size == i + 1 and are_bounds(bounds)
-
-    bounds.push(bounds[i] + size_of(i))
-  }
+  for i in 0..batch_count { bounds.push(bounds[i] + size_of(i)) }
 
   bounds
 }

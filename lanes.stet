@@ -182,11 +182,6 @@ inline fn Walk.advance_to(
 
   @slot += widths[row - 1]
   (next_codes, minutes) = load_events(rows, @slot, widths[row], tables.end_minute)
-  prove @slot == row_start(widths, row)
-  prove every k, lead in leads {
-    next_codes[k] == lead.step(row).code and minutes[k] == lead.step(row).minute
-  }
-
   held_before = @lanes.held
   teams = @lanes.step(@codes, minutes, tables, @team_table, leads, proof_only(row - 1))
   @codes = next_codes

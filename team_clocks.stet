@@ -95,10 +95,11 @@ simd fn run_team_clocks(
   var walk = Walk.new(widths, rows, tables, leads)
   var turns = Turns { entry_slots: slots_of_row(0) }, totals = [Timers {}; max_stages]
   for row in 1..widths.size {
+    // Each lane stands as its lead's plain replay does, which all the other facts rest on.
     invariant walk.is_at(row - 1, widths, tables, leads)
+
     invariant are_totals(totals, leads, limits, row - 1)
     invariant are_turns(turns.timers, leads, limits, row - 1)
-    invariant (old overruns).is_prefix_of(overruns) and are_team_overruns(overruns, plain, limits)
     invariant every k, lead in leads {
       every n in 1..row { list_clock(overruns, group.leads[k], lead, :turn(n), limits) }
     }
@@ -109,7 +110,6 @@ simd fn run_team_clocks(
     deadlines = run_turns(edit turns.timers, wait, limits, leads, n)
 
     ends = turn_ends(wait.teams, walk.codes, walk.team_table, has_lead)
-    prove every k, lead in leads { (ends[k] != 0) == lead.ends_turn_at(row) }
     turns.judge(edit overruns, ends, deadlines, batch, group, proof_only(limits), leads, plain, n)
     turns.restart(ends, walk.slot)
   }
@@ -176,13 +176,6 @@ inline fn judge_totals(
   }
 
   for team in 0..team_count {
-    invariant (old overruns).is_prefix_of(overruns) and are_team_overruns(overruns, plain, limits)
-    invariant every k, lead in leads {
-      every done in 0..team {
-        list_clock(overruns, group.leads[k], lead, :total(done), limits)
-      }
-    }
-
     deadlines = [limits.total[team]; lane_count]
     totals[team].note_late(
       edit overruns,
