@@ -91,9 +91,9 @@ simd fn run_team_clocks(
   }
 
   widths = batch.widths_of(group)
-  has_lead = row_of(k => if u32(k) < widths[0] { 1 } else { 0 })
   var walk = Walk.new(widths, rows, tables, leads)
   var turns = Turns { entry_slots: slots_of_row(0) }, totals = [Timers {}; max_stages]
+  has_lead = row_of(k => if u32(k) < widths[0] { 1 } else { 0 })
   for row in 1..widths.size {
     // Each lane stands as its lead's plain replay does, which all the other facts rest on.
     invariant walk.is_at(row - 1, widths, tables, leads)
