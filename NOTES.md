@@ -23,7 +23,7 @@ SPEC.md and README.md give the rest.
 - A lead opens when it first enters a stage with a team, and may start in any stage. One with no events has no minutes.
 - Entering the stage that a lead is already in does nothing.
 - An illegal jump is reported and then followed. So one to a closing stage stops the clocks.
-- Any handoff to a team that has held the lead before is a bounce, however briefly it held it, and even on a planned route such as Sales to Legal and back.
+- A bounce counts however briefly the team had held the lead, and even on a planned route such as Sales to Legal and back.
 - A reopened lead's overall clock carries on, without the time that it was closed, and its earlier teams still count for bounces.
 
 ### Pauses
@@ -33,8 +33,8 @@ SPEC.md and README.md give the rest.
 - A pause in a stage with no pause rule, or before any stage, is reported and stops no clock. Pausing a paused lead, or resuming a running one, does nothing.
 
 ### Deadlines
-- Taking exactly the time allowed is on time. A deadline has to be at least a minute, and a closing stage can't have one.
-- A deadline for a name that's no team's is refused, even if a stage has that name. A stage and a team may share a name, and their deadlines stay separate.
+- Taking exactly the time allowed is on time.
+- A stage and a team may share a name, and their deadlines stay separate. A stage's name doesn't serve for a team's deadline.
 - Each visit, turn, total and overall clock misses at most once. Its `minutes_late` is how far that same clock ran past the deadline, up to `as_of`.
 - A team that closes a lead exactly on time is charged with the overall miss, and the old due time, if the lead is reopened and kept waiting.
 - A turn ends when the lead enters another team's stage or a closing stage, however briefly and even by an illegal jump. A pause doesn't end it.
@@ -47,4 +47,3 @@ SPEC.md and README.md give the rest.
 ### Working hours
 - One calendar serves all teams, so a team in another zone is charged for that calendar's hours.
 - Shifts may overlap, and an hour that the clocks repeat counts twice.
-- A history has to lie within the years 0 to 9999, which time zones cover, and span at most 8,000 years, which 32-bit lanes can count.

@@ -1,7 +1,8 @@
 # handoff
-A Stet package that settles who left a sales lead waiting. It replays each lead's events through your handoff rules, counting only working minutes. It reports missed deadlines with their owners, illegal jumps and leads that bounced between teams, and shows what other deadlines would change.
+This Stet package settles which team left a sales lead waiting. You give it your handoff rules, your working hours and what happened to each lead. It counts the working minutes for which each team held the lead, and charges every missed deadline to the team that held it then. It can also show what other deadlines would have changed.
 
-Add it to a project with `stet add PATH_TO_THIS_FOLDER sales/handoff`.
+## A first example
+Add the package to your project with `stet add PATH_TO_THIS_FOLDER sales/handoff`. Then save this as src/main.stet, and run it with `stet run src/main.stet`.
 
 ```stet
 import sales/handoff { Deadlines, Event, History, Rules, Shift, Stage, WorkingHours }
@@ -29,63 +30,95 @@ fn main() {
   for miss in history.replay(Deadlines { overall: 120 }).misses {
     Console.print("{rules.team_name(miss.team)} had lead {miss.lead} at {miss.due}")
   }
-
-  for row in history.compare(Deadlines { overall: 120 }, Deadlines { overall: 240 }).teams {
-    Console.print("{rules.team_name(row.team)}: {row.current} now, {row.proposed} with four hours")
-  }
-
-  agreed = Deadlines {
-    turns: Map.of_pairs([("Marketing", 120)]),  // Marketing passes a lead on within two hours.
-    totals: Map.of_pairs([("Sales", 240)]),  // Sales keeps one for four hours at most in all.
-  }
-
-  for miss in history.replay(agreed).misses {
-    kind = if miss.kind is :turn(_) { "turn" } else { "total" }
-    Console.print("{rules.team_name(miss.team)} missed its {kind} by {miss.minutes_late} minutes")
-  }
-
-  for miss in history.replay(Deadlines { ..agreed, grace: 60 }).misses {
-    team = rules.team_name(miss.team)
-    Console.print("With an hour's grace, {team} is still {miss.minutes_late} minutes late")
-  }
 }
 ```
 ```text
 Marketing had lead 0 at 2027-01-11T10:00:00.000Z
+```
+
+The lead was allowed 120 working minutes. It used 60 of them on Friday, and the rest ran out at 10:00 on Monday, while Marketing still had it.
+
+demo/main.stet is a longer example, with a time zone, a holiday and everything that's described below. Run it from this folder with `stet build demo/main.stet -o tmp/demo && tmp/demo`.
+
+## Replaying leads
+A *lead* is a possible customer, which moves through *stages* such as New and Demo. Each stage names the team that *holds* a lead there, and the stages that may follow it. A stage with no team, such as Won, *closes* the lead until it's moved again. A *visit* is one stay in a stage, from when the lead enters it until it enters another.
+
+A replay takes four calls:
+1. `Rules.new(stages)` checks the stages.
+2. `WorkingHours.new(zone, shifts, holidays)` says which minutes count, by the local clock.
+3. `History.new(rules, hours, leads, as_of)` counts every lead's minutes up to the time `as_of`. Each lead is a list of events, whose action is `:enter(stage)`, `:pause` or `:resume`. One history serves any number of deadlines.
+4. `history.replay(deadlines)` returns a report.
+
+A deadline is a number of working minutes, and a *clock* is the count of minutes that it limits. `Deadlines` has `stages`, which limits each visit to a stage by the stage's name, and `overall`, which limits all the time that any team holds the lead.
+
+A stage with a `PauseRule` lets a lead be paused, for instance while the team waits for the customer. A paused minute is *excused*, which means that no team holds it and no clock counts it. The rule's `max_minutes` is the stage's *allowance*: the most minutes that it excuses for one lead, over all that lead's visits.
+
+A report knows a lead by its position in `leads`, and has these parts:
+- `misses` lists the missed deadlines. Each has its `kind`, when it was `due`, its `minutes_late`, and the `stage` and `team` that held the last allowed minute. That team is charged even if it handed the lead on just then.
+- `illegal_jumps` lists the moves that the rules don't allow.
+- `bounces` lists the handoffs to a team that has held the lead before, and `bounced_leads()` lists each such lead once.
+- `refused_pauses` lists the pauses that no pause rule allowed.
+- `minutes` says where the time went, by `held(lead, team)`, `paused(lead)` and `overall(lead)`.
+
+NOTES.md has the finer rules.
+
+## Comparing deadlines
+`history.compare(current, proposed)` shows what would have been missed under other deadlines, had everyone acted just as they did. Add this to the end of the example's `main`, and do the same with the next two samples:
+
+```stet
+for row in history.compare(Deadlines { overall: 120 }, Deadlines { overall: 240 }).teams {
+  Console.print("{rules.team_name(row.team)}: {row.current} now, {row.proposed} with four hours")
+}
+```
+```text
 Marketing: 1 now, 0 with four hours
 Sales: 0 now, 1 with four hours
+```
+
+Besides those counts of each team's misses, a comparison lists the misses that would be `added` or `cleared`, and the overall ones that would be `reassigned` to another team.
+
+## Team deadlines
+A team can have two deadlines of its own. A *turn* lasts from when the team gets a lead until the lead is closed or goes to another team, so moves among the team's own stages don't end it. A team's *total* is all the time that it holds the lead, over all its turns.
+
+```stet
+agreed = Deadlines {
+  turns: Map.of_pairs([("Marketing", 120)]),  // Marketing passes a lead on within two hours.
+  totals: Map.of_pairs([("Sales", 240)]),  // Sales keeps one for four hours at most in all.
+}
+
+for miss in history.replay(agreed).misses {
+  kind = if miss.kind is :turn(_) { "turn" } else { "total" }
+  Console.print("{rules.team_name(miss.team)} missed its {kind} by {miss.minutes_late} minutes")
+}
+```
+```text
 Marketing missed its turn by 60 minutes
 Sales missed its total by 120 minutes
+```
+
+Every deadline is judged separately, so one delay can miss all four kinds. A lead's misses are listed by their `kind`, in the order `:visit(began)`, `:turn(began)`, `:total` and `:overall`. Closing and reopening a lead starts a new visit and a new turn, so only a total or an overall deadline catches a team that does that to gain time.
+
+## The grace
+A set of deadlines may have a *grace*, in working minutes, which is 0 unless it's given. A miss that's late by no more than that is forgiven and left out, as Marketing's turn is here:
+
+```stet
+for miss in history.replay(Deadlines { ..agreed, grace: 60 }).misses {
+  team = rules.team_name(miss.team)
+  Console.print("With an hour's grace, {team} is still {miss.minutes_late} minutes late")
+}
+```
+```text
 With an hour's grace, Sales is still 120 minutes late
 ```
 
-demo/main.stet adds a time zone, a holiday, pauses and all four kinds of deadline. Run it with `stet build demo/main.stet -o tmp/demo && tmp/demo`.
+The grace moves no deadline, so a later miss keeps its due time, its stage, its team and all its `minutes_late`. In a comparison, each set has its own grace, and what it forgives counts as not missed.
 
-| Call | What it does |
-|-|-|
-| `Rules.new(stages)` | Checks up to 16 stages. Each has a team, the stages that may follow it, and perhaps a `PauseRule`. A stage with no team closes the lead. |
-| `WorkingHours.new(zone, shifts, holidays)` | Says which minutes count, by the local clock. A night shift is two shifts, with the second on the following days, as shown below. |
-| `History.new(rules, hours, leads, as_of)` | Runs every lead's clocks up to `as_of`, once for any number of deadlines. An event's action is `:enter(stage)`, `:pause` or `:resume`. |
-| `history.replay(deadlines)` | Returns `misses`, `illegal_jumps`, `bounces`, `bounced_leads()`, `refused_pauses`, and `minutes`, which has `held(lead, team)`, `paused(lead)` and `overall(lead)`. |
-| `history.compare(current, proposed)` | Returns each team's count of misses under both sets of deadlines, and the misses that would be `added`, `cleared` or `reassigned`. |
+**The grace never forgives a team's total,** so a total catches a team that's always slightly late.
 
-A lead is known by its position in `leads`, and a stage id is only a position in `stages`. A deadline is a number of working minutes, and pauses stop every clock. A `PauseRule`'s `max_minutes` is each lead's allowance in that stage, for all its visits together. A miss is charged to the team that held the last allowed minute, even if it handed the lead on just then. NOTES.md has the finer rules.
+## Limits on input
+Some slips are refused, with an error that says why. Others can't be told from good input, and give a wrong report with no warning.
 
-| Field of `Deadlines` | What it limits | A miss's `kind` |
-|-|-|-|
-| `stages`, by the stage's name | Each visit to the stage | `:visit(began)` |
-| `turns`, by the team's name | Each turn, from when the team gets the lead until it's closed or goes to another team. Moves among the team's own stages don't end a turn. | `:turn(began)` |
-| `totals`, by the team's name | All the time that the team holds the lead, over all its turns | `:total` |
-| `overall` | All the time that any team holds the lead | `:overall` |
-
-Each is judged separately, and a lead's misses are listed in that order. Closing and reopening a lead starts a new visit and a new turn, so only a total or an overall deadline catches a team that does that to gain time.
-
-A set of deadlines may also have a `grace`, in working minutes, which is 0 unless it's given. A miss that's late by no more than that is forgiven and left out, like Marketing's turn above. The grace moves no deadline, so a later miss keeps its due time, its stage, its team and all its `minutes_late`. In a comparison, each set has its own grace, and what it forgives counts as not missed.
-
-**The grace never forgives a team's total,** so a total catches a team that's always slightly late. It's missed exactly when the report says that the team held the lead for longer.
-
-## Getting the input right
-Some slips are refused. Others can't be told from good input, and give a wrong report with no warning.
+**Rules have at most 16 stages.** Each needs a name of its own, and may only lead to stages that exist. A closing stage can't have a pause rule.
 
 **Teams' names are compared exactly.** One that's empty, or begins or ends with white space, is refused, and that includes no-break and other Unicode spaces. Give a closing stage `team: none`. No name is repaired, so "sales" and "Sales" are two teams, and so are names that differ by a zero-width character. A stage's name may be any text.
 
@@ -106,38 +139,14 @@ A holiday removes its own date, and so cuts a night at midnight. With a Saturday
 
 **Every time is taken as real.** A missing one that comes through as 1970-01-01 charges a team millions of minutes. So correct any placeholders, or leave those leads out, first.
 
-## Speed
-Leads run 16 at a time, one in each SIMD lane, and batches of up to 4,096 run on all cores. batch.stet has the layout, moves.stet and clocks.stet have the state machines, and replay.stet takes a batch through them.
+**A history has to lie within the years 0 to 9999,** and span at most 8,000 years, or it's refused.
 
-Deadlines don't change how a clock runs, so `History.new` runs the lanes once. It keeps a shortlist of the longer clocks, sorted roughly by length (shortlist.stet), and `replay` and `compare` read only the part that their deadlines bear on (changes.stet).
+**A stage id is only a position in `stages`.** One from other rules is refused if it's past the end of these, and otherwise means the stage in that position here. Asking a report or the rules for a lead or an id that they don't have panics.
 
-bench/month_end is a large company's review of two million leads with twenty million events, of which a third miss a deadline. These times are for one month end, on a Xeon with AVX-512. The benchmark peaks at about 750 MB, with its input. Run it with `stet build bench/month_end/main.stet -o tmp/month_end && tmp/month_end`, which prints the totals for three.
-
-| | One core | Four cores |
-|-|-:|-:|
-| `History.new` | 315 ms | 100 ms |
-| `replay`, with 1.2 million misses | 40 ms | 13 ms |
-| `compare`, on average | 12 ms | 4 ms |
-
-Some input takes a slower path to the same answers:
-- A large history shortlists about the longest quarter of each stage's visits, and the longer half of its leads. For a deadline that's stricter than those, the lanes run again, which here makes a call take 50 ms or more on four cores.
-- The calendar's start is guessed from a sample. If some event is far older, `History.new` starts again, and takes a little over twice as long.
-- A single lead can only use one lane, so `History.new` takes about 65 ms for one with a million events. bench/main.stet times that.
-
-A history keeps nothing for turns and totals, so they cost nothing unless a team has a deadline. Then each `replay` or `compare` takes the packed events through the lanes once more, however strict the deadlines are (team_clocks.stet), and merges in what it finds (team_changes.stet). `tmp/month_end --teams` gives every team both deadlines, which doubles the misses, and makes the review take four to five times as long, or six without AVX-512. These times are from a slower machine than those above.
-
-| One month end | One core | With `--teams` | Four cores | With `--teams` |
-|-|-:|-:|-:|-:|
-| `History.new` | 550 ms | the same | 165 ms | the same |
-| `replay` | 55 ms | 335 ms | 18 ms | 100 ms |
-| `compare`, on average | 20 ms | 195 ms | 6 ms | 58 ms |
-| The whole review, with 20 comparisons | 1.0 s | 4.8 s | 0.34 s | 1.45 s |
-| Peak memory | 750 MB | 850 MB | 750 MB | 860 MB |
-
-A grace costs no time or memory to speak of, since it only changes which part of the shortlist is read. `tmp/month_end --grace` gives every set one. It's still the deadline, without its grace, that decides whether a call takes the slower path.
+**A deadline has to allow at least a minute,** and name a stage or a team that exists, or it's refused. A closing stage can't have one.
 
 ## What's proved
-The package is proved to agree with a plain replay (model.stet), which takes one lead a working minute at a time. That holds for any rules, leads, deadlines and grace, with two limits:
+The package is proved to agree with a *plain replay*, which is a slow and obvious version that takes one lead a working minute at a time (model.stet). That holds for any rules, leads, deadlines and grace, with two limits:
 - Both use the same calendar of working minutes. That it has the right minutes for your zone, shifts and holidays is only tested.
 - The proofs are about the answers that calls return. They don't rule out a panic.
 
@@ -169,20 +178,48 @@ Input is checked:
 - Accepted working hours always have a shift, and every shift has a day and lasts at least a minute. They're refused only for having no shifts, or a shift with no days or with bad times. Which times count as bad is only tested.
 - Well-formed deadlines are always accepted, and the check on deadlines finds every misspelled or otherwise bad one. That `replay` and `compare` then fail is only tested.
 - A name finds just the stage or the team that has it, and teams with the same name are one team.
-- A history is never accepted if a stage id is past the end of its rules' stages. An id is only a position, so one from other rules may pass, and then means the stage in that position here.
+- A history is never accepted if a stage id is past the end of its rules' stages.
 
-The main claims are in handoff.stet, laws.stet, team_laws.stet and grace_laws.stet, and proofs/ has the lemmas.
+The package also checks some of its own work on every call, such as that it made room for just the misses that it found, and that each has its own place in the list. The proofs rely on those checks. If one fails, or an index or a sum is out of range, the call panics.
 
 ## What's only tested
+Tests check these things, and no proof covers them:
 - Which minutes are worked, given the zone, the shifts and the holidays, and that other leads' dates don't change them.
 - That no miss is listed twice, the order of the lists, and the time in a miss's `:visit` or `:turn`.
 - A comparison's counts for each team, and that `reassigned` leaves nothing out.
 - Illegal jumps, bounces and refused pauses.
 - Which start and end times a shift may have, that good events are accepted, that bad periods and deadlines aren't, and which error bad input gets.
 
-Whole reports and comparisons are tested against a second plain replay, which walks the wall clock (tests/plain.tests). The rules, hours, leads, deadlines and graces are random. They span 90 minutes to ten weeks in ten zones, and include histories that are large enough to be sampled.
+Whole reports and comparisons are tested against a second plain replay, which walks the wall clock (tests/plain.tests). The rules, hours, leads, deadlines and graces are random. They span 90 minutes to ten weeks in ten zones, and include histories of thousands of leads.
 
-## What's checked at run time
-Bad rules, working hours, deadlines, stage ids in events, and periods are refused, with an error that says why. Asking a report or the rules for a lead or an id that they don't have panics.
+## Speed
+bench/month_end times a large company's review of two million leads with twenty million events, of which a third miss a deadline. Run it with `stet build bench/month_end/main.stet -o tmp/month_end && tmp/month_end`, which prints the sums for three month ends. Adding `--teams` gives every team both of its deadlines, and `--grace` gives every set a grace. These times are for one month end, on four cores of a Xeon with AVX-512.
 
-The package also checks some of its own work as it runs, such as that it made room for just the misses that it found, and that each has its own place in the list. The proofs rely on those checks. If one fails, or an index or a sum is out of range, the call panics.
+| | Without team deadlines | With `--teams` |
+|-|-:|-:|
+| `History.new` | 220 ms | 220 ms |
+| `replay` | 30 ms | 135 ms |
+| `compare`, on average | 10 ms | 75 ms |
+| Peak memory, with the input | 790 MB | 900 MB |
+
+A grace costs no time or memory to speak of. Some input takes a slower path to the same answers:
+- If a team has a deadline, every `replay` or `compare` goes through the events again, as the table shows.
+- So does one with a very strict deadline, since a large history only keeps about the longest quarter of each stage's visits, and the longer half of its leads.
+- If a few events are far older than the rest, `History.new` may start again, and take a little over twice as long.
+- A single lead can't be shared out, so one with a million events takes about 100 ms. bench/main.stet times that.
+
+## The source files
+Leads are cut into *batches* of up to 4,096, which run on all cores. A batch's leads run 16 at a time, one in each *lane* of the processor's vectors. `History.new` runs the lanes once and keeps a *shortlist* of the longer clocks, which `replay` and `compare` then judge.
+
+| To see | Read |
+|-|-|
+| The calls that a user makes | handoff.stet |
+| The input, and the report | rules.stet, calendar.stet, deadlines.stet, report.stet, timesheet.stet |
+| How a history is built | building.stet, sample.stet, replay.stet |
+| How events are laid out for the lanes | batch.stet, packing.stet, rows.stet |
+| How the lanes run | lead_clock.stet, lanes.stet, clocks.stet, team_clocks.stet, moves.stet |
+| How a shortlist is made | shortlist.stet, floors.stet, drafting.stet, sorting.stet, buckets.stet, ranks.stet |
+| How deadlines are judged and compared | comparing.stet, changes.stet, comparison.stet, team_changes.stet, joining.stet |
+| The plain replay, and the main claims besides those in handoff.stet | model.stet, misses.stet, laws.stet, team_laws.stet, grace_laws.stet |
+
+proofs/ has the lemmas, and tests/ has most of the tests. To check everything, run `stet prove --thorough` and then `stet test --thorough --scripts`.
