@@ -35,16 +35,16 @@ fn History.compare_limits(self, current: Limits, proposed: Limits) -> Comparison
 
   rerun = @plan_rerun(current, proposed)
   if rerun.lower_scales is none and rerun.team_limits is none {
-    return compare_shortlists(
-      @shortlists,
-      @scales,
-      @setting,
-      current,
-      proposed,
-      @plain,
-      proof_only(0),
-    )
+    compare_shortlists(@shortlists, @scales, @setting, current, proposed, @plain, proof_only(0))
+  } else {
+    @compare_by_batch(rerun, current, proposed)
   }
+}
+
+fn History.compare_by_batch(self, rerun: Rerun, current: Limits, proposed: Limits) -> Comparison {
+  proved require current.allow_a_minute() and proposed.allow_a_minute()
+  proved require @is_served_by(rerun, current, proposed)
+  claim is_comparison(result, @plain, 0, @plain.size, current, proposed, @setting.calendar)
 
   parts = parallel.filled_by(@batches.size, i => @compare_batch(i, rerun, current, proposed))
 
