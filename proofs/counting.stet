@@ -51,8 +51,6 @@ pub proof fn place_by_key(keys: [Int], i: Int, key: Int) {
   require 0 <= i < keys.size
   claim 0 <= place_of(keys, i) < keys.size
   claim (place_of(keys, i) < start_of(keys, key)) == (keys[i] < key)
-
-  next_start(keys, keys[i])
 }
 
 pub proof fn places_rise(keys: [Int], i: Int, j: Int) {

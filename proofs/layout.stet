@@ -157,7 +157,6 @@ proof fn sorted_by_size(leads: [[Event]], keys: [Int], counted: [u16], order: [u
     counting.sorted_at(keys, i, 0)
   }
 
-  prove every lead in order[..long_count] { leads[lead].size >= 63 }
   prove every j in 0..keys.size {
     every i in 0..j { leads[order[i]].size >= leads[order[j]].size }
   }
